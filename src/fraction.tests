@@ -1,0 +1,22 @@
+test "a decimal and a percentage mean the same" {
+  expect parse("0.0625") == one / 16 and parse("6.25%") == one / 16
+  expect parse("0") == 0 and parse("1") == one and parse("100%") == one
+}
+
+test "anything but a probability is refused" {
+  expect parse(each("", "%", "6.25", "-0.1", "101%", "1.000000000000000001", "half", "NaN")) is none
+}
+
+test "a decimal that has no exact binary form is rounded down" { expect parse("0.1") == one / 10 }
+
+test "it prints the nearest decimal" {
+  expect to_text(0, 6) == "0.000000" and to_text(one, 6) == "1.000000"
+  expect to_text(one / 16, 4) == "0.0625" and to_text(one / 16, 3) == "0.063"
+  expect to_text(one / 32, 2) == "0.03"
+  expect to_text(one - 1, 6) == "1.000000" and to_text(one - 1, 18) == "0.999999999999999999"
+}
+
+test "what's printed in full reads back to within the last place" (value: Fraction) {
+  read_back = parse(to_text(value, max_places)) else panic("it's a probability")
+  expect (Int(read_back) - Int(value)).abs() <= 1
+}
