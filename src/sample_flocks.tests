@@ -1,0 +1,45 @@
+// Random flock books for tests.
+import random
+import ./generations { Entry, Recorded }
+
+pub data Shape {
+  seed: u64,
+  size: u8,
+  reach: Reach,  // Parents are among this many of the animals that were born last.
+  has_gaps: Bool,
+}
+
+pub type Reach = Int where 8 <= it <= 120
+
+// Even entries are rams, and odd ones are ewes.
+pub fn is_ram(entry: Entry) -> Bool { entry % 2 == 0 }
+
+// Returns a book whose parents come before their offspring. Its generations overlap, and it has full
+// siblings and matings of close kin.
+pub fn in_birth_order(shape: Shape) -> List<Recorded> {
+  var rng = random.new(shape.seed), book = List<Recorded>()
+  for entry in 0..Int(shape.size) {
+    if entry < shape.reach / 2 {
+      book.push(Recorded {})
+    } else if rng.below(4) == 0 {
+      book.push(book[entry - 1])
+    } else {
+      recent = List.filled_by(min(entry, shape.reach), back => entry - 1 - back)
+      var sire = rng.choice(recent.filter(is_ram))
+      var dam = rng.choice(recent.filter(other => not is_ram(other)))
+      if shape.has_gaps and rng.below(8) == 0 { sire = none }
+      if shape.has_gaps and rng.below(8) == 0 { dam = none }
+      book.push(Recorded { sire, dam })
+    }
+  }
+
+  book
+}
+
+// Returns the same book with its last entry first.
+pub fn backward(book: [Recorded]) -> List<Recorded> {
+  book.reversed().map(recorded => Recorded {
+    sire: recorded.sire.map(entry => book.size - 1 - entry),
+    dam: recorded.dam.map(entry => book.size - 1 - entry),
+  })
+}
