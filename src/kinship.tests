@@ -1,0 +1,66 @@
+import ./fraction { one }
+import ./generations { Recorded }
+import ./sample_flocks { Shape }
+import ./textbook
+
+fn inbreeding_by_entry(book: [Recorded]) -> List<Fraction> {
+  kinship = Kinship.new(Pedigree.new(book))
+  List.filled_by(book.size, entry => kinship.inbreeding_of(kinship.pedigree.animal(entry)))
+}
+
+// Each generation is a brother and a sister, who are the parents of the next.
+fn sibling_line(generations: Size) -> List<Recorded> {
+  List.filled_by(2 * generations, entry => {
+    first = entry - entry % 2
+    if first == 0 { Recorded {} } else { Recorded { sire: first - 2, dam: first - 1 } }
+  })
+}
+
+test "mating brother and sister gives Wright's series" {
+  expect inbreeding_by_entry(sibling_line(7)).chunks(2).map(pair => pair[0])
+    == [0, 0, one / 4, one / 8 * 3, one / 2, one / 32 * 19, one / 64 * 43]
+}
+
+test "Mrode's worked example, which has an unknown dam" {
+  book = [
+    Recorded {},
+    Recorded {},
+    Recorded { sire: 0, dam: 1 },
+    Recorded { sire: 0 },
+    Recorded { sire: 3, dam: 2 },
+    Recorded { sire: 4, dam: 1 },
+  ]
+
+  expect inbreeding_by_entry(book) == [0, 0, 0, 0, one / 8, one / 8]
+}
+
+// Compares every animal's inbreeding with the textbook's. They're equal until the binary places run
+// out, after 30 generations, and then both round.
+fn expect_textbook_inbreeding(book: [Recorded]) {
+  pairs = textbook.kinship_table(book)
+  depths = generations.find(book)
+  for entry, found in inbreeding_by_entry(book) {
+    error = (Int(found) - textbook.look_up(pairs, book[entry].sire, book[entry].dam)).abs()
+    expect error <= if depths[entry] <= 30 { 0 } else { 1000 }
+  }
+}
+
+test "inbreeding is the textbook's" (shape: Shape) {
+  expect_textbook_inbreeding(sample_flocks.in_birth_order(shape))
+}
+
+test "a generation with more sires than lanes is done in several batches" {
+  book = sample_flocks.in_birth_order(Shape { seed: 1, size: 255, reach: 120, has_gaps: true })
+  pedigree = Pedigree.new(book)
+  expect pedigree.generations.any(it => batch_bounds(pedigree.parents[it.start..it.end]).size > 2)
+  expect_textbook_inbreeding(book)
+}
+
+test "a line that's inbred until it's all one gene copy stays accurate" {
+  expect_textbook_inbreeding(sibling_line(260))
+}
+
+test "the order of the book's entries changes no bit" (shape: Shape) {
+  book = sample_flocks.in_birth_order(shape)
+  expect inbreeding_by_entry(sample_flocks.backward(book)) == inbreeding_by_entry(book).reversed()
+}
