@@ -11,13 +11,9 @@ import ./pedigree { Animal, Generation, Parents, Pedigree, unknown }
 import ./tracing { Trace, Variance, lanes }
 
 // Both lists are indexed by Animal.
-pub type Kinship {
-  pub readonly pedigree: Pedigree,
-  inbreeding: List<Fraction>,
-  variances: List<Variance>,
-}
+pub type Kinship { pedigree: read Pedigree, inbreeding: List<Fraction>, variances: List<Variance> }
 
-pub fn Kinship.new(take pedigree: Pedigree) -> Kinship {
+pub fn Kinship.new(pedigree: Pedigree) -> Kinship {
   var inbreeding = List<Fraction>.filled(pedigree.parents.size, 0)
   var variances: List<Variance> = [0]
   for Generation { start, end } in pedigree.generations {

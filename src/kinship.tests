@@ -4,8 +4,9 @@ import ./sample_flocks { Shape }
 import ./textbook
 
 fn inbreeding_by_entry(book: [Recorded]) -> List<Fraction> {
-  kinship = Kinship.new(Pedigree.new(book))
-  List.filled_by(book.size, entry => kinship.inbreeding_of(kinship.pedigree.animal(entry)))
+  pedigree = Pedigree.new(book)
+  kinship = Kinship.new(pedigree)
+  List.filled_by(book.size, entry => kinship.inbreeding_of(pedigree.animal(entry)))
 }
 
 // Each generation is a brother and a sister, who are the parents of the next.

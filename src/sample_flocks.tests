@@ -14,8 +14,8 @@ pub type Reach = Int where 8 <= it <= 120
 // Even entries are rams, and odd ones are ewes.
 pub fn is_ram(entry: Entry) -> Bool { entry % 2 == 0 }
 
-// Returns a book whose parents come before their offspring. Its generations overlap, and it has full
-// siblings and matings of close kin.
+// Returns a book whose parents come before their offspring. Its generations overlap, and it has
+// full siblings and matings of close kin.
 pub fn in_birth_order(shape: Shape) -> List<Recorded> {
   var rng = random.new(shape.seed), book = List<Recorded>()
   for entry in 0..Int(shape.size) {

@@ -5,8 +5,9 @@
 //
 //     share(a, j) * variance(j) * share(b, j)
 //
-// where share(a, j) is the part of a's genes that's expected to come from j. The pass up the pedigree
-// finds the first two factors, and the pass down multiplies by the third and adds up the terms.
+// where share(a, j) is the part of a's genes that's expected to come from j. The pass up the
+// pedigree finds the first two factors, and the pass down multiplies by the third and adds up the
+// terms.
 //
 // Each source has a lane of its own in a row of numbers, so one visit to an ancestor serves them
 // all. Lanes never mix, and a member's value depends only on its own ancestors and the source's. So

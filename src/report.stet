@@ -1,0 +1,42 @@
+// Writes the answers as CSV.
+import csv
+import io
+import parallel
+import ./flock { Flock }
+import ./fraction { Fraction, Places }
+import ./generations { Entry }
+import ./kinship { Kinship }
+
+pub data Report { flock: read Flock, places: Places }
+
+pub fn Report.write_inbreeding(self, kinship: Kinship, write: fn([u8]) fails io.Error) {
+  write("id,inbreeding\n")
+  write_in_order(@flock.sheep.size, write, (entry, edit out) => {
+    inbreeding = kinship.inbreeding_of(@flock.pedigree.animal(entry))
+    add_row(edit out, [@id(entry), @number(inbreeding)])
+  })
+}
+
+fn Report.id(self, entry: Entry) -> Text { @flock.id(entry) }
+
+fn Report.number(self, value: Fraction) -> Text { fraction.to_text(value, @places) }
+
+fn add_row(edit out: Text, cells: [Text]) { csv.add_exact_row(edit out, cells, ',', :lf) }
+
+const piece_size = 1024
+const round_size = 64 * piece_size
+
+// Formats the items on all threads, a round at a time, so that the whole output is never in memory.
+fn write_in_order(count: Size, write: fn([u8]) fails io.Error, format: pure fn(Size, edit Text)) {
+  for start in 0..count by round_size {
+    end = min(start + round_size, count)
+    pieces = parallel.filled_by((end - start).ceil_div(piece_size), piece => {
+      first = start + piece * piece_size
+      var out = ""
+      for item in first..min(first + piece_size, end) { format(item, edit out) }
+      out
+    })
+
+    for piece in pieces { write(piece) }
+  }
+}
