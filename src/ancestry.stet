@@ -29,6 +29,9 @@ pub fn Ancestry.slot(self, animal: Animal) -> Slot {
   slot_in(@blocks, animal)
 }
 
+// The marked animals are too sparse for the processor to see that the walk is in order.
+const look_ahead = 512
+
 // Goes from the youngest animal to the oldest, so each is marked before its turn comes.
 simd fn mark_ancestors(pedigree: Pedigree, edit blocks: [Block]) {
   for index in reverse 0..blocks.size {
@@ -36,6 +39,7 @@ simd fn mark_ancestors(pedigree: Pedigree, edit blocks: [Block]) {
     while blocks[index].bits != visited {
       bit = (blocks[index].bits ^ visited).bit_width() - 1
       visited |= u64(1) << bit
+      pedigree.parents.prefetch(64 * index + bit - look_ahead)
       parents = pedigree.parents[64 * index + bit]
       mark(edit blocks, parents.sire)
       mark(edit blocks, parents.dam)

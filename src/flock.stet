@@ -1,5 +1,6 @@
 // Reads a flock book from CSV, and rejects one that can't be true.
 import csv
+import parallel
 import ./generations { Entry, OwnAncestor, Recorded }
 import ./pedigree { Pedigree, max_animals }
 
@@ -125,9 +126,15 @@ fn at_line(line: Size, message: Str) -> Rejected { Rejected { message: "line {li
 
 // Looks up each animal's parents, and adds those that have no row as founders.
 fn Draft.link_parents(edit self) -> List<Recorded> {
-  var book = List<Recorded>()
-  for ParentIds { sire, dam } in replace(edit @parent_ids, []) {
-    book.push(Recorded { sire: @find_or_add(sire), dam: @find_or_add(dam) })
+  parent_ids = replace(edit @parent_ids, [])
+  var book = parallel.map(parent_ids, named => Recorded {
+    sire: @ids.position(named.sire),
+    dam: @ids.position(named.dam),
+  })
+
+  for entry, named in parent_ids {
+    if book[entry].sire is none { book[entry].sire = @find_or_add(named.sire) }
+    if book[entry].dam is none { book[entry].dam = @find_or_add(named.dam) }
   }
 
   book.grow_to(@sheep.size, Recorded {})

@@ -29,6 +29,7 @@ const exit_output_lost = 3
 fn main() -> u8 {
   options = cli.read<Options>("flock") catch e { return cli.report(e) }
   if options.threads is some(threads) { cores.at_most(threads) }
+  cores.use_huge_pages()  // A trace jumps about in megabytes of rows.
 
   flock = load(options.command.pedigree()) catch e {
     return match e {

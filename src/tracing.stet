@@ -24,6 +24,10 @@ pub type Lane = Int where 0 <= it < lanes
 // the luck of which gene copies they passed on. It's known as the Mendelian sampling variance.
 pub type Variance = u64 where it <= one / 2
 
+// A sire's offspring are side by side, so his row stays in the cache. The dams' rows are scattered,
+// and are fetched this many members early.
+const look_ahead = 16
+
 type Row = [u64; lanes]
 
 pub type Trace { rows: List<Row> }
@@ -60,6 +64,12 @@ simd fn pass_up(members: [Member], variances: [Variance], edit rows: [Row]) {
   require rows.size == members.size
 
   for slot in reverse 1..members.size {
+    if slot >= look_ahead {
+      upcoming = members[slot - look_ahead]
+      rows.prefetch(upcoming.dam)
+      variances.prefetch(Int(upcoming.animal))
+    }
+
     shares = rows[slot]
     var any_share: u64 = 0
     for lane in 0..lanes { any_share |= shares[lane] }
@@ -83,6 +93,7 @@ simd fn pass_down(members: [Member], edit rows: [Row]) {
   require rows.size == members.size
 
   for slot in 1..members.size {
+    if slot + look_ahead < members.size { rows.prefetch(members[slot + look_ahead].dam) }
     sire = rows[members[slot].sire]
     dam = rows[members[slot].dam]
     for lane in 0..lanes { rows[slot][lane] += (sire[lane] + dam[lane]) / 2 }
