@@ -4,6 +4,7 @@ import cores
 import io
 import ./flock { Flock, Rejected }
 import ./fraction { Places }
+import ./gaps { Depth, Gaps }
 import ./kinship { Kinship }
 import ./report { Report }
 
@@ -11,6 +12,7 @@ import ./report { Report }
 // available.
 data Options {
   command: Command,
+  depth: Depth = 3,    // flag missing ancestry within N generations
   places: Places = 6,  // print N decimal places
   threads: Positive?,  // use at most N threads, and not one for each core
 }
@@ -38,6 +40,7 @@ fn main() -> u8 {
     }
   }
 
+  warn_of_parents_without_rows(flock)
   io.with_stdout(write => answer(options, flock, write)) catch e {
     return stop(exit_output_lost, "the output is incomplete: {e}")
   }
@@ -56,8 +59,17 @@ fn load(file: cli.FileOrDash) -> Flock {
   Flock.read(bytes.utf8() else fail Rejected { message: "the pedigree isn't UTF-8 text" })
 }
 
+// Such a parent is often a mistyped id, which cuts a lamb off from its real ancestors.
+fn warn_of_parents_without_rows(flock: Flock) {
+  for entry, sheep in flock.sheep {
+    if sheep.line is none {
+      io.print_error("flock: warning: {flock.id(entry)} is a parent, but has no row")
+    }
+  }
+}
+
 fn answer(options: Options, flock: Flock, write: fn([u8]) fails io.Error) {
-  report = Report { flock, places: options.places }
+  report = Report { flock, gaps: Gaps.new(flock.pedigree, options.depth), places: options.places }
   match options.command {
     :inbreeding(_) => report.write_inbreeding(Kinship.new(flock.pedigree), write)
   }

@@ -26,18 +26,34 @@ fn stopped(exit_code: u8, message: Str) -> CommandResult {
 test "it lists each animal's inbreeding, in the order of the file" with scenarios {
   with_tool(() => {
     expected = printed("""
-      id,inbreeding
-      Isla,0.250
-      Angus,0.000
-      Flora,0.000
-      Hamish,0.000
-      Morag,0.000
-      "Rory, Jr",0.000
-      Stranger,0.000
+      id,inbreeding,complete_generations,note
+      Isla,0.250,2,missing a great-grandparent
+      Angus,0.000,0,missing both parents
+      Flora,0.000,0,missing both parents
+      Hamish,0.000,1,missing a grandparent
+      Morag,0.000,1,missing a grandparent
+      "Rory, Jr",0.000,0,missing dam
+      Stranger,0.000,0,missing both parents
       """)
 
     expect run_command("inbreeding croft.csv --places 3") == expected
     expect run_command("--places 3 --threads 1 inbreeding -", input: croft) == expected
+  })
+}
+
+test "a gap beyond the chosen depth isn't flagged" with scenarios {
+  with_tool(() => {
+    expect run_command("inbreeding croft.csv --depth 2").stdout.contains("\nIsla,0.250000,2,\n")
+  })
+}
+
+test "a parent with no row is listed, with a warning" with scenarios {
+  with_tool(() => {
+    expect run_command("inbreeding -", input: "id,sire,dam,sex\nlamb,,Flroa,F\n") == CommandResult {
+      stdout: "id,inbreeding,complete_generations,note\nlamb,0.000000,0,missing sire\n"
+        + "Flroa,0.000000,0,missing both parents\n",
+      stderr: "flock: warning: Flroa is a parent, but has no row\n",
+    }
   })
 }
 

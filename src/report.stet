@@ -4,16 +4,22 @@ import io
 import parallel
 import ./flock { Flock }
 import ./fraction { Fraction, Places }
+import ./gaps { Gaps }
 import ./generations { Entry }
 import ./kinship { Kinship }
 
-pub data Report { flock: read Flock, places: Places }
+pub data Report { flock: read Flock, gaps: Gaps, places: Places }
 
 pub fn Report.write_inbreeding(self, kinship: Kinship, write: fn([u8]) fails io.Error) {
-  write("id,inbreeding\n")
+  write("id,inbreeding,complete_generations,note\n")
   write_in_order(@flock.sheep.size, write, (entry, edit out) => {
-    inbreeding = kinship.inbreeding_of(@flock.pedigree.animal(entry))
-    add_row(edit out, [@id(entry), @number(inbreeding)])
+    animal = @flock.pedigree.animal(entry)
+    add_row(edit out, [
+      @id(entry),
+      @number(kinship.inbreeding_of(animal)),
+      "{@gaps.complete_generations_of(animal)}",
+      @gaps.flagged(animal).map(gap => gap.note()) else "",
+    ])
   })
 }
 

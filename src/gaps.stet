@@ -1,0 +1,56 @@
+// Finds missing ancestry. An unknown parent counts as related to nobody, so a gap can hide kinship.
+import ./pedigree { Animal, Pedigree }
+
+pub type Depth = Int where it >= 1
+
+// An animal's nearest unknown ancestor. A grandparent is 2 generations back.
+pub type Gap = sire | dam | both_parents | ancestor(generations_back: Int)
+
+pub type Gaps {
+  pedigree: read Pedigree,
+  complete_generations: List<Size>,  // This is indexed by Animal.
+  depth: Depth,
+}
+
+// Only a gap within `depth` generations is flagged, since every pedigree ends somewhere.
+pub fn Gaps.new(pedigree: Pedigree, depth: Depth) -> Gaps {
+  var complete_generations = List<Size>()
+  for parents in pedigree.parents {
+    complete_generations.push(
+      if parents.are_known() {
+        1 + min(complete_generations[Int(parents.sire)], complete_generations[Int(parents.dam)])
+      } else {
+        0
+      }
+    )
+  }
+
+  Gaps { pedigree, complete_generations, depth }
+}
+
+// Returns how many generations back all of the animal's ancestors are known.
+pub fn Gaps.complete_generations_of(self, animal: Animal) -> Size {
+  @complete_generations[Int(animal)]
+}
+
+pub fn Gaps.flagged(self, animal: Animal) -> Gap? {
+  complete = @complete_generations_of(animal)
+  if complete >= @depth { return none }
+  if complete > 0 { return :ancestor(complete + 1) }
+
+  parents = @pedigree.parents_of(animal)
+  if parents.dam != pedigree.unknown { return :sire }
+  if parents.sire != pedigree.unknown { return :dam }
+  :both_parents
+}
+
+pub fn Gap.note(self) -> Text {
+  match self {
+    :sire => "missing sire"
+    :dam => "missing dam"
+    :both_parents => "missing both parents"
+    :ancestor(2) => "missing a grandparent"
+    :ancestor(3) => "missing a great-grandparent"
+    :ancestor(generations_back) => "missing an ancestor {generations_back} generations back"
+  }
+}

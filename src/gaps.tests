@@ -1,0 +1,41 @@
+import ./generations { Entry, Recorded }
+import ./sample_flocks { Shape }
+
+// Walks back a generation at a time, and returns the first that has an unknown ancestor.
+fn nearest_gap(book: [Recorded], entry: Entry) -> Int {
+  var ancestors = Set.of([entry]), back = 1
+  loop {
+    parents = ancestors.keys().flat_map(ancestor => [book[ancestor].sire, book[ancestor].dam])
+    if parents.any(parent => parent is none) { return back }
+    ancestors = Set.of(parents.filter_map(parent => parent))
+    back += 1
+  }
+}
+
+type SmallDepth = Int where 1 <= it <= 6
+
+test "the nearest gap is flagged just when it's within the depth" (
+  shape: Shape,
+  depth: SmallDepth,
+) {
+  book = sample_flocks.in_birth_order(shape)
+  pedigree = Pedigree.new(book)
+  gaps = Gaps.new(pedigree, depth)
+  for entry, recorded in book {
+    back = nearest_gap(book, entry)
+    expected: Gap? = match (recorded.sire, recorded.dam) {
+      (none, none) => :both_parents
+      (none, _) => :sire
+      (_, none) => :dam
+      else => if back <= depth { :ancestor(back) } else { none }
+    }
+
+    expect gaps.flagged(pedigree.animal(entry)) == expected
+    expect gaps.complete_generations_of(pedigree.animal(entry)) == back - 1
+  }
+}
+
+test "a distant gap is described by how far back it is" {
+  expect Gap.ancestor(3).note() == "missing a great-grandparent"
+  expect Gap.ancestor(4).note() == "missing an ancestor 4 generations back"
+}
