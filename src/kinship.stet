@@ -31,6 +31,12 @@ pub fn Kinship.new(pedigree: Pedigree) -> Kinship {
 
 pub fn Kinship.inbreeding_of(self, animal: Animal) -> Fraction { @inbreeding[Int(animal)] }
 
+// The last bits can depend on which is the source, so commands go through the pairs module.
+pub fn Kinship.trace_pair(self, source: Animal, target: Animal) -> Fraction {
+  ancestry = Ancestry.of(@pedigree, [source, target])
+  Trace.new(ancestry, @variances, [source]).kinship(0, ancestry.slot(target))
+}
+
 // Divides a generation into batches that each have as many sires as a trace has lanes.
 fn batch_bounds(lambs: [Parents]) -> List<Int> {
   var bounds: List<Int> = [0], sire_count = 0, last_sire = unknown

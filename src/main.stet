@@ -5,6 +5,7 @@ import io
 import ./flock { Flock, Rejected }
 import ./fraction { Places }
 import ./gaps { Depth, Gaps }
+import ./generations { Entry }
 import ./kinship { Kinship }
 import ./report { Report }
 
@@ -18,11 +19,14 @@ data Options {
 }
 
 type Command =
-  | inbreeding(pedigree: cli.FileOrDash)  // list each animal's inbreeding
+  | inbreeding(pedigree: cli.FileOrDash)                          // list each animal's inbreeding
+  | kinship(pedigree: cli.FileOrDash, first: Text, second: Text)  // print two animals' kinship
 
 type Positive = Int where it >= 1
 
 Options is cli.Cli { command as "COMMAND" }
+
+data Unreadable { cause: io.Error }
 
 const exit_rejected = 1
 const exit_unreadable = 2
@@ -33,29 +37,37 @@ fn main() -> u8 {
   if options.threads is some(threads) { cores.at_most(threads) }
   cores.use_huge_pages()  // A trace jumps about in megabytes of rows.
 
-  flock = load(options.command.pedigree()) catch e {
-    return match e {
+  run(options) catch failure {
+    return match failure {
       Rejected(rejected) => stop(exit_rejected, rejected.message)
-      io.Error(error) => stop(exit_unreadable, "{error}")
+      Unreadable(unreadable) => stop(exit_unreadable, "{unreadable.cause}")
+      io.Error(error) => stop(exit_output_lost, "the output is incomplete: {error}")
     }
-  }
-
-  warn_of_parents_without_rows(flock)
-  io.with_stdout(write => answer(options, flock, write)) catch e {
-    return stop(exit_output_lost, "the output is incomplete: {e}")
   }
 
   0
 }
 
+fn run(options: Options) {
+  flock = load(options.command.pedigree())
+  warn_of_parents_without_rows(flock)
+  kinship = Kinship.new(flock.pedigree)
+  report = Report { flock, gaps: Gaps.new(flock.pedigree, options.depth), places: options.places }
+  io.with_stdout(write => match options.command {
+    :inbreeding(_) => report.write_inbreeding(kinship, write)
+    :kinship(_, first, second) =>
+      report.write_kinship(kinship, find(flock, first), find(flock, second), write)
+  })
+}
+
 fn Command.pedigree(self) -> read cli.FileOrDash {
   match self {
-    :inbreeding(pedigree) => pedigree
+    :inbreeding(pedigree) | :kinship(pedigree, _, _) => pedigree
   }
 }
 
 fn load(file: cli.FileOrDash) -> Flock {
-  bytes = io.reader_or_stdin(file.path()).read_all()
+  bytes = io.reader_or_stdin(file.path()).read_all() catch cause { fail Unreadable { cause } }
   Flock.read(bytes.utf8() else fail Rejected { message: "the pedigree isn't UTF-8 text" })
 }
 
@@ -68,11 +80,8 @@ fn warn_of_parents_without_rows(flock: Flock) {
   }
 }
 
-fn answer(options: Options, flock: Flock, write: fn([u8]) fails io.Error) {
-  report = Report { flock, gaps: Gaps.new(flock.pedigree, options.depth), places: options.places }
-  match options.command {
-    :inbreeding(_) => report.write_inbreeding(Kinship.new(flock.pedigree), write)
-  }
+fn find(flock: Flock, id: Str) -> Entry {
+  flock.find(id) else fail Rejected { message: "the pedigree has no animal {id}" }
 }
 
 fn stop(exit_code: u8, message: Str) -> u8 {

@@ -41,6 +41,22 @@ test "it lists each animal's inbreeding, in the order of the file" with scenario
   })
 }
 
+test "it prints two animals' kinship, and their gaps" with scenarios {
+  with_tool(() => {
+    expect run_command("kinship croft.csv Morag Hamish --depth 1")
+      == printed("first,second,kinship,note\nMorag,Hamish,0.250000,")
+    expect run_command("kinship croft.csv Isla Isla --depth 1")
+      == printed("first,second,kinship,note\nIsla,Isla,0.625000,")
+    expect run_command("kinship croft.csv Angus Morag") == printed("""
+      first,second,kinship,note
+      Angus,Morag,0.250000,Angus is missing both parents; Morag is missing a grandparent
+      """)
+
+    expect run_command("kinship croft.csv Isla Dolly")
+      == stopped(1, "the pedigree has no animal Dolly")
+  })
+}
+
 test "a gap beyond the chosen depth isn't flagged" with scenarios {
   with_tool(() => {
     expect run_command("inbreeding croft.csv --depth 2").stdout.contains("\nIsla,0.250000,2,\n")

@@ -7,6 +7,7 @@ import ./fraction { Fraction, Places }
 import ./gaps { Gaps }
 import ./generations { Entry }
 import ./kinship { Kinship }
+import ./pairs
 
 pub data Report { flock: read Flock, gaps: Gaps, places: Places }
 
@@ -21,6 +22,25 @@ pub fn Report.write_inbreeding(self, kinship: Kinship, write: fn([u8]) fails io.
       @gaps.flagged(animal).map(gap => gap.note()) else "",
     ])
   })
+}
+
+pub fn Report.write_kinship(
+  self,
+  kinship: Kinship,
+  first: Entry,
+  second: Entry,
+  write: fn([u8]) fails io.Error,
+) {
+  value = pairs.kinship_between(@flock, kinship, first, second)
+  notes = [@gap_note(first), @gap_note(second)].filter_map(note => note)
+  var out = "first,second,kinship,note\n"
+  add_row(edit out, [@id(first), @id(second), @number(value), notes.join("; ")])
+  write(out)
+}
+
+fn Report.gap_note(self, entry: Entry) -> Text? {
+  gap = try @gaps.flagged(@flock.pedigree.animal(entry))
+  "{@flock.id(entry)} is {gap.note()}"
 }
 
 fn Report.id(self, entry: Entry) -> Text { @flock.id(entry) }

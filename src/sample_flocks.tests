@@ -11,6 +11,9 @@ pub data Shape {
 
 pub type Reach = Int where 8 <= it <= 120
 
+// This flock has enough generations for its kinship to be rounded.
+pub const deep = Shape { seed: 1, size: 255, reach: 8, has_gaps: false }
+
 // Even entries are rams, and odd ones are ewes.
 pub fn is_ram(entry: Entry) -> Bool { entry % 2 == 0 }
 
@@ -42,4 +45,22 @@ pub fn backward(book: [Recorded]) -> List<Recorded> {
     sire: recorded.sire.map(entry => book.size - 1 - entry),
     dam: recorded.dam.map(entry => book.size - 1 - entry),
   })
+}
+
+// Every third animal has been sold.
+pub fn is_available(entry: Entry) -> Bool { entry % 3 != 0 }
+
+pub fn as_csv(book: [Recorded]) -> Text {
+  var text = "id,sire,dam,sex,available\n"
+  for entry, recorded in book {
+    sex = if is_ram(entry) { "ram" } else { "ewe" }
+    available = if is_available(entry) { "yes" } else { "no" }
+    text.add("{id(entry)},{id(recorded.sire)},{id(recorded.dam)},{sex},{available}\n")
+  }
+
+  text
+}
+
+pub fn id(entry: Entry?) -> Text {
+  if entry is some(known) { "tag{known}" } else { "" }
 }
