@@ -1,0 +1,47 @@
+// One ewe's best matings, out of those that have been offered so far.
+import ./fraction { Fraction }
+import ./generations { Entry }
+
+pub data Mating { ram: Entry, kinship: Fraction }
+
+pub type Capacity = Int where it >= 1
+
+pub type Shortlist {
+  pub readonly limit: Fraction,
+  capacity: Capacity,
+  pub readonly matings: List<Mating> = [],
+}
+  claim every mating in @matings { mating.kinship <= @limit }
+  claim @matings.size <= @capacity
+
+  // The least related ram is first.
+  claim every later in 0..@matings.size {
+    every earlier in 0..later { @matings[earlier].kinship <= @matings[later].kinship }
+  }
+
+pub fn Shortlist.new(limit: Fraction, capacity: Capacity) -> Shortlist {
+  Shortlist { limit, capacity }
+}
+
+// In a tie, the mating that was offered first ranks higher.
+pub fn Shortlist.offer(edit self, offered: Mating) {
+  claim @limit == old @limit and @capacity == old @capacity
+  claim every kept in @matings { kept == offered or (old @matings).has(kept) }
+
+  // A mating within the limit is only left out, or dropped, for others that are at least as good.
+  claim if offered.kinship <= @limit { @has_or_beats(offered) }
+  claim every earlier in old @matings { @has_or_beats(earlier) }
+
+  if offered.kinship > @limit { return }
+  if @matings.size == @capacity {
+    if offered.kinship >= @matings[@capacity - 1].kinship { return }
+    _ = @matings.pop()
+  }
+
+  @matings.insert(@matings.partition_point(kept => kept.kinship <= offered.kinship), offered)
+}
+
+spec fn Shortlist.has_or_beats(self, mating: Mating) -> Bool {
+  @matings.has(mating)
+    or (@matings.size == @capacity and every kept in @matings { kept.kinship <= mating.kinship })
+}
