@@ -31,10 +31,14 @@ pub fn Kinship.new(pedigree: Pedigree) -> Kinship {
 
 pub fn Kinship.inbreeding_of(self, animal: Animal) -> Fraction { @inbreeding[Int(animal)] }
 
+pub fn Kinship.trace(self, ancestry: Ancestry, sources: [Animal]) -> Trace {
+  Trace.new(ancestry, @variances, sources)
+}
+
 // The last bits can depend on which is the source, so commands go through the pairs module.
 pub fn Kinship.trace_pair(self, source: Animal, target: Animal) -> Fraction {
   ancestry = Ancestry.of(@pedigree, [source, target])
-  Trace.new(ancestry, @variances, [source]).kinship(0, ancestry.slot(target))
+  @trace(ancestry, [source]).kinship(0, ancestry.slot(target))
 }
 
 // Divides a generation into batches that each have as many sires as a trace has lanes.

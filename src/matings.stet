@@ -1,0 +1,70 @@
+// Ranks the available rams for every ewe.
+//
+// Each thread traces a batch of rams to all of the ewes. Those rams are then offered to each ewe's
+// shortlist, and the traces are dropped before the next round begins.
+import parallel
+import ./ancestry { Ancestry }
+import ./flock { Flock }
+import ./fraction { Fraction }
+import ./gaps { Gaps }
+import ./generations { Entry }
+import ./kinship { Kinship }
+import ./pedigree { Animal }
+import ./shortlist { Capacity, Mating, Shortlist }
+import ./tracing { Trace, lanes }
+
+pub data Advice { ewe: Entry, shortlist: Shortlist }
+
+pub data Request { limit: Fraction, top: Capacity }
+
+// Returns the rams in the order that breaks ties. The one whose ancestry is better known is first,
+// since his kinship is less likely to be understated.
+pub fn available_rams(flock: Flock, gaps: Gaps) -> List<Entry> {
+  var rams = List<Entry>()
+  for entry, sheep in flock.sheep {
+    if sheep.sex == :ram and sheep.is_available == true { rams.push(entry) }
+  }
+
+  rams.sort_by(ram => (-gaps.complete_generations_of(flock.pedigree.animal(ram)), flock.id(ram)))
+  rams
+}
+
+// The ewes are in the book's order. They're offered the rams in the same order for any `threads`.
+pub fn rank(
+  flock: Flock,
+  kinship: Kinship,
+  rams: [Entry],
+  request: Request,
+  threads: Int,
+) -> List<Advice> {
+  require threads >= 1
+
+  var advice = List<Advice>()
+  for entry, sheep in flock.sheep {
+    if sheep.sex == :ewe and sheep.is_available != false {
+      advice.push(Advice { ewe: entry, shortlist: Shortlist.new(request.limit, request.top) })
+    }
+  }
+
+  ewes = animals(flock, advice.map(each => each.ewe))
+  ancestry = Ancestry.of(flock.pedigree, ewes + animals(flock, rams))
+  for round in rams.chunks(threads * lanes) {
+    batches = round.chunks(lanes).list()
+    traces = parallel.map(batches, batch => kinship.trace(ancestry, animals(flock, batch)))
+    advice.parallel_each((index, edit each) => {
+      offer_round(edit each.shortlist, round, traces, ancestry.slot(ewes[index]))
+    })
+  }
+
+  advice
+}
+
+fn offer_round(edit shortlist: Shortlist, rams: [Entry], traces: [Trace], ewe: ancestry.Slot) {
+  for index, ram in rams {
+    shortlist.offer(Mating { ram, kinship: traces[index / lanes].kinship(index % lanes, ewe) })
+  }
+}
+
+fn animals(flock: Flock, entries: [Entry]) -> List<Animal> {
+  entries.map(entry => flock.pedigree.animal(entry))
+}

@@ -1,0 +1,83 @@
+import ./fraction { one }
+import ./generations { Recorded }
+import ./pairs
+import ./sample_flocks { Shape }
+import ./textbook
+
+type Sixteenths = Int where 0 <= it <= 16
+type Few = Int where 1 <= it <= 5
+
+fn advise(book: [Recorded], request: Request, threads: Int) -> List<Advice> {
+  flock = Flock.read(sample_flocks.as_csv(book))
+  rams = available_rams(flock, Gaps.new(flock.pedigree, 3))
+  rank(flock, Kinship.new(flock.pedigree), rams, request, threads)
+}
+
+fn entries(book: [Recorded]) -> List<Entry> { List.filled_by(book.size, entry => entry) }
+
+test "every ewe gets the textbook's least related rams" (
+  shape: Shape,
+  limit: Sixteenths,
+  top: Few,
+  threads: Few,
+) {
+  // A deeper flock is rounded, which could turn a tie either way. It has its own test below.
+  book = sample_flocks.in_birth_order(shape)
+  if generations.find(book).any(generation => generation >= 30) { return }
+
+  request = Request { limit: one / 16 * u64(limit), top }
+  advice = advise(book, request, threads)
+  available = entries(book).filter(sample_flocks.is_available)
+  expect advice.map(each => each.ewe) == available.filter(entry => not sample_flocks.is_ram(entry))
+
+  expected = textbook.kinship_table(book)
+  rams = available.filter(sample_flocks.is_ram)
+  for Advice { ewe, shortlist } in advice {
+    allowed = rams.map(ram => expected[ewe][ram]).filter(value => value <= Int(request.limit))
+    expect shortlist.matings.map(mating => Int(mating.kinship)) == allowed.sorted().first_items(top)
+    expect Set.of(shortlist.matings.map(mating => mating.ram)).size == shortlist.matings.size
+    for Mating { ram, kinship } in shortlist.matings {
+      expect rams.has(ram) and Int(kinship) == expected[ewe][ram]
+    }
+  }
+}
+
+fn with_parents(book: [Recorded], entry: Entry) -> Set<Entry> {
+  Set.of([some(entry), book[entry].sire, book[entry].dam].filter_map(known => known))
+}
+
+test "below one eighth, no ewe is offered her sire, her son or a half brother" (shape: Shape) {
+  book = sample_flocks.in_birth_order(shape)
+  for Advice { ewe, shortlist } in advise(book, Request { limit: one / 8 - 1, top: 1000 }, 2) {
+    for mating in shortlist.matings {
+      expect not with_parents(book, ewe).has_any(with_parents(book, mating.ram))
+    }
+  }
+}
+
+test "where rounding matters, each value is still the pair's kinship on any number of threads" {
+  book = sample_flocks.in_birth_order(sample_flocks.deep)
+  request = Request { limit: one, top: 1000 }
+  advice = advise(book, request, 1)
+  for threads in [2, 3, 64] {
+    expect advise(book, request, threads).map(each => each.shortlist.matings)
+      == advice.map(each => each.shortlist.matings)
+  }
+
+  flock = Flock.read(sample_flocks.as_csv(book))
+  kinship = Kinship.new(flock.pedigree)
+  for Advice { ewe, shortlist } in advice.last_items(3) {
+    expect shortlist.matings.size == 85
+    for mating in shortlist.matings {
+      expect mating.kinship == pairs.kinship_between(flock, kinship, ewe, mating.ram)
+    }
+  }
+}
+
+test "only rams marked available are offered, the best recorded first and then by id" {
+  flock = Flock.read(
+    "id,sire,dam,sex,available\nc,,,M,yes\nb,,,M,yes\nz,a,e,M,yes\na,,,M,\nd,,,M,no\ne,,,F,yes\n"
+  )
+  expect available_rams(flock, Gaps.new(flock.pedigree, 3)).map(ram => flock.id(ram))
+    == ["z", "b", "c"]
+}
