@@ -3,11 +3,13 @@ import cli
 import cores
 import io
 import ./flock { Flock, Rejected }
-import ./fraction { Places }
+import ./fraction { Fraction, Places }
 import ./gaps { Depth, Gaps }
 import ./generations { Entry }
 import ./kinship { Kinship }
+import ./matings { Request }
 import ./report { Report }
+import ./shortlist { Capacity }
 
 // Computes inbreeding and kinship from a pedigree in CSV, with the columns id, sire, dam, sex and
 // available.
@@ -19,12 +21,31 @@ data Options {
 }
 
 type Command =
-  | inbreeding(pedigree: cli.FileOrDash)                          // list each animal's inbreeding
+  | inbreeding(pedigree: cli.FileOrDash)  // list each animal's inbreeding
   | kinship(pedigree: cli.FileOrDash, first: Text, second: Text)  // print two animals' kinship
+  | matings(pedigree: cli.FileOrDash, MatingOptions)  // rank the available rams for every ewe
+
+data MatingOptions {
+  limit: Limit,       // suggest no pair whose kinship is above this, such as 0.0625 or 6.25%
+  top: Capacity = 3,  // list at most N rams for each ewe
+}
+
+type Limit { value: Fraction, written: Text }
+
+Limit is Shown {
+  fn text(self) -> Text { @written }
+}
+
+Limit is FromText {
+  misfit = "must be from 0 to 1, or from 0% to 100%"
+
+  fn read(text: Str) -> Limit? { Limit { value: try fraction.parse(text), written: text } }
+}
 
 type Positive = Int where it >= 1
 
 Options is cli.Cli { command as "COMMAND" }
+MatingOptions is cli.Cli { limit as "--limit KINSHIP" }
 
 data Unreadable { cause: io.Error }
 
@@ -57,12 +78,22 @@ fn run(options: Options) {
     :inbreeding(_) => report.write_inbreeding(kinship, write)
     :kinship(_, first, second) =>
       report.write_kinship(kinship, find(flock, first), find(flock, second), write)
+    :matings(_, MatingOptions { limit, top }) => {
+      rams = matings.available_rams(flock, report.gaps)
+      if rams.is_empty() {
+        fail Rejected { message: "no ram has yes in a column named available" }
+      }
+
+      advice =
+        matings.rank(flock, kinship, rams, Request { limit: limit.value, top }, cores.count())
+      report.write_matings(advice, write)
+    }
   })
 }
 
 fn Command.pedigree(self) -> read cli.FileOrDash {
   match self {
-    :inbreeding(pedigree) | :kinship(pedigree, _, _) => pedigree
+    :inbreeding(pedigree) | :kinship(pedigree, _, _) | :matings(pedigree, _) => pedigree
   }
 }
 

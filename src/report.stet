@@ -7,6 +7,7 @@ import ./fraction { Fraction, Places }
 import ./gaps { Gaps }
 import ./generations { Entry }
 import ./kinship { Kinship }
+import ./matings { Advice }
 import ./pairs
 
 pub data Report { flock: read Flock, gaps: Gaps, places: Places }
@@ -32,11 +33,35 @@ pub fn Report.write_kinship(
   write: fn([u8]) fails io.Error,
 ) {
   value = pairs.kinship_between(@flock, kinship, first, second)
-  notes = [@gap_note(first), @gap_note(second)].filter_map(note => note)
+  note = joined(@gap_note(first), @gap_note(second))
   var out = "first,second,kinship,note\n"
-  add_row(edit out, [@id(first), @id(second), @number(value), notes.join("; ")])
+  add_row(edit out, [@id(first), @id(second), @number(value), note])
   write(out)
 }
+
+pub fn Report.write_matings(self, advice: [Advice], write: fn([u8]) fails io.Error) {
+  write("ewe,rank,ram,kinship,note\n")
+  write_in_order(advice.size, write, (index, edit out) => {
+    Advice { ewe, shortlist } = advice[index]
+    ewe_gap = @gap_note(ewe)
+    if shortlist.matings.is_empty() {
+      add_row(edit out, [@id(ewe), "", "", "", joined("no ram is within the limit", ewe_gap)])
+    }
+
+    for position, mating in shortlist.matings {
+      note = joined(ewe_gap, @gap_note(mating.ram))
+      add_row(edit out, [
+        @id(ewe),
+        "{position + 1}",
+        @id(mating.ram),
+        @number(mating.kinship),
+        note,
+      ])
+    }
+  })
+}
+
+fn joined(first: Str?, second: Str?) -> Text { [first, second].filter_map(note => note).join("; ") }
 
 fn Report.gap_note(self, entry: Entry) -> Text? {
   gap = try @gaps.flagged(@flock.pedigree.animal(entry))
