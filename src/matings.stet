@@ -20,6 +20,10 @@ pub data Request { limit: Fraction, top: Capacity }
 // Returns the rams in the order that breaks ties. The one whose ancestry is better known is first,
 // since his kinship is less likely to be understated.
 pub fn available_rams(flock: Flock, gaps: Gaps) -> List<Entry> {
+  claim every ram in result {
+    flock.sheep[ram].sex == :ram and flock.sheep[ram].is_available == true
+  }
+
   var rams = List<Entry>()
   for entry, sheep in flock.sheep {
     if sheep.sex == :ram and sheep.is_available == true { rams.push(entry) }
@@ -39,6 +43,13 @@ pub fn rank(
 ) -> List<Advice> {
   require threads >= 1
 
+  // No mating is above the limit, or with a ram that wasn't among those given.
+  claim every each in result {
+    every mating in each.shortlist.matings {
+      mating.kinship <= request.limit and rams.has(mating.ram)
+    }
+  }
+
   var advice = List<Advice>()
   for entry, sheep in flock.sheep {
     if sheep.sex == :ewe and sheep.is_available != false {
@@ -48,10 +59,15 @@ pub fn rank(
 
   ewes = animals(flock, advice.map(each => each.ewe))
   ancestry = Ancestry.of(flock.pedigree, ewes + animals(flock, rams))
-  for round in rams.chunks(threads * lanes) {
+  for start in 0..rams.size by threads * lanes {
+    invariant every listed in advice { is_allowed(listed.shortlist, request.limit, rams) }
+
+    round = rams[start..].first_items(threads * lanes)
     batches = round.chunks(lanes).list()
     traces = parallel.map(batches, batch => kinship.trace(ancestry, animals(flock, batch)))
     advice.parallel_each((index, edit each) => {
+      invariant every listed in advice { is_allowed(listed.shortlist, request.limit, rams) }
+
       offer_round(edit each.shortlist, round, traces, ancestry.slot(ewes[index]))
     })
   }
@@ -60,6 +76,9 @@ pub fn rank(
 }
 
 fn offer_round(edit shortlist: Shortlist, rams: [Entry], traces: [Trace], ewe: ancestry.Slot) {
+  claim shortlist.limit == old shortlist.limit
+  claim every kept in shortlist.matings { rams.has(kept.ram) or (old shortlist.matings).has(kept) }
+
   for index, ram in rams {
     shortlist.offer(Mating { ram, kinship: traces[index / lanes].kinship(index % lanes, ewe) })
   }
@@ -67,4 +86,8 @@ fn offer_round(edit shortlist: Shortlist, rams: [Entry], traces: [Trace], ewe: a
 
 fn animals(flock: Flock, entries: [Entry]) -> List<Animal> {
   entries.map(entry => flock.pedigree.animal(entry))
+}
+
+spec fn is_allowed(shortlist: Shortlist, limit: Fraction, rams: [Entry]) -> Bool {
+  shortlist.limit == limit and every mating in shortlist.matings { rams.has(mating.ram) }
 }
