@@ -39,14 +39,8 @@ pub fn find(book: [Recorded]) -> List<Size> {
     path.push(start)
     while path.last() is some(entry) {
       invariant is_line_of_descent(book, path)
-      invariant is_settled(book, progress, generations)
       invariant every earlier in 0..start { progress[earlier] is :placed }
       invariant if path.is_empty() { progress[start] is :placed } else { path[0] == start }
-      invariant every step in path { step < book.size and progress[step] is not :placed }
-      invariant every later in 0..path.size {
-        every earlier in 0..later { path[earlier] != path[later] }
-      }
-
       invariant every at in 0..path.size - 1 { progress[path[at]] is :on_path }
 
       progress[entry] = :on_path

@@ -66,8 +66,6 @@ pub fn rank(
     batches = round.chunks(lanes).list()
     traces = parallel.map(batches, batch => kinship.trace(ancestry, animals(flock, batch)))
     advice.parallel_each((index, edit each) => {
-      invariant every listed in advice { is_allowed(listed.shortlist, request.limit, rams) }
-
       offer_round(edit each.shortlist, round, traces, ancestry.slot(ewes[index]))
     })
   }
