@@ -19,3 +19,20 @@
 5. I'm never offered a mating above my limit, or a ram that isn't available.
 6. Every ewe gets her least related rams, or I'm told that she has none within the limit.
 7. I'm told when a number rests on missing ancestry.
+
+## Other rules
+- A mating that's exactly at the limit is allowed. The limit is compared with the fixed-point value,
+  and not with the printed one, which is rounded to the nearest, with ties going up.
+- Of two rams with the same kinship, the one with more complete generations ranks first, and then the
+  one whose id sorts first.
+- Animals and ewes are listed in the order of the file.
+- A parent with no row of its own is taken as a founder, with a warning, and is listed last. It's
+  never offered as a ram, and is listed as a ewe if it's a dam.
+- A parent whose sex isn't recorded gets it from its role. Any other animal of unknown sex is left out
+  of the matings.
+- A pedigree is rejected for two rows with one id, a sire that's a ewe, a dam that's a ram, an
+  available animal with no sex, or an id with a control character. Only the first mistake is reported.
+- Spaces around a cell are ignored, as are blank rows. Case matters in ids, and nowhere else. Ids are
+  printed as they were written, with no guard against a spreadsheet's formulas.
+- `matings` stops with an error if no ram is available.
+- An animal may be named twice, and its kinship with itself is (1 + its inbreeding) / 2.
