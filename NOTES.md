@@ -21,8 +21,9 @@
 7. I'm told when a number rests on missing ancestry.
 
 ## Other rules
-- A mating that's exactly at the limit is allowed. The limit is compared with the fixed-point value,
-  and not with the printed one, which is rounded to the nearest, with ties going up.
+- A mating that's exactly at the limit is allowed. But past 30 generations, one that's so close to the
+  limit that rounding leaves it in doubt is refused.
+- The limit isn't compared with the printed number, which is rounded to the nearest, with ties going up.
 - Of two rams with the same kinship, the one with more complete generations ranks first, and then the
   one whose id sorts first.
 - Animals and ewes are listed in the order of the file.

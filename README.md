@@ -64,7 +64,7 @@ and their mates', and makes one pass up and one pass down that small pedigree (s
 Full siblings share one result, and no table of all pairs is made. Numbers have 60 binary places, so
 they're exact for 30 generations, and deeper ones are rounded in their last few bits.
 
-On four cores, a million sheep over 40 years take 2 to 3 seconds and 300 MB, including ranking 500
+On four cores, a million sheep over 40 years take about 3 seconds and 350 MB, including ranking 500
 rams for 25,000 ewes. The time grows with the number of sires times the number of their ancestors.
 
 ## What's proved, and what's tested
@@ -81,8 +81,10 @@ Proved, for every call that returns:
 Only tested:
 - The kinship and inbreeding values, against the textbook table on random flocks, and against another
   method on samples from a million sheep.
+- That rounding can't hide a mating that's truly above the limit. The limit is also compared with an
+  upper bound, which is tested against a table with twice the places.
 - That every thread count prints the same 18 places.
-- That every ewe is listed and is offered every available ram.
+- That every ewe is listed and that every available ram within the limit is considered for her.
 - The flags for missing ancestry, reading the file and the options, passing them to the proved
   parts, and printing the answers.
 

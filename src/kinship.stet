@@ -8,7 +8,7 @@ import parallel
 import ./ancestry { Ancestry }
 import ./fraction { Fraction }
 import ./pedigree { Animal, Generation, Parents, Pedigree, unknown }
-import ./tracing { Trace, Variance, lanes }
+import ./tracing { Rounding, Trace, Variance, lanes }
 
 // Both lists are indexed by Animal.
 pub type Kinship { pedigree: read Pedigree, inbreeding: List<Fraction>, variances: List<Variance> }
@@ -31,14 +31,14 @@ pub fn Kinship.new(pedigree: Pedigree) -> Kinship {
 
 pub fn Kinship.inbreeding_of(self, animal: Animal) -> Fraction { @inbreeding[Int(animal)] }
 
-pub fn Kinship.trace(self, ancestry: Ancestry, sources: [Animal]) -> Trace {
-  Trace.new(ancestry, @variances, sources)
+pub fn Kinship.trace(self, ancestry: Ancestry, sources: [Animal], rounding: Rounding) -> Trace {
+  Trace.new(ancestry, @variances, sources, rounding)
 }
 
 // The last bits can depend on which is the source, so commands go through the pairs module.
 pub fn Kinship.trace_pair(self, source: Animal, target: Animal) -> Fraction {
   ancestry = Ancestry.of(@pedigree, [source, target])
-  @trace(ancestry, [source]).kinship(0, ancestry.slot(target))
+  @trace(ancestry, [source], :down).kinship(0, ancestry.slot(target))
 }
 
 // Divides a generation into batches that each have as many sires as a trace has lanes.
@@ -72,7 +72,7 @@ fn fill_batch(
   sires.dedup()
 
   ancestry = Ancestry.of(pedigree, sires + families.map(family => family.dam))
-  trace = Trace.new(ancestry, variances, sires)
+  trace = Trace.new(ancestry, variances, sires, :down)
   var lane = 0
   for at, parents in lambs {
     if not parents.are_known() { continue }

@@ -41,7 +41,7 @@ fn expect_textbook_inbreeding(book: [Recorded]) {
   pairs = textbook.kinship_table(book)
   depths = generations.find(book)
   for entry, found in inbreeding_by_entry(book) {
-    error = (Int(found) - textbook.look_up(pairs, book[entry].sire, book[entry].dam)).abs()
+    error = (Int(found) - (textbook.look_up(pairs, book[entry].sire, book[entry].dam) else 0)).abs()
     expect error <= if depths[entry] <= 30 { 0 } else { 1000 }
   }
 }
@@ -64,4 +64,23 @@ test "a line that's inbred until it's all one gene copy stays accurate" {
 test "the order of the book's entries changes no bit" (shape: Shape) {
   book = sample_flocks.in_birth_order(shape)
   expect inbreeding_by_entry(sample_flocks.backward(book)) == inbreeding_by_entry(book).reversed()
+}
+
+test "a trace that rounds up is never below the true kinship, and is close to it" (
+  seed: u64,
+  has_gaps: Bool,
+) {
+  book = sample_flocks.in_birth_order(Shape { ..sample_flocks.deep, seed, has_gaps })
+  pedigree = Pedigree.new(book)
+  animals = List.filled_by(book.size, entry => pedigree.animal(entry))
+  ancestry = Ancestry.of(pedigree, animals)
+  first = book.size - lanes
+  trace = Kinship.new(pedigree).trace(ancestry, animals[first..], :up)
+  pairs = textbook.fine_table(book)
+  for lane in 0..lanes {
+    for entry, animal in animals {
+      excess = (i128(trace.kinship(lane, ancestry.slot(animal))) << 60) - pairs[first + lane][entry]
+      expect 0 <= excess <= i128(1000) << 60
+    }
+  }
 }

@@ -17,6 +17,9 @@ pub data Advice { ewe: Entry, shortlist: Shortlist }
 
 pub data Request { limit: Fraction, top: Capacity }
 
+// A value that was rounded down could slip under the limit, so its upper bound has to pass too.
+type Traces { values: Trace, upper_bounds: Trace }
+
 // Returns the rams in the order that breaks ties. The one whose ancestry is better known is first,
 // since his kinship is less likely to be understated.
 pub fn available_rams(flock: Flock, gaps: Gaps) -> List<Entry> {
@@ -64,7 +67,14 @@ pub fn rank(
 
     round = rams[start..].first_items(threads * lanes)
     batches = round.chunks(lanes).list()
-    traces = parallel.map(batches, batch => kinship.trace(ancestry, animals(flock, batch)))
+    traces = parallel.map(batches, batch => {
+      sources = animals(flock, batch)
+      Traces {
+        values: kinship.trace(ancestry, sources, :down),
+        upper_bounds: kinship.trace(ancestry, sources, :up),
+      }
+    })
+
     advice.parallel_each((index, edit each) => {
       offer_round(edit each.shortlist, round, traces, ancestry.slot(ewes[index]))
     })
@@ -73,12 +83,16 @@ pub fn rank(
   advice
 }
 
-fn offer_round(edit shortlist: Shortlist, rams: [Entry], traces: [Trace], ewe: ancestry.Slot) {
+fn offer_round(edit shortlist: Shortlist, rams: [Entry], traces: [Traces], ewe: ancestry.Slot) {
   claim shortlist.limit == old shortlist.limit
   claim every kept in shortlist.matings { rams.has(kept.ram) or (old shortlist.matings).has(kept) }
 
   for index, ram in rams {
-    shortlist.offer(Mating { ram, kinship: traces[index / lanes].kinship(index % lanes, ewe) })
+    Traces { values, upper_bounds } = traces[index / lanes]
+    lane = index % lanes
+    if upper_bounds.kinship(lane, ewe) <= shortlist.limit {
+      shortlist.offer(Mating { ram, kinship: values.kinship(lane, ewe) })
+    }
   }
 }
 

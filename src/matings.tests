@@ -46,12 +46,27 @@ fn with_parents(book: [Recorded], entry: Entry) -> Set<Entry> {
   Set.of([some(entry), book[entry].sire, book[entry].dam].filter_map(known => known))
 }
 
-test "below one eighth, no ewe is offered her sire, her son or a half brother" (shape: Shape) {
+fn expect_no_close_kin(shape: Shape) {
   book = sample_flocks.in_birth_order(shape)
   for Advice { ewe, shortlist } in advise(book, Request { limit: one / 8 - 1, top: 1000 }, 2) {
     for mating in shortlist.matings {
       expect not with_parents(book, ewe).has_any(with_parents(book, mating.ram))
     }
+  }
+}
+
+test "below one eighth, no ewe is offered her sire, her son or a half brother" (shape: Shape) {
+  expect_no_close_kin(shape)
+}
+
+test "close kin whose kinship is rounded down don't slip under the limit" {
+  expect_no_close_kin(Shape { seed: 15, size: 159, reach: 8, has_gaps: true })
+}
+
+test "a limit of 0 allows an unrelated ram, however deep the ewe's pedigree is" {
+  book = sample_flocks.in_birth_order(sample_flocks.deep) + [Recorded {}, Recorded {}]
+  for each in advise(book, Request { limit: 0, top: 1000 }, 2) {
+    expect each.shortlist.matings.has(Mating { ram: 256, kinship: 0 })
   }
 }
 

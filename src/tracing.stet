@@ -32,8 +32,15 @@ type Row = [u64; lanes]
 
 pub type Trace { rows: List<Row> }
 
+// Values are exact for 30 generations. After that, what's shown is rounded down, and a trace that
+// rounds up gives a bound that's never below the true kinship.
+pub type Rounding = down | up
+
+// This rounds up, from inbreeding that was rounded down. So the variances give each animal at least
+// the kinship with itself that it should have, and so overstate every kinship if anything. The
+// bound relies on that.
 pub fn variance(parents: Parents, inbreeding: [Fraction]) -> Variance {
-  (variance_from(parents.sire, inbreeding) + variance_from(parents.dam, inbreeding)) / 8
+  (variance_from(parents.sire, inbreeding) + variance_from(parents.dam, inbreeding)).ceil_div(8)
 }
 
 // Returns eight times one parent's part. An inbred parent's two copies are more often alike.
@@ -42,13 +49,18 @@ fn variance_from(parent: Animal, inbreeding: [Fraction]) -> u64 {
 }
 
 // The sources have to be members, and `variances` has to cover them and their ancestors.
-pub fn Trace.new(ancestry: Ancestry, variances: [Variance], sources: [Animal]) -> Trace {
+pub fn Trace.new(
+  ancestry: Ancestry,
+  variances: [Variance],
+  sources: [Animal],
+  rounding: Rounding,
+) -> Trace {
   require sources.size <= lanes
 
   var rows = List<Row>.filled(ancestry.members.size, [0; lanes])
   for lane, source in sources { rows[ancestry.slot(source)][lane] = one }
-  pass_up(ancestry.members, variances, edit rows)
-  pass_down(ancestry.members, edit rows)
+  pass_up(ancestry.members, variances, rounding, edit rows)
+  pass_down(ancestry.members, rounding, edit rows)
   Trace { rows }
 }
 
@@ -60,7 +72,7 @@ pub fn Trace.kinship(self, lane: Lane, slot: ancestry.Slot) -> Fraction {
 }
 
 // Hands half of each member's shares to each of its parents, and then weighs them by its variance.
-simd fn pass_up(members: [Member], variances: [Variance], edit rows: [Row]) {
+simd fn pass_up(members: [Member], variances: [Variance], rounding: Rounding, edit rows: [Row]) {
   require rows.size == members.size
 
   for slot in reverse 1..members.size {
@@ -76,26 +88,35 @@ simd fn pass_up(members: [Member], variances: [Variance], edit rows: [Row]) {
     if any_share == 0 { continue }
 
     member = members[slot]
-    if member.sire != 0 { add_half(edit rows[member.sire], shares) }
-    if member.dam != 0 { add_half(edit rows[member.dam], shares) }
+    if member.sire != 0 { add_half(edit rows[member.sire], shares, rounding) }
+    if member.dam != 0 { add_half(edit rows[member.dam], shares, rounding) }
 
     weight = variances[Int(member.animal)] << (64 - binary_places)
     for lane in 0..lanes { rows[slot][lane] = shares[lane].mul_high(weight) }
+    if rounding is :up {
+      // The low half of each product is what mul_high dropped.
+      for lane in 0..lanes { rows[slot][lane] += u64(shares[lane] *% weight != 0) }
+    }
   }
 }
 
-inline fn add_half(edit total: Row, shares: Row) {
-  for lane in 0..lanes { total[lane] += shares[lane] / 2 }
+inline fn add_half(edit total: Row, shares: Row, rounding: Rounding) {
+  for lane in 0..lanes { total[lane] += half(shares[lane], rounding) }
+}
+
+inline fn half(value: u64, rounding: Rounding) -> u64 {
+  odd_bit: u64 = if rounding is :up { 1 } else { 0 }
+  value / 2 + (value & odd_bit)
 }
 
 // Adds the mean of its parents' rows to each member's. The unknown parent's row is all zeros.
-simd fn pass_down(members: [Member], edit rows: [Row]) {
+simd fn pass_down(members: [Member], rounding: Rounding, edit rows: [Row]) {
   require rows.size == members.size
 
   for slot in 1..members.size {
     if slot + look_ahead < members.size { rows.prefetch(members[slot + look_ahead].dam) }
     sire = rows[members[slot].sire]
     dam = rows[members[slot].dam]
-    for lane in 0..lanes { rows[slot][lane] += (sire[lane] + dam[lane]) / 2 }
+    for lane in 0..lanes { rows[slot][lane] += half(sire[lane] + dam[lane], rounding) }
   }
 }
