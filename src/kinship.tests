@@ -1,5 +1,6 @@
 import ./fraction { one }
 import ./generations { Recorded }
+import ./plain_kinship { PlainKinship }
 import ./sample_flocks { Shape }
 import ./textbook
 
@@ -83,4 +84,14 @@ test "a trace that rounds up is never below the true kinship, and is close to it
       expect 0 <= excess <= i128(1000) << 60
     }
   }
+}
+
+test "inbreeding is the plain method's, to the last bit" (shape: Shape) {
+  book = sample_flocks.in_birth_order(shape)
+  expect inbreeding_by_entry(book) == PlainKinship.new(book).inbreeding
+}
+
+test "a large flock's inbreeding is the plain method's" {
+  book = sample_flocks.closed_breed(each(sample_flocks.large_breeds))
+  expect inbreeding_by_entry(book) == PlainKinship.new(book).inbreeding
 }

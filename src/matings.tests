@@ -1,6 +1,7 @@
 import ./fraction { one }
 import ./generations { Recorded }
 import ./pairs
+import ./plain_kinship { PlainKinship }
 import ./sample_flocks { Shape }
 import ./textbook
 
@@ -95,4 +96,39 @@ test "only rams marked available are offered, the best recorded first and then b
   )
   expect available_rams(flock, Gaps.new(flock.pedigree, 3)).map(ram => flock.id(ram))
     == ["z", "b", "c"]
+}
+
+// The limit is a little above some pair's kinship, where only the upper bound can decide.
+fn expect_plain_ranking(book: [Recorded], pick: Size, margin: u64, top: Capacity, threads: Int) {
+  flock = Flock.read(sample_flocks.as_csv(book))
+  rams = available_rams(flock, Gaps.new(flock.pedigree, 3))
+  if rams.is_empty() { return }
+  plain = PlainKinship.new(book)
+  values = rams.map(ram => plain.trace(ram, :down))
+  upper_bounds = rams.map(ram => plain.trace(ram, :up))
+  limit = min(values[pick % rams.size][book.size - 1 - pick % book.size] + margin, one)
+  for Advice { ewe, shortlist } in advise(book, Request { limit, top }, threads) {
+    var allowed = List<Mating>()
+    for index, ram in rams {
+      if upper_bounds[index][ewe] > limit { continue }
+      allowed.push(Mating { ram, kinship: values[index][ewe] })
+    }
+
+    expect shortlist.matings == allowed.sorted_by(mating => mating.kinship).first_items(top)
+  }
+}
+
+test "the ranking is the plain method's, to the last bit" (
+  shape: Shape,
+  pick: u8,
+  margin: Sixteenths,
+  top: Few,
+  threads: Few,
+) {
+  expect_plain_ranking(sample_flocks.in_birth_order(shape), pick, u64(margin), top, threads)
+}
+
+test "a rounded kinship that's close to the limit is decided by its upper bound" {
+  book = sample_flocks.in_birth_order(sample_flocks.deep)
+  expect_plain_ranking(book, each(1, 3, 41), each(0, 3, 30), 1000, 2)
 }

@@ -1,3 +1,4 @@
+import ./plain_kinship { PlainKinship }
 import ./sample_flocks { Shape }
 import ./textbook
 
@@ -33,4 +34,17 @@ test "where rounding matters, a lamb's inbreeding is still its parents' kinship 
   }
 
   expect does_direction_matter
+}
+
+test "kinship is the plain method's, to the last bit" (shape: Shape, picks: [(u8, u8); 4]) {
+  book = sample_flocks.in_birth_order(shape)
+  if book.is_empty() { return }
+  flock = Flock.read(sample_flocks.as_csv(book))
+  kinship = Kinship.new(flock.pedigree)
+  plain = PlainKinship.new(book)
+  for (first_pick, second_pick) in picks {
+    (first, second) = (Int(first_pick) % book.size, Int(second_pick) % book.size)
+    (source, target) = direction(flock, first, second)
+    expect kinship_between(flock, kinship, first, second) == plain.trace(source, :down)[target]
+  }
 }

@@ -39,6 +39,30 @@ pub fn in_birth_order(shape: Shape) -> List<Recorded> {
   book
 }
 
+pub data Breed { years: Size, lambs_a_year: Size, rams_a_year: Size }
+
+// One is wide, and the other is deep enough for rounding.
+pub const large_breeds = [
+  Breed { years: 5, lambs_a_year: 300, rams_a_year: 100 },
+  Breed { years: 90, lambs_a_year: 16, rams_a_year: 2 },
+]
+
+// Returns a book of twins, in which few rams breed, so that most ewes are no ram's ancestor.
+pub fn closed_breed(breed: Breed) -> List<Recorded> {
+  var rng = random.new(1), book = List.filled(breed.lambs_a_year, Recorded {})
+  for _ in 1..breed.years {
+    start = book.size
+    pairs = breed.lambs_a_year / 2
+    sires = List.filled_by(breed.rams_a_year, _ => start - 2 - 2 * rng.below(pairs))
+    for _ in 0..pairs {
+      sire = if rng.below(50) == 0 { none } else { rng.choice(sires) }
+      book.grow_by(2, Recorded { sire, dam: start - 1 - 2 * rng.below(min(3 * pairs, start / 2)) })
+    }
+  }
+
+  book
+}
+
 // Returns the same book with its last entry first.
 pub fn backward(book: [Recorded]) -> List<Recorded> {
   book.reversed().map(recorded => Recorded {
