@@ -54,7 +54,8 @@ test "inbreeding is the textbook's" (shape: Shape) {
 test "a generation with more sires than lanes is done in several batches" {
   book = sample_flocks.in_birth_order(Shape { seed: 1, size: 255, reach: 120, has_gaps: true })
   pedigree = Pedigree.new(book)
-  expect pedigree.generations.any(it => batch_bounds(pedigree.parents[it.start..it.end]).size > 2)
+  sires = Families.new(pedigree, pedigree.animals()).sires
+  expect sires.chunks_by(sire => sire.generation).any(generation => generation.size > lanes)
   expect_textbook_inbreeding(book)
 }
 

@@ -43,6 +43,14 @@ pub fn Pedigree.animal(self, entry: Entry) -> Animal { @animal_by_entry[entry] }
 
 pub fn Pedigree.parents_of(self, animal: Animal) -> Parents { @parents[Int(animal)] }
 
+pub fn Pedigree.animals(self) -> List<Animal> {
+  List.filled_by(@parents.size - 1, index => Animal(index + 1))
+}
+
+pub fn Pedigree.generation_of(self, animal: Animal) -> Size {
+  @generations.partition_point(generation => generation.end <= Int(animal))
+}
+
 fn entries_by_generation(book: [Recorded]) -> List<List<Entry>> {
   var groups = List<List<Entry>>()
   for entry, generation in generations.find(book) {

@@ -39,13 +39,15 @@ pub type Rounding = down | up
 // This rounds up, from inbreeding that was rounded down. So the variances give each animal at least
 // the kinship with itself that it should have, and so overstate every kinship if anything. The
 // bound relies on that.
-pub fn variance(parents: Parents, inbreeding: [Fraction]) -> Variance {
-  (variance_from(parents.sire, inbreeding) + variance_from(parents.dam, inbreeding)).ceil_div(8)
+pub fn variance(parents: Parents, inbreeding_of: fn(Animal) -> Fraction) -> Variance {
+  from_sire = variance_from(parents.sire, inbreeding_of(parents.sire))
+  from_dam = variance_from(parents.dam, inbreeding_of(parents.dam))
+  (from_sire + from_dam).ceil_div(8)
 }
 
 // Returns eight times one parent's part. An inbred parent's two copies are more often alike.
-fn variance_from(parent: Animal, inbreeding: [Fraction]) -> u64 {
-  if parent == unknown { 2 * one } else { one - inbreeding[Int(parent)] }
+fn variance_from(parent: Animal, inbreeding: Fraction) -> u64 {
+  if parent == unknown { 2 * one } else { one - inbreeding }
 }
 
 // The sources have to be members, and `variances` has to cover them and their ancestors.
