@@ -18,8 +18,16 @@ pub type Kinship {
   variances: List<Variance>,   // This is indexed by Animal.
 }
 
-pub fn Kinship.new(pedigree: Pedigree) -> Kinship {
-  families = Families.new(pedigree, pedigree.animals())
+pub fn Kinship.new(pedigree: Pedigree) -> Kinship { Kinship.among(pedigree, pedigree.animals()) }
+
+// Only finds the inbreeding that a trace from these animals needs, and leaves the rest at 0.
+pub fn Kinship.for_sources(pedigree: Pedigree, sources: [Animal]) -> Kinship {
+  Kinship.among(pedigree, pedigree.with_ancestors(sources).list())
+}
+
+// The lambs have to include all of their own ancestors.
+fn Kinship.among(pedigree: Pedigree, lambs: [Animal]) -> Kinship {
+  families = Families.new(pedigree, lambs)
   var inbreeding = List<Fraction>.filled(families.dams.size, 0)
   var variances: List<Variance> = [0]
   for generation, members in pedigree.generations {
@@ -47,9 +55,12 @@ pub fn Kinship.trace(self, ancestry: Ancestry, sources: [Animal], rounding: Roun
 }
 
 // The last bits can depend on which is the source, so commands go through the pairs module.
-pub fn Kinship.trace_pair(self, source: Animal, target: Animal) -> Fraction {
-  ancestry = Ancestry.of(@pedigree, [source, target])
-  @trace(ancestry, [source], :down).kinship(0, ancestry.slot(target))
+pub fn trace_pair(pedigree: Pedigree, source: Animal, target: Animal) -> Fraction {
+  // Only the ancestors that they share add to their kinship, so no other inbreeding matters.
+  of_target = pedigree.with_ancestors([target])
+  shared = pedigree.with_ancestors([source]).list().filter(animal => of_target.has(animal))
+  ancestry = Ancestry.of(pedigree, [source, target])
+  Kinship.among(pedigree, shared).trace(ancestry, [source], :down).kinship(0, ancestry.slot(target))
 }
 
 // One trace from the batch's sires reaches all of their mates.

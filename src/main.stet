@@ -72,20 +72,18 @@ fn main() -> u8 {
 fn run(options: Options) {
   flock = load(options.command.pedigree())
   warn_of_parents_without_rows(flock)
-  kinship = Kinship.new(flock.pedigree)
   report = Report { flock, gaps: Gaps.new(flock.pedigree, options.depth), places: options.places }
   io.with_stdout(write => match options.command {
-    :inbreeding(_) => report.write_inbreeding(kinship, write)
+    :inbreeding(_) => report.write_inbreeding(Kinship.new(flock.pedigree), write)
     :kinship(_, first, second) =>
-      report.write_kinship(kinship, find(flock, first), find(flock, second), write)
+      report.write_kinship(find(flock, first), find(flock, second), write)
     :matings(_, MatingOptions { limit, top }) => {
       rams = matings.available_rams(flock, report.gaps)
       if rams.is_empty() {
         fail Rejected { message: "no ram has yes in a column named available" }
       }
 
-      advice =
-        matings.rank(flock, kinship, rams, Request { limit: limit.value, top }, cores.count())
+      advice = matings.rank(flock, rams, Request { limit: limit.value, top }, cores.count())
       report.write_matings(advice, write)
     }
   })

@@ -37,13 +37,7 @@ pub fn available_rams(flock: Flock, gaps: Gaps) -> List<Entry> {
 }
 
 // The ewes are in the book's order. They're offered the rams in the same order for any `threads`.
-pub fn rank(
-  flock: Flock,
-  kinship: Kinship,
-  rams: [Entry],
-  request: Request,
-  threads: Int,
-) -> List<Advice> {
+pub fn rank(flock: Flock, rams: [Entry], request: Request, threads: Int) -> List<Advice> {
   require threads >= 1
 
   // No mating is above the limit, or with a ram that wasn't among those given.
@@ -60,6 +54,7 @@ pub fn rank(
     }
   }
 
+  kinship = Kinship.for_sources(flock.pedigree, animals(flock, rams))
   ewes = animals(flock, advice.map(each => each.ewe))
   ancestry = Ancestry.of(flock.pedigree, ewes + animals(flock, rams))
   for start in 0..rams.size by threads * lanes {

@@ -11,7 +11,7 @@ type Few = Int where 1 <= it <= 5
 fn advise(book: [Recorded], request: Request, threads: Int) -> List<Advice> {
   flock = Flock.read(sample_flocks.as_csv(book))
   rams = available_rams(flock, Gaps.new(flock.pedigree, 3))
-  rank(flock, Kinship.new(flock.pedigree), rams, request, threads)
+  rank(flock, rams, request, threads)
 }
 
 fn entries(book: [Recorded]) -> List<Entry> { List.filled_by(book.size, entry => entry) }
@@ -81,11 +81,10 @@ test "where rounding matters, each value is still the pair's kinship on any numb
   }
 
   flock = Flock.read(sample_flocks.as_csv(book))
-  kinship = Kinship.new(flock.pedigree)
   for Advice { ewe, shortlist } in advice.last_items(3) {
     expect shortlist.matings.size == 85
     for mating in shortlist.matings {
-      expect mating.kinship == pairs.kinship_between(flock, kinship, ewe, mating.ram)
+      expect mating.kinship == pairs.kinship_between(flock, ewe, mating.ram)
     }
   }
 }

@@ -6,16 +6,15 @@
 import ./flock { Flock }
 import ./fraction { Fraction }
 import ./generations { Entry }
-import ./kinship { Kinship }
+import ./kinship
 
-pub fn kinship_between(flock: Flock, kinship: Kinship, first: Entry, second: Entry) -> Fraction {
+pub fn kinship_between(flock: Flock, first: Entry, second: Entry) -> Fraction {
   (source, target) = direction(flock, first, second)
-  kinship.trace_pair(flock.pedigree.animal(source), flock.pedigree.animal(target))
+  kinship.trace_pair(flock.pedigree, flock.pedigree.animal(source), flock.pedigree.animal(target))
 }
 
-pub proof fn is_the_same_both_ways(flock: Flock, kinship: Kinship, first: Entry, second: Entry) {
-  claim kinship_between(flock, kinship, first, second)
-    == kinship_between(flock, kinship, second, first)
+pub proof fn is_the_same_both_ways(flock: Flock, first: Entry, second: Entry) {
+  claim kinship_between(flock, first, second) == kinship_between(flock, second, first)
 }
 
 fn direction(flock: Flock, first: Entry, second: Entry) -> (Entry, Entry) {

@@ -1,3 +1,4 @@
+import ./kinship { Kinship }
 import ./plain_kinship { PlainKinship }
 import ./sample_flocks { Shape }
 import ./textbook
@@ -6,12 +7,11 @@ test "kinship is the textbook's, and the same both ways" (shape: Shape, picks: [
   book = sample_flocks.in_birth_order(shape)
   if book.is_empty() { return }
   flock = Flock.read(sample_flocks.as_csv(book))
-  kinship = Kinship.new(flock.pedigree)
   pairs = textbook.kinship_table(book)
   for (first_pick, second_pick) in picks {
     (first, second) = (Int(first_pick) % book.size, Int(second_pick) % book.size)
-    found = kinship_between(flock, kinship, first, second)
-    expect found == kinship_between(flock, kinship, second, first)
+    found = kinship_between(flock, first, second)
+    expect found == kinship_between(flock, second, first)
 
     is_exact = flock.pedigree.generations.size <= 30
     expect (Int(found) - pairs[first][second]).abs() <= if is_exact { 0 } else { 1000 }
@@ -21,15 +21,16 @@ test "kinship is the textbook's, and the same both ways" (shape: Shape, picks: [
 test "where rounding matters, a lamb's inbreeding is still its parents' kinship to the last bit" {
   book = sample_flocks.in_birth_order(sample_flocks.deep)
   flock = Flock.read(sample_flocks.as_csv(book))
-  kinship = Kinship.new(flock.pedigree)
+  whole_flock = Kinship.new(flock.pedigree)
   var does_direction_matter = false
   for lamb, recorded in book {
     (some(sire), some(dam)) = (recorded.sire, recorded.dam) else continue
-    inbreeding = kinship.inbreeding_of(flock.pedigree.animal(lamb))
-    expect kinship_between(flock, kinship, sire, dam) == inbreeding
-    expect kinship_between(flock, kinship, dam, sire) == inbreeding
+    inbreeding = whole_flock.inbreeding_of(flock.pedigree.animal(lamb))
+    expect kinship_between(flock, sire, dam) == inbreeding
+    expect kinship_between(flock, dam, sire) == inbreeding
 
-    from_dam = kinship.trace_pair(flock.pedigree.animal(dam), flock.pedigree.animal(sire))
+    from_dam =
+      kinship.trace_pair(flock.pedigree, flock.pedigree.animal(dam), flock.pedigree.animal(sire))
     if from_dam != inbreeding { does_direction_matter = true }
   }
 
@@ -40,11 +41,10 @@ test "kinship is the plain method's, to the last bit" (shape: Shape, picks: [(u8
   book = sample_flocks.in_birth_order(shape)
   if book.is_empty() { return }
   flock = Flock.read(sample_flocks.as_csv(book))
-  kinship = Kinship.new(flock.pedigree)
   plain = PlainKinship.new(book)
   for (first_pick, second_pick) in picks {
     (first, second) = (Int(first_pick) % book.size, Int(second_pick) % book.size)
     (source, target) = direction(flock, first, second)
-    expect kinship_between(flock, kinship, first, second) == plain.trace(source, :down)[target]
+    expect kinship_between(flock, first, second) == plain.trace(source, :down)[target]
   }
 }

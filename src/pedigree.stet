@@ -2,6 +2,7 @@
 //
 // Animals are numbered from 1, by generation, then by sire, then by dam. So parents come before
 // their offspring, and a sire's lambs of one generation are side by side, as are full siblings.
+import ./animal_set { AnimalSet }
 import ./generations { Entry, Recorded }
 
 // Two numbers have to fit in one sort key.
@@ -45,6 +46,24 @@ pub fn Pedigree.parents_of(self, animal: Animal) -> Parents { @parents[Int(anima
 
 pub fn Pedigree.animals(self) -> List<Animal> {
   List.filled_by(@parents.size - 1, index => Animal(index + 1))
+}
+
+// Returns the animals and all of their ancestors.
+pub fn Pedigree.with_ancestors(self, animals: [Animal]) -> AnimalSet {
+  var found = AnimalSet.new(@parents.size), waiting = List<Animal>()
+  for animal in animals {
+    if animal != unknown and found.add(animal) { waiting.push(animal) }
+  }
+
+  // Going a generation at a time lets the processor fetch many animals' parents at once.
+  while not waiting.is_empty() {
+    for parents in waiting.take().map(animal => @parents_of(animal)) {
+      if parents.sire != unknown and found.add(parents.sire) { waiting.push(parents.sire) }
+      if parents.dam != unknown and found.add(parents.dam) { waiting.push(parents.dam) }
+    }
+  }
+
+  found
 }
 
 pub fn Pedigree.generation_of(self, animal: Animal) -> Size {

@@ -26,3 +26,17 @@ test "parents are in earlier generations, and siblings are side by side" (shape:
 
   expect next == pedigree.parents.size
 }
+
+fn add_with_ancestors(pedigree: Pedigree, animal: Animal, edit found: Set<Animal>) {
+  if animal == unknown or not found.add(animal) { return }
+  add_with_ancestors(pedigree, pedigree.parents_of(animal).sire, edit found)
+  add_with_ancestors(pedigree, pedigree.parents_of(animal).dam, edit found)
+}
+
+test "it finds the animals, their ancestors and nobody else" (shape: Shape, picks: List<u8>) {
+  pedigree = Pedigree.new(sample_flocks.in_birth_order(shape))
+  animals = picks.map(pick => Animal(Int(pick) % pedigree.parents.size))
+  var expected = Set<Animal>()
+  for animal in animals { add_with_ancestors(pedigree, animal, edit expected) }
+  expect pedigree.with_ancestors(animals).list() == expected.keys().sorted()
+}

@@ -25,14 +25,8 @@ pub fn Report.write_inbreeding(self, kinship: Kinship, write: fn([u8]) fails io.
   })
 }
 
-pub fn Report.write_kinship(
-  self,
-  kinship: Kinship,
-  first: Entry,
-  second: Entry,
-  write: fn([u8]) fails io.Error,
-) {
-  value = pairs.kinship_between(@flock, kinship, first, second)
+pub fn Report.write_kinship(self, first: Entry, second: Entry, write: fn([u8]) fails io.Error) {
+  value = pairs.kinship_between(@flock, first, second)
   note = joined(@gap_note(first), @gap_note(second))
   var out = "first,second,kinship,note\n"
   add_row(edit out, [@id(first), @id(second), @number(value), note])
