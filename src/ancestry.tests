@@ -1,23 +1,53 @@
+import ./generations { Recorded }
 import ./sample_flocks { Shape }
 
-fn add_with_ancestors(pedigree: Pedigree, animal: Animal, edit found: Set<Animal>) {
-  if found.has(animal) { return }
-  found.add(animal)
-  add_with_ancestors(pedigree, pedigree.parents_of(animal).sire, edit found)
-  add_with_ancestors(pedigree, pedigree.parents_of(animal).dam, edit found)
+// Checks that each member's steps are its maternal line, and that parents come first.
+fn expect_true_to_pedigree(ancestry: Ancestry) {
+  for slot in 1..ancestry.members.size {
+    member = ancestry.members[slot]
+    var dam = ancestry.animal_in(member.foremother)
+    for step in Int(member.first_step)..member.end_step() {
+      parents = ancestry.pedigree.parents_of(ancestry.animals[step])
+      expect parents.dam == dam and parents.sire == ancestry.animal_in(ancestry.sires[step])
+      expect member.foremother < slot
+        and ancestry.sires[step] < slot
+        and ancestry.heirs[step] == slot
+      dam = ancestry.animals[step]
+    }
+
+    expect ancestry.slot(dam) == slot
+  }
 }
 
-test "it holds the animals, their ancestors and nobody else" (shape: Shape, picks: List<u8>) {
-  pedigree = Pedigree.new(sample_flocks.in_birth_order(shape))
-  animals = picks.map(pick => Animal(Int(pick) % pedigree.parents.size))
-  var expected = Set.of([unknown])
-  for animal in animals { add_with_ancestors(pedigree, animal, edit expected) }
+fn Ancestry.animal_in(self, slot: Slot) -> Animal { @animals[@members[slot].end_step() - 1] }
 
-  ancestry = Ancestry.of(pedigree, animals)
-  expect ancestry.members.map(member => member.animal) == expected.keys().sorted()
-  for slot, member in ancestry.members {
-    expect ancestry.slot(member.animal) == slot
-    expect ancestry.members[member.sire].animal == pedigree.parents_of(member.animal).sire
-    expect ancestry.members[member.dam].animal == pedigree.parents_of(member.animal).dam
-  }
+test "it holds the sources, their ancestors and nobody else" (shape: Shape, picks: List<u8>) {
+  pedigree = Pedigree.new(sample_flocks.in_birth_order(shape))
+  sources = picks.map(pick => Animal(Int(pick) % pedigree.parents.size))
+  lambs = pedigree.with_ancestors(sources).list()
+  ancestry = Ancestry.new(pedigree, sources, lambs)
+  expect_true_to_pedigree(ancestry)
+  expect ancestry.animals.sorted() == [unknown] + lambs
+  expect sources.all(source => ancestry.is_member(source))
+}
+
+test "a ewe who leads to one sire is only a step, and one who leads to none is left out" {
+  pedigree = Pedigree.new([
+    Recorded {},
+    Recorded { dam: 0 },
+    Recorded { dam: 0 },
+    Recorded { sire: 1, dam: 2 },
+  ])
+
+  ancestry = Ancestry.new(pedigree, [], pedigree.animals())
+  expect ancestry.members.size == 2
+  expect ancestry.animals == [unknown, pedigree.animal(0), pedigree.animal(1)]
+}
+
+test "a long maternal line is cut by members" {
+  book = List.filled_by(300, entry => Recorded { dam: if entry > 0 { entry - 1 } else { none } })
+  pedigree = Pedigree.new(book)
+  ancestry = Ancestry.new(pedigree, [pedigree.animal(299)], pedigree.animals())
+  expect_true_to_pedigree(ancestry)
+  expect ancestry.members.map(member => Int(member.steps)) == [1, 64, 64, 64, 64, 44]
 }

@@ -8,76 +8,114 @@ import parallel
 import ./ancestry { Ancestry }
 import ./families { Families, Sire }
 import ./fraction { Fraction }
+import ./lines { Lines }
 import ./pedigree { Animal, Pedigree }
-import ./tracing { Rounding, Trace, Variance, lanes }
+import ./routes { Ends, Route, Routes, most_routes }
+import ./tracing { Lane, Trace, Variance, lanes }
+
+pub type Threads = Int where it >= 1
 
 pub type Kinship {
-  pedigree: read Pedigree,
   families: Families,
   inbreeding: List<Fraction>,  // This is indexed by Family.
-  variances: List<Variance>,   // This is indexed by Animal.
 }
 
-pub fn Kinship.new(pedigree: Pedigree) -> Kinship { Kinship.among(pedigree, pedigree.animals()) }
+pub fn Kinship.new(pedigree: Pedigree, threads: Threads = 1) -> Kinship {
+  Kinship.among(pedigree, pedigree.animals(), threads)
+}
 
 // Only finds the inbreeding that a trace from these animals needs, and leaves the rest at 0.
-pub fn Kinship.for_sources(pedigree: Pedigree, sources: [Animal]) -> Kinship {
-  Kinship.among(pedigree, pedigree.with_ancestors(sources).list())
+pub fn Kinship.for_sources(pedigree: Pedigree, sources: [Animal], threads: Threads) -> Kinship {
+  Kinship.among(pedigree, pedigree.with_ancestors(sources).list(), threads)
 }
 
+// One thread's part of a generation.
+type Worker { trace: Trace, results: List<Fraction> = [] }
+
 // The lambs have to include all of their own ancestors.
-fn Kinship.among(pedigree: Pedigree, lambs: [Animal]) -> Kinship {
+fn Kinship.among(pedigree: Pedigree, take lambs: List<Animal>, threads: Threads) -> Kinship {
   families = Families.new(pedigree, lambs)
-  var inbreeding = List<Fraction>.filled(families.dams.size, 0)
-  var variances: List<Variance> = [0]
-  for generation, members in pedigree.generations {
-    for parents in pedigree.parents[members.start..members.end] {
-      variances.push(tracing.variance(parents, parent => inbreeding[families.family_of(parent)]))
+  ancestry = Ancestry.new(pedigree, [], lambs)
+  lambs = []
+  var kinship = Kinship { inbreeding: List.filled(families.dams.size, 0), families }
+  var variances = List<Variance>(), workers = List<Worker>()
+  for sires in kinship.families.sires.chunks_by(sire => sire.generation) {
+    youngest = sires.map(sire => ancestry.slot(sire.animal)).max() else 0
+    for animal in ancestry.animals[variances.size..ancestry.members[youngest].end_step()] {
+      variances.push(kinship.variance(pedigree, animal))
     }
 
-    sires = families.sires.filter(sire => sire.generation == generation)
-    batches = sires.chunks(lanes).list()
-    bounds = batches.map(batch => Int(batch[0].start)) + [sires.last()?.end else 0]
-    parallel.parts(edit inbreeding, bounds, (batch, edit results) => {
-      fill_batch(pedigree, variances, families, batches[batch], edit results)
+    batch_count = sires.size.ceil_div(lanes)
+    worker_count = min(threads, batch_count)
+    while workers.size < worker_count { workers.push(Worker { trace: Trace.new(ancestry) }) }
+    workers[..worker_count].parallel_each((index, edit worker) => {
+      share = sires[sires.size * index / worker_count..sires.size * (index + 1) / worker_count]
+      worker.results.clear()
+      for group in share.chunks(most_routes * lanes) {
+        worker.trace_sires(ancestry, variances, kinship.families.dams, group)
+      }
     })
+
+    var family = sires[0].start
+    for worker in workers[..worker_count] {
+      kinship.inbreeding[family..family + worker.results.size].copy_from(worker.results)
+      family += worker.results.size
+    }
   }
 
-  Kinship { pedigree, families, inbreeding, variances }
+  kinship
+}
+
+fn Worker.trace_sires(
+  edit self,
+  ancestry: Ancestry,
+  variances: [Variance],
+  dams: [Animal],
+  sires: [Sire],
+) {
+  batches = sires.chunks(lanes).list()
+  mates = batches.map(batch => Lines.new(ancestry, dams[batch[0].start..batch[batch.size - 1].end]))
+  routes = Routes.new(ancestry, List.filled_by(batches.size, index => Ends {
+    sources: batches[index].map(sire => ancestry.slot(sire.animal)),
+    targets: mates[index].members(),
+  }))
+
+  for index, batch in batches {
+    var mate_lanes = List<Lane>()
+    for lane, sire in batch { mate_lanes.grow_by(sire.end - sire.start, lane) }
+    route = routes.route(index)
+    @results.append(@trace.find_pairs(ancestry, variances, route, mates[index], mate_lanes))
+  }
 }
 
 pub fn Kinship.inbreeding_of(self, animal: Animal) -> Fraction {
   @inbreeding[@families.family_of(animal)]
 }
 
-pub fn Kinship.trace(self, ancestry: Ancestry, sources: [Animal], rounding: Rounding) -> Trace {
-  Trace.new(ancestry, @variances, sources, rounding)
+fn Kinship.variance(self, pedigree: Pedigree, animal: Animal) -> Variance {
+  tracing.variance(pedigree.parents_of(animal), parent => @inbreeding_of(parent))
+}
+
+// Returns the variance of each of the ancestry's steps.
+pub fn Kinship.variances(self, ancestry: Ancestry) -> List<Variance> {
+  parallel.map(ancestry.animals, animal => @variance(ancestry.pedigree, animal))
 }
 
 // The last bits can depend on which is the source, so commands go through the pairs module.
-pub fn trace_pair(pedigree: Pedigree, source: Animal, target: Animal) -> Fraction {
+pub fn trace_pair(
+  pedigree: Pedigree,
+  source: Animal,
+  target: Animal,
+  threads: Threads = 1,
+) -> Fraction {
   // Only the ancestors that they share add to their kinship, so no other inbreeding matters.
   of_target = pedigree.with_ancestors([target])
   shared = pedigree.with_ancestors([source]).list().filter(animal => of_target.has(animal))
-  ancestry = Ancestry.of(pedigree, [source, target])
-  Kinship.among(pedigree, shared).trace(ancestry, [source], :down).kinship(0, ancestry.slot(target))
-}
+  kinship = Kinship.among(pedigree, shared, threads)
 
-// One trace from the batch's sires reaches all of their mates.
-fn fill_batch(
-  pedigree: Pedigree,
-  variances: [Variance],
-  families: Families,
-  sires: [Sire],
-  edit results: [Fraction],
-) {
-  first = sires[0].start
-  sources = sires.map(sire => sire.animal)
-  ancestry = Ancestry.of(pedigree, sources + families.dams[first..first + results.size])
-  trace = Trace.new(ancestry, variances, sources, :down)
-  for lane, sire in sires {
-    for family in sire.start..sire.end {
-      results[family - first] = trace.kinship(lane, ancestry.slot(families.dams[family]))
-    }
-  }
+  ancestry = Ancestry.new(pedigree, [source], pedigree.with_ancestors([source, target]).list())
+  line = Lines.new(ancestry, [target])
+  route = Route.new(ancestry, Ends { sources: [ancestry.slot(source)], targets: line.members() })
+  var trace = Trace.new(ancestry)
+  trace.find_pairs(ancestry, kinship.variances(ancestry), route, line, [0])[0]
 }

@@ -4,9 +4,9 @@ import ./plain_kinship { PlainKinship }
 import ./sample_flocks { Shape }
 import ./textbook
 
-fn inbreeding_by_entry(book: [Recorded]) -> List<Fraction> {
+fn inbreeding_by_entry(book: [Recorded], threads: Threads = 1) -> List<Fraction> {
   pedigree = Pedigree.new(book)
-  kinship = Kinship.new(pedigree)
+  kinship = Kinship.new(pedigree, threads)
   List.filled_by(book.size, entry => kinship.inbreeding_of(pedigree.animal(entry)))
 }
 
@@ -75,13 +75,17 @@ test "a trace that rounds up is never below the true kinship, and is close to it
   book = sample_flocks.in_birth_order(Shape { ..sample_flocks.deep, seed, has_gaps })
   pedigree = Pedigree.new(book)
   animals = List.filled_by(book.size, entry => pedigree.animal(entry))
-  ancestry = Ancestry.of(pedigree, animals)
   first = book.size - lanes
-  trace = Kinship.new(pedigree).trace(ancestry, animals[first..], :up)
+  ancestry = Ancestry.new(pedigree, animals[first..], pedigree.animals(), animals)
+  lines = Lines.new(ancestry, animals)
+  ends = Ends { sources: animals[first..].map(ram => ancestry.slot(ram)), targets: lines.members() }
+  var trace = Trace.new(ancestry)
+  trace.run(ancestry, Kinship.new(pedigree).variances(ancestry), Route.new(ancestry, ends), :up)
+  kinships = trace.kinships(lines)
   pairs = textbook.fine_table(book)
   for lane in 0..lanes {
-    for entry, animal in animals {
-      excess = (i128(trace.kinship(lane, ancestry.slot(animal))) << 60) - pairs[first + lane][entry]
+    for entry, row in kinships {
+      excess = (i128(tracing.at_most_one(row[lane])) << 60) - pairs[first + lane][entry]
       expect 0 <= excess <= i128(1000) << 60
     }
   }
@@ -94,5 +98,6 @@ test "inbreeding is the plain method's, to the last bit" (shape: Shape) {
 
 test "a large flock's inbreeding is the plain method's" {
   book = sample_flocks.closed_breed(each(sample_flocks.large_breeds))
-  expect inbreeding_by_entry(book) == PlainKinship.new(book).inbreeding
+  expected = PlainKinship.new(book).inbreeding
+  for threads in [1, 3, 64] { expect inbreeding_by_entry(book, threads) == expected }
 }

@@ -8,6 +8,7 @@ import ./gaps { Depth, Gaps }
 import ./generations { Entry }
 import ./kinship { Kinship }
 import ./matings { Request }
+import ./pairs
 import ./report { Report }
 import ./shortlist { Capacity }
 
@@ -74,9 +75,12 @@ fn run(options: Options) {
   warn_of_parents_without_rows(flock)
   report = Report { flock, gaps: Gaps.new(flock.pedigree, options.depth), places: options.places }
   io.with_stdout(write => match options.command {
-    :inbreeding(_) => report.write_inbreeding(Kinship.new(flock.pedigree), write)
-    :kinship(_, first, second) =>
-      report.write_kinship(find(flock, first), find(flock, second), write)
+    :inbreeding(_) => report.write_inbreeding(Kinship.new(flock.pedigree, cores.count()), write)
+    :kinship(_, first_id, second_id) => {
+      (first, second) = (find(flock, first_id), find(flock, second_id))
+      value = pairs.kinship_between(flock, first, second, cores.count())
+      report.write_kinship(first, second, value, write)
+    }
     :matings(_, MatingOptions { limit, top }) => {
       rams = matings.available_rams(flock, report.gaps)
       if rams.is_empty() {

@@ -1,7 +1,7 @@
 // Ranks the available rams for every ewe.
 //
 // Each thread traces a batch of rams to all of the ewes. Those rams are then offered to each ewe's
-// shortlist, and the traces are dropped before the next round begins.
+// shortlist, and the traces are reused for the next round.
 import parallel
 import ./ancestry { Ancestry }
 import ./flock { Flock }
@@ -9,9 +9,11 @@ import ./fraction { Fraction }
 import ./gaps { Gaps }
 import ./generations { Entry }
 import ./kinship { Kinship }
+import ./lines { Lines }
+import ./routes { Ends, Route }
 import ./pedigree { Animal }
 import ./shortlist { Capacity, Mating, Shortlist }
-import ./tracing { Trace, lanes }
+import ./tracing { Trace, at_most_one, lanes }
 
 pub data Advice { ewe: Entry, shortlist: Shortlist }
 
@@ -19,6 +21,9 @@ pub data Request { limit: Fraction, top: Capacity }
 
 // A value that was rounded down could slip under the limit, so its upper bound has to pass too.
 type Traces { values: Trace, upper_bounds: Trace }
+
+// This many ewes' kinships with a batch of rams fit in the fastest cache.
+const group_size = 128
 
 // Returns the rams in the order that breaks ties. The one whose ancestry is better known is first,
 // since his kinship is less likely to be understated.
@@ -41,7 +46,7 @@ pub fn rank(flock: Flock, rams: [Entry], request: Request, threads: Int) -> List
   require threads >= 1
 
   // No mating is above the limit, or with a ram that wasn't among those given.
-  claim every each in result {
+  tested claim every each in result {
     every mating in each.shortlist.matings {
       mating.kinship <= request.limit and rams.has(mating.ram)
     }
@@ -54,47 +59,49 @@ pub fn rank(flock: Flock, rams: [Entry], request: Request, threads: Int) -> List
     }
   }
 
-  kinship = Kinship.for_sources(flock.pedigree, animals(flock, rams))
-  ewes = animals(flock, advice.map(each => each.ewe))
-  ancestry = Ancestry.of(flock.pedigree, ewes + animals(flock, rams))
-  for start in 0..rams.size by threads * lanes {
-    invariant every listed in advice { is_allowed(listed.shortlist, request.limit, rams) }
+  pedigree = flock.pedigree
+  (sires, ewes) = (animals(flock, rams), animals(flock, advice.map(each => each.ewe)))
+  kinship = Kinship.for_sources(pedigree, sires, threads)
+  ancestry = Ancestry.new(pedigree, sires, pedigree.with_ancestors(sires + ewes).list(), ewes)
+  variances = kinship.variances(ancestry)
+  groups = parallel.map(ewes.chunks(group_size).list(), group => Lines.new(ancestry, group))
+  targets = groups.flat_map(group => group.members())
+  var traces = List.filled_by(min(threads, rams.size.ceil_div(lanes)), _ => Traces {
+    values: Trace.new(ancestry),
+    upper_bounds: Trace.new(ancestry),
+  })
 
+  for start in 0..rams.size by threads * lanes {
     round = rams[start..].first_items(threads * lanes)
-    batches = round.chunks(lanes).list()
-    traces = parallel.map(batches, batch => {
-      sources = animals(flock, batch)
-      Traces {
-        values: kinship.trace(ancestry, sources, :down),
-        upper_bounds: kinship.trace(ancestry, sources, :up),
-      }
+    traces[..round.size.ceil_div(lanes)].parallel_each((batch, edit each) => {
+      sources = sires[start + batch * lanes..].first_items(lanes).map(sire => ancestry.slot(sire))
+      route = Route.new(ancestry, Ends { sources, targets: copy targets })
+      each.values.run(ancestry, variances, route, :down)
+      each.upper_bounds.run(ancestry, variances, route, :up)
     })
 
-    advice.parallel_each((index, edit each) => {
-      offer_round(edit each.shortlist, round, traces, ancestry.slot(ewes[index]))
+    advice.parallel_chunks(group_size, (first, edit group) => {
+      offer_round(edit group, groups[first / group_size], round, traces)
     })
   }
 
   advice
 }
 
-fn offer_round(edit shortlist: Shortlist, rams: [Entry], traces: [Traces], ewe: ancestry.Slot) {
-  claim shortlist.limit == old shortlist.limit
-  claim every kept in shortlist.matings { rams.has(kept.ram) or (old shortlist.matings).has(kept) }
-
-  for index, ram in rams {
-    Traces { values, upper_bounds } = traces[index / lanes]
-    lane = index % lanes
-    if upper_bounds.kinship(lane, ewe) <= shortlist.limit {
-      shortlist.offer(Mating { ram, kinship: values.kinship(lane, ewe) })
+fn offer_round(edit advice: [Advice], ewes: Lines, rams: [Entry], traces: [Traces]) {
+  for batch in 0..rams.size.ceil_div(lanes) {
+    values = traces[batch].values.kinships(ewes)
+    upper_bounds = traces[batch].upper_bounds.kinships(ewes)
+    for index, edit each in advice {
+      for lane, ram in rams[batch * lanes..].first_items(lanes) {
+        if at_most_one(upper_bounds[index][lane]) <= each.shortlist.limit {
+          each.shortlist.offer(Mating { ram, kinship: at_most_one(values[index][lane]) })
+        }
+      }
     }
   }
 }
 
 fn animals(flock: Flock, entries: [Entry]) -> List<Animal> {
   entries.map(entry => flock.pedigree.animal(entry))
-}
-
-spec fn is_allowed(shortlist: Shortlist, limit: Fraction, rams: [Entry]) -> Bool {
-  shortlist.limit == limit and every mating in shortlist.matings { rams.has(mating.ram) }
 }

@@ -131,3 +131,13 @@ test "a rounded kinship that's close to the limit is decided by its upper bound"
   book = sample_flocks.in_birth_order(sample_flocks.deep)
   expect_plain_ranking(book, each(1, 3, 41), each(0, 3, 30), 1000, 2)
 }
+
+test "a large flock's ranking is the plain method's" {
+  expect_plain_ranking(
+    sample_flocks.closed_breed(sample_flocks.Breed { years: 12, lambs_a_year: 40, rams_a_year: 3 }),
+    7,
+    0,
+    3,
+    3,
+  )
+}

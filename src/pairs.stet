@@ -6,15 +6,26 @@
 import ./flock { Flock }
 import ./fraction { Fraction }
 import ./generations { Entry }
-import ./kinship
+import ./kinship { Threads }
 
-pub fn kinship_between(flock: Flock, first: Entry, second: Entry) -> Fraction {
+pub fn kinship_between(
+  flock: Flock,
+  first: Entry,
+  second: Entry,
+  threads: Threads = 1,
+) -> Fraction {
   (source, target) = direction(flock, first, second)
-  kinship.trace_pair(flock.pedigree, flock.pedigree.animal(source), flock.pedigree.animal(target))
+  kinship.trace_pair(
+    flock.pedigree,
+    flock.pedigree.animal(source),
+    flock.pedigree.animal(target),
+    threads,
+  )
 }
 
-pub proof fn is_the_same_both_ways(flock: Flock, first: Entry, second: Entry) {
-  claim kinship_between(flock, first, second) == kinship_between(flock, second, first)
+pub proof fn is_the_same_both_ways(flock: Flock, first: Entry, second: Entry, threads: Threads) {
+  claim kinship_between(flock, first, second, threads)
+    == kinship_between(flock, second, first, threads)
 }
 
 fn direction(flock: Flock, first: Entry, second: Entry) -> (Entry, Entry) {

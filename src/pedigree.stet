@@ -66,6 +66,8 @@ pub fn Pedigree.with_ancestors(self, animals: [Animal]) -> AnimalSet {
   found
 }
 
+pub fn Pedigree.generation_count(self) -> Size { @generations.size }
+
 pub fn Pedigree.generation_of(self, animal: Animal) -> Size {
   @generations.partition_point(generation => generation.end <= Int(animal))
 }

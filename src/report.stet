@@ -8,7 +8,6 @@ import ./gaps { Gaps }
 import ./generations { Entry }
 import ./kinship { Kinship }
 import ./matings { Advice }
-import ./pairs
 
 pub data Report { flock: read Flock, gaps: Gaps, places: Places }
 
@@ -25,8 +24,13 @@ pub fn Report.write_inbreeding(self, kinship: Kinship, write: fn([u8]) fails io.
   })
 }
 
-pub fn Report.write_kinship(self, first: Entry, second: Entry, write: fn([u8]) fails io.Error) {
-  value = pairs.kinship_between(@flock, first, second)
+pub fn Report.write_kinship(
+  self,
+  first: Entry,
+  second: Entry,
+  value: Fraction,
+  write: fn([u8]) fails io.Error,
+) {
   note = joined(@gap_note(first), @gap_note(second))
   var out = "first,second,kinship,note\n"
   add_row(edit out, [@id(first), @id(second), @number(value), note])

@@ -12,9 +12,12 @@
 // Each source has a lane of its own in a row of numbers, so one visit to an ancestor serves them
 // all. Lanes never mix, and a member's value depends only on its own ancestors and the source's. So
 // a pair gets the same bits whichever other animals are traced with it.
-import ./ancestry { Ancestry, Member }
-import ./fraction { Fraction, binary_places, one }
+import cpu/simd512
+import ./ancestry { Ancestry, Member, Slot }
+import ./fraction { Fraction, one }
+import ./lines { Lines }
 import ./pedigree { Animal, Parents, unknown }
+import ./routes { Route }
 
 pub const lanes = 16
 
@@ -24,15 +27,18 @@ pub type Lane = Int where 0 <= it < lanes
 // the luck of which gene copies they passed on. It's known as the Mendelian sampling variance.
 pub type Variance = u64 where it <= one / 2
 
-// A sire's offspring are side by side, so his row stays in the cache. The dams' rows are scattered,
-// and are fetched this many members early.
-const look_ahead = 16
+// A share or a kinship is at most 1, give or take rounding. With this much room to spare, the sums
+// along a maternal line can't overflow, and only need to be checked when they're stored.
+type Value = u64 where it < 2 * one
+type Sum = u64 where it < 8 * one
 
-type Row = [u64; lanes]
+pub type Row = [Value; lanes]
+type Sums = [Sum; lanes]
 
-pub type Trace { rows: List<Row> }
+// The rows are reused from one trace to the next. Those that are off its route hold stale numbers.
+pub type Trace { rows: List<Row>, rounding: Rounding = :down }
 
-// Values are exact for 30 generations. After that, what's shown is rounded down, and a trace that
+// u64s are exact for 30 generations. After that, what's shown is rounded down, and a trace that
 // rounds up gives a bound that's never below the true kinship.
 pub type Rounding = down | up
 
@@ -50,75 +56,224 @@ fn variance_from(parent: Animal, inbreeding: Fraction) -> u64 {
   if parent == unknown { 2 * one } else { one - inbreeding }
 }
 
-// The sources have to be members, and `variances` has to cover them and their ancestors.
-pub fn Trace.new(
+pub fn Trace.new(ancestry: Ancestry) -> Trace {
+  Trace { rows: List.filled(ancestry.members.size, [0; lanes]) }
+}
+
+// Afterward, `kinships` has the answers for the route's targets.
+pub fn Trace.run(
+  edit self,
   ancestry: Ancestry,
   variances: [Variance],
-  sources: [Animal],
+  route: Route,
   rounding: Rounding,
-) -> Trace {
-  require sources.size <= lanes
-
-  var rows = List<Row>.filled(ancestry.members.size, [0; lanes])
-  for lane, source in sources { rows[ancestry.slot(source)][lane] = one }
-  pass_up(ancestry.members, variances, rounding, edit rows)
-  pass_down(ancestry.members, rounding, edit rows)
-  Trace { rows }
+) {
+  @go_up(ancestry, route, rounding)
+  @go_down(ancestry, route, variances)
 }
 
-// Returns the kinship of the source in that lane with the member in that slot.
-pub fn Trace.kinship(self, lane: Lane, slot: ancestry.Slot) -> Fraction {
-  // The true value is at most 1. In a line that's been inbred for hundreds of generations it's so
-  // close to 1 that rounding could carry the sum past it.
-  min(@rows[slot][lane], one)
+// Finds the share of each source's genes that comes from each of its ancestors.
+fn Trace.go_up(edit self, ancestry: Ancestry, route: Route, rounding: Rounding) {
+  @rounding = rounding
+  clear(edit @rows, route.up)
+  for lane, source in route.sources { @rows[source][lane] = one }
+  pass_up(ancestry.members, ancestry.sires, route.up, rounding, edit @rows)
+  @rows[0] = [0; lanes]
 }
 
-// Hands half of each member's shares to each of its parents, and then weighs them by its variance.
-simd fn pass_up(members: [Member], variances: [Variance], rounding: Rounding, edit rows: [Row]) {
-  require rows.size == members.size
+// Turns the shares into kinship. `variances` has to cover the steps of the sources' ancestors.
+fn Trace.go_down(edit self, ancestry: Ancestry, route: Route, variances: [Variance]) {
+  pass_down(ancestry.members, ancestry.sires, variances, route, @rounding, edit @rows)
+}
 
-  for slot in reverse 1..members.size {
-    if slot >= look_ahead {
-      upcoming = members[slot - look_ahead]
-      rows.prefetch(upcoming.dam)
-      variances.prefetch(Int(upcoming.animal))
-    }
+// Does a whole trace, and finds each target's kinship with the source in that target's lane.
+pub fn Trace.find_pairs(
+  edit self,
+  ancestry: Ancestry,
+  variances: [Variance],
+  route: Route,
+  targets: Lines,
+  target_lanes: [Lane],
+) -> List<Fraction> {
+  @go_up(ancestry, route, :down)
 
-    shares = rows[slot]
-    var any_share: u64 = 0
-    for lane in 0..lanes { any_share |= shares[lane] }
-    if any_share == 0 { continue }
+  // A ewe on a target's line may be its source's ancestor too. Her share is about to be
+  // overwritten.
+  own_terms = targets.links.map(link => {
+    heir = ancestry.heirs[link.step]
+    if not route.goes_up_through(heir) { return u64(0) }
+    distance = ancestry.members[heir].end_step() - 1 - Int(link.step)
+    weigh(@rows[heir][target_lanes[link.target]] >> distance, variances[link.step], :down)
+  })
 
-    member = members[slot]
-    if member.sire != 0 { add_half(edit rows[member.sire], shares, rounding) }
-    if member.dam != 0 { add_half(edit rows[member.dam], shares, rounding) }
+  @go_down(ancestry, route, variances)
+  var values =
+    List<u64>.filled_by(target_lanes.size, at => @rows[targets.foremothers[at]][target_lanes[at]])
+  for at, link in reverse targets.links {
+    from_sire = @rows[link.sire][target_lanes[link.target]]
+    values[link.target] = (values[link.target] + from_sire) / 2 + own_terms[at]
+  }
 
-    weight = variances[Int(member.animal)] << (64 - binary_places)
-    for lane in 0..lanes { rows[slot][lane] = shares[lane].mul_high(weight) }
-    if rounding is :up {
-      // The low half of each product is what mul_high dropped.
-      for lane in 0..lanes { rows[slot][lane] += u64(shares[lane] *% weight != 0) }
-    }
+  values.map(at_most_one)
+}
+
+// Returns each target's kinship with every source. They have to be among the ancestry's `ewes`,
+// so that no ewe on their lines is a source's ancestor.
+pub simd fn Trace.kinships(self, targets: Lines) -> List<Row> {
+  var rows = targets.foremothers.map(foremother => @rows[foremother])
+  for link in reverse targets.links {
+    var sums = widened(rows[link.target])
+    average_with(edit sums, @rows[link.sire], @rounding)
+    rows[link.target] = checked(sums)
+  }
+
+  rows
+}
+
+// The true value is at most 1. In a line that's been inbred for hundreds of generations it's so
+// close to 1 that rounding could carry the sum past it.
+pub inline fn at_most_one(value: u64) -> Fraction { min(value, one) }
+
+simd fn clear(edit rows: [Row], slots: [Slot]) {
+  simd512.enable()
+  for slot in slots { rows[slot] = [0; lanes] }
+}
+
+// Hands half of each step's shares to its sire, and half to the step before.
+simd fn pass_up(
+  members: [Member],
+  sires: [Slot],
+  slots: [Slot],
+  rounding: Rounding,
+  edit rows: [Row],
+) {
+  simd512.enable()
+  if rounding is :up {
+    pass_up_with(members, sires, slots, :up, edit rows)
+  } else {
+    pass_up_with(members, sires, slots, :down, edit rows)
   }
 }
 
-inline fn add_half(edit total: Row, shares: Row, rounding: Rounding) {
-  for lane in 0..lanes { total[lane] += half(shares[lane], rounding) }
+inline fn pass_up_with(
+  members: [Member],
+  sires: [Slot],
+  slots: [Slot],
+  rounding: Rounding,
+  edit rows: [Row],
+) {
+  for slot in reverse slots {
+    member = members[slot]
+    var shares = copy rows[slot]
+    for sire in reverse sires[Int(member.first_step)..member.end_step()] {
+      for lane in 0..lanes { shares[lane] = half(shares[lane], rounding) }
+      add(edit rows[sire], shares)
+    }
+
+    add(edit rows[member.foremother], shares)
+  }
 }
+
+inline fn add(edit total: Row, shares: Row) {
+  var sums: Sums = [0; lanes]
+  for lane in 0..lanes { sums[lane] = total[lane] + shares[lane] }
+  total = checked(sums)
+}
+
+inline fn widened(row: Row) -> Sums {
+  var sums: Sums = [0; lanes]
+  for lane in 0..lanes { sums[lane] = row[lane] }
+  sums
+}
+
+// Testing all the lanes at once keeps the row in vectors, which a guard on each lane doesn't.
+inline fn checked(sums: Sums) -> Row {
+  var is_too_large = false
+  for lane in 0..lanes {
+    invariant is_too_large or every earlier in 0..lane { sums[earlier] < 2 * one }
+
+    is_too_large = is_too_large | (sums[lane] >= 2 * one)
+  }
+
+  if is_too_large { panic("no share or kinship is much above 1") }
+  var row: Row = [0; lanes]
+  for lane in 0..lanes { row[lane] = sums[lane] }
+  row
+}
+
+inline fn average_with(edit sums: Sums, sire: Row, rounding: Rounding) {
+  for lane in 0..lanes { sums[lane] = half(sums[lane] + sire[lane], rounding) }
+}
+
+// Each step gets the mean of its parents' kinship, and its own share weighed by its variance. The
+// unknown parent's row is all zeros.
+simd fn pass_down(
+  members: [Member],
+  sires: [Slot],
+  variances: [Variance],
+  route: Route,
+  rounding: Rounding,
+  edit rows: [Row],
+) {
+  simd512.enable()
+  if rounding is :up {
+    pass_down_with(members, sires, variances, route, :up, edit rows)
+  } else {
+    pass_down_with(members, sires, variances, route, :down, edit rows)
+  }
+}
+
+inline fn pass_down_with(
+  members: [Member],
+  sires: [Slot],
+  variances: [Variance],
+  route: Route,
+  rounding: Rounding,
+  edit rows: [Row],
+) {
+  for slot in route.down {
+    member = members[slot]
+    var sums = widened(rows[member.foremother])
+    if route.goes_up_through(slot) {
+      shares = rows[slot]
+      for step in Int(member.first_step)..member.end_step() {
+        (sire, variance) = (rows[sires[step]], variances[step])
+        distance: Distance = member.end_step() - 1 - step
+        for lane in 0..lanes {
+          own = weigh(halved(shares[lane], distance, rounding), variance, rounding)
+          sums[lane] = half(sums[lane] + sire[lane], rounding) + own
+        }
+      }
+    } else {
+      for sire in sires[Int(member.first_step)..member.end_step()] {
+        average_with(edit sums, rows[sire], rounding)
+      }
+    }
+
+    rows[slot] = checked(sums)
+  }
+}
+
+// How many steps come between a ewe and the member that she leads to.
+type Distance = Int where 0 <= it < ancestry.longest_line
 
 inline fn half(value: u64, rounding: Rounding) -> u64 {
-  odd_bit: u64 = if rounding is :up { 1 } else { 0 }
-  value / 2 + (value & odd_bit)
+  (if rounding is :up { value + 1 } else { value }) / 2
 }
 
-// Adds the mean of its parents' rows to each member's. The unknown parent's row is all zeros.
-simd fn pass_down(members: [Member], rounding: Rounding, edit rows: [Row]) {
-  require rows.size == members.size
-
-  for slot in 1..members.size {
-    if slot + look_ahead < members.size { rows.prefetch(members[slot + look_ahead].dam) }
-    sire = rows[members[slot].sire]
-    dam = rows[members[slot].dam]
-    for lane in 0..lanes { rows[slot][lane] += half(sire[lane] + dam[lane], rounding) }
-  }
+// This is the same as taking a half that many times, and rounding each.
+inline fn halved(value: Value, times: Distance, rounding: Rounding) -> Value {
+  (if rounding is :up { value + ((u64(1) << times) - 1) } else { value }) >> times
 }
+
+// Returns share * variance / one. Vectors can only multiply 32 bits by 32, so it goes by halves.
+inline fn weigh(share: Value, variance: Variance, rounding: Rounding) -> u64 {
+  (share_high, share_low) = (u32(share >> 32), u32(share & low_half))
+  (variance_high, variance_low) = (u32(variance >> 32), u32(variance & low_half))
+  bias: u64 = if rounding is :up { one - 1 } else { 0 }
+  low = u64(share_low) * u64(variance_low) + (bias & low_half)
+  middle = u64(share_high) * u64(variance_low) + u64(share_low) * u64(variance_high) + (bias >> 32)
+  u64(share_high) * u64(variance_high * 16) + ((middle + (low >> 32)) >> 28)
+}
+
+const low_half: u64 = 0xffff_ffff
