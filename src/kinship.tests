@@ -82,6 +82,13 @@ test "a trace that rounds up is never below the true kinship, and is close to it
   var trace = Trace.new(ancestry)
   trace.run(ancestry, Kinship.new(pedigree).variances(ancestry), Route.new(ancestry, ends), :up)
   kinships = trace.kinships(lines)
+  trace.run(ancestry, Kinship.new(pedigree).variances(ancestry), Route.new(ancestry, ends), :down)
+  for entry, row in trace.kinships(lines) {
+    for lane in 0..lanes {
+      expect kinships[entry][lane] - row[lane] <= tracing.most_error(ancestry)
+    }
+  }
+
   pairs = textbook.fine_table(book)
   for lane in 0..lanes {
     for entry, row in kinships {

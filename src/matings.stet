@@ -2,25 +2,23 @@
 //
 // Each thread traces a batch of rams to all of the ewes. Those rams are then offered to each ewe's
 // shortlist, and the traces are reused for the next round.
+import masks
 import parallel
-import ./ancestry { Ancestry }
+import ./ancestry { Ancestry, Slot }
 import ./flock { Flock }
 import ./fraction { Fraction }
 import ./gaps { Gaps }
 import ./generations { Entry }
-import ./kinship { Kinship }
+import ./kinship { Kinship, Threads }
 import ./lines { Lines }
+import ./pedigree { Animal, Pedigree }
 import ./routes { Ends, Route }
-import ./pedigree { Animal }
 import ./shortlist { Capacity, Mating, Shortlist }
-import ./tracing { Trace, at_most_one, lanes }
+import ./tracing { Row, Trace, Variance, at_most_one, lanes }
 
 pub data Advice { ewe: Entry, shortlist: Shortlist }
 
 pub data Request { limit: Fraction, top: Capacity }
-
-// A value that was rounded down could slip under the limit, so its upper bound has to pass too.
-type Traces { values: Trace, upper_bounds: Trace }
 
 // This many ewes' kinships with a batch of rams fit in the fastest cache.
 const group_size = 128
@@ -42,9 +40,7 @@ pub fn available_rams(flock: Flock, gaps: Gaps) -> List<Entry> {
 }
 
 // The ewes are in the book's order. They're offered the rams in the same order for any `threads`.
-pub fn rank(flock: Flock, rams: [Entry], request: Request, threads: Int) -> List<Advice> {
-  require threads >= 1
-
+pub fn rank(flock: Flock, rams: [Entry], request: Request, threads: Threads) -> List<Advice> {
   // No mating is above the limit, or with a ram that wasn't among those given.
   tested claim every each in result {
     every mating in each.shortlist.matings {
@@ -52,52 +48,118 @@ pub fn rank(flock: Flock, rams: [Entry], request: Request, threads: Int) -> List
     }
   }
 
-  var advice = List<Advice>()
+  var ewes = List<Entry>()
   for entry, sheep in flock.sheep {
-    if sheep.sex == :ewe and sheep.is_available != false {
-      advice.push(Advice { ewe: entry, shortlist: Shortlist.new(request.limit, request.top) })
-    }
+    if sheep.sex == :ewe and sheep.is_available != false { ewes.push(entry) }
   }
 
-  pedigree = flock.pedigree
-  (sires, ewes) = (animals(flock, rams), animals(flock, advice.map(each => each.ewe)))
-  kinship = Kinship.for_sources(pedigree, sires, threads)
-  ancestry = Ancestry.new(pedigree, sires, pedigree.with_ancestors(sires + ewes).list(), ewes)
-  variances = kinship.variances(ancestry)
+  paths = Paths.new(flock.pedigree, animals(flock, rams), animals(flock, ewes), threads)
+  paths.advise(ewes, rams, request, :margin(tracing.most_error(paths.ancestry)), threads) catch _ {
+    paths.advise(ewes, rams, request, :upper_bounds, threads) catch _ {
+      panic("an upper bound leaves no doubt")
+    }
+  }
+}
+
+// What it takes to trace the rams to the ewes.
+type Paths {
+  ancestry: Ancestry,
+  variances: List<Variance>,
+  sources: List<Slot>,
+  groups: List<Lines>,
+  targets: List<Slot>,
+}
+
+fn Paths.new(pedigree: Pedigree, rams: [Animal], ewes: [Animal], threads: Threads) -> Paths {
+  from pedigree
+
+  kinship = Kinship.for_sources(pedigree, rams, threads)
+  ancestry = Ancestry.new(pedigree, rams, pedigree.with_ancestors(rams + ewes).list(), ewes)
   groups = parallel.map(ewes.chunks(group_size).list(), group => Lines.new(ancestry, group))
-  targets = groups.flat_map(group => group.members())
+  var is_target = List.filled(ancestry.members.size, false)
+  for group in groups {
+    for slot in group.members() { is_target[slot] = true }
+  }
+
+  var targets = List<Slot>()
+  for slot in 0..is_target.size {
+    if is_target[slot] { targets.push(u32(slot)) }
+  }
+
+  variances = kinship.variances(ancestry)
+  sources = rams.map(ram => ancestry.slot(ram))
+  Paths { ancestry, variances, sources, groups, targets }
+}
+
+// A value that was rounded down could slip under the limit. Nearly always, it's under by a margin
+// that rules that out. If one isn't, the ranking starts again, and traces upper bounds as well.
+type Check = margin(u64) | upper_bounds
+
+type InDoubt {}
+
+type Traces { values: Trace, upper_bounds: Trace? }
+
+fn Paths.advise(
+  self,
+  ewes: [Entry],
+  rams: [Entry],
+  request: Request,
+  check: Check,
+  threads: Threads,
+) -> List<Advice> {
+  var advice = ewes.map(ewe => Advice { ewe, shortlist: Shortlist.new(request.limit, request.top) })
   var traces = List.filled_by(min(threads, rams.size.ceil_div(lanes)), _ => Traces {
-    values: Trace.new(ancestry),
-    upper_bounds: Trace.new(ancestry),
+    values: Trace.new(@ancestry),
+    upper_bounds: if check is :upper_bounds { Trace.new(@ancestry) } else { none },
   })
 
+  margin = if check is :margin(error) { error } else { 0 }
   for start in 0..rams.size by threads * lanes {
     round = rams[start..].first_items(threads * lanes)
     traces[..round.size.ceil_div(lanes)].parallel_each((batch, edit each) => {
-      sources = sires[start + batch * lanes..].first_items(lanes).map(sire => ancestry.slot(sire))
-      route = Route.new(ancestry, Ends { sources, targets: copy targets })
-      each.values.run(ancestry, variances, route, :down)
-      each.upper_bounds.run(ancestry, variances, route, :up)
+      sources = @sources[start + batch * lanes..].first_items(lanes)
+      route = Route.new(@ancestry, Ends { sources, targets: copy @targets })
+      each.values.run(@ancestry, @variances, route, :down)
+      if edit each.upper_bounds is some(trace) { trace.run(@ancestry, @variances, route, :up) }
     })
 
     advice.parallel_chunks(group_size, (first, edit group) => {
-      offer_round(edit group, groups[first / group_size], round, traces)
+      lines = @groups[first / group_size]
+      for batch in 0..round.size.ceil_div(lanes) {
+        batch_rams = round[batch * lanes..].first_items(lanes)
+        values = traces[batch].values.kinships(lines)
+        if traces[batch].upper_bounds is some(trace) {
+          offer_batch(edit group, batch_rams, values, trace.kinships(lines), 0)
+        } else {
+          offer_batch(edit group, batch_rams, values, values, margin)
+        }
+      }
     })
   }
 
   advice
 }
 
-fn offer_round(edit advice: [Advice], ewes: Lines, rams: [Entry], traces: [Traces]) {
-  for batch in 0..rams.size.ceil_div(lanes) {
-    values = traces[batch].values.kinships(ewes)
-    upper_bounds = traces[batch].upper_bounds.kinships(ewes)
-    for index, edit each in advice {
-      for lane, ram in rams[batch * lanes..].first_items(lanes) {
-        if at_most_one(upper_bounds[index][lane]) <= each.shortlist.limit {
-          each.shortlist.offer(Mating { ram, kinship: at_most_one(values[index][lane]) })
-        }
-      }
+// Each true kinship is at most `margin` above its bound.
+simd fn offer_batch(
+  edit advice: [Advice],
+  rams: [Entry],
+  values: [Row],
+  bounds: [Row],
+  margin: u64,
+) {
+  require rams.size <= lanes
+
+  has_ram = (u64(1) << rams.size) - 1
+  for index, edit each in advice {
+    (row, cutoff) = (values[index], each.shortlist.cutoff())
+    var promising = has_ram & u64(masks.bitmask_x16(lane => at_most_one(row[lane]) < cutoff))
+    while promising != 0 {
+      lane = masks.first_set_bit(promising)
+      promising = masks.clear_first_set_bit(promising)
+      if at_most_one(bounds[index][lane]) > each.shortlist.limit { continue }
+      if at_most_one(bounds[index][lane] + margin) > each.shortlist.limit { fail InDoubt {} }
+      each.shortlist.offer(Mating { ram: rams[lane], kinship: at_most_one(row[lane]) })
     }
   }
 }

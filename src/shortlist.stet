@@ -23,6 +23,11 @@ pub fn Shortlist.new(limit: Fraction, capacity: Capacity) -> Shortlist {
   Shortlist { limit, capacity }
 }
 
+// Offering a mating changes nothing unless its kinship is below this.
+pub fn Shortlist.cutoff(self) -> u64 {
+  if @matings.size == @capacity { @matings[@capacity - 1].kinship } else { @limit + 1 }
+}
+
 // In a tie, the mating that was offered first ranks higher.
 pub fn Shortlist.offer(edit self, offered: Mating) {
   claim @limit == old @limit and @capacity == old @capacity
@@ -31,6 +36,8 @@ pub fn Shortlist.offer(edit self, offered: Mating) {
   // A mating within the limit is only left out, or dropped, for others that are at least as good.
   claim if offered.kinship <= @limit { @has_or_beats(offered) }
   claim every earlier in old @matings { @has_or_beats(earlier) }
+
+  claim if offered.kinship >= old @cutoff() { @matings == old @matings }
 
   if offered.kinship > @limit { return }
   if @matings.size == @capacity {

@@ -42,6 +42,18 @@ pub type Trace { rows: List<Row>, rounding: Rounding = :down }
 // rounds up gives a bound that's never below the true kinship.
 pub type Rounding = down | up
 
+const exact_generations = 30
+
+// Returns how far a trace that rounds up can be above one that rounds down.
+//
+// Each step hands on two halves, so no share differs by more than twice the steps. Weighing at
+// least halves that, and each generation on the way down adds one weighed share and three
+// roundings.
+pub fn most_error(ancestry: Ancestry) -> u64 {
+  generations = ancestry.pedigree.generation_count()
+  if generations <= exact_generations { 0 } else { u64(generations * (ancestry.animals.size + 3)) }
+}
+
 // This rounds up, from inbreeding that was rounded down. So the variances give each animal at least
 // the kinship with itself that it should have, and so overstate every kinship if anything. The
 // bound relies on that.
