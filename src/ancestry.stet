@@ -46,7 +46,7 @@ pub fn Ancestry.new(
   var chosen = AnimalSet.new(pedigree.parents.size)
   for source in sources { chosen.add(source) }
   for lamb in lambs { chosen.add(pedigree.parents_of(lamb).sire) }
-  if pedigree.generation_count() > longest_line { cut_long_lines(pedigree, lambs, edit chosen) }
+  if pedigree.generation_count > longest_line { cut_long_lines(pedigree, lambs, edit chosen) }
 
   included = pedigree.with_ancestors(chosen.list())
   var dams = AnimalSet.new(pedigree.parents.size)

@@ -1,5 +1,5 @@
-import ./generations { Recorded }
-import ./sample_flocks { Shape }
+import ./pedigree { animal_at }
+import ./sample_flocks { Recorded, Shape, pedigree_of }
 
 // Checks that each member's steps are its maternal line, and that parents come first.
 fn expect_true_to_pedigree(ancestry: Ancestry) {
@@ -22,7 +22,7 @@ fn expect_true_to_pedigree(ancestry: Ancestry) {
 fn Ancestry.animal_in(self, slot: Slot) -> Animal { @animals[@members[slot].end_step() - 1] }
 
 test "it holds the sources, their ancestors and nobody else" (shape: Shape, picks: List<u8>) {
-  pedigree = Pedigree.new(sample_flocks.in_birth_order(shape))
+  pedigree = pedigree_of(sample_flocks.in_birth_order(shape))
   sources = picks.map(pick => Animal(Int(pick) % pedigree.parents.size))
   lambs = pedigree.with_ancestors(sources).list()
   ancestry = Ancestry.new(pedigree, sources, lambs)
@@ -32,7 +32,7 @@ test "it holds the sources, their ancestors and nobody else" (shape: Shape, pick
 }
 
 test "a ewe who leads to one sire is only a step, and one who leads to none is left out" {
-  pedigree = Pedigree.new([
+  pedigree = pedigree_of([
     Recorded {},
     Recorded { dam: 0 },
     Recorded { dam: 0 },
@@ -41,13 +41,13 @@ test "a ewe who leads to one sire is only a step, and one who leads to none is l
 
   ancestry = Ancestry.new(pedigree, [], pedigree.animals())
   expect ancestry.members.size == 2
-  expect ancestry.animals == [unknown, pedigree.animal(0), pedigree.animal(1)]
+  expect ancestry.animals == [unknown, animal_at(0), animal_at(1)]
 }
 
 test "a long maternal line is cut by members" {
   book = List.filled_by(300, entry => Recorded { dam: if entry > 0 { entry - 1 } else { none } })
-  pedigree = Pedigree.new(book)
-  ancestry = Ancestry.new(pedigree, [pedigree.animal(299)], pedigree.animals())
+  pedigree = pedigree_of(book)
+  ancestry = Ancestry.new(pedigree, [animal_at(299)], pedigree.animals())
   expect_true_to_pedigree(ancestry)
-  expect ancestry.members.map(member => Int(member.steps)) == [1, 64, 64, 64, 64, 44]
+  expect ancestry.members.map(member => Int(member.steps)) == [1, 63, 64, 64, 64, 45]
 }

@@ -1,8 +1,8 @@
-import ./generations { Recorded }
-import ./sample_flocks { Shape }
+import ./pedigree { animal_at }
+import ./sample_flocks { Recorded, Shape, pedigree_of }
 
 test "each lamb's family has its parents, and sires are in order of generation" (shape: Shape) {
-  pedigree = Pedigree.new(sample_flocks.backward(sample_flocks.in_birth_order(shape)))
+  pedigree = pedigree_of(sample_flocks.backward(sample_flocks.in_birth_order(shape)))
   families = Families.new(pedigree, pedigree.animals())
   expect families.sires.is_sorted_by(sire => pedigree.generation_of(sire.animal))
   expect Set.of(families.sires.map(sire => sire.animal)).size == families.sires.size
@@ -19,6 +19,6 @@ test "each lamb's family has its parents, and sires are in order of generation" 
 
 test "twins share a family" {
   twin = Recorded { sire: 0, dam: 1 }
-  pedigree = Pedigree.new([Recorded {}, Recorded {}, twin, twin])
-  expect Families.new(pedigree, pedigree.animals()).dams == [unknown, pedigree.animal(1)]
+  pedigree = pedigree_of([Recorded {}, Recorded {}, twin, twin])
+  expect Families.new(pedigree, pedigree.animals()).dams == [unknown, animal_at(1)]
 }

@@ -1,8 +1,8 @@
 // Reads a flock book from CSV, and rejects one that can't be true.
 import csv
 import parallel
-import ./generations { Entry, OwnAncestor, Recorded }
-import ./pedigree { Pedigree, max_animals }
+import ./generations { OwnAncestor }
+import ./pedigree { Animal, Entry, Parents, Pedigree, animal_at, entry_of, max_animals, unknown }
 
 pub type Sex = ram | ewe
 
@@ -24,13 +24,13 @@ pub fn Flock.read(text: Str) -> Flock {
   }
 
   book = draft.link_parents()
-  if book.size > max_animals {
+  if draft.sheep.size > max_animals {
     fail Rejected { message: "there are over {max_animals} animals" }
   }
 
   // A loop is the deeper mistake, and may well put an animal in the wrong role too.
   pedigree = Pedigree.new(book) catch OwnAncestor { chain } { fail draft.explain_loop(book, chain) }
-  draft.settle_sexes(book)
+  draft.settle_sexes(pedigree.parents)
   Flock { ids: take draft.ids, sheep: take draft.sheep, pedigree }
 }
 
@@ -125,35 +125,36 @@ inline fn is_one_of(cell: Str, words: [Str]) -> Bool {
 fn at_line(line: Size, message: Str) -> Rejected { Rejected { message: "line {line}: {message}" } }
 
 // Looks up each animal's parents, and adds those that have no row as founders.
-fn Draft.link_parents(edit self) -> List<Recorded> {
+fn Draft.link_parents(edit self) -> List<Parents> {
   parent_ids = replace(edit @parent_ids, [])
-  var book = parallel.map(parent_ids, named => Recorded {
-    sire: @ids.position(named.sire),
-    dam: @ids.position(named.dam),
+  var book = [Parents {}] + parallel.map(parent_ids, named => Parents {
+    sire: @ids.position(named.sire).map(animal_at) else unknown,
+    dam: @ids.position(named.dam).map(animal_at) else unknown,
   })
 
   for entry, named in parent_ids {
-    if book[entry].sire is none { book[entry].sire = @find_or_add(named.sire) }
-    if book[entry].dam is none { book[entry].dam = @find_or_add(named.dam) }
+    edit parents = book[entry + 1]
+    if parents.sire == unknown { parents.sire = @find_or_add(named.sire) }
+    if parents.dam == unknown { parents.dam = @find_or_add(named.dam) }
   }
 
-  book.grow_to(@sheep.size, Recorded {})
+  book.grow_to(@sheep.size + 1, Parents {})
   book
 }
 
-fn Draft.find_or_add(edit self, id: Str) -> Entry? {
-  if means_unknown(id) { return none }
-  if @ids.position(id) is some(entry) { return entry }
+fn Draft.find_or_add(edit self, id: Str) -> Animal {
+  if means_unknown(id) { return unknown }
+  if @ids.position(id) is some(entry) { return animal_at(entry) }
   @ids.add(id)
   @sheep.push(Sheep { line: none })
-  @sheep.size - 1
+  animal_at(@sheep.size - 1)
 }
 
 // A parent whose sex isn't recorded gets it from its role.
-fn Draft.settle_sexes(edit self, book: [Recorded]) {
-  for lamb, recorded in book {
-    if recorded.sire is some(sire) { @settle_sex(sire, :ram, lamb) }
-    if recorded.dam is some(dam) { @settle_sex(dam, :ewe, lamb) }
+fn Draft.settle_sexes(edit self, book: [Parents]) {
+  for lamb, Parents { sire, dam } in book[1..] {
+    if sire != unknown { @settle_sex(entry_of(sire), :ram, lamb) }
+    if dam != unknown { @settle_sex(entry_of(dam), :ewe, lamb) }
   }
 }
 
@@ -172,12 +173,12 @@ fn Draft.settle_sex(edit self, parent: Entry, needed: Sex, lamb: Entry) {
   @sheep[parent].sex = needed
 }
 
-fn Draft.explain_loop(self, book: [Recorded], chain: [Entry]) -> Rejected {
-  var message = "{@ids.key_at(chain[0])} is recorded as its own ancestor:"
+fn Draft.explain_loop(self, book: [Parents], chain: [Animal]) -> Rejected {
+  var message = "{@ids.key_at(entry_of(chain[0]))} is recorded as its own ancestor:"
   for link in 1..chain.size {
     (lamb, parent) = (chain[link - 1], chain[link])
-    role = if book[lamb].sire == parent { "sire" } else { "dam" }
-    message.add("\n  the {role} of {@describe(lamb)} is {@ids.key_at(parent)}")
+    role = if book[Int(lamb)].sire == parent { "sire" } else { "dam" }
+    message.add("\n  the {role} of {@describe(entry_of(lamb))} is {@ids.key_at(entry_of(parent))}")
   }
 
   Rejected { message }

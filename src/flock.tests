@@ -7,7 +7,7 @@ fn rejection(text: Str) -> Text {
   "accepted"
 }
 
-fn Flock.parents(self, entry: Entry) -> Parents { @pedigree.parents_of(@pedigree.animal(entry)) }
+fn Flock.parents(self, entry: Entry) -> Parents { @pedigree.parents_of(animal_at(entry)) }
 
 test "it reads a spreadsheet's export, with its columns and rows in any order" {
   flock = Flock.read(
@@ -18,8 +18,7 @@ test "it reads a spreadsheet's export, with its columns and rows in any order" {
   expect flock.sheep
     == [Sheep { line: 2, sex: :ewe }, Sheep { line: 4, sex: :ram }, Sheep { line: 5, sex: :ewe }]
   expect flock.id(0) == "Isla" and flock.find("Mòr, old") == 2 and flock.find("isla") is none
-  expect flock.parents(0)
-    == Parents { sire: flock.pedigree.animal(1), dam: flock.pedigree.animal(2) }
+  expect flock.parents(0) == Parents { sire: animal_at(1), dam: animal_at(2) }
 }
 
 test "a placeholder is an unknown parent, and not an animal" {

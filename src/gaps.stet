@@ -8,22 +8,18 @@ pub type Gap = sire | dam | both_parents | ancestor(generations_back: Int)
 
 pub type Gaps {
   pedigree: read Pedigree,
-  complete_generations: List<Size>,  // This is indexed by Animal.
+  complete_generations: List<u32>,  // This is indexed by Animal.
   depth: Depth,
 }
 
 // Only a gap within `depth` generations is flagged, since every pedigree ends somewhere.
 pub fn Gaps.new(pedigree: Pedigree, depth: Depth) -> Gaps {
-  var complete_generations = List<Size>()
-  for parents in pedigree.parents {
-    complete_generations.push(
-      if parents.are_known() {
-        1 + min(complete_generations[Int(parents.sire)], complete_generations[Int(parents.dam)])
-      } else {
-        0
-      }
-    )
-  }
+  var complete_generations = List<u32>.filled(pedigree.parents.size, 0)
+  pedigree.each_in_order(animal => {
+    parents = pedigree.parents_of(animal)
+    least = min(complete_generations[Int(parents.sire)], complete_generations[Int(parents.dam)])
+    complete_generations[Int(animal)] = least + u32(parents.are_known())
+  })
 
   Gaps { pedigree, complete_generations, depth }
 }

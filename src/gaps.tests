@@ -1,5 +1,5 @@
-import ./generations { Entry, Recorded }
-import ./sample_flocks { Shape }
+import ./pedigree { Entry, animal_at }
+import ./sample_flocks { Recorded, Shape, pedigree_of }
 
 // Walks back a generation at a time, and returns the first that has an unknown ancestor.
 fn nearest_gap(book: [Recorded], entry: Entry) -> Int {
@@ -19,7 +19,7 @@ test "the nearest gap is flagged just when it's within the depth" (
   depth: SmallDepth,
 ) {
   book = sample_flocks.in_birth_order(shape)
-  pedigree = Pedigree.new(book)
+  pedigree = pedigree_of(book)
   gaps = Gaps.new(pedigree, depth)
   for entry, recorded in book {
     back = nearest_gap(book, entry)
@@ -30,8 +30,8 @@ test "the nearest gap is flagged just when it's within the depth" (
       else => if back <= depth { :ancestor(back) } else { none }
     }
 
-    expect gaps.flagged(pedigree.animal(entry)) == expected
-    expect gaps.complete_generations_of(pedigree.animal(entry)) == back - 1
+    expect gaps.flagged(animal_at(entry)) == expected
+    expect gaps.complete_generations_of(animal_at(entry)) == back - 1
   }
 }
 

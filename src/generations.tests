@@ -1,3 +1,6 @@
+import ./pedigree { Entry, entry_of }
+import ./sample_flocks { Recorded, depths }
+
 test "an animal comes one generation after its later parent, wherever that's listed" {
   book = [
     Recorded { sire: 3, dam: 1 },
@@ -7,21 +10,21 @@ test "an animal comes one generation after its later parent, wherever that's lis
     Recorded { dam: 0 },
   ]
 
-  expect find(book) == [2, 1, 0, 0, 3]
+  expect depths(book) == [2, 1, 0, 0, 3]
 }
 
 test "an animal can't be its own parent" {
-  expect find([Recorded { dam: 0 }]) fails OwnAncestor { chain: [0, 0] }
+  expect depths([Recorded { dam: 0 }]) fails OwnAncestor { chain: [1, 1] }
 }
 
 test "the chain leaves out animals that only descend from the loop" {
   book = [Recorded { sire: 1 }, Recorded { dam: 2 }, Recorded { sire: 3 }, Recorded { sire: 1 }]
-  expect find(book) fails OwnAncestor { chain: [1, 2, 3, 1] }
+  expect depths(book) fails OwnAncestor { chain: [2, 3, 4, 2] }
 }
 
 test "a very long line of descent fits" {
   book = List.filled_by(50_000, i => Recorded { sire: if i < 49_999 { i + 1 } else { none } })
-  expect find(book)[0] == 49_999
+  expect depths(book)[0] == 49_999
 }
 
 fn parents_of(book: [Recorded], entry: Entry) -> List<Entry> {
@@ -43,10 +46,13 @@ test "a book is rejected just when it has a loop, and the chain is one" (links: 
     dam: dam.map(n => Int(n) % links.size),
   })
 
-  generations = find(book) catch OwnAncestor { chain } {
+  generations = depths(book) catch OwnAncestor { chain } {
     expect chain.size >= 2 and chain.first() == chain.last()
     expect Set.of(chain).size == chain.size - 1
-    for i in 1..chain.size { expect parents_of(book, chain[i - 1]).has(chain[i]) }
+    for i in 1..chain.size {
+      expect parents_of(book, entry_of(chain[i - 1])).has(entry_of(chain[i]))
+    }
+
     return
   }
 

@@ -1,13 +1,13 @@
 import ./fraction { one }
-import ./generations { Recorded }
+import ./pedigree { animal_at }
 import ./plain_kinship { PlainKinship }
-import ./sample_flocks { Shape }
+import ./sample_flocks { Recorded, Shape, pedigree_of }
 import ./textbook
 
 fn inbreeding_by_entry(book: [Recorded], threads: Threads = 1) -> List<Fraction> {
-  pedigree = Pedigree.new(book)
+  pedigree = pedigree_of(book)
   kinship = Kinship.new(pedigree, threads)
-  List.filled_by(book.size, entry => kinship.inbreeding_of(pedigree.animal(entry)))
+  List.filled_by(book.size, entry => kinship.inbreeding_of(animal_at(entry)))
 }
 
 // Each generation is a brother and a sister, who are the parents of the next.
@@ -40,7 +40,7 @@ test "Mrode's worked example, which has an unknown dam" {
 // out, after 30 generations, and then both round.
 fn expect_textbook_inbreeding(book: [Recorded]) {
   pairs = textbook.kinship_table(book)
-  depths = generations.find(book)
+  depths = sample_flocks.depths(book)
   for entry, found in inbreeding_by_entry(book) {
     error = (Int(found) - (textbook.look_up(pairs, book[entry].sire, book[entry].dam) else 0)).abs()
     expect error <= if depths[entry] <= 30 { 0 } else { 1000 }
@@ -53,7 +53,7 @@ test "inbreeding is the textbook's" (shape: Shape) {
 
 test "a generation with more sires than lanes is done in several batches" {
   book = sample_flocks.in_birth_order(Shape { seed: 1, size: 255, reach: 120, has_gaps: true })
-  pedigree = Pedigree.new(book)
+  pedigree = pedigree_of(book)
   sires = Families.new(pedigree, pedigree.animals()).sires
   expect sires.chunks_by(sire => sire.generation).any(generation => generation.size > lanes)
   expect_textbook_inbreeding(book)
@@ -73,8 +73,8 @@ test "a trace that rounds up is never below the true kinship, and is close to it
   has_gaps: Bool,
 ) {
   book = sample_flocks.in_birth_order(Shape { ..sample_flocks.deep, seed, has_gaps })
-  pedigree = Pedigree.new(book)
-  animals = List.filled_by(book.size, entry => pedigree.animal(entry))
+  pedigree = pedigree_of(book)
+  animals = List.filled_by(book.size, entry => animal_at(entry))
   first = book.size - lanes
   ancestry = Ancestry.new(pedigree, animals[first..], pedigree.animals(), animals)
   lines = Lines.new(ancestry, animals)

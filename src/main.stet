@@ -5,10 +5,10 @@ import io
 import ./flock { Flock, Rejected }
 import ./fraction { Fraction, Places }
 import ./gaps { Depth, Gaps }
-import ./generations { Entry }
 import ./kinship { Kinship }
 import ./matings { Request }
 import ./pairs
+import ./pedigree { Entry }
 import ./report { Report }
 import ./shortlist { Capacity }
 

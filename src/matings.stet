@@ -8,10 +8,9 @@ import ./ancestry { Ancestry, Slot }
 import ./flock { Flock }
 import ./fraction { Fraction }
 import ./gaps { Gaps }
-import ./generations { Entry }
 import ./kinship { Kinship, Threads }
 import ./lines { Lines }
-import ./pedigree { Animal, Pedigree }
+import ./pedigree { Animal, Entry, Pedigree, animal_at }
 import ./routes { Ends, Route }
 import ./shortlist { Capacity, Mating, Shortlist }
 import ./tracing { Row, Trace, Variance, at_most_one, lanes }
@@ -35,7 +34,7 @@ pub fn available_rams(flock: Flock, gaps: Gaps) -> List<Entry> {
     if sheep.sex == :ram and sheep.is_available == true { rams.push(entry) }
   }
 
-  rams.sort_by(ram => (-gaps.complete_generations_of(flock.pedigree.animal(ram)), flock.id(ram)))
+  rams.sort_by(ram => (-gaps.complete_generations_of(animal_at(ram)), flock.id(ram)))
   rams
 }
 
@@ -53,7 +52,7 @@ pub fn rank(flock: Flock, rams: [Entry], request: Request, threads: Threads) -> 
     if sheep.sex == :ewe and sheep.is_available != false { ewes.push(entry) }
   }
 
-  paths = Paths.new(flock.pedigree, animals(flock, rams), animals(flock, ewes), threads)
+  paths = Paths.new(flock.pedigree, rams.map(animal_at), ewes.map(animal_at), threads)
   paths.advise(ewes, rams, request, :margin(tracing.most_error(paths.ancestry)), threads) catch _ {
     paths.advise(ewes, rams, request, :upper_bounds, threads) catch _ {
       panic("an upper bound leaves no doubt")
@@ -162,8 +161,4 @@ simd fn offer_batch(
       each.shortlist.offer(Mating { ram: rams[lane], kinship: at_most_one(row[lane]) })
     }
   }
-}
-
-fn animals(flock: Flock, entries: [Entry]) -> List<Animal> {
-  entries.map(entry => flock.pedigree.animal(entry))
 }

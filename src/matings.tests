@@ -1,8 +1,7 @@
 import ./fraction { one }
-import ./generations { Recorded }
 import ./pairs
 import ./plain_kinship { PlainKinship }
-import ./sample_flocks { Shape }
+import ./sample_flocks { Recorded, Shape }
 import ./textbook
 
 type Sixteenths = Int where 0 <= it <= 16
@@ -24,7 +23,7 @@ test "every ewe gets the textbook's least related rams" (
 ) {
   // A deeper flock is rounded, which could turn a tie either way. It has its own test below.
   book = sample_flocks.in_birth_order(shape)
-  if generations.find(book).any(generation => generation >= 30) { return }
+  if sample_flocks.depths(book).any(generation => generation >= 30) { return }
 
   request = Request { limit: one / 16 * u64(limit), top }
   advice = advise(book, request, threads)

@@ -5,8 +5,8 @@
 // as it is for a lamb's inbreeding, and between two of one sex it's from the earlier entry.
 import ./flock { Flock }
 import ./fraction { Fraction }
-import ./generations { Entry }
 import ./kinship { Threads }
+import ./pedigree { Entry, animal_at }
 
 pub fn kinship_between(
   flock: Flock,
@@ -15,12 +15,7 @@ pub fn kinship_between(
   threads: Threads = 1,
 ) -> Fraction {
   (source, target) = direction(flock, first, second)
-  kinship.trace_pair(
-    flock.pedigree,
-    flock.pedigree.animal(source),
-    flock.pedigree.animal(target),
-    threads,
-  )
+  kinship.trace_pair(flock.pedigree, animal_at(source), animal_at(target), threads)
 }
 
 pub proof fn is_the_same_both_ways(flock: Flock, first: Entry, second: Entry, threads: Threads) {

@@ -13,7 +13,7 @@ test "kinship is the textbook's, and the same both ways" (shape: Shape, picks: [
     found = kinship_between(flock, first, second)
     expect found == kinship_between(flock, second, first)
 
-    is_exact = flock.pedigree.generations.size <= 30
+    is_exact = flock.pedigree.generation_count <= 30
     expect (Int(found) - pairs[first][second]).abs() <= if is_exact { 0 } else { 1000 }
   }
 }
@@ -25,12 +25,11 @@ test "where rounding matters, a lamb's inbreeding is still its parents' kinship 
   var does_direction_matter = false
   for lamb, recorded in book {
     (some(sire), some(dam)) = (recorded.sire, recorded.dam) else continue
-    inbreeding = whole_flock.inbreeding_of(flock.pedigree.animal(lamb))
+    inbreeding = whole_flock.inbreeding_of(animal_at(lamb))
     expect kinship_between(flock, sire, dam) == inbreeding
     expect kinship_between(flock, dam, sire) == inbreeding
 
-    from_dam =
-      kinship.trace_pair(flock.pedigree, flock.pedigree.animal(dam), flock.pedigree.animal(sire))
+    from_dam = kinship.trace_pair(flock.pedigree, animal_at(dam), animal_at(sire))
     if from_dam != inbreeding { does_direction_matter = true }
   }
 

@@ -1,13 +1,14 @@
-// The pedigree in the order that tracing needs.
-//
-// Animals are numbered from 1, by generation, then by sire, then by dam. So parents come before
-// their offspring, and a sire's lambs of one generation are side by side, as are full siblings.
+// Each animal's parents and generation. No animal is its own ancestor.
 import ./animal_set { AnimalSet }
-import ./generations { Entry, Recorded }
+import ./generations
 
-// Two numbers have to fit in one sort key.
+// An ancestry needs two numbers for each animal to fit in a u32.
 pub const max_animals = (1 << 31) - 1
 
+// An animal's position in the flock book, whose entries may be in any order.
+pub type Entry = Size
+
+// Animals are numbered from 1, in the order of the book.
 pub type Animal = distinct u32
 
 // This stands for every unknown parent. It has a place in each list that's indexed by Animal, so
@@ -16,31 +17,28 @@ pub const unknown: Animal = 0
 
 pub data Parents { sire: Animal = unknown, dam: Animal = unknown }
 
-pub fn Parents.are_known(self) -> Bool { @sire != unknown and @dam != unknown }
+pub fn Parents.are_known(self) -> Bool { (@sire != unknown) & (@dam != unknown) }
 
-// The animals from `start` up to `end`.
-pub data Generation { start: Size, end: Size }
+pub fn Parents.come_before(self, number: Size) -> Bool { max(Int(@sire), Int(@dam)) < number }
 
+// Both lists are indexed by Animal.
 pub type Pedigree {
   pub readonly parents: List<Parents>,
-  pub readonly generations: List<Generation>,
-  animal_by_entry: List<Animal>,
+  generations: List<u32>,
+  pub readonly generation_count: Size,
 }
 
-pub fn Pedigree.new(book: [Recorded]) -> Pedigree {
-  require book.size <= max_animals
+// The parents are indexed by Animal, so the first are the unknown parent's.
+pub fn Pedigree.new(take parents: List<Parents>) -> Pedigree {
+  require 1 <= parents.size <= max_animals + 1, parents[0] == Parents {}
 
-  var pedigree = Pedigree {
-    parents: [Parents {}],
-    generations: [],
-    animal_by_entry: List.filled(book.size, unknown),
-  }
-
-  for entries in entries_by_generation(book) { pedigree.add_generation(book, entries) }
-  pedigree
+  found = generations.find(parents)
+  Pedigree { parents, generation_count: found.max() else 0, generations: found }
 }
 
-pub fn Pedigree.animal(self, entry: Entry) -> Animal { @animal_by_entry[entry] }
+pub fn animal_at(entry: Entry) -> Animal { Animal(entry + 1) }
+
+pub fn entry_of(animal: Animal) -> Entry { Int(animal) - 1 }
 
 pub fn Pedigree.parents_of(self, animal: Animal) -> Parents { @parents[Int(animal)] }
 
@@ -66,37 +64,18 @@ pub fn Pedigree.with_ancestors(self, animals: [Animal]) -> AnimalSet {
   found
 }
 
-pub fn Pedigree.generation_count(self) -> Size { @generations.size }
+// Founders are generation 1.
+pub fn Pedigree.generation_of(self, animal: Animal) -> Size { @generations[Int(animal)] }
 
-pub fn Pedigree.generation_of(self, animal: Animal) -> Size {
-  @generations.partition_point(generation => generation.end <= Int(animal))
-}
-
-fn entries_by_generation(book: [Recorded]) -> List<List<Entry>> {
-  var groups = List<List<Entry>>()
-  for entry, generation in generations.find(book) {
-    groups.grow_to(generation + 1, [])
-    groups[generation].push(entry)
+// Visits every animal after its parents.
+pub inline fn Pedigree.each_in_order(self, visit: fn(Animal)) {
+  var number = 1
+  while number < @parents.size and @parents[number].come_before(number) {
+    visit(Animal(number))
+    number += 1
   }
 
-  groups
-}
-
-// The earlier generations have been added, so all of these entries' parents have their numbers.
-fn Pedigree.add_generation(edit self, book: [Recorded], entries: [Entry]) {
-  var members = entries.map(entry => (entry, @numbered(book[entry])))
-  members.sort_by_int(((_, parents)) => (Int(parents.sire) << 32) | Int(parents.dam))
-
-  @generations.push(Generation { start: @parents.size, end: @parents.size + members.size })
-  for (entry, parents) in members {
-    @animal_by_entry[entry] = Animal(@parents.size)
-    @parents.push(parents)
-  }
-}
-
-fn Pedigree.numbered(self, recorded: Recorded) -> Parents {
-  Parents {
-    sire: recorded.sire.map(entry => @animal(entry)) else unknown,
-    dam: recorded.dam.map(entry => @animal(entry)) else unknown,
-  }
+  var rest = List.filled_by(@parents.size - number, index => Animal(number + index))
+  rest.sort_by_int(animal => @generation_of(animal))
+  for animal in rest { visit(animal) }
 }

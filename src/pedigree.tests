@@ -1,30 +1,17 @@
-import ./sample_flocks { Shape }
+import ./sample_flocks { Shape, pedigree_of }
 
-test "an empty book has no generations" { expect Pedigree.new([]).generations.is_empty() }
+test "an empty book has no generations" { expect pedigree_of([]).generation_count == 0 }
 
-test "each entry gets its own number, and keeps its parents" (shape: Shape) {
-  book = sample_flocks.backward(sample_flocks.in_birth_order(shape))
-  pedigree = Pedigree.new(book)
-  numbers = List.filled_by(book.size, entry => Int(pedigree.animal(entry)))
-  expect numbers.sorted() == List.filled_by(book.size, i => i + 1)
-  for entry, recorded in book {
-    parents = pedigree.parents_of(pedigree.animal(entry))
-    expect numbers.find(Int(parents.sire)) == recorded.sire
-    expect numbers.find(Int(parents.dam)) == recorded.dam
-  }
-}
+test "each animal is visited once, after its parents" (shape: Shape, is_backward: Bool) {
+  book = sample_flocks.in_birth_order(shape)
+  pedigree = pedigree_of(if is_backward { sample_flocks.backward(book) } else { book })
+  var visited = Set.of([unknown])
+  pedigree.each_in_order(animal => {
+    Parents { sire, dam } = pedigree.parents_of(animal)
+    expect visited.has(sire) and visited.has(dam) and visited.add(animal)
+  })
 
-test "parents are in earlier generations, and siblings are side by side" (shape: Shape) {
-  pedigree = Pedigree.new(sample_flocks.backward(sample_flocks.in_birth_order(shape)))
-  var next = 1
-  for Generation { start, end } in pedigree.generations {
-    expect start == next
-    members = pedigree.parents[start..end].map(parents => (Int(parents.sire), Int(parents.dam)))
-    expect members.is_sorted() and members.all(((sire, dam)) => max(sire, dam) < start)
-    next = end
-  }
-
-  expect next == pedigree.parents.size
+  expect visited.size == book.size + 1
 }
 
 fn add_with_ancestors(pedigree: Pedigree, animal: Animal, edit found: Set<Animal>) {
@@ -34,7 +21,7 @@ fn add_with_ancestors(pedigree: Pedigree, animal: Animal, edit found: Set<Animal
 }
 
 test "it finds the animals, their ancestors and nobody else" (shape: Shape, picks: List<u8>) {
-  pedigree = Pedigree.new(sample_flocks.in_birth_order(shape))
+  pedigree = pedigree_of(sample_flocks.in_birth_order(shape))
   animals = picks.map(pick => Animal(Int(pick) % pedigree.parents.size))
   var expected = Set<Animal>()
   for animal in animals { add_with_ancestors(pedigree, animal, edit expected) }

@@ -3,7 +3,8 @@
 //
 // Parents have to come before their offspring in the book.
 import ./fraction { one }
-import ./generations { Entry, Recorded }
+import ./pedigree { Entry }
+import ./sample_flocks { Recorded }
 import ./tracing { Rounding }
 
 pub data PlainKinship { book: [Recorded], inbreeding: List<u64> = [], variances: List<u64> = [] }

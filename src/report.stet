@@ -5,16 +5,16 @@ import parallel
 import ./flock { Flock }
 import ./fraction { Fraction, Places }
 import ./gaps { Gaps }
-import ./generations { Entry }
 import ./kinship { Kinship }
 import ./matings { Advice }
+import ./pedigree { Entry, animal_at }
 
 pub data Report { flock: read Flock, gaps: Gaps, places: Places }
 
 pub fn Report.write_inbreeding(self, kinship: Kinship, write: fn([u8]) fails io.Error) {
   write("id,inbreeding,complete_generations,note\n")
   write_in_order(@flock.sheep.size, write, (entry, edit out) => {
-    animal = @flock.pedigree.animal(entry)
+    animal = animal_at(entry)
     add_row(edit out, [
       @id(entry),
       @number(kinship.inbreeding_of(animal)),
@@ -62,7 +62,7 @@ pub fn Report.write_matings(self, advice: [Advice], write: fn([u8]) fails io.Err
 fn joined(first: Str?, second: Str?) -> Text { [first, second].filter_map(note => note).join("; ") }
 
 fn Report.gap_note(self, entry: Entry) -> Text? {
-  gap = try @gaps.flagged(@flock.pedigree.animal(entry))
+  gap = try @gaps.flagged(animal_at(entry))
   "{@flock.id(entry)} is {gap.note()}"
 }
 

@@ -1,6 +1,23 @@
 // Random flock books for tests.
 import random
-import ./generations { Entry, Recorded }
+import ./generations
+import ./pedigree { Entry, Parents, Pedigree, animal_at, unknown }
+
+pub data Recorded { sire: Entry? = none, dam: Entry? = none }
+
+pub fn numbered(book: [Recorded]) -> List<Parents> {
+  [Parents {}] + book.map(recorded => Parents {
+    sire: recorded.sire.map(animal_at) else unknown,
+    dam: recorded.dam.map(animal_at) else unknown,
+  })
+}
+
+pub fn pedigree_of(book: [Recorded]) -> Pedigree { Pedigree.new(numbered(book)) }
+
+// Returns each entry's generation, counting the founders as 0.
+pub fn depths(book: [Recorded]) -> List<Size> {
+  generations.find(numbered(book))[1..].map(generation => Int(generation) - 1)
+}
 
 pub data Shape {
   seed: u64,

@@ -1,6 +1,6 @@
 // One ewe's best matings, out of those that have been offered so far.
 import ./fraction { Fraction }
-import ./generations { Entry }
+import ./pedigree { Entry }
 
 pub data Mating { ram: Entry, kinship: Fraction }
 

@@ -1,5 +1,6 @@
 // The textbook way to find kinship, with a table of all pairs. It shares no code with the program.
-import ./generations { Entry, Recorded }
+import ./pedigree { Entry }
+import ./sample_flocks { Recorded }
 
 // Returns the table in the program's units of 2^-60.
 pub fn kinship_table(book: [Recorded]) -> List<List<Int>> {

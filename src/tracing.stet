@@ -50,7 +50,7 @@ const exact_generations = 30
 // least halves that, and each generation on the way down adds one weighed share and three
 // roundings.
 pub fn most_error(ancestry: Ancestry) -> u64 {
-  generations = ancestry.pedigree.generation_count()
+  generations = ancestry.pedigree.generation_count
   if generations <= exact_generations { 0 } else { u64(generations * (ancestry.animals.size + 3)) }
 }
 
