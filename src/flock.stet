@@ -1,190 +1,174 @@
-// Reads a flock book from CSV, and rejects one that can't be true.
-import csv
+// Puts a flock book together from its rows, and rejects one that can't be true.
 import parallel
-import ./generations { OwnAncestor }
-import ./pedigree { Animal, Entry, Parents, Pedigree, animal_at, entry_of, max_animals, unknown }
+import ./id_index { IdIndex, Repeated }
+import ./ids { Ids }
+import ./line_numbers { LineNumbers }
+import ./pedigree {
+  Animal, Entry, Impossible, Parents, Pedigree, animal_at, entry_of, max_animals, unknown,
+}
+import ./rows { Columns, Mistake, Rows }
 
 pub type Sex = ram | ewe
 
-pub data Sheep {
-  line: Size?,  // This is none for a parent that has no row of its own.
-  sex: Sex? = none,
-  is_available: Bool? = none,
-}
+pub data Sheep { sex: Sex? = none, is_available: Bool? = none }
 
 // The animals are in the order of their rows, followed by the parents that have none.
-pub type Flock { ids: Set<Text>, pub readonly sheep: List<Sheep>, pub readonly pedigree: Pedigree }
+pub type Flock {
+  pub readonly ids: Ids,
+  pub readonly sheep: List<Sheep>,
+  pub readonly row_count: Size,
+  pub readonly pedigree: Pedigree,
+}
 
 pub data Rejected { message: Text }
 
 pub fn Flock.read(text: Str) -> Flock {
   var draft = Draft {}
-  draft.read_rows(text) catch csv.ParseError { line, kind } {
-    fail at_line(line, kind.message().text())
+  draft.add(Rows.read(text, Columns.find(text)))
+  draft.finish()
+}
+
+pub fn Flock.id(self, entry: Entry) -> Text { @ids.text(entry) }
+
+pub fn Flock.find(self, id: Str) -> Entry? { @ids.find(id) }
+
+type Draft {
+  index: IdIndex = IdIndex.new(),
+  lines: LineNumbers = LineNumbers.new(),
+  sheep: List<Sheep> = [],
+  book: List<Parents> = [Parents {}],  // This is indexed by Animal.
+
+  // A parent's row may come after its offspring's, so these are kept by name until all are read.
+  // Each one's place is twice its lamb's entry, plus 1 for a dam.
+  awaited: Ids = Ids.new(),
+  awaited_places: List<u32> = [],
+}
+
+fn Draft.add(edit self, rows: Rows) {
+  start = @sheep.size
+  @lines.extend(rows.lines, start, 0)
+  @add_ids(rows.ids) catch Repeated { first, second } {
+    message = "{describe(@index.ids, @lines, first)} has a second row"
+    fail Mistake { line: @lines.get(second), message }.rejected()
   }
 
-  book = draft.link_parents()
-  if draft.sheep.size > max_animals {
+  if rows.mistake is some(mistake) { fail mistake.rejected() }
+  @sheep.extend(rows.sheep)
+  found = @index.find_all(rows.parents, 0, rows.parents.size())
+  for row in 0..rows.sheep.size {
+    @book.push(Parents { sire: found[2 * row], dam: found[2 * row + 1] })
+  }
+
+  for at, parent in found {
+    if parent == unknown and not rows.parents.is_blank(at) {
+      @awaited.push_from(rows.parents, at)
+      @awaited_places.push(u32(2 * start + at))
+    }
+  }
+}
+
+fn Draft.add_ids(edit self, ids: Ids) {
+  if @index.ids.size() + ids.size() > max_animals {
     fail Rejected { message: "there are over {max_animals} animals" }
   }
 
+  @index.add(ids)
+}
+
+fn Draft.finish(take self) -> Flock {
+  row_count = @sheep.size
+  @link_awaited()
+  names = Names { ids: (take @index).into_ids(), lines: take @lines, row_count }
+
   // A loop is the deeper mistake, and may well put an animal in the wrong role too.
-  pedigree = Pedigree.new(book) catch OwnAncestor { chain } { fail draft.explain_loop(book, chain) }
-  draft.settle_sexes(pedigree.parents)
-  Flock { ids: take draft.ids, sheep: take draft.sheep, pedigree }
-}
-
-pub fn Flock.id(self, entry: Entry) -> Str { @ids.key_at(entry) }
-
-pub fn Flock.find(self, id: Str) -> Entry? { @ids.position(id) }
-
-type Columns { id: Size, sire: Size, dam: Size, sex: Size, available: Size? }
-
-fn Columns.find(names: [Text]) -> Columns {
-  Columns {
-    id: required_column(names, "id"),
-    sire: required_column(names, "sire"),
-    dam: required_column(names, "dam"),
-    sex: required_column(names, "sex"),
-    available: names.find("available"),
-  }
-}
-
-fn required_column(names: [Text], name: Str) -> Size {
-  names.find(name) else fail Rejected { message: "the first row has no column named {name}" }
-}
-
-// A parent's row may come after its offspring's, so parents are kept by name until all are read.
-type ParentIds { sire: Text, dam: Text }
-
-type Draft { ids: Set<Text> = Set(), sheep: List<Sheep> = [], parent_ids: List<ParentIds> = [] }
-
-fn Draft.read_rows(edit self, text: Str) {
-  var reader = csv.named_reader(text, ',')
-  reader.rename_columns(name => name.trim().lower_ascii())
-  columns = Columns.find(reader.names)
-  while reader.next() {
-    if not reader.row.all(cell => cell.is_blank()) { @add_row(reader.row, columns, reader.line) }
-  }
-}
-
-fn Draft.add_row(edit self, cells: [Text], columns: Columns, line: Size) {
-  id = read_id(cells[columns.id], line)
-  if means_unknown(id) { fail at_line(line, "the animal has no id") }
-  if not @ids.add(id) {
-    first = @ids.position(id) else panic("it wasn't added because it's there")
-    fail at_line(line, "{@describe(first)} has a second row")
+  pedigree = Pedigree.new(take @book) catch Impossible { book, chain } {
+    fail names.explain_loop(book, chain)
   }
 
-  sex = read_sex(cells[columns.sex].trim(), line)
-  is_available = if columns.available is some(column) {
-    read_availability(cells[column].trim(), line)
-  } else {
-    none
-  }
-
-  if is_available == true and sex is none { fail at_line(line, "{id} is available but has no sex") }
-  @sheep.push(Sheep { line, sex, is_available })
-  @parent_ids.push(ParentIds {
-    sire: read_id(cells[columns.sire], line),
-    dam: read_id(cells[columns.dam], line),
-  })
+  var sheep = take @sheep
+  settle_sexes(edit sheep, pedigree.parents[1..], names)
+  Flock { ids: take names.ids, sheep, row_count, pedigree }
 }
 
-fn read_id(cell: Str, line: Size) -> Str {
-  id = cell.trim()
-  for character in id.chars {
-    if character.is_unsafe_to_print() { fail at_line(line, "an id has a control character") }
-  }
+const lookup_size = 4096
 
-  id
-}
-
-fn read_sex(cell: Str, line: Size) -> Sex? {
-  if is_one_of(cell, ["f", "ewe", "female"]) { return :ewe }
-  if is_one_of(cell, ["m", "ram", "male"]) { return :ram }
-  if means_unknown(cell) { return none }
-  fail at_line(line, "the sex should be ram or ewe, not {cell}")
-}
-
-fn read_availability(cell: Str, line: Size) -> Bool? {
-  if is_one_of(cell, ["no", "n"]) { return false }
-  if is_one_of(cell, ["yes", "y"]) { return true }
-  if cell.is_empty() { return none }
-  fail at_line(line, "available should be yes or no, not {cell}")
-}
-
-// If one of these were taken for an id, all the lambs that have it as a sire would be half
-// siblings.
-fn means_unknown(cell: Str) -> Bool { is_one_of(cell, ["", "0", "?", "-", "na", "n/a", "unknown"]) }
-
-inline fn is_one_of(cell: Str, words: [Str]) -> Bool {
-  words.any(word => cell.equals_no_case_ascii(word))
-}
-
-fn at_line(line: Size, message: Str) -> Rejected { Rejected { message: "line {line}: {message}" } }
-
-// Looks up each animal's parents, and adds those that have no row as founders.
-fn Draft.link_parents(edit self) -> List<Parents> {
-  parent_ids = replace(edit @parent_ids, [])
-  var book = [Parents {}] + parallel.map(parent_ids, named => Parents {
-    sire: @ids.position(named.sire).map(animal_at) else unknown,
-    dam: @ids.position(named.dam).map(animal_at) else unknown,
+// Looks up the parents whose rows hadn't come yet, and adds those that have none as founders.
+fn Draft.link_awaited(edit self) {
+  (awaited, places) = (replace(edit @awaited, Ids.new()), @awaited_places.take())
+  batches = parallel.filled_by(places.size.ceil_div(lookup_size), batch => {
+    @index.find_all(awaited, batch * lookup_size, min((batch + 1) * lookup_size, places.size))
   })
 
-  for entry, named in parent_ids {
-    edit parents = book[entry + 1]
-    if parents.sire == unknown { parents.sire = @find_or_add(named.sire) }
-    if parents.dam == unknown { parents.dam = @find_or_add(named.dam) }
+  for at, place in places {
+    var parent = batches[at / lookup_size][at % lookup_size]
+    if parent == unknown { parent = @find_or_add(awaited, at) }
+    edit parents = @book[place / 2 + 1]
+    if place % 2 == 0 { parents.sire = parent } else { parents.dam = parent }
   }
-
-  book.grow_to(@sheep.size + 1, Parents {})
-  book
 }
 
-fn Draft.find_or_add(edit self, id: Str) -> Animal {
-  if means_unknown(id) { return unknown }
-  if @ids.position(id) is some(entry) { return animal_at(entry) }
-  @ids.add(id)
-  @sheep.push(Sheep { line: none })
+fn Draft.find_or_add(edit self, ids: Ids, at: Size) -> Animal {
+  found = @index.find_all(ids, at, at + 1)[0]
+  if found != unknown { return found }
+
+  var founder = Ids.new()
+  founder.push_from(ids, at)
+  @add_ids(founder) catch Repeated { .. } { panic("it wasn't found") }
+  @sheep.push(Sheep {})
+  @book.push(Parents {})
   animal_at(@sheep.size - 1)
 }
 
 // A parent whose sex isn't recorded gets it from its role.
-fn Draft.settle_sexes(edit self, book: [Parents]) {
-  for lamb, Parents { sire, dam } in book[1..] {
-    if sire != unknown { @settle_sex(entry_of(sire), :ram, lamb) }
-    if dam != unknown { @settle_sex(entry_of(dam), :ewe, lamb) }
+fn settle_sexes(edit sheep: [Sheep], book: [Parents], names: Names) {
+  first_unsettled = parallel.find_where(book, parents => {
+    not (is_settled(sheep, parents.sire, :ram) and is_settled(sheep, parents.dam, :ewe))
+  })
+
+  for lamb in (first_unsettled else book.size)..book.size {
+    settle_sex(edit sheep, book[lamb].sire, :ram, lamb, names)
+    settle_sex(edit sheep, book[lamb].dam, :ewe, lamb, names)
   }
 }
 
-fn Draft.settle_sex(edit self, parent: Entry, needed: Sex, lamb: Entry) {
-  if @sheep[parent].sex is some(sex) and sex != needed {
+fn is_settled(sheep: [Sheep], parent: Animal, needed: Sex) -> Bool {
+  parent == unknown or sheep[entry_of(parent)].sex == needed
+}
+
+inline fn settle_sex(edit sheep: [Sheep], parent: Animal, needed: Sex, lamb: Entry, names: Names) {
+  if is_settled(sheep, parent, needed) { return }
+  if sheep[entry_of(parent)].sex is some(sex) {
     role = match needed {
       :ram => "sire"
       :ewe => "dam"
     }
 
     fail Rejected {
-      message: "the {role} of {@describe(lamb)} is a {sex.name}, {@describe(parent)}",
+      message: "the {role} of {names.describe(lamb)} is a {sex.name}, {names.describe(entry_of(parent))}",
     }
   }
 
-  @sheep[parent].sex = needed
+  sheep[entry_of(parent)].sex = needed
 }
 
-fn Draft.explain_loop(self, book: [Parents], chain: [Animal]) -> Rejected {
-  var message = "{@ids.key_at(entry_of(chain[0]))} is recorded as its own ancestor:"
+// What it takes to point out an animal in a message.
+type Names { ids: Ids, lines: LineNumbers, row_count: Size }
+
+fn Names.describe(self, entry: Entry) -> Text {
+  if entry < @row_count { describe(@ids, @lines, entry) } else { @ids.text(entry) }
+}
+
+fn describe(ids: Ids, lines: LineNumbers, entry: Entry) -> Text {
+  "{ids.text(entry)} (line {lines.get(entry)})"
+}
+
+fn Names.explain_loop(self, book: [Parents], chain: [Animal]) -> Rejected {
+  var message = "{@ids.text(entry_of(chain[0]))} is recorded as its own ancestor:"
   for link in 1..chain.size {
     (lamb, parent) = (chain[link - 1], chain[link])
     role = if book[Int(lamb)].sire == parent { "sire" } else { "dam" }
-    message.add("\n  the {role} of {@describe(entry_of(lamb))} is {@ids.key_at(entry_of(parent))}")
+    message.add("\n  the {role} of {@describe(entry_of(lamb))} is {@ids.text(entry_of(parent))}")
   }
 
   Rejected { message }
-}
-
-fn Draft.describe(self, entry: Entry) -> Text {
-  id = @ids.key_at(entry)
-  if @sheep[entry].line is some(line) { "{id} (line {line})" } else { id }
 }

@@ -1,4 +1,6 @@
+import sim
 import ./pedigree { Parents }
+import ./plain_flock { PlainFlock }
 
 const header = "id,sire,dam,sex,available\n"
 
@@ -15,8 +17,7 @@ test "it reads a spreadsheet's export, with its columns and rows in any order" {
       + "ewe,,\"Mòr, old\",C,\r\n"
   )
 
-  expect flock.sheep
-    == [Sheep { line: 2, sex: :ewe }, Sheep { line: 4, sex: :ram }, Sheep { line: 5, sex: :ewe }]
+  expect flock.sheep == [Sheep { sex: :ewe }, Sheep { sex: :ram }, Sheep { sex: :ewe }]
   expect flock.id(0) == "Isla" and flock.find("Mòr, old") == 2 and flock.find("isla") is none
   expect flock.parents(0) == Parents { sire: animal_at(1), dam: animal_at(2) }
 }
@@ -30,11 +31,12 @@ test "a placeholder is an unknown parent, and not an animal" {
 test "a parent with no row is a founder, and a parent's role gives its sex" {
   flock = Flock.read("{header}a,ghost,c,M,yes\nb,ghost,,F,no\nc,,,,\n")
   expect flock.sheep == [
-    Sheep { line: 2, sex: :ram, is_available: true },
-    Sheep { line: 3, sex: :ewe, is_available: false },
-    Sheep { line: 4, sex: :ewe },
-    Sheep { line: none, sex: :ram },
+    Sheep { sex: :ram, is_available: true },
+    Sheep { sex: :ewe, is_available: false },
+    Sheep { sex: :ewe },
+    Sheep { sex: :ram },
   ]
+  expect flock.row_count == 3
   expect flock.parents(0).sire == flock.parents(1).sire and flock.parents(3) == Parents {}
 }
 
@@ -70,4 +72,106 @@ test "damaged text is read or rejected, and never panics" (position: u16, new_by
   index = Int(position) % input.size
   if new_byte is some(byte) { input[index] = byte } else { input.truncate(index) }
   expect not rejection(input.utf8_lossy()).is_empty()
+  expect_plain_reading(input.utf8_lossy())
+}
+
+test "a line number counts blank rows, and the lines within a cell" {
+  text = "\r\nid,sire,dam,sex,note\na,,,F,\"1\n2\"\n\n,,,,\nb,,,F,\nc,b,,F,\n"
+  expect rejection(text) == "the sire of c (line 8) is a ewe, b (line 7)"
+}
+
+fn expect_plain_reading(text: Str) {
+  plain = PlainFlock.read(text) catch Rejected { message } {
+    expect rejection(text) == message
+    return
+  }
+
+  flock = Flock.read(text)
+  expect List.filled_by(flock.ids.size(), entry => flock.id(entry)) == plain.ids.keys()
+  expect flock.sheep
+    == plain.sheep.map(each => Sheep { sex: each.sex, is_available: each.is_available })
+  expect flock.row_count == plain.sheep.count(each => each.line is not none)
+  expect flock.pedigree.parents == plain.pedigree.parents
+}
+
+// How often a generated book has something unusual, and how often something wrong.
+type Rarity { unusual: Int, wrong: Int }
+
+fn Rarity.choose(self, usual: Text, unusual: [Text], wrong: [Text]) -> Text {
+  if Sim.below(@wrong) == 0 { return sim.one_of(wrong) }
+  if Sim.below(@unusual) == 0 { sim.one_of(unusual) } else { usual }
+}
+
+fn Rarity.spell(self, cell: Text) -> Text {
+  unusual = [" {cell}", "{cell}\t", "\"{cell}\"", "\" {cell}\r\n\""]
+  @choose(cell, unusual, [
+    "{cell}\"",
+    "\"{cell}",
+    "\"{cell}\"x",
+    "{cell}\r",
+    "{cell},",
+    "x\u{7f}{cell}",
+    "\"{cell}\"\"\"",
+  ])
+}
+
+fn any_id(number: Int) -> Text {
+  stems = ["", "n", "UK0123", "UK012345678901", "UK0123456789012", "Mòr ", "a very long name "]
+  "{stems[number % stems.size]}{number + 1}"
+}
+
+// Even numbers are rams, and parents have lower numbers than their lambs.
+fn Rarity.cell(self, column: Str, animal: Int) -> Text {
+  if column == "note" {
+    return @choose("x", ["", "\"a, b\"", "\"\"\"a\"\"\"", "\"a\nb\"", "\u{feff}é"], ["\""])
+  }
+
+  is_ram = animal % 2 == 0
+  parent = 2 * Sim.below(animal / 2 + 1) - 2 + Int(column == "dam")
+  placeholders: List<Text> = ["", "0", "?", "-", "NA", "n/a", "unKnown"]
+  @spell(match column {
+    "id" =>
+      @choose(any_id(animal), ["other{animal}", "\u{feff}{animal}"], placeholders + [any_id(0)])
+    "sex" => @choose(
+      if is_ram { "M" } else { "f" },
+      if is_ram { ["Ram", "male"] } else { ["EWE", "female"] },
+      ["", "na", "m", "mal", "femalefemale"],
+    )
+    "available" => @choose(sim.one_of(["yes", "no", ""]), ["Y", "n", "NO"], ["0", "yess"])
+    else => @choose(if parent < 0 { "" } else { any_id(parent) }, placeholders, [
+      any_id(animal),
+      any_id(animal + 2),
+    ])
+  })
+}
+
+fn any_book(row_count: Int) -> Text {
+  rarity = Rarity { unusual: sim.one_of([3, 40, 1000]), wrong: sim.one_of([30, 300, 100_000]) }
+  var columns: List<Text> = ["id", "sire", "dam", "sex"], animals = List<Int>()
+  for extra in ["available", "note"] {
+    if Sim.below(4) != 0 { columns.push(extra) }
+  }
+
+  columns.rotate_left(Sim.below(columns.size))
+  is_shuffled = Sim.below(2) == 0
+  for animal in 0..row_count {
+    animals.insert(if is_shuffled { Sim.below(animal + 1) } else { animal }, animal)
+  }
+
+  ending = sim.one_of(["\n", "\r\n"])
+  var text = rarity.choose("", ["\u{feff}", "\n\r\n", "\u{feff}\n"], [" \n"])
+  text.add(columns.map(column => rarity.spell(column)).join(","))
+  for animal in animals {
+    blank_row = ",".repeat(columns.size - 1)
+    text.add(rarity.choose(ending, ["\n\n", "\r\n", "\n {blank_row}\n"], ["\r", "", "\n,\n"]))
+    text.add(columns.map(column => rarity.cell(column, animal)).join(","))
+  }
+
+  text + sim.one_of([ending, ending, ""])
+}
+
+test "a generated book is read or rejected just as the plain reader does" (size: u8) {
+  text = any_book(size % 40)
+  trace(text)
+  expect_plain_reading(text)
 }

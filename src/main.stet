@@ -106,10 +106,8 @@ fn load(file: cli.FileOrDash) -> Flock {
 
 // Such a parent is often a mistyped id, which cuts a lamb off from its real ancestors.
 fn warn_of_parents_without_rows(flock: Flock) {
-  for entry, sheep in flock.sheep {
-    if sheep.line is none {
-      io.print_error("flock: warning: {flock.id(entry)} is a parent, but has no row")
-    }
+  for entry in flock.row_count..flock.sheep.size {
+    io.print_error("flock: warning: {flock.id(entry)} is a parent, but has no row")
   }
 }
 

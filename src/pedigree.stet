@@ -1,6 +1,6 @@
 // Each animal's parents and generation. No animal is its own ancestor.
 import ./animal_set { AnimalSet }
-import ./generations
+import ./generations { OwnAncestor }
 
 // An ancestry needs two numbers for each animal to fit in a u32.
 pub const max_animals = (1 << 31) - 1
@@ -28,11 +28,17 @@ pub type Pedigree {
   pub readonly generation_count: Size,
 }
 
+// A book with a loop is handed back, so that the chain can be explained.
+pub data Impossible { book: List<Parents>, chain: List<Animal> }
+
 // The parents are indexed by Animal, so the first are the unknown parent's.
 pub fn Pedigree.new(take parents: List<Parents>) -> Pedigree {
   require 1 <= parents.size <= max_animals + 1, parents[0] == Parents {}
 
-  found = generations.find(parents)
+  found = generations.find(parents) catch OwnAncestor { chain } {
+    fail Impossible { book: parents, chain }
+  }
+
   Pedigree { parents, generation_count: found.max() else 0, generations: found }
 }
 

@@ -1,0 +1,90 @@
+// A list of ids. Each takes 16 bytes, which is room for an ear tag, and a longer one is kept aside.
+import parallel
+
+// A short id is its bytes, padded with zeros, and then its size in the last byte. A long id has its
+// place in `long_text`, and then its size plus `long_mark`.
+pub data Key { low: u64 = 0, high: u64 = 0 }
+
+pub const longest_short_id = 15
+const long_mark: u64 = 1 << 63
+
+pub type Ids { pub readonly keys: List<Key> = [], long_text: List<u8> = [] }
+
+pub fn Ids.new() -> Ids { Ids {} }
+
+pub fn Ids.size(self) -> Size { @keys.size }
+
+pub fn Ids.reserve(edit self, more: Size) { @keys.reserve(more) }
+
+pub fn Ids.push(edit self, id: [u8]) {
+  if id.size > longest_short_id {
+    @keys.push(Key { low: u64(@long_text.size), high: long_mark | u64(id.size) })
+    @long_text.extend(id)
+  } else {
+    high = if id.size > 8 { id[8..].load_le64_padded() } else { 0 }
+    @keys.push(Key { low: id.first_items(8).load_le64_padded(), high: high | (u64(id.size) << 56) })
+  }
+}
+
+pub fn Ids.push_from(edit self, other: Ids, index: Size) {
+  key = other.keys[index]
+  if key.is_long() { @push(other.long_id(key)) } else { @keys.push(key) }
+}
+
+pub fn Ids.extend(edit self, other: Ids) {
+  if other.long_text.is_empty() {
+    @keys.extend(other.keys)
+  } else {
+    for index in 0..other.size() { @push_from(other, index) }
+  }
+}
+
+pub fn Ids.is_blank(self, index: Size) -> Bool { @keys[index].high == 0 }
+
+pub fn Ids.text(self, index: Size) -> Text {
+  key = @keys[index]
+  bytes = if key.is_long() {
+    @long_id(key).list()
+  } else {
+    concat([key.low.le_bytes(), key.high.le_bytes()])[..key.short_size()].list()
+  }
+
+  bytes.into_text() else panic("an id comes from text")
+}
+
+pub inline fn Ids.is_same(self, index: Size, other: Ids, other_index: Size) -> Bool {
+  @matches(@keys[index], other, other.keys[other_index])
+}
+
+inline fn Ids.matches(self, key: Key, other: Ids, other_key: Key) -> Bool {
+  if key.high != other_key.high { return false }
+  if key.is_long() { @long_id(key) == other.long_id(other_key) } else { key.low == other_key.low }
+}
+
+pub inline fn Ids.hash(self, index: Size) -> u64 {
+  key = @keys[index]
+  mix(if key.is_long() { digest(@long_id(key)) } else { key.low }, key.high)
+}
+
+pub fn Ids.find(self, id: Str) -> Size? {
+  var wanted = Ids {}
+  wanted.push(id)
+  parallel.find_where(@keys, key => @matches(key, wanted, wanted.keys[0]))
+}
+
+fn Key.is_long(self) -> Bool { @high >= long_mark }
+
+fn Key.short_size(self) -> Size { Int(@high >> 56) }
+
+fn Ids.long_id(self, key: Key) -> [u8] { @long_text[Int(key.low)..][..Int(key.high - long_mark)] }
+
+fn digest(id: [u8]) -> u64 {
+  var state: u64 = 0
+  for at in 0..id.size - 8 by 8 { state = mix(state, id.load_le64(at)) }
+  mix(state, id.load_le64(id.size - 8))
+}
+
+inline fn mix(first: u64, second: u64) -> u64 {
+  (left, right) = (first ^ 0xa076_1d64_78bd_642f, second ^ 0xe703_7ed1_a0b4_28db)
+  (left.mul_high(right) ^ (left *% right)) *% 0x9e37_79b9_7f4a_7c15
+}

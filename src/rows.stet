@@ -1,0 +1,127 @@
+// Reads the rows of a flock book, and checks all that can be checked from one row alone.
+import csv
+import ./flock { Rejected, Sex, Sheep }
+import ./ids { Ids }
+import ./line_numbers { LineNumbers }
+
+pub data Columns { id: Size, sire: Size, dam: Size, sex: Size, available: Size?, count: Size }
+
+// Reads the first row of the text.
+pub fn Columns.find(text: Str) -> Columns {
+  names = column_names(text) catch csv.ParseError { line, kind } {
+    fail Mistake { line, message: kind.message().text() }.rejected()
+  }
+
+  Columns {
+    id: required_column(names, "id"),
+    sire: required_column(names, "sire"),
+    dam: required_column(names, "dam"),
+    sex: required_column(names, "sex"),
+    available: names.find("available"),
+    count: names.size,
+  }
+}
+
+fn column_names(text: Str) -> List<Text> {
+  var reader = csv.named_reader(text, ',')
+  reader.rename_columns(name => name.trim().lower_ascii())
+  reader.names
+}
+
+fn required_column(names: [Text], name: Str) -> Size {
+  names.find(name) else fail Rejected { message: "the first row has no column named {name}" }
+}
+
+pub data Mistake { line: Size, message: Text }
+
+pub fn Mistake.rejected(self) -> Rejected { Rejected { message: "line {@line}: {@message}" } }
+
+// The rows up to the first mistake. If that row has a sound id, it's in `ids` too, since a repeated
+// id is reported before the rest of its row.
+pub data Rows {
+  ids: Ids = Ids.new(),
+  lines: LineNumbers = LineNumbers.new(),
+  sheep: List<Sheep> = [],
+  parents: Ids = Ids.new(),  // This has each row's sire and then its dam, blank if unknown.
+  mistake: Mistake? = none,
+}
+
+// The text begins with the row of names.
+pub fn Rows.read(text: Str, columns: Columns) -> Rows {
+  var rows = Rows {}
+  rows.read_all(text, columns) catch failure {
+    rows.mistake = match failure {
+      Mistake(mistake) => mistake
+      csv.ParseError(error) => Mistake { line: error.line, message: error.kind.message().text() }
+    }
+  }
+
+  rows
+}
+
+fn Rows.read_all(edit self, text: Str, columns: Columns) {
+  var reader = csv.named_reader(text, ',')
+  while reader.next() { @add(reader.row, columns, reader.line) }
+}
+
+pub fn Rows.add(edit self, cells: [Text], columns: Columns, line: Size) {
+  if cells.all(cell => cell.is_blank()) { return }
+  id = read_id(cells[columns.id], line)
+  if id.is_empty() { fail Mistake { line, message: "the animal has no id" } }
+  @lines.set(@ids.size(), line)
+  @ids.push(id)
+
+  sex = read_sex(cells[columns.sex].trim(), line)
+  is_available = if columns.available is some(column) {
+    read_availability(cells[column].trim(), line)
+  } else {
+    none
+  }
+
+  if is_available == true and sex is none {
+    fail Mistake { line, message: "{id} is available but has no sex" }
+  }
+
+  @sheep.push(Sheep { sex, is_available })
+  @parents.push(read_id(cells[columns.sire], line))
+  @parents.push(read_id(cells[columns.dam], line))
+}
+
+// Returns nothing for an unknown animal.
+fn read_id(cell: Str, line: Size) -> Str {
+  id = cell.trim()
+  for character in id.chars {
+    if character.is_unsafe_to_print() {
+      fail Mistake { line, message: "an id has a control character" }
+    }
+  }
+
+  if is_one_of(id, unknown_words) { "" } else { id }
+}
+
+pub const ewe_words = ["f", "ewe", "female"]
+pub const ram_words = ["m", "ram", "male"]
+pub const no_words = ["no", "n"]
+pub const yes_words = ["yes", "y"]
+
+// If one of these were taken for an id, all the lambs that have it as a sire would be half
+// siblings.
+pub const unknown_words = ["", "0", "?", "-", "na", "n/a", "unknown"]
+
+fn read_sex(cell: Str, line: Size) -> Sex? {
+  if is_one_of(cell, ewe_words) { return :ewe }
+  if is_one_of(cell, ram_words) { return :ram }
+  if is_one_of(cell, unknown_words) { return none }
+  fail Mistake { line, message: "the sex should be ram or ewe, not {cell}" }
+}
+
+fn read_availability(cell: Str, line: Size) -> Bool? {
+  if is_one_of(cell, no_words) { return false }
+  if is_one_of(cell, yes_words) { return true }
+  if cell.is_empty() { return none }
+  fail Mistake { line, message: "available should be yes or no, not {cell}" }
+}
+
+inline fn is_one_of(cell: Str, words: [Str]) -> Bool {
+  words.any(word => cell.equals_no_case_ascii(word))
+}
