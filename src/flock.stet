@@ -6,6 +6,7 @@ import ./line_numbers { LineNumbers }
 import ./pedigree {
   Animal, Entry, Impossible, Parents, Pedigree, animal_at, entry_of, max_animals, unknown,
 }
+import ./pieces { Cutter }
 import ./rows { Columns, Mistake, Rows }
 
 pub type Sex = ram | ewe
@@ -22,9 +23,13 @@ pub type Flock {
 
 pub data Rejected { message: Text }
 
-pub fn Flock.read(text: Str) -> Flock {
-  var draft = Draft {}
-  draft.add(Rows.read(text, Columns.find(text)))
+// Reads the text as the command does a file, but on one thread.
+pub fn Flock.read(text: [u8], piece_size: Size = 4096) -> Flock {
+  var cutter = Cutter.new()
+  pieces =
+    text.chunks(piece_size).filter_map(chunk => cutter.add(chunk, piece_size)) + [cutter.finish()]
+  var draft = Draft.new(pieces[0], text.size)
+  for piece in pieces[1..] { draft.add(rows.read_piece(piece, draft.columns)) }
   draft.finish()
 }
 
@@ -32,7 +37,14 @@ pub fn Flock.id(self, entry: Entry) -> Text { @ids.text(entry) }
 
 pub fn Flock.find(self, id: Str) -> Entry? { @ids.find(id) }
 
-type Draft {
+// A book that's being read. After a mistake it only watches for text that isn't UTF-8, which is
+// reported first wherever it comes.
+pub type Draft {
+  pub readonly columns: Columns? = none,
+  rejection: Rejected? = none,
+  file_size: Size?,
+  bytes_read: Size = 0,
+  lines_read: Size = 0,
   index: IdIndex = IdIndex.new(),
   lines: LineNumbers = LineNumbers.new(),
   sheep: List<Sheep> = [],
@@ -44,15 +56,54 @@ type Draft {
   awaited_places: List<u32> = [],
 }
 
-fn Draft.add(edit self, rows: Rows) {
-  start = @sheep.size
-  @lines.extend(rows.lines, start, 0)
+const not_utf8 = "the pedigree isn't UTF-8 text"
+
+// The file's size is only a hint.
+pub fn Draft.new(first_piece: [u8], file_size: Size?) -> Draft {
+  text = first_piece.utf8()
+    else return Draft { file_size, rejection: Rejected { message: not_utf8 } }
+  columns = Columns.find(text) catch rejection { return Draft { file_size, rejection } }
+  var draft = Draft { file_size, columns }
+  draft.add(Rows.read(text, columns))
+  draft
+}
+
+// Adds what `read_piece` returned for the next piece.
+pub fn Draft.add(edit self, piece: Rows?) {
+  if piece is some(rows) {
+    if @rejection is none {
+      @add_rows(rows) catch rejection { @rejection = rejection }
+    }
+  } else {
+    @rejection = Rejected { message: not_utf8 }
+  }
+}
+
+// Growing the index is slow, so it's grown to what the whole file is likely to need. The first rows
+// say little about that, which is why it grows no more than 16 times at once.
+fn Draft.make_room(edit self, count: Size) {
+  if count <= @index.capacity() { return }
+  likely = if @file_size is some(size) { F64(count) * F64(size) / F64(@bytes_read) } else { 0.0 }
+  @index.reserve(likely.to_int_clamped(min(count, max_animals), min(16 * count, max_animals)))
+  @sheep.reserve(@index.capacity() - @sheep.size)
+  @book.reserve(@index.capacity() - @sheep.size)
+}
+
+fn Draft.add_rows(edit self, rows: Rows) {
+  (start, first_line) = (@sheep.size, @lines_read)
+  @bytes_read += rows.byte_count
+  @lines_read += rows.line_count
+  @lines.extend(rows.lines, start, first_line)
+  @make_room(start + rows.ids.size())
   @add_ids(rows.ids) catch Repeated { first, second } {
     message = "{describe(@index.ids, @lines, first)} has a second row"
     fail Mistake { line: @lines.get(second), message }.rejected()
   }
 
-  if rows.mistake is some(mistake) { fail mistake.rejected() }
+  if rows.mistake is some(mistake) {
+    fail Mistake { ..mistake, line: first_line + mistake.line }.rejected()
+  }
+
   @sheep.extend(rows.sheep)
   found = @index.find_all(rows.parents, 0, rows.parents.size())
   for row in 0..rows.sheep.size {
@@ -75,7 +126,8 @@ fn Draft.add_ids(edit self, ids: Ids) {
   @index.add(ids)
 }
 
-fn Draft.finish(take self) -> Flock {
+pub fn Draft.finish(take self) -> Flock {
+  if @rejection is some(rejection) { fail rejection }
   row_count = @sheep.size
   @link_awaited()
   names = Names { ids: (take @index).into_ids(), lines: take @lines, row_count }

@@ -4,8 +4,8 @@ import ./plain_flock { PlainFlock }
 
 const header = "id,sire,dam,sex,available\n"
 
-fn rejection(text: Str) -> Text {
-  _ = Flock.read(text) catch Rejected { message } { return message }
+fn rejection(text: [u8], piece_size: Size = 4096) -> Text {
+  _ = Flock.read(text, piece_size) catch Rejected { message } { return message }
   "accepted"
 }
 
@@ -72,7 +72,7 @@ test "damaged text is read or rejected, and never panics" (position: u16, new_by
   index = Int(position) % input.size
   if new_byte is some(byte) { input[index] = byte } else { input.truncate(index) }
   expect not rejection(input.utf8_lossy()).is_empty()
-  expect_plain_reading(input.utf8_lossy())
+  expect_plain_reading(input.utf8_lossy(), 30)
 }
 
 test "a line number counts blank rows, and the lines within a cell" {
@@ -80,13 +80,13 @@ test "a line number counts blank rows, and the lines within a cell" {
   expect rejection(text) == "the sire of c (line 8) is a ewe, b (line 7)"
 }
 
-fn expect_plain_reading(text: Str) {
+fn expect_plain_reading(text: Str, piece_size: Size) {
   plain = PlainFlock.read(text) catch Rejected { message } {
-    expect rejection(text) == message
+    expect rejection(text, piece_size) == message
     return
   }
 
-  flock = Flock.read(text)
+  flock = Flock.read(text, piece_size)
   expect List.filled_by(flock.ids.size(), entry => flock.id(entry)) == plain.ids.keys()
   expect flock.sheep
     == plain.sheep.map(each => Sheep { sex: each.sex, is_available: each.is_available })
@@ -173,5 +173,10 @@ fn any_book(row_count: Int) -> Text {
 test "a generated book is read or rejected just as the plain reader does" (size: u8) {
   text = any_book(size % 40)
   trace(text)
-  expect_plain_reading(text)
+  for piece_size in [1, 60, 400, 100_000] { expect_plain_reading(text, piece_size) }
+}
+
+test "text that isn't UTF-8 is reported before an earlier mistake" {
+  start = each("id\n", "{header}a,,,cow,\n", "{header}a,,,F,\n")
+  expect rejection(concat([start, "b,,,F,\n", [0xf2]]), 1) == "the pedigree isn't UTF-8 text"
 }

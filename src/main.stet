@@ -2,14 +2,16 @@
 import cli
 import cores
 import io
-import ./flock { Flock, Rejected }
+import ./flock { Draft, Flock, Rejected }
 import ./fraction { Fraction, Places }
 import ./gaps { Depth, Gaps }
 import ./kinship { Kinship }
 import ./matings { Request }
 import ./pairs
 import ./pedigree { Entry }
+import ./pieces { Cutter }
 import ./report { Report }
+import ./rows
 import ./shortlist { Capacity }
 
 // Computes inbreeding and kinship from a pedigree in CSV, with the columns id, sire, dam, sex and
@@ -99,9 +101,44 @@ fn Command.pedigree(self) -> read cli.FileOrDash {
   }
 }
 
+// One thread reads the next piece while others parse theirs, and another adds the rows to the
+// draft.
 fn load(file: cli.FileOrDash) -> Flock {
-  bytes = io.reader_or_stdin(file.path()).read_all() catch cause { fail Unreadable { cause } }
-  Flock.read(bytes.utf8() else fail Rejected { message: "the pedigree isn't UTF-8 text" })
+  reader = io.reader_or_stdin(file.path()) catch cause { fail Unreadable { cause } }
+  file_size = reader.size()
+  var input = Input { reader, cutter: Cutter.new() }
+  draft = Draft.new(input.next_piece(first_piece_size) else [], file_size)
+  if input.is_finished { return draft.finish() }
+
+  columns = draft.columns
+  (whole, _) = cores.fold_stream(
+    input,
+    (edit source) => source.next_piece(piece_size),
+    :in_order,
+    draft,
+    piece => rows.read_piece(piece, columns),
+    (edit so_far, take more) => so_far.add(more),
+  )
+
+  whole.finish()
+}
+
+// A piece and its rows fit in one core's cache.
+const piece_size = 256 * 1024
+
+// A file that's smaller than this is read without starting any threads.
+const first_piece_size = 16 * 1024
+
+type Input { reader: io.Reader, cutter: Cutter, is_finished: Bool = false }
+
+fn Input.next_piece(edit self, least_size: Size) -> List<u8>? {
+  if @is_finished { return none }
+  while (@reader.next() catch cause { fail Unreadable { cause } }) is some(chunk) {
+    if @cutter.add(chunk, least_size) is some(piece) { return piece }
+  }
+
+  @is_finished = true
+  @cutter.finish()
 }
 
 // Such a parent is often a mistyped id, which cuts a lamb off from its real ancestors.

@@ -141,3 +141,20 @@ test "a reader that goes away ends the tool with 141" with scenarios {
     expect process.wait_for_exit(1m) == 141
   })
 }
+
+test "a book of several pieces is read in order, from a file or a pipe" with scenarios {
+  note = "x".repeat(4000)
+  var book = "id,sire,dam,sex,note\n", expected = "id,inbreeding,complete_generations,note\n"
+  for number in 1..=150 {
+    book.add("e{number},,e{number + 1},F,\"{note}\n\"\n")
+    expected.add("e{number},0.000000,0,missing sire\n")
+  }
+
+  with_tool(() => {
+    write_file("long.csv", "{book}e151,,,F,\n")
+    expect run_command("inbreeding long.csv")
+      == printed("{expected}e151,0.000000,0,missing both parents")
+    expect run_command("inbreeding -", input: "{book}e100,,,F,\n")
+      == stopped(1, "line 302: e100 (line 200) has a second row")
+  })
+}

@@ -36,32 +36,47 @@ pub data Mistake { line: Size, message: Text }
 
 pub fn Mistake.rejected(self) -> Rejected { Rejected { message: "line {@line}: {@message}" } }
 
-// The rows up to the first mistake. If that row has a sound id, it's in `ids` too, since a repeated
-// id is reported before the rest of its row.
+// The rows of one piece, up to the first mistake. Lines are counted from the start of the piece.
+// If the row with the mistake has a sound id, it's in `ids` too, since a repeated id is reported
+// before the rest of its row.
 pub data Rows {
   ids: Ids = Ids.new(),
   lines: LineNumbers = LineNumbers.new(),
   sheep: List<Sheep> = [],
   parents: Ids = Ids.new(),  // This has each row's sire and then its dam, blank if unknown.
   mistake: Mistake? = none,
+  line_count: Size = 0,
+  byte_count: Size = 0,
+}
+
+// Returns none if the piece isn't UTF-8. With no columns, that's all that's checked.
+pub fn read_piece(piece: [u8], columns: Columns?) -> Rows? {
+  text = try piece.utf8()
+  known = columns else return Rows {}
+
+  // The csv library wants a row of names, and only needs it to have enough cells.
+  Rows.read("{",".repeat(known.count - 1)}\n{text}", known, added_lines: 1)
 }
 
 // The text begins with the row of names.
-pub fn Rows.read(text: Str, columns: Columns) -> Rows {
-  var rows = Rows {}
-  rows.read_all(text, columns) catch failure {
+pub fn Rows.read(text: Str, columns: Columns, added_lines: Size = 0) -> Rows {
+  var rows = Rows { line_count: text.count("\n") - added_lines, byte_count: text.size }
+  rows.read_all(text, columns, added_lines) catch failure {
     rows.mistake = match failure {
       Mistake(mistake) => mistake
-      csv.ParseError(error) => Mistake { line: error.line, message: error.kind.message().text() }
+      csv.ParseError(error) => Mistake {
+        line: error.line - added_lines,
+        message: error.kind.message().text(),
+      }
     }
   }
 
   rows
 }
 
-fn Rows.read_all(edit self, text: Str, columns: Columns) {
+fn Rows.read_all(edit self, text: Str, columns: Columns, added_lines: Size) {
   var reader = csv.named_reader(text, ',')
-  while reader.next() { @add(reader.row, columns, reader.line) }
+  while reader.next() { @add(reader.row, columns, reader.line - added_lines) }
 }
 
 pub fn Rows.add(edit self, cells: [Text], columns: Columns, line: Size) {
