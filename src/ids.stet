@@ -26,6 +26,20 @@ pub fn Ids.push(edit self, id: [u8]) {
   }
 }
 
+// Adds the first `size` bytes of the window, with no branch on the size.
+pub inline fn Ids.push_start_of(edit self, window: [u8], size: Size) {
+  require window.size == 16, size <= longest_short_id
+
+  mask = key_masks[size]
+  high = (window.load_le64(8) & mask.high) | (u64(size) << 56)
+  @keys.push(Key { low: window.load_le64(0) & mask.low, high })
+}
+
+const key_masks = List.filled_by(longest_short_id + 1, size => {
+  bits = (i128(1) << (8 * size)) - 1
+  Key { low: u64.wrap(bits), high: u64(bits >> 64) }
+})
+
 pub fn Ids.push_from(edit self, other: Ids, index: Size) {
   key = other.keys[index]
   if key.is_long() { @push(other.long_id(key)) } else { @keys.push(key) }

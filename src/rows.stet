@@ -3,6 +3,7 @@ import csv
 import ./flock { Rejected, Sex, Sheep }
 import ./ids { Ids }
 import ./line_numbers { LineNumbers }
+import ./quick_rows
 
 pub data Columns { id: Size, sire: Size, dam: Size, sex: Size, available: Size?, count: Size }
 
@@ -53,6 +54,7 @@ pub data Rows {
 pub fn read_piece(piece: [u8], columns: Columns?) -> Rows? {
   text = try piece.utf8()
   known = columns else return Rows {}
+  if quick_rows.read(text, known) is some(quick) { return quick }
 
   // The csv library wants a row of names, and only needs it to have enough cells.
   Rows.read("{",".repeat(known.count - 1)}\n{text}", known, added_lines: 1)
@@ -79,16 +81,16 @@ fn Rows.read_all(edit self, text: Str, columns: Columns, added_lines: Size) {
   while reader.next() { @add(reader.row, columns, reader.line - added_lines) }
 }
 
-pub fn Rows.add(edit self, cells: [Text], columns: Columns, line: Size) {
+fn Rows.add(edit self, cells: [Text], columns: Columns, line: Size) {
   if cells.all(cell => cell.is_blank()) { return }
   id = read_id(cells[columns.id], line)
   if id.is_empty() { fail Mistake { line, message: "the animal has no id" } }
   @lines.set(@ids.size(), line)
   @ids.push(id)
 
-  sex = read_sex(cells[columns.sex].trim(), line)
+  sex = read_sex(cells[columns.sex], line)
   is_available = if columns.available is some(column) {
-    read_availability(cells[column].trim(), line)
+    read_availability(cells[column], line)
   } else {
     none
   }
@@ -103,7 +105,7 @@ pub fn Rows.add(edit self, cells: [Text], columns: Columns, line: Size) {
 }
 
 // Returns nothing for an unknown animal.
-fn read_id(cell: Str, line: Size) -> Str {
+pub fn read_id(cell: Str, line: Size) -> Str {
   id = cell.trim()
   for character in id.chars {
     if character.is_unsafe_to_print() {
@@ -114,29 +116,31 @@ fn read_id(cell: Str, line: Size) -> Str {
   if is_one_of(id, unknown_words) { "" } else { id }
 }
 
-pub const ewe_words = ["f", "ewe", "female"]
-pub const ram_words = ["m", "ram", "male"]
-pub const no_words = ["no", "n"]
-pub const yes_words = ["yes", "y"]
+pub const ewe_words: List<Text> = ["f", "ewe", "female"]
+pub const ram_words: List<Text> = ["m", "ram", "male"]
+pub const no_words: List<Text> = ["no", "n"]
+pub const yes_words: List<Text> = ["yes", "y"]
 
 // If one of these were taken for an id, all the lambs that have it as a sire would be half
 // siblings.
-pub const unknown_words = ["", "0", "?", "-", "na", "n/a", "unknown"]
+pub const unknown_words: List<Text> = ["", "0", "?", "-", "na", "n/a", "unknown"]
 
-fn read_sex(cell: Str, line: Size) -> Sex? {
+pub fn read_sex(written: Str, line: Size) -> Sex? {
+  cell = written.trim()
   if is_one_of(cell, ewe_words) { return :ewe }
   if is_one_of(cell, ram_words) { return :ram }
   if is_one_of(cell, unknown_words) { return none }
   fail Mistake { line, message: "the sex should be ram or ewe, not {cell}" }
 }
 
-fn read_availability(cell: Str, line: Size) -> Bool? {
+pub fn read_availability(written: Str, line: Size) -> Bool? {
+  cell = written.trim()
   if is_one_of(cell, no_words) { return false }
   if is_one_of(cell, yes_words) { return true }
   if cell.is_empty() { return none }
   fail Mistake { line, message: "available should be yes or no, not {cell}" }
 }
 
-inline fn is_one_of(cell: Str, words: [Str]) -> Bool {
+inline fn is_one_of(cell: Str, words: [Text]) -> Bool {
   words.any(word => cell.equals_no_case_ascii(word))
 }
