@@ -7,7 +7,7 @@ import ./pedigree {
   Animal, Entry, Impossible, Parents, Pedigree, animal_at, entry_of, max_animals, unknown,
 }
 import ./pieces { Cutter }
-import ./rows { Columns, Mistake, Rows }
+import ./rows { Columns, Mistake, ParentIds, Piece, Rows }
 
 pub type Sex = ram | ewe
 
@@ -28,7 +28,7 @@ pub fn Flock.read(text: [u8], piece_size: Size = 4096) -> Flock {
   var cutter = Cutter.new()
   pieces =
     text.chunks(piece_size).filter_map(chunk => cutter.add(chunk, piece_size)) + [cutter.finish()]
-  var draft = Draft.new(pieces[0], text.size)
+  var draft = Draft.new(pieces[0])
   for piece in pieces[1..] { draft.add(rows.read_piece(piece, draft.columns)) }
   draft.finish()
 }
@@ -42,133 +42,122 @@ pub fn Flock.find(self, id: Str) -> Entry? { @ids.find(id) }
 pub type Draft {
   pub readonly columns: Columns? = none,
   rejection: Rejected? = none,
-  file_size: Size?,
-  bytes_read: Size = 0,
   lines_read: Size = 0,
-  index: IdIndex = IdIndex.new(),
+  ids: Ids = Ids.new(),
   lines: LineNumbers = LineNumbers.new(),
   sheep: List<Sheep> = [],
-  book: List<Parents> = [Parents {}],  // This is indexed by Animal.
 
-  // A parent's row may come after its offspring's, so these are kept by name until all are read.
-  // Each one's place is twice its lamb's entry, plus 1 for a dam.
-  awaited: Ids = Ids.new(),
-  awaited_places: List<u32> = [],
+  // A parent's row may come after its offspring's, so parents are kept by name until all are read.
+  parent_ids: List<ParentIds> = [],
 }
 
 const not_utf8 = "the pedigree isn't UTF-8 text"
 
-// The file's size is only a hint.
-pub fn Draft.new(first_piece: [u8], file_size: Size?) -> Draft {
-  text = first_piece.utf8()
-    else return Draft { file_size, rejection: Rejected { message: not_utf8 } }
-  columns = Columns.find(text) catch rejection { return Draft { file_size, rejection } }
-  var draft = Draft { file_size, columns }
-  draft.add(Rows.read(text, columns))
+pub fn Draft.new(first_piece: [u8]) -> Draft {
+  text = first_piece.utf8() else return Draft { rejection: Rejected { message: not_utf8 } }
+  columns = Columns.find(text) catch rejection { return Draft { rejection } }
+  var draft = Draft { columns }
+  draft.add(Rows.read(text, columns).packed())
   draft
 }
 
 // Adds what `read_piece` returned for the next piece.
-pub fn Draft.add(edit self, piece: Rows?) {
-  if piece is some(rows) {
-    if @rejection is none {
-      @add_rows(rows) catch rejection { @rejection = rejection }
-    }
-  } else {
-    @rejection = Rejected { message: not_utf8 }
-  }
-}
-
-// Growing the index is slow, so it's grown to what the whole file is likely to need. The first rows
-// say little about that, which is why it grows no more than 16 times at once.
-fn Draft.make_room(edit self, count: Size) {
-  if count <= @index.capacity() { return }
-  likely = if @file_size is some(size) { F64(count) * F64(size) / F64(@bytes_read) } else { 0.0 }
-  @index.reserve(likely.to_int_clamped(min(count, max_animals), min(16 * count, max_animals)))
-  @sheep.reserve(@index.capacity() - @sheep.size)
-  @book.reserve(@index.capacity() - @sheep.size)
-}
-
-fn Draft.add_rows(edit self, rows: Rows) {
-  (start, first_line) = (@sheep.size, @lines_read)
-  @bytes_read += rows.byte_count
-  @lines_read += rows.line_count
-  @lines.extend(rows.lines, start, first_line)
-  @make_room(start + rows.ids.size())
-  @add_ids(rows.ids) catch Repeated { first, second } {
-    message = "{describe(@index.ids, @lines, first)} has a second row"
-    fail Mistake { line: @lines.get(second), message }.rejected()
+pub fn Draft.add(edit self, take piece: Piece?) {
+  Piece { rows, parent_ids } = piece else {
+    // Nothing that was read before matters now, not even a repeated id.
+    self = Draft { rejection: Rejected { message: not_utf8 } }
+    return
   }
 
-  if rows.mistake is some(mistake) {
-    fail Mistake { ..mistake, line: first_line + mistake.line }.rejected()
-  }
-
+  if @rejection is not none { return }
+  @lines.extend(rows.lines, @ids.size(), @lines_read)
+  @ids.extend(rows.ids)
   @sheep.extend(rows.sheep)
-  found = @index.find_all(rows.parents, 0, rows.parents.size())
-  for row in 0..rows.sheep.size {
-    @book.push(Parents { sire: found[2 * row], dam: found[2 * row + 1] })
+  @parent_ids.push(parent_ids)
+  if rows.mistake is some(mistake) {
+    @rejection = Mistake { ..mistake, line: @lines_read + mistake.line }.rejected()
   }
 
-  for at, parent in found {
-    if parent == unknown and not rows.parents.is_blank(at) {
-      @awaited.push_from(rows.parents, at)
-      @awaited_places.push(u32(2 * start + at))
-    }
-  }
-}
-
-fn Draft.add_ids(edit self, ids: Ids) {
-  if @index.ids.size() + ids.size() > max_animals {
-    fail Rejected { message: "there are over {max_animals} animals" }
-  }
-
-  @index.add(ids)
+  @lines_read += rows.line_count
 }
 
 pub fn Draft.finish(take self) -> Flock {
-  if @rejection is some(rejection) { fail rejection }
-  row_count = @sheep.size
-  @link_awaited()
-  names = Names { ids: (take @index).into_ids(), lines: take @lines, row_count }
+  var names = Names { row_count: @ids.size(), ids: take @ids, lines: take @lines }
+  (book, founders) = link_parents(names, take @parent_ids, @rejection)
+  for founder in founders { names.ids.push(founder) }
+  var sheep = take @sheep
+  sheep.grow_by(founders.size, Sheep {})
 
   // A loop is the deeper mistake, and may well put an animal in the wrong role too.
-  pedigree = Pedigree.new(take @book) catch Impossible { book, chain } {
-    fail names.explain_loop(book, chain)
+  pedigree = Pedigree.new(book) catch Impossible { book: refused, chain } {
+    fail names.explain_loop(refused, chain)
   }
 
-  var sheep = take @sheep
   settle_sexes(edit sheep, pedigree.parents[1..], names)
-  Flock { ids: take names.ids, sheep, row_count, pedigree }
+  Flock { ids: take names.ids, sheep, row_count: names.row_count, pedigree }
 }
 
-const lookup_size = 4096
+// A parent that has no row, and where it's named. Roles are 0 for a sire and 1 for a dam.
+type Missing { id: Text, row: Size, role: Size }
 
-// Looks up the parents whose rows hadn't come yet, and adds those that have none as founders.
-fn Draft.link_awaited(edit self) {
-  (awaited, places) = (replace(edit @awaited, Ids.new()), @awaited_places.take())
-  batches = parallel.filled_by(places.size.ceil_div(lookup_size), batch => {
-    @index.find_all(awaited, batch * lookup_size, min((batch + 1) * lookup_size, places.size))
-  })
-
-  for at, place in places {
-    var parent = batches[at / lookup_size][at % lookup_size]
-    if parent == unknown { parent = @find_or_add(awaited, at) }
-    edit parents = @book[place / 2 + 1]
-    if place % 2 == 0 { parents.sire = parent } else { parents.dam = parent }
+// Returns each animal's parents, and the ids of those that have no row, who are added as founders.
+fn link_parents(
+  names: Names,
+  take pieces: List<ParentIds>,
+  rejection: Rejected?,
+) -> (List<Parents>, Set<Text>) {
+  check_count(names.row_count)
+  index = IdIndex.new(names.ids) catch Repeated { first, second } {
+    message = "{names.describe(first)} has a second row"
+    fail Mistake { line: names.lines.get(second), message }.rejected()
   }
+
+  // The ids stop at the first mistake, so a repeated one came before it.
+  if rejection is some(rejected) { fail rejected }
+
+  var bounds: List<Int> = [1]
+  for piece in pieces {
+    bounds.push(bounds[bounds.size - 1] + piece.starts_family.size)
+  }
+
+  var book = List.filled(names.row_count + 1, Parents {}), founders = Set<Text>()
+  missing =
+    parallel.map_parts(edit book, bounds, (at, edit part) => look_up(index, pieces[at], edit part))
+  for at, parents in missing {
+    for Missing { id, row, role } in parents {
+      founders.add(id)
+      check_count(names.row_count + founders.size)
+      founder = animal_at(names.row_count + (founders.position(id) else panic("it was just added")))
+      edit lamb = book[bounds[at] + row]
+      if role == 0 { lamb.sire = founder } else { lamb.dam = founder }
+    }
+  }
+
+  book.grow_by(founders.size, Parents {})
+  (book, founders)
 }
 
-fn Draft.find_or_add(edit self, ids: Ids, at: Size) -> Animal {
-  found = @index.find_all(ids, at, at + 1)[0]
-  if found != unknown { return found }
+fn look_up(index: IdIndex, named: ParentIds, edit book: [Parents]) -> List<Missing> {
+  found = index.find_all(named.ids)
+  var missing = List<Missing>(), sire = -2
+  for row, starts_family in named.starts_family {
+    sire += 2 * Int(starts_family)
+    book[row] = Parents { sire: found[sire], dam: found[sire + 1] }
+    if book[row].are_known() { continue }
+    for role in 0..2 {
+      if found[sire + role] == unknown and not named.ids.is_blank(sire + role) {
+        missing.push(Missing { id: named.ids.text(sire + role), row, role })
+      }
+    }
+  }
 
-  var founder = Ids.new()
-  founder.push_from(ids, at)
-  @add_ids(founder) catch Repeated { .. } { panic("it wasn't found") }
-  @sheep.push(Sheep {})
-  @book.push(Parents {})
-  animal_at(@sheep.size - 1)
+  missing
+}
+
+fn check_count(animals: Size) {
+  if animals > max_animals {
+    fail Rejected { message: "there are over {max_animals} animals" }
+  }
 }
 
 // A parent whose sex isn't recorded gets it from its role.
@@ -207,11 +196,8 @@ inline fn settle_sex(edit sheep: [Sheep], parent: Animal, needed: Sex, lamb: Ent
 type Names { ids: Ids, lines: LineNumbers, row_count: Size }
 
 fn Names.describe(self, entry: Entry) -> Text {
-  if entry < @row_count { describe(@ids, @lines, entry) } else { @ids.text(entry) }
-}
-
-fn describe(ids: Ids, lines: LineNumbers, entry: Entry) -> Text {
-  "{ids.text(entry)} (line {lines.get(entry)})"
+  id = @ids.text(entry)
+  if entry < @row_count { "{id} (line {@lines.get(entry)})" } else { id }
 }
 
 fn Names.explain_loop(self, book: [Parents], chain: [Animal]) -> Rejected {

@@ -1,102 +1,114 @@
-// Finds animals by their ids. It's a hash table that works on many ids at a time, so that it can
-// fetch each one's slot well before it's needed.
+// Finds animals by their ids. It's a hash table in several shards, which threads fill side by side.
+import parallel
 import ./ids { Ids }
 import ./pedigree { Animal, Entry, animal_at, entry_of, unknown }
 
-// The table has 2^Bits slots.
-type Bits = Int where 4 <= it <= 32
+const shard_count = 8
+const look_ahead = 16
 
-// A slot is 0 if it's free. Otherwise its low `bits` bits are an animal's number, and the rest are
-// from its id's hash, which rules out most other ids without a look at them.
-pub type IdIndex {
-  pub readonly ids: Ids = Ids.new(),
-  slots: List<u32> = List.filled(16, 0),
-  bits: Bits = 4,
-}
+// A slot is 0 if it's free. Otherwise the bits in `number_mask` are an animal's number, and the
+// rest are from its id's hash, which rules out most other ids without a look at them.
+pub type IdIndex { ids: read Ids, shards: List<List<u32>>, number_mask: u32 }
 
 // The id at `second` was already at `first`.
 pub data Repeated { first: Entry, second: Entry }
 
-const look_ahead = 24
+// Fails with the earliest entry whose id is repeated.
+pub fn IdIndex.new(ids: Ids) -> IdIndex {
+  var hashes = List<u32>.filled(ids.size(), 0)
+  hashes.parallel_chunks(1 << 14, (start, edit chunk) => {
+    for at, edit hash in chunk { hash = ids.hash(start + at) }
+  })
 
-pub fn IdIndex.new() -> IdIndex { IdIndex {} }
+  number_mask = u32((1 << ids.size().bit_width()) - 1)
+  var shards = List.filled(shard_count, List<u32>())
+  var repeats = List<Repeated?>.filled(shard_count, none)
+  parallel.each_index(shard_count, shard => {
+    shards[shard] = fill_shard(ids, hashes, shard, number_mask) catch repeated {
+      repeats[shard] = repeated
+      []
+    }
+  })
 
-pub fn IdIndex.into_ids(take self) -> Ids { take @ids }
+  if repeats.filter_map(found => found).min_by(found => found.second) is some(repeated) {
+    fail repeated
+  }
 
-// Returns how many ids fit before the table has to grow.
-pub fn IdIndex.capacity(self) -> Size { @slots.size / 4 * 3 }
-
-pub fn IdIndex.reserve(edit self, total: Size) {
-  if total <= @capacity() { return }
-  @bits = (total.ceil_div(3) * 4 - 1).bit_width()
-  @slots = []
-  @slots = List.filled(1 << @bits, 0)
-  @ids.reserve(@capacity() - @ids.size())
-  @index_from(0) catch _ { panic("these were all indexed before") }
+  IdIndex { ids, shards, number_mask }
 }
 
-// Adds the ids as the next entries. After a failure, the index is only good for its `ids`.
-pub fn IdIndex.add(edit self, more: Ids) {
-  start = @ids.size()
-  @reserve(start + more.size())
-  @ids.extend(more)
-  @index_from(start)
-}
+simd fn fill_shard(ids: Ids, hashes: [u32], shard: Size, number_mask: u32) -> List<u32> {
+  var slots = List<u32>.filled(2 * hashes.count(hash => shard_of(hash) == shard) + 1, 0)
+  var ours = [u32(0); 1024]
+  for start in 0..hashes.size by ours.size {
+    // Every entry is stored, but only this shard's are counted, which takes no branch.
+    var count = 0
+    for entry in start..min(start + ours.size, hashes.size) {
+      ours[count] = u32(entry)
+      count += Int(shard_of(hashes[entry]) == shard)
+    }
 
-fn IdIndex.index_from(edit self, start: Entry) {
-  for first in start..@ids.size() by 4096 {
-    hashes = List.filled_by(min(4096, @ids.size() - first), index => @ids.hash(first + index))
-    for index, hash in hashes {
-      if index + look_ahead < hashes.size { @slots.prefetch(@home(hashes[index + look_ahead])) }
-      entry = first + index
-      at = @search(hash, animal => @ids.is_same(entry_of(animal), @ids, entry))
-      if @slots[at] != 0 {
-        fail Repeated { first: entry_of(@animal_in(@slots[at])), second: entry }
+    for entry in ours[..count] { slots.prefetch(home(slots, hashes[entry])) }
+    for entry in ours[..count] {
+      hash = hashes[entry]
+      at = search(slots, hash, number_mask, other => ids.is_same(entry_of(other), ids, entry))
+      if slots[at] != 0 {
+        fail Repeated { first: entry_of(Animal(slots[at] & number_mask)), second: entry }
       }
 
-      @slots[at] = @tag(hash) | u32(animal_at(entry))
+      slots[at] = tag(hash, number_mask) | u32(animal_at(entry))
     }
   }
+
+  slots
 }
 
-// Looks up the wanted ids from `start` up to `end`. One that isn't here is `unknown`.
-pub fn IdIndex.find_all(self, wanted: Ids, start: Size, end: Size) -> List<Animal> {
-  hashes = List.filled_by(end - start, index => wanted.hash(start + index))
+// Returns the animal that has each id, or `unknown` if none has.
+pub fn IdIndex.find_all(self, wanted: Ids) -> List<Animal> {
+  hashes = List.filled_by(wanted.size(), index => wanted.hash(index))
 
   // Nearly always, the first slot with the right tag is the one, so its id is fetched for later.
   var found = List.filled_by(hashes.size, index => {
-    if index + look_ahead < hashes.size { @slots.prefetch(@home(hashes[index + look_ahead])) }
-    animal = @animal_in(@slots[@search(hashes[index], _ => true)])
+    if hashes.get(index + look_ahead) is some(upcoming) {
+      slots = @shards[shard_of(upcoming)]
+      slots.prefetch(home(slots, upcoming))
+    }
+
+    animal = @find(hashes[index], _ => true)
     @ids.keys.prefetch(Int(animal) - 1)
     animal
   })
 
   for index, edit animal in found {
-    if animal == unknown or @ids.is_same(entry_of(animal), wanted, start + index) { continue }
-    at = @search(hashes[index], other => @ids.is_same(entry_of(other), wanted, start + index))
-    animal = @animal_in(@slots[at])
+    if animal == unknown or @ids.is_same(entry_of(animal), wanted, index) { continue }
+    animal = @find(hashes[index], other => @ids.is_same(entry_of(other), wanted, index))
   }
 
   found
 }
 
+inline fn IdIndex.find(self, hash: u32, is_match: fn(Animal) -> Bool) -> Animal {
+  slots = @shards[shard_of(hash)]
+  Animal(slots[search(slots, hash, @number_mask, is_match)] & @number_mask)
+}
+
 // Returns the position of the slot that has a match, or else of a free one.
-inline fn IdIndex.search(self, hash: u64, is_match: fn(Animal) -> Bool) -> Size {
-  var at = @home(hash)
+inline fn search(slots: [u32], hash: u32, number_mask: u32, is_match: fn(Animal) -> Bool) -> Size {
+  var at = home(slots, hash)
   loop {
-    slot = @slots[at]
-    if slot == 0 or (u64(slot ^ @tag(hash)) >> @bits == 0 and is_match(@animal_in(slot))) {
+    slot = slots[at]
+    if slot == 0 { return at }
+    if slot & ~number_mask == tag(hash, number_mask) and is_match(Animal(slot & number_mask)) {
       return at
     }
 
-    at = (at + 1) & (@slots.size - 1)
+    at = if at + 1 == slots.size { 0 } else { at + 1 }
   }
 }
 
-inline fn IdIndex.home(self, hash: u64) -> Size { Int(hash >> (64 - @bits)) }
+// The shard comes from a hash's lowest bits, the tag from the next, and the home from the highest.
+inline fn shard_of(hash: u32) -> Size { Int(hash % shard_count) }
 
-inline fn IdIndex.tag(self, hash: u64) -> u32 { u32.wrap(hash) & ~@number_mask() }
+inline fn tag(hash: u32, number_mask: u32) -> u32 { (hash / shard_count) *% (number_mask +% 1) }
 
-inline fn IdIndex.animal_in(self, slot: u32) -> Animal { Animal(slot & @number_mask()) }
-
-inline fn IdIndex.number_mask(self) -> u32 { u32((1 << @bits) - 1) }
+inline fn home(slots: [u32], hash: u32) -> Size { Int((u64(hash) << 32).mul_high(u64(slots.size))) }

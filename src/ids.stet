@@ -53,6 +53,24 @@ pub fn Ids.extend(edit self, other: Ids) {
   }
 }
 
+// Takes the ids two at a time, and drops each pair whose keys repeat those of the pair before it.
+// Returns whether each pair was kept.
+pub fn Ids.drop_repeated_pairs(edit self) -> List<Bool> {
+  var count = 0, previous = (Key { high: long_mark }, Key {})
+  were_kept = List.filled_by(@keys.size / 2, pair => {
+    (first, second) = (@keys[2 * pair], @keys[2 * pair + 1])
+    is_new = (first.differences(previous.0) | second.differences(previous.1)) != 0
+    (@keys[count], @keys[count + 1], previous) = (first, second, (first, second))
+    count += 2 * Int(is_new)
+    is_new
+  })
+
+  @keys = copy @keys[..count]
+  were_kept
+}
+
+fn Key.differences(self, other: Key) -> u64 { (@low ^ other.low) | (@high ^ other.high) }
+
 pub fn Ids.is_blank(self, index: Size) -> Bool { @keys[index].high == 0 }
 
 pub fn Ids.text(self, index: Size) -> Text {
@@ -75,9 +93,9 @@ inline fn Ids.matches(self, key: Key, other: Ids, other_key: Key) -> Bool {
   if key.is_long() { @long_id(key) == other.long_id(other_key) } else { key.low == other_key.low }
 }
 
-pub inline fn Ids.hash(self, index: Size) -> u64 {
+pub inline fn Ids.hash(self, index: Size) -> u32 {
   key = @keys[index]
-  mix(if key.is_long() { digest(@long_id(key)) } else { key.low }, key.high)
+  u32(mix(if key.is_long() { digest(@long_id(key)) } else { key.low }, key.high) >> 32)
 }
 
 pub fn Ids.find(self, id: Str) -> Size? {

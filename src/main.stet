@@ -105,9 +105,8 @@ fn Command.pedigree(self) -> read cli.FileOrDash {
 // draft.
 fn load(file: cli.FileOrDash) -> Flock {
   reader = io.reader_or_stdin(file.path()) catch cause { fail Unreadable { cause } }
-  file_size = reader.size()
   var input = Input { reader, cutter: Cutter.new() }
-  draft = Draft.new(input.next_piece(first_piece_size) else [], file_size)
+  draft = Draft.new(input.next_piece(first_piece_size) else [])
   if input.is_finished { return draft.finish() }
 
   columns = draft.columns

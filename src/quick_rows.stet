@@ -16,7 +16,7 @@ simd fn read_or_fail(text: Str, columns: Columns) -> Rows? {
   row_count = found.line_count
   if found.positions.size != row_count * columns.count { return none }
 
-  var quick = Rows { line_count: row_count, byte_count: text.size }
+  var quick = Rows { line_count: row_count }
   quick.ids.reserve(row_count)
   quick.parents.reserve(2 * row_count)
   quick.sheep.reserve(row_count)

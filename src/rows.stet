@@ -47,22 +47,33 @@ pub data Rows {
   parents: Ids = Ids.new(),  // This has each row's sire and then its dam, blank if unknown.
   mistake: Mistake? = none,
   line_count: Size = 0,
-  byte_count: Size = 0,
+}
+
+// Twins are usually on neighboring rows, and then their parents are only kept once.
+pub data ParentIds { ids: Ids, starts_family: List<Bool> }
+
+// Its rows' `parents` have been moved to `parent_ids`.
+pub data Piece { rows: Rows, parent_ids: ParentIds }
+
+pub fn Rows.packed(take self) -> Piece {
+  var ids = replace(edit @parents, Ids.new())
+  starts_family = ids.drop_repeated_pairs()
+  Piece { rows: self, parent_ids: ParentIds { ids, starts_family } }
 }
 
 // Returns none if the piece isn't UTF-8. With no columns, that's all that's checked.
-pub fn read_piece(piece: [u8], columns: Columns?) -> Rows? {
+pub fn read_piece(piece: [u8], columns: Columns?) -> Piece? {
   text = try piece.utf8()
-  known = columns else return Rows {}
-  if quick_rows.read(text, known) is some(quick) { return quick }
+  known = columns else return Rows {}.packed()
+  if quick_rows.read(text, known) is some(quick) { return quick.packed() }
 
   // The csv library wants a row of names, and only needs it to have enough cells.
-  Rows.read("{",".repeat(known.count - 1)}\n{text}", known, added_lines: 1)
+  Rows.read("{",".repeat(known.count - 1)}\n{text}", known, added_lines: 1).packed()
 }
 
 // The text begins with the row of names.
 pub fn Rows.read(text: Str, columns: Columns, added_lines: Size = 0) -> Rows {
-  var rows = Rows { line_count: text.count("\n") - added_lines, byte_count: text.size }
+  var rows = Rows { line_count: text.count("\n") - added_lines }
   rows.read_all(text, columns, added_lines) catch failure {
     rows.mistake = match failure {
       Mistake(mistake) => mistake
