@@ -39,9 +39,35 @@ fn from_decimal(units: Int) -> Fraction {
   u64(i128(units) * i128(one) / decimal_one)
 }
 
+const powers_of_ten = List.filled_by(max_places + 1, power => u64(10.pow(power)))
+
 // Writes the nearest decimal with that many places. A tie rounds up.
-pub fn to_text(value: Fraction, places: Places) -> Text {
-  scale = 10.pow(places)
-  rounded = Int((i128(value) * scale + i128(one / 2)) >> binary_places)
-  "{rounded / scale}.{(rounded % scale).zero_pad(places)}"
+pub inline fn add_digits(edit out: List<u8>, value: Fraction, places: Places) {
+  scale = powers_of_ten[places]
+  rounded = u64((i128(value) * i128(scale) + i128(one / 2)) >> binary_places)
+  out.push(if rounded == scale { '1' } else { '0' })
+  out.push('.')
+
+  var rest = if rounded == scale { 0 } else { rounded }, left: Int = places
+  while left > 8 {
+    left -= 8
+    out.put_le64(eight_digits(rest / powers_of_ten[left]))
+    rest %= powers_of_ten[left]
+  }
+
+  end = out.size + left
+  out.put_le64(eight_digits(rest * powers_of_ten[8 - left]))
+  out.truncate(end)
+}
+
+// Splits the number into halves, quarters and digits, side by side in one word. Each product and
+// shift is a division, by 100 and then by 10.
+inline fn eight_digits(number: u64) -> u64 {
+  require number < 100_000_000
+
+  halves = (number / 10_000) | ((number % 10_000) << 32)
+  hundreds = ((halves * 10_486) >> 20) & 0x7f_0000_007f
+  quarters = hundreds | ((halves - 100 * hundreds) << 16)
+  tens = ((quarters * 103) >> 10) & 0x000f_000f_000f_000f
+  tens | ((quarters - 10 * tens) << 8) | 0x3030_3030_3030_3030
 }

@@ -1,3 +1,11 @@
+import ./plain_report
+
+fn to_text(value: Fraction, places: Places) -> Text {
+  var out = List<u8>()
+  add_digits(edit out, value, places)
+  out.utf8_lossy()
+}
+
 test "a decimal and a percentage mean the same" {
   expect parse("0.0625") == one / 16 and parse("6.25%") == one / 16
   expect parse("0") == 0 and parse("1") == one and parse("100%") == one
@@ -19,4 +27,14 @@ test "it prints the nearest decimal" {
 test "what's printed in full reads back to within the last place" (value: Fraction) {
   read_back = parse(to_text(value, max_places)) else panic("it's a probability")
   expect (Int(read_back) - Int(value)).abs() <= 1
+}
+
+test "it prints what plain division does" (value: Fraction, places: Places) {
+  expect to_text(value, places) == plain_report.number(value, places)
+}
+
+test "every group of four digits comes out right, in either half" {
+  for group in 0..10_000 {
+    expect eight_digits(u64(group * 10_001)).le_bytes()[..] == group.zero_pad(4).repeat(2).bytes
+  }
 }

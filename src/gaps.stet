@@ -40,13 +40,13 @@ pub fn Gaps.flagged(self, animal: Animal) -> Gap? {
   :both_parents
 }
 
-pub fn Gap.note(self) -> Text {
+pub fn Gap.add_note(self, edit out: List<u8>) {
   match self {
-    :sire => "missing sire"
-    :dam => "missing dam"
-    :both_parents => "missing both parents"
-    :ancestor(2) => "missing a grandparent"
-    :ancestor(3) => "missing a great-grandparent"
-    :ancestor(generations_back) => "missing an ancestor {generations_back} generations back"
+    :sire => out.extend("missing sire")
+    :dam => out.extend("missing dam")
+    :both_parents => out.extend("missing both parents")
+    :ancestor(2) => out.extend("missing a grandparent")
+    :ancestor(3) => out.extend("missing a great-grandparent")
+    :ancestor(back) => out.extend("missing an ancestor {back} generations back")
   }
 }

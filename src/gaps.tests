@@ -35,6 +35,12 @@ test "the nearest gap is flagged just when it's within the depth" (
   }
 }
 
+fn Gap.note(self) -> Text {
+  var out = List<u8>()
+  @add_note(edit out)
+  out.utf8_lossy()
+}
+
 test "a distant gap is described by how far back it is" {
   expect Gap.ancestor(3).note() == "missing a great-grandparent"
   expect Gap.ancestor(4).note() == "missing an ancestor 4 generations back"

@@ -1,4 +1,5 @@
 // A list of ids. Each takes 16 bytes, which is room for an ear tag, and a longer one is kept aside.
+import masks
 import parallel
 
 // A short id is its bytes, padded with zeros, and then its size in the last byte. A long id has its
@@ -74,15 +75,34 @@ fn Key.differences(self, other: Key) -> u64 { (@low ^ other.low) | (@high ^ othe
 pub fn Ids.is_blank(self, index: Size) -> Bool { @keys[index].high == 0 }
 
 pub fn Ids.text(self, index: Size) -> Text {
-  key = @keys[index]
-  bytes = if key.is_long() {
-    @long_id(key).list()
-  } else {
-    concat([key.low.le_bytes(), key.high.le_bytes()])[..key.short_size()].list()
-  }
-
+  var bytes = List<u8>()
+  @write(index, edit bytes)
   bytes.into_text() else panic("an id comes from text")
 }
+
+pub inline fn Ids.write(self, index: Size, edit out: List<u8>) {
+  key = @keys[index]
+  if key.is_long() {
+    out.extend(@long_id(key))
+  } else {
+    end = out.size + key.short_size()
+    out.put_le64(key.low)
+    out.put_le64(key.high)
+    out.truncate(end)
+  }
+}
+
+// Returns true if the id surely needs no quotes in CSV. A byte-order mark begins with 0xef.
+pub inline fn Ids.is_plain(self, index: Size) -> Bool {
+  key = @keys[index]
+  if key.is_long() { return not @long_id(key).any(may_need_quotes) }
+  var bytes = [u8(0); 16]
+  bytes.store_le64(0, key.low)
+  bytes.store_le64(8, key.high)
+  masks.bitmask_x16(at => may_need_quotes(bytes[at])) == 0
+}
+
+inline fn may_need_quotes(byte: u8) -> Bool { (byte == ',') | (byte == '"') | (byte == 0xef) }
 
 pub inline fn Ids.is_same(self, index: Size, other: Ids, other_index: Size) -> Bool {
   @matches(@keys[index], other, other.keys[other_index])

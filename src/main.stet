@@ -10,7 +10,7 @@ import ./matings { Request }
 import ./pairs
 import ./pedigree { Entry }
 import ./pieces { Cutter }
-import ./report { Report }
+import ./report { Report, inbreeding_header, matings_header }
 import ./rows
 import ./shortlist { Capacity }
 
@@ -55,6 +55,7 @@ data Unreadable { cause: io.Error }
 const exit_rejected = 1
 const exit_unreadable = 2
 const exit_output_lost = 3
+const exit_reader_gone = 141  // This is what a shell shows for a closed pipe, as after `| head`.
 
 fn main() -> u8 {
   options = cli.read<Options>("flock") catch e { return cli.report(e) }
@@ -65,6 +66,7 @@ fn main() -> u8 {
     return match failure {
       Rejected(rejected) => stop(exit_rejected, rejected.message)
       Unreadable(unreadable) => stop(exit_unreadable, "{unreadable.cause}")
+      io.Error(error) if error.reason is :closed => exit_reader_gone
       io.Error(error) => stop(exit_output_lost, "the output is incomplete: {error}")
     }
   }
@@ -76,12 +78,17 @@ fn run(options: Options) {
   flock = load(options.command.pedigree())
   warn_of_parents_without_rows(flock)
   report = Report { flock, gaps: Gaps.new(flock.pedigree, options.depth), places: options.places }
-  io.with_stdout(write => match options.command {
-    :inbreeding(_) => report.write_inbreeding(Kinship.new(flock.pedigree, cores.count()), write)
+  match options.command {
+    :inbreeding(_) => {
+      kinship = Kinship.new(flock.pedigree, cores.count())
+      write_in_order(inbreeding_header, flock.sheep.size, 4096, (start, end) => {
+        report.inbreeding_rows(kinship, start, end)
+      })
+    }
     :kinship(_, first_id, second_id) => {
       (first, second) = (find(flock, first_id), find(flock, second_id))
       value = pairs.kinship_between(flock, first, second, cores.count())
-      report.write_kinship(first, second, value, write)
+      io.write_stdout(report.kinship_table(first, second, value))
     }
     :matings(_, MatingOptions { limit, top }) => {
       rams = matings.available_rams(flock, report.gaps)
@@ -90,9 +97,29 @@ fn run(options: Options) {
       }
 
       advice = matings.rank(flock, rams, Request { limit: limit.value, top }, cores.count())
-      report.write_matings(advice, write)
+      write_in_order(matings_header, advice.size, 512, (start, end) => {
+        report.mating_rows(advice[start..end])
+      })
     }
-  })
+  }
+}
+
+// Formats a few pieces ahead on all threads, so that the whole output is never in memory.
+fn write_in_order(
+  header: Str,
+  count: Size,
+  per_piece: Size,
+  format: concurrent fn(Size, Size) -> List<u8>,
+) {
+  io.write_stdout(header)
+  if count <= per_piece { return io.write_stdout(format(0, count)) }
+  _ = cores.fold(
+    List.filled_by(count.ceil_div(per_piece), piece => piece * per_piece),
+    :in_order,
+    0,
+    start => format(start, min(start + per_piece, count)),
+    (edit _, take piece) => io.write_stdout(piece),
+  )
 }
 
 fn Command.pedigree(self) -> read cli.FileOrDash {

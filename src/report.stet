@@ -1,7 +1,5 @@
-// Writes the answers as CSV.
+// Formats the answers as CSV. A long answer is made in pieces, so that threads can share the work.
 import csv
-import io
-import parallel
 import ./flock { Flock }
 import ./fraction { Fraction, Places }
 import ./gaps { Gaps }
@@ -11,81 +9,97 @@ import ./pedigree { Entry, animal_at }
 
 pub data Report { flock: read Flock, gaps: Gaps, places: Places }
 
-pub fn Report.write_inbreeding(self, kinship: Kinship, write: fn([u8]) fails io.Error) {
-  write("id,inbreeding,complete_generations,note\n")
-  write_in_order(@flock.sheep.size, write, (entry, edit out) => {
-    animal = animal_at(entry)
-    add_row(edit out, [
-      @id(entry),
-      @number(kinship.inbreeding_of(animal)),
-      "{@gaps.complete_generations_of(animal)}",
-      @gaps.flagged(animal).map(gap => gap.note()) else "",
-    ])
-  })
+pub const inbreeding_header = "id,inbreeding,complete_generations,note\n"
+pub const matings_header = "ewe,rank,ram,kinship,note\n"
+
+// Returns the rows for the entries from `start` up to `end`.
+pub simd fn Report.inbreeding_rows(self, kinship: Kinship, start: Entry, end: Entry) -> List<u8> {
+  values = List.filled_by(end - start, index => kinship.inbreeding_of(animal_at(start + index)))
+  var out = List<u8>()
+  out.reserve(64 * values.size)
+  for entry in start..end {
+    @add_id(edit out, entry)
+    out.push(',')
+    fraction.add_digits(edit out, values[entry - start], @places)
+    out.push(',')
+    add_count(edit out, @gaps.complete_generations_of(animal_at(entry)))
+    out.push(',')
+    if @gaps.flagged(animal_at(entry)) is some(gap) { gap.add_note(edit out) }
+    out.push('\n')
+  }
+
+  out
 }
 
-pub fn Report.write_kinship(
-  self,
-  first: Entry,
-  second: Entry,
-  value: Fraction,
-  write: fn([u8]) fails io.Error,
-) {
-  note = joined(@gap_note(first), @gap_note(second))
-  var out = "first,second,kinship,note\n"
-  add_row(edit out, [@id(first), @id(second), @number(value), note])
-  write(out)
+pub fn Report.kinship_table(self, first: Entry, second: Entry, value: Fraction) -> List<u8> {
+  var out = copy "first,second,kinship,note\n".bytes
+  for entry in [first, second] {
+    @add_id(edit out, entry)
+    out.push(',')
+  }
+
+  fraction.add_digits(edit out, value, @places)
+  @end_with_note(edit out, "", [first, second])
+  out
 }
 
-pub fn Report.write_matings(self, advice: [Advice], write: fn([u8]) fails io.Error) {
-  write("ewe,rank,ram,kinship,note\n")
-  write_in_order(advice.size, write, (index, edit out) => {
-    Advice { ewe, shortlist } = advice[index]
-    ewe_gap = @gap_note(ewe)
+pub simd fn Report.mating_rows(self, advice: [Advice]) -> List<u8> {
+  var out = List<u8>()
+  for Advice { ewe, shortlist } in advice {
     if shortlist.matings.is_empty() {
-      add_row(edit out, [@id(ewe), "", "", "", joined("no ram is within the limit", ewe_gap)])
+      @add_id(edit out, ewe)
+      out.extend(",,,")
+      @end_with_note(edit out, "no ram is within the limit", [ewe])
     }
 
     for position, mating in shortlist.matings {
-      note = joined(ewe_gap, @gap_note(mating.ram))
-      add_row(edit out, [
-        @id(ewe),
-        "{position + 1}",
-        @id(mating.ram),
-        @number(mating.kinship),
-        note,
-      ])
+      @add_id(edit out, ewe)
+      out.push(',')
+      add_count(edit out, position + 1)
+      out.push(',')
+      @add_id(edit out, mating.ram)
+      out.push(',')
+      fraction.add_digits(edit out, mating.kinship, @places)
+      @end_with_note(edit out, "", [ewe, mating.ram])
     }
-  })
-}
-
-fn joined(first: Str?, second: Str?) -> Text { [first, second].filter_map(note => note).join("; ") }
-
-fn Report.gap_note(self, entry: Entry) -> Text? {
-  gap = try @gaps.flagged(animal_at(entry))
-  "{@flock.id(entry)} is {gap.note()}"
-}
-
-fn Report.id(self, entry: Entry) -> Text { @flock.id(entry) }
-
-fn Report.number(self, value: Fraction) -> Text { fraction.to_text(value, @places) }
-
-fn add_row(edit out: Text, cells: [Text]) { csv.add_exact_row(edit out, cells, ',', :lf) }
-
-const piece_size = 1024
-const round_size = 64 * piece_size
-
-// Formats the items on all threads, a round at a time, so that the whole output is never in memory.
-fn write_in_order(count: Size, write: fn([u8]) fails io.Error, format: pure fn(Size, edit Text)) {
-  for start in 0..count by round_size {
-    end = min(start + round_size, count)
-    pieces = parallel.filled_by((end - start).ceil_div(piece_size), piece => {
-      first = start + piece * piece_size
-      var out = ""
-      for item in first..min(first + piece_size, end) { format(item, edit out) }
-      out
-    })
-
-    for piece in pieces { write(piece) }
   }
+
+  out
+}
+
+// Adds the last cell of a row, with the remark and then the gaps of the animals that have one.
+fn Report.end_with_note(self, edit out: List<u8>, remark: Str, animals: [Entry]) {
+  out.push(',')
+  start = out.size
+  out.extend(remark)
+  var is_plain = true
+  for entry in animals {
+    gap = @gaps.flagged(animal_at(entry)) else continue
+    if out.size > start { out.extend("; ") }
+    @flock.ids.write(entry, edit out)
+    out.extend(" is ")
+    gap.add_note(edit out)
+    is_plain = is_plain and @flock.ids.is_plain(entry)
+  }
+
+  if not is_plain { quote_if_needed(edit out, start) }
+  out.push('\n')
+}
+
+inline fn Report.add_id(self, edit out: List<u8>, entry: Entry) {
+  start = out.size
+  @flock.ids.write(entry, edit out)
+  if not @flock.ids.is_plain(entry) { quote_if_needed(edit out, start) }
+}
+
+// Rewrites the cell that begins at `start` as the csv library would write it.
+fn quote_if_needed(edit out: List<u8>, start: Size) {
+  cell = out.split_off(start).into_text() else panic("a cell is made of text")
+  var row = ""
+  csv.add_exact_row(edit row, [cell, ""], ',', :lf)
+  out.extend(row.trim_suffix(",\n"))
+}
+
+inline fn add_count(edit out: List<u8>, count: Size) {
+  if count < 10 { out.push(u8('0' + count)) } else { out.extend_number(count, 10) }
 }
