@@ -25,6 +25,7 @@ pub data Member { foremother: Slot, first_step: Step, steps: StepCount }
 pub type Ancestry {
   pub readonly pedigree: read Pedigree,
   pub readonly members: List<Member>,
+  pub readonly generation_ends: List<Size>,  // Each generation's members are before this slot.
 
   // These have each step's animal, its sire, and the member that it leads to.
   pub readonly animals: List<Animal>,
@@ -96,8 +97,8 @@ fn lay_out(pedigree: Pedigree, chosen: AnimalSet) -> Ancestry {
   var animals = List.filled(step_count, unknown), heirs = List<Slot>.filled(step_count, 0)
   var sires = List<Slot>.filled(step_count, 0)
   var places = List<u32>.filled(pedigree.parents.size, 0)
-  var first_step = 1
-  for Candidate { animal: member, steps, .. } in candidates {
+  var generation_ends: List<Size> = [1], first_step = 1
+  for Candidate { animal: member, generation, steps } in candidates {
     slot = u32(members.size)
     var animal = member
     for step in reverse first_step..first_step + Int(steps) {
@@ -110,9 +111,11 @@ fn lay_out(pedigree: Pedigree, chosen: AnimalSet) -> Ancestry {
     places[Int(member)] = slot
     members.push(Member { foremother: places[Int(animal)], first_step: u32(first_step), steps })
     first_step += Int(steps)
+    generation_ends.grow_to(Int(generation) + 1, Int(slot))
+    generation_ends[generation] = members.size
   }
 
-  Ancestry { pedigree, members, animals, sires, heirs, places }
+  Ancestry { pedigree, members, generation_ends, animals, sires, heirs, places }
 }
 
 pub fn Ancestry.place(self, animal: Animal) -> u32 { @places[Int(animal)] }
@@ -133,6 +136,10 @@ pub fn Ancestry.step(self, ewe: Animal) -> Step {
   u32(max(Int(@places[Int(ewe)]) - @members.size, 0))
 }
 
+pub fn Ancestry.generation_of(self, member: Slot) -> Size {
+  @generation_ends.partition_point(end => end <= member)
+}
+
 pub fn Member.end_step(self) -> Size { Int(@first_step) + Int(@steps) }
 
 // Each bit of the marks stands for a set of members. This adds their ancestors to all of the sets.
@@ -145,7 +152,4 @@ pub fn Ancestry.mark_ancestors(self, edit marks: [u32]) {
   }
 }
 
-pub fn Ancestry.prefetch(self, animal: Animal) {
-  @places.prefetch(Int(animal))
-  @pedigree.parents.prefetch(Int(animal))
-}
+pub fn Ancestry.prefetch(self, animal: Animal) { @places.prefetch(Int(animal)) }

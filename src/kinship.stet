@@ -4,14 +4,14 @@
 // inbreeding of his ancestors. So the sires are traced a generation at a time, each to all of his
 // mates at once, and the work within a generation is shared among threads. A thread writes only its
 // own sires' families, and reads only what earlier generations wrote.
-import parallel
 import ./ancestry { Ancestry }
 import ./families { Families, Sire }
 import ./fraction { Fraction }
 import ./lines { Lines }
 import ./pedigree { Animal, Pedigree }
-import ./routes { Ends, Route, Routes, most_routes }
-import ./tracing { Lane, Trace, Variance, lanes }
+import ./routes { Ends, Routes, most_routes }
+import ./tracing { Lane, Trace, lanes }
+import ./variances { Variances }
 
 pub type Threads = Int where it >= 1
 
@@ -30,7 +30,7 @@ pub fn Kinship.for_sources(pedigree: Pedigree, sources: [Animal], threads: Threa
 }
 
 // One thread's part of a generation.
-type Worker { trace: Trace, results: List<Fraction> = [] }
+type Worker { trace: Trace, results: List<List<Fraction>> = [] }
 
 // The lambs have to include all of their own ancestors.
 fn Kinship.among(pedigree: Pedigree, take lambs: List<Animal>, threads: Threads) -> Kinship {
@@ -38,28 +38,28 @@ fn Kinship.among(pedigree: Pedigree, take lambs: List<Animal>, threads: Threads)
   ancestry = Ancestry.new(pedigree, [], lambs)
   lambs = []
   var kinship = Kinship { inbreeding: List.filled(families.dams.size, 0), families }
-  var variances = List<Variance>(), workers = List<Worker>()
+  var variances = Variances.new(), workers = List<Worker>()
   for sires in kinship.families.sires.chunks_by(sire => sire.generation) {
-    youngest = sires.map(sire => ancestry.slot(sire.animal)).max() else 0
-    for animal in ancestry.animals[variances.size..ancestry.members[youngest].end_step()] {
-      variances.push(kinship.variance(pedigree, animal))
-    }
+    end = ancestry.generation_ends[sires[0].generation]
+    variances.grow_to(ancestry, end, parent => kinship.inbreeding_of(parent))
 
-    batch_count = sires.size.ceil_div(lanes)
-    worker_count = min(threads, batch_count)
+    batches = sires.chunks(lanes).list()
+    worker_count = min(threads, batches.size)
     while workers.size < worker_count { workers.push(Worker { trace: Trace.new(ancestry) }) }
-    workers[..worker_count].parallel_each((index, edit worker) => {
-      share = sires[sires.size * index / worker_count..sires.size * (index + 1) / worker_count]
+
+    // The batches are dealt out in turn, since neighbors cost about the same.
+    workers[..worker_count].parallel_each((first, edit worker) => {
+      var share = List<[Sire]>()
+      for batch in first..batches.size by worker_count { share.push(batches[batch]) }
       worker.results.clear()
-      for group in share.chunks(most_routes * lanes) {
+      for group in share.chunks(most_routes) {
         worker.trace_sires(ancestry, variances, kinship.families.dams, group)
       }
     })
 
-    var family = sires[0].start
-    for worker in workers[..worker_count] {
-      kinship.inbreeding[family..family + worker.results.size].copy_from(worker.results)
-      family += worker.results.size
+    for index, batch in batches {
+      results = workers[index % worker_count].results[index / worker_count]
+      kinship.inbreeding[batch[0].start..][..results.size].copy_from(results)
     }
   }
 
@@ -69,22 +69,23 @@ fn Kinship.among(pedigree: Pedigree, take lambs: List<Animal>, threads: Threads)
 fn Worker.trace_sires(
   edit self,
   ancestry: Ancestry,
-  variances: [Variance],
+  variances: Variances,
   dams: [Animal],
-  sires: [Sire],
+  batches: [[Sire]],
 ) {
-  batches = sires.chunks(lanes).list()
   mates = batches.map(batch => Lines.new(ancestry, dams[batch[0].start..batch[batch.size - 1].end]))
+  sources = batches.map(batch => batch.map(sire => ancestry.slot(sire.animal)))
+  targets = mates.map(lines => lines.members())
   routes = Routes.new(ancestry, List.filled_by(batches.size, index => Ends {
-    sources: batches[index].map(sire => ancestry.slot(sire.animal)),
-    targets: mates[index].members(),
+    sources: sources[index],
+    targets: targets[index],
   }))
 
   for index, batch in batches {
     var mate_lanes = List<Lane>()
     for lane, sire in batch { mate_lanes.grow_by(sire.end - sire.start, lane) }
     route = routes.route(index)
-    @results.append(@trace.find_pairs(ancestry, variances, route, mates[index], mate_lanes))
+    @results.push(@trace.find_pairs(ancestry, variances, route, mates[index], mate_lanes))
   }
 }
 
@@ -92,13 +93,10 @@ pub fn Kinship.inbreeding_of(self, animal: Animal) -> Fraction {
   @inbreeding[@families.family_of(animal)]
 }
 
-fn Kinship.variance(self, pedigree: Pedigree, animal: Animal) -> Variance {
-  tracing.variance(pedigree.parents_of(animal), parent => @inbreeding_of(parent))
-}
-
-// Returns the variance of each of the ancestry's steps.
-pub fn Kinship.variances(self, ancestry: Ancestry) -> List<Variance> {
-  parallel.map(ancestry.animals, animal => @variance(ancestry.pedigree, animal))
+pub fn Kinship.variances(self, ancestry: Ancestry) -> Variances {
+  var variances = Variances.new()
+  variances.grow_to(ancestry, ancestry.members.size, parent => @inbreeding_of(parent))
+  variances
 }
 
 // The last bits can depend on which is the source, so commands go through the pairs module.
@@ -115,7 +113,8 @@ pub fn trace_pair(
 
   ancestry = Ancestry.new(pedigree, [source], pedigree.with_ancestors([source, target]).list())
   line = Lines.new(ancestry, [target])
-  route = Route.new(ancestry, Ends { sources: [ancestry.slot(source)], targets: line.members() })
+  (sources, targets) = ([ancestry.slot(source)], line.members())
+  routes = Routes.new(ancestry, [Ends { sources, targets }])
   var trace = Trace.new(ancestry)
-  trace.find_pairs(ancestry, kinship.variances(ancestry), route, line, [0])[0]
+  trace.find_pairs(ancestry, kinship.variances(ancestry), routes.route(0), line, [0])[0]
 }

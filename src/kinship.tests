@@ -78,11 +78,12 @@ test "a trace that rounds up is never below the true kinship, and is close to it
   first = book.size - lanes
   ancestry = Ancestry.new(pedigree, animals[first..], pedigree.animals(), animals)
   lines = Lines.new(ancestry, animals)
-  ends = Ends { sources: animals[first..].map(ram => ancestry.slot(ram)), targets: lines.members() }
+  (sources, targets) = (animals[first..].map(ram => ancestry.slot(ram)), lines.members())
+  routes = Routes.new(ancestry, [Ends { sources, targets }])
   var trace = Trace.new(ancestry)
-  trace.run(ancestry, Kinship.new(pedigree).variances(ancestry), Route.new(ancestry, ends), :up)
+  trace.run(ancestry, Kinship.new(pedigree).variances(ancestry), routes.route(0), :up)
   kinships = trace.kinships(lines)
-  trace.run(ancestry, Kinship.new(pedigree).variances(ancestry), Route.new(ancestry, ends), :down)
+  trace.run(ancestry, Kinship.new(pedigree).variances(ancestry), routes.route(0), :down)
   for entry, row in trace.kinships(lines) {
     for lane in 0..lanes {
       expect kinships[entry][lane] - row[lane] <= tracing.most_error(ancestry)

@@ -1,7 +1,7 @@
 // The maternal lines of some animals, the targets, from each one up to a member of an Ancestry. A
 // trace only has numbers for members, and a target's kinship is worked out from those.
 import ./ancestry { Ancestry, Slot, Step }
-import ./pedigree { Animal }
+import ./pedigree { Animal, Parents }
 
 // One animal on a target's line. Its step is 0 if it's left out of the ancestry.
 pub data Link { target: u32, sire: Slot, step: Step }
@@ -35,16 +35,16 @@ pub fn Lines.new(ancestry: Ancestry, targets: [Animal]) -> Lines {
     }
 
     cursors.truncate(unfinished)
-    for edit cursor in cursors {
-      parents = ancestry.pedigree.parents_of(cursor.animal)
-      links.push(Link {
-        target: cursor.target,
-        sire: ancestry.slot(parents.sire),
-        step: ancestry.step(cursor.animal),
-      })
+    parents = cursors.map(cursor => ancestry.pedigree.parents_of(cursor.animal))
+    for Parents { sire, dam } in parents {
+      ancestry.prefetch(sire)
+      ancestry.prefetch(dam)
+    }
 
-      cursor.animal = parents.dam
-      ancestry.prefetch(parents.dam)
+    for at, edit cursor in cursors {
+      sire = ancestry.slot(parents[at].sire)
+      links.push(Link { target: cursor.target, sire, step: ancestry.step(cursor.animal) })
+      cursor.animal = parents[at].dam
     }
   }
 

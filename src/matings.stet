@@ -11,9 +11,10 @@ import ./gaps { Gaps }
 import ./kinship { Kinship, Threads }
 import ./lines { Lines }
 import ./pedigree { Animal, Entry, Pedigree, animal_at }
-import ./routes { Ends, Route }
+import ./routes { Ends, Routes }
 import ./shortlist { Capacity, Mating, Shortlist }
-import ./tracing { Row, Trace, Variance, at_most_one, lanes }
+import ./tracing { Row, Trace, at_most_one, lanes }
+import ./variances { Variances }
 
 pub data Advice { ewe: Entry, shortlist: Shortlist }
 
@@ -63,7 +64,7 @@ pub fn rank(flock: Flock, rams: [Entry], request: Request, threads: Threads) -> 
 // What it takes to trace the rams to the ewes.
 type Paths {
   ancestry: Ancestry,
-  variances: List<Variance>,
+  variances: Variances,
   sources: List<Slot>,
   groups: List<Lines>,
   targets: List<Slot>,
@@ -117,7 +118,8 @@ fn Paths.advise(
     round = rams[start..].first_items(threads * lanes)
     traces[..round.size.ceil_div(lanes)].parallel_each((batch, edit each) => {
       sources = @sources[start + batch * lanes..].first_items(lanes)
-      route = Route.new(@ancestry, Ends { sources, targets: copy @targets })
+      routes = Routes.new(@ancestry, [Ends { sources, targets: @targets }])
+      route = routes.route(0)
       each.values.run(@ancestry, @variances, route, :down)
       if edit each.upper_bounds is some(trace) { trace.run(@ancestry, @variances, route, :up) }
     })

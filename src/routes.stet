@@ -1,72 +1,98 @@
 // Finds the members that each of several traces has to visit, in one pass for all of them.
 import masks
+import cpu/filters
+import cpu/simd512
 import ./ancestry { Ancestry, Slot }
 
 pub const most_routes = 16
 
-pub data Ends { sources: List<Slot>, targets: List<Slot> }
+pub data Ends { sources: [Slot], targets: [Slot] }
 
-// A route goes up through its sources' ancestors, and down through its targets'.
-pub type Route {
-  pub readonly sources: List<Slot>,
-  pub readonly up: List<Slot>,
-  pub readonly down: List<Slot>,
-  up_bits: List<u64>,
-}
+// Each member's mark has two bits for each route, one for the way up and one for the way down. No
+// member from `size` on is marked.
+pub type Routes { ancestry: read Ancestry, sources: List<List<Slot>>, marks: List<u32>, size: Size }
 
-pub fn Route.new(ancestry: Ancestry, ends: Ends) -> Route { Routes.new(ancestry, [ends]).route(0) }
-
-pub fn Route.goes_up_through(self, slot: Slot) -> Bool {
-  (@up_bits[Int(slot) / 64] >> (Int(slot) % 64)) & 1 != 0
-}
-
-// Each member's mark has two bits for each route, one for the way up and one for the way down.
-pub type Routes { ends: List<Ends>, marks: List<u32>, member_count: Size }
-
-pub fn Routes.new(ancestry: Ancestry, take ends: List<Ends>) -> Routes {
+pub fn Routes.new(ancestry: Ancestry, ends: [Ends]) -> Routes {
   require ends.size <= most_routes
+  from ancestry
 
-  var marks = List<u32>.filled(ancestry.members.size, 0)
+  var marks = List<u32>.filled(ancestry.members.size + stride, 0)
   for index, Ends { sources, targets } in ends {
     for slot in sources { marks[slot] |= up_bit(index) }
     for slot in targets { marks[slot] |= down_bit(index) }
   }
 
-  marks.truncate(1 + (marks.find_last_where(mark => mark != 0) else 0))
-  ancestry.mark_ancestors(edit marks)
+  size = 1 + (marks.find_last_where(mark => mark != 0) else 0)
+  ancestry.mark_ancestors(edit marks[..size])
   marks[0] = 0
-  marks.grow_to(marks.size.round_up(64), 0)
-  Routes { ends, marks, member_count: ancestry.members.size }
+  Routes { ancestry, sources: ends.map(each => each.sources.list()), marks, size }
+}
+
+// A route goes up through its sources' ancestors, and down through its targets'.
+pub type Route {
+  pub readonly sources: [Slot],
+  pub readonly up: List<Slot>,
+
+  // Within each generation, the members that are also on the way up come first. That lets the
+  // processor predict which kind is next.
+  pub readonly down: List<Slot>,
+  marks: [u32],
+  up_bit: u32,
 }
 
 pub fn Routes.route(self, index: Size) -> Route {
-  var up_bits = marked(@marks, up_bit(index))
-  (up, down) = (slots_in(up_bits), slots_in(marked(@marks, down_bit(index))))
-  up_bits.grow_to(@member_count.ceil_div(64), 0)
-  Route { sources: @ends[index].sources, up, down, up_bits }
+  (up_mark, down_mark) = (up_bit(index), down_bit(index))
+  var up = Selection.new(@size), down = Selection.new(@size), start = 0
+  up.add(@marks, 0, @size, up_mark, up_mark)
+  for generation_end in @ancestry.generation_ends {
+    end = min(generation_end, @size)
+    down.add(@marks, start, end, up_mark | down_mark, up_mark | down_mark)
+    down.add(@marks, start, end, up_mark | down_mark, down_mark)
+    if end == @size { break }
+    start = end
+  }
+
+  Route {
+    sources: @sources[index],
+    up: up.finish(),
+    down: down.finish(),
+    marks: @marks,
+    up_bit: up_mark,
+  }
 }
+
+pub inline fn Route.goes_up_through(self, slot: Slot) -> Bool { @marks[slot] & @up_bit != 0 }
 
 fn up_bit(index: Size) -> u32 { u32(1) << (2 * index) }
 
 fn down_bit(index: Size) -> u32 { u32(2) << (2 * index) }
 
-simd fn marked(marks: [u32], bit: u32) -> List<u64> {
-  List.filled_by(marks.size / 64, word => {
-    block = marks[64 * word..64 * word + 64]
-    masks.bitmask_x64(k => block[k] & bit != 0)
-  })
-}
+// Slots are selected this many at a time, with no branch. So each list has that much room to spare.
+const stride = 16
 
-simd fn slots_in(bits: [u64]) -> List<Slot> {
-  var slots = List<Slot>.filled(bits.sum(word => word.count_ones()), 0), count = 0
-  for index, word in bits {
-    var remaining = word
-    while remaining != 0 {
-      slots[count] = u32(64 * index + remaining.trailing_zeros())
-      count += 1
-      remaining &= remaining - 1
-    }
+type Selection { slots: List<Slot>, count: Size = 0 }
+
+fn Selection.new(most: Size) -> Selection { Selection { slots: List.filled(most + stride, 0) } }
+
+// Adds each slot from `start` up to `end` whose mark has just the `wanted` ones of the `tested`
+// bits.
+simd fn Selection.add(edit self, marks: [u32], start: Size, end: Size, tested: u32, wanted: u32) {
+  require end + stride <= marks.size < 1 << 32
+
+  simd512.enable()
+  var count: Int = @count, numbers = [u32(0); stride]
+  for first in start..end by stride {
+    block = marks[first..first + stride]
+    bits = u64(masks.bitmask_x16(at => block[at] & tested == wanted))
+    in_range = (u64(1) << min(end - first, stride)) - 1
+    for at in 0..stride { numbers[at] = u32(first) + u32(at) }
+    count = filters.append_selected_u32(numbers, bits & in_range, edit @slots, count)
   }
 
-  slots
+  @count = count
+}
+
+fn Selection.finish(take self) -> List<Slot> {
+  @slots.truncate(@count)
+  take @slots
 }

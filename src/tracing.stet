@@ -14,18 +14,14 @@
 // a pair gets the same bits whichever other animals are traced with it.
 import cpu/simd512
 import ./ancestry { Ancestry, Member, Slot }
-import ./fraction { Fraction, one }
+import ./fraction { Fraction, binary_places, one }
 import ./lines { Lines }
-import ./pedigree { Animal, Parents, unknown }
 import ./routes { Route }
+import ./variances { Variance, Variances }
 
 pub const lanes = 16
 
 pub type Lane = Int where 0 <= it < lanes
-
-// The part of an animal's kinship with itself that its parents don't account for, which comes from
-// the luck of which gene copies they passed on. It's known as the Mendelian sampling variance.
-pub type Variance = u64 where it <= one / 2
 
 // A share or a kinship is at most 1, give or take rounding. With this much room to spare, the sums
 // along a maternal line can't overflow, and only need to be checked when they're stored.
@@ -54,20 +50,6 @@ pub fn most_error(ancestry: Ancestry) -> u64 {
   if generations <= exact_generations { 0 } else { u64(generations * (ancestry.animals.size + 3)) }
 }
 
-// This rounds up, from inbreeding that was rounded down. So the variances give each animal at least
-// the kinship with itself that it should have, and so overstate every kinship if anything. The
-// bound relies on that.
-pub fn variance(parents: Parents, inbreeding_of: fn(Animal) -> Fraction) -> Variance {
-  from_sire = variance_from(parents.sire, inbreeding_of(parents.sire))
-  from_dam = variance_from(parents.dam, inbreeding_of(parents.dam))
-  (from_sire + from_dam).ceil_div(8)
-}
-
-// Returns eight times one parent's part. An inbred parent's two copies are more often alike.
-fn variance_from(parent: Animal, inbreeding: Fraction) -> u64 {
-  if parent == unknown { 2 * one } else { one - inbreeding }
-}
-
 pub fn Trace.new(ancestry: Ancestry) -> Trace {
   Trace { rows: List.filled(ancestry.members.size, [0; lanes]) }
 }
@@ -76,7 +58,7 @@ pub fn Trace.new(ancestry: Ancestry) -> Trace {
 pub fn Trace.run(
   edit self,
   ancestry: Ancestry,
-  variances: [Variance],
+  variances: Variances,
   route: Route,
   rounding: Rounding,
 ) {
@@ -94,15 +76,40 @@ fn Trace.go_up(edit self, ancestry: Ancestry, route: Route, rounding: Rounding) 
 }
 
 // Turns the shares into kinship. `variances` has to cover the steps of the sources' ancestors.
-fn Trace.go_down(edit self, ancestry: Ancestry, route: Route, variances: [Variance]) {
-  pass_down(ancestry.members, ancestry.sires, variances, route, @rounding, edit @rows)
+fn Trace.go_down(edit self, ancestry: Ancestry, route: Route, variances: Variances) {
+  end = exact_end(ancestry, route.sources)
+  exact = route.down.partition_point(slot => slot < end)
+  pass_down_exactly(
+    ancestry.members,
+    ancestry.sires,
+    variances.by_member,
+    route,
+    route.down[..exact],
+    edit @rows,
+  )
+  pass_down(
+    ancestry.members,
+    ancestry.sires,
+    variances.by_step,
+    route,
+    route.down[exact..],
+    @rounding,
+    edit @rows,
+  )
+}
+
+// Nothing is rounded for the members before this slot. A kinship needs one binary place for each
+// generation of the source and each of the member, less one.
+fn exact_end(ancestry: Ancestry, sources: [Slot]) -> Size {
+  generation = binary_places + 1 - ancestry.generation_of(sources.max() else 0)
+  ancestry.generation_ends[generation.clamp(0, ancestry.generation_ends.size - 1)]
 }
 
 // Does a whole trace, and finds each target's kinship with the source in that target's lane.
 pub fn Trace.find_pairs(
   edit self,
   ancestry: Ancestry,
-  variances: [Variance],
+  variances: Variances,
   route: Route,
   targets: Lines,
   target_lanes: [Lane],
@@ -115,7 +122,7 @@ pub fn Trace.find_pairs(
     heir = ancestry.heirs[link.step]
     if not route.goes_up_through(heir) { return u64(0) }
     distance = ancestry.members[heir].end_step() - 1 - Int(link.step)
-    weigh(@rows[heir][target_lanes[link.target]] >> distance, variances[link.step], :down)
+    weigh(@rows[heir][target_lanes[link.target]] >> distance, variances.by_step[link.step], :down)
   })
 
   @go_down(ancestry, route, variances)
@@ -217,6 +224,32 @@ inline fn average_with(edit sums: Sums, sire: Row, rounding: Rounding) {
   for lane in 0..lanes { sums[lane] = half(sums[lane] + sire[lane], rounding) }
 }
 
+// Does what `pass_down` would, with one product for each member and not one for each step.
+simd fn pass_down_exactly(
+  members: [Member],
+  sires: [Slot],
+  variances: [Variance],
+  route: Route,
+  slots: [Slot],
+  edit rows: [Row],
+) {
+  simd512.enable()
+  for slot in slots {
+    member = members[slot]
+    var sums = widened(rows[member.foremother])
+    for sire in sires[Int(member.first_step)..member.end_step()] {
+      average_with(edit sums, rows[sire], :down)
+    }
+
+    if route.goes_up_through(slot) {
+      (shares, variance) = (rows[slot], variances[slot])
+      for lane in 0..lanes { sums[lane] += weigh(shares[lane], variance, :down) }
+    }
+
+    rows[slot] = checked(sums)
+  }
+}
+
 // Each step gets the mean of its parents' kinship, and its own share weighed by its variance. The
 // unknown parent's row is all zeros.
 simd fn pass_down(
@@ -224,14 +257,15 @@ simd fn pass_down(
   sires: [Slot],
   variances: [Variance],
   route: Route,
+  slots: [Slot],
   rounding: Rounding,
   edit rows: [Row],
 ) {
   simd512.enable()
   if rounding is :up {
-    pass_down_with(members, sires, variances, route, :up, edit rows)
+    pass_down_with(members, sires, variances, route, slots, :up, edit rows)
   } else {
-    pass_down_with(members, sires, variances, route, :down, edit rows)
+    pass_down_with(members, sires, variances, route, slots, :down, edit rows)
   }
 }
 
@@ -240,10 +274,11 @@ inline fn pass_down_with(
   sires: [Slot],
   variances: [Variance],
   route: Route,
+  slots: [Slot],
   rounding: Rounding,
   edit rows: [Row],
 ) {
-  for slot in route.down {
+  for slot in slots {
     member = members[slot]
     var sums = widened(rows[member.foremother])
     if route.goes_up_through(slot) {
