@@ -4,9 +4,9 @@
 // trace only keeps numbers for the *members*: the sires, and the ewes where maternal lines branch.
 // A ewe with one offspring in the ancestry is only a *step* on the way down to a member, and a ewe
 // with none is left out until her kinship is asked for.
-import parallel
 import ./animal_set { AnimalSet }
-import ./pedigree { Animal, Pedigree, unknown }
+import ./excerpt { Excerpt }
+import ./pedigree { Animal, Parents, Pedigree, unknown }
 
 // A member's position. Members are in order of generation, and slot 0 is the unknown parent.
 pub type Slot = u32
@@ -32,80 +32,78 @@ pub type Ancestry {
   pub readonly sires: List<Slot>,
   pub readonly heirs: List<Slot>,
 
-  // For each animal, this has its slot, or else `members.size` more than its step, or else 0.
+  // For each animal in the excerpt, this has its slot, or else `members.size` more than its step.
+  excerpt: Excerpt,
   places: List<u32>,
 }
 
-// Lays out traces from the sources to the lambs, which have to include all of their own ancestors.
-// The line of each of `ewes` will leave the ancestry at a member, and not at some other step.
-pub fn Ancestry.new(
-  pedigree: Pedigree,
-  sources: [Animal],
-  lambs: [Animal],
-  ewes: [Animal] = [],
-) -> Ancestry {
-  var chosen = AnimalSet.new(pedigree.parents.size)
-  for source in sources { chosen.add(source) }
-  for lamb in lambs { chosen.add(pedigree.parents_of(lamb).sire) }
-  if pedigree.generation_count > longest_line { cut_long_lines(pedigree, lambs, edit chosen) }
+// Lays out traces from the sources, or from any sire, to any animal in the pedigree. The line of
+// each of `ewes` will leave the ancestry at a member, and not at some other step.
+pub fn Ancestry.new(pedigree: Pedigree, sources: [Animal] = [], ewes: [Animal] = []) -> Ancestry {
+  from pedigree
 
-  included = pedigree.with_ancestors(chosen.list())
-  var dams = AnimalSet.new(pedigree.parents.size)
-  for animal in included.list() {
-    dam = pedigree.parents_of(animal).dam
-    if not dams.add(dam) { chosen.add(dam) }
+  var wanted = AnimalSet.new(pedigree.parents.size)
+  for source in sources { wanted.add(source) }
+  for parents in pedigree.parents { wanted.add(parents.sire) }
+  if pedigree.generation_count >= longest_line { cut_long_lines(pedigree, edit wanted) }
+
+  roots = wanted.list()
+  excerpt = Excerpt.new(pedigree, roots)
+  var chosen = AnimalSet.new(excerpt.originals.size), dams = AnimalSet.new(excerpt.originals.size)
+  for animal in roots { chosen.add(excerpt.number_of(animal)) }
+  for parents in excerpt.pedigree.parents {
+    if not dams.add(parents.dam) { chosen.add(parents.dam) }
   }
 
   for ewe in ewes {
     var foremother = ewe
-    while foremother != unknown and not included.has(foremother) {
+    while foremother != unknown and excerpt.number_of(foremother) == unknown {
       foremother = pedigree.parents_of(foremother).dam
     }
 
-    chosen.add(foremother)
+    chosen.add(excerpt.number_of(foremother))
   }
 
-  chosen.add(unknown)
-  lay_out(pedigree, chosen)
+  lay_out(pedigree, excerpt, chosen)
 }
 
-fn cut_long_lines(pedigree: Pedigree, lambs: [Animal], edit chosen: AnimalSet) {
-  for lamb in lambs {
-    dam = pedigree.parents_of(lamb).dam
-    if pedigree.generation_of(dam) / longest_line != pedigree.generation_of(lamb) / longest_line {
-      chosen.add(dam)
-    }
+fn cut_long_lines(pedigree: Pedigree, edit wanted: AnimalSet) {
+  for lamb, Parents { dam, .. } in pedigree.parents {
+    band = pedigree.generation_of(Animal(lamb)) / longest_line
+    if pedigree.generation_of(dam) / longest_line != band { wanted.add(dam) }
   }
 }
 
 type Candidate { animal: Animal, generation: u32, steps: StepCount }
 
-fn lay_out(pedigree: Pedigree, chosen: AnimalSet) -> Ancestry {
+// The chosen animals are numbered as in the excerpt, and the first is the unknown parent.
+fn lay_out(pedigree: Pedigree, take excerpt: Excerpt, chosen: AnimalSet) -> Ancestry {
   from pedigree
 
-  var candidates = parallel.map(chosen.list()[1..], animal => {
-    var steps = 1, dam = pedigree.parents_of(animal).dam
-    while not chosen.has(dam) { (steps, dam) = (steps + 1, pedigree.parents_of(dam).dam) }
-    Candidate { animal, generation: u32(pedigree.generation_of(animal)), steps: u8(steps) }
+  included = excerpt.pedigree
+  var candidates = chosen.list()[1..].map(animal => {
+    var steps = 1, dam = included.parents_of(animal).dam
+    while not chosen.has(dam) { (steps, dam) = (steps + 1, included.parents_of(dam).dam) }
+    Candidate { animal, generation: u32(included.generation_of(animal)), steps: u8(steps) }
   })
 
   // When neighbors have as many steps, the processor can predict where each one's loop ends.
   candidates.sort_by_int(each => Int(each.generation) * longest_line + Int(each.steps))
 
-  step_count = 1 + candidates.sum(each => Int(each.steps))
+  step_count = included.parents.size
   var members: List<Member> = [Member { foremother: 0, first_step: 0, steps: 1 }]
   var animals = List.filled(step_count, unknown), heirs = List<Slot>.filled(step_count, 0)
-  var sires = List<Slot>.filled(step_count, 0)
-  var places = List<u32>.filled(pedigree.parents.size, 0)
+  var sires = List<Slot>.filled(step_count, 0), places = List<u32>.filled(step_count, 0)
   var generation_ends: List<Size> = [1], first_step = 1
   for Candidate { animal: member, generation, steps } in candidates {
     slot = u32(members.size)
     var animal = member
     for step in reverse first_step..first_step + Int(steps) {
-      parents = pedigree.parents_of(animal)
-      (animals[step], sires[step], heirs[step]) = (animal, places[Int(parents.sire)], slot)
+      Parents { sire, dam } = included.parents_of(animal)
+      animals[step] = excerpt.originals[Int(animal)]
+      (sires[step], heirs[step]) = (places[Int(sire)], slot)
       places[Int(animal)] = u32(candidates.size + 1 + step)
-      animal = parents.dam
+      animal = dam
     }
 
     places[Int(member)] = slot
@@ -115,25 +113,21 @@ fn lay_out(pedigree: Pedigree, chosen: AnimalSet) -> Ancestry {
     generation_ends[generation] = members.size
   }
 
-  Ancestry { pedigree, members, generation_ends, animals, sires, heirs, places }
+  Ancestry { pedigree, members, generation_ends, animals, sires, heirs, excerpt, places }
 }
 
-pub fn Ancestry.place(self, animal: Animal) -> u32 { @places[Int(animal)] }
+// A member has only a slot, and any other animal has only a step, which is 0 if it's left out.
+pub data Place { is_member: Bool, slot: Slot, step: Step }
 
-pub fn Ancestry.is_member(self, animal: Animal) -> Bool {
-  place = @places[Int(animal)]
-  (place < @members.size) & ((place != 0) | (animal == unknown))
+pub inline fn Ancestry.place(self, animal: Animal) -> Place {
+  place = @places[Int(@excerpt.number_of(animal))]
+  is_member = (place < @members.size) & ((place != 0) | (animal == unknown))
+  Place { is_member, slot: place, step: u32(max(Int(place) - @members.size, 0)) }
 }
 
-pub fn Ancestry.slot(self, member: Animal) -> Slot {
-  require @is_member(member)
-
-  @places[Int(member)]
-}
-
-// Returns the step of a ewe that isn't a member, or 0 if she's left out.
-pub fn Ancestry.step(self, ewe: Animal) -> Step {
-  u32(max(Int(@places[Int(ewe)]) - @members.size, 0))
+pub inline fn Ancestry.slot(self, member: Animal) -> Slot {
+  place = @place(member)
+  if place.is_member { place.slot } else { panic("every source and every sire is a member") }
 }
 
 pub fn Ancestry.generation_of(self, member: Slot) -> Size {
@@ -151,5 +145,3 @@ pub fn Ancestry.mark_ancestors(self, edit marks: [u32]) {
     for sire in @sires[Int(member.first_step)..member.end_step()] { marks[sire] |= mark }
   }
 }
-
-pub fn Ancestry.prefetch(self, animal: Animal) { @places.prefetch(Int(animal)) }

@@ -21,14 +21,19 @@ fn expect_true_to_pedigree(ancestry: Ancestry) {
 
 fn Ancestry.animal_in(self, slot: Slot) -> Animal { @animals[@members[slot].end_step() - 1] }
 
-test "it holds the sources, their ancestors and nobody else" (shape: Shape, picks: List<u8>) {
+test "it holds the sources, the sires, their ancestors and nobody else" (
+  shape: Shape,
+  picks: List<u8>,
+) {
   pedigree = pedigree_of(sample_flocks.in_birth_order(shape))
   sources = picks.map(pick => Animal(Int(pick) % pedigree.parents.size))
-  lambs = pedigree.with_ancestors(sources).list()
-  ancestry = Ancestry.new(pedigree, sources, lambs)
+  ancestry = Ancestry.new(pedigree, sources)
   expect_true_to_pedigree(ancestry)
-  expect ancestry.animals.sorted() == [unknown] + lambs
-  expect sources.all(source => ancestry.is_member(source))
+  var roots = AnimalSet.new(pedigree.parents.size)
+  for animal in sources + pedigree.parents.map(parents => parents.sire) { roots.add(animal) }
+  cut_long_lines(pedigree, edit roots)
+  expect ancestry.animals.sorted() == [unknown] + pedigree.with_ancestors(roots.list()).list()
+  expect sources.all(source => ancestry.place(source).is_member)
 }
 
 test "a ewe who leads to one sire is only a step, and one who leads to none is left out" {
@@ -39,7 +44,7 @@ test "a ewe who leads to one sire is only a step, and one who leads to none is l
     Recorded { sire: 1, dam: 2 },
   ])
 
-  ancestry = Ancestry.new(pedigree, [], pedigree.animals())
+  ancestry = Ancestry.new(pedigree)
   expect ancestry.members.size == 2
   expect ancestry.animals == [unknown, animal_at(0), animal_at(1)]
 }
@@ -47,7 +52,7 @@ test "a ewe who leads to one sire is only a step, and one who leads to none is l
 test "a long maternal line is cut by members" {
   book = List.filled_by(300, entry => Recorded { dam: if entry > 0 { entry - 1 } else { none } })
   pedigree = pedigree_of(book)
-  ancestry = Ancestry.new(pedigree, [animal_at(299)], pedigree.animals())
+  ancestry = Ancestry.new(pedigree, [animal_at(299)])
   expect_true_to_pedigree(ancestry)
   expect ancestry.members.map(member => Int(member.steps)) == [1, 63, 64, 64, 64, 45]
 }

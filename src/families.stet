@@ -13,13 +13,12 @@ pub type Families {
   family_by_animal: List<Family>,
 }
 
-// Full siblings that are next to each other in `lambs`, as twins are, share one family.
-pub fn Families.new(pedigree: Pedigree, lambs: [Animal]) -> Families {
+// Full siblings that are next to each other in the book, as twins are, share one family.
+pub fn Families.new(pedigree: Pedigree) -> Families {
   // This holds each sire's count of families, and later the place for his next one.
   var cursors = List<u32>.filled(pedigree.parents.size, 0)
   var animals = List<Animal>(), previous = Parents {}
-  for lamb in lambs {
-    parents = pedigree.parents_of(lamb)
+  for parents in pedigree.parents {
     if not parents.are_known() { continue }
     if cursors[Int(parents.sire)] == 0 { animals.push(parents.sire) }
     cursors[Int(parents.sire)] += u32(parents != previous)
@@ -41,13 +40,12 @@ pub fn Families.new(pedigree: Pedigree, lambs: [Animal]) -> Families {
   var dams = List.filled(start, unknown)
   var family_by_animal = List<Family>.filled(pedigree.parents.size, 0)
   previous = Parents {}
-  for lamb in lambs {
-    parents = pedigree.parents_of(lamb)
+  for lamb, parents in pedigree.parents {
     if not parents.are_known() { continue }
     edit family = cursors[Int(parents.sire)]
     family += u32(parents != previous)
     dams[family] = parents.dam
-    family_by_animal[Int(lamb)] = family
+    family_by_animal[lamb] = family
     previous = parents
   }
 

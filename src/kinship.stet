@@ -5,6 +5,7 @@
 // mates at once, and the work within a generation is shared among threads. A thread writes only its
 // own sires' families, and reads only what earlier generations wrote.
 import ./ancestry { Ancestry }
+import ./excerpt { Excerpt }
 import ./families { Families, Sire }
 import ./fraction { Fraction }
 import ./lines { Lines }
@@ -20,23 +21,11 @@ pub type Kinship {
   inbreeding: List<Fraction>,  // This is indexed by Family.
 }
 
-pub fn Kinship.new(pedigree: Pedigree, threads: Threads = 1) -> Kinship {
-  Kinship.among(pedigree, pedigree.animals(), threads)
-}
-
-// Only finds the inbreeding that a trace from these animals needs, and leaves the rest at 0.
-pub fn Kinship.for_sources(pedigree: Pedigree, sources: [Animal], threads: Threads) -> Kinship {
-  Kinship.among(pedigree, pedigree.with_ancestors(sources).list(), threads)
-}
-
 // One thread's part of a generation.
 type Worker { trace: Trace, results: List<List<Fraction>> = [] }
 
-// The lambs have to include all of their own ancestors.
-fn Kinship.among(pedigree: Pedigree, take lambs: List<Animal>, threads: Threads) -> Kinship {
-  families = Families.new(pedigree, lambs)
-  ancestry = Ancestry.new(pedigree, [], lambs)
-  lambs = []
+pub fn Kinship.new(pedigree: Pedigree, threads: Threads = 1) -> Kinship {
+  (families, ancestry) = (Families.new(pedigree), Ancestry.new(pedigree))
   var kinship = Kinship { inbreeding: List.filled(families.dams.size, 0), families }
   var variances = Variances.new(), workers = List<Worker>()
   for sires in kinship.families.sires.chunks_by(sire => sire.generation) {
@@ -93,9 +82,16 @@ pub fn Kinship.inbreeding_of(self, animal: Animal) -> Fraction {
   @inbreeding[@families.family_of(animal)]
 }
 
-pub fn Kinship.variances(self, ancestry: Ancestry) -> Variances {
+// Returns the variances of an ancestry's steps, for traces that only depend on the inbreeding of
+// the animals in the excerpt. Any other animal is taken not to be inbred.
+pub fn variances_within(ancestry: Ancestry, excerpt: Excerpt, threads: Threads) -> Variances {
+  kinship = Kinship.new(excerpt.pedigree, threads)
   var variances = Variances.new()
-  variances.grow_to(ancestry, ancestry.members.size, parent => @inbreeding_of(parent))
+  variances.grow_to(
+    ancestry,
+    ancestry.members.size,
+    parent => kinship.inbreeding_of(excerpt.number_of(parent)),
+  )
   variances
 }
 
@@ -106,15 +102,18 @@ pub fn trace_pair(
   target: Animal,
   threads: Threads = 1,
 ) -> Fraction {
-  // Only the ancestors that they share add to their kinship, so no other inbreeding matters.
-  of_target = pedigree.with_ancestors([target])
-  shared = pedigree.with_ancestors([source]).list().filter(animal => of_target.has(animal))
-  kinship = Kinship.among(pedigree, shared, threads)
+  both = Excerpt.new(pedigree, [source, target])
+  (first, second) = (both.number_of(source), both.number_of(target))
+  ancestry = Ancestry.new(both.pedigree, [first])
 
-  ancestry = Ancestry.new(pedigree, [source], pedigree.with_ancestors([source, target]).list())
-  line = Lines.new(ancestry, [target])
-  (sources, targets) = ([ancestry.slot(source)], line.members())
+  // Only the ancestors that they share add to their kinship, so no other inbreeding matters.
+  var shared = both.pedigree.with_ancestors([first])
+  shared.keep_only(both.pedigree.with_ancestors([second]))
+  variances = variances_within(ancestry, Excerpt.of(both.pedigree, shared), threads)
+
+  line = Lines.new(ancestry, [second])
+  (sources, targets) = ([ancestry.slot(first)], line.members())
   routes = Routes.new(ancestry, [Ends { sources, targets }])
   var trace = Trace.new(ancestry)
-  trace.find_pairs(ancestry, kinship.variances(ancestry), routes.route(0), line, [0])[0]
+  trace.find_pairs(ancestry, variances, routes.route(0), line, [0])[0]
 }

@@ -54,7 +54,7 @@ test "inbreeding is the textbook's" (shape: Shape) {
 test "a generation with more sires than lanes is done in several batches" {
   book = sample_flocks.in_birth_order(Shape { seed: 1, size: 255, reach: 120, has_gaps: true })
   pedigree = pedigree_of(book)
-  sires = Families.new(pedigree, pedigree.animals()).sires
+  sires = Families.new(pedigree).sires
   expect sires.chunks_by(sire => sire.generation).any(generation => generation.size > lanes)
   expect_textbook_inbreeding(book)
 }
@@ -76,14 +76,15 @@ test "a trace that rounds up is never below the true kinship, and is close to it
   pedigree = pedigree_of(book)
   animals = List.filled_by(book.size, entry => animal_at(entry))
   first = book.size - lanes
-  ancestry = Ancestry.new(pedigree, animals[first..], pedigree.animals(), animals)
+  ancestry = Ancestry.new(pedigree, animals[first..], animals)
   lines = Lines.new(ancestry, animals)
   (sources, targets) = (animals[first..].map(ram => ancestry.slot(ram)), lines.members())
   routes = Routes.new(ancestry, [Ends { sources, targets }])
+  variances = variances_within(ancestry, Excerpt.new(pedigree, animals), 1)
   var trace = Trace.new(ancestry)
-  trace.run(ancestry, Kinship.new(pedigree).variances(ancestry), routes.route(0), :up)
+  trace.run(ancestry, variances, routes.route(0), :up)
   kinships = trace.kinships(lines)
-  trace.run(ancestry, Kinship.new(pedigree).variances(ancestry), routes.route(0), :down)
+  trace.run(ancestry, variances, routes.route(0), :down)
   for entry, row in trace.kinships(lines) {
     for lane in 0..lanes {
       expect kinships[entry][lane] - row[lane] <= tracing.most_error(ancestry)

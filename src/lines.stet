@@ -15,36 +15,30 @@ pub type Lines {
   pub readonly links: List<Link>,
 }
 
-type Cursor { target: u32, animal: Animal }
+type Cursor { target: u32, animal: Animal, step: Step = 0 }
 
-// The targets have to be among the lambs that the ancestry was made for.
-pub fn Lines.new(ancestry: Ancestry, targets: [Animal]) -> Lines {
+pub simd fn Lines.new(ancestry: Ancestry, targets: [Animal]) -> Lines {
   var foremothers = List<Slot>.filled(targets.size, 0), links = List<Link>()
   links.reserve(4 * targets.size)
-  for target in targets { ancestry.prefetch(target) }
   var cursors = List.filled_by(targets.size, at => Cursor { target: u32(at), animal: targets[at] })
   while not cursors.is_empty() {
     // Every cursor is stored, but only those that haven't reached a member are counted, which takes
     // no branch.
     var unfinished = 0
     for at in 0..cursors.size {
-      cursor = cursors[at]
-      foremothers[cursor.target] = ancestry.place(cursor.animal)
-      cursors[unfinished] = cursor
-      unfinished += Int(not ancestry.is_member(cursor.animal))
+      Cursor { target, animal, .. } = cursors[at]
+      ancestry.pedigree.parents.prefetch(Int(animal))
+      place = ancestry.place(animal)
+      foremothers[target] = place.slot
+      cursors[unfinished] = Cursor { target, animal, step: place.step }
+      unfinished += Int(not place.is_member)
     }
 
     cursors.truncate(unfinished)
-    parents = cursors.map(cursor => ancestry.pedigree.parents_of(cursor.animal))
-    for Parents { sire, dam } in parents {
-      ancestry.prefetch(sire)
-      ancestry.prefetch(dam)
-    }
-
-    for at, edit cursor in cursors {
-      sire = ancestry.slot(parents[at].sire)
-      links.push(Link { target: cursor.target, sire, step: ancestry.step(cursor.animal) })
-      cursor.animal = parents[at].dam
+    for edit cursor in cursors {
+      Parents { sire, dam } = ancestry.pedigree.parents_of(cursor.animal)
+      links.push(Link { target: cursor.target, sire: ancestry.slot(sire), step: cursor.step })
+      cursor.animal = dam
     }
   }
 

@@ -5,10 +5,11 @@
 import masks
 import parallel
 import ./ancestry { Ancestry, Slot }
+import ./excerpt { Excerpt }
 import ./flock { Flock }
 import ./fraction { Fraction }
 import ./gaps { Gaps }
-import ./kinship { Kinship, Threads }
+import ./kinship { Threads }
 import ./lines { Lines }
 import ./pedigree { Animal, Entry, Pedigree, animal_at }
 import ./routes { Ends, Routes }
@@ -53,12 +54,17 @@ pub fn rank(flock: Flock, rams: [Entry], request: Request, threads: Threads) -> 
     if sheep.sex == :ewe and sheep.is_available != false { ewes.push(entry) }
   }
 
-  paths = Paths.new(flock.pedigree, rams.map(animal_at), ewes.map(animal_at), threads)
+  excerpt = Excerpt.new(flock.pedigree, (rams + ewes).map(animal_at))
+  paths = Paths.new(excerpt.pedigree, numbers(excerpt, rams), numbers(excerpt, ewes), threads)
   paths.advise(ewes, rams, request, :margin(tracing.most_error(paths.ancestry)), threads) catch _ {
     paths.advise(ewes, rams, request, :upper_bounds, threads) catch _ {
       panic("an upper bound leaves no doubt")
     }
   }
+}
+
+fn numbers(excerpt: Excerpt, entries: [Entry]) -> List<Animal> {
+  entries.map(entry => excerpt.number_of(animal_at(entry)))
 }
 
 // What it takes to trace the rams to the ewes.
@@ -73,8 +79,7 @@ type Paths {
 fn Paths.new(pedigree: Pedigree, rams: [Animal], ewes: [Animal], threads: Threads) -> Paths {
   from pedigree
 
-  kinship = Kinship.for_sources(pedigree, rams, threads)
-  ancestry = Ancestry.new(pedigree, rams, pedigree.with_ancestors(rams + ewes).list(), ewes)
+  ancestry = Ancestry.new(pedigree, rams, ewes)
   groups = parallel.map(ewes.chunks(group_size).list(), group => Lines.new(ancestry, group))
   var is_target = List.filled(ancestry.members.size, false)
   for group in groups {
@@ -86,7 +91,7 @@ fn Paths.new(pedigree: Pedigree, rams: [Animal], ewes: [Animal], threads: Thread
     if is_target[slot] { targets.push(u32(slot)) }
   }
 
-  variances = kinship.variances(ancestry)
+  variances = kinship.variances_within(ancestry, Excerpt.new(pedigree, rams), threads)
   sources = rams.map(ram => ancestry.slot(ram))
   Paths { ancestry, variances, sources, groups, targets }
 }

@@ -48,8 +48,20 @@ pub fn entry_of(animal: Animal) -> Entry { Int(animal) - 1 }
 
 pub fn Pedigree.parents_of(self, animal: Animal) -> Parents { @parents[Int(animal)] }
 
-pub fn Pedigree.animals(self) -> List<Animal> {
-  List.filled_by(@parents.size - 1, index => Animal(index + 1))
+// Returns the pedigree of just the animals that are kept, who have to include all of their own
+// ancestors and begin with `unknown`. `number_of` returns an animal's position among them.
+pub inline fn Pedigree.renumbered(
+  self,
+  kept: [Animal],
+  number_of: fn(Animal) -> Animal,
+) -> Pedigree {
+  parents = kept.map(animal => {
+    Parents { sire, dam } = @parents_of(animal)
+    Parents { sire: number_of(sire), dam: number_of(dam) }
+  })
+
+  found = kept.map(animal => @generations[Int(animal)])
+  Pedigree { parents, generation_count: found.max() else 0, generations: found }
 }
 
 // Returns the animals and all of their ancestors.

@@ -4,7 +4,7 @@ import ./sample_flocks { Shape, pedigree_of }
 fn expected_slots(ancestry: Ancestry, animals: [Animal]) -> List<Slot> {
   ancestors = ancestry.pedigree.with_ancestors(animals).list()
   ancestors
-    .filter(animal => ancestry.is_member(animal))
+    .filter(animal => ancestry.place(animal).is_member)
     .map(animal => ancestry.slot(animal))
     .sorted()
 }
@@ -20,7 +20,7 @@ test "each route visits just the ancestors of its own ends, parents first" (
       Animal(Int(target) % pedigree.parents.size),
     ].list()
   )
-  ancestry = Ancestry.new(pedigree, pairs.flatten(), pedigree.animals())
+  ancestry = Ancestry.new(pedigree, pairs.flatten())
   slots = pairs.map(pair => pair.map(animal => ancestry.slot(animal)))
   routes = Routes.new(ancestry, slots.map(pair => Ends { sources: pair[..1], targets: pair[1..] }))
   for index, pair in pairs {

@@ -1,7 +1,7 @@
 // Random flock books for tests.
 import random
 import ./generations
-import ./pedigree { Entry, Parents, Pedigree, animal_at, unknown }
+import ./pedigree { Animal, Entry, Parents, Pedigree, animal_at, unknown }
 
 pub data Recorded { sire: Entry? = none, dam: Entry? = none }
 
@@ -13,6 +13,10 @@ pub fn numbered(book: [Recorded]) -> List<Parents> {
 }
 
 pub fn pedigree_of(book: [Recorded]) -> Pedigree { Pedigree.new(numbered(book)) }
+
+pub fn all_animals(pedigree: Pedigree) -> List<Animal> {
+  List.filled_by(pedigree.parents.size - 1, animal_at)
+}
 
 // Returns each entry's generation, counting the founders as 0.
 pub fn depths(book: [Recorded]) -> List<Size> {
