@@ -1,8 +1,7 @@
 // Ranks the available rams for every ewe.
 //
-// Each thread traces a batch of rams to all of the ewes. Those rams are then offered to each ewe's
-// shortlist, and the traces are reused for the next round.
-import masks
+// Each thread traces a batch of rams to all of the ewes, and picks out the promising matings. Those
+// are then offered to each ewe's shortlist, and the traces are reused for the next round.
 import parallel
 import ./ancestry { Ancestry, Slot }
 import ./excerpt { Excerpt }
@@ -11,10 +10,11 @@ import ./fraction { Fraction }
 import ./gaps { Gaps }
 import ./kinship { Threads }
 import ./lines { Lines }
+import ./offers { Offers, Rules }
 import ./pedigree { Animal, Entry, Pedigree, animal_at }
 import ./routes { Ends, Routes }
 import ./shortlist { Capacity, Mating, Shortlist }
-import ./tracing { Row, Trace, at_most_one, lanes }
+import ./tracing { Trace, lanes }
 import ./variances { Variances }
 
 pub data Advice { ewe: Entry, shortlist: Shortlist }
@@ -100,9 +100,8 @@ fn Paths.new(pedigree: Pedigree, rams: [Animal], ewes: [Animal], threads: Thread
 // that rules that out. If one isn't, the ranking starts again, and traces upper bounds as well.
 type Check = margin(u64) | upper_bounds
 
-type InDoubt {}
-
-type Traces { values: Trace, upper_bounds: Trace? }
+// One thread's traces, and what it has picked from them for each group of ewes.
+type Worker { values: Trace, upper_bounds: Trace?, offers: List<Offers> = [] }
 
 fn Paths.advise(
   self,
@@ -113,7 +112,8 @@ fn Paths.advise(
   threads: Threads,
 ) -> List<Advice> {
   var advice = ewes.map(ewe => Advice { ewe, shortlist: Shortlist.new(request.limit, request.top) })
-  var traces = List.filled_by(min(threads, rams.size.ceil_div(lanes)), _ => Traces {
+  var cutoffs = advice.map(each => each.shortlist.cutoff())
+  var workers = List.filled_by(min(threads, rams.size.ceil_div(lanes)), _ => Worker {
     values: Trace.new(@ancestry),
     upper_bounds: if check is :upper_bounds { Trace.new(@ancestry) } else { none },
   })
@@ -121,24 +121,21 @@ fn Paths.advise(
   margin = if check is :margin(error) { error } else { 0 }
   for start in 0..rams.size by threads * lanes {
     round = rams[start..].first_items(threads * lanes)
-    traces[..round.size.ceil_div(lanes)].parallel_each((batch, edit each) => {
+    edit busy = workers[..round.size.ceil_div(lanes)]
+    busy.parallel_each((batch, edit worker) => {
       sources = @sources[start + batch * lanes..].first_items(lanes)
-      routes = Routes.new(@ancestry, [Ends { sources, targets: @targets }])
-      route = routes.route(0)
-      each.values.run(@ancestry, @variances, route, :down)
-      if edit each.upper_bounds is some(trace) { trace.run(@ancestry, @variances, route, :up) }
+      rules = Rules { ram_count: sources.size, limit: request.limit, top: request.top, margin }
+      worker.trace(self, sources, cutoffs, rules)
     })
 
-    advice.parallel_chunks(group_size, (first, edit group) => {
-      lines = @groups[first / group_size]
-      for batch in 0..round.size.ceil_div(lanes) {
-        batch_rams = round[batch * lanes..].first_items(lanes)
-        values = traces[batch].values.kinships(lines)
-        if traces[batch].upper_bounds is some(trace) {
-          offer_batch(edit group, batch_rams, values, trace.kinships(lines), 0)
-        } else {
-          offer_batch(edit group, batch_rams, values, values, margin)
-        }
+    parallel.each_index(@groups.size, group => {
+      for batch, worker in busy {
+        offer(
+          edit advice.chunk_up_to(group, group_size),
+          edit cutoffs.chunk_up_to(group, group_size),
+          round[batch * lanes..],
+          worker.offers[group],
+        )
       }
     })
   }
@@ -146,26 +143,35 @@ fn Paths.advise(
   advice
 }
 
-// Each true kinship is at most `margin` above its bound.
-simd fn offer_batch(
-  edit advice: [Advice],
-  rams: [Entry],
-  values: [Row],
-  bounds: [Row],
-  margin: u64,
-) {
-  require rams.size <= lanes
+fn Worker.trace(edit self, paths: Paths, sources: [Slot], cutoffs: [u64], rules: Rules) {
+  routes = Routes.new(paths.ancestry, [Ends { sources, targets: paths.targets }])
+  route = routes.route(0)
+  @values.run(paths.ancestry, paths.variances, route, :down)
+  if edit @upper_bounds is some(bounds) { bounds.run(paths.ancestry, paths.variances, route, :up) }
 
-  has_ram = (u64(1) << rams.size) - 1
-  for index, edit each in advice {
-    (row, cutoff) = (values[index], each.shortlist.cutoff())
-    var promising = has_ram & u64(masks.bitmask_x16(lane => at_most_one(row[lane]) < cutoff))
-    while promising != 0 {
-      lane = masks.first_set_bit(promising)
-      promising = masks.clear_first_set_bit(promising)
-      if at_most_one(bounds[index][lane]) > each.shortlist.limit { continue }
-      if at_most_one(bounds[index][lane] + margin) > each.shortlist.limit { fail InDoubt {} }
-      each.shortlist.offer(Mating { ram: rams[lane], kinship: at_most_one(row[lane]) })
+  @offers.clear()
+  for group, lines in paths.groups {
+    (values, theirs) = (@values.kinships(lines), cutoffs.chunk_up_to(group, group_size))
+    @offers.push(
+      if @upper_bounds is some(bounds) {
+        offers.pick(values, bounds.kinships(lines), theirs, rules)
+      } else {
+        offers.pick(values, values, theirs, rules)
+      }
+    )
+  }
+}
+
+fn offer(edit advice: [Advice], edit cutoffs: [u64], rams: [Entry], picked: Offers) {
+  var next = 0
+  for ewe, offered in picked.lanes {
+    var remaining = offered
+    while remaining != 0 {
+      mating = Mating { ram: rams[remaining.trailing_zeros()], kinship: picked.kinships[next] }
+      advice[ewe].shortlist.offer(mating)
+      cutoffs[ewe] = advice[ewe].shortlist.cutoff()
+      next += 1
+      remaining &= remaining - 1
     }
   }
 }
