@@ -32,9 +32,10 @@ pub type Row = [Value; lanes]
 type Sums = [Sum; lanes]
 
 // The rows are reused from one trace to the next. Those that are off its route hold stale numbers.
+// There's one for each member, and then one that's always zeros.
 pub type Trace { rows: List<Row>, rounding: Rounding = :down }
 
-// u64s are exact for 30 generations. After that, what's shown is rounded down, and a trace that
+// Values are exact for 30 generations. After that, what's shown is rounded down, and a trace that
 // rounds up gives a bound that's never below the true kinship.
 pub type Rounding = down | up
 
@@ -51,7 +52,7 @@ pub fn most_error(ancestry: Ancestry) -> u64 {
 }
 
 pub fn Trace.new(ancestry: Ancestry) -> Trace {
-  Trace { rows: List.filled(ancestry.members.size, [0; lanes]) }
+  Trace { rows: List.filled(ancestry.members.size + 1, [0; lanes]) }
 }
 
 // Afterward, `kinships` has the answers for the route's targets.
@@ -69,9 +70,10 @@ pub fn Trace.run(
 // Finds the share of each source's genes that comes from each of its ancestors.
 fn Trace.go_up(edit self, ancestry: Ancestry, route: Route, rounding: Rounding) {
   @rounding = rounding
-  clear(edit @rows, route.up)
+  var is_started = List.filled(@rows.size, false)
+  for source in route.sources { (@rows[source], is_started[source]) = ([0; lanes], true) }
   for lane, source in route.sources { @rows[source][lane] = one }
-  pass_up(ancestry.members, ancestry.sires, route.up, rounding, edit @rows)
+  pass_up(ancestry.members, ancestry.sires, route.up, rounding, edit @rows, edit is_started)
   @rows[0] = [0; lanes]
 }
 
@@ -140,7 +142,8 @@ pub fn Trace.find_pairs(
 // so that no ewe on their lines is a source's ancestor.
 pub simd fn Trace.kinships(self, targets: Lines) -> List<Row> {
   var rows = targets.foremothers.map(foremother => @rows[foremother])
-  for link in reverse targets.links {
+  for at, link in reverse targets.links {
+    if at >= look_ahead { @rows.prefetch(targets.links[at - look_ahead].sire) }
     var sums = widened(rows[link.target])
     average_with(edit sums, @rows[link.sire], @rounding)
     rows[link.target] = checked(sums)
@@ -153,9 +156,14 @@ pub simd fn Trace.kinships(self, targets: Lines) -> List<Row> {
 // close to 1 that rounding could carry the sum past it.
 pub inline fn at_most_one(value: u64) -> Fraction { min(value, one) }
 
-simd fn clear(edit rows: [Row], slots: [Slot]) {
-  simd512.enable()
-  for slot in slots { rows[slot] = [0; lanes] }
+// Rows are scattered over megabytes, so each member's are fetched this many members early.
+const look_ahead = 16
+
+inline fn prefetch(members: [Member], sires: [Slot], rows: [Row], slot: Slot) {
+  member = members[slot]
+  rows.prefetch(slot)
+  rows.prefetch(member.foremother)
+  for sire in sires[Int(member.first_step)..member.end_step()] { rows.prefetch(sire) }
 }
 
 // Hands half of each step's shares to its sire, and half to the step before.
@@ -165,12 +173,13 @@ simd fn pass_up(
   slots: [Slot],
   rounding: Rounding,
   edit rows: [Row],
+  edit is_started: [Bool],
 ) {
   simd512.enable()
   if rounding is :up {
-    pass_up_with(members, sires, slots, :up, edit rows)
+    pass_up_with(members, sires, slots, :up, edit rows, edit is_started)
   } else {
-    pass_up_with(members, sires, slots, :down, edit rows)
+    pass_up_with(members, sires, slots, :down, edit rows, edit is_started)
   }
 }
 
@@ -180,23 +189,29 @@ inline fn pass_up_with(
   slots: [Slot],
   rounding: Rounding,
   edit rows: [Row],
+  edit is_started: [Bool],
 ) {
-  for slot in reverse slots {
+  for at, slot in reverse slots {
+    if at >= look_ahead { prefetch(members, sires, rows, slots[at - look_ahead]) }
     member = members[slot]
     var shares = copy rows[slot]
     for sire in reverse sires[Int(member.first_step)..member.end_step()] {
       for lane in 0..lanes { shares[lane] = half(shares[lane], rounding) }
-      add(edit rows[sire], shares)
+      add(edit rows, edit is_started, sire, shares)
     }
 
-    add(edit rows[member.foremother], shares)
+    add(edit rows, edit is_started, member.foremother, shares)
   }
 }
 
-inline fn add(edit total: Row, shares: Row) {
+// A stale row is taken for zeros, which spares a trip through memory to clear them all first.
+inline fn add(edit rows: [Row], edit is_started: [Bool], slot: Slot, shares: Row) {
+  zeros = rows.size - 1
+  total = rows[zeros - (zeros - Int(slot)) * Int(is_started[slot])]
+  is_started[slot] = true
   var sums: Sums = [0; lanes]
   for lane in 0..lanes { sums[lane] = total[lane] + shares[lane] }
-  total = checked(sums)
+  rows[slot] = checked(sums)
 }
 
 inline fn widened(row: Row) -> Sums {
@@ -234,7 +249,8 @@ simd fn pass_down_exactly(
   edit rows: [Row],
 ) {
   simd512.enable()
-  for slot in slots {
+  for at, slot in slots {
+    if at + look_ahead < slots.size { prefetch(members, sires, rows, slots[at + look_ahead]) }
     member = members[slot]
     var sums = widened(rows[member.foremother])
     for sire in sires[Int(member.first_step)..member.end_step()] {
@@ -278,7 +294,8 @@ inline fn pass_down_with(
   rounding: Rounding,
   edit rows: [Row],
 ) {
-  for slot in slots {
+  for at, slot in slots {
+    if at + look_ahead < slots.size { prefetch(members, sires, rows, slots[at + look_ahead]) }
     member = members[slot]
     var sums = widened(rows[member.foremother])
     if route.goes_up_through(slot) {
