@@ -23,7 +23,6 @@ pub type StepCount = u8 where 1 <= it <= longest_line
 pub data Member { foremother: Slot, first_step: Step, steps: StepCount }
 
 pub type Ancestry {
-  pub readonly pedigree: read Pedigree,
   pub readonly members: List<Member>,
   pub readonly generation_ends: List<Size>,  // Each generation's members are before this slot.
 
@@ -40,8 +39,6 @@ pub type Ancestry {
 // Lays out traces from the sources, or from any sire, to any animal in the pedigree. The line of
 // each of `ewes` will leave the ancestry at a member, and not at some other step.
 pub fn Ancestry.new(pedigree: Pedigree, sources: [Animal] = [], ewes: [Animal] = []) -> Ancestry {
-  from pedigree
-
   var wanted = AnimalSet.new(pedigree.parents.size)
   for source in sources { wanted.add(source) }
   for parents in pedigree.parents { wanted.add(parents.sire) }
@@ -64,7 +61,7 @@ pub fn Ancestry.new(pedigree: Pedigree, sources: [Animal] = [], ewes: [Animal] =
     chosen.add(excerpt.number_of(foremother))
   }
 
-  lay_out(pedigree, excerpt, chosen)
+  lay_out(excerpt, chosen)
 }
 
 fn cut_long_lines(pedigree: Pedigree, edit wanted: AnimalSet) {
@@ -77,9 +74,7 @@ fn cut_long_lines(pedigree: Pedigree, edit wanted: AnimalSet) {
 type Candidate { animal: Animal, generation: u32, steps: StepCount }
 
 // The chosen animals are numbered as in the excerpt, and the first is the unknown parent.
-fn lay_out(pedigree: Pedigree, take excerpt: Excerpt, chosen: AnimalSet) -> Ancestry {
-  from pedigree
-
+fn lay_out(take excerpt: Excerpt, chosen: AnimalSet) -> Ancestry {
   included = excerpt.pedigree
   var candidates = chosen.list()[1..].map(animal => {
     var steps = 1, dam = included.parents_of(animal).dam
@@ -113,7 +108,7 @@ fn lay_out(pedigree: Pedigree, take excerpt: Excerpt, chosen: AnimalSet) -> Ance
     generation_ends[generation] = members.size
   }
 
-  Ancestry { pedigree, members, generation_ends, animals, sires, heirs, excerpt, places }
+  Ancestry { members, generation_ends, animals, sires, heirs, excerpt, places }
 }
 
 // A member has only a slot, and any other animal has only a step, which is 0 if it's left out.

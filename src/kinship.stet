@@ -4,6 +4,7 @@
 // inbreeding of his ancestors. So the sires are traced a generation at a time, each to all of his
 // mates at once, and the work within a generation is shared among threads. A thread writes only its
 // own sires' families, and reads only what earlier generations wrote.
+import parallel
 import ./ancestry { Ancestry }
 import ./excerpt { Excerpt }
 import ./families { Families, Sire }
@@ -25,12 +26,13 @@ pub type Kinship {
 type Worker { trace: Trace, results: List<List<Fraction>> = [] }
 
 pub fn Kinship.new(pedigree: Pedigree, threads: Threads = 1) -> Kinship {
-  (families, ancestry) = (Families.new(pedigree), Ancestry.new(pedigree))
+  (families, ancestry) =
+    parallel.both_complete(() => Families.new(pedigree), () => Ancestry.new(pedigree))
   var kinship = Kinship { inbreeding: List.filled(families.dams.size, 0), families }
   var variances = Variances.new(), workers = List<Worker>()
   for sires in kinship.families.sires.chunks_by(sire => sire.generation) {
     end = ancestry.generation_ends[sires[0].generation]
-    variances.grow_to(ancestry, end, parent => kinship.inbreeding_of(parent))
+    variances.grow_to(pedigree, ancestry, end, parent => kinship.inbreeding_of(parent))
 
     batches = sires.chunks(lanes).list()
     worker_count = min(threads, batches.size)
@@ -42,7 +44,7 @@ pub fn Kinship.new(pedigree: Pedigree, threads: Threads = 1) -> Kinship {
       for batch in first..batches.size by worker_count { share.push(batches[batch]) }
       worker.results.clear()
       for group in share.chunks(most_routes) {
-        worker.trace_sires(ancestry, variances, kinship.families.dams, group)
+        worker.trace_sires(pedigree, ancestry, variances, kinship.families.dams, group)
       }
     })
 
@@ -57,12 +59,15 @@ pub fn Kinship.new(pedigree: Pedigree, threads: Threads = 1) -> Kinship {
 
 fn Worker.trace_sires(
   edit self,
+  pedigree: Pedigree,
   ancestry: Ancestry,
   variances: Variances,
   dams: [Animal],
   batches: [[Sire]],
 ) {
-  mates = batches.map(batch => Lines.new(ancestry, dams[batch[0].start..batch[batch.size - 1].end]))
+  mates = batches.map(
+    batch => Lines.new(pedigree, ancestry, dams[batch[0].start..batch[batch.size - 1].end])
+  )
   sources = batches.map(batch => batch.map(sire => ancestry.slot(sire.animal)))
   targets = mates.map(lines => lines.members())
   routes = Routes.new(ancestry, List.filled_by(batches.size, index => Ends {
@@ -84,10 +89,16 @@ pub fn Kinship.inbreeding_of(self, animal: Animal) -> Fraction {
 
 // Returns the variances of an ancestry's steps, for traces that only depend on the inbreeding of
 // the animals in the excerpt. Any other animal is taken not to be inbred.
-pub fn variances_within(ancestry: Ancestry, excerpt: Excerpt, threads: Threads) -> Variances {
+pub fn variances_within(
+  pedigree: Pedigree,
+  ancestry: Ancestry,
+  excerpt: Excerpt,
+  threads: Threads,
+) -> Variances {
   kinship = Kinship.new(excerpt.pedigree, threads)
   var variances = Variances.new()
   variances.grow_to(
+    pedigree,
     ancestry,
     ancestry.members.size,
     parent => kinship.inbreeding_of(excerpt.number_of(parent)),
@@ -109,9 +120,9 @@ pub fn trace_pair(
   // Only the ancestors that they share add to their kinship, so no other inbreeding matters.
   var shared = both.pedigree.with_ancestors([first])
   shared.keep_only(both.pedigree.with_ancestors([second]))
-  variances = variances_within(ancestry, Excerpt.of(both.pedigree, shared), threads)
+  variances = variances_within(both.pedigree, ancestry, Excerpt.of(both.pedigree, shared), threads)
 
-  line = Lines.new(ancestry, [second])
+  line = Lines.new(both.pedigree, ancestry, [second])
   (sources, targets) = ([ancestry.slot(first)], line.members())
   routes = Routes.new(ancestry, [Ends { sources, targets }])
   var trace = Trace.new(ancestry)

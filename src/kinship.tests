@@ -77,17 +77,17 @@ test "a trace that rounds up is never below the true kinship, and is close to it
   animals = List.filled_by(book.size, entry => animal_at(entry))
   first = book.size - lanes
   ancestry = Ancestry.new(pedigree, animals[first..], animals)
-  lines = Lines.new(ancestry, animals)
+  lines = Lines.new(pedigree, ancestry, animals)
   (sources, targets) = (animals[first..].map(ram => ancestry.slot(ram)), lines.members())
   routes = Routes.new(ancestry, [Ends { sources, targets }])
-  variances = variances_within(ancestry, Excerpt.new(pedigree, animals), 1)
+  variances = variances_within(pedigree, ancestry, Excerpt.new(pedigree, animals), 1)
   var trace = Trace.new(ancestry)
   trace.run(ancestry, variances, routes.route(0), :up)
   kinships = trace.kinships(lines)
   trace.run(ancestry, variances, routes.route(0), :down)
   for entry, row in trace.kinships(lines) {
     for lane in 0..lanes {
-      expect kinships[entry][lane] - row[lane] <= tracing.most_error(ancestry)
+      expect kinships[entry][lane] - row[lane] <= tracing.most_error(pedigree, ancestry)
     }
   }
 

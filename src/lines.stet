@@ -1,7 +1,7 @@
 // The maternal lines of some animals, the targets, from each one up to a member of an Ancestry. A
 // trace only has numbers for members, and a target's kinship is worked out from those.
 import ./ancestry { Ancestry, Slot, Step }
-import ./pedigree { Animal, Parents }
+import ./pedigree { Animal, Parents, Pedigree }
 
 // One animal on a target's line. Its step is 0 if it's left out of the ancestry.
 pub data Link { target: u32, sire: Slot, step: Step }
@@ -17,7 +17,7 @@ pub type Lines {
 
 type Cursor { target: u32, animal: Animal, step: Step = 0 }
 
-pub simd fn Lines.new(ancestry: Ancestry, targets: [Animal]) -> Lines {
+pub simd fn Lines.new(pedigree: Pedigree, ancestry: Ancestry, targets: [Animal]) -> Lines {
   var foremothers = List<Slot>.filled(targets.size, 0), links = List<Link>()
   links.reserve(4 * targets.size)
   var cursors = List.filled_by(targets.size, at => Cursor { target: u32(at), animal: targets[at] })
@@ -27,7 +27,7 @@ pub simd fn Lines.new(ancestry: Ancestry, targets: [Animal]) -> Lines {
     var unfinished = 0
     for at in 0..cursors.size {
       Cursor { target, animal, .. } = cursors[at]
-      ancestry.pedigree.parents.prefetch(Int(animal))
+      pedigree.parents.prefetch(Int(animal))
       place = ancestry.place(animal)
       foremothers[target] = place.slot
       cursors[unfinished] = Cursor { target, animal, step: place.step }
@@ -36,7 +36,7 @@ pub simd fn Lines.new(ancestry: Ancestry, targets: [Animal]) -> Lines {
 
     cursors.truncate(unfinished)
     for edit cursor in cursors {
-      Parents { sire, dam } = ancestry.pedigree.parents_of(cursor.animal)
+      Parents { sire, dam } = pedigree.parents_of(cursor.animal)
       links.push(Link { target: cursor.target, sire: ancestry.slot(sire), step: cursor.step })
       cursor.animal = dam
     }

@@ -56,7 +56,13 @@ pub fn rank(flock: Flock, rams: [Entry], request: Request, threads: Threads) -> 
 
   excerpt = Excerpt.new(flock.pedigree, (rams + ewes).map(animal_at))
   paths = Paths.new(excerpt.pedigree, numbers(excerpt, rams), numbers(excerpt, ewes), threads)
-  paths.advise(ewes, rams, request, :margin(tracing.most_error(paths.ancestry)), threads) catch _ {
+  paths.advise(
+    ewes,
+    rams,
+    request,
+    :margin(tracing.most_error(excerpt.pedigree, paths.ancestry)),
+    threads,
+  ) catch _ {
     paths.advise(ewes, rams, request, :upper_bounds, threads) catch _ {
       panic("an upper bound leaves no doubt")
     }
@@ -77,10 +83,12 @@ type Paths {
 }
 
 fn Paths.new(pedigree: Pedigree, rams: [Animal], ewes: [Animal], threads: Threads) -> Paths {
-  from pedigree
-
-  ancestry = Ancestry.new(pedigree, rams, ewes)
-  groups = parallel.map(ewes.chunks(group_size).list(), group => Lines.new(ancestry, group))
+  (ancestry, of_rams) = parallel.both_complete(
+    () => Ancestry.new(pedigree, rams, ewes),
+    () => Excerpt.new(pedigree, rams),
+  )
+  groups =
+    parallel.map(ewes.chunks(group_size).list(), group => Lines.new(pedigree, ancestry, group))
   var is_target = List.filled(ancestry.members.size, false)
   for group in groups {
     for slot in group.members() { is_target[slot] = true }
@@ -91,7 +99,7 @@ fn Paths.new(pedigree: Pedigree, rams: [Animal], ewes: [Animal], threads: Thread
     if is_target[slot] { targets.push(u32(slot)) }
   }
 
-  variances = kinship.variances_within(ancestry, Excerpt.new(pedigree, rams), threads)
+  variances = kinship.variances_within(pedigree, ancestry, of_rams, threads)
   sources = rams.map(ram => ancestry.slot(ram))
   Paths { ancestry, variances, sources, groups, targets }
 }

@@ -16,6 +16,7 @@ import cpu/simd512
 import ./ancestry { Ancestry, Member, Slot }
 import ./fraction { Fraction, binary_places, one }
 import ./lines { Lines }
+import ./pedigree { Pedigree }
 import ./routes { Route }
 import ./variances { Variance, Variances }
 
@@ -46,8 +47,8 @@ const exact_generations = 30
 // Each step hands on two halves, so no share differs by more than twice the steps. Weighing at
 // least halves that, and each generation on the way down adds one weighed share and three
 // roundings.
-pub fn most_error(ancestry: Ancestry) -> u64 {
-  generations = ancestry.pedigree.generation_count
+pub fn most_error(pedigree: Pedigree, ancestry: Ancestry) -> u64 {
+  generations = pedigree.generation_count
   if generations <= exact_generations { 0 } else { u64(generations * (ancestry.animals.size + 3)) }
 }
 

@@ -1,7 +1,8 @@
 // The weights that a trace gives to each ancestor's share.
+import parallel
 import ./ancestry { Ancestry }
 import ./fraction { Fraction, one }
-import ./pedigree { Animal, Parents, unknown }
+import ./pedigree { Animal, Parents, Pedigree, unknown }
 
 // The part of an animal's kinship with itself that its parents don't account for, which comes from
 // the luck of which gene copies they passed on. It's known as the Mendelian sampling variance. One
@@ -21,16 +22,16 @@ pub fn Variances.new() -> Variances { Variances {} }
 // Covers the members before `end`. The inbreeding of their steps' parents has to be known.
 pub fn Variances.grow_to(
   edit self,
+  pedigree: Pedigree,
   ancestry: Ancestry,
   end: Size,
-  inbreeding_of: fn(Animal) -> Fraction,
+  inbreeding_of: pure fn(Animal) -> Fraction,
 ) {
   members = ancestry.members[@by_member.size..end]
   steps = ancestry.animals[@by_step.size..ancestry.members[end - 1].end_step()]
-  for parents in steps.map(animal => ancestry.pedigree.parents_of(animal)) {
-    @by_step.push(variance(parents, inbreeding_of))
-  }
-
+  @by_step.append(
+    parallel.map(steps, animal => variance(pedigree.parents_of(animal), inbreeding_of))
+  )
   for member in members {
     var total: Variance = 0
     for own in @by_step[Int(member.first_step)..member.end_step()] { total = total / 4 + own }
