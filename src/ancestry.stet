@@ -131,9 +131,10 @@ pub fn Ancestry.generation_of(self, member: Slot) -> Size {
 
 pub fn Member.end_step(self) -> Size { Int(@first_step) + Int(@steps) }
 
-// Each bit of the marks stands for a set of members. This adds their ancestors to all of the sets.
-pub fn Ancestry.mark_ancestors(self, edit marks: [u32]) {
-  for slot in reverse 1..marks.size {
+// Each bit of the marks stands for a set of members. This hands the marks of the slots from `start`
+// up to `end` on to their parents, and they have to be of one generation.
+pub inline fn Ancestry.mark_parents(self, edit marks: [u32], start: Size, end: Size) {
+  for slot in start..end {
     mark = marks[slot]
     member = @members[slot]
     marks[member.foremother] |= mark

@@ -33,7 +33,7 @@ pub fn available_rams(flock: Flock, gaps: Gaps) -> List<Entry> {
 
   var rams = List<Entry>()
   for entry, sheep in flock.sheep {
-    if sheep.sex == :ram and sheep.is_available == true { rams.push(entry) }
+    if sheep.is_available == true and sheep.sex == :ram { rams.push(entry) }
   }
 
   rams.sort_by(ram => (-gaps.complete_generations_of(animal_at(ram)), flock.id(ram)))
@@ -51,7 +51,7 @@ pub fn rank(flock: Flock, rams: [Entry], request: Request, threads: Threads) -> 
 
   var ewes = List<Entry>()
   for entry, sheep in flock.sheep {
-    if sheep.sex == :ewe and sheep.is_available != false { ewes.push(entry) }
+    if sheep.is_available != false and sheep.sex == :ewe { ewes.push(entry) }
   }
 
   excerpt = Excerpt.new(flock.pedigree, (rams + ewes).map(animal_at))

@@ -8,13 +8,16 @@ pub const most_routes = 16
 
 pub data Ends { sources: [Slot], targets: [Slot] }
 
-// Each member's mark has two bits for each route, one for the way up and one for the way down. No
-// member from `size` on is marked.
-pub type Routes { ancestry: read Ancestry, sources: List<List<Slot>>, marks: List<u32>, size: Size }
+// The slots from `start` up to `end`, which are all in one generation.
+type Span { start: Size, end: Size }
 
-pub fn Routes.new(ancestry: Ancestry, ends: [Ends]) -> Routes {
+// Each member's mark has two bits for each route, one for the way up and one for the way down.
+// Every marked member is in one of the spans, which in a wide and shallow pedigree leave out nearly
+// all.
+pub type Routes { sources: List<List<Slot>>, marks: List<u32>, spans: List<Span> }
+
+pub simd fn Routes.new(ancestry: Ancestry, ends: [Ends]) -> Routes {
   require ends.size <= most_routes
-  from ancestry
 
   var marks = List<u32>.filled(ancestry.members.size + stride, 0)
   for index, Ends { sources, targets } in ends {
@@ -22,10 +25,28 @@ pub fn Routes.new(ancestry: Ancestry, ends: [Ends]) -> Routes {
     for slot in targets { marks[slot] |= down_bit(index) }
   }
 
-  size = 1 + (marks.find_last_where(mark => mark != 0) else 0)
-  ancestry.mark_ancestors(edit marks[..size])
+  var spans = List<Span>()
+  for generation in reverse 1..ancestry.generation_ends.size {
+    (first, last) = (ancestry.generation_ends[generation - 1], ancestry.generation_ends[generation])
+    younger = spans.size
+    for start in first..last by stride {
+      block = marks[start..start + stride]
+      if masks.bitmask_x16(at => block[at] != 0) == 0 { continue }
+      end = min(start + stride, last)
+      ancestry.mark_parents(edit marks, start, end)
+      if spans.size > younger and spans[spans.size - 1].end == start {
+        spans[spans.size - 1].end = end
+      } else {
+        spans.push(Span { start, end })
+      }
+    }
+
+    spans[younger..].reverse()
+  }
+
+  spans.reverse()
   marks[0] = 0
-  Routes { ancestry, sources: ends.map(each => each.sources.list()), marks, size }
+  Routes { sources: ends.map(each => each.sources.list()), marks, spans }
 }
 
 // A route goes up through its sources' ancestors, and down through its targets'.
@@ -33,23 +54,22 @@ pub type Route {
   pub readonly sources: [Slot],
   pub readonly up: List<Slot>,
 
-  // Within each generation, the members that are also on the way up come first. That lets the
+  // Within each span, the members that are also on the way up come first. That lets the
   // processor predict which kind is next.
   pub readonly down: List<Slot>,
   marks: [u32],
   up_bit: u32,
 }
 
-pub fn Routes.route(self, index: Size) -> Route {
+pub simd fn Routes.route(self, index: Size) -> Route {
+  simd512.enable()
   (up_mark, down_mark) = (up_bit(index), down_bit(index))
-  var up = Selection.new(@size), down = Selection.new(@size), start = 0
-  up.add(@marks, 0, @size, up_mark, up_mark)
-  for generation_end in @ancestry.generation_ends {
-    end = min(generation_end, @size)
-    down.add(@marks, start, end, up_mark | down_mark, up_mark | down_mark)
-    down.add(@marks, start, end, up_mark | down_mark, down_mark)
-    if end == @size { break }
-    start = end
+  most = @spans.sum(span => span.end - span.start)
+  var up = Selection.new(most), down = Selection.new(most)
+  for span in @spans {
+    up.add(@marks, span, up_mark, up_mark)
+    down.add(@marks, span, up_mark | down_mark, up_mark | down_mark)
+    down.add(@marks, span, up_mark | down_mark, down_mark)
   }
 
   Route {
@@ -74,12 +94,11 @@ type Selection { slots: List<Slot>, count: Size = 0 }
 
 fn Selection.new(most: Size) -> Selection { Selection { slots: List.filled(most + stride, 0) } }
 
-// Adds each slot from `start` up to `end` whose mark has just the `wanted` ones of the `tested`
-// bits.
-simd fn Selection.add(edit self, marks: [u32], start: Size, end: Size, tested: u32, wanted: u32) {
-  require end + stride <= marks.size < 1 << 32
+// Adds each slot in the span whose mark has just the `wanted` ones of the `tested` bits.
+inline fn Selection.add(edit self, marks: [u32], span: Span, tested: u32, wanted: u32) {
+  require span.end + stride <= marks.size < 1 << 32
 
-  simd512.enable()
+  Span { start, end } = span
   var count: Int = @count, numbers = [u32(0); stride]
   for first in start..end by stride {
     block = marks[first..first + stride]

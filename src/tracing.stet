@@ -33,8 +33,9 @@ pub type Row = [Value; lanes]
 type Sums = [Sum; lanes]
 
 // The rows are reused from one trace to the next. Those that are off its route hold stale numbers.
-// There's one for each member, and then one that's always zeros.
-pub type Trace { rows: List<Row>, rounding: Rounding = :down }
+// There's one for each member, and then one that's always zeros. Between traces, no member is
+// started.
+pub type Trace { rows: List<Row>, is_started: List<Bool>, rounding: Rounding = :down }
 
 // Values are exact for 30 generations. After that, what's shown is rounded down, and a trace that
 // rounds up gives a bound that's never below the true kinship.
@@ -53,7 +54,10 @@ pub fn most_error(pedigree: Pedigree, ancestry: Ancestry) -> u64 {
 }
 
 pub fn Trace.new(ancestry: Ancestry) -> Trace {
-  Trace { rows: List.filled(ancestry.members.size + 1, [0; lanes]) }
+  Trace {
+    rows: List.filled(ancestry.members.size + 1, [0; lanes]),
+    is_started: List.filled(ancestry.members.size, false),
+  }
 }
 
 // Afterward, `kinships` has the answers for the route's targets.
@@ -71,10 +75,9 @@ pub fn Trace.run(
 // Finds the share of each source's genes that comes from each of its ancestors.
 fn Trace.go_up(edit self, ancestry: Ancestry, route: Route, rounding: Rounding) {
   @rounding = rounding
-  var is_started = List.filled(@rows.size, false)
-  for source in route.sources { (@rows[source], is_started[source]) = ([0; lanes], true) }
+  for source in route.sources { (@rows[source], @is_started[source]) = ([0; lanes], true) }
   for lane, source in route.sources { @rows[source][lane] = one }
-  pass_up(ancestry.members, ancestry.sires, route.up, rounding, edit @rows, edit is_started)
+  pass_up(ancestry.members, ancestry.sires, route.up, rounding, edit @rows, edit @is_started)
   @rows[0] = [0; lanes]
 }
 
@@ -196,6 +199,7 @@ inline fn pass_up_with(
     if at >= look_ahead { prefetch(members, sires, rows, slots[at - look_ahead]) }
     member = members[slot]
     var shares = copy rows[slot]
+    is_started[slot] = false
     for sire in reverse sires[Int(member.first_step)..member.end_step()] {
       for lane in 0..lanes { shares[lane] = half(shares[lane], rounding) }
       add(edit rows, edit is_started, sire, shares)
