@@ -3,6 +3,7 @@ import ./pedigree { animal_at }
 import ./plain_kinship { PlainKinship }
 import ./sample_flocks { Recorded, Shape, pedigree_of }
 import ./textbook
+import ./tracing { lanes }
 
 fn inbreeding_by_entry(book: [Recorded], threads: Threads = 1) -> List<Fraction> {
   pedigree = pedigree_of(book)
@@ -80,7 +81,7 @@ test "a trace that rounds up is never below the true kinship, and is close to it
   lines = Lines.new(pedigree, ancestry, animals)
   (sources, targets) = (animals[first..].map(ram => ancestry.slot(ram)), lines.members())
   routes = Routes.new(ancestry, [Ends { sources, targets }])
-  variances = variances_within(pedigree, ancestry, Excerpt.new(pedigree, animals), 1)
+  variances = Kinship.new(pedigree).variances(Excerpt.new(pedigree, animals), pedigree, ancestry)
   var trace = Trace.new(ancestry)
   trace.run(ancestry, variances, routes.route(0), :up)
   kinships = trace.kinships(lines)
@@ -109,4 +110,12 @@ test "a large flock's inbreeding is the plain method's" {
   book = sample_flocks.closed_breed(each(sample_flocks.large_breeds))
   expected = PlainKinship.new(book).inbreeding
   for threads in [1, 3, 64] { expect inbreeding_by_entry(book, threads) == expected }
+}
+
+test "batches that are dealt out in turn give the same inbreeding" {
+  pedigree = pedigree_of(sample_flocks.closed_breed(sample_flocks.large_breeds[0]))
+  threads = each(1, 2, 64)
+  in_turn =
+    Kinship.by(pedigree, threads, (round, edit traces) => round.run_in_turn(edit traces, threads))
+  expect in_turn.inbreeding == Kinship.new(pedigree).inbreeding
 }

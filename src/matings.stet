@@ -8,10 +8,11 @@ import ./excerpt { Excerpt }
 import ./flock { Flock }
 import ./fraction { Fraction }
 import ./gaps { Gaps }
-import ./kinship { Threads }
+import ./kinship { Kinship }
 import ./lines { Lines }
 import ./offers { Offers, Rules }
 import ./pedigree { Animal, Entry, Pedigree, animal_at }
+import ./rounds { Threads }
 import ./routes { Ends, Routes }
 import ./shortlist { Capacity, Mating, Shortlist }
 import ./tracing { Trace, lanes }
@@ -99,7 +100,7 @@ fn Paths.new(pedigree: Pedigree, rams: [Animal], ewes: [Animal], threads: Thread
     if is_target[slot] { targets.push(u32(slot)) }
   }
 
-  variances = kinship.variances_within(pedigree, ancestry, of_rams, threads)
+  variances = Kinship.new(of_rams.pedigree, threads).variances(of_rams, pedigree, ancestry)
   sources = rams.map(ram => ancestry.slot(ram))
   Paths { ancestry, variances, sources, groups, targets }
 }

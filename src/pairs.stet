@@ -5,8 +5,9 @@
 // as it is for a lamb's inbreeding, and between two of one sex it's from the earlier entry.
 import ./flock { Flock }
 import ./fraction { Fraction }
-import ./kinship { Threads }
+import ./kinship
 import ./pedigree { Entry, animal_at }
+import ./rounds { Threads }
 
 pub fn kinship_between(
   flock: Flock,
