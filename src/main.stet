@@ -77,10 +77,10 @@ fn main() -> u8 {
 fn run(options: Options) {
   flock = load(options.command.pedigree())
   warn_of_parents_without_rows(flock)
-  report = Report { flock, gaps: Gaps.new(flock.pedigree, options.depth), places: options.places }
   match options.command {
     :inbreeding(_) => {
       kinship = Kinship.new(flock.pedigree, cores.count())
+      report = report_on(flock, options)  // This comes second, to reuse the traces' memory.
       write_in_order(inbreeding_header, flock.sheep.size, 4096, (start, end) => {
         report.inbreeding_rows(kinship, start, end)
       })
@@ -88,9 +88,10 @@ fn run(options: Options) {
     :kinship(_, first_id, second_id) => {
       (first, second) = (find(flock, first_id), find(flock, second_id))
       value = pairs.kinship_between(flock, first, second, cores.count())
-      io.write_stdout(report.kinship_table(first, second, value))
+      io.write_stdout(report_on(flock, options).kinship_table(first, second, value))
     }
     :matings(_, MatingOptions { limit, top }) => {
+      report = report_on(flock, options)
       rams = matings.available_rams(flock, report.gaps)
       if rams.is_empty() {
         fail Rejected { message: "no ram has yes in a column named available" }
@@ -102,6 +103,12 @@ fn run(options: Options) {
       })
     }
   }
+}
+
+fn report_on(flock: Flock, options: Options) -> Report {
+  from flock
+
+  Report { flock, gaps: Gaps.new(flock.pedigree, options.depth), places: options.places }
 }
 
 // Formats a few pieces ahead on all threads, so that the whole output is never in memory.
