@@ -14,18 +14,23 @@ pub fn find(book: [Parents]) -> List<u32> {
   require book.size >= 1
 
   // Generations rise along every line of descent, so a book that's accepted has no loop.
-  tested claim if succeeds {
+  claim if succeeds {
     result.size == book.size and every lamb in 1..book.size { follows_parents(book, result, lamb) }
   }
 
   // A book is only rejected for a loop that's really in it.
-  tested claim if fails OwnAncestor { chain } {
+  claim if fails OwnAncestor { chain } {
     chain.size >= 2 and chain[0] == chain[chain.size - 1] and is_line_of_descent(book, chain)
   }
 
   // Most books list parents before their offspring, and then there's nothing to search for.
   var generations = List<u32>.filled(book.size, 0), in_order = 1
   while in_order < book.size and book[in_order].come_before(in_order) {
+    invariant 1 <= in_order <= book.size
+    invariant every lamb in 1..in_order {
+      book[lamb].come_before(lamb) and follows_parents(book, generations, lamb)
+    }
+
     generations[in_order] = one_after(generations, book[in_order])
     in_order += 1
   }
@@ -36,9 +41,21 @@ pub fn find(book: [Parents]) -> List<u32> {
   // A line of descent can be as long as the book, which is too deep for recursion.
   var path = List<Animal>()
   for start in in_order..book.size {
+    invariant path.is_empty() and every earlier in 0..start { progress[earlier] is :placed }
+    invariant is_settled(book, progress, generations)
+
     if progress[start] is :placed { continue }
     path.push(Animal(start))
     while path.last() is some(animal) {
+      invariant is_line_of_descent(book, path)
+      invariant is_settled(book, progress, generations)
+      invariant every earlier in 0..start { progress[earlier] is :placed }
+      invariant if path.is_empty() { progress[start] is :placed } else { Int(path[0]) == start }
+      invariant every at in 0..path.size - 1 { progress[Int(path[at])] is :on_path }
+      invariant every at in 0..path.size {
+        path[at] != unknown and Int(path[at]) < book.size and progress[Int(path[at])] is not :placed
+      }
+
       progress[Int(animal)] = :on_path
       Parents { sire, dam } = book[Int(animal)]
       if (if_unplaced(progress, sire) else if_unplaced(progress, dam)) is some(parent) {
@@ -86,4 +103,15 @@ spec fn follows_parents(book: [Parents], generations: [u32], lamb: Size) -> Bool
     and generations[sire] < generations[lamb]
     and dam < book.size
     and generations[dam] < generations[lamb]
+}
+
+// An animal is only placed after its parents are, and in a later generation.
+spec fn is_settled(book: [Parents], progress: [Progress], generations: [u32]) -> Bool {
+  progress.size == book.size and generations.size == book.size and every lamb in 1..book.size {
+    if progress[lamb] is :placed {
+      follows_parents(book, generations, lamb)
+        and progress[Int(book[lamb].sire)] is :placed
+        and progress[Int(book[lamb].dam)] is :placed
+    }
+  }
 }

@@ -44,7 +44,7 @@ pub fn available_rams(flock: Flock, gaps: Gaps) -> List<Entry> {
 // The ewes are in the book's order. They're offered the rams in the same order for any `threads`.
 pub fn rank(flock: Flock, rams: [Entry], request: Request, threads: Threads) -> List<Advice> {
   // No mating is above the limit, or with a ram that wasn't among those given.
-  tested claim every each in result {
+  claim every each in result {
     every mating in each.shortlist.matings {
       mating.kinship <= request.limit and rams.has(mating.ram)
     }
@@ -120,6 +120,10 @@ fn Paths.advise(
   check: Check,
   threads: Threads,
 ) -> List<Advice> {
+  claim if succeeds {
+    every listed in result { is_allowed(listed.shortlist, request.limit, rams) }
+  }
+
   var advice = ewes.map(ewe => Advice { ewe, shortlist: Shortlist.new(request.limit, request.top) })
   var cutoffs = advice.map(each => each.shortlist.cutoff())
   var workers = List.filled_by(min(threads, rams.size.ceil_div(lanes)), _ => Worker {
@@ -129,6 +133,8 @@ fn Paths.advise(
 
   margin = if check is :margin(error) { error } else { 0 }
   for start in 0..rams.size by threads * lanes {
+    invariant every listed in advice { is_allowed(listed.shortlist, request.limit, rams) }
+
     round = rams[start..].first_items(threads * lanes)
     edit busy = workers[..round.size.ceil_div(lanes)]
     busy.parallel_each((batch, edit worker) => {
@@ -183,4 +189,8 @@ fn offer(edit advice: [Advice], edit cutoffs: [u64], rams: [Entry], picked: Offe
       remaining &= remaining - 1
     }
   }
+}
+
+spec fn is_allowed(shortlist: Shortlist, limit: Fraction, rams: [Entry]) -> Bool {
+  shortlist.limit == limit and every mating in shortlist.matings { rams.has(mating.ram) }
 }
