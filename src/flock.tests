@@ -163,7 +163,18 @@ fn any_book(row_count: Int) -> Text {
   text.add(columns.map(column => rarity.spell(column)).join(","))
   for animal in animals {
     blank_row = ",".repeat(columns.size - 1)
-    text.add(rarity.choose(ending, ["\n\n", "\r\n", "\n {blank_row}\n"], ["\r", "", "\n,\n"]))
+    text.add(
+      rarity.choose(
+        ending,
+        [
+          "\n\n",
+          "\r\n",
+          "\n {blank_row}\n",
+          "\n{columns.map(column => if column == "id" { "\u{a0}" } else { "" }).join(",")}\n",
+        ],
+        ["\r", "", "\n,\n"],
+      )
+    )
     text.add(columns.map(column => rarity.cell(column, animal)).join(","))
   }
 
@@ -179,4 +190,8 @@ test "a generated book is read or rejected just as the plain reader does" (size:
 test "text that isn't UTF-8 is reported before an earlier mistake" {
   start = each("id\n", "{header}a,,,cow,\n", "{header}a,,,F,\n")
   expect rejection(concat([start, "b,,,F,\n", [0xf2]]), 1) == "the pedigree isn't UTF-8 text"
+}
+
+test "a row with only a no-break space for its id is blank" {
+  expect Flock.read("{header}\u{a0},,,,\na,,,F,\n", 1).sheep == [Sheep { sex: :ewe }]
 }
