@@ -90,9 +90,28 @@ def reference_kinship(parents, inbreeding, first, second):
 
 def test_thread_counts():
     breed("medium.csv", years=40, lambs_a_year=2500, rams_a_year=150)
-    for command in (["inbreeding", "medium.csv"], ["matings", "medium.csv", "--limit", "1%"]):
+    pair = ["kinship", "medium.csv", tag(99_000), tag(99_500)]
+    for command in (["inbreeding", "medium.csv"], ["matings", "medium.csv", "--limit", "1%"], pair):
         outputs = {output(*command, threads=threads) for threads in (1, 2, 3, 16)}
         assert len(outputs) == 1, f"{command[0]} depends on the number of threads"
+
+
+def test_reading_on_many_threads():
+    """The rows are in no order, and the first of two mistakes is in a late piece."""
+    header, *lines = open("medium.csv").read().splitlines()
+    expected = sorted(rows(output("inbreeding", "medium.csv")))
+    random.Random(2).shuffle(lines)
+    lines[50_000] = '"' + lines[50_000].replace(",", '\n",', 1)  # This row takes two lines.
+    open("shuffled.csv", "w").write("\n".join([header, *lines]))
+    assert sorted(rows(output("inbreeding", "shuffled.csv", threads=16))) == expected
+
+    lines[80_000], lines[90_000] = lines[60_000], "broken"
+    open("shuffled.csv", "w").write("\n".join([header, *lines]))
+    repeated = lines[60_000].split(",")[0]
+    for threads in (1, 16):
+        result = run("inbreeding", "shuffled.csv", threads=threads)
+        assert result.returncode == 1 and not result.stdout
+        assert result.stderr == f"flock: line 80003: {repeated} (line 60003) has a second row\n"
 
 
 def test_a_million_sheep():
@@ -127,5 +146,6 @@ def test_a_loop_through_a_million_rams():
 
 
 test_thread_counts()
+test_reading_on_many_threads()
 test_a_million_sheep()
 test_a_loop_through_a_million_rams()
