@@ -1,6 +1,5 @@
 // Reads a piece of a flock book that has no mistake, blank row or cell of several lines. It gives
 // up on any other, which is then left to the csv library.
-import hint
 import masks
 import ./flock { Sex, Sheep }
 import ./ids { Ids, longest_short_id }
@@ -89,7 +88,6 @@ inline fn push_id(edit ids: Ids, text: Str, cell: Cell) {
 type MayBeBlankRow {}
 
 fn push_any_id(edit ids: Ids, written: Str) {
-  hint.no_inline()
   id = rows.read_id(written, any_line)
   if not id.is_empty() and id.is_blank() { fail MayBeBlankRow {} }
   if id.has('"') { ids.push(id.replace("\"\"", "\"")) } else { ids.push(id) }
