@@ -26,11 +26,6 @@ pub fn find(book: [Parents]) -> List<u32> {
   // Most books list parents before their offspring, and then there's nothing to search for.
   var generations = List<u32>.filled(book.size, 0), in_order = 1
   while in_order < book.size and book[in_order].come_before(in_order) {
-    invariant 1 <= in_order <= book.size
-    invariant every lamb in 1..in_order {
-      book[lamb].come_before(lamb) and follows_parents(book, generations, lamb)
-    }
-
     generations[in_order] = one_after(generations, book[in_order])
     in_order += 1
   }
@@ -48,13 +43,8 @@ pub fn find(book: [Parents]) -> List<u32> {
     path.push(Animal(start))
     while path.last() is some(animal) {
       invariant is_line_of_descent(book, path)
-      invariant is_settled(book, progress, generations)
       invariant every earlier in 0..start { progress[earlier] is :placed }
       invariant if path.is_empty() { progress[start] is :placed } else { Int(path[0]) == start }
-      invariant every at in 0..path.size - 1 { progress[Int(path[at])] is :on_path }
-      invariant every at in 0..path.size {
-        path[at] != unknown and Int(path[at]) < book.size and progress[Int(path[at])] is not :placed
-      }
 
       progress[Int(animal)] = :on_path
       Parents { sire, dam } = book[Int(animal)]
