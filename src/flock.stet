@@ -184,9 +184,8 @@ inline fn settle_sex(edit sheep: [Sheep], parent: Animal, needed: Sex, lamb: Ent
       :ewe => "dam"
     }
 
-    fail Rejected {
-      message: "the {role} of {names.describe(lamb)} is a {sex.name}, {names.describe(entry_of(parent))}",
-    }
+    culprit = names.describe(entry_of(parent))
+    fail Rejected { message: "the {role} of {names.describe(lamb)} is a {sex.name}, {culprit}" }
   }
 
   sheep[entry_of(parent)].sex = needed

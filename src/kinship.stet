@@ -37,9 +37,11 @@ fn Kinship.by(
   for sires in families.sires.chunks_by(sire => sire.generation) {
     end = ancestry.generation_ends[sires[0].generation]
     variances.grow_to(pedigree, ancestry, end, parent => inbreeding[families.family_of(parent)])
-    round = Round.new(pedigree, ancestry, variances, sires, families.dams, threads)
-    for results in run(round, edit traces) {
-      inbreeding[results.start..][..results.inbreeding.size].copy_from(results.inbreeding)
+    for part in sires.chunks(rounds.most_sires(threads)) {
+      round = Round.new(pedigree, ancestry, variances, part, families.dams, threads)
+      for results in run(round, edit traces) {
+        inbreeding[results.start..][..results.inbreeding.size].copy_from(results.inbreeding)
+      }
     }
   }
 

@@ -119,3 +119,15 @@ test "batches that are dealt out in turn give the same inbreeding" {
     Kinship.by(pedigree, threads, (round, edit traces) => round.run_in_turn(edit traces, threads))
   expect in_turn.inbreeding == Kinship.new(pedigree).inbreeding
 }
+
+test "a generation with more sires than one round takes is done in several" {
+  // Each founder has a daughter, and then a lamb by her.
+  var book = List<Recorded>(), expected = List<Fraction>()
+  for family in 0..rounds.most_sires(1) + 20 {
+    sire = 3 * family
+    book.extend([Recorded {}, Recorded { sire }, Recorded { sire, dam: sire + 1 }])
+    expected.extend([0, 0, one / 4])
+  }
+
+  expect inbreeding_by_entry(book) == expected
+}

@@ -1,4 +1,4 @@
-// One generation's sires, in batches that threads can trace side by side.
+// Some sires of one generation, in batches that threads can trace side by side.
 import parallel
 import ./ancestry { Ancestry }
 import ./families { Sire }
@@ -10,6 +10,9 @@ import ./tracing { Lane, Trace, lanes }
 import ./variances { Variances }
 
 pub type Threads = Int where it >= 1
+
+// A round keeps all of its routes in memory, so a very wide generation takes several.
+pub fn most_sires(threads: Threads) -> Int { 4 * threads * most_routes * lanes }
 
 // The routes of a group of batches are found together.
 type Group { mates: List<Lines>, routes: Routes }
