@@ -59,13 +59,23 @@ columns are ignored.
 
 ## How it works
 
-The generations are computed in order. Within one, each thread takes 16 sires, gathers their ancestors
-and their mates', and makes one pass up and one pass down that small pedigree (src/tracing.stet).
-Full siblings share one result, and no table of all pairs is made. Numbers have 60 binary places, so
-they're exact for 30 generations, and deeper ones are rounded in their last few bits.
+The sires are traced a generation at a time, each just once. A thread takes 16 of them, and makes one
+pass up through their ancestors and one down to all of their mates (src/tracing.stet). It only keeps
+numbers for sires and for the ewes where maternal lines branch (src/ancestry.stet). Full siblings
+share a trace, and no table of all pairs is made. `matings` and `kinship` only find the inbreeding
+that their answers depend on. Numbers have 60 binary places, so they're exact for 30 generations, and
+deeper ones are rounded in their last few bits.
 
-On four cores, a million sheep over 40 years take about 3 seconds and 350 MB, including ranking 500
-rams for 25,000 ewes. The time grows with the number of sires times the number of their ancestors.
+These times are for four cores, and for a breed of 40 years whose book is made by bench/breed.py.
+bench/measure.py repeats them. The machine was shared, and they varied by half or more.
+
+| Sheep | Rams a year | `inbreeding` | `matings`, with a year's rams | `kinship` |
+|-|-|-|-|-|
+| 1 million | 600 | 0.3 s, 95 MB | 0.3 s, 110 MB, for 50,000 ewes | 0.08 s, 75 MB |
+| 3 million | 1,800 | 2.1 s, 250 MB | 2.0 s, 300 MB, for 150,000 ewes | 0.25 s, 190 MB |
+
+The time grows with the number of sires times the number of their ancestors. Each thread needs about
+200 bytes for each sire, so `--threads` also limits memory.
 
 ## What's proved, and what's tested
 
@@ -81,9 +91,12 @@ Proved, for every call that returns:
 Only tested:
 - The kinship and inbreeding values, against the textbook table on random flocks, and against another
   method on samples from a million sheep.
-- That rounding can't hide a mating that's truly above the limit. The limit is also compared with an
-  upper bound, which is tested against a table with twice the places.
+- That rounding can't hide a mating that's truly above the limit. A kinship has to be under the limit
+  by more than rounding could have taken off, or else its upper bound has to be within it. That bound
+  is tested against a table with twice the places.
 - That every thread count prints the same 18 places.
+- That the fast code reads, traces, ranks and prints just as the plain versions in src/plain_*.tests
+  do, to the last bit.
 - That every ewe is listed and that every available ram within the limit is considered for her.
 - The flags for missing ancestry, reading the file and the options, passing them to the proved
   parts, and printing the answers.
