@@ -5,15 +5,15 @@ import ./fraction { Fraction, one }
 import ./pedigree { Animal, Parents, Pedigree, unknown }
 
 // The part of an animal's kinship with itself that its parents don't account for, which comes from
-// the luck of which gene copies they passed on. It's known as the Mendelian sampling variance. One
-// animal's is at most 1/2.
-pub type Variance = u64 where it < one
+// the luck of which gene copies they passed on. It's known as the Mendelian sampling variance.
+pub type Variance = u64 where it <= one / 2
 
 pub type Variances {
   pub readonly by_step: List<Variance> = [],
 
   // This weighs a member's share for all of its steps at once, which is only the same where nothing
   // is rounded. Each step back has half the share, and passes half as much on, so counts a quarter.
+  // The total is at most 1/2 too, since a step that has a known dam adds no more than 3/8.
   pub readonly by_member: List<Variance> = [],
 }
 
