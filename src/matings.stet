@@ -32,8 +32,20 @@ pub fn available_rams(flock: Flock, gaps: Gaps) -> List<Entry> {
     flock.sheep[ram].sex == :ram and flock.sheep[ram].is_available == true
   }
 
+  // No available ram is left out, or listed twice.
+  claim every entry, sheep in flock.sheep {
+    if sheep.sex == :ram and sheep.is_available == true { result.count_of(entry) == 1 }
+  }
+
+  claim every at in 1..result.size {
+    gaps.complete_generations_of(animal_at(result[at - 1]))
+      >= gaps.complete_generations_of(animal_at(result[at]))
+  }
+
   var rams = List<Entry>()
   for entry, sheep in flock.sheep {
+    invariant every ram in rams { ram < entry and rams.count_of(ram) == 1 }
+
     if sheep.is_available == true and sheep.sex == :ram { rams.push(entry) }
   }
 
