@@ -53,8 +53,11 @@ pub fn AnimalSet.keep_only(edit self, other: AnimalSet) {
   for index, edit word in @words { word &= other.words[index] }
 }
 
-// The list is in order.
 pub simd fn AnimalSet.list(self) -> List<Animal> {
+  claim every later in 0..result.size {
+    every earlier in 0..later { Int(result[earlier]) < Int(result[later]) }
+  }
+
   claim every at, animal in result { @holds(Int(animal)) and @count_below(Int(animal)) == at }
   claim every animal: Int {
     if @holds(animal) {

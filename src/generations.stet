@@ -18,6 +18,8 @@ pub fn find(book: [Parents]) -> List<u32> {
     result.size == book.size and every lamb in 1..book.size { follows_parents(book, result, lamb) }
   }
 
+  claim if succeeds { result[0] == 0 }
+
   // A book is only rejected for a loop that's really in it.
   claim if fails OwnAncestor { chain } {
     chain.size >= 2 and chain[0] == chain[chain.size - 1] and is_line_of_descent(book, chain)
@@ -37,12 +39,12 @@ pub fn find(book: [Parents]) -> List<u32> {
   var path = List<Animal>()
   for start in in_order..book.size {
     invariant path.is_empty() and every earlier in 0..start { progress[earlier] is :placed }
-    invariant is_settled(book, progress, generations)
+    invariant is_settled(book, progress, generations) and generations[0] == 0
 
     if progress[start] is :placed { continue }
     path.push(Animal(start))
     while path.last() is some(animal) {
-      invariant is_line_of_descent(book, path)
+      invariant is_line_of_descent(book, path) and generations[0] == 0
       invariant every earlier in 0..start { progress[earlier] is :placed }
       invariant if path.is_empty() { progress[start] is :placed } else { Int(path[0]) == start }
 
@@ -87,7 +89,7 @@ spec fn is_line_of_descent(book: [Parents], line: [Animal]) -> Bool {
   every at in 1..line.size { is_parent(book, line[at - 1], line[at]) }
 }
 
-spec fn follows_parents(book: [Parents], generations: [u32], lamb: Size) -> Bool {
+pub spec fn follows_parents(book: [Parents], generations: [u32], lamb: Size) -> Bool {
   (sire, dam) = (Int(book[lamb].sire), Int(book[lamb].dam))
   sire < book.size
     and generations[sire] < generations[lamb]

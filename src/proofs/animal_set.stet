@@ -4,6 +4,10 @@ part of animal_set
 spec fn AnimalSet.lists(self, animals: [Animal], end: Int) -> Bool {
   animals.size == @count_below(end)
     and (every at, animal in animals { @holds(Int(animal)) and @count_below(Int(animal)) == at })
+    and (every later in 0..animals.size {
+      Int(animals[later]) < end
+        and every earlier in 0..later { Int(animals[earlier]) < Int(animals[later]) }
+    })
     and every animal in 0..end {
       if @holds(animal) {
         @count_below(animal) < animals.size and Int(animals[@count_below(animal)]) == animal
