@@ -20,7 +20,8 @@ test "the nearest gap is flagged just when it's within the depth" (
 ) {
   book = sample_flocks.in_birth_order(shape)
   pedigree = pedigree_of(book)
-  gaps = Gaps.new(pedigree, depth)
+  backward = pedigree_of(sample_flocks.backward(book))
+  (gaps, backward_gaps) = (Gaps.new(pedigree, depth), Gaps.new(backward, depth))
   for entry, recorded in book {
     back = nearest_gap(book, entry)
     expected: Gap? = match (recorded.sire, recorded.dam) {
@@ -31,6 +32,7 @@ test "the nearest gap is flagged just when it's within the depth" (
     }
 
     expect gaps.flagged(animal_at(entry)) == expected
+    expect backward_gaps.flagged(animal_at(book.size - 1 - entry)) == expected
     expect gaps.complete_generations_of(animal_at(entry)) == back - 1
   }
 }

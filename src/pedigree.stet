@@ -206,15 +206,25 @@ pub fn Pedigree.generation_of(self, animal: Animal) -> Size {
   @generations[Int(animal)]
 }
 
-// Visits every animal after its parents.
-pub inline fn Pedigree.each_in_order(self, visit: fn(Animal)) {
-  var number = 1
-  while number < @parents.size and @parents[number].come_before(number) {
-    visit(Animal(number))
-    number += 1
+// The animals before `end` come after their parents in the book. The rest are sorted.
+pub data Order { end: Size, rest: List<Animal> }
+
+// Returns an order in which every animal comes after its parents.
+pub fn Pedigree.order(self) -> Order {
+  claim 1 <= result.end <= @parents.size
+  claim every lamb in 1..result.end { @sire(lamb) < lamb and @dam(lamb) < lamb }
+  claim every animal in result.end..@parents.size { result.rest.has(Animal(animal)) }
+  claim every later, lamb in result.rest {
+    @has(Int(lamb)) and every earlier in 0..later {
+      @generation(Int(result.rest[earlier])) <= @generation(Int(lamb))
+    }
   }
 
-  var rest = List.filled_by(@parents.size - number, index => Animal(number + index))
+  var end = 1
+  while end < @parents.size and @parents[end].come_before(end) { end += 1 }
+
+  var rest = List.filled_by(@parents.size - end, index => Animal(end + index))
+  prove every animal in end..@parents.size { rest[animal - end] == Animal(animal) }
   rest.sort_by_int(animal => @generation_of(animal))
-  for animal in rest { visit(animal) }
+  Order { end, rest }
 }

@@ -6,10 +6,11 @@ test "each animal is visited once, after its parents" (shape: Shape, is_backward
   book = sample_flocks.in_birth_order(shape)
   pedigree = pedigree_of(if is_backward { sample_flocks.backward(book) } else { book })
   var visited = Set.of([unknown])
-  pedigree.each_in_order(animal => {
+  order = pedigree.order()
+  for animal in List.filled_by(order.end - 1, animal_at) + order.rest {
     Parents { sire, dam } = pedigree.parents_of(animal)
     expect visited.has(sire) and visited.has(dam) and visited.add(animal)
-  })
+  }
 
   expect visited.size == book.size + 1
 }
