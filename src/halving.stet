@@ -54,11 +54,12 @@ pub proof fn of_product(first: Int, first_times: Int, second: Int, second_times:
   }
 }
 
-pub proof fn of_eighth(number: Int, times: Int) {
-  require times >= 3, halves_evenly(number, times)
-  claim number % 8 == 0 and halves_evenly(number / 8, times - 3)
+pub proof fn of_power_of_two(times: Int) {
+  require 0 <= times <= 60
+  decreases times
+  claim halves_evenly(1 << times, times)
 
-  unfold halves_evenly(number, times) 3
+  if times > 0 { of_power_of_two(times - 1) }
 }
 
 pub proof fn of_quotient(number: Int, times: Int, places: Int) {

@@ -3,9 +3,9 @@
 //
 // Parents have to come before their offspring in the book.
 import ./fraction { one }
+import ./method { Rounding }
 import ./pedigree { Entry }
 import ./sample_flocks { Recorded }
-import ./tracing { Rounding }
 
 pub data PlainKinship { book: [Recorded], inbreeding: List<u64> = [], variances: List<u64> = [] }
 

@@ -16,6 +16,7 @@ import cpu/simd512
 import ./ancestry { Ancestry, Member, Slot }
 import ./fraction { Fraction, binary_places, one }
 import ./lines { Lines }
+import ./method { Rounding }
 import ./pedigree { Pedigree }
 import ./routes { Route }
 import ./variances { Variance, Variances }
@@ -36,10 +37,6 @@ type Sums = [Sum; lanes]
 // There's one for each member, and then one that's always zeros. Between traces, no member is
 // started.
 pub type Trace { rows: List<Row>, is_started: List<Bool>, rounding: Rounding = :down }
-
-// Values are exact for 30 generations. After that, what's shown is rounded down, and a trace that
-// rounds up gives a bound that's never below the true kinship.
-pub type Rounding = down | up
 
 const exact_generations = 30
 
