@@ -1,3 +1,4 @@
+import ./accuracy
 import ./fraction { one }
 import ./pedigree { animal_at }
 import ./plain_kinship { PlainKinship }
@@ -88,7 +89,7 @@ test "a trace that rounds up is never below the true kinship, and is close to it
   trace.run(ancestry, variances, routes.route(0), :down)
   for entry, row in trace.kinships(lines) {
     for lane in 0..lanes {
-      expect kinships[entry][lane] - row[lane] <= tracing.most_error(pedigree, ancestry)
+      expect kinships[entry][lane] - row[lane] <= accuracy.most_error(pedigree, ancestry.animals)
     }
   }
 

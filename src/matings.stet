@@ -3,6 +3,7 @@
 // Each thread traces a batch of rams to all of the ewes, and picks out the promising matings. Those
 // are then offered to each ewe's shortlist, and the traces are reused for the next round.
 import parallel
+import ./accuracy
 import ./ancestry { Ancestry, Slot }
 import ./excerpt { Excerpt }
 import ./flock { Flock }
@@ -73,7 +74,7 @@ pub fn rank(flock: Flock, rams: [Entry], request: Request, threads: Threads) -> 
     ewes,
     rams,
     request,
-    :margin(tracing.most_error(excerpt.pedigree, paths.ancestry)),
+    :margin(accuracy.most_error(excerpt.pedigree, paths.ancestry.animals)),
     threads,
   ) catch _ {
     paths.advise(ewes, rams, request, :upper_bounds, threads) catch _ {

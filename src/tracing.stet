@@ -17,7 +17,6 @@ import ./ancestry { Ancestry, Member, Slot }
 import ./fraction { Fraction, binary_places, one }
 import ./lines { Lines }
 import ./method { Rounding }
-import ./pedigree { Pedigree }
 import ./routes { Route }
 import ./variances { Variance, Variances }
 
@@ -37,18 +36,6 @@ type Sums = [Sum; lanes]
 // There's one for each member, and then one that's always zeros. Between traces, no member is
 // started.
 pub type Trace { rows: List<Row>, is_started: List<Bool>, rounding: Rounding = :down }
-
-const exact_generations = 30
-
-// Returns how far a trace that rounds up can be above one that rounds down.
-//
-// Each step hands on two halves, so no share differs by more than twice the steps. Weighing at
-// least halves that, and each generation on the way down adds one weighed share and three
-// roundings.
-pub fn most_error(pedigree: Pedigree, ancestry: Ancestry) -> u64 {
-  generations = pedigree.generation_count
-  if generations <= exact_generations { 0 } else { u64(generations * (ancestry.animals.size + 3)) }
-}
 
 pub fn Trace.new(ancestry: Ancestry) -> Trace {
   Trace {
