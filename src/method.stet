@@ -1,11 +1,12 @@
 // The numbers that the program has to find, to the last bit: Colleau's method in fixed point, as
 // plain equations. There are no threads, batches or excerpts here, so a number that's proved equal
 // to `kinship` can't depend on any of those. tracing.stet explains the method.
-part proofs/exactness
+part proofs/exactness, proofs/excerpts
 
+import ./animal_set { AnimalSet }
 import ./fraction { binary_places, one }
 import ./halving { halves_evenly }
-import ./pedigree { Pedigree }
+import ./pedigree { Animal, Pedigree }
 
 // Values are exact for 30 generations. After that, what's shown is rounded down, and a trace that
 // rounds up gives a bound that's never below the true kinship.
