@@ -4,9 +4,11 @@
 // trace only keeps numbers for the *members*: the sires, and the ewes where maternal lines branch.
 // A ewe with one offspring in the ancestry is only a *step* on the way down to a member, and a ewe
 // with none is left out until her kinship is asked for.
+part proofs/layout
+
 import ./animal_set { AnimalSet }
 import ./excerpt { Excerpt }
-import ./pedigree { Animal, Parents, Pedigree, unknown }
+import ./pedigree { Animal, Parents, Pedigree, max_animals, unknown }
 
 // A member's position. Members are in order of generation, and slot 0 is the unknown parent.
 pub type Slot = u32
@@ -34,34 +36,98 @@ pub type Ancestry {
   // For each animal in the excerpt, this has its slot, or else `members.size` more than its step.
   excerpt: Excerpt,
   places: List<u32>,
+
+  pub readonly pedigree: ProofOnly<Pedigree>,
 }
+  claim @is_true_to_pedigree()
 
 // Lays out traces from the sources, or from any sire, to any animal in the pedigree. The line of
 // each of `ewes` will leave the ancestry at a member, and not at some other step.
 pub fn Ancestry.new(pedigree: Pedigree, sources: [Animal] = [], ewes: [Animal] = []) -> Ancestry {
-  var wanted = AnimalSet.new(pedigree.parents.size)
-  for source in sources { wanted.add(source) }
-  for parents in pedigree.parents { wanted.add(parents.sire) }
-  if pedigree.generation_count >= longest_line { cut_long_lines(pedigree, edit wanted) }
+  claim identical(result.pedigree, pedigree)
+  claim every ewe in ewes { result.leaves_at_member(Int(ewe)) }
 
-  roots = wanted.list()
+  roots = find_roots(pedigree, sources)
   excerpt = Excerpt.new(pedigree, roots)
-  var chosen = AnimalSet.new(excerpt.originals.size), dams = AnimalSet.new(excerpt.originals.size)
-  for animal in roots { chosen.add(excerpt.number_of(animal)) }
-  for parents in excerpt.pedigree.parents {
-    if not dams.add(parents.dam) { chosen.add(parents.dam) }
-  }
+  var chosen = choose_members(excerpt, roots, proof_only(pedigree))
+  spec needed = chosen
+  for at, ewe in ewes {
+    invariant every animal: Int {
+      if needed.holds(animal) { chosen.holds(animal) }
+    }
 
-  for ewe in ewes {
+    invariant every earlier in ewes[..at] {
+      chosen.holds(first_included(pedigree, excerpt, Int(earlier)))
+    }
+
     var foremother = ewe
     while foremother != unknown and excerpt.number_of(foremother) == unknown {
+      invariant first_included(pedigree, excerpt, Int(foremother))
+        == first_included(pedigree, excerpt, Int(ewe))
+
       foremother = pedigree.parents_of(foremother).dam
     }
 
     chosen.add(excerpt.number_of(foremother))
   }
 
-  lay_out(excerpt, chosen)
+  prove can_be_members(excerpt.pedigree, chosen)
+  ancestry = Ancestry.of(excerpt, chosen, proof_only(pedigree))
+  prove every ewe in ewes { ancestry.leaves_at_member(Int(ewe)) } by {
+    leaves_where_chosen(ancestry, chosen, Int(ewe))
+  }
+
+  ancestry
+}
+
+fn find_roots(pedigree: Pedigree, sources: [Animal]) -> List<Animal> {
+  claim every lamb in 0..pedigree.parents.size { result.has(Animal(pedigree.sire(lamb))) }
+
+  var wanted = AnimalSet.new(pedigree.parents.size)
+  for source in sources { wanted.add(source) }
+  if pedigree.generation_count >= longest_line { cut_long_lines(pedigree, edit wanted) }
+  for lamb in 0..pedigree.parents.size {
+    invariant every earlier in 0..lamb { wanted.holds(pedigree.sire(earlier)) }
+
+    wanted.add(pedigree.parents_of(Animal(lamb)).sire)
+  }
+
+  wanted.list()
+}
+
+// Returns the roots, and the ewes that have several lambs in the excerpt, by their numbers there.
+fn choose_members(excerpt: Excerpt, roots: [Animal], whole: ProofOnly<Pedigree>) -> AnimalSet {
+  proved require excerpt.is_from(whole)
+  proved require every lamb in 0..whole.parents.size { roots.has(Animal(whole.sire(lamb))) }
+  claim can_be_members(excerpt.pedigree, result)
+
+  included = excerpt.pedigree
+  var chosen = AnimalSet.new(included.parents.size), dams = AnimalSet.new(included.parents.size)
+  for at, animal in roots {
+    invariant every earlier in roots[..at] { chosen.holds(excerpt.number(Int(earlier))) }
+
+    chosen.add(excerpt.number_of(animal))
+  }
+
+  prove every lamb in 0..included.parents.size { chosen.holds(included.sire(lamb)) } by {
+    prove roots.has(Animal(whole.sire(Int(excerpt.originals[lamb]))))
+  }
+
+  prove chosen.holds(included.sire(0))
+  for lamb in 0..included.parents.size {
+    invariant chosen.holds(0)
+      and every each in 0..included.parents.size { chosen.holds(included.sire(each)) }
+    invariant every later in 0..lamb {
+      dam = included.dam(later)
+      dams.holds(dam)
+        and (chosen.holds(dam) or every earlier in 0..later { included.dam(earlier) != dam })
+    }
+
+    dam = included.parents_of(Animal(lamb)).dam
+    if not dams.add(dam) { chosen.add(dam) }
+  }
+
+  chosen
 }
 
 fn cut_long_lines(pedigree: Pedigree, edit wanted: AnimalSet) {
@@ -74,58 +140,206 @@ fn cut_long_lines(pedigree: Pedigree, edit wanted: AnimalSet) {
 type Candidate { animal: Animal, generation: u32, steps: StepCount }
 
 // The chosen animals are numbered as in the excerpt, and the first is the unknown parent.
-fn lay_out(take excerpt: Excerpt, chosen: AnimalSet) -> Ancestry {
-  included = excerpt.pedigree
-  var candidates = chosen.list()[1..].map(animal => {
-    var steps = 1, dam = included.parents_of(animal).dam
-    while not chosen.has(dam) { (steps, dam) = (steps + 1, included.parents_of(dam).dam) }
-    Candidate { animal, generation: u32(included.generation_of(animal)), steps: u8(steps) }
-  })
+fn list_candidates(included: Pedigree, chosen: AnimalSet) -> List<Candidate> {
+  proved require chosen.holds(0)
+  claim are_candidates(included, chosen, result)
+
+  animals = chosen.list()
+  prove chosen.count_below(0) == 0 and animals[0] == unknown
+  var candidates = animals[1..].map(animal => Candidate.new(included, chosen, animal))
+  prove every at in 1..animals.size { candidates[at - 1].animal == animals[at] }
 
   // When neighbors have as many steps, the processor can predict where each one's loop ends.
   candidates.sort_by_int(each => Int(each.generation) * longest_line + Int(each.steps))
+  candidates
+}
 
-  step_count = included.parents.size
-  var members: List<Member> = [Member { foremother: 0, first_step: 0, steps: 1 }]
-  var animals = List.filled(step_count, unknown), heirs = List<Slot>.filled(step_count, 0)
-  var sires = List<Slot>.filled(step_count, 0), places = List<u32>.filled(step_count, 0)
-  var generation_ends: List<Size> = [1], first_step = 1
-  for Candidate { animal: member, generation, steps } in candidates {
-    slot = u32(members.size)
-    var animal = member
-    for step in reverse first_step..first_step + Int(steps) {
-      Parents { sire, dam } = included.parents_of(animal)
-      animals[step] = excerpt.originals[Int(animal)]
-      (sires[step], heirs[step]) = (places[Int(sire)], slot)
-      places[Int(animal)] = u32(candidates.size + 1 + step)
-      animal = dam
-    }
+inline fn Candidate.new(included: Pedigree, chosen: AnimalSet, animal: Animal) -> Candidate {
+  claim result.animal == animal
+  claim if animal != unknown and chosen.holds(Int(animal)) { result.is_right(included, chosen) }
 
-    places[Int(member)] = slot
-    members.push(Member { foremother: places[Int(animal)], first_step: u32(first_step), steps })
-    first_step += Int(steps)
-    generation_ends.grow_to(Int(generation) + 1, Int(slot))
-    generation_ends[generation] = members.size
+  var steps = 1, dam = included.parents_of(animal).dam
+  while not chosen.has(dam) {
+    invariant Int(dam) == up_the_line(included, Int(animal), steps)
+    invariant every back in 1..steps { not chosen.holds(up_the_line(included, Int(animal), back)) }
+
+    (steps, dam) = (steps + 1, included.parents_of(dam).dam)
   }
 
-  Ancestry { members, generation_ends, animals, sires, heirs, excerpt, places }
+  Candidate { animal, generation: u32(included.generation_of(animal)), steps: u8(steps) }
+}
+
+// An Ancestry's lists, while they're being filled in.
+type Layout {
+  members: List<Member>,
+  animals: List<Animal>,
+  sires: List<Slot>,
+  heirs: List<Slot>,
+  places: List<u32>,
+}
+
+fn lay_out(
+  excerpt: Excerpt,
+  candidates: [Candidate],
+  whole: ProofOnly<Pedigree>,
+  chosen: ProofOnly<AnimalSet>,
+) -> Layout {
+  proved require excerpt.is_from(whole) and can_be_members(excerpt.pedigree, chosen)
+  proved require are_candidates(excerpt.pedigree, chosen, candidates)
+  claim result.members.size == candidates.size + 1 and result.is_right(excerpt, chosen, candidates)
+
+  step_count = excerpt.originals.size
+  var layout = Layout {
+    members: [Member { foremother: 0, first_step: 0, steps: 1 }],
+    animals: List.filled(step_count, unknown),
+    sires: List.filled(step_count, 0),
+    heirs: List.filled(step_count, 0),
+    places: List.filled(step_count, 0),
+  }
+
+  for at in 0..candidates.size {
+    invariant layout.members.size == at + 1 and layout.is_right(excerpt, chosen, candidates)
+
+    spec before = layout
+    layout.add_line(excerpt, candidates[at], candidates.size + 1)
+    proof line_keeps_it_right(
+      Growth { before, after: layout, excerpt, chosen, candidates },
+      whole,
+      candidates[at],
+    )
+  }
+
+  layout
+}
+
+inline fn Layout.add_line(edit self, excerpt: Excerpt, candidate: Candidate, member_count: Size) {
+  proved require @has_right_start(excerpt, member_count) and @members.size < member_count
+  proved require every back in 0..Int(candidate.steps) {
+    excerpt.pedigree.has(up_the_line(excerpt.pedigree, Int(candidate.animal), back))
+  }
+
+  claim has_added_line(old self, self, excerpt, candidate, member_count)
+
+  (slot, first_step) = (u32(@members.size), @members[@members.size - 1].end_step())
+  end_step = first_step + Int(candidate.steps)
+  var animal = candidate.animal
+  for step in reverse first_step..end_step {
+    invariant Int(animal) == up_the_line(excerpt.pedigree, Int(candidate.animal), end_step - step)
+    invariant @members == old @members
+      and has_added_steps(old self, self, excerpt, candidate, member_count, step)
+
+    Parents { sire, dam } = excerpt.pedigree.parents_of(animal)
+    @animals[step] = excerpt.originals[Int(animal)]
+    (@sires[step], @heirs[step]) = (@places[Int(sire)], slot)
+    @places[Int(animal)] = if step == end_step - 1 { slot } else { u32(member_count + step) }
+    animal = dam
+  }
+
+  @members.push(Member {
+    foremother: @places[Int(animal)],
+    first_step: u32(first_step),
+    steps: candidate.steps,
+  })
+}
+
+fn find_generation_ends(candidates: [Candidate]) -> List<Size> {
+  proved require every later in 0..candidates.size {
+    candidates[later].generation > 0 and every earlier in 0..later {
+      candidates[earlier].generation <= candidates[later].generation
+    }
+  }
+
+  claim are_generation_ends(result, candidates, candidates.size)
+
+  var ends: List<Size> = [1]
+  for at, Candidate { generation, .. } in candidates {
+    invariant are_generation_ends(ends, candidates, at)
+    invariant ends.size == if at == 0 { 1 } else { candidates[at - 1].generation + 1 }
+
+    ends.grow_to(Int(generation) + 1, at + 1)
+    ends[generation] = at + 2
+  }
+
+  ends
+}
+
+fn Ancestry.of(
+  take excerpt: Excerpt,
+  chosen: AnimalSet,
+  pedigree: ProofOnly<Pedigree>,
+) -> Ancestry {
+  proved require excerpt.is_from(pedigree) and can_be_members(excerpt.pedigree, chosen)
+  claim identical(result.pedigree, pedigree) and identical(result.excerpt, old excerpt)
+  claim result.has_members(chosen)
+
+  candidates = list_candidates(excerpt.pedigree, chosen)
+  generation_ends = find_generation_ends(candidates)
+  layout = lay_out(excerpt, candidates, pedigree, proof_only(chosen))
+  spec laid = layout
+  prove every animal in 1..layout.places.size {
+    if chosen.holds(animal) { 0 < layout.places[animal] < layout.members.size }
+  } by {
+    is_placed(layout, excerpt, chosen, candidates, animal)
+  }
+
+  Layout { members, animals, sires, heirs, places } = take layout
+  ancestry = Ancestry { members, generation_ends, animals, sires, heirs, excerpt, places, pedigree }
+  prove every slot in 1..laid.members.size { ancestry.is_sound_slot(slot) }
+  prove every step in 1..ancestry.step_count() { ancestry.is_sound_step(step) } by {
+    step_is_sound(laid, ancestry.excerpt, pedigree, chosen, candidates, step)
+    unfold ancestry.step_of(ancestry.animal(step))
+  }
+
+  prove every animal in 0..pedigree.parents.size { ancestry.is_sound_place(animal) } by {
+    prove laid.is_right_place(
+      ancestry.excerpt,
+      candidates.size + 1,
+      ancestry.excerpt.number(animal),
+    )
+  }
+
+  prove every slot in 1..laid.members.size {
+    ancestry.generation(slot) == candidates[slot - 1].generation
+  } by {
+    slot_is_sound(laid, ancestry.excerpt, pedigree, chosen, candidates, slot)
+  }
+
+  prove ancestry.has_sound_generations()
+  ancestry
 }
 
 // A member has only a slot, and any other animal has only a step, which is 0 if it's left out.
 pub data Place { is_member: Bool, slot: Slot, step: Step }
 
 pub inline fn Ancestry.place(self, animal: Animal) -> Place {
+  claim result.is_member == @is_member(Int(animal))
+  claim if Int(animal) < @pedigree.parents.size {
+    if result.is_member {
+      result.slot < @members.size and @member(result.slot) == Int(animal)
+    } else {
+      result.step == @step_of(Int(animal))
+    }
+  }
+
+  proof know_place(self, Int(animal))
   place = @places[Int(@excerpt.number_of(animal))]
   is_member = (place < @members.size) & ((place != 0) | (animal == unknown))
   Place { is_member, slot: place, step: u32(max(Int(place) - @members.size, 0)) }
 }
 
 pub inline fn Ancestry.slot(self, member: Animal) -> Slot {
+  claim if Int(member) < @pedigree.parents.size {
+    result < @members.size and @member(result) == Int(member)
+  }
+
   place = @place(member)
   if place.is_member { place.slot } else { panic("every source and every sire is a member") }
 }
 
 pub fn Ancestry.generation_of(self, member: Slot) -> Size {
+  claim if member < @members.size { result == @generation(member) }
+
+  proof know_generations(self)
   @generation_ends.partition_point(end => end <= member)
 }
 
