@@ -345,13 +345,65 @@ pub fn Ancestry.generation_of(self, member: Slot) -> Size {
 
 pub fn Member.end_step(self) -> Size { Int(@first_step) + Int(@steps) }
 
+// The first mark has every bit that the second has.
+pub spec fn covers(wide: u32, narrow: u32) -> Bool { wide & narrow == narrow }
+
+pub spec fn Ancestry.has_marked_parents(self, marks: [u32], slot: Int) -> Bool {
+  mark = marks.get(slot) else 0
+  has_mark(marks, @foremother(slot), mark)
+    and every step in @first(slot)..@end(slot) { has_mark(marks, @sire(step), mark) }
+}
+
+// The unknown parent needs no mark.
+pub spec fn has_mark(marks: [u32], slot: Int, mark: u32) -> Bool {
+  slot == 0 or covers(marks.get(slot) else 0, mark)
+}
+
+// Only the marks before `first` have changed, and those have only gained bits.
+pub spec fn has_grown(before: [u32], after: [u32], first: Int) -> Bool {
+  after.size == before.size and every slot, mark in after {
+    if slot < first { covers(mark, before[slot]) } else { mark == before[slot] }
+  }
+}
+
+pub spec fn Ancestry.has_parents_before(self, slot: Int, first: Int) -> Bool {
+  @foremother(slot) < first and every step in @first(slot)..@end(slot) { @sire(step) < first }
+}
+
 // Each bit of the marks stands for a set of members. This hands the marks of the slots from `start`
-// up to `end` on to their parents, and they have to be of one generation.
-pub inline fn Ancestry.mark_parents(self, edit marks: [u32], start: Size, end: Size) {
+// up to `end` on to their parents. They have to be of one generation, which begins at `first`.
+pub inline fn Ancestry.mark_parents(
+  self,
+  edit marks: [u32],
+  start: Size,
+  end: Size,
+  first: ProofOnly<Int>,
+) {
+  proved require first <= start and every slot in start..end { @has_parents_before(slot, first) }
+  claim has_grown(old marks, marks, first)
+  claim every slot in start..end { @has_marked_parents(marks, slot) }
+
   for slot in start..end {
-    mark = marks[slot]
-    member = @members[slot]
-    marks[member.foremother] |= mark
-    for sire in @sires[Int(member.first_step)..member.end_step()] { marks[sire] |= mark }
+    invariant has_grown(old marks, marks, first)
+    invariant every earlier in start..slot { @has_marked_parents(marks, earlier) }
+
+    @mark_parents_of(edit marks, slot, first)
+  }
+}
+
+inline fn Ancestry.mark_parents_of(self, edit marks: [u32], slot: Size, first: ProofOnly<Int>) {
+  proved require first <= slot and @has_parents_before(slot, first)
+  claim has_grown(old marks, marks, first) and @has_marked_parents(marks, slot)
+
+  (mark, member) = (marks[slot], @members[slot])
+  marks[member.foremother] |= mark
+  for at, sire in @sires[Int(member.first_step)..member.end_step()] {
+    invariant has_grown(old marks, marks, first) and covers(marks[member.foremother], mark)
+    invariant every step in @first(slot)..@first(slot) + at {
+      covers(marks.get(@sire(step)) else 0, mark)
+    }
+
+    prove sire == @sire(@first(slot) + at)
+    marks[sire] |= mark
   }
 }

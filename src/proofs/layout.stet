@@ -122,6 +122,48 @@ pub proof fn know_place(ancestry: Ancestry, animal: Int) {
   unfold ancestry.is_true_to_pedigree()
 }
 
+pub proof fn parents_are_older(ancestry: Ancestry, slot: Int) {
+  require 1 <= slot < ancestry.members.size
+  claim ancestry.has_parents_before(slot, slot)
+  claim ancestry.generation(ancestry.foremother(slot)) < ancestry.generation(slot)
+  claim every step in ancestry.first(slot)..ancestry.end(slot) {
+    ancestry.generation(ancestry.sire(step)) < ancestry.generation(slot)
+  }
+
+  know_slot(ancestry, slot)
+  step_is_older(ancestry, slot, ancestry.first(slot))
+  prove every step in ancestry.first(slot)..ancestry.end(slot) {
+    ancestry.sire(step) < slot
+      and ancestry.generation(ancestry.sire(step)) < ancestry.generation(slot)
+  } by {
+    step_is_older(ancestry, slot, step)
+  }
+}
+
+pub proof fn step_is_older(ancestry: Ancestry, slot: Int, step: Int) {
+  require 1 <= slot < ancestry.members.size, ancestry.first(slot) <= step < ancestry.end(slot)
+  decreases ancestry.end(slot) - step
+  claim ancestry.is_sound_step(step)
+    and ancestry.heir(step) == slot
+    and 1 <= step < ancestry.step_count()
+  claim ancestry.pedigree.generation(ancestry.animal(step)) <= ancestry.generation(slot)
+
+  know_slot(ancestry, slot)
+  know_step(ancestry, step)
+  if step + 1 < ancestry.end(slot) { step_is_older(ancestry, slot, step + 1) }
+}
+
+pub proof fn generations_rise(ancestry: Ancestry, earlier: Int, later: Int) {
+  claim if 0 <= earlier <= later < ancestry.members.size {
+    ancestry.generation(earlier) <= ancestry.generation(later)
+  }
+
+  know_generations(ancestry)
+  if 0 <= later < ancestry.members.size {
+    prove later < ancestry.generation_ends[ancestry.generation(later)]
+  }
+}
+
 spec fn first_of(members: [Member], slot: Int) -> Int {
   if 0 <= slot < members.size { members[slot].first_step } else { 0 }
 }
