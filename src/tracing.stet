@@ -12,12 +12,16 @@
 // Each source has a lane of its own in a row of numbers, so one visit to an ancestor serves them
 // all. Lanes never mix, and a member's value depends only on its own ancestors and the source's. So
 // a pair gets the same bits whichever other animals are traced with it.
+part proofs/pass_up
+
 import cpu/simd512
-import ./ancestry { Ancestry, Member, Slot }
+import ./ancestry {
+  Ancestry, Member, Slot, know_place, know_slot, know_step, parents_are_older, step_is_older,
+}
 import ./fraction { Fraction, binary_places, one }
 import ./lines { Lines }
-import ./method { Rounding }
-import ./routes { Route }
+import ./method { Rounding, descends, per_role }
+import ./routes { Route, is_rising, is_walk, visits, visits_parents }
 import ./variances { Variance, Variances }
 
 pub const lanes = 16
@@ -36,6 +40,26 @@ type Sums = [Sum; lanes]
 // There's one for each member, and then one that's always zeros. Between traces, no member is
 // started.
 pub type Trace { rows: List<Row>, is_started: List<Bool>, rounding: Rounding = :down }
+  claim @rows.size == @is_started.size + 1 and is_zeros(@rows[@is_started.size])
+  claim every slot in 1..@is_started.size { not @is_started[slot] }
+
+spec fn is_zeros(row: Row) -> Bool {
+  every lane in 0..lanes { row[lane] == 0 }
+}
+
+// What one trace has to find.
+pub spec data Task { ancestry: Ancestry, sources: List<Slot>, rounding: Rounding }
+
+pub spec fn task_of(route: Route, rounding: Rounding) -> Task {
+  Task { ancestry: route.ancestry, sources: route.sources, rounding }
+}
+
+// A lane that's not in use has the unknown parent.
+pub spec fn Task.source(self, lane: Int) -> Int { @ancestry.member(@sources.get(lane) else 0) }
+
+pub spec fn Task.has_known_sources(self) -> Bool {
+  every source in @sources { 1 <= source < @ancestry.members.size }
+}
 
 pub fn Trace.new(ancestry: Ancestry) -> Trace {
   Trace {
@@ -58,11 +82,64 @@ pub fn Trace.run(
 
 // Finds the share of each source's genes that comes from each of its ancestors.
 fn Trace.go_up(edit self, ancestry: Ancestry, route: Route, rounding: Rounding) {
+  require @is_started.size == ancestry.members.size
+  spec task = task_of(route, rounding)
+  proved require identical(route.ancestry, ancestry) and task.has_known_sources()
+  claim @rounding == rounding and @is_started.size == ancestry.members.size and is_zeros(@rows[0])
+  claim every slot in route.up {
+    slot < @rows.size and task.has_shares(@rows[slot], ancestry.member(slot))
+  }
+
   @rounding = rounding
-  for source in route.sources { (@rows[source], @is_started[source]) = ([0; lanes], true) }
-  for lane, source in route.sources { @rows[source][lane] = one }
-  pass_up(ancestry.members, ancestry.sires, route.up, rounding, edit @rows, edit @is_started)
+  start_sources(route.sources, edit @rows, edit @is_started)
+  proof starts_up(task, route.up, @rows, @is_started)
+  pass_up(
+    ancestry.members,
+    ancestry.sires,
+    route.up,
+    rounding,
+    edit @rows,
+    edit @is_started,
+    proof_only(task),
+  )
+  proof unfold is_walk(ancestry, route.up)
+  proof unfold task.is_up_to(route.up, 0, @rows, @is_started)
+  proof know_slot(ancestry, 0)
   @rows[0] = [0; lanes]
+}
+
+// Gives each source the whole of its own genes.
+fn start_sources(sources: [Slot], edit rows: [Row], edit is_started: [Bool]) {
+  require sources.size <= lanes
+  proved require is_started.size < rows.size
+  claim every slot, is_set in is_started {
+    is_set == ((old is_started)[slot] or any source in sources { source == slot })
+  }
+
+  claim every source in sources {
+    source < is_started.size and is_own_row(sources, source, rows[source])
+  }
+
+  claim rows[rows.size - 1] == (old rows)[rows.size - 1]
+
+  for at, source in sources {
+    invariant every slot, is_set in is_started {
+      is_set == ((old is_started)[slot] or any earlier in 0..at { sources[earlier] == slot })
+    }
+
+    invariant every earlier in sources[..at] {
+      earlier < is_started.size and is_own_row(sources, earlier, rows[earlier])
+    }
+
+    invariant rows[rows.size - 1] == (old rows)[rows.size - 1]
+
+    var row: Row = [0; lanes]
+    for lane in 0..lanes {
+      row[lane] = if sources.get(lane) == source { one } else { 0 }
+    }
+
+    (rows[source], is_started[source]) = (row, true)
+  }
 }
 
 // Turns the shares into kinship. `variances` has to cover the steps of the sources' ancestors.
@@ -162,12 +239,17 @@ simd fn pass_up(
   rounding: Rounding,
   edit rows: [Row],
   edit is_started: [Bool],
+  task: ProofOnly<Task>,
 ) {
+  proved require task.is_given(members, sires, rounding) and task.can_go_up(slots)
+  proved require task.is_up_to(slots, slots.size, rows, is_started)
+  claim task.is_up_to(slots, 0, rows, is_started)
+
   simd512.enable()
   if rounding is :up {
-    pass_up_with(members, sires, slots, :up, edit rows, edit is_started)
+    pass_up_with(members, sires, slots, :up, edit rows, edit is_started, task)
   } else {
-    pass_up_with(members, sires, slots, :down, edit rows, edit is_started)
+    pass_up_with(members, sires, slots, :down, edit rows, edit is_started, task)
   }
 }
 
@@ -178,23 +260,80 @@ inline fn pass_up_with(
   rounding: Rounding,
   edit rows: [Row],
   edit is_started: [Bool],
+  task: ProofOnly<Task>,
 ) {
-  for at, slot in reverse slots {
-    if at >= look_ahead { prefetch(members, sires, rows, slots[at - look_ahead]) }
-    member = members[slot]
-    var shares = copy rows[slot]
-    is_started[slot] = false
-    for sire in reverse sires[Int(member.first_step)..member.end_step()] {
-      for lane in 0..lanes { shares[lane] = half(shares[lane], rounding) }
-      add(edit rows, edit is_started, sire, shares)
-    }
+  proved require task.is_given(members, sires, rounding) and task.can_go_up(slots)
+  proved require task.is_up_to(slots, slots.size, rows, is_started)
+  claim task.is_up_to(slots, 0, rows, is_started)
 
-    add(edit rows, edit is_started, member.foremother, shares)
+  for at, slot in reverse slots {
+    invariant task.is_up_to(slots, at, rows, is_started)
+
+    if at >= look_ahead { prefetch(members, sires, rows, slots[at - look_ahead]) }
+    spec before = rows
+    spec was_started = is_started
+    proof reaches_member(task, slots, at, rows, is_started)
+    hand_up(members, sires, slot, rounding, edit rows, edit is_started, task)
+    proof leaves_member(task, slots, at, before, was_started, rows, is_started)
   }
+}
+
+inline fn hand_up(
+  members: [Member],
+  sires: [Slot],
+  slot: Slot,
+  rounding: Rounding,
+  edit rows: [Row],
+  edit is_started: [Bool],
+  task: ProofOnly<Task>,
+) {
+  spec layout = task.ancestry
+  proved require task.is_given(members, sires, rounding)
+    and task.has_known_sources()
+    and 1 <= slot < members.size
+  proved require task.has_received(rows, is_started, slot, layout.end(slot))
+  proved require task.is_due(rows, is_started, slot)
+  claim task.has_shares(rows[slot], layout.member(slot))
+  claim task.has_received(rows, is_started, slot, layout.first(slot))
+  claim task.has_only_started_parents(slot, old rows, old is_started, rows, is_started)
+
+  member = members[slot]
+  if not is_started[slot] { rows[slot] = [0; lanes] }
+  var shares = copy rows[slot]
+  is_started[slot] = false
+  proof know_slot(layout, slot)
+  for at, sire in reverse sires[Int(member.first_step)..member.end_step()] {
+    invariant task.is_handing_up(rows, is_started, slot, layout.first(slot) + at, shares)
+    invariant task.has_only_started_parents(slot, old rows, old is_started, rows, is_started)
+
+    spec step = layout.first(slot) + at
+    proof step_is_older(layout, slot, step)
+    prove sire == layout.sire(step)
+    proof step_hands_up(task, slot, step)
+    shares = halves(shares, rounding)
+    add(edit rows, edit is_started, sire, shares)
+  }
+
+  add(edit rows, edit is_started, member.foremother, shares)
+}
+
+inline fn halves(row: Row, rounding: Rounding) -> Row {
+  claim every lane in 0..lanes { result[lane] == method.half(row[lane], rounding) }
+
+  var found: Row = [0; lanes]
+  for lane in 0..lanes { found[lane] = half(row[lane], rounding) }
+  found
 }
 
 // A stale row is taken for zeros, which spares a trip through memory to clear them all first.
 inline fn add(edit rows: [Row], edit is_started: [Bool], slot: Slot, shares: Row) {
+  proved require rows.size == is_started.size + 1 and is_zeros(rows[is_started.size])
+  claim slot < is_started.size and is_started == (old is_started).with_item_at(slot, true)
+  claim every other, row in rows { other == slot or row == (old rows)[other] }
+  claim every lane in 0..lanes {
+    rows[slot][lane] == amount(old rows, old is_started, slot, lane) + shares[lane]
+  }
+
   zeros = rows.size - 1
   total = rows[zeros - (zeros - Int(slot)) * Int(is_started[slot])]
   is_started[slot] = true
@@ -211,6 +350,8 @@ inline fn widened(row: Row) -> Sums {
 
 // Testing all the lanes at once keeps the row in vectors, which a guard on each lane doesn't.
 inline fn checked(sums: Sums) -> Row {
+  claim every lane in 0..lanes { result[lane] == sums[lane] }
+
   var is_too_large = false
   for lane in 0..lanes {
     invariant is_too_large or every earlier in 0..lane { sums[earlier] < 2 * one }
