@@ -2,6 +2,7 @@
 // trace only has numbers for members, and a target's kinship is worked out from those.
 import ./ancestry { Ancestry, Slot, Step }
 import ./pedigree { Animal, Parents, Pedigree }
+import ./routes { visits }
 
 // One animal on a target's line. Its step is 0 if it's left out of the ancestry.
 pub data Link { target: u32, sire: Slot, step: Step }
@@ -189,14 +190,17 @@ inline fn drop_finished(
 
 // Returns the members that the targets' kinship is worked out from.
 pub fn Lines.members(self) -> List<Slot> {
-  claim @only_needs(result)
+  claim @are_reached_by(@ancestry, result)
 
   sires = @links.map(link => link.sire)
   prove every at, link in @links { sires[at] == link.sire and sires.has(link.sire) }
   @foremothers + sires
 }
 
-pub spec fn Lines.only_needs(self, slots: [Slot]) -> Bool {
-  (every slot in @foremothers { slot == 0 or slots.has(slot) })
-    and every link in @links { link.sire == 0 or slots.has(link.sire) }
+pub spec fn Lines.are_reached_by(self, ancestry: Ancestry, slots: [Slot]) -> Bool {
+  identical(@ancestry, ancestry)
+    and (every slot in @foremothers { slot >= ancestry.members.size or visits(slots, slot) })
+    and every link in @links {
+      link.sire >= ancestry.members.size or visits(slots, link.sire)
+    }
 }

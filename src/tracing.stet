@@ -12,17 +12,20 @@
 // Each source has a lane of its own in a row of numbers, so one visit to an ancestor serves them
 // all. Lanes never mix, and a member's value depends only on its own ancestors and the source's. So
 // a pair gets the same bits whichever other animals are traced with it.
-part proofs/pass_up
+part proofs/pass_down, proofs/pass_up
 
 import cpu/simd512
 import ./ancestry {
-  Ancestry, Member, Slot, know_place, know_slot, know_step, parents_are_older, step_is_older,
+  Ancestry, Member, Slot, Step, generations_rise, know_generations, know_place, know_slot,
+  know_step, parents_are_older, step_is_older,
 }
 import ./fraction { Fraction, binary_places, one }
-import ./lines { Lines }
-import ./method { Rounding, descends, per_role }
+import ./halving { halves_evenly }
+import ./lines { Lines, ends_at, is_link }
+import ./method { Rounding, descends, per_role, spare_in_kinship, weighed }
+import ./pedigree { Animal, unknown }
 import ./routes { Route, is_rising, is_walk, visits, visits_parents }
-import ./variances { Variance, Variances }
+import ./variances { Variance, Variances, are_right_by_member, are_right_by_step, line_variance }
 
 pub const lanes = 16
 
@@ -39,7 +42,15 @@ type Sums = [Sum; lanes]
 // The rows are reused from one trace to the next. Those that are off its route hold stale numbers.
 // There's one for each member, and then one that's always zeros. Between traces, no member is
 // started.
-pub type Trace { rows: List<Row>, is_started: List<Bool>, rounding: Rounding = :down }
+pub type Trace {
+  rows: List<Row>,
+  is_started: List<Bool>,
+  rounding: Rounding = :down,
+
+  // What the last call of `run` was asked for, and the members that it came down through.
+  pub readonly task: ProofOnly<Task>,
+  pub readonly down: ProofOnly<List<Slot>> = proof_only([]),
+}
   claim @rows.size == @is_started.size + 1 and is_zeros(@rows[@is_started.size])
   claim every slot in 1..@is_started.size { not @is_started[slot] }
 
@@ -61,10 +72,34 @@ pub spec fn Task.has_known_sources(self) -> Bool {
   every source in @sources { 1 <= source < @ancestry.members.size }
 }
 
+pub spec fn Task.can_run(self, ancestry: Ancestry, variances: Variances) -> Bool {
+  identical(@ancestry, ancestry)
+    and @has_known_sources()
+    and every lane in 0..lanes { variances.are_right_for(ancestry, @source(lane)) }
+}
+
+// The row has each source's kinship with the animal, as the method finds it.
+pub spec fn Task.has_values(self, row: [u64], animal: Int) -> Bool {
+  row.size == lanes and every lane in 0..lanes { row[lane] == @value(lane, animal) }
+}
+
+pub spec fn Task.value(self, lane: Int, animal: Int) -> Int {
+  method.traced(@ancestry.pedigree, @source(lane), animal, @rounding)
+}
+
+pub spec fn Trace.has_done(self, task: Task, slots: [Slot]) -> Bool {
+  @rounding == task.rounding and every slot, row in @rows {
+    if slot < task.ancestry.members.size and visits(slots, slot) {
+      task.has_values(row, task.ancestry.member(slot))
+    }
+  }
+}
+
 pub fn Trace.new(ancestry: Ancestry) -> Trace {
   Trace {
     rows: List.filled(ancestry.members.size + 1, [0; lanes]),
     is_started: List.filled(ancestry.members.size, false),
+    task: proof_only(Task { ancestry, sources: [], rounding: :down }),
   }
 }
 
@@ -76,8 +111,14 @@ pub fn Trace.run(
   route: Route,
   rounding: Rounding,
 ) {
+  proved require task_of(route, rounding).can_run(ancestry, variances)
+  claim identical(@task, task_of(route, rounding))
+    and @down == route.down
+    and @has_done(@task, @down)
+
   @go_up(ancestry, route, rounding)
   @go_down(ancestry, route, variances)
+  (@task, @down) = (proof_only(task_of(route, rounding)), proof_only(route.down))
 }
 
 // Finds the share of each source's genes that comes from each of its ancestors.
@@ -85,10 +126,7 @@ fn Trace.go_up(edit self, ancestry: Ancestry, route: Route, rounding: Rounding) 
   require @is_started.size == ancestry.members.size
   spec task = task_of(route, rounding)
   proved require identical(route.ancestry, ancestry) and task.has_known_sources()
-  claim @rounding == rounding and @is_started.size == ancestry.members.size and is_zeros(@rows[0])
-  claim every slot in route.up {
-    slot < @rows.size and task.has_shares(@rows[slot], ancestry.member(slot))
-  }
+  claim @rounding == rounding and @has_gone_up(task, route.up)
 
   @rounding = rounding
   start_sources(route.sources, edit @rows, edit @is_started)
@@ -144,31 +182,61 @@ fn start_sources(sources: [Slot], edit rows: [Row], edit is_started: [Bool]) {
 
 // Turns the shares into kinship. `variances` has to cover the steps of the sources' ancestors.
 fn Trace.go_down(edit self, ancestry: Ancestry, route: Route, variances: Variances) {
+  spec task = task_of(route, old @rounding)
+  proved require task.can_run(ancestry, variances) and @has_gone_up(task, route.up)
+  claim @has_done(task, route.down)
+
   end = exact_end(ancestry, route.sources)
   exact = route.down.partition_point(slot => slot < end)
+  proof starts_down(task, route.up, route.down, self)
+  prove every at in 0..exact { task.is_exact(route.down[at]) } by {
+    unfold is_walk(ancestry, route.down)
+    prove ancestry.generation(route.down[at]) <= ancestry.generation(route.down[exact - 1])
+  }
+
   pass_down_exactly(
     ancestry.members,
     ancestry.sires,
     variances.by_member,
     route,
-    route.down[..exact],
+    exact,
     edit @rows,
+    proof_only(task),
   )
   pass_down(
     ancestry.members,
     ancestry.sires,
     variances.by_step,
     route,
-    route.down[exact..],
+    exact,
     @rounding,
     edit @rows,
+    proof_only(task),
   )
+  proof unfold task.is_down_to(route.up, route.down, route.down.size, @rows)
 }
 
 // Nothing is rounded for the members before this slot. A kinship needs one binary place for each
 // generation of the source and each of the member, less one.
 fn exact_end(ancestry: Ancestry, sources: [Slot]) -> Size {
-  generation = binary_places + 1 - ancestry.generation_of(sources.max() else 0)
+  proved require every source in sources { source < ancestry.members.size }
+  claim every slot in 1..result {
+    every source in sources {
+      ancestry.generation(source) + ancestry.generation(slot) - 1 <= binary_places
+    }
+  }
+
+  latest = sources.max() else 0
+  proof know_generations(ancestry)
+  prove every source in sources { ancestry.generation(source) <= ancestry.generation(latest) } by {
+    generations_rise(ancestry, source, latest)
+  }
+
+  prove every slot in 1..ancestry.members.size { ancestry.generation(slot) > 0 } by {
+    know_member(ancestry, slot)
+  }
+
+  generation = binary_places + 1 - ancestry.generation_of(latest)
   ancestry.generation_ends[generation.clamp(0, ancestry.generation_ends.size - 1)]
 }
 
@@ -181,21 +249,45 @@ pub fn Trace.find_pairs(
   targets: Lines,
   target_lanes: [Lane],
 ) -> List<Fraction> {
+  spec task = task_of(route, :down)
+  require target_lanes.size == targets.foremothers.size
+  proved require task.can_run(ancestry, variances) and targets.are_reached_by(ancestry, route.down)
+  claim result.size == target_lanes.size and every at, found in result {
+    found == method.kinship(
+      ancestry.pedigree,
+      task.source(target_lanes[at]),
+      Int(targets.targets()[at]),
+      :down,
+    )
+  }
+
   @go_up(ancestry, route, :down)
 
   // A ewe on a target's line may be its source's ancestor too. Her share is about to be
   // overwritten.
-  own_terms = targets.links.map(link => {
-    heir = ancestry.heirs[link.step]
-    if not route.goes_up_through(heir) { return u64(0) }
-    distance = ancestry.members[heir].end_step() - 1 - Int(link.step)
-    weigh(@rows[heir][target_lanes[link.target]] >> distance, variances.by_step[link.step], :down)
-  })
+  own_terms = targets.links.map(
+    link => @own_term(ancestry, variances, route, link.step, target_lanes[link.target])
+  )
+  prove every at, link in targets.links {
+    link.target < target_lanes.size
+      and task.is_own_term(target_lanes[link.target], link.step, own_terms[at])
+  }
 
   @go_down(ancestry, route, variances)
   var values =
     List<u64>.filled_by(target_lanes.size, at => @rows[targets.foremothers[at]][target_lanes[at]])
+  prove every target, value in values {
+    value == task.value(target_lanes[target], Int(targets.stages[targets.links.size][target]))
+  } by {
+    line_starts(task, self, route.down, targets, target)
+  }
+
   for at, link in reverse targets.links {
+    invariant every target, value in values {
+      value == task.value(target_lanes[target], Int(targets.stages[at][target]))
+    }
+
+    proof line_goes_on(task, self, route.down, targets, at)
     from_sire = @rows[link.sire][target_lanes[link.target]]
     values[link.target] = (values[link.target] + from_sire) / 2 + own_terms[at]
   }
@@ -203,12 +295,51 @@ pub fn Trace.find_pairs(
   values.map(at_most_one)
 }
 
+// Returns a step's share in the lane's source, weighed by its variance.
+inline fn Trace.own_term(
+  self,
+  ancestry: Ancestry,
+  variances: Variances,
+  route: Route,
+  step: Step,
+  lane: Lane,
+) -> u64 {
+  spec task = task_of(route, :down)
+  claim if task.can_run(ancestry, variances) and @has_gone_up(task, route.up) {
+    task.is_own_term(lane, step, result)
+  }
+
+  proof if task.can_run(ancestry, variances) { own_term_is(task, route.up, lane, step) }
+  heir = ancestry.heirs[step]
+  if not route.goes_up_through(heir) { return 0 }
+  distance = ancestry.members[heir].end_step() - 1 - Int(step)
+  weigh(halved(@rows[heir][lane], distance, :down), variances.by_step[step], :down)
+}
+
 // Returns each target's kinship with every source. They have to be among the ancestry's `ewes`,
 // so that no ewe on their lines is a source's ancestor.
 pub simd fn Trace.kinships(self, targets: Lines) -> List<Row> {
+  spec task = @task
+  spec down = @down
+  proved require task.has_known_sources()
+    and @has_done(task, down)
+    and targets.are_reached_by(task.ancestry, down)
+  proved require every ewe in targets.targets() { task.ancestry.leaves_at_member(Int(ewe)) }
+  claim result.size == targets.targets().size
+    and every at, row in result { task.has_values(row, Int(targets.targets()[at])) }
+
   var rows = targets.foremothers.map(foremother => @rows[foremother])
+  prove every target, row in rows {
+    task.has_values(row, Int(targets.stages[targets.links.size][target]))
+  } by {
+    line_starts(task, self, down, targets, target)
+  }
+
   for at, link in reverse targets.links {
+    invariant every target, row in rows { task.has_values(row, Int(targets.stages[at][target])) }
+
     if at >= look_ahead { @rows.prefetch(targets.links[at - look_ahead].sire) }
+    proof line_goes_on(task, self, down, targets, at)
     var sums = widened(rows[link.target])
     average_with(edit sums, @rows[link.sire], @rounding)
     rows[link.target] = checked(sums)
@@ -343,6 +474,8 @@ inline fn add(edit rows: [Row], edit is_started: [Bool], slot: Slot, shares: Row
 }
 
 inline fn widened(row: Row) -> Sums {
+  claim every lane in 0..lanes { result[lane] == row[lane] }
+
   var sums: Sums = [0; lanes]
   for lane in 0..lanes { sums[lane] = row[lane] }
   sums
@@ -366,6 +499,10 @@ inline fn checked(sums: Sums) -> Row {
 }
 
 inline fn average_with(edit sums: Sums, sire: Row, rounding: Rounding) {
+  claim every lane in 0..lanes {
+    sums[lane] == method.half((old sums)[lane] + sire[lane], rounding)
+  }
+
   for lane in 0..lanes { sums[lane] = half(sums[lane] + sire[lane], rounding) }
 }
 
@@ -375,25 +512,69 @@ simd fn pass_down_exactly(
   sires: [Slot],
   variances: [Variance],
   route: Route,
-  slots: [Slot],
+  count: Size,
   edit rows: [Row],
+  task: ProofOnly<Task>,
 ) {
+  proved require task.is_for(route)
+    and task.is_given(members, sires, task.rounding)
+    and task.can_weigh_lines(variances)
+  proved require count <= route.down.size and every at in 0..count { task.is_exact(route.down[at]) }
+  proved require task.is_down_to(route.up, route.down, 0, rows)
+  claim task.is_down_to(route.up, route.down, count, rows)
+
   simd512.enable()
+  slots = route.down[..count]
   for at, slot in slots {
+    invariant task.is_down_to(route.up, route.down, at, rows)
+
     if at + look_ahead < slots.size { prefetch(members, sires, rows, slots[at + look_ahead]) }
-    member = members[slot]
-    var sums = widened(rows[member.foremother])
-    for sire in sires[Int(member.first_step)..member.end_step()] {
-      average_with(edit sums, rows[sire], :down)
-    }
-
-    if route.goes_up_through(slot) {
-      (shares, variance) = (rows[slot], variances[slot])
-      for lane in 0..lanes { sums[lane] += weigh(shares[lane], variance, :down) }
-    }
-
-    rows[slot] = checked(sums)
+    spec before = rows
+    proof comes_down_to_member(task, route.up, route.down, at, rows)
+    rows[slot] =
+      checked(exact_sums(members, sires, variances, slot, route.goes_up_through(slot), rows, task))
+    proof goes_down_from_member(task, route.up, route.down, at, before, rows)
   }
+}
+
+inline fn exact_sums(
+  members: [Member],
+  sires: [Slot],
+  variances: [Variance],
+  slot: Slot,
+  has_shares: Bool,
+  rows: [Row],
+  task: ProofOnly<Task>,
+) -> Sums {
+  proved require task.is_given(members, sires, task.rounding) and task.can_weigh_lines(variances)
+  proved require task.is_ready(rows, slot, has_shares) and task.is_exact(slot)
+  claim task.has_values(result, task.ancestry.member(slot))
+
+  member = members[slot]
+  var sums = widened(rows[member.foremother])
+  for at, sire in sires[Int(member.first_step)..member.end_step()] {
+    invariant every lane in 0..lanes {
+      sums[lane] == task.inherited(lane, slot, member.first_step + at)
+    }
+
+    spec step = member.first_step + at
+    prove sire == task.ancestry.sire(step)
+    average_with(edit sums, rows[sire], :down)
+    prove every lane in 0..lanes { sums[lane] == task.inherited(lane, slot, step + 1) } by {
+      step_is_exact(task, lane, slot, step)
+    }
+  }
+
+  prove every lane in 0..lanes { task.is_weighed_at_once(lane, slot) } by {
+    line_is_exact(task, lane, slot)
+  }
+
+  if has_shares {
+    (shares, variance) = (rows[slot], variances[slot])
+    for lane in 0..lanes { sums[lane] += weigh(shares[lane], variance, :down) }
+  }
+
+  sums
 }
 
 // Each step gets the mean of its parents' kinship, and its own share weighed by its variance. The
@@ -403,15 +584,22 @@ simd fn pass_down(
   sires: [Slot],
   variances: [Variance],
   route: Route,
-  slots: [Slot],
+  start: Size,
   rounding: Rounding,
   edit rows: [Row],
+  task: ProofOnly<Task>,
 ) {
+  proved require task.is_for(route)
+    and task.is_given(members, sires, rounding)
+    and task.can_weigh_steps(variances)
+  proved require start <= route.down.size and task.is_down_to(route.up, route.down, start, rows)
+  claim task.is_down_to(route.up, route.down, route.down.size, rows)
+
   simd512.enable()
   if rounding is :up {
-    pass_down_with(members, sires, variances, route, slots, :up, edit rows)
+    pass_down_with(members, sires, variances, route, start, :up, edit rows, task)
   } else {
-    pass_down_with(members, sires, variances, route, slots, :down, edit rows)
+    pass_down_with(members, sires, variances, route, start, :down, edit rows, task)
   }
 }
 
@@ -420,32 +608,95 @@ inline fn pass_down_with(
   sires: [Slot],
   variances: [Variance],
   route: Route,
-  slots: [Slot],
+  start: Size,
   rounding: Rounding,
   edit rows: [Row],
+  task: ProofOnly<Task>,
 ) {
+  proved require task.is_for(route)
+    and task.is_given(members, sires, rounding)
+    and task.can_weigh_steps(variances)
+  proved require start <= route.down.size and task.is_down_to(route.up, route.down, start, rows)
+  claim task.is_down_to(route.up, route.down, route.down.size, rows)
+
+  slots = route.down[start..]
   for at, slot in slots {
+    invariant task.is_down_to(route.up, route.down, start + at, rows)
+
     if at + look_ahead < slots.size { prefetch(members, sires, rows, slots[at + look_ahead]) }
-    member = members[slot]
-    var sums = widened(rows[member.foremother])
-    if route.goes_up_through(slot) {
-      shares = rows[slot]
-      for step in Int(member.first_step)..member.end_step() {
-        (sire, variance) = (rows[sires[step]], variances[step])
-        distance: Distance = member.end_step() - 1 - step
-        for lane in 0..lanes {
-          own = weigh(halved(shares[lane], distance, rounding), variance, rounding)
-          sums[lane] = half(sums[lane] + sire[lane], rounding) + own
+    spec before = rows
+    proof comes_down_to_member(task, route.up, route.down, start + at, rows)
+    rows[slot] = checked(
+      rounded_sums(
+        members,
+        sires,
+        variances,
+        slot,
+        route.goes_up_through(slot),
+        rounding,
+        rows,
+        task,
+      )
+    )
+    proof goes_down_from_member(task, route.up, route.down, start + at, before, rows)
+  }
+}
+
+inline fn rounded_sums(
+  members: [Member],
+  sires: [Slot],
+  variances: [Variance],
+  slot: Slot,
+  has_shares: Bool,
+  rounding: Rounding,
+  rows: [Row],
+  task: ProofOnly<Task>,
+) -> Sums {
+  proved require task.is_given(members, sires, rounding) and task.can_weigh_steps(variances)
+  proved require task.is_ready(rows, slot, has_shares)
+  claim task.has_values(result, task.ancestry.member(slot))
+
+  member = members[slot]
+  var sums = widened(rows[member.foremother])
+  if has_shares {
+    shares = rows[slot]
+    for step in Int(member.first_step)..member.end_step() {
+      invariant task.has_values(sums, dam_of(task.ancestry, slot, step))
+
+      (sire, variance) = (rows[sires[step]], variances[step])
+      distance: Distance = member.end_step() - 1 - step
+      for lane in 0..lanes {
+        invariant every done in 0..lane {
+          sums[done] == task.value(done, task.ancestry.animal(step))
         }
-      }
-    } else {
-      for sire in sires[Int(member.first_step)..member.end_step()] {
-        average_with(edit sums, rows[sire], rounding)
+
+        invariant every later in lane..lanes {
+          sums[later] == task.value(later, dam_of(task.ancestry, slot, step))
+        }
+
+        proof value_of_step(task, lane, slot, step)
+        proof share_by_distance(task, lane, slot, step)
+        own = weigh(halved(shares[lane], distance, rounding), variance, rounding)
+        sums[lane] = half(sums[lane] + sire[lane], rounding) + own
       }
     }
+  } else {
+    for at, sire in sires[Int(member.first_step)..member.end_step()] {
+      invariant task.has_values(sums, dam_of(task.ancestry, slot, member.first_step + at))
 
-    rows[slot] = checked(sums)
+      spec step = member.first_step + at
+      prove sire == task.ancestry.sire(step)
+      average_with(edit sums, rows[sire], rounding)
+      prove every lane in 0..lanes {
+        sums[lane] == task.value(lane, task.ancestry.animal(step))
+      } by {
+        value_of_step(task, lane, slot, step)
+        share_by_distance(task, lane, slot, step)
+      }
+    }
   }
+
+  sums
 }
 
 // How many steps come between a ewe and the member that she leads to.
@@ -455,13 +706,27 @@ inline fn half(value: u64, rounding: Rounding) -> u64 {
   (if rounding is :up { value + 1 } else { value }) / 2
 }
 
-// This is the same as taking a half that many times, and rounding each.
+spec fn half_by_half(value: Int, times: Int, rounding: Rounding) -> Int {
+  claim if value == 0 { result == 0 }
+
+  if times <= 0 {
+    value
+  } else {
+    method.half(half_by_half(value, times - 1, rounding), rounding)
+  }
+}
+
 inline fn halved(value: Value, times: Distance, rounding: Rounding) -> Value {
+  claim result == half_by_half(value, times, rounding)
+
   (if rounding is :up { value + ((u64(1) << times) - 1) } else { value }) >> times
 }
 
 // Returns share * variance / one. Vectors can only multiply 32 bits by 32, so it goes by halves.
 inline fn weigh(share: Value, variance: Variance, rounding: Rounding) -> u64 {
+  claim result == weighed(share, variance, rounding)
+
+  proof unfold weighed(share, variance, rounding)
   (share_high, share_low) = (u32(share >> 32), u32(share & low_half))
   (variance_high, variance_low) = (u32(variance >> 32), u32(variance & low_half))
   bias: u64 = if rounding is :up { one - 1 } else { 0 }
