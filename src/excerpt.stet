@@ -1,6 +1,7 @@
 // Some animals and all of their ancestors, as a pedigree of their own. In a large flock they're a
 // small part of the whole, so work on them stays in the processor's cache.
 import ./animal_set { AnimalSet, Numbering }
+import ./method
 import ./pedigree { Animal, Pedigree, is_kept, unknown }
 
 pub type Excerpt {
@@ -20,6 +21,13 @@ pub spec fn Excerpt.is_from(self, whole: Pedigree) -> Bool {
     and every original in 0..whole.parents.size {
       if @has(original) { is_kept(@originals, @numbering, original) }
     }
+}
+
+pub proof fn Excerpt.has_ancestors(self, whole: Pedigree, animal: Int, ancestor: Int) {
+  require @is_from(whole), 0 <= animal < whole.parents.size, @has(animal)
+  claim if method.descends(whole, animal, ancestor) { @has(ancestor) }
+
+  method.part_has_ancestors(@pedigree, whole, @originals, @number(animal), ancestor)
 }
 
 pub fn Excerpt.new(whole: Pedigree, animals: [Animal]) -> Excerpt {

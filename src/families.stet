@@ -17,7 +17,7 @@ pub type Families {
   pub readonly fathers: ProofOnly<List<Size>>,  // This has the position of each family's sire.
 }
   claim are_listed(@pedigree, @sires, @fathers) and @dams.size == @fathers.size
-  claim every dam in @dams { Int(dam) < @pedigree.parents.size }
+  claim @dams.first() == unknown and every dam in @dams { Int(dam) < @pedigree.parents.size }
   claim @family_by_animal.size == @pedigree.parents.size
   claim every lamb, family in @family_by_animal { @is_family_of(family, lamb) }
 
@@ -162,7 +162,7 @@ fn place_lambs(
   }
 
   claim every family, dam in dams {
-    dam == (old dams)[family] or any parents in book { parents.dam == dam }
+    dam == (old dams)[family] or (family > 0 and any parents in book { parents.dam == dam })
   }
 
   var families = List<Family>.filled(book.size, 0), previous = Parents {}
@@ -185,7 +185,7 @@ fn place_lambs(
     }
 
     invariant every family, dam in dams {
-      dam == (old dams)[family] or any each in book { each.dam == dam }
+      dam == (old dams)[family] or (family > 0 and any each in book { each.dam == dam })
     }
 
     if not parents.are_known() { continue }

@@ -116,8 +116,7 @@ test "a large flock's inbreeding is the plain method's" {
 test "batches that are dealt out in turn give the same inbreeding" {
   pedigree = pedigree_of(sample_flocks.closed_breed(sample_flocks.large_breeds[0]))
   threads = each(1, 2, 64)
-  in_turn =
-    Kinship.by(pedigree, threads, (round, edit traces) => round.run_in_turn(edit traces, threads))
+  in_turn = Kinship.in_turn(pedigree, threads)
   expect in_turn.inbreeding == Kinship.new(pedigree).inbreeding
 }
 

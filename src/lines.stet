@@ -190,11 +190,19 @@ inline fn drop_finished(
 
 // Returns the members that the targets' kinship is worked out from.
 pub fn Lines.members(self) -> List<Slot> {
-  claim @are_reached_by(@ancestry, result)
+  claim result == @needs()
 
-  sires = @links.map(link => link.sire)
-  prove every at, link in @links { sires[at] == link.sire and sires.has(link.sire) }
-  @foremothers + sires
+  @foremothers + @links.map(link => link.sire)
+}
+
+pub spec fn Lines.needs(self) -> List<Slot> { @foremothers + @links.map(link => link.sire) }
+
+pub proof fn Lines.needs_are_enough(self, slots: [Slot]) {
+  require every slot in @needs() { slot >= @ancestry.members.size or visits(slots, slot) }
+  claim @are_reached_by(@ancestry, slots)
+
+  prove every at, slot in @foremothers { @needs()[at] == slot }
+  prove every at, link in @links { @needs()[@foremothers.size + at] == link.sire }
 }
 
 pub spec fn Lines.are_reached_by(self, ancestry: Ancestry, slots: [Slot]) -> Bool {

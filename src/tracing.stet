@@ -25,7 +25,7 @@ import ./lines { Lines, ends_at, is_link }
 import ./method { Rounding, descends, per_role, spare_in_kinship, weighed }
 import ./pedigree { Animal, unknown }
 import ./routes { Route, is_rising, is_walk, visits, visits_parents }
-import ./variances { Variance, Variances, are_right_by_member, are_right_by_step, line_variance }
+import ./variances { Variance, Variances, descends_from_parents, line_variance }
 
 pub const lanes = 16
 
@@ -59,10 +59,15 @@ spec fn is_zeros(row: Row) -> Bool {
 }
 
 // What one trace has to find.
-pub spec data Task { ancestry: Ancestry, sources: List<Slot>, rounding: Rounding }
+pub spec data Task {
+  ancestry: Ancestry,
+  variances: Variances,
+  sources: List<Slot>,
+  rounding: Rounding,
+}
 
-pub spec fn task_of(route: Route, rounding: Rounding) -> Task {
-  Task { ancestry: route.ancestry, sources: route.sources, rounding }
+pub spec fn task_of(route: Route, variances: Variances, rounding: Rounding) -> Task {
+  Task { ancestry: route.ancestry, variances, sources: route.sources, rounding }
 }
 
 // A lane that's not in use has the unknown parent.
@@ -72,15 +77,53 @@ pub spec fn Task.has_known_sources(self) -> Bool {
   every source in @sources { 1 <= source < @ancestry.members.size }
 }
 
-pub spec fn Task.can_run(self, ancestry: Ancestry, variances: Variances) -> Bool {
-  identical(@ancestry, ancestry)
-    and @has_known_sources()
-    and every lane in 0..lanes { variances.are_right_for(ancestry, @source(lane)) }
+pub spec fn Task.can_run(self, ancestry: Ancestry) -> Bool {
+  identical(@ancestry, ancestry) and @has_known_sources()
 }
 
 // The row has each source's kinship with the animal, as the method finds it.
 pub spec fn Task.has_values(self, row: [u64], animal: Int) -> Bool {
-  row.size == lanes and every lane in 0..lanes { row[lane] == @value(lane, animal) }
+  row.size == lanes and every lane in 0..lanes { @is_value(lane, animal, row[lane]) }
+}
+
+pub spec fn Task.is_value(self, lane: Int, animal: Int, found: Int) -> Bool {
+  not @is_sure(lane, animal) or found == @value(lane, animal)
+}
+
+// The variances are right for each ancestor that the animal shares with the lane's source.
+pub spec fn Task.is_sure(self, lane: Int, animal: Int) -> Bool {
+  opaque
+
+  decreases @ancestry.pedigree.generation(animal)
+
+  pedigree = @ancestry.pedigree
+  if not pedigree.has(animal) { return true }
+  @is_sure(lane, pedigree.sire(animal))
+    and @is_sure(lane, pedigree.dam(animal))
+    and (@variances.are_right_for(@ancestry, animal)
+      or not descends(pedigree, @source(lane), animal))
+}
+
+pub proof fn Task.makes_sure(self, lane: Int, target: Int, animal: Int) {
+  spec pedigree = @ancestry.pedigree
+
+  require animal == target or not pedigree.has(animal) or descends(pedigree, target, animal)
+  require every shared in 1..pedigree.parents.size {
+    if descends(pedigree, @source(lane), shared) and descends(pedigree, target, shared) {
+      @variances.are_right_for(@ancestry, shared)
+    }
+  }
+
+  decreases pedigree.generation(animal)
+
+  claim @is_sure(lane, animal)
+
+  unfold @is_sure(lane, animal)
+  if not pedigree.has(animal) { return }
+  unfold descends(pedigree, target, target)
+  descends_from_parents(pedigree, target, animal)
+  @makes_sure(lane, target, pedigree.sire(animal))
+  @makes_sure(lane, target, pedigree.dam(animal))
 }
 
 pub spec fn Task.value(self, lane: Int, animal: Int) -> Int {
@@ -99,7 +142,7 @@ pub fn Trace.new(ancestry: Ancestry) -> Trace {
   Trace {
     rows: List.filled(ancestry.members.size + 1, [0; lanes]),
     is_started: List.filled(ancestry.members.size, false),
-    task: proof_only(Task { ancestry, sources: [], rounding: :down }),
+    task: proof_only(Task { ancestry, variances: Variances.new(), sources: [], rounding: :down }),
   }
 }
 
@@ -111,20 +154,26 @@ pub fn Trace.run(
   route: Route,
   rounding: Rounding,
 ) {
-  proved require task_of(route, rounding).can_run(ancestry, variances)
-  claim identical(@task, task_of(route, rounding))
+  proved require task_of(route, variances, rounding).can_run(ancestry)
+  claim identical(@task, task_of(route, variances, rounding))
     and @down == route.down
     and @has_done(@task, @down)
 
-  @go_up(ancestry, route, rounding)
+  @go_up(ancestry, route, rounding, proof_only(variances))
   @go_down(ancestry, route, variances)
-  (@task, @down) = (proof_only(task_of(route, rounding)), proof_only(route.down))
+  (@task, @down) = (proof_only(task_of(route, variances, rounding)), proof_only(route.down))
 }
 
 // Finds the share of each source's genes that comes from each of its ancestors.
-fn Trace.go_up(edit self, ancestry: Ancestry, route: Route, rounding: Rounding) {
+fn Trace.go_up(
+  edit self,
+  ancestry: Ancestry,
+  route: Route,
+  rounding: Rounding,
+  variances: ProofOnly<Variances>,
+) {
   require @is_started.size == ancestry.members.size
-  spec task = task_of(route, rounding)
+  spec task = task_of(route, variances, rounding)
   proved require identical(route.ancestry, ancestry) and task.has_known_sources()
   claim @rounding == rounding and @has_gone_up(task, route.up)
 
@@ -182,10 +231,11 @@ fn start_sources(sources: [Slot], edit rows: [Row], edit is_started: [Bool]) {
 
 // Turns the shares into kinship. `variances` has to cover the steps of the sources' ancestors.
 fn Trace.go_down(edit self, ancestry: Ancestry, route: Route, variances: Variances) {
-  spec task = task_of(route, old @rounding)
-  proved require task.can_run(ancestry, variances) and @has_gone_up(task, route.up)
+  spec task = task_of(route, variances, old @rounding)
+  proved require task.can_run(ancestry) and @has_gone_up(task, route.up)
   claim @has_done(task, route.down)
 
+  proof know_slot(ancestry, 0)
   end = exact_end(ancestry, route.sources)
   exact = route.down.partition_point(slot => slot < end)
   proof starts_down(task, route.up, route.down, self)
@@ -249,19 +299,16 @@ pub fn Trace.find_pairs(
   targets: Lines,
   target_lanes: [Lane],
 ) -> List<Fraction> {
-  spec task = task_of(route, :down)
+  spec task = task_of(route, variances, :down)
   require target_lanes.size == targets.foremothers.size
-  proved require task.can_run(ancestry, variances) and targets.are_reached_by(ancestry, route.down)
+  proved require task.can_run(ancestry) and targets.are_reached_by(ancestry, route.down)
   claim result.size == target_lanes.size and every at, found in result {
-    found == method.kinship(
-      ancestry.pedigree,
-      task.source(target_lanes[at]),
-      Int(targets.targets()[at]),
-      :down,
-    )
+    (lane, target) = (target_lanes[at], Int(targets.targets()[at]))
+    not task.is_sure(lane, target)
+      or found == method.kinship(ancestry.pedigree, task.source(lane), target, :down)
   }
 
-  @go_up(ancestry, route, :down)
+  @go_up(ancestry, route, :down, proof_only(variances))
 
   // A ewe on a target's line may be its source's ancestor too. Her share is about to be
   // overwritten.
@@ -277,14 +324,14 @@ pub fn Trace.find_pairs(
   var values =
     List<u64>.filled_by(target_lanes.size, at => @rows[targets.foremothers[at]][target_lanes[at]])
   prove every target, value in values {
-    value == task.value(target_lanes[target], Int(targets.stages[targets.links.size][target]))
+    task.is_value(target_lanes[target], Int(targets.stages[targets.links.size][target]), value)
   } by {
     line_starts(task, self, route.down, targets, target)
   }
 
   for at, link in reverse targets.links {
     invariant every target, value in values {
-      value == task.value(target_lanes[target], Int(targets.stages[at][target]))
+      task.is_value(target_lanes[target], Int(targets.stages[at][target]), value)
     }
 
     proof line_goes_on(task, self, route.down, targets, at)
@@ -304,12 +351,13 @@ inline fn Trace.own_term(
   step: Step,
   lane: Lane,
 ) -> u64 {
-  spec task = task_of(route, :down)
-  claim if task.can_run(ancestry, variances) and @has_gone_up(task, route.up) {
+  spec task = task_of(route, variances, :down)
+  claim if task.can_run(ancestry) and @has_gone_up(task, route.up) {
     task.is_own_term(lane, step, result)
   }
 
-  proof if task.can_run(ancestry, variances) { own_term_is(task, route.up, lane, step) }
+  proof if task.can_run(ancestry) { own_term_is(task, route.up, lane, step) }
+  proof know_slot(ancestry, 0)
   heir = ancestry.heirs[step]
   if not route.goes_up_through(heir) { return 0 }
   distance = ancestry.members[heir].end_step() - 1 - Int(step)
@@ -518,7 +566,7 @@ simd fn pass_down_exactly(
 ) {
   proved require task.is_for(route)
     and task.is_given(members, sires, task.rounding)
-    and task.can_weigh_lines(variances)
+    and variances == task.variances.by_member
   proved require count <= route.down.size and every at in 0..count { task.is_exact(route.down[at]) }
   proved require task.is_down_to(route.up, route.down, 0, rows)
   claim task.is_down_to(route.up, route.down, count, rows)
@@ -546,7 +594,8 @@ inline fn exact_sums(
   rows: [Row],
   task: ProofOnly<Task>,
 ) -> Sums {
-  proved require task.is_given(members, sires, task.rounding) and task.can_weigh_lines(variances)
+  proved require task.is_given(members, sires, task.rounding)
+    and variances == task.variances.by_member
   proved require task.is_ready(rows, slot, has_shares) and task.is_exact(slot)
   claim task.has_values(result, task.ancestry.member(slot))
 
@@ -554,14 +603,15 @@ inline fn exact_sums(
   var sums = widened(rows[member.foremother])
   for at, sire in sires[Int(member.first_step)..member.end_step()] {
     invariant every lane in 0..lanes {
-      sums[lane] == task.inherited(lane, slot, member.first_step + at)
+      task.is_inherited(lane, slot, member.first_step + at, sums[lane])
     }
 
     spec step = member.first_step + at
     prove sire == task.ancestry.sire(step)
     average_with(edit sums, rows[sire], :down)
-    prove every lane in 0..lanes { sums[lane] == task.inherited(lane, slot, step + 1) } by {
+    prove every lane in 0..lanes { task.is_inherited(lane, slot, step + 1, sums[lane]) } by {
       step_is_exact(task, lane, slot, step)
+      value_of_step(task, lane, slot, step)
     }
   }
 
@@ -591,7 +641,7 @@ simd fn pass_down(
 ) {
   proved require task.is_for(route)
     and task.is_given(members, sires, rounding)
-    and task.can_weigh_steps(variances)
+    and variances == task.variances.by_step
   proved require start <= route.down.size and task.is_down_to(route.up, route.down, start, rows)
   claim task.is_down_to(route.up, route.down, route.down.size, rows)
 
@@ -615,7 +665,7 @@ inline fn pass_down_with(
 ) {
   proved require task.is_for(route)
     and task.is_given(members, sires, rounding)
-    and task.can_weigh_steps(variances)
+    and variances == task.variances.by_step
   proved require start <= route.down.size and task.is_down_to(route.up, route.down, start, rows)
   claim task.is_down_to(route.up, route.down, route.down.size, rows)
 
@@ -652,7 +702,7 @@ inline fn rounded_sums(
   rows: [Row],
   task: ProofOnly<Task>,
 ) -> Sums {
-  proved require task.is_given(members, sires, rounding) and task.can_weigh_steps(variances)
+  proved require task.is_given(members, sires, rounding) and variances == task.variances.by_step
   proved require task.is_ready(rows, slot, has_shares)
   claim task.has_values(result, task.ancestry.member(slot))
 
@@ -667,11 +717,11 @@ inline fn rounded_sums(
       distance: Distance = member.end_step() - 1 - step
       for lane in 0..lanes {
         invariant every done in 0..lane {
-          sums[done] == task.value(done, task.ancestry.animal(step))
+          task.is_value(done, task.ancestry.animal(step), sums[done])
         }
 
         invariant every later in lane..lanes {
-          sums[later] == task.value(later, dam_of(task.ancestry, slot, step))
+          task.is_value(later, dam_of(task.ancestry, slot, step), sums[later])
         }
 
         proof value_of_step(task, lane, slot, step)
@@ -688,7 +738,7 @@ inline fn rounded_sums(
       prove sire == task.ancestry.sire(step)
       average_with(edit sums, rows[sire], rounding)
       prove every lane in 0..lanes {
-        sums[lane] == task.value(lane, task.ancestry.animal(step))
+        task.is_value(lane, task.ancestry.animal(step), sums[lane])
       } by {
         value_of_step(task, lane, slot, step)
         share_by_distance(task, lane, slot, step)

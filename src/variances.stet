@@ -26,6 +26,10 @@ pub spec fn Variances.are_right_for(self, ancestry: Ancestry, source: Int) -> Bo
     and are_right_by_member(ancestry, @by_member, source)
 }
 
+pub spec fn Variances.are_right(self, ancestry: Ancestry) -> Bool {
+  every source in 0..ancestry.pedigree.parents.size { @are_right_for(ancestry, source) }
+}
+
 pub spec fn are_right_by_step(ancestry: Ancestry, by_step: [Variance], source: Int) -> Bool {
   every step, own in by_step {
     if descends(ancestry.pedigree, source, ancestry.animal(step)) {
@@ -204,7 +208,7 @@ spec fn has_parents_too(pedigree: Pedigree, source: Int, lamb: Int) -> Bool {
       and (dam == 0 or descends(pedigree, source, dam)))
 }
 
-proof fn descends_from_parents(pedigree: Pedigree, source: Int, lamb: Int) {
+pub proof fn descends_from_parents(pedigree: Pedigree, source: Int, lamb: Int) {
   claim has_parents_too(pedigree, source, lamb)
 
   if pedigree.sire(lamb) != 0 {

@@ -48,6 +48,19 @@ proof fn only_ancestors_receive(
   }
 }
 
+pub proof fn unknown_has_no_kin(pedigree: Pedigree, animal: Int, rounding: Rounding) {
+  decreases pedigree.generation(animal)
+  claim traced(pedigree, 0, animal, rounding) == 0 and traced(pedigree, animal, 0, rounding) == 0
+  claim share(pedigree, 0, animal, rounding) == 0
+
+  unfold traced(pedigree, 0, animal, rounding)
+  only_ancestors_share(pedigree, 0, animal, rounding)
+  if pedigree.has(animal) {
+    unknown_has_no_kin(pedigree, pedigree.sire(animal), rounding)
+    unknown_has_no_kin(pedigree, pedigree.dam(animal), rounding)
+  }
+}
+
 // A share needs one place for each generation between the animal and the source.
 pub spec fn spare_in_share(pedigree: Pedigree, source: Int, animal: Int) -> Int {
   binary_places - pedigree.generation(source) + pedigree.generation(animal)

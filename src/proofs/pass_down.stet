@@ -11,14 +11,6 @@ spec fn Task.is_for(self, route: Route) -> Bool {
   identical(route.ancestry, @ancestry) and @can_go_up(route.up)
 }
 
-spec fn Task.can_weigh_steps(self, by_step: [Variance]) -> Bool {
-  every lane in 0..lanes { are_right_by_step(@ancestry, by_step, @source(lane)) }
-}
-
-spec fn Task.can_weigh_lines(self, by_member: [Variance]) -> Bool {
-  every lane in 0..lanes { are_right_by_member(@ancestry, by_member, @source(lane)) }
-}
-
 spec fn Task.is_exact(self, slot: Int) -> Bool {
   every source in @sources {
     @ancestry.generation(source) + @ancestry.generation(slot) - 1 <= binary_places
@@ -153,6 +145,27 @@ spec fn Task.own_term(self, lane: Int, animal: Int) -> Int {
   weighed(@share(lane, animal), method.variance(@ancestry.pedigree, animal), @rounding)
 }
 
+spec fn Task.can_weigh(self, lane: Int, animal: Int) -> Bool {
+  pedigree = @ancestry.pedigree
+  not descends(pedigree, @source(lane), animal)
+    or (descends(pedigree, animal, animal) and @variances.are_right_for(@ancestry, animal))
+}
+
+spec fn Task.is_sure_of_parts(self, lane: Int, animal: Int) -> Bool {
+  pedigree = @ancestry.pedigree
+  @is_sure(lane, pedigree.sire(animal))
+    and @is_sure(lane, pedigree.dam(animal))
+    and @can_weigh(lane, animal)
+}
+
+proof fn know_sure(task: Task, lane: Int, animal: Int) {
+  require task.ancestry.pedigree.has(animal)
+  claim if task.is_sure(lane, animal) { task.is_sure_of_parts(lane, animal) }
+
+  unfold task.is_sure(lane, animal)
+  unfold descends(task.ancestry.pedigree, animal, animal)
+}
+
 proof fn value_of_step(task: Task, lane: Int, heir: Int, step: Int) {
   spec layout = task.ancestry
   spec parents = task.value(lane, dam_of(layout, heir, step))
@@ -162,8 +175,13 @@ proof fn value_of_step(task: Task, lane: Int, heir: Int, step: Int) {
 
   claim task.value(lane, layout.animal(step))
     == method.half(parents, task.rounding) + task.own_term(lane, layout.animal(step))
+  claim layout.is_sound_step(step) and layout.heir(step) == heir
+  claim if task.is_sure(lane, layout.animal(step)) {
+    task.is_sure_of_parts(lane, layout.animal(step))
+  }
 
   step_is_older(layout, heir, step)
+  know_sure(task, lane, layout.animal(step))
   unfold method.traced(layout.pedigree, task.source(lane), layout.animal(step), task.rounding)
 }
 
@@ -177,6 +195,10 @@ spec fn Task.line_term(self, lane: Int, heir: Int, end: Int) -> Int {
 // The rest of that kinship, which comes from the foremother and the sires.
 spec fn Task.inherited(self, lane: Int, heir: Int, end: Int) -> Int {
   @value(lane, dam_of(@ancestry, heir, end)) - @line_term(lane, heir, end)
+}
+
+spec fn Task.is_inherited(self, lane: Int, heir: Int, end: Int, found: Int) -> Bool {
+  not @is_sure(lane, dam_of(@ancestry, heir, end)) or found == @inherited(lane, heir, end)
 }
 
 proof fn places_of_line_variance(layout: Ancestry, heir: Int, step: Int) {
@@ -234,23 +256,6 @@ proof fn line_term_grows(task: Task, lane: Int, heir: Int, step: Int) {
   prove above == 4 * (above / 4)
 }
 
-// A lane that's not in use holds zeros.
-proof fn unknown_source_has_no_kin(task: Task, lane: Int, animal: Int) {
-  spec pedigree = task.ancestry.pedigree
-
-  require task.source(lane) == 0
-  decreases pedigree.generation(animal)
-
-  claim task.value(lane, animal) == 0 and task.share(lane, animal) == 0
-
-  unfold method.traced(pedigree, 0, animal, task.rounding)
-  method.only_ancestors_share(pedigree, 0, animal, task.rounding)
-  if pedigree.has(animal) {
-    unknown_source_has_no_kin(task, lane, pedigree.sire(animal))
-    unknown_source_has_no_kin(task, lane, pedigree.dam(animal))
-  }
-}
-
 proof fn step_is_exact(task: Task, lane: Int, heir: Int, step: Int) {
   spec layout = task.ancestry
   spec sire = layout.member(layout.sire(step))
@@ -265,9 +270,9 @@ proof fn step_is_exact(task: Task, lane: Int, heir: Int, step: Int) {
 
   (animal, dam) = (layout.animal(step), dam_of(layout, heir, step))
   if task.source(lane) == 0 {
-    unknown_source_has_no_kin(task, lane, animal)
-    unknown_source_has_no_kin(task, lane, sire)
-    unknown_source_has_no_kin(task, lane, dam)
+    method.unknown_has_no_kin(layout.pedigree, animal, task.rounding)
+    method.unknown_has_no_kin(layout.pedigree, sire, task.rounding)
+    method.unknown_has_no_kin(layout.pedigree, dam, task.rounding)
     return
   }
 
@@ -292,6 +297,7 @@ spec fn Task.is_weighed_at_once(self, lane: Int, heir: Int) -> Bool {
   @line_term(lane, heir, end)
       == weighed(share, line_variance(@ancestry, @ancestry.first(heir), end), :down)
     and (share == 0 or descends(@ancestry.pedigree, @source(lane), member))
+    and (@can_weigh(lane, member) or not @is_sure(lane, member))
 }
 
 proof fn line_is_exact(task: Task, lane: Int, heir: Int) {
@@ -302,6 +308,8 @@ proof fn line_is_exact(task: Task, lane: Int, heir: Int) {
   (member, weight) =
     (layout.member(heir), line_variance(layout, layout.first(heir), layout.end(heir)))
   method.only_ancestors_share(layout.pedigree, task.source(lane), member, task.rounding)
+  know_member(layout, heir)
+  know_sure(task, lane, member)
   if task.share(lane, member) == 0 { return }
   know_member(layout, 0)
   places_of_line_variance(layout, heir, layout.end(heir) - 1)
@@ -311,8 +319,9 @@ proof fn line_is_exact(task: Task, lane: Int, heir: Int) {
 
 // Every animal that's left out has step 0, and no share.
 spec fn Task.is_own_term(self, lane: Int, step: Int, term: Int) -> Bool {
-  step >= @ancestry.step_count()
-    or term == if step == 0 { 0 } else { @own_term(lane, @ancestry.animal(step)) }
+  animal = @ancestry.animal(step)
+  if step == 0 { return term == 0 }
+  step >= @ancestry.step_count() or not @can_weigh(lane, animal) or term == @own_term(lane, animal)
 }
 
 proof fn own_term_is(task: Task, up: [Slot], lane: Int, step: Int) {
@@ -376,11 +385,15 @@ proof fn line_goes_on(task: Task, trace: Trace, down: [Slot], lines: Lines, at: 
   prove every lane in 0..lanes { task.follows_parents(lane, animal, link.step) } by {
     unfold method.traced(pedigree, task.source(lane), animal, task.rounding)
     only_the_way_up_shares(task, [], lane, animal)
+    know_sure(task, lane, animal)
   }
 }
 
 spec fn Task.follows_parents(self, lane: Int, animal: Int, step: Int) -> Bool {
   parents =
     @value(lane, @ancestry.pedigree.dam(animal)) + @value(lane, @ancestry.pedigree.sire(animal))
-  @is_own_term(lane, step, @value(lane, animal) - method.half(parents, @rounding))
+  own = if step == 0 { 0 } else { @own_term(lane, animal) }
+  @value(lane, animal) == method.half(parents, @rounding) + own
+    and (step == 0 or @ancestry.animal(step) == animal)
+    and (@is_sure_of_parts(lane, animal) or not @is_sure(lane, animal))
 }
