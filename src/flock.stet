@@ -20,6 +20,16 @@ pub type Flock {
   pub readonly row_count: Size,
   pub readonly pedigree: Pedigree,
 }
+  // Every sire is a ram, and every dam is a ewe.
+  claim every parents in @pedigree.parents[1..] { have_right_sexes(@sheep, parents) }
+
+spec fn have_right_sexes(sheep: [Sheep], parents: Parents) -> Bool {
+  has_sex(sheep, parents.sire, :ram) and has_sex(sheep, parents.dam, :ewe)
+}
+
+spec fn has_sex(sheep: [Sheep], parent: Animal, sex: Sex) -> Bool {
+  parent == unknown or (sheep.get(Int(parent) - 1) is some(found) and found.sex == sex)
+}
 
 pub data Rejected { message: Text }
 
@@ -162,11 +172,17 @@ fn check_count(animals: Size) {
 
 // A parent whose sex isn't recorded gets it from its role.
 fn settle_sexes(edit sheep: [Sheep], book: [Parents], names: Names) {
+  claim if succeeds {
+    every parents in book { have_right_sexes(sheep, parents) }
+  }
+
   first_unsettled = parallel.find_where(book, parents => {
     not (is_settled(sheep, parents.sire, :ram) and is_settled(sheep, parents.dam, :ewe))
   })
 
   for lamb in (first_unsettled else book.size)..book.size {
+    invariant every earlier in 0..lamb { have_right_sexes(sheep, book[earlier]) }
+
     settle_sex(edit sheep, book[lamb].sire, :ram, lamb, names)
     settle_sex(edit sheep, book[lamb].dam, :ewe, lamb, names)
   }

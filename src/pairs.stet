@@ -6,7 +6,8 @@
 import ./flock { Flock }
 import ./fraction { Fraction }
 import ./kinship
-import ./pedigree { Entry, animal_at }
+import ./method
+import ./pedigree { Animal, Entry, animal_at }
 import ./rounds { Threads }
 
 pub fn kinship_between(
@@ -15,8 +16,25 @@ pub fn kinship_between(
   second: Entry,
   threads: Threads = 1,
 ) -> Fraction {
+  spec pair = direction(flock, first, second)
+  claim result == method.kinship(flock.pedigree, pair.0 + 1, pair.1 + 1, :down)
+
+  // A lamb's inbreeding is the kinship that's shown for its parents.
+  claim every lamb in 1..flock.pedigree.parents.size {
+    if is_lamb_of(flock, lamb, first, second) or is_lamb_of(flock, lamb, second, first) {
+      result == method.inbreeding(flock.pedigree, lamb)
+    }
+  } by {
+    prove flock.pedigree.parents[1..][lamb - 1] == flock.pedigree.parents_of(Animal(lamb))
+    unfold method.inbreeding(flock.pedigree, lamb)
+  }
+
   (source, target) = direction(flock, first, second)
   kinship.trace_pair(flock.pedigree, animal_at(source), animal_at(target), threads)
+}
+
+spec fn is_lamb_of(flock: Flock, lamb: Int, ram: Entry, ewe: Entry) -> Bool {
+  flock.pedigree.sire(lamb) == ram + 1 and flock.pedigree.dam(lamb) == ewe + 1
 }
 
 pub proof fn is_the_same_both_ways(flock: Flock, first: Entry, second: Entry, threads: Threads) {
