@@ -1,0 +1,168 @@
+// Which rams a ewe has to be offered, and in what order. Claims hold `matings.rank` to this.
+import ./accuracy
+import ./definition { scale, true_kinship }
+import ./method
+import ./pedigree { Entry, Pedigree }
+import ./shortlist { Mating }
+
+// One ewe's kinship with each of the rams, and its upper bound.
+pub spec data Choice {
+  rams: List<Entry>,
+  kinships: List<Int>,
+  bounds: List<Int>,
+  limit: Int,
+  top: Int,
+}
+
+pub spec fn choice_for(
+  pedigree: Pedigree,
+  ewe: Entry,
+  rams: [Entry],
+  limit: Int,
+  top: Int,
+) -> Choice {
+  kinships = rams.map(ram => method.kinship(pedigree, ram + 1, ewe + 1, :down))
+  bounds = rams.map(ram => method.kinship(pedigree, ram + 1, ewe + 1, :up))
+  Choice { rams, kinships, bounds, limit, top }
+}
+
+pub spec fn Choice.position(self, mating: Mating) -> Int {
+  opaque
+
+  claim 0 <= result <= @rams.size
+    and if result < @rams.size { @rams[result] == mating.ram } else { not @rams.has(mating.ram) }
+
+  @rams.find(mating.ram) else @rams.size
+}
+
+pub spec fn Choice.kinship(self, position: Int) -> Int { @kinships.get(position) else 0 }
+
+pub spec fn Choice.bound(self, position: Int) -> Int { @bounds.get(position) else 0 }
+
+pub spec fn Choice.allows(self, position: Int) -> Bool {
+  position < @rams.size and @bound(position) <= @limit
+}
+
+// Of two rams with the same kinship, the one that's listed first wins.
+pub spec fn Choice.prefers(self, first: Int, second: Int) -> Bool {
+  @kinship(first) < @kinship(second) or (@kinship(first) == @kinship(second) and first < second)
+}
+
+// These are the `top` least related rams that are allowed, or all of them if there are fewer.
+pub spec fn Choice.is_answer(self, matings: [Mating]) -> Bool {
+  @is_ranked(matings) and every position in 0..@rams.size {
+    if @allows(position) { @has_or_beats(matings, position) }
+  }
+}
+
+pub spec fn Choice.is_ranked(self, matings: [Mating]) -> Bool {
+  matings.size <= @top and every rank, mating in matings {
+    position = @position(mating)
+    @allows(position)
+      and mating.kinship == @kinship(position)
+      and every higher in 0..rank { @prefers(@position(matings[higher]), position) }
+  }
+}
+
+pub spec fn Choice.has_or_beats(self, matings: [Mating], position: Int) -> Bool {
+  @beats(matings, position) or any mating in matings { @position(mating) == position }
+}
+
+pub spec fn Choice.beats(self, matings: [Mating], position: Int) -> Bool {
+  matings.size == @top and every mating in matings { @prefers(@position(mating), position) }
+}
+
+// There's only one answer, so neither the threads nor the way that it's found can change it.
+pub proof fn answer_is_unique(choice: Choice, first: [Mating], second: [Mating]) {
+  require choice.is_answer(first), choice.is_answer(second)
+  claim first == second
+
+  answers_agree(choice, first, second, max(first.size, second.size))
+  prove first.get(first.size) == second.get(first.size)
+    and first.get(second.size) == second.get(second.size)
+}
+
+proof fn answers_agree(choice: Choice, first: [Mating], second: [Mating], count: Int) {
+  require choice.is_answer(first), choice.is_answer(second)
+  decreases count
+  claim every rank in 0..count { first.get(rank) == second.get(rank) }
+
+  if count <= 0 { return }
+  answers_agree(choice, first, second, count - 1)
+  is_no_worse(choice, first, second, count - 1)
+  is_no_worse(choice, second, first, count - 1)
+}
+
+proof fn is_no_worse(choice: Choice, first: [Mating], second: [Mating], rank: Int) {
+  require choice.is_answer(first), choice.is_answer(second), rank >= 0
+  require every higher in 0..rank { first.get(higher) == second.get(higher) }
+  claim if rank < second.size {
+    rank < first.size
+      and not choice.prefers(choice.position(second[rank]), choice.position(first[rank]))
+  }
+
+  if rank >= second.size { return }
+  prove choice.has_or_beats(first, choice.position(second[rank]))
+  prove every higher in 0..min(rank, first.size) { first[higher] == second[higher] }
+}
+
+// Rounding never lets through a mating whose true kinship is above the limit.
+pub proof fn none_is_truly_above(
+  pedigree: Pedigree,
+  ewe: Entry,
+  rams: [Entry],
+  limit: Int,
+  top: Int,
+  matings: [Mating],
+) {
+  require choice_for(pedigree, ewe, rams, limit, top).is_answer(matings)
+  claim every mating in matings {
+    true_kinship(pedigree, mating.ram + 1, ewe + 1) <= limit * scale(pedigree)
+  } by {
+    accuracy.rounding_up_is_a_bound(pedigree, mating.ram + 1, ewe + 1)
+    mul_monotonic(method.kinship(pedigree, mating.ram + 1, ewe + 1, :up), limit, scale(pedigree))
+  }
+}
+
+// Within 30 generations, a ram that's truly within the limit is only left out for `top` others that
+// are truly no more related.
+pub proof fn none_is_wrongly_left_out(
+  pedigree: Pedigree,
+  ewe: Entry,
+  rams: [Entry],
+  limit: Int,
+  top: Int,
+  matings: [Mating],
+  position: Size,
+) {
+  spec ram = rams[position]
+  spec his = true_kinship(pedigree, ram + 1, ewe + 1)
+
+  require choice_for(pedigree, ewe, rams, limit, top).is_answer(matings), position < rams.size
+  require pedigree.generation_count <= 30, his <= limit * scale(pedigree)
+
+  claim (any mating in matings { mating.ram == ram })
+    or (matings.size == top
+      and every mating in matings { true_kinship(pedigree, mating.ram + 1, ewe + 1) <= his })
+
+  choice = choice_for(pedigree, ewe, rams, limit, top)
+  accuracy.is_exact(pedigree, ram + 1, ewe + 1, :up)
+  accuracy.is_exact(pedigree, ram + 1, ewe + 1, :down)
+  if choice.bound(position) > limit {
+    mul_monotonic(limit + 1, choice.bound(position), scale(pedigree))
+  }
+
+  prove choice.has_or_beats(matings, position)
+  prove every mating in matings {
+    if choice.prefers(choice.position(mating), position) {
+      true_kinship(pedigree, mating.ram + 1, ewe + 1) <= his
+    }
+  } by {
+    accuracy.is_exact(pedigree, mating.ram + 1, ewe + 1, :down)
+    mul_monotonic(
+      method.kinship(pedigree, mating.ram + 1, ewe + 1, :down),
+      choice.kinship(position),
+      scale(pedigree),
+    )
+  }
+}
