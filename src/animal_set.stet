@@ -1,6 +1,7 @@
 // A set of animals, with one bit for each animal in the pedigree.
 part proofs/animal_set
 
+import ./bit_facts { bits_below, counts_bit, lowest_bit }
 import ./pedigree { Animal }
 
 pub type AnimalSet { words: List<u64> }

@@ -2,21 +2,26 @@
 //
 // Each thread traces a batch of rams to all of the ewes, and picks out the promising matings. Those
 // are then offered to each ewe's shortlist, and the traces are reused for the next round.
+part proofs/matings
+
 import parallel
 import ./accuracy
-import ./ancestry { Ancestry, Slot }
+import ./ancestry { Ancestry, Slot, know_slot, know_step }
+import ./definition { scale, true_kinship }
 import ./excerpt { Excerpt }
 import ./flock { Flock }
 import ./fraction { Fraction }
 import ./gaps { Gaps }
 import ./kinship { Kinship }
 import ./lines { Lines }
-import ./offers { Offers, Rules }
+import ./method
+import ./offers { InDoubt, Offers, Rules, is_best_so_far }
 import ./pedigree { Animal, Entry, Pedigree, animal_at }
-import ./rounds { Threads }
-import ./routes { Ends, Routes }
+import ./ranking { Choice, choice_for }
+import ./rounds { Threads, own_results_come_back }
+import ./routes { Ends, Routes, visits }
 import ./shortlist { Capacity, Mating, Shortlist }
-import ./tracing { Trace, lanes }
+import ./tracing { Row, Task, Trace, lanes }
 import ./variances { Variances }
 
 pub data Advice { ewe: Entry, shortlist: Shortlist }
@@ -38,6 +43,7 @@ pub fn available_rams(flock: Flock, gaps: Gaps) -> List<Entry> {
     if sheep.sex == :ram and sheep.is_available == true { result.count_of(entry) == 1 }
   }
 
+  claim are_different(result)
   claim every at in 1..result.size {
     gaps.complete_generations_of(animal_at(result[at - 1]))
       >= gaps.complete_generations_of(animal_at(result[at]))
@@ -51,11 +57,36 @@ pub fn available_rams(flock: Flock, gaps: Gaps) -> List<Entry> {
   }
 
   rams.sort_by(ram => (-gaps.complete_generations_of(animal_at(ram)), flock.id(ram)))
+  proof counted_once_are_different(rams)
   rams
 }
 
-// The ewes are in the book's order. They're offered the rams in the same order for any `threads`.
+// Returns every ewe that isn't marked unavailable, in the book's order.
+fn listed_ewes(flock: Flock) -> List<Entry> {
+  claim result == ewes_before(flock, flock.sheep.size)
+
+  var ewes = List<Entry>()
+  for entry, sheep in flock.sheep {
+    invariant ewes == ewes_before(flock, entry)
+
+    if sheep.is_available != false and sheep.sex == :ewe { ewes.push(entry) }
+  }
+
+  ewes
+}
+
+spec fn ewes_before(flock: Flock, end: Int) -> List<Int> {
+  range_list(0, end).filter(
+    entry => flock.sheep.get(entry) is some(sheep)
+      and sheep.sex == :ewe
+      and sheep.is_available != false
+  )
+}
+
 pub fn rank(flock: Flock, rams: [Entry], request: Request, threads: Threads) -> List<Advice> {
+  spec whole = flock.pedigree
+  proved require are_different(rams)
+
   // No mating is above the limit, or with a ram that wasn't among those given.
   claim every each in result {
     every mating in each.shortlist.matings {
@@ -63,28 +94,53 @@ pub fn rank(flock: Flock, rams: [Entry], request: Request, threads: Threads) -> 
     }
   }
 
-  var ewes = List<Entry>()
-  for entry, sheep in flock.sheep {
-    if sheep.is_available != false and sheep.sex == :ewe { ewes.push(entry) }
+  // Every ewe is listed once, in the book's order.
+  claim result.map(each => each.ewe) == ewes_before(flock, flock.sheep.size)
+
+  // Each gets her least related rams. There's just one such list, on any number of threads.
+  claim if own_results_come_back() {
+    every each in result {
+      choice_for(whole, each.ewe, rams, request.limit, request.top)
+        .is_answer(each.shortlist.matings)
+    }
   }
 
-  excerpt = Excerpt.new(flock.pedigree, (rams + ewes).map(animal_at))
-  paths = Paths.new(excerpt.pedigree, numbers(excerpt, rams), numbers(excerpt, ewes), threads)
-  paths.advise(
-    ewes,
-    rams,
-    request,
-    :margin(accuracy.most_error(excerpt.pedigree, paths.ancestry.animals)),
-    threads,
-  ) catch _ {
-    paths.advise(ewes, rams, request, :upper_bounds, threads) catch _ {
+  // No mating's true kinship is above the limit, however it was rounded.
+  claim if own_results_come_back() {
+    every each in result {
+      every mating in each.shortlist.matings {
+        true_kinship(whole, mating.ram + 1, each.ewe + 1) <= request.limit * scale(whole)
+      }
+    }
+  }
+
+  ewes = listed_ewes(flock)
+  paths = Paths.new(flock.pedigree, rams, ewes, threads)
+  spec choices = ewes.map(ewe => choice_for(whole, ewe, rams, request.limit, request.top))
+  proof if paths.are_between(whole, rams, ewes) {
+    paths_serve(paths, whole, rams, ewes, request, choices)
+  }
+
+  advice = paths.advise(ewes, rams, request, :margin, threads, proof_only(choices)) catch _ {
+    paths.advise(ewes, rams, request, :upper_bounds, threads, proof_only(choices)) catch _ {
       panic("an upper bound leaves no doubt")
     }
   }
-}
 
-fn numbers(excerpt: Excerpt, entries: [Entry]) -> List<Animal> {
-  entries.map(entry => excerpt.number_of(animal_at(entry)))
+  prove every each in advice {
+    if choice_for(whole, each.ewe, rams, request.limit, request.top)
+        .is_answer(each.shortlist.matings) {
+      every mating in each.shortlist.matings {
+        true_kinship(whole, mating.ram + 1, each.ewe + 1) <= request.limit * scale(whole)
+      }
+    }
+  } by {
+    ranking.none_is_truly_above(
+      whole, each.ewe, rams, request.limit, request.top, each.shortlist.matings,
+    )
+  }
+
+  advice
 }
 
 // What it takes to trace the rams to the ewes.
@@ -94,36 +150,151 @@ type Paths {
   sources: List<Slot>,
   groups: List<Lines>,
   targets: List<Slot>,
+  margin: u64,
+  ewes: ProofOnly<List<Animal>>,
+}
+  claim every source in @sources { 1 <= source < @ancestry.members.size }
+  claim every group, lines in @groups {
+    lead_to(lines, @ancestry, @ewes, group) and are_among(lines.needs(), @targets)
+  }
+  claim every source in @sources { is_margin_for(@ancestry, source, @margin) }
+
+fn Paths.new(whole: Pedigree, rams: [Entry], ewes: [Entry], threads: Threads) -> Paths {
+  claim if own_results_come_back() { result.are_between(whole, rams, ewes) }
+
+  (sires, dams) = (animals(whole, rams), animals(whole, ewes))
+  excerpt = Excerpt.new(whole, sires + dams)
+  prove every at, animal in sires { (sires + dams)[at] == animal and excerpt.has(Int(animal)) }
+  prove every at, animal in dams {
+    (sires + dams)[sires.size + at] == animal and excerpt.has(Int(animal))
+  }
+
+  (sources, targets) =
+    (sires.map(ram => excerpt.number_of(ram)), dams.map(ewe => excerpt.number_of(ewe)))
+  paths = Paths.within(excerpt.pedigree, sources, targets, threads)
+  prove every ewe in 0..ewes.size {
+    every ram in 0..rams.size {
+      paths.stand_for(ram, ewe, whole, rams[ram] + 1, ewes[ewe] + 1)
+    }
+  } by {
+    method.same_traced(
+      excerpt.pedigree,
+      whole,
+      excerpt.originals,
+      Int(sources[ram]),
+      Int(targets[ewe]),
+      :down,
+    )
+    method.same_traced(
+      excerpt.pedigree,
+      whole,
+      excerpt.originals,
+      Int(sources[ram]),
+      Int(targets[ewe]),
+      :up,
+    )
+  }
+
+  paths
 }
 
-fn Paths.new(pedigree: Pedigree, rams: [Animal], ewes: [Animal], threads: Threads) -> Paths {
+fn animals(whole: Pedigree, entries: [Entry]) -> List<Animal> {
+  require every entry in entries { entry + 1 < whole.parents.size }
+  claim result.size == entries.size
+    and every at, animal in result { Int(animal) == entries[at] + 1 and whole.has(Int(animal)) }
+
+  entries.map(animal_at)
+}
+
+fn Paths.within(pedigree: Pedigree, rams: [Animal], ewes: [Animal], threads: Threads) -> Paths {
+  proved require (every ram in rams { pedigree.has(Int(ram)) })
+    and every ewe in ewes { pedigree.has(Int(ewe)) }
+  claim identical(result.ancestry.pedigree, pedigree) and result.ewes == ewes
+  claim result.sources.size == rams.size and every at, ram in rams { result.ram(at) == Int(ram) }
+  claim if own_results_come_back() { result.have_right_variances() }
+
   (ancestry, of_rams) = parallel.both_complete(
     () => Ancestry.new(pedigree, rams, ewes),
     () => Excerpt.new(pedigree, rams),
   )
-  groups =
-    parallel.map(ewes.chunks(group_size).list(), group => Lines.new(pedigree, ancestry, group))
-  var is_target = List.filled(ancestry.members.size, false)
-  for group in groups {
-    for slot in group.members() { is_target[slot] = true }
-  }
-
-  var targets = List<Slot>()
-  for slot in 0..is_target.size {
-    if is_target[slot] { targets.push(u32(slot)) }
-  }
-
+  groups = parallel.filled_by(
+    ewes.size.ceil_div(group_size),
+    group => lines_of(pedigree, ancestry, ewes, group),
+  )
   variances = Kinship.new(of_rams.pedigree, threads).variances(of_rams, pedigree, ancestry)
   sources = rams.map(ram => ancestry.slot(ram))
-  Paths { ancestry, variances, sources, groups, targets }
+  margin = accuracy.most_error(
+    pedigree,
+    ancestry.animals[..ancestry.members[ancestry.members.size - 1].end_step()],
+  )
+  proof know_slot(ancestry, 0)
+  prove every source in sources { 1 <= source < ancestry.members.size }
+  prove every source in sources { is_margin_for(ancestry, source, margin) } by {
+    steps_have_own_ancestors(ancestry, source)
+  }
+
+  prove every ram in rams {
+    every ancestor in 1..pedigree.parents.size {
+      if method.descends(pedigree, Int(ram), ancestor) { of_rams.has(ancestor) }
+    }
+  } by {
+    of_rams.has_ancestors(pedigree, Int(ram), ancestor)
+  }
+
+  targets = needed_members(groups, ancestry.members.size)
+  Paths { ancestry, variances, sources, groups, targets, margin, ewes: proof_only(ewes) }
+}
+
+fn lines_of(pedigree: Pedigree, ancestry: Ancestry, ewes: [Animal], group: Size) -> Lines {
+  proved require identical(ancestry.pedigree, pedigree)
+  proved require every ewe in ewes {
+    pedigree.has(Int(ewe)) and ancestry.leaves_at_member(Int(ewe))
+  }
+
+  claim lead_to(result, ancestry, ewes, group)
+
+  Lines.new(pedigree, ancestry, ewes.chunk_up_to(group, group_size))
+}
+
+fn needed_members(groups: [Lines], member_count: Size) -> List<Slot> {
+  claim every lines in groups { are_among(lines.needs(), result) }
+
+  var is_needed = List.filled(member_count, false)
+  for group, lines in groups {
+    invariant every earlier in groups[..group] { are_set(earlier.needs(), is_needed) }
+
+    members = lines.members()
+    for at, slot in members {
+      invariant are_set(members[..at], is_needed)
+      invariant every earlier in groups[..group] { are_set(earlier.needs(), is_needed) }
+
+      is_needed[slot] = true
+    }
+  }
+
+  var needed = List<Slot>()
+  for slot in 0..member_count {
+    invariant every earlier in 0..slot {
+      if is_needed[earlier] { visits(needed, earlier) }
+    }
+
+    if is_needed[slot] { needed.push(u32(slot)) }
+  }
+
+  needed
 }
 
 // A value that was rounded down could slip under the limit. Nearly always, it's under by a margin
 // that rules that out. If one isn't, the ranking starts again, and traces upper bounds as well.
-type Check = margin(u64) | upper_bounds
+type Check = margin | upper_bounds
 
 // One thread's traces, and what it has picked from them for each group of ewes.
-type Worker { values: Trace, upper_bounds: Trace?, offers: List<Offers> = [] }
+type Worker {
+  values: Trace,
+  upper_bounds: Trace?,
+  offers: List<Offers> = [],
+  is_in_doubt: Bool = false,
+}
 
 fn Paths.advise(
   self,
@@ -132,9 +303,12 @@ fn Paths.advise(
   request: Request,
   check: Check,
   threads: Threads,
+  choices: ProofOnly<List<Choice>>,
 ) -> List<Advice> {
-  claim if succeeds {
-    every listed in result { is_allowed(listed.shortlist, request.limit, rams) }
+  spec is_sound = @serve(choices, rams, request) and choices.size == ewes.size
+  claim if succeeds { are_allowed(result, ewes, request.limit, rams) }
+  claim if succeeds and is_sound {
+    every at, each in result { choices[at].is_answer(each.shortlist.matings) }
   }
 
   var advice = ewes.map(ewe => Advice { ewe, shortlist: Shortlist.new(request.limit, request.top) })
@@ -144,66 +318,273 @@ fn Paths.advise(
     upper_bounds: if check is :upper_bounds { Trace.new(@ancestry) } else { none },
   })
 
-  margin = if check is :margin(error) { error } else { 0 }
-  for start in 0..rams.size by threads * lanes {
-    invariant every listed in advice { is_allowed(listed.shortlist, request.limit, rams) }
+  var start: Size = 0
+  while start < rams.size {
+    invariant are_allowed(advice, ewes, request.limit, rams) and cutoffs.size == ewes.size
+    invariant if is_sound { are_best(advice, rams, cutoffs, choices, start) }
 
-    round = rams[start..].first_items(threads * lanes)
-    edit busy = workers[..round.size.ceil_div(lanes)]
-    busy.parallel_each((batch, edit worker) => {
-      sources = @sources[start + batch * lanes..].first_items(lanes)
-      rules = Rules { ram_count: sources.size, limit: request.limit, top: request.top, margin }
-      worker.trace(self, sources, cutoffs, rules)
-    })
+    workers.truncate((rams.size - start).ceil_div(lanes))
+    @trace_round(edit workers, start, cutoffs, request, proof_only(rams), choices)
+    if workers.any(worker => worker.is_in_doubt) { fail InDoubt {} }
+    offer_round(edit advice, edit cutoffs, workers, rams, start, choices)
+    start += workers.size * lanes
+  }
 
-    parallel.each_index(@groups.size, group => {
-      for batch, worker in busy {
-        offer(
-          edit advice.chunk_up_to(group, group_size),
-          edit cutoffs.chunk_up_to(group, group_size),
-          round[batch * lanes..],
-          worker.offers[group],
-        )
-      }
-    })
+  prove every at, each in advice {
+    if is_sound { choices[at].is_answer(each.shortlist.matings) }
+  } by {
+    unfold is_best_so_far(choices[at], each.shortlist, start, cutoffs[at])
   }
 
   advice
 }
 
-fn Worker.trace(edit self, paths: Paths, sources: [Slot], cutoffs: [u64], rules: Rules) {
+// Each worker takes a batch of the rams from `start` on.
+fn Paths.trace_round(
+  self,
+  edit workers: [Worker],
+  start: Size,
+  cutoffs: [u64],
+  request: Request,
+  rams: ProofOnly<List<Entry>>,
+  choices: ProofOnly<List<Choice>>,
+) {
+  spec is_sound = @serve(choices, rams, request) and choices.size == cutoffs.size
+  claim every batch, worker in workers {
+    if is_sound and not worker.is_in_doubt {
+      are_fair(worker.offers, choices, start + batch * lanes, cutoffs)
+    }
+  }
+
+  parallel.each_index(workers.size, batch => {
+    invariant every done in 0..batch {
+      if is_sound and not workers[done].is_in_doubt {
+        are_fair(workers[done].offers, choices, start + done * lanes, cutoffs)
+      }
+    }
+
+    workers[batch].trace(self, start + batch * lanes, cutoffs, request, rams, choices)
+  })
+}
+
+fn Worker.trace(
+  edit self,
+  paths: Paths,
+  start: Size,
+  cutoffs: [u64],
+  request: Request,
+  rams: ProofOnly<List<Entry>>,
+  choices: ProofOnly<List<Choice>>,
+) {
+  spec is_sound = paths.serve(choices, rams, request) and choices.size == cutoffs.size
+  claim if is_sound and not @is_in_doubt { are_fair(@offers, choices, start, cutoffs) }
+
+  sources = paths.sources[start..min(start + lanes, paths.sources.size)]
   routes = Routes.new(paths.ancestry, [Ends { sources, targets: paths.targets }])
+  prove routes.sources[0] == sources and routes.reaches(0, paths.targets)
   route = routes.route(0)
   @values.run(paths.ancestry, paths.variances, route, :down)
   if edit @upper_bounds is some(bounds) { bounds.run(paths.ancestry, paths.variances, route, :up) }
+  prove paths.are_traced(@values, start, :down)
+  prove if @upper_bounds is some(bounds) { paths.are_traced(bounds, start, :up) }
 
   @offers.clear()
-  for group, lines in paths.groups {
-    (values, theirs) = (@values.kinships(lines), cutoffs.chunk_up_to(group, group_size))
+  for group in 0..paths.groups.size {
+    invariant @offers.size == group and if is_sound { are_fair(@offers, choices, start, cutoffs) }
+
     @offers.push(
-      if @upper_bounds is some(bounds) {
-        offers.pick(values, bounds.kinships(lines), theirs, rules)
-      } else {
-        offers.pick(values, values, theirs, rules)
+      paths.pick(@values, @upper_bounds, start, group, cutoffs, request, rams, choices) catch _ {
+        @is_in_doubt = true
+        return
       }
     )
   }
 }
 
-fn offer(edit advice: [Advice], edit cutoffs: [u64], rams: [Entry], picked: Offers) {
-  var next = 0
-  for ewe, offered in picked.lanes {
-    var remaining = offered
-    while remaining != 0 {
-      mating = Mating { ram: rams[remaining.trailing_zeros()], kinship: picked.kinships[next] }
-      advice[ewe].shortlist.offer(mating)
-      cutoffs[ewe] = advice[ewe].shortlist.cutoff()
-      next += 1
-      remaining &= remaining - 1
+fn Paths.pick(
+  self,
+  trace: Trace,
+  upper_bounds: Trace?,
+  start: Size,
+  group: Size,
+  cutoffs: [u64],
+  request: Request,
+  rams: ProofOnly<List<Entry>>,
+  choices: ProofOnly<List<Choice>>,
+) -> Offers {
+  spec is_sound = @serve(choices, rams, request) and choices.size == cutoffs.size
+  spec first = group * group_size
+  proved require @are_traced(trace, start, :down)
+  proved require if upper_bounds is some(other) { @are_traced(other, start, :up) }
+  claim if succeeds and is_sound { are_fair_to_group(result, choices, start, cutoffs, group) }
+
+  (lines, theirs) = (@groups[group], cutoffs.chunk_up_to(group, group_size))
+  spec their_choices = choices[min(first, choices.size)..]
+  rules = Rules {
+    ram_count: min(@sources.size - start, lanes),
+    limit: request.limit,
+    top: request.top,
+    margin: @margin,
+  }
+
+  proof lines.needs_are_enough(trace.down)
+  values = trace.kinships(lines)
+  if upper_bounds is some(other) {
+    proof lines.needs_are_enough(other.down)
+    (bounds, strict) = (other.kinships(lines), Rules { ..rules, margin: 0 })
+    prove every at, row in values {
+      if is_sound {
+        offers.is_traced(their_choices[at], start, row, bounds[at], strict)
+      }
+    } by {
+      rows_are_traced(self, choices, rams, request, start, first + at, row, bounds[at], strict)
     }
+
+    return offers.pick(values, bounds, theirs, strict, proof_only(their_choices), proof_only(start))
+  }
+
+  prove every at, row in values {
+    if is_sound { offers.is_traced(their_choices[at], start, row, row, rules) }
+  } by {
+    rows_are_traced(self, choices, rams, request, start, first + at, row, row, rules)
+  }
+
+  offers.pick(values, values, theirs, rules, proof_only(their_choices), proof_only(start))
+}
+
+// Offers the ewes what the workers have picked, in the order of the rams.
+fn offer_round(
+  edit advice: [Advice],
+  edit cutoffs: [u64],
+  workers: [Worker],
+  rams: [Entry],
+  start: Size,
+  choices: ProofOnly<List<Choice>>,
+) {
+  spec end = start + workers.size * lanes
+  spec is_due = are_best(old advice, rams, old cutoffs, choices, start)
+    and every batch, worker in workers {
+      are_fair(worker.offers, choices, start + batch * lanes, old cutoffs)
+    }
+
+  proved require cutoffs.size == advice.size
+  claim every at, each in advice { each.follows((old advice)[at], rams) }
+  claim if is_due { are_best(advice, rams, cutoffs, choices, end) }
+
+  spec before = advice
+  spec stale = cutoffs
+  spec was_due = is_due
+  parallel.each_index(advice.size.ceil_div(group_size), group => {
+    invariant every at, each in advice {
+      if at < group * group_size {
+        each.follows(before[at], rams)
+          and (not was_due or is_best_so_far(choices[at], each.shortlist, end, cutoffs[at]))
+      } else {
+        identical(each, before[at]) and cutoffs[at] == stale[at]
+      }
+    }
+
+    offer_to_group(
+      edit advice.chunk_up_to(group, group_size),
+      edit cutoffs.chunk_up_to(group, group_size),
+      workers,
+      group,
+      rams,
+      start,
+      choices,
+    )
+  })
+}
+
+fn offer_to_group(
+  edit advice: [Advice],
+  edit cutoffs: [u64],
+  workers: [Worker],
+  group: Size,
+  rams: [Entry],
+  start: Size,
+  choices: ProofOnly<List<Choice>>,
+) {
+  spec theirs = of_group(choices, group)
+  spec is_due = are_best(old advice, rams, old cutoffs, theirs, start)
+    and every batch, worker in workers {
+      if worker.offers.get(group) is some(picked) {
+        are_fair_to_all(picked, theirs, start + batch * lanes, old cutoffs)
+      }
+    }
+
+  claim every at, each in advice { each.follows((old advice)[at], rams) }
+  claim if is_due {
+    are_best(advice, rams, cutoffs, theirs, start + workers.size * lanes)
+  }
+
+  for batch, worker in workers {
+    invariant every at, each in advice { each.follows((old advice)[at], rams) }
+    invariant if is_due {
+      are_best(advice, rams, cutoffs, theirs, start + batch * lanes)
+    }
+
+    offer(
+      edit advice,
+      worker.offers[group],
+      rams,
+      start + batch * lanes,
+      proof_only(theirs),
+      proof_only(cutoffs),
+    )
+  }
+
+  for ewe, each in advice { cutoffs[ewe] = each.shortlist.cutoff() }
+  prove every at, each in advice {
+    if is_due {
+      is_best_so_far(theirs[at], each.shortlist, start + workers.size * lanes, cutoffs[at])
+    }
+  } by {
+    unfold is_best_so_far(
+      theirs[at],
+      each.shortlist,
+      start + workers.size * lanes,
+      (old cutoffs)[at],
+    )
+    unfold is_best_so_far(theirs[at], each.shortlist, start + workers.size * lanes, cutoffs[at])
   }
 }
 
-spec fn is_allowed(shortlist: Shortlist, limit: Fraction, rams: [Entry]) -> Bool {
-  shortlist.limit == limit and every mating in shortlist.matings { rams.has(mating.ram) }
+fn offer(
+  edit advice: [Advice],
+  picked: Offers,
+  rams: [Entry],
+  start: Size,
+  choices: ProofOnly<List<Choice>>,
+  cutoffs: ProofOnly<List<u64>>,
+) {
+  spec is_due = are_best(old advice, rams, cutoffs, choices, start)
+    and are_fair_to_all(picked, choices, start, cutoffs)
+  claim every at, each in advice { each.follows((old advice)[at], rams) }
+  claim if is_due { are_best(advice, rams, cutoffs, choices, start + lanes) }
+
+  var next: Size = 0
+  for ewe in 0..advice.size {
+    invariant if is_due { next == picked.start_of(ewe) }
+    invariant every at, each in advice {
+      if at < ewe {
+        each.follows((old advice)[at], rams)
+          and (not is_due
+            or is_best_so_far(choices[at], each.shortlist, start + lanes, cutoffs[at]))
+      } else {
+        identical(each, (old advice)[at])
+      }
+    }
+
+    spec choice = choices.get(ewe) else no_choice()
+    picked.make(
+      ewe,
+      edit next,
+      edit advice[ewe].shortlist,
+      rams,
+      start,
+      proof_only(choice),
+      proof_only(cutoffs.get(ewe) else 0),
+    )
+  }
 }

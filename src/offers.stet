@@ -2,9 +2,14 @@
 //
 // This runs on the thread that traced the rams. Another would have to fetch every row from that
 // one's cache, which takes several times as long as the trace.
+part proofs/offers
+
 import masks
-import ./fraction { Fraction }
-import ./shortlist { Capacity }
+import ./bit_facts { bits_below, counts_bit, lowest_bit }
+import ./fraction { Fraction, one }
+import ./pedigree { Entry }
+import ./ranking { Choice }
+import ./shortlist { Capacity, Mating, Shortlist, is_inserted }
 import ./tracing { Row, at_most_one, lanes }
 
 pub data Rules {
@@ -18,43 +23,222 @@ pub data Rules {
 pub data InDoubt {}
 
 // Each ewe has a bit for each lane that's offered to her. The kinships follow in the same order.
-pub data Offers { lanes: List<u16>, kinships: List<Fraction> }
+pub type Offers {
+  masks: List<u16>,
+  kinships: List<Fraction>,
+  starts: ProofOnly<List<Size>>,  // Each ewe's kinships begin here, and then the last one's end.
+}
+
+// The row has her kinship with the rams from `start` on, and their upper bounds are within the
+// margin.
+pub spec fn is_traced(choice: Choice, start: Int, row: Row, bound: Row, rules: Rules) -> Bool {
+  opaque
+
+  rules.ram_count == min(choice.rams.size - start, lanes)
+    and rules.limit == choice.limit
+    and rules.top == choice.top
+    and every lane in 0..rules.ram_count {
+      min(row[lane], one) == choice.kinship(start + lane)
+        and min(bound[lane], one)
+          <= choice.bound(start + lane)
+          <= min(bound[lane] + rules.margin, one)
+    }
+}
+
+// Of the rams from `start` on, she's offered none that isn't allowed, and misses none that she
+// needs.
+pub spec fn Offers.are_fair_to(self, ewe: Int, choice: Choice, start: Int, cutoff: Int) -> Bool {
+  0 <= ewe < @masks.size
+    and is_fair(choice, start, cutoff, @masks[ewe])
+    and @lists(ewe, wanted(choice, start, @masks[ewe]))
+}
 
 // Each list has an item for each ewe. She has no use for a kinship that isn't below her cutoff.
-pub simd fn pick(values: [Row], bounds: [Row], cutoffs: [u64], rules: Rules) -> Offers {
+pub simd fn pick(
+  values: [Row],
+  bounds: [Row],
+  cutoffs: [u64],
+  rules: Rules,
+  choices: ProofOnly<List<Choice>>,
+  start: ProofOnly<Size>,
+) -> Offers {
   require rules.ram_count <= lanes
+  claim if succeeds {
+    result.start_of(0) == 0
+      and every ewe in 0..min(min(values.size, bounds.size), min(cutoffs.size, choices.size)) {
+        if is_traced(choices[ewe], start, values[ewe], bounds[ewe], rules) {
+          result.are_fair_to(ewe, choices[ewe], start, cutoffs[ewe])
+        }
+      }
+  }
 
-  has_ram = u16((1 << rules.ram_count) - 1)
-  var offers = Offers { lanes: List.filled(values.size, 0), kinships: [] }
+  var offered = List<u16>.filled(values.size, 0), kinships = List<Fraction>()
+  spec var starts: List<Size> = [0]
   for ewe, cutoff in cutoffs {
-    row = values[ewe]
-    var picked = has_ram & masks.bitmask_x16(lane => at_most_one(row[lane]) < cutoff)
-    if picked == 0 { continue }
-
-    bound = bounds[ewe]
-    picked &= masks.bitmask_x16(lane => at_most_one(bound[lane]) <= rules.limit)
-    unsure = masks.bitmask_x16(lane => at_most_one(bound[lane] + rules.margin) > rules.limit)
-    if picked & unsure != 0 { fail InDoubt {} }
-    if picked.count_ones() > rules.top { picked = best(row, picked, rules.top) }
-
-    offers.lanes[ewe] = picked
-    while picked != 0 {
-      offers.kinships.push(at_most_one(row[picked.trailing_zeros()]))
-      picked &= picked - 1
+    invariant ewe <= min(values.size, bounds.size)
+      and starts.size == ewe + 1
+      and starts[0] == 0
+      and starts[ewe] == kinships.size
+    invariant every done in 0..ewe {
+      is_picked(values[done], bounds[done], cutoffs[done], rules, offered[done])
+        and is_listed(
+          kinships,
+          starts[done],
+          starts[done + 1],
+          in_lanes(values[done], offered[done]),
+        )
     }
+
+    row = values[ewe]
+    picked = pick_lanes(row, bounds[ewe], cutoff, rules)
+    if picked != 0 {
+      offered[ewe] = picked
+      add_kinships(edit kinships, row, picked)
+    }
+
+    spec starts = starts + [kinships.size]
+  }
+
+  offers = Offers { masks: offered, kinships, starts: proof_only(starts) }
+  prove every ewe in 0..min(cutoffs.size, choices.size) {
+    if is_traced(choices[ewe], start, values[ewe], bounds[ewe], rules) {
+      offers.are_fair_to(ewe, choices[ewe], start, cutoffs[ewe])
+    }
+  } by {
+    picks_fairly(
+      choices[ewe],
+      start,
+      values[ewe],
+      bounds[ewe],
+      cutoffs[ewe],
+      rules,
+      offers.masks[ewe],
+    )
   }
 
   offers
 }
 
+inline fn pick_lanes(row: Row, bound: Row, cutoff: u64, rules: Rules) -> u16 {
+  require rules.ram_count <= lanes
+  claim if succeeds { is_picked(row, bound, cutoff, rules, result) }
+  claim if rules.margin == 0 { succeeds }
+
+  has_ram = u16((1 << rules.ram_count) - 1)
+  prove every lane in 0..64 { has_bit(has_ram, lane) == (lane < rules.ram_count) }
+  var picked = has_ram & masks.bitmask_x16(lane => at_most_one(row[lane]) < cutoff)
+  prove every lane in 0..lanes {
+    has_bit(picked, lane) == (lane < rules.ram_count and min(row[lane], one) < cutoff)
+  }
+
+  if picked == 0 {
+    proof is_picked_from(row, bound, cutoff, rules, 0, 0)
+    return 0
+  }
+
+  picked &= masks.bitmask_x16(lane => at_most_one(bound[lane]) <= rules.limit)
+  unsure = masks.bitmask_x16(lane => at_most_one(bound[lane] + rules.margin) > rules.limit)
+  if picked & unsure != 0 { fail InDoubt {} }
+  prove every lane in 0..lanes { not has_bit(picked, lane) or not has_bit(unsure, lane) }
+  kept = if picked.count_ones() > rules.top { best(row, picked, rules.top) } else { picked }
+  proof is_picked_from(row, bound, cutoff, rules, picked, kept)
+  kept
+}
+
 // Drops each lane that has `top` others among those picked that are less related.
 inline fn best(row: Row, picked: u16, top: Capacity) -> u16 {
+  claim every lane in 0..lanes {
+    has_bit(result, lane)
+      == (has_bit(picked, lane) and count_below(row, picked, min(row[lane], one), lanes) < top)
+  }
+
   var kept: u16 = 0
   for candidate in 0..lanes {
+    invariant every lane in 0..lanes {
+      has_bit(kept, lane)
+        == (lane < candidate and count_below(row, picked, min(row[lane], one), lanes) < top)
+    }
+
     kinship = at_most_one(row[candidate])
     better = picked & masks.bitmask_x16(lane => row[lane] < kinship)
+    proof counts_lanes(row, picked, kinship, better, lanes)
+    prove bits_below(better, lanes) == better.count_ones()
     kept |= u16(better.count_ones() < top) << candidate
   }
 
   picked & kept
+}
+
+inline fn add_kinships(edit kinships: List<Fraction>, row: Row, picked: u16) {
+  claim kinships == old kinships + in_lanes(row, picked)
+
+  var remaining: u64 = picked
+  while remaining != 0 {
+    invariant kinships + in_lanes(row, remaining) == old kinships + in_lanes(row, picked)
+
+    kinships.push(at_most_one(row[remaining.trailing_zeros()]))
+    remaining &= remaining - 1
+  }
+}
+
+// Offers one ewe her matings with the rams from `start` on. Her kinships begin at `next`, which is
+// moved past them.
+pub inline fn Offers.make(
+  self,
+  ewe: Size,
+  edit next: Size,
+  edit shortlist: Shortlist,
+  rams: [Entry],
+  start: Size,
+  choice: ProofOnly<Choice>,
+  cutoff: ProofOnly<u64>,
+) {
+  spec is_due = rams == choice.rams
+    and old next == @start_of(ewe)
+    and @are_fair_to(ewe, choice, start, cutoff)
+    and is_best_so_far(choice, old shortlist, start, cutoff)
+  claim shortlist.limit == old shortlist.limit
+  claim every mating in shortlist.matings {
+    rams.has(mating.ram) or (old shortlist.matings).has(mating)
+  }
+
+  claim if is_due {
+    next == @start_of(ewe + 1) and is_best_so_far(choice, shortlist, start + lanes, cutoff)
+  }
+
+  var remaining: u64 = @masks[ewe]
+  spec offered = remaining
+  spec var from = 0
+  proof if is_due { starts_batch(choice, shortlist, start, cutoff, offered) }
+  while remaining != 0 {
+    invariant shortlist.limit == old shortlist.limit
+    invariant every mating in shortlist.matings {
+      rams.has(mating.ram) or (old shortlist.matings).has(mating)
+    }
+
+    invariant 0 <= from <= lanes and every lane in 0..64 {
+      has_bit(remaining, lane) == (lane >= from and has_bit(offered, lane))
+    }
+
+    invariant if is_due {
+      is_listed(@kinships, next, @start_of(ewe + 1), wanted(choice, start, remaining))
+        and is_best_in_batch(choice, shortlist, start, cutoff, offered, from)
+    }
+
+    lane = remaining.trailing_zeros()
+    mating = Mating { ram: rams[start + lane], kinship: @kinships[next] }
+    spec before = shortlist
+    proof lowest_bit(remaining)
+    prove if is_due { mating.kinship == wanted(choice, start, remaining)[0] }
+    shortlist.offer(mating)
+    proof if is_due {
+      takes_offer(choice, before, shortlist, start, cutoff, offered, from, lane, mating)
+    }
+
+    spec from = lane + 1
+    next += 1
+    remaining &= remaining - 1
+  }
+
+  proof if is_due { ends_batch(choice, shortlist, start, cutoff, offered, from) }
 }

@@ -8,7 +8,7 @@ pub type Capacity = Int where it >= 1
 
 pub type Shortlist {
   pub readonly limit: Fraction,
-  capacity: Capacity,
+  pub readonly capacity: Capacity,
   pub readonly matings: List<Mating> = [],
 }
   claim every mating in @matings { mating.kinship <= @limit }
@@ -38,6 +38,13 @@ pub fn Shortlist.offer(edit self, offered: Mating) {
   claim every earlier in old @matings { @has_or_beats(earlier) }
 
   claim if offered.kinship >= old @cutoff() { @matings == old @matings }
+  claim if offered.kinship < old @cutoff() {
+    any rank in 0..@matings.size {
+      is_inserted(old @matings, @matings, @capacity, offered, rank)
+    }
+  }
+
+  claim @cutoff() <= old @cutoff()
 
   if offered.kinship > @limit { return }
   if @matings.size == @capacity {
@@ -45,10 +52,32 @@ pub fn Shortlist.offer(edit self, offered: Mating) {
     _ = @matings.pop()
   }
 
-  @matings.insert(@matings.partition_point(kept => kept.kinship <= offered.kinship), offered)
+  place = @matings.partition_point(kept => kept.kinship <= offered.kinship)
+  @matings.insert(place, offered)
+  prove is_inserted(old @matings, @matings, @capacity, offered, place)
 }
 
 spec fn Shortlist.has_or_beats(self, mating: Mating) -> Bool {
   @matings.has(mating)
     or (@matings.size == @capacity and every kept in @matings { kept.kinship <= mating.kinship })
+}
+
+// The mating has gone in behind those that are no more related, and the rest have moved down.
+pub spec fn is_inserted(
+  before: [Mating],
+  after: [Mating],
+  capacity: Int,
+  offered: Mating,
+  rank: Int,
+) -> Bool {
+  0 <= rank < after.size
+    and after.size == min(before.size + 1, capacity)
+    and after[rank] == offered
+    and every at, mating in before {
+      if at < rank {
+        mating.kinship <= offered.kinship and after[at] == mating
+      } else {
+        mating.kinship > offered.kinship and (at + 1 >= after.size or after[at + 1] == mating)
+      }
+    }
 }

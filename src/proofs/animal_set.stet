@@ -15,22 +15,6 @@ spec fn AnimalSet.lists(self, animals: [Animal], end: Int) -> Bool {
     }
 }
 
-spec fn bits_below(word: u64, end: Int) -> Int {
-  if 0 <= end < 64 { (word & ((u64(1) << end) - 1)).count_ones() } else { word.count_ones() }
-}
-
-proof fn lowest_bit(word: u64) {
-  require word != 0
-  claim word.trailing_zeros() < 64 and has_bit(word, word.trailing_zeros())
-  claim every bit in 0..64 {
-    if has_bit(word, bit) { bit >= word.trailing_zeros() }
-  }
-
-  claim every bit in 0..64 {
-    has_bit(word & (word - 1), bit) == (has_bit(word, bit) and bit != word.trailing_zeros())
-  }
-}
-
 proof fn skips(set: AnimalSet, animals: [Animal], index: Int, from: Int, to: Int) {
   require 0 <= index < set.words.size, 0 <= from <= to <= 64, set.lists(animals, 64 * index + from)
   require every bit in from..to { not has_bit(set.words[index], bit) }
@@ -47,11 +31,6 @@ proof fn appends(set: AnimalSet, animals: [Animal], index: Int, bit: Int) {
   require 0 <= index < set.words.size, has_bit(set.words[index], bit)
   require set.lists(animals, 64 * index + bit)
   claim set.holds(64 * index + bit) and set.count_below(64 * index + bit + 1) == animals.size + 1
-}
-
-proof fn counts_bit(word: u64, bit: Int) {
-  require 0 <= bit < 64
-  claim bits_below(word, bit + 1) == bits_below(word, bit) + Int(has_bit(word, bit))
 }
 
 proof fn counts_word(set: AnimalSet, index: Int, end: Int) {

@@ -1,0 +1,272 @@
+// The terms in which the ranking is proved, and why the traces give each ewe's true choice.
+part of matings
+
+spec fn are_different(rams: [Entry]) -> Bool {
+  every later, ram in rams {
+    every earlier in 0..later { rams[earlier] != ram }
+  }
+}
+
+proof fn counted_once_are_different(rams: [Entry]) {
+  require every ram in rams { rams.count_of(ram) <= 1 }
+  decreases rams.size
+  claim are_different(rams)
+
+  if rams.size > 0 {
+    rest = rams[..rams.size - 1]
+    prove every ram in rams {
+      rams.count_of(ram) == rest.count_of(ram) + Int(ram == rams[rams.size - 1])
+    }
+
+    counted_once_are_different(rest)
+    prove not rest.has(rams[rams.size - 1])
+  }
+}
+
+spec fn are_allowed(advice: [Advice], ewes: [Entry], limit: Fraction, rams: [Entry]) -> Bool {
+  advice.size == ewes.size and every at, each in advice {
+    each.ewe == ewes[at]
+      and each.shortlist.limit == limit
+      and every mating in each.shortlist.matings { rams.has(mating.ram) }
+  }
+}
+
+// It has only been offered those rams since.
+spec fn Advice.follows(self, earlier: Advice, rams: [Entry]) -> Bool {
+  @ewe == earlier.ewe
+    and @shortlist.limit == earlier.shortlist.limit
+    and every mating in @shortlist.matings {
+      rams.has(mating.ram) or earlier.shortlist.matings.has(mating)
+    }
+}
+
+spec fn are_best(
+  advice: [Advice],
+  rams: [Entry],
+  cutoffs: [u64],
+  choices: [Choice],
+  end: Int,
+) -> Bool {
+  choices.size == advice.size and cutoffs.size == advice.size and every at, each in advice {
+    choices[at].rams == rams and is_best_so_far(choices[at], each.shortlist, end, cutoffs[at])
+  }
+}
+
+spec fn no_choice() -> Choice {
+  Choice { rams: [], kinships: [], bounds: [], limit: 0, top: 0 }
+}
+
+spec fn of_group<T: Exact>(items: [T], group: Int) -> [T] {
+  first = (group * group_size).clamp(0, items.size)
+  items[first..min(first + group_size, items.size)]
+}
+
+spec fn are_fair_to_all(picked: Offers, choices: [Choice], start: Int, cutoffs: [u64]) -> Bool {
+  picked.start_of(0) == 0
+    and cutoffs.size == choices.size
+    and every ewe, choice in choices { picked.are_fair_to(ewe, choice, start, cutoffs[ewe]) }
+}
+
+spec fn are_fair_to_group(
+  picked: Offers,
+  choices: [Choice],
+  start: Int,
+  cutoffs: [u64],
+  group: Int,
+) -> Bool {
+  are_fair_to_all(picked, of_group(choices, group), start, of_group(cutoffs, group))
+}
+
+spec fn are_fair(by_group: [Offers], choices: [Choice], start: Int, cutoffs: [u64]) -> Bool {
+  every group, picked in by_group { are_fair_to_group(picked, choices, start, cutoffs, group) }
+}
+
+spec fn are_set(slots: [Slot], flags: [Bool]) -> Bool {
+  every slot in slots { flags.get(slot) == true }
+}
+
+spec fn are_among(slots: [Slot], targets: [Slot]) -> Bool {
+  every slot in slots { visits(targets, slot) }
+}
+
+spec fn lead_to(lines: Lines, ancestry: Ancestry, ewes: [Animal], group: Int) -> Bool {
+  identical(lines.ancestry, ancestry)
+    and lines.targets() == of_group(ewes, group)
+    and every ewe in lines.targets() { ancestry.leaves_at_member(Int(ewe)) }
+}
+
+spec fn is_margin_for(ancestry: Ancestry, source: Slot, margin: Int) -> Bool {
+  every target in 0..ancestry.pedigree.parents.size {
+    accuracy.is_within(ancestry.pedigree, ancestry.member(source), target, margin)
+  }
+}
+
+proof fn steps_have_own_ancestors(ancestry: Ancestry, source: Slot) {
+  spec steps = ancestry.animals[..ancestry.step_count().clamp(0, ancestry.animals.size)]
+
+  require source < ancestry.members.size
+
+  claim accuracy.has_own_ancestors(ancestry.pedigree, steps)
+    and steps.has(Animal(ancestry.member(source)))
+
+  know_slot(ancestry, source)
+  prove every slot in 0..ancestry.members.size { steps.has(Animal(ancestry.member(slot))) } by {
+    know_slot(ancestry, slot)
+    prove Int(steps[ancestry.end(slot) - 1]) == ancestry.member(slot)
+  }
+
+  prove every step, lamb in steps {
+    steps.has(Animal(ancestry.pedigree.sire(Int(lamb))))
+      and steps.has(Animal(ancestry.pedigree.dam(Int(lamb))))
+  } by {
+    know_step(ancestry, step)
+    know_slot(ancestry, ancestry.heir(step))
+    prove step == 0 or Int(steps[step - 1]) == ancestry.animal(step - 1)
+  }
+
+  unfold accuracy.has_own_ancestors(ancestry.pedigree, steps)
+}
+
+spec fn Paths.ram(self, position: Int) -> Int { @ancestry.member(@sources.get(position) else 0) }
+
+spec fn Paths.ewe(self, position: Int) -> Int { Int(@ewes.get(position) else pedigree.unknown) }
+
+spec fn Paths.kinship(self, ram: Int, ewe: Int, rounding: method.Rounding) -> Int {
+  method.kinship(@ancestry.pedigree, @ram(ram), @ewe(ewe), rounding)
+}
+
+spec fn Paths.have_right_variances(self) -> Bool {
+  opaque
+
+  every ram in 0..@sources.size {
+    every ancestor in 1..@ancestry.pedigree.parents.size {
+      if method.descends(@ancestry.pedigree, @ram(ram), ancestor) {
+        @variances.are_right_for(@ancestry, ancestor)
+      }
+    }
+  }
+}
+
+// The ram and the ewe at those positions have the kinship of that sire and dam in the whole
+// pedigree.
+spec fn Paths.stand_for(self, ram: Int, ewe: Int, whole: Pedigree, sire: Int, dam: Int) -> Bool {
+  @ewe(ewe) < @ancestry.pedigree.parents.size
+    and @kinship(ram, ewe, :down) == method.kinship(whole, sire, dam, :down)
+    and @kinship(ram, ewe, :up) == method.kinship(whole, sire, dam, :up)
+}
+
+spec fn Paths.are_between(self, whole: Pedigree, rams: [Entry], ewes: [Entry]) -> Bool {
+  @have_right_variances()
+    and @sources.size == rams.size
+    and @ewes.size == ewes.size
+    and every ewe in 0..ewes.size {
+      every ram in 0..rams.size { @stand_for(ram, ewe, whole, rams[ram] + 1, ewes[ewe] + 1) }
+    }
+}
+
+spec fn Paths.serve(self, choices: [Choice], rams: [Entry], request: Request) -> Bool {
+  @have_right_variances()
+    and @sources.size == rams.size
+    and @ewes.size == choices.size
+    and every ewe, choice in choices {
+      choice.rams == rams
+        and choice.limit == request.limit
+        and choice.top == request.top
+        and offers.is_sound(choice)
+        and @lead_to_choice(ewe, choice)
+    }
+}
+
+spec fn Paths.lead_to_choice(self, ewe: Int, choice: Choice) -> Bool {
+  opaque
+
+  every ram in 0..@sources.size {
+    choice.kinship(ram) == @kinship(ram, ewe, :down)
+      and choice.bound(ram) == @kinship(ram, ewe, :up)
+      and choice.kinship(ram) <= choice.bound(ram) <= choice.kinship(ram) + @margin
+  }
+}
+
+proof fn paths_serve(
+  paths: Paths,
+  whole: Pedigree,
+  rams: [Entry],
+  ewes: [Entry],
+  request: Request,
+  choices: [Choice],
+) {
+  require paths.are_between(whole, rams, ewes), are_different(rams)
+  require choices == ewes.map(ewe => choice_for(whole, ewe, rams, request.limit, request.top))
+  claim paths.serve(choices, rams, request)
+
+  prove every ewe, choice in choices {
+    paths.lead_to_choice(ewe, choice) and offers.is_sound(choice)
+  } by {
+    prove every ram in 0..rams.size {
+      paths.stand_for(ram, ewe, whole, rams[ram] + 1, ewes[ewe] + 1)
+        and accuracy.is_within(
+          paths.ancestry.pedigree,
+          paths.ram(ram),
+          paths.ewe(ewe),
+          paths.margin,
+        )
+    }
+
+    unfold paths.lead_to_choice(ewe, choice)
+    unfold offers.is_sound(choice)
+  }
+}
+
+spec fn Paths.task(self, start: Int, rounding: method.Rounding) -> Task {
+  first = start.clamp(0, @sources.size)
+  Task {
+    ancestry: @ancestry,
+    variances: @variances,
+    sources: @sources[first..min(first + lanes, @sources.size)],
+    rounding,
+  }
+}
+
+spec fn Paths.are_traced(self, trace: Trace, start: Int, rounding: method.Rounding) -> Bool {
+  0 <= start <= @sources.size
+    and identical(trace.task, @task(start, rounding))
+    and trace.has_done(trace.task, trace.down)
+    and every slot in @targets { slot >= @ancestry.members.size or visits(trace.down, slot) }
+}
+
+proof fn rows_are_traced(
+  paths: Paths,
+  choices: [Choice],
+  rams: [Entry],
+  request: Request,
+  start: Size,
+  ewe: Int,
+  row: Row,
+  bound: Row,
+  rules: Rules,
+) {
+  require paths.serve(choices, rams, request), 0 <= ewe < choices.size
+  require rules.ram_count == min(rams.size - start, lanes),
+    rules.limit == request.limit,
+    rules.top == request.top
+  require paths.task(start, :down).has_values(row, paths.ewe(ewe))
+  require (bound == row and rules.margin == paths.margin)
+    or paths.task(start, :up).has_values(bound, paths.ewe(ewe))
+  claim offers.is_traced(choices[ewe], start, row, bound, rules)
+
+  animal = paths.ewe(ewe)
+  (down, up) = (paths.task(start, :down), paths.task(start, :up))
+  prove every lane in 0..rules.ram_count {
+    down.source(lane) == paths.ram(start + lane)
+      and down.is_sure(lane, animal)
+      and up.is_sure(lane, animal)
+  } by {
+    unfold paths.have_right_variances()
+    prove down.source(lane) == paths.ram(start + lane)
+    down.makes_sure(lane, animal, animal)
+    up.makes_sure(lane, animal, animal)
+  }
+
+  unfold paths.lead_to_choice(ewe, choices[ewe])
+  unfold offers.is_traced(choices[ewe], start, row, bound, rules)
+}

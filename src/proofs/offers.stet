@@ -1,0 +1,425 @@
+// Why the rams that `pick` drops could never have made a ewe's shortlist.
+part of offers
+
+pub spec fn Offers.start_of(self, ewe: Int) -> Int { @starts.get(ewe) else 0 }
+
+spec fn Offers.lists(self, ewe: Int, expected: [Int]) -> Bool {
+  is_listed(@kinships, @start_of(ewe), @start_of(ewe + 1), expected)
+}
+
+spec fn is_listed(kinships: [Fraction], start: Int, end: Int, expected: [Int]) -> Bool {
+  0 <= start
+    and end == start + expected.size
+    and end <= kinships.size
+    and every at, kinship in expected { kinships[start + at] == kinship }
+}
+
+spec fn in_lanes(row: Row, mask: u64) -> List<Fraction> {
+  decreases mask
+
+  if mask == 0 { return [] }
+  [at_most_one(row.get(mask.trailing_zeros()) else 0)] + in_lanes(row, mask & (mask - 1))
+}
+
+spec fn wanted(choice: Choice, start: Int, mask: u64) -> List<Int> {
+  decreases mask
+
+  if mask == 0 { return [] }
+  [choice.kinship(start + mask.trailing_zeros())] + wanted(choice, start, mask & (mask - 1))
+}
+
+// Counts the lanes before `end` that are in the mask and below the kinship.
+spec fn count_below(row: Row, mask: u64, kinship: Int, end: Int) -> Int {
+  if end <= 0 or end > lanes { return 0 }
+  count_below(row, mask, kinship, end - 1) + Int(has_bit(mask, end - 1) and row[end - 1] < kinship)
+}
+
+// Counts the rams from `start` up to `start + end` that are allowed and below the kinship.
+spec fn count_better(choice: Choice, start: Int, kinship: Int, end: Int) -> Int {
+  if end <= 0 { return 0 }
+  position = start + end - 1
+  count_better(choice, start, kinship, end - 1)
+    + Int(choice.allows(position) and choice.kinship(position) < kinship)
+}
+
+proof fn counts_lanes(row: Row, mask: u64, kinship: Int, better: u64, end: Int) {
+  require 0 <= end <= lanes
+  require every lane in 0..lanes {
+    has_bit(better, lane) == (has_bit(mask, lane) and row[lane] < kinship)
+  }
+
+  decreases end
+  claim bits_below(better, end) == count_below(row, mask, kinship, end)
+
+  if end > 0 {
+    counts_lanes(row, mask, kinship, better, end - 1)
+    counts_bit(better, end - 1)
+  }
+}
+
+spec fn is_kept(row: Row, bound: Row, cutoff: Int, rules: Rules, eligible: u16, kept: u16) -> Bool {
+  every lane in 0..lanes {
+    kinship = min(row[lane], one)
+    if lane < rules.ram_count and kinship < cutoff and min(bound[lane], one) <= rules.limit {
+      has_bit(eligible, lane)
+        and min(bound[lane] + rules.margin, one) <= rules.limit
+        and (has_bit(kept, lane) or count_below(row, eligible, kinship, lanes) >= rules.top)
+    } else {
+      not has_bit(eligible, lane) and not has_bit(kept, lane)
+    }
+  }
+}
+
+spec fn is_picked(row: Row, bound: Row, cutoff: Int, rules: Rules, kept: u16) -> Bool {
+  opaque
+
+  any eligible: u16 { is_kept(row, bound, cutoff, rules, eligible, kept) }
+}
+
+proof fn is_picked_from(row: Row, bound: Row, cutoff: Int, rules: Rules, eligible: u16, kept: u16) {
+  require is_kept(row, bound, cutoff, rules, eligible, kept)
+  claim is_picked(row, bound, cutoff, rules, kept)
+
+  unfold is_picked(row, bound, cutoff, rules, kept)
+}
+
+spec fn is_fair(choice: Choice, start: Int, cutoff: Int, offered: u64) -> Bool {
+  opaque
+
+  (every lane in lanes..64 { not has_bit(offered, lane) }) and every lane in 0..lanes {
+    kinship = choice.kinship(start + lane)
+    if choice.allows(start + lane) and kinship < cutoff {
+      has_bit(offered, lane) or count_better(choice, start, kinship, lanes) >= choice.top
+    } else {
+      not has_bit(offered, lane)
+    }
+  }
+}
+
+proof fn counts_agree(choice: Choice, start: Int, row: Row, eligible: u64, kinship: Int, end: Int) {
+  require 0 <= end <= lanes,
+    every lane in 0..lanes {
+      if has_bit(eligible, lane) {
+        choice.allows(start + lane) and choice.kinship(start + lane) <= row[lane]
+      }
+    }
+
+  decreases end
+  claim count_below(row, eligible, kinship, end) <= count_better(choice, start, kinship, end)
+
+  if end > 0 { counts_agree(choice, start, row, eligible, kinship, end - 1) }
+}
+
+proof fn lanes_agree(choice: Choice, start: Int, row: Row, mask: u64) {
+  require every lane in 0..64 {
+    if has_bit(mask, lane) {
+      lane < lanes and min(row[lane], one) == choice.kinship(start + lane)
+    }
+  }
+
+  decreases mask
+  claim in_lanes(row, mask).size == wanted(choice, start, mask).size
+  claim every at, kinship in in_lanes(row, mask) {
+    wanted(choice, start, mask).get(at) == Int(kinship)
+  }
+
+  if mask != 0 {
+    lowest_bit(mask)
+    lanes_agree(choice, start, row, mask & (mask - 1))
+  }
+}
+
+proof fn picks_fairly(
+  choice: Choice,
+  start: Int,
+  row: Row,
+  bound: Row,
+  cutoff: Int,
+  rules: Rules,
+  kept: u16,
+) {
+  require is_traced(choice, start, row, bound, rules), is_picked(row, bound, cutoff, rules, kept)
+  claim is_fair(choice, start, cutoff, kept)
+  claim in_lanes(row, kept).size == wanted(choice, start, kept).size
+  claim every at, kinship in in_lanes(row, kept) {
+    wanted(choice, start, kept).get(at) == Int(kinship)
+  }
+
+  unfold is_traced(choice, start, row, bound, rules)
+  prove every lane in lanes..64 { not has_bit(kept, lane) }
+  prove every eligible: u16 {
+    if is_kept(row, bound, cutoff, rules, eligible, kept) { is_fair(choice, start, cutoff, kept) }
+  } by {
+    prove every lane in 0..lanes {
+      count_below(row, eligible, min(row[lane], one), lanes)
+        <= count_better(choice, start, min(row[lane], one), lanes)
+    } by {
+      counts_agree(choice, start, row, eligible, min(row[lane], one), lanes)
+    }
+
+    unfold is_fair(choice, start, cutoff, kept)
+  }
+
+  unfold is_picked(row, bound, cutoff, rules, kept)
+  lanes_agree(choice, start, row, kept)
+}
+
+// No ram is listed twice, and no bound is below its kinship.
+pub spec fn is_sound(choice: Choice) -> Bool {
+  opaque
+
+  every later, ram in choice.rams {
+    0 <= choice.kinship(later) <= choice.bound(later)
+      and every earlier in 0..later { choice.rams[earlier] != ram }
+  }
+}
+
+spec fn suits(choice: Choice, shortlist: Shortlist, cutoff: Int) -> Bool {
+  is_sound(choice)
+    and shortlist.limit == choice.limit
+    and shortlist.capacity == choice.top
+    and shortlist.cutoff() <= cutoff
+    and choice.is_ranked(shortlist.matings)
+}
+
+// It's her answer for the rams before `end`, and its own cutoff is no higher than this one.
+pub spec fn is_best_so_far(choice: Choice, shortlist: Shortlist, end: Int, cutoff: Int) -> Bool {
+  opaque
+
+  end >= 0
+    and suits(choice, shortlist, cutoff)
+    and (every mating in shortlist.matings { choice.position(mating) < end })
+    and every position in 0..end {
+      if choice.allows(position) { choice.has_or_beats(shortlist.matings, position) }
+    }
+}
+
+// It's her answer for the rams before `start`, and those offered in the lanes before `from`.
+spec fn is_best_in_batch(
+  choice: Choice,
+  shortlist: Shortlist,
+  start: Int,
+  cutoff: Int,
+  offered: u64,
+  from: Int,
+) -> Bool {
+  opaque
+
+  start >= 0
+    and suits(choice, shortlist, cutoff)
+    and (every mating in shortlist.matings {
+      choice.position(mating) < start
+        or (choice.position(mating) < start + from and mating.kinship < cutoff)
+    })
+    and every position in 0..start + from {
+      if choice.allows(position) and (position < start or has_bit(offered, position - start)) {
+        choice.has_or_beats(shortlist.matings, position)
+      }
+    }
+}
+
+proof fn starts_batch(choice: Choice, shortlist: Shortlist, start: Int, cutoff: Int, offered: u64) {
+  require is_best_so_far(choice, shortlist, start, cutoff)
+  claim is_best_in_batch(choice, shortlist, start, cutoff, offered, 0)
+
+  unfold is_best_so_far(choice, shortlist, start, cutoff)
+  unfold is_best_in_batch(choice, shortlist, start, cutoff, offered, 0)
+}
+
+proof fn inserting_keeps_best(
+  choice: Choice,
+  before: [Mating],
+  after: [Mating],
+  offered: Mating,
+  rank: Int,
+) {
+  require choice.is_ranked(before), is_inserted(before, after, choice.top, offered, rank)
+  require choice.allows(choice.position(offered)),
+    offered.kinship == choice.kinship(choice.position(offered))
+  require every mating in before { choice.position(mating) < choice.position(offered) }
+  claim is_no_worse(choice, before, after, offered)
+
+  prove every at, mating in after {
+    mating == if at == rank { offered } else { before[at - Int(at > rank)] }
+  }
+
+  prove choice.is_ranked(after)
+  prove every mating in before { choice.has_or_beats(after, choice.position(mating)) }
+  prove every position in 0..choice.rams.size {
+    if choice.beats(before, position) { choice.beats(after, position) }
+  } by {
+    prove rank >= before.size
+      or choice.prefers(choice.position(offered), choice.position(before[rank]))
+  }
+}
+
+spec fn is_no_worse(choice: Choice, before: [Mating], after: [Mating], offered: Mating) -> Bool {
+  choice.is_ranked(after)
+    and choice.has_or_beats(after, choice.position(offered))
+    and (every mating in after { mating == offered or before.has(mating) })
+    and every position in 0..choice.rams.size {
+      if choice.has_or_beats(before, position) { choice.has_or_beats(after, position) }
+    }
+}
+
+proof fn takes_offer(
+  choice: Choice,
+  before: Shortlist,
+  after: Shortlist,
+  start: Int,
+  cutoff: Int,
+  offered: u64,
+  from: Int,
+  lane: Int,
+  mating: Mating,
+) {
+  require is_best_in_batch(choice, before, start, cutoff, offered, from),
+    is_fair(choice, start, cutoff, offered)
+  require 0 <= from <= lane,
+    has_bit(offered, lane),
+    every skipped in from..lane { not has_bit(offered, skipped) }
+  require choice.rams.get(start + lane) == mating.ram,
+    mating.kinship == choice.kinship(start + lane)
+  require after.limit == before.limit,
+    after.capacity == before.capacity,
+    after.cutoff() <= before.cutoff()
+  require if mating.kinship >= before.cutoff() {
+    after.matings == before.matings
+  } else {
+    any rank in 0..after.matings.size {
+      is_inserted(before.matings, after.matings, after.capacity, mating, rank)
+    }
+  }
+
+  claim is_best_in_batch(choice, after, start, cutoff, offered, lane + 1)
+
+  unfold is_best_in_batch(choice, before, start, cutoff, offered, from)
+  prove choice.allows(start + lane) and mating.kinship < cutoff by {
+    unfold is_fair(choice, start, cutoff, offered)
+  }
+
+  prove choice.position(mating) == start + lane and mating.kinship <= choice.limit by {
+    unfold is_sound(choice)
+  }
+
+  prove every rank in 0..after.matings.size {
+    if is_inserted(before.matings, after.matings, after.capacity, mating, rank) {
+      is_no_worse(choice, before.matings, after.matings, mating)
+    }
+  } by {
+    inserting_keeps_best(choice, before.matings, after.matings, mating, rank)
+  }
+
+  prove is_no_worse(choice, before.matings, after.matings, mating)
+  unfold is_best_in_batch(choice, after, start, cutoff, offered, lane + 1)
+}
+
+// Counts the matings before `size` whose rams are before `end` and below the kinship.
+spec fn count_listed(choice: Choice, matings: [Mating], kinship: Int, end: Int, size: Int) -> Int {
+  require size <= matings.size
+  claim 0 <= result <= max(size, 0)
+  claim result < size or every rank in 0..size { matings[rank].kinship < kinship }
+
+  if size <= 0 { return 0 }
+  last = matings[size - 1]
+  count_listed(choice, matings, kinship, end, size - 1)
+    + Int(choice.position(last) < end and last.kinship < kinship)
+}
+
+proof fn counts_next_ram(choice: Choice, matings: [Mating], kinship: Int, end: Int, size: Int) {
+  spec has_him = any rank in 0..size {
+    choice.position(matings[rank]) == end and matings[rank].kinship < kinship
+  }
+
+  require size <= matings.size
+  decreases size
+
+  claim count_listed(choice, matings, kinship, end, size) + Int(has_him)
+    <= count_listed(choice, matings, kinship, end + 1, size)
+
+  if size > 0 { counts_next_ram(choice, matings, kinship, end, size - 1) }
+}
+
+proof fn better_rams_take_room(
+  choice: Choice,
+  matings: [Mating],
+  start: Int,
+  kinship: Int,
+  end: Int,
+) {
+  require choice.is_ranked(matings),
+    every position in start..start + end {
+      if choice.allows(position) and choice.kinship(position) < kinship {
+        any mating in matings { choice.position(mating) == position }
+      }
+    }
+
+  decreases end
+  claim count_better(choice, start, kinship, end)
+    <= count_listed(choice, matings, kinship, start + end, matings.size)
+
+  if end > 0 {
+    better_rams_take_room(choice, matings, start, kinship, end - 1)
+    counts_next_ram(choice, matings, kinship, start + end - 1, matings.size)
+  }
+}
+
+// A ram that wasn't offered is no better than the cutoff, or has `top` better ones in his batch.
+proof fn misses_no_ram(
+  choice: Choice,
+  shortlist: Shortlist,
+  start: Int,
+  cutoff: Int,
+  offered: u64,
+  from: Int,
+  position: Int,
+) {
+  require is_best_in_batch(choice, shortlist, start, cutoff, offered, from),
+    is_fair(choice, start, cutoff, offered)
+  require from >= 0, every lane in from..64 { not has_bit(offered, lane) }
+  require 0 <= position < start + lanes, choice.allows(position)
+  decreases max(choice.kinship(position), 0)
+  claim choice.has_or_beats(shortlist.matings, position)
+
+  unfold is_best_in_batch(choice, shortlist, start, cutoff, offered, from)
+  if position < start or has_bit(offered, position - start) { return }
+  (matings, kinship) = (shortlist.matings, choice.kinship(position))
+  unfold is_sound(choice)
+  if kinship >= cutoff or choice.beats(matings, position) { return }
+  prove count_better(choice, start, kinship, lanes) >= choice.top by {
+    unfold is_fair(choice, start, cutoff, offered)
+  }
+
+  prove every better in start..start + lanes {
+    if choice.allows(better) and choice.kinship(better) < kinship {
+      choice.has_or_beats(matings, better)
+    }
+  } by {
+    misses_no_ram(choice, shortlist, start, cutoff, offered, from, better)
+  }
+
+  better_rams_take_room(choice, matings, start, kinship, lanes)
+}
+
+proof fn ends_batch(
+  choice: Choice,
+  shortlist: Shortlist,
+  start: Int,
+  cutoff: Int,
+  offered: u64,
+  from: Int,
+) {
+  require is_best_in_batch(choice, shortlist, start, cutoff, offered, from),
+    is_fair(choice, start, cutoff, offered)
+  require 0 <= from <= lanes, every lane in from..64 { not has_bit(offered, lane) }
+  claim is_best_so_far(choice, shortlist, start + lanes, cutoff)
+
+  prove every position in 0..start + lanes {
+    if choice.allows(position) { choice.has_or_beats(shortlist.matings, position) }
+  } by {
+    misses_no_ram(choice, shortlist, start, cutoff, offered, from, position)
+  }
+
+  unfold is_best_in_batch(choice, shortlist, start, cutoff, offered, from)
+  unfold is_best_so_far(choice, shortlist, start + lanes, cutoff)
+}
