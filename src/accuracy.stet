@@ -31,6 +31,27 @@ pub proof fn is_exact(pedigree: Pedigree, source: Int, target: Int, rounding: Ro
   traced_is_not_rounded(pedigree, source, target)
 }
 
+// However deep the pedigree is, a kinship is at most this many last binary places from the truth.
+pub proof fn is_close(pedigree: Pedigree, source: Int, target: Int) {
+  spec generations = pedigree.generation_count
+  spec margin = generations * (pedigree.parents.size + 3)
+  spec error = kinship(pedigree, source, target, :down) * scale(pedigree)
+    - true_kinship(pedigree, source, target)
+
+  require 0 <= source < pedigree.parents.size
+
+  claim -margin * scale(pedigree) <= error <= 2 * generations * (margin + 2) * scale(pedigree)
+
+  is_not_far_below(pedigree, source, target, margin)
+  unrounded_is_not_too_high(pedigree, source, target, margin, 2 * generations)
+  traced_brackets(pedigree, source, target)
+  mul_monotonic(
+    kinship(pedigree, source, target, :down),
+    traced(pedigree, source, target, :down),
+    scale(pedigree),
+  )
+}
+
 // Returns how far a trace that rounds up can be above one that rounds down, from any of the
 // animals.
 pub fn most_error(pedigree: Pedigree, animals: [Animal]) -> u64 {

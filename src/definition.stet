@@ -88,6 +88,31 @@ pub proof fn is_never_rounded(pedigree: Pedigree, first: Int, second: Int, times
   }
 }
 
+// The rules don't depend on which of two animals of one generation is taken as the later.
+pub proof fn is_symmetric(pedigree: Pedigree, first: Int, second: Int) {
+  decreases pedigree.generation(first) + pedigree.generation(second)
+  claim true_kinship(pedigree, first, second) == true_kinship(pedigree, second, first)
+
+  unfold true_kinship(pedigree, first, second)
+  unfold true_kinship(pedigree, second, first)
+  if first == second or not pedigree.has(first) or not pedigree.has(second) { return }
+  (sire, dam) = (pedigree.sire(first), pedigree.dam(first))
+  (ram, ewe) = (pedigree.sire(second), pedigree.dam(second))
+  is_symmetric(pedigree, sire, second)
+  is_symmetric(pedigree, dam, second)
+  is_symmetric(pedigree, first, ram)
+  is_symmetric(pedigree, first, ewe)
+  if pedigree.generation(first) != pedigree.generation(second) { return }
+  unfold true_kinship(pedigree, sire, second)
+  unfold true_kinship(pedigree, dam, second)
+  unfold true_kinship(pedigree, first, ram)
+  unfold true_kinship(pedigree, first, ewe)
+  is_never_rounded(pedigree, sire, ram, 1)
+  is_never_rounded(pedigree, sire, ewe, 1)
+  is_never_rounded(pedigree, dam, ram, 1)
+  is_never_rounded(pedigree, dam, ewe, 1)
+}
+
 proof fn certainty_halves(pedigree: Pedigree, times: Int) {
   require times <= 2 * pedigree.generation_count
   claim halves_evenly(one * scale(pedigree), times)

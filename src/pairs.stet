@@ -3,6 +3,8 @@
 // Once a pedigree is deep enough for rounding, a trace from one animal and a trace from the other
 // can differ in their last bits. So each pair has just one direction. It's from the ram to the ewe,
 // as it is for a lamb's inbreeding, and between two of one sex it's from the earlier entry.
+import ./accuracy
+import ./definition { scale, true_kinship }
 import ./flock { Flock }
 import ./fraction { Fraction }
 import ./kinship
@@ -18,6 +20,14 @@ pub fn kinship_between(
 ) -> Fraction {
   spec pair = direction(flock, first, second)
   claim result == method.kinship(flock.pedigree, pair.0 + 1, pair.1 + 1, :down)
+
+  // Within 30 generations, it's exactly the true kinship.
+  claim if flock.pedigree.generation_count <= 30 {
+    result * scale(flock.pedigree) == true_kinship(flock.pedigree, first + 1, second + 1)
+  } by {
+    accuracy.is_exact(flock.pedigree, pair.0 + 1, pair.1 + 1, :down)
+    definition.is_symmetric(flock.pedigree, first + 1, second + 1)
+  }
 
   // A lamb's inbreeding is the kinship that's shown for its parents.
   claim every lamb in 1..flock.pedigree.parents.size {
@@ -43,6 +53,8 @@ pub proof fn is_the_same_both_ways(flock: Flock, first: Entry, second: Entry, th
 }
 
 fn direction(flock: Flock, first: Entry, second: Entry) -> (Entry, Entry) {
+  claim result == (first, second) or result == (second, first)
+
   match (flock.sheep[first].sex == :ram, flock.sheep[second].sex == :ram) {
     (true, false) => (first, second)
     (false, true) => (second, first)

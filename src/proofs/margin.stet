@@ -278,3 +278,77 @@ proof fn has_no_excess(pedigree: Pedigree, animal: Int) {
   traced_is_true(pedigree, pedigree.sire(animal), pedigree.dam(animal))
   unfold method.inbreeding(pedigree, animal)
 }
+
+proof fn is_not_far_below(pedigree: Pedigree, source: Int, target: Int, margin: Int) {
+  require 0 <= source < pedigree.parents.size,
+    margin == pedigree.generation_count * (pedigree.parents.size + 3)
+  claim true_kinship(pedigree, source, target)
+    <= (kinship(pedigree, source, target, :down) + margin) * scale(pedigree)
+
+  all = range_list(0, pedigree.parents.size).map(number => Animal(number))
+  prove every number in 0..all.size { all[number] == Animal(number) and all.has(Animal(number)) }
+  unfold has_own_ancestors(pedigree, all)
+  margin_is_enough(pedigree, all, Animal(source), target)
+  rounding_up_is_a_bound(pedigree, source, target)
+  mul_monotonic(
+    kinship(pedigree, source, target, :up),
+    kinship(pedigree, source, target, :down) + margin,
+    scale(pedigree),
+  )
+}
+
+spec fn overstated(pedigree: Pedigree, first: Int, second: Int) -> Int {
+  unrounded(pedigree, first, second) - true_kinship(pedigree, first, second)
+}
+
+proof fn excess_is_small(pedigree: Pedigree, parent: Int, margin: Int) {
+  require margin == pedigree.generation_count * (pedigree.parents.size + 3)
+  claim excess_from(pedigree, parent)
+    <= 2 * overstated(pedigree, parent, parent) + margin * scale(pedigree)
+
+  unfold true_kinship(pedigree, parent, parent)
+  unfold method.inbreeding(pedigree, parent)
+  mul_nonnegative(margin, scale(pedigree))
+  is_not_far_below(pedigree, pedigree.sire(parent), pedigree.dam(parent), margin)
+}
+
+proof fn unrounded_is_not_too_high(
+  pedigree: Pedigree,
+  first: Int,
+  second: Int,
+  margin: Int,
+  depth: Int,
+) {
+  require margin == pedigree.generation_count * (pedigree.parents.size + 3)
+  require pedigree.generation(first) + pedigree.generation(second) <= depth
+  decreases depth
+  claim overstated(pedigree, first, second) <= depth * (margin + 2) * scale(pedigree)
+
+  unfold true_kinship(pedigree, first, second)
+  mul_nonnegative(margin, scale(pedigree))
+  (sire, dam) = (pedigree.sire(first), pedigree.dam(first))
+  if first == second and pedigree.has(first) {
+    excess_is_inherited(pedigree, first)
+    excess_is_small(pedigree, sire, margin)
+    excess_is_small(pedigree, dam, margin)
+    unrounded_is_not_too_high(pedigree, sire, sire, margin, depth - 1)
+    unrounded_is_not_too_high(pedigree, sire, dam, margin, depth - 1)
+    unrounded_is_not_too_high(pedigree, dam, dam, margin, depth - 1)
+    return
+  }
+
+  mean_over_target(pedigree, first, second)
+  if not descends(pedigree, second, first) { mean_over_source(pedigree, first, second) }
+  if not pedigree.has(first) or not pedigree.has(second) {
+    mul_nonnegative(depth, (margin + 2) * scale(pedigree))
+    return
+  }
+
+  if pedigree.generation(first) > pedigree.generation(second) {
+    unrounded_is_not_too_high(pedigree, sire, second, margin, depth - 1)
+    unrounded_is_not_too_high(pedigree, dam, second, margin, depth - 1)
+  } else {
+    unrounded_is_not_too_high(pedigree, first, pedigree.sire(second), margin, depth - 1)
+    unrounded_is_not_too_high(pedigree, first, pedigree.dam(second), margin, depth - 1)
+  }
+}

@@ -346,7 +346,7 @@ proof fn excess_is_inherited(pedigree: Pedigree, animal: Int) {
 
   require pedigree.has(animal)
 
-  claim added >= 0 and (added == 0 or rounded_up != 0)
+  claim 0 <= added <= 7 * scale(pedigree) and (added == 0 or rounded_up != 0)
 
   mean_over_target(pedigree, animal, animal)
   unrounded_is_symmetric(pedigree, animal, sire)
@@ -364,6 +364,7 @@ proof fn excess_is_inherited(pedigree: Pedigree, animal: Int) {
   prove rounded_up >= 0 by { unfold variance(pedigree, animal) }
   prove added == rounded_up * scale(pedigree) by { cases pedigree.has(sire), pedigree.has(dam) }
   mul_nonnegative(rounded_up, scale(pedigree))
+  mul_monotonic(rounded_up, 7, scale(pedigree))
 }
 
 proof fn excess_is_not_negative(pedigree: Pedigree, animal: Int) {
