@@ -1,16 +1,6 @@
-import ./pedigree { Entry, animal_at }
-import ./sample_flocks { Recorded, Shape, pedigree_of }
-
-// Walks back a generation at a time, and returns the first that has an unknown ancestor.
-fn nearest_gap(book: [Recorded], entry: Entry) -> Int {
-  var ancestors = Set.of([entry]), back = 1
-  loop {
-    parents = ancestors.keys().flat_map(ancestor => [book[ancestor].sire, book[ancestor].dam])
-    if parents.any(parent => parent is none) { return back }
-    ancestors = Set.of(parents.filter_map(parent => parent))
-    back += 1
-  }
-}
+import ./pedigree { animal_at }
+import ./sample_flocks { Shape, pedigree_of }
+import ./textbook
 
 type SmallDepth = Int where 1 <= it <= 6
 
@@ -23,7 +13,7 @@ test "the nearest gap is flagged just when it's within the depth" (
   backward = pedigree_of(sample_flocks.backward(book))
   (gaps, backward_gaps) = (Gaps.new(pedigree, depth), Gaps.new(backward, depth))
   for entry, recorded in book {
-    back = nearest_gap(book, entry)
+    back = textbook.nearest_gap(book, entry)
     expected: Gap? = match (recorded.sire, recorded.dam) {
       (none, none) => :both_parents
       (none, _) => :sire

@@ -1,5 +1,10 @@
 // These tests run the real main on a simulated machine.
 import server/scenarios { CommandResult, run_command, start_command, write_file }
+import ./fraction { one }
+import ./pedigree { Entry }
+import ./plain_report
+import ./sample_flocks { Recorded, Shape, id, is_available, is_ram }
+import ./textbook
 
 // Isla's parents are full siblings.
 const croft = """
@@ -156,5 +161,111 @@ test "a book of several pieces is read in order, from a file or a pipe" with sce
       == printed("{expected}e151,0.000000,0,missing both parents")
     expect run_command("inbreeding -", input: "{book}e100,,,F,\n")
       == stopped(1, "line 302: e100 (line 200) has a second row")
+  })
+}
+
+test "a limit that's too fine to hold is refused, and not rounded up" with scenarios {
+  limit = each("0.12499999999999999999", "12.49999999999999999%")
+  with_tool(() => {
+    refused = run_command("matings croft.csv --limit {limit}")
+    expect refused.exit_code == 2 and refused.stdout.is_empty()
+  })
+}
+
+test "a long answer is printed whole and in order" with scenarios {
+  var book = "id,sire,dam,sex,available\nram,,,M,yes\n", expected = "ewe,rank,ram,kinship,note"
+  for number in 0..1100 {
+    book.add("e{number},ram,,F,\n")
+    expected.add("\ne{number},,,,no ram is within the limit; e{number} is missing dam")
+  }
+
+  with_tool(() => {
+    expect run_command("matings - --limit 0.1", input: book) == printed(expected)
+  })
+}
+
+// What the commands should print for a book, by the textbook's table and README.md's rules.
+type Model { book: [Recorded], pairs: List<List<Int>>, depth: Int }
+
+fn Model.number(self, first: Entry?, second: Entry?) -> Text {
+  plain_report.number(u64(textbook.look_up(@pairs, first, second) else 0), 18)
+}
+
+fn Model.gap(self, entry: Entry) -> Text? {
+  match (@book[entry].sire, @book[entry].dam, textbook.nearest_gap(@book, entry)) {
+    (_, _, back) if back > @depth => none
+    (none, none, _) => "missing both parents"
+    (none, _, _) => "missing sire"
+    (_, none, _) => "missing dam"
+    (_, _, 2) => "missing a grandparent"
+    (_, _, 3) => "missing a great-grandparent"
+    (_, _, back) => "missing an ancestor {back} generations back"
+  }
+}
+
+fn Model.notes(self, entries: [Entry]) -> List<Text> {
+  entries.filter_map(entry => @gap(entry).map(gap => "{id(entry)} is {gap}"))
+}
+
+fn Model.inbreeding(self) -> Text {
+  var lines = "id,inbreeding,complete_generations,note"
+  for entry, Recorded { sire, dam } in @book {
+    complete = textbook.nearest_gap(@book, entry) - 1
+    lines.add("\n{id(entry)},{@number(sire, dam)},{complete},{@gap(entry) else ""}")
+  }
+
+  lines
+}
+
+fn Model.kinship(self, first: Entry, second: Entry) -> Text {
+  notes = @notes([first, second]).join("; ")
+  "first,second,kinship,note\n{id(first)},{id(second)},{@number(first, second)},{notes}"
+}
+
+fn Model.matings(self, limit: Int, top: Size) -> Text {
+  available = List<Entry>.filled_by(@book.size, entry => entry).filter(is_available)
+  var lines = "ewe,rank,ram,kinship,note"
+  for ewe in available.filter(entry => not is_ram(entry)) {
+    rams = available
+      .filter(ram => is_ram(ram) and @pairs[ewe][ram] <= limit)
+      .sorted_by(ram => (@pairs[ewe][ram], -textbook.nearest_gap(@book, ram), id(ram)))
+    if rams.is_empty() {
+      remark: List<Text> = ["no ram is within the limit"]
+      lines.add("\n{id(ewe)},,,,{(remark + @notes([ewe])).join("; ")}")
+    }
+
+    for at, ram in rams.first_items(top) {
+      lines.add(
+        "\n{id(ewe)},{at + 1},{id(ram)},{@number(ewe, ram)},{@notes([ewe, ram]).join("; ")}"
+      )
+    }
+  }
+
+  lines
+}
+
+type Few = Int where 1 <= it <= 5
+type Eighths = Int where 0 <= it <= 8
+
+test "every command prints just what the textbook gives" (
+  shape: Shape,
+  depth: Few,
+  limit: Eighths,
+  top: Few,
+  picks: (u8, u8),
+) with scenarios {
+  // A book this small has at most 30 generations, so nothing is rounded.
+  size = 10 + shape.size % 24
+  book = sample_flocks.in_birth_order(Shape { ..shape, size, reach: 8 + shape.reach % 8 })
+  model = Model { book, pairs: textbook.kinship_table(book), depth }
+  (first, second) = (Int(picks.0) % book.size, Int(picks.1) % book.size)
+  options = "--places 18 --depth {depth}"
+  with_tool(() => {
+    write_file("book.csv", sample_flocks.as_csv(book))
+    expect run_command("inbreeding book.csv {options}") == printed(model.inbreeding())
+    expect run_command("kinship book.csv {id(first)} {id(second)} {options}")
+      == printed(model.kinship(first, second))
+    expect run_command("matings book.csv --limit {F64(limit) / 8.0} --top {top} {options}")
+      == printed(model.matings(Int(one / 8) * limit, top))
   })
 }

@@ -31,3 +31,14 @@ pub fn fine_table(book: [Recorded]) -> List<List<i128>> {
 pub fn look_up<T: Copy>(pairs: [List<T>], first: Entry?, second: Entry?) -> T? {
   pairs[try first][try second]
 }
+
+// Walks back a generation at a time, and returns the first that has an unknown ancestor.
+pub fn nearest_gap(book: [Recorded], entry: Entry) -> Int {
+  var ancestors = Set.of([entry]), back = 1
+  loop {
+    parents = ancestors.keys().flat_map(ancestor => [book[ancestor].sire, book[ancestor].dam])
+    if parents.any(parent => parent is none) { return back }
+    ancestors = Set.of(parents.filter_map(parent => parent))
+    back += 1
+  }
+}
