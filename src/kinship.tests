@@ -1,3 +1,4 @@
+import random
 import ./accuracy
 import ./fraction { one }
 import ./pedigree { animal_at }
@@ -130,4 +131,17 @@ test "a generation with more sires than one round takes is done in several" {
   }
 
   expect inbreeding_by_entry(book) == expected
+}
+
+test "a round's results may come back in any order" (seed: u64) {
+  pedigree = pedigree_of(sample_flocks.closed_breed(sample_flocks.large_breeds[0]))
+  var rng = random.new(seed), work = Work.new(pedigree), traces = List<Trace>()
+  while work.next_round(pedigree, 3) {
+    var found = work.round(pedigree, 3).run_on_demand(edit traces, 3)
+    rng.shuffle(edit found)
+    rng.shuffle(edit traces)
+    work.add(found)
+  }
+
+  expect work.kinship.inbreeding == Kinship.in_turn(pedigree, 1).inbreeding
 }

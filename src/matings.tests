@@ -140,3 +140,15 @@ test "a large flock's ranking is the plain method's" {
     3,
   )
 }
+
+test "the ranking is the same whether or not the threads make it start again" {
+  flock = Flock.read(sample_flocks.as_csv(sample_flocks.in_birth_order(sample_flocks.deep)))
+  (rams, ewes) = (available_rams(flock, Gaps.new(flock.pedigree, 3)).reversed(), listed_ewes(flock))
+
+  // One thread has found the last ewe a better ram before it gets to this one, but many haven't.
+  limit = pairs.kinship_between(flock, rams[rams.size - 1], ewes[ewes.size - 1])
+  (request, paths) = (Request { limit, top: 1 }, Paths.new(flock.pedigree, rams, ewes, 1))
+  expect paths.advise(ewes, rams, request, :margin, 1, proof_only([])) succeeds
+  expect paths.advise(ewes, rams, request, :margin, 64, proof_only([])) fails InDoubt {}
+  expect rank(flock, rams, request, 1) == rank(flock, rams, request, 64)
+}
