@@ -45,11 +45,6 @@ pub proof fn is_close(pedigree: Pedigree, source: Int, target: Int) {
   is_not_far_below(pedigree, source, target, margin)
   unrounded_is_not_too_high(pedigree, source, target, margin, 2 * generations)
   traced_brackets(pedigree, source, target)
-  mul_monotonic(
-    kinship(pedigree, source, target, :down),
-    traced(pedigree, source, target, :down),
-    scale(pedigree),
-  )
 }
 
 // Returns how far a trace that rounds up can be above one that rounds down, from any of the

@@ -50,12 +50,7 @@ pub fn Ancestry.new(pedigree: Pedigree, sources: [Animal] = [], ewes: [Animal] =
   roots = find_roots(pedigree, sources)
   excerpt = Excerpt.new(pedigree, roots)
   var chosen = choose_members(excerpt, roots, proof_only(pedigree))
-  spec needed = chosen
   for at, ewe in ewes {
-    invariant every animal: Int {
-      if needed.holds(animal) { chosen.holds(animal) }
-    }
-
     invariant every earlier in ewes[..at] {
       chosen.holds(first_included(pedigree, excerpt, Int(earlier)))
     }
@@ -71,7 +66,6 @@ pub fn Ancestry.new(pedigree: Pedigree, sources: [Animal] = [], ewes: [Animal] =
     chosen.add(excerpt.number_of(foremother))
   }
 
-  prove can_be_members(excerpt.pedigree, chosen)
   ancestry = Ancestry.of(excerpt, chosen, proof_only(pedigree))
   prove every ewe in ewes { ancestry.leaves_at_member(Int(ewe)) } by {
     leaves_where_chosen(ancestry, chosen, Int(ewe))
@@ -113,7 +107,6 @@ fn choose_members(excerpt: Excerpt, roots: [Animal], whole: ProofOnly<Pedigree>)
     prove roots.has(Animal(whole.sire(Int(excerpt.originals[lamb]))))
   }
 
-  prove chosen.holds(included.sire(0))
   for lamb in 0..included.parents.size {
     invariant chosen.holds(0)
       and every each in 0..included.parents.size { chosen.holds(included.sire(each)) }
@@ -145,9 +138,7 @@ fn list_candidates(included: Pedigree, chosen: AnimalSet) -> List<Candidate> {
   claim are_candidates(included, chosen, result)
 
   animals = chosen.list()
-  prove chosen.count_below(0) == 0 and animals[0] == unknown
   var candidates = animals[1..].map(animal => Candidate.new(included, chosen, animal))
-  prove every at in 1..animals.size { candidates[at - 1].animal == animals[at] }
 
   // When neighbors have as many steps, the processor can predict where each one's loop ends.
   candidates.sort_by_int(each => Int(each.generation) * longest_line + Int(each.steps))
@@ -161,7 +152,6 @@ inline fn Candidate.new(included: Pedigree, chosen: AnimalSet, animal: Animal) -
   var steps = 1, dam = included.parents_of(animal).dam
   while not chosen.has(dam) {
     invariant Int(dam) == up_the_line(included, Int(animal), steps)
-    invariant every back in 1..steps { not chosen.holds(up_the_line(included, Int(animal), back)) }
 
     (steps, dam) = (steps + 1, included.parents_of(dam).dam)
   }
@@ -198,8 +188,6 @@ fn lay_out(
   }
 
   for at in 0..candidates.size {
-    invariant layout.members.size == at + 1 and layout.is_right(excerpt, chosen, candidates)
-
     spec before = layout
     layout.add_line(excerpt, candidates[at], candidates.size + 1)
     proof line_keeps_it_right(
@@ -253,9 +241,6 @@ fn find_generation_ends(candidates: [Candidate]) -> List<Size> {
 
   var ends: List<Size> = [1]
   for at, Candidate { generation, .. } in candidates {
-    invariant are_generation_ends(ends, candidates, at)
-    invariant ends.size == if at == 0 { 1 } else { candidates[at - 1].generation + 1 }
-
     ends.grow_to(Int(generation) + 1, at + 1)
     ends[generation] = at + 2
   }
@@ -287,7 +272,6 @@ fn Ancestry.of(
   prove every slot in 1..laid.members.size { ancestry.is_sound_slot(slot) }
   prove every step in 1..ancestry.step_count() { ancestry.is_sound_step(step) } by {
     step_is_sound(laid, ancestry.excerpt, pedigree, chosen, candidates, step)
-    unfold ancestry.step_of(ancestry.animal(step))
   }
 
   prove every animal in 0..pedigree.parents.size { ancestry.is_sound_place(animal) } by {
@@ -321,7 +305,6 @@ pub inline fn Ancestry.place(self, animal: Animal) -> Place {
     }
   }
 
-  proof know_place(self, Int(animal))
   place = @places[Int(@excerpt.number_of(animal))]
   is_member = (place < @members.size) & ((place != 0) | (animal == unknown))
   Place { is_member, slot: place, step: u32(max(Int(place) - @members.size, 0)) }
@@ -339,7 +322,6 @@ pub inline fn Ancestry.slot(self, member: Animal) -> Slot {
 pub fn Ancestry.generation_of(self, member: Slot) -> Size {
   claim if member < @members.size { result == @generation(member) }
 
-  proof know_generations(self)
   @generation_ends.partition_point(end => end <= member)
 }
 
@@ -384,7 +366,6 @@ pub inline fn Ancestry.mark_parents(
   claim every slot in start..end { @has_marked_parents(marks, slot) }
 
   for slot in start..end {
-    invariant has_grown(old marks, marks, first)
     invariant every earlier in start..slot { @has_marked_parents(marks, earlier) }
 
     @mark_parents_of(edit marks, slot, first)
@@ -403,7 +384,6 @@ inline fn Ancestry.mark_parents_of(self, edit marks: [u32], slot: Size, first: P
       covers(marks.get(@sire(step)) else 0, mark)
     }
 
-    prove sire == @sire(@first(slot) + at)
     marks[sire] |= mark
   }
 }

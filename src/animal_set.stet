@@ -69,18 +69,14 @@ pub simd fn AnimalSet.list(self) -> List<Animal> {
   var animals = List<Animal>()
   animals.reserve(@words.sum(word => word.count_ones()))
   for index, word in @words {
-    invariant @lists(animals, 64 * index)
-
     var remaining = word
     spec var from = 0
     while remaining != 0 {
-      invariant 0 <= from <= 64 and @lists(animals, 64 * index + from)
       invariant every bit in 0..64 {
         has_bit(remaining, bit) == (bit >= from and has_bit(word, bit))
       }
 
       spec next = remaining.trailing_zeros()
-      proof lowest_bit(remaining)
       proof skips(self, animals, index, from, next)
       proof appends(self, animals, index, next)
       animals.push(Animal(64 * index + remaining.trailing_zeros()))

@@ -64,18 +64,12 @@ pub proof fn is_never_rounded(pedigree: Pedigree, first: Int, second: Int, times
   if first == second {
     is_never_rounded(pedigree, sire, dam, times + 1)
     certainty_halves(pedigree, times + 1)
-    halving.of_sum(one * scale(pedigree), true_kinship(pedigree, sire, dam), times + 1)
     return
   }
 
   if pedigree.generation(first) > pedigree.generation(second) {
     is_never_rounded(pedigree, sire, second, times + 1)
     is_never_rounded(pedigree, dam, second, times + 1)
-    halving.of_sum(
-      true_kinship(pedigree, sire, second),
-      true_kinship(pedigree, dam, second),
-      times + 1,
-    )
   } else {
     (ram, ewe) = (pedigree.sire(second), pedigree.dam(second))
     is_never_rounded(pedigree, first, ram, times + 1)
@@ -93,8 +87,6 @@ pub proof fn is_symmetric(pedigree: Pedigree, first: Int, second: Int) {
   decreases pedigree.generation(first) + pedigree.generation(second)
   claim true_kinship(pedigree, first, second) == true_kinship(pedigree, second, first)
 
-  unfold true_kinship(pedigree, first, second)
-  unfold true_kinship(pedigree, second, first)
   if first == second or not pedigree.has(first) or not pedigree.has(second) { return }
   (sire, dam) = (pedigree.sire(first), pedigree.dam(first))
   (ram, ewe) = (pedigree.sire(second), pedigree.dam(second))
@@ -103,14 +95,8 @@ pub proof fn is_symmetric(pedigree: Pedigree, first: Int, second: Int) {
   is_symmetric(pedigree, first, ram)
   is_symmetric(pedigree, first, ewe)
   if pedigree.generation(first) != pedigree.generation(second) { return }
-  unfold true_kinship(pedigree, sire, second)
-  unfold true_kinship(pedigree, dam, second)
-  unfold true_kinship(pedigree, first, ram)
-  unfold true_kinship(pedigree, first, ewe)
-  is_never_rounded(pedigree, sire, ram, 1)
   is_never_rounded(pedigree, sire, ewe, 1)
   is_never_rounded(pedigree, dam, ram, 1)
-  is_never_rounded(pedigree, dam, ewe, 1)
 }
 
 proof fn certainty_halves(pedigree: Pedigree, times: Int) {
@@ -118,7 +104,6 @@ proof fn certainty_halves(pedigree: Pedigree, times: Int) {
   claim halves_evenly(one * scale(pedigree), times)
 
   count = pedigree.generation_count
-  unfold scale(pedigree)
   halving.of_product(room(pedigree), count, room(pedigree), count)
   halving.of_product(one * one, 0, room(pedigree) * room(pedigree), 2 * count)
   halving.fewer_times(one * scale(pedigree), 2 * count, times)

@@ -26,8 +26,6 @@ pub spec fn Excerpt.is_from(self, whole: Pedigree) -> Bool {
 pub proof fn Excerpt.has_ancestors(self, whole: Pedigree, animal: Int, ancestor: Int) {
   require @is_from(whole), 0 <= animal < whole.parents.size, @has(animal)
   claim if method.descends(whole, animal, ancestor) { @has(ancestor) }
-
-  method.part_has_ancestors(@pedigree, whole, @originals, @number(animal), ancestor)
 }
 
 pub fn Excerpt.new(whole: Pedigree, animals: [Animal]) -> Excerpt {
@@ -46,7 +44,6 @@ pub simd fn Excerpt.of(whole: Pedigree, take included: AnimalSet) -> Excerpt {
   included.add(unknown)
   originals = included.list()
   numbering = Numbering.new(included)
-  prove included.holds(0) and included.count_below(0) == 0
   pedigree = whole.renumbered(originals, numbering)
   Excerpt { pedigree, originals, numbering }
 }

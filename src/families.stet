@@ -68,11 +68,6 @@ pub fn Families.new(pedigree: Pedigree) -> Families {
   spec bases = cursors
   family_by_animal =
     place_lambs(pedigree.parents, edit cursors, edit dams, proof_only(owners_of(sires, fathers)))
-  prove every lamb, parents in pedigree.parents {
-    Int(parents.sire) == pedigree.sire(lamb) and Int(parents.dam) == pedigree.dam(lamb)
-  } by {
-    prove pedigree.parents_of(Animal(lamb)) == parents
-  }
 
   Families { sires, dams, family_by_animal, pedigree: proof_only(pedigree), fathers }
 }
@@ -184,14 +179,8 @@ fn place_lambs(
       }
     }
 
-    invariant every family, dam in dams {
-      dam == (old dams)[family] or (family > 0 and any each in book { each.dam == dam })
-    }
-
     if not parents.are_known() { continue }
-    proof count_grows(book, Int(parents.sire), lamb + 1, book.size)
     family = cursors[Int(parents.sire)] + u32(parents != previous)
-    prove owners.get(family) == Int(parents.sire)
     cursors[Int(parents.sire)] = family
     (dams[family], families[lamb], previous) = (parents.dam, family, parents)
   }

@@ -79,7 +79,6 @@ inline fn count_complete(pedigree: Pedigree, complete: [u32], lamb: Animal) -> u
   parents = pedigree.parents_of(lamb)
   least = min(complete[Int(parents.sire)], complete[Int(parents.dam)])
   proof is_known_for_fewer(pedigree, sire, least, complete[sire])
-  proof is_known_for_fewer(pedigree, dam, least, complete[dam])
   least + u32(parents.are_known())
 }
 
@@ -109,7 +108,6 @@ pub fn Gaps.flagged(self, animal: Animal) -> Gap? {
 
   complete = @complete_generations_of(animal)
   proof is_known_for_fewer(@pedigree, Int(animal), @depth, complete)
-  proof is_known_for_fewer(@pedigree, Int(animal), complete + 1, @depth)
   if complete >= @depth { return none }
   if complete > 0 { return :ancestor(complete + 1) }
 

@@ -45,12 +45,8 @@ pub proof fn of_product(first: Int, first_times: Int, second: Int, second_times:
 
   if first_times > 0 {
     of_product(first / 2, first_times - 1, second, second_times)
-    prove first * second == 2 * (first / 2 * second)
   } else {
-    if second_times > 0 {
-      of_product(first, 0, second / 2, second_times - 1)
-      prove first * second == 2 * (first * (second / 2))
-    }
+    if second_times > 0 { of_product(first, 0, second / 2, second_times - 1) }
   }
 }
 
@@ -68,5 +64,4 @@ pub proof fn of_quotient(number: Int, times: Int, places: Int) {
   claim number % (1 << places) == 0 and halves_evenly(number / (1 << places), times - places)
 
   if places > 0 { of_quotient(number, times, places - 1) }
-  cases places
 }

@@ -132,10 +132,7 @@ pub fn Kinship.inbreeding_of(self, animal: Animal) -> Fraction {
   }
 
   spec own = @families.pedigree
-  proof unfold method.inbreeding(own, Int(animal))
-  proof method.unknown_has_no_kin(own, own.sire(Int(animal)), :down)
   proof method.unknown_has_no_kin(own, own.dam(Int(animal)), :down)
-  proof method.unknown_has_no_kin(own, @families.sire(0), :down)
   @inbreeding[@families.family_of(animal)]
 }
 
@@ -184,7 +181,6 @@ pub fn trace_pair(
 
   both = Excerpt.new(pedigree, [source, target])
   (first, second) = (both.number_of(source), both.number_of(target))
-  prove both.has(Int(source)) and both.has(Int(target))
   proof method.same_traced(both.pedigree, pedigree, both.originals, Int(first), Int(second), :down)
   trace_within(both.pedigree, first, second, threads)
 }
@@ -200,10 +196,7 @@ fn trace_within(pedigree: Pedigree, source: Animal, target: Animal, threads: Thr
   line = Lines.new(pedigree, ancestry, [target])
   (sources, targets) = ([ancestry.slot(source)], line.members())
   routes = Routes.new(ancestry, [Ends { sources, targets }])
-  prove routes.sources[0] == sources and routes.reaches(0, targets)
   route = routes.route(0)
-  proof know_slot(ancestry, 0)
-  proof line.needs_are_enough(route.down)
   proof task_of(route, variances, :down).makes_sure(0, Int(target), Int(target))
   var trace = Trace.new(ancestry)
   trace.find_pairs(ancestry, variances, route, line, [0])[0]
@@ -224,6 +217,7 @@ fn shared_ancestors(pedigree: Pedigree, first: Animal, second: Animal) -> Excerp
       shared.holds(animal) and of_second.holds(animal)
     }
   } by {
+    // Each set has the parents of its animals, and so all of their ancestors.
     method.closed_set_holds_ancestors(pedigree, shared, Int(first), animal)
     method.closed_set_holds_ancestors(pedigree, of_second, Int(second), animal)
   }

@@ -102,7 +102,6 @@ pub simd fn Lines.new(pedigree: Pedigree, ancestry: Ancestry, targets: [Animal])
   var cursors = List.filled_by(targets.size, at => Cursor { target: u32(at), animal: targets[at] })
   spec var reached: List<Animal> = targets
   spec var stages: List<List<Animal>> = [reached]
-  prove every target, _ in targets { cursors[target].target == target }
   while not cursors.is_empty() {
     invariant are_followed(ancestry, stages, links)
       and stages[0] == targets
@@ -112,33 +111,20 @@ pub simd fn Lines.new(pedigree: Pedigree, ancestry: Ancestry, targets: [Animal])
 
     drop_finished(pedigree, ancestry, edit cursors, edit foremothers, proof_only(reached))
     spec unfinished = cursors
-    spec start = reached
     for at in 0..cursors.size {
       invariant are_followed(ancestry, stages, links)
         and stages[0] == targets
         and stages[links.size] == reached
       invariant can_reach(ancestry, targets, reached) and cursors.size == unfinished.size
-      invariant every other, cursor in cursors {
-        cursor.target == unfinished[other].target
-          and reached.get(cursor.target) == cursor.animal
-          and (other < at or cursor == unfinished[other])
-      }
-
-      invariant every target, animal in reached {
-        animal == start[target] or any cursor in unfinished { cursor.target == target }
-      }
 
       Cursor { target, animal, step } = cursors[at]
       Parents { sire, dam } = pedigree.parents_of(animal)
       link = Link { target, sire: ancestry.slot(sire), step }
-      prove is_link(ancestry, link, targets, reached, reached.with_item_at(target, dam))
       links.push(link)
       cursors[at].animal = dam
       spec reached = reached.with_item_at(target, dam)
       spec stages = stages + [reached]
     }
-
-    prove every other, cursor in unfinished { cursors[other].target == cursor.target }
   }
 
   Lines { foremothers, links, ancestry: proof_only(ancestry), stages: proof_only(stages) }
@@ -200,9 +186,6 @@ pub spec fn Lines.needs(self) -> List<Slot> { @foremothers + @links.map(link => 
 pub proof fn Lines.needs_are_enough(self, slots: [Slot]) {
   require every slot in @needs() { slot >= @ancestry.members.size or visits(slots, slot) }
   claim @are_reached_by(@ancestry, slots)
-
-  prove every at, slot in @foremothers { @needs()[at] == slot }
-  prove every at, link in @links { @needs()[@foremothers.size + at] == link.sire }
 }
 
 pub spec fn Lines.are_reached_by(self, ancestry: Ancestry, slots: [Slot]) -> Bool {

@@ -57,7 +57,6 @@ pub fn available_rams(flock: Flock, gaps: Gaps) -> List<Entry> {
   }
 
   rams.sort_by(ram => (-gaps.complete_generations_of(animal_at(ram)), flock.id(ram)))
-  proof counted_once_are_different(rams)
   rams
 }
 
@@ -67,8 +66,6 @@ fn listed_ewes(flock: Flock) -> List<Entry> {
 
   var ewes = List<Entry>()
   for entry, sheep in flock.sheep {
-    invariant ewes == ewes_before(flock, entry)
-
     if sheep.is_available != false and sheep.sex == :ewe { ewes.push(entry) }
   }
 
@@ -164,10 +161,6 @@ fn Paths.new(whole: Pedigree, rams: [Entry], ewes: [Entry], threads: Threads) ->
 
   (sires, dams) = (animals(whole, rams), animals(whole, ewes))
   excerpt = Excerpt.new(whole, sires + dams)
-  prove every at, animal in sires { (sires + dams)[at] == animal and excerpt.has(Int(animal)) }
-  prove every at, animal in dams {
-    (sires + dams)[sires.size + at] == animal and excerpt.has(Int(animal))
-  }
 
   (sources, targets) =
     (sires.map(ram => excerpt.number_of(ram)), dams.map(ewe => excerpt.number_of(ewe)))
@@ -266,7 +259,6 @@ fn needed_members(groups: [Lines], member_count: Size) -> List<Slot> {
     members = lines.members()
     for at, slot in members {
       invariant are_set(members[..at], is_needed)
-      invariant every earlier in groups[..group] { are_set(earlier.needs(), is_needed) }
 
       is_needed[slot] = true
     }
@@ -357,12 +349,6 @@ fn Paths.trace_round(
   }
 
   parallel.each_index(workers.size, batch => {
-    invariant every done in 0..batch {
-      if is_sound and not workers[done].is_in_doubt {
-        are_fair(workers[done].offers, choices, start + done * lanes, cutoffs)
-      }
-    }
-
     workers[batch].trace(self, start + batch * lanes, cutoffs, request, rams, choices)
   })
 }
@@ -381,17 +367,12 @@ fn Worker.trace(
 
   sources = paths.sources[start..min(start + lanes, paths.sources.size)]
   routes = Routes.new(paths.ancestry, [Ends { sources, targets: paths.targets }])
-  prove routes.sources[0] == sources and routes.reaches(0, paths.targets)
   route = routes.route(0)
   @values.run(paths.ancestry, paths.variances, route, :down)
   if edit @upper_bounds is some(bounds) { bounds.run(paths.ancestry, paths.variances, route, :up) }
-  prove paths.are_traced(@values, start, :down)
-  prove if @upper_bounds is some(bounds) { paths.are_traced(bounds, start, :up) }
 
   @offers.clear()
   for group in 0..paths.groups.size {
-    invariant @offers.size == group and if is_sound { are_fair(@offers, choices, start, cutoffs) }
-
     @offers.push(
       paths.pick(@values, @upper_bounds, start, group, cutoffs, request, rams, choices) catch _ {
         @is_in_doubt = true
@@ -427,7 +408,6 @@ fn Paths.pick(
     margin: @margin,
   }
 
-  proof lines.needs_are_enough(trace.down)
   values = trace.kinships(lines)
   if upper_bounds is some(other) {
     proof lines.needs_are_enough(other.down)
@@ -519,7 +499,6 @@ fn offer_to_group(
   }
 
   for batch, worker in workers {
-    invariant every at, each in advice { each.follows((old advice)[at], rams) }
     invariant if is_due {
       are_best(advice, rams, cutoffs, theirs, start + batch * lanes)
     }
@@ -535,19 +514,6 @@ fn offer_to_group(
   }
 
   for ewe, each in advice { cutoffs[ewe] = each.shortlist.cutoff() }
-  prove every at, each in advice {
-    if is_due {
-      is_best_so_far(theirs[at], each.shortlist, start + workers.size * lanes, cutoffs[at])
-    }
-  } by {
-    unfold is_best_so_far(
-      theirs[at],
-      each.shortlist,
-      start + workers.size * lanes,
-      (old cutoffs)[at],
-    )
-    unfold is_best_so_far(theirs[at], each.shortlist, start + workers.size * lanes, cutoffs[at])
-  }
 }
 
 fn offer(

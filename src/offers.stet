@@ -162,7 +162,6 @@ inline fn best(row: Row, picked: u16, top: Capacity) -> u16 {
     kinship = at_most_one(row[candidate])
     better = picked & masks.bitmask_x16(lane => row[lane] < kinship)
     proof counts_lanes(row, picked, kinship, better, lanes)
-    prove bits_below(better, lanes) == better.count_ones()
     kept |= u16(better.count_ones() < top) << candidate
   }
 
@@ -174,8 +173,6 @@ inline fn add_kinships(edit kinships: List<Fraction>, row: Row, picked: u16) {
 
   var remaining: u64 = picked
   while remaining != 0 {
-    invariant kinships + in_lanes(row, remaining) == old kinships + in_lanes(row, picked)
-
     kinships.push(at_most_one(row[remaining.trailing_zeros()]))
     remaining &= remaining - 1
   }
@@ -209,13 +206,7 @@ pub inline fn Offers.make(
   var remaining: u64 = @masks[ewe]
   spec offered = remaining
   spec var from = 0
-  proof if is_due { starts_batch(choice, shortlist, start, cutoff, offered) }
   while remaining != 0 {
-    invariant shortlist.limit == old shortlist.limit
-    invariant every mating in shortlist.matings {
-      rams.has(mating.ram) or (old shortlist.matings).has(mating)
-    }
-
     invariant 0 <= from <= lanes and every lane in 0..64 {
       has_bit(remaining, lane) == (lane >= from and has_bit(offered, lane))
     }
@@ -228,7 +219,6 @@ pub inline fn Offers.make(
     lane = remaining.trailing_zeros()
     mating = Mating { ram: rams[start + lane], kinship: @kinships[next] }
     spec before = shortlist
-    proof lowest_bit(remaining)
     prove if is_due { mating.kinship == wanted(choice, start, remaining)[0] }
     shortlist.offer(mating)
     proof if is_due {

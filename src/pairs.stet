@@ -34,9 +34,6 @@ pub fn kinship_between(
     if is_lamb_of(flock, lamb, first, second) or is_lamb_of(flock, lamb, second, first) {
       result == method.inbreeding(flock.pedigree, lamb)
     }
-  } by {
-    prove flock.pedigree.parents[1..][lamb - 1] == flock.pedigree.parents_of(Animal(lamb))
-    unfold method.inbreeding(flock.pedigree, lamb)
   }
 
   (source, target) = direction(flock, first, second)

@@ -179,11 +179,6 @@ pub fn Pedigree.with_ancestors(self, animals: [Animal]) -> AnimalSet {
 
   // Going a generation at a time lets the processor fetch many animals' parents at once.
   while not waiting.is_empty() {
-    invariant every animal in animals { animal == unknown or found.holds(Int(animal)) }
-    invariant every lamb in 1..@parents.size {
-      @is_followed(found, lamb) or waiting.has(Animal(lamb))
-    }
-
     lambs = waiting.take()
     for at, parents in lambs.map(animal => @parents_of(animal)) {
       invariant every animal in animals { animal == unknown or found.holds(Int(animal)) }

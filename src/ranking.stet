@@ -78,8 +78,6 @@ pub proof fn answer_is_unique(choice: Choice, first: [Mating], second: [Mating])
   claim first == second
 
   answers_agree(choice, first, second, max(first.size, second.size))
-  prove first.get(first.size) == second.get(first.size)
-    and first.get(second.size) == second.get(second.size)
 }
 
 proof fn answers_agree(choice: Choice, first: [Mating], second: [Mating], count: Int) {
@@ -89,21 +87,6 @@ proof fn answers_agree(choice: Choice, first: [Mating], second: [Mating], count:
 
   if count <= 0 { return }
   answers_agree(choice, first, second, count - 1)
-  is_no_worse(choice, first, second, count - 1)
-  is_no_worse(choice, second, first, count - 1)
-}
-
-proof fn is_no_worse(choice: Choice, first: [Mating], second: [Mating], rank: Int) {
-  require choice.is_answer(first), choice.is_answer(second), rank >= 0
-  require every higher in 0..rank { first.get(higher) == second.get(higher) }
-  claim if rank < second.size {
-    rank < first.size
-      and not choice.prefers(choice.position(second[rank]), choice.position(first[rank]))
-  }
-
-  if rank >= second.size { return }
-  prove choice.has_or_beats(first, choice.position(second[rank]))
-  prove every higher in 0..min(rank, first.size) { first[higher] == second[higher] }
 }
 
 // Rounding never lets through a mating whose true kinship is above the limit.
@@ -120,7 +103,6 @@ pub proof fn none_is_truly_above(
     true_kinship(pedigree, mating.ram + 1, ewe + 1) <= limit * scale(pedigree)
   } by {
     accuracy.rounding_up_is_a_bound(pedigree, mating.ram + 1, ewe + 1)
-    mul_monotonic(method.kinship(pedigree, mating.ram + 1, ewe + 1, :up), limit, scale(pedigree))
   }
 }
 
@@ -146,23 +128,7 @@ pub proof fn none_is_wrongly_left_out(
       and every mating in matings { true_kinship(pedigree, mating.ram + 1, ewe + 1) <= his })
 
   choice = choice_for(pedigree, ewe, rams, limit, top)
-  accuracy.is_exact(pedigree, ram + 1, ewe + 1, :up)
   accuracy.is_exact(pedigree, ram + 1, ewe + 1, :down)
-  if choice.bound(position) > limit {
-    mul_monotonic(limit + 1, choice.bound(position), scale(pedigree))
-  }
 
   prove choice.has_or_beats(matings, position)
-  prove every mating in matings {
-    if choice.prefers(choice.position(mating), position) {
-      true_kinship(pedigree, mating.ram + 1, ewe + 1) <= his
-    }
-  } by {
-    accuracy.is_exact(pedigree, mating.ram + 1, ewe + 1, :down)
-    mul_monotonic(
-      method.kinship(pedigree, mating.ram + 1, ewe + 1, :down),
-      choice.kinship(position),
-      scale(pedigree),
-    )
-  }
 }

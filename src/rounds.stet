@@ -72,16 +72,9 @@ fn Batch.new(
 
   start = families.sires[first].start
   var sources = List<Slot>(), mate_lanes = List<Lane>()
-  proof know_slot(ancestry, 0)
   for position in first..end {
     invariant sources.size == position - first
       and start + mate_lanes.size == start_of(families.sires, position)
-    invariant every lane, source in sources {
-      1 <= source < ancestry.members.size
-        and ancestry.member(source) == Int(families.sires[first + lane].animal)
-    }
-
-    invariant every at, lane in mate_lanes { families.fathers.get(start + at) == first + lane }
 
     sire = families.sires[position]
     mate_lanes.grow_by(sire.end - sire.start, position - first)
@@ -115,8 +108,6 @@ fn Group.new(
 
   var batches = List<Batch>()
   for start in first..end by lanes {
-    invariant every batch in batches { batch.is_from(families, ancestry) }
-
     batches.push(Batch.new(pedigree, ancestry, families, start, min(start + lanes, end)))
   }
 
@@ -124,9 +115,6 @@ fn Group.new(
   ends =
     List.filled_by(batches.size, at => Ends { sources: batches[at].sources, targets: targets[at] })
   routes = Routes.new(ancestry, ends)
-  prove every at, batch in batches {
-    ends[at].sources == batch.sources and ends[at].targets == batch.mates.needs()
-  }
 
   Group { batches, routes }
 }
@@ -200,10 +188,6 @@ pub fn add_results(
 
   found.sort_by_int(results => results.start)
   for results in found {
-    invariant if are_based_on(found, basis) and basis.implies(0, old inbreeding) {
-      basis.implies(0, inbreeding)
-    }
-
     if results.start != inbreeding.size { panic("each batch is traced just once") }
     inbreeding.extend(results.inbreeding)
   }

@@ -52,7 +52,6 @@ pub simd fn Routes.new(ancestry: Ancestry, ends: [Ends]) -> Routes {
   proof know_generations(ancestry)
   for generation in reverse 1..ancestry.generation_ends.size {
     invariant are_ends_marked(marks, ends, ends.size)
-    invariant are_marked_from(ancestry, marks, spans, ancestry.generation_ends[generation - 1])
 
     (first, last) = (ancestry.generation_ends[generation - 1], ancestry.generation_ends[generation])
     proof generation_is_a_span(ancestry, generation)
@@ -76,11 +75,7 @@ inline fn set_bit(edit marks: [u32], slots: [Slot], bit: Size) {
   require bit < 32
   claim has_grown(old marks, marks, marks.size) and have_bit(marks, slots, bit)
 
-  for at, slot in slots {
-    invariant has_grown(old marks, marks, marks.size) and have_bit(marks, slots[..at], bit)
-
-    marks[slot] |= u32(1) << bit
-  }
+  for slot in slots { marks[slot] |= u32(1) << bit }
 }
 
 // Hands the generation's marks on to its parents, and adds its spans, the last one first.
@@ -105,7 +100,6 @@ inline fn mark_generation(
     invariant generation.start <= start <= generation.end
       and has_grown(old marks, marks, generation.start)
     invariant every slot in generation.start..start { ancestry.has_marked_parents(marks, slot) }
-    invariant has_added_spans(old marks, old spans, spans, generation.start, start)
 
     (block, end) = (marks[start..start + stride], min(start + stride, generation.end))
     if masks.bitmask_x16(at => block[at] != 0) != 0 {
@@ -115,8 +109,6 @@ inline fn mark_generation(
       } else {
         spans.push(Span { start, end })
       }
-
-      prove every slot in start..end { spans[spans.size - 1].has(slot) }
     } else {
       prove every slot in start..end { block[slot - start] == 0 and marks[slot] == 0 }
     }
@@ -197,9 +189,10 @@ pub simd fn Routes.route(self, index: Size) -> Route {
   most = @spans.sum(span => span.end - span.start)
   var up = Selection.new(most), down = Selection.new(most)
   for at, span in @spans {
-    invariant up.count <= up.slots.size and down.count <= down.slots.size and is_rising(up.picked())
+    // Each list has just the slots of the spans so far that have its mark.
     invariant selects(@ancestry, @marks, up_mark, up.picked(), spans_end(@spans, at))
-    invariant selects(@ancestry, @marks, down_mark, down.picked(), spans_end(@spans, at))
+      and selects(@ancestry, @marks, down_mark, down.picked(), spans_end(@spans, at))
+    invariant up.count <= up.slots.size and down.count <= down.slots.size and is_rising(up.picked())
 
     spec earlier = up.picked()
     up.add(@marks, span, up_mark, up_mark)
@@ -214,7 +207,6 @@ pub simd fn Routes.route(self, index: Size) -> Route {
 
   proof selection_is_a_walk(self, up_mark, up.picked())
   proof selection_is_a_walk(self, down_mark, down.picked())
-  proof is_one_bit(2 * index)
   Route {
     sources: @sources[index],
     up: up.finish(),

@@ -54,7 +54,6 @@ pub fn Shortlist.offer(edit self, offered: Mating) {
 
   place = @matings.partition_point(kept => kept.kinship <= offered.kinship)
   @matings.insert(place, offered)
-  prove is_inserted(old @matings, @matings, @capacity, offered, place)
 }
 
 spec fn Shortlist.has_or_beats(self, mating: Mating) -> Bool {

@@ -118,9 +118,7 @@ pub proof fn Task.makes_sure(self, lane: Int, target: Int, animal: Int) {
 
   claim @is_sure(lane, animal)
 
-  unfold @is_sure(lane, animal)
   if not pedigree.has(animal) { return }
-  unfold descends(pedigree, target, target)
   descends_from_parents(pedigree, target, animal)
   @makes_sure(lane, target, pedigree.sire(animal))
   @makes_sure(lane, target, pedigree.dam(animal))
@@ -189,9 +187,6 @@ fn Trace.go_up(
     edit @is_started,
     proof_only(task),
   )
-  proof unfold is_walk(ancestry, route.up)
-  proof unfold task.is_up_to(route.up, 0, @rows, @is_started)
-  proof know_slot(ancestry, 0)
   @rows[0] = [0; lanes]
 }
 
@@ -209,17 +204,7 @@ fn start_sources(sources: [Slot], edit rows: [Row], edit is_started: [Bool]) {
 
   claim rows[rows.size - 1] == (old rows)[rows.size - 1]
 
-  for at, source in sources {
-    invariant every slot, is_set in is_started {
-      is_set == ((old is_started)[slot] or any earlier in 0..at { sources[earlier] == slot })
-    }
-
-    invariant every earlier in sources[..at] {
-      earlier < is_started.size and is_own_row(sources, earlier, rows[earlier])
-    }
-
-    invariant rows[rows.size - 1] == (old rows)[rows.size - 1]
-
+  for source in sources {
     var row: Row = [0; lanes]
     for lane in 0..lanes {
       row[lane] = if sources.get(lane) == source { one } else { 0 }
@@ -235,12 +220,10 @@ fn Trace.go_down(edit self, ancestry: Ancestry, route: Route, variances: Varianc
   proved require task.can_run(ancestry) and @has_gone_up(task, route.up)
   claim @has_done(task, route.down)
 
-  proof know_slot(ancestry, 0)
   end = exact_end(ancestry, route.sources)
   exact = route.down.partition_point(slot => slot < end)
   proof starts_down(task, route.up, route.down, self)
   prove every at in 0..exact { task.is_exact(route.down[at]) } by {
-    unfold is_walk(ancestry, route.down)
     prove ancestry.generation(route.down[at]) <= ancestry.generation(route.down[exact - 1])
   }
 
@@ -263,7 +246,6 @@ fn Trace.go_down(edit self, ancestry: Ancestry, route: Route, variances: Varianc
     edit @rows,
     proof_only(task),
   )
-  proof unfold task.is_down_to(route.up, route.down, route.down.size, @rows)
 }
 
 // Nothing is rounded for the members before this slot. A kinship needs one binary place for each
@@ -277,13 +259,8 @@ fn exact_end(ancestry: Ancestry, sources: [Slot]) -> Size {
   }
 
   latest = sources.max() else 0
-  proof know_generations(ancestry)
   prove every source in sources { ancestry.generation(source) <= ancestry.generation(latest) } by {
     generations_rise(ancestry, source, latest)
-  }
-
-  prove every slot in 1..ancestry.members.size { ancestry.generation(slot) > 0 } by {
-    know_member(ancestry, slot)
   }
 
   generation = binary_places + 1 - ancestry.generation_of(latest)
@@ -315,19 +292,10 @@ pub fn Trace.find_pairs(
   own_terms = targets.links.map(
     link => @own_term(ancestry, variances, route, link.step, target_lanes[link.target])
   )
-  prove every at, link in targets.links {
-    link.target < target_lanes.size
-      and task.is_own_term(target_lanes[link.target], link.step, own_terms[at])
-  }
 
   @go_down(ancestry, route, variances)
   var values =
     List<u64>.filled_by(target_lanes.size, at => @rows[targets.foremothers[at]][target_lanes[at]])
-  prove every target, value in values {
-    task.is_value(target_lanes[target], Int(targets.stages[targets.links.size][target]), value)
-  } by {
-    line_starts(task, self, route.down, targets, target)
-  }
 
   for at, link in reverse targets.links {
     invariant every target, value in values {
@@ -357,7 +325,6 @@ inline fn Trace.own_term(
   }
 
   proof if task.can_run(ancestry) { own_term_is(task, route.up, lane, step) }
-  proof know_slot(ancestry, 0)
   heir = ancestry.heirs[step]
   if not route.goes_up_through(heir) { return 0 }
   distance = ancestry.members[heir].end_step() - 1 - Int(step)
@@ -377,11 +344,6 @@ pub simd fn Trace.kinships(self, targets: Lines) -> List<Row> {
     and every at, row in result { task.has_values(row, Int(targets.targets()[at])) }
 
   var rows = targets.foremothers.map(foremother => @rows[foremother])
-  prove every target, row in rows {
-    task.has_values(row, Int(targets.stages[targets.links.size][target]))
-  } by {
-    line_starts(task, self, down, targets, target)
-  }
 
   for at, link in reverse targets.links {
     invariant every target, row in rows { task.has_values(row, Int(targets.stages[at][target])) }
@@ -446,6 +408,7 @@ inline fn pass_up_with(
   claim task.is_up_to(slots, 0, rows, is_started)
 
   for at, slot in reverse slots {
+    // The later members have their shares, and the earlier ones have what those hand them.
     invariant task.is_up_to(slots, at, rows, is_started)
 
     if at >= look_ahead { prefetch(members, sires, rows, slots[at - look_ahead]) }
@@ -487,7 +450,6 @@ inline fn hand_up(
 
     spec step = layout.first(slot) + at
     proof step_is_older(layout, slot, step)
-    prove sire == layout.sire(step)
     proof step_hands_up(task, slot, step)
     shares = halves(shares, rounding)
     add(edit rows, edit is_started, sire, shares)
@@ -574,14 +536,13 @@ simd fn pass_down_exactly(
   simd512.enable()
   slots = route.down[..count]
   for at, slot in slots {
+    // The members so far have their kinship, and the rest still have their shares.
     invariant task.is_down_to(route.up, route.down, at, rows)
 
     if at + look_ahead < slots.size { prefetch(members, sires, rows, slots[at + look_ahead]) }
-    spec before = rows
     proof comes_down_to_member(task, route.up, route.down, at, rows)
     rows[slot] =
       checked(exact_sums(members, sires, variances, slot, route.goes_up_through(slot), rows, task))
-    proof goes_down_from_member(task, route.up, route.down, at, before, rows)
   }
 }
 
@@ -607,7 +568,6 @@ inline fn exact_sums(
     }
 
     spec step = member.first_step + at
-    prove sire == task.ancestry.sire(step)
     average_with(edit sums, rows[sire], :down)
     prove every lane in 0..lanes { task.is_inherited(lane, slot, step + 1, sums[lane]) } by {
       step_is_exact(task, lane, slot, step)
@@ -671,10 +631,10 @@ inline fn pass_down_with(
 
   slots = route.down[start..]
   for at, slot in slots {
+    // The members so far have their kinship, and the rest still have their shares.
     invariant task.is_down_to(route.up, route.down, start + at, rows)
 
     if at + look_ahead < slots.size { prefetch(members, sires, rows, slots[at + look_ahead]) }
-    spec before = rows
     proof comes_down_to_member(task, route.up, route.down, start + at, rows)
     rows[slot] = checked(
       rounded_sums(
@@ -688,7 +648,6 @@ inline fn pass_down_with(
         task,
       )
     )
-    proof goes_down_from_member(task, route.up, route.down, start + at, before, rows)
   }
 }
 
@@ -720,10 +679,6 @@ inline fn rounded_sums(
           task.is_value(done, task.ancestry.animal(step), sums[done])
         }
 
-        invariant every later in lane..lanes {
-          task.is_value(later, dam_of(task.ancestry, slot, step), sums[later])
-        }
-
         proof value_of_step(task, lane, slot, step)
         proof share_by_distance(task, lane, slot, step)
         own = weigh(halved(shares[lane], distance, rounding), variance, rounding)
@@ -735,7 +690,6 @@ inline fn rounded_sums(
       invariant task.has_values(sums, dam_of(task.ancestry, slot, member.first_step + at))
 
       spec step = member.first_step + at
-      prove sire == task.ancestry.sire(step)
       average_with(edit sums, rows[sire], rounding)
       prove every lane in 0..lanes {
         task.is_value(lane, task.ancestry.animal(step), sums[lane])
@@ -776,7 +730,6 @@ inline fn halved(value: Value, times: Distance, rounding: Rounding) -> Value {
 inline fn weigh(share: Value, variance: Variance, rounding: Rounding) -> u64 {
   claim result == weighed(share, variance, rounding)
 
-  proof unfold weighed(share, variance, rounding)
   (share_high, share_low) = (u32(share >> 32), u32(share & low_half))
   (variance_high, variance_low) = (u32(variance >> 32), u32(variance & low_half))
   bias: u64 = if rounding is :up { one - 1 } else { 0 }

@@ -116,13 +116,7 @@ fn Variances.add_members(edit self, ancestry: Ancestry, end: Size) {
     if (old self).are_right_for(ancestry, source) { @are_right_for(ancestry, source) }
   }
 
-  for slot in @by_member.size..end {
-    invariant every source: Int {
-      if (old self).are_right_for(ancestry, source) { @are_right_for(ancestry, source) }
-    }
-
-    @by_member.push(add_up_line(ancestry, @by_step, slot))
-  }
+  for slot in @by_member.size..end { @by_member.push(add_up_line(ancestry, @by_step, slot)) }
 }
 
 inline fn add_up_line(ancestry: Ancestry, by_step: [Variance], slot: Size) -> Variance {
@@ -164,11 +158,8 @@ pub proof fn descends_from_step(ancestry: Ancestry, source: Int, slot: Int, step
     descends(ancestry.pedigree, source, ancestry.animal(step))
   }
 
-  know_slot(ancestry, slot)
   if step + 1 == ancestry.end(slot) { return }
   descends_from_step(ancestry, source, slot, step + 1)
-  step_is_older(ancestry, slot, step)
-  step_is_older(ancestry, slot, step + 1)
   descends_from_parent(ancestry.pedigree, source, ancestry.animal(step + 1), ancestry.animal(step))
 }
 
@@ -191,7 +182,6 @@ proof fn step_is_no_later(ancestry: Ancestry, step: Int, slot: Int) {
   decreases slot
   claim ancestry.pedigree.generation(ancestry.animal(step)) <= ancestry.generation(slot)
 
-  know_slot(ancestry, slot)
   if slot == 0 { return }
   generations_rise(ancestry, slot - 1, slot)
   if step < ancestry.first(slot) {
@@ -213,9 +203,5 @@ pub proof fn descends_from_parents(pedigree: Pedigree, source: Int, lamb: Int) {
 
   if pedigree.sire(lamb) != 0 {
     descends_from_parent(pedigree, source, lamb, pedigree.sire(lamb))
-  }
-
-  if pedigree.dam(lamb) != 0 {
-    descends_from_parent(pedigree, source, lamb, pedigree.dam(lamb))
   }
 }

@@ -21,10 +21,7 @@ proof fn skips(set: AnimalSet, animals: [Animal], index: Int, from: Int, to: Int
   decreases to
   claim set.lists(animals, 64 * index + to)
 
-  if to > from {
-    skips(set, animals, index, from, to - 1)
-    prove not set.holds(64 * index + to - 1)
-  }
+  if to > from { skips(set, animals, index, from, to - 1) }
 }
 
 proof fn appends(set: AnimalSet, animals: [Animal], index: Int, bit: Int) {
@@ -42,6 +39,5 @@ proof fn counts_word(set: AnimalSet, index: Int, end: Int) {
   if end > 0 {
     counts_word(set, index, end - 1)
     counts_bit(set.words[index], end - 1)
-    prove set.holds(64 * index + end - 1) == has_bit(set.words[index], end - 1)
   }
 }

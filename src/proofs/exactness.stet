@@ -6,9 +6,6 @@ pub proof fn descends_from_parent(pedigree: Pedigree, animal: Int, lamb: Int, pa
   decreases pedigree.generation(animal)
   claim if descends(pedigree, animal, lamb) { descends(pedigree, animal, parent) }
 
-  unfold descends(pedigree, animal, lamb)
-  unfold descends(pedigree, animal, parent)
-  unfold descends(pedigree, parent, parent)
   if pedigree.has(animal) {
     descends_from_parent(pedigree, pedigree.sire(animal), lamb, parent)
     descends_from_parent(pedigree, pedigree.dam(animal), lamb, parent)
@@ -24,8 +21,6 @@ pub proof fn only_ancestors_share(
   decreases (pedigree.generation_count - pedigree.generation(animal), 1, 0)
   claim descends(pedigree, source, animal) or share(pedigree, source, animal, rounding) == 0
 
-  unfold share(pedigree, source, animal, rounding)
-  unfold descends(pedigree, source, animal)
   only_ancestors_receive(pedigree, source, animal, rounding, pedigree.parents.size)
 }
 
@@ -39,11 +34,9 @@ proof fn only_ancestors_receive(
   decreases (pedigree.generation_count - pedigree.generation(parent), 0, end)
   claim descends(pedigree, source, parent) or handed(pedigree, source, parent, rounding, end) == 0
 
-  unfold handed(pedigree, source, parent, rounding, end)
   if end <= 0 or not pedigree.has(parent) { return }
   only_ancestors_receive(pedigree, source, parent, rounding, end - 1)
   if parent == pedigree.sire(end - 1) or parent == pedigree.dam(end - 1) {
-    only_ancestors_share(pedigree, source, end - 1, rounding)
     descends_from_parent(pedigree, source, end - 1, parent)
   }
 }
@@ -53,7 +46,6 @@ pub proof fn unknown_has_no_kin(pedigree: Pedigree, animal: Int, rounding: Round
   claim traced(pedigree, 0, animal, rounding) == 0 and traced(pedigree, animal, 0, rounding) == 0
   claim share(pedigree, 0, animal, rounding) == 0
 
-  unfold traced(pedigree, 0, animal, rounding)
   only_ancestors_share(pedigree, 0, animal, rounding)
   if pedigree.has(animal) {
     unknown_has_no_kin(pedigree, pedigree.sire(animal), rounding)
@@ -74,9 +66,6 @@ pub spec fn spare_in_kinship(pedigree: Pedigree, source: Int, target: Int) -> In
 proof fn places_of_one(times: Int) {
   require times <= binary_places
   claim halves_evenly(one, times)
-
-  halving.of_power_of_two(binary_places)
-  halving.fewer_times(one, binary_places, times)
 }
 
 pub proof fn places_of_share(
@@ -90,8 +79,6 @@ pub proof fn places_of_share(
   decreases (pedigree.generation_count - pedigree.generation(animal), 1, 0)
   claim halves_evenly(share(pedigree, source, animal, rounding), times)
 
-  unfold share(pedigree, source, animal, rounding)
-  halving.of_zero(times)
   places_of_handed(pedigree, source, animal, rounding, pedigree.parents.size, times)
   if animal == source {
     places_of_one(times)
@@ -111,7 +98,6 @@ proof fn places_of_handed(
   decreases (pedigree.generation_count - pedigree.generation(parent), 0, end)
   claim halves_evenly(handed(pedigree, source, parent, rounding, end), times)
 
-  unfold handed(pedigree, source, parent, rounding, end)
   halving.of_zero(times)
   if end <= 0 or not pedigree.has(parent) { return }
   lamb = end - 1
@@ -120,8 +106,6 @@ proof fn places_of_handed(
     places_of_share(pedigree, source, lamb, rounding, times + 1)
     amount = half(share(pedigree, source, lamb, rounding), rounding)
     halving.of_sum(amount, amount, times)
-    earlier = handed(pedigree, source, parent, rounding, lamb)
-    halving.of_sum(earlier, per_role(pedigree, lamb, parent, amount), times)
   }
 }
 
@@ -144,7 +128,6 @@ pub proof fn places_of_weighed(
   claim halves_evenly(weighed(amount, weight, rounding), times)
 
   only_ancestors_share(pedigree, source, animal, rounding)
-  halving.of_zero(times)
   if amount == 0 { return }
   in_share = spare_in_share(pedigree, source, animal)
   in_weight = spare_in_kinship(pedigree, animal, animal)
@@ -152,7 +135,6 @@ pub proof fn places_of_weighed(
   halving.of_product(amount, in_share, weight, in_weight)
   halving.fewer_times(amount * weight, in_share + in_weight, times + binary_places)
   halving.of_quotient(amount * weight, times + binary_places, binary_places)
-  unfold weighed(amount, weight, rounding)
 }
 
 pub proof fn places_of_traced(
@@ -166,7 +148,6 @@ pub proof fn places_of_traced(
   decreases (pedigree.generation(target), 2)
   claim halves_evenly(traced(pedigree, source, target, rounding), times)
 
-  unfold traced(pedigree, source, target, rounding)
   halving.of_zero(times)
   if times <= 0 or not pedigree.has(target) { return }
   (sire, dam, weight) = (pedigree.sire(target), pedigree.dam(target), variance(pedigree, target))
@@ -177,8 +158,6 @@ pub proof fn places_of_traced(
   halving.of_sum(from_sire, from_dam, times + 1)
   places_of_variance(pedigree, target)
   places_of_weighed(pedigree, source, target, weight, rounding, times)
-  own = weighed(share(pedigree, source, target, rounding), weight, rounding)
-  halving.of_sum(half(from_sire + from_dam, rounding), own, times)
 }
 
 pub proof fn places_of_variance(pedigree: Pedigree, animal: Int) {
@@ -193,16 +172,10 @@ pub proof fn places_of_variance(pedigree: Pedigree, animal: Int) {
   claim if times >= 0 { 8 * variance(pedigree, animal) == from_sire + from_dam }
 
   if times < 0 { return }
-  unfold variance(pedigree, animal)
-  if pedigree.generation(animal) == 1 {
-    places_of_one(binary_places)
-    return
-  }
+  if pedigree.generation(animal) == 1 { return }
 
   places_of_variance_from(pedigree, pedigree.sire(animal), times + 3)
-  places_of_variance_from(pedigree, pedigree.dam(animal), times + 3)
   halving.of_sum(from_sire, from_dam, times + 3)
-  halving.of_quotient(from_sire + from_dam, times + 3, 3)
 }
 
 proof fn places_of_variance_from(pedigree: Pedigree, parent: Int, times: Int) {
@@ -210,11 +183,8 @@ proof fn places_of_variance_from(pedigree: Pedigree, parent: Int, times: Int) {
   decreases (pedigree.generation(parent), 0)
   claim halves_evenly(variance_from(pedigree, parent), times)
 
-  places_of_one(times)
   halving.of_sum(one, one, times)
   if pedigree.has(parent) {
     places_of_traced(pedigree, pedigree.sire(parent), pedigree.dam(parent), :down, times)
-    unfold inbreeding(pedigree, parent)
-    halving.of_sum(one, inbreeding(pedigree, parent), times)
   }
 }

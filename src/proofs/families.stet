@@ -17,14 +17,6 @@ spec fn family_count(book: [Parents], sire: Int, end: Int) -> Int {
   family_count(book, sire, end - 1) + Int(is_new)
 }
 
-proof fn count_grows(book: [Parents], sire: Int, earlier: Int, end: Int) {
-  require 0 <= earlier <= end <= book.size
-  decreases end
-  claim family_count(book, sire, earlier) <= family_count(book, sire, end)
-
-  if earlier < end { count_grows(book, sire, earlier, end - 1) }
-}
-
 // The animals are those that have a family, each once.
 spec fn have_counted(book: [Parents], counts: [u32], animals: [Animal], end: Int) -> Bool {
   (every sire, count in counts {

@@ -95,8 +95,6 @@ pub spec fn Ancestry.is_sound_place(self, animal: Int) -> Bool {
 // These hand a proof just the facts that it needs, which keeps its search short.
 pub proof fn know_generations(ancestry: Ancestry) {
   claim ancestry.has_sound_start() and ancestry.has_sound_generations()
-
-  unfold ancestry.is_true_to_pedigree()
 }
 
 pub proof fn know_slot(ancestry: Ancestry, slot: Int) {
@@ -104,22 +102,16 @@ pub proof fn know_slot(ancestry: Ancestry, slot: Int) {
   claim if 1 <= slot < ancestry.members.size {
     ancestry.is_sound_slot(slot) and ancestry.is_sound_step(ancestry.end(slot) - 1)
   }
-
-  unfold ancestry.is_true_to_pedigree()
 }
 
 pub proof fn know_step(ancestry: Ancestry, step: Int) {
   claim ancestry.has_sound_start()
   claim if 1 <= step < ancestry.step_count() { ancestry.is_sound_step(step) }
-
-  unfold ancestry.is_true_to_pedigree()
 }
 
 pub proof fn know_place(ancestry: Ancestry, animal: Int) {
   claim ancestry.has_sound_start() and ancestry.step_of(0) == 0
   claim if 0 <= animal < ancestry.pedigree.parents.size { ancestry.is_sound_place(animal) }
-
-  unfold ancestry.is_true_to_pedigree()
 }
 
 pub proof fn parents_are_older(ancestry: Ancestry, slot: Int) {
@@ -130,7 +122,6 @@ pub proof fn parents_are_older(ancestry: Ancestry, slot: Int) {
     ancestry.generation(ancestry.sire(step)) < ancestry.generation(slot)
   }
 
-  know_slot(ancestry, slot)
   step_is_older(ancestry, slot, ancestry.first(slot))
   prove every step in ancestry.first(slot)..ancestry.end(slot) {
     ancestry.sire(step) < slot
@@ -148,8 +139,6 @@ pub proof fn step_is_older(ancestry: Ancestry, slot: Int, step: Int) {
     and 1 <= step < ancestry.step_count()
   claim ancestry.pedigree.generation(ancestry.animal(step)) <= ancestry.generation(slot)
 
-  know_slot(ancestry, slot)
-  know_step(ancestry, step)
   if step + 1 < ancestry.end(slot) { step_is_older(ancestry, slot, step + 1) }
 }
 
@@ -158,7 +147,6 @@ pub proof fn generations_rise(ancestry: Ancestry, earlier: Int, later: Int) {
     ancestry.generation(earlier) <= ancestry.generation(later)
   }
 
-  know_generations(ancestry)
   if 0 <= later < ancestry.members.size {
     prove later < ancestry.generation_ends[ancestry.generation(later)]
   }
@@ -217,9 +205,7 @@ proof fn leaves_where_chosen(ancestry: Ancestry, chosen: AnimalSet, ewe: Int) {
   decreases ancestry.pedigree.generation(ewe)
   claim ancestry.leaves_at_member(ewe)
 
-  know_place(ancestry, 0)
   if ancestry.pedigree.has(ewe) and not ancestry.excerpt.has(ewe) {
-    unfold ancestry.step_of(ewe)
     leaves_where_chosen(ancestry, chosen, ancestry.pedigree.dam(ewe))
   }
 }
@@ -431,9 +417,7 @@ proof fn is_placed(
   claim layout.number(excerpt, end_of(layout.members, place) - 1) == animal
   claim 1 <= end_of(layout.members, place) <= layout.step_count()
 
-  unfold layout.is_right(excerpt, chosen, candidates)
   if animal == 0 { return }
-  unfold are_candidates(excerpt.pedigree, chosen, candidates)
   if candidates.find_where(each => Int(each.animal) == animal) is some(at) {
     prove at + 1 < layout.members.size
     unfold layout.is_right_slot(excerpt, candidates, at + 1)
@@ -484,21 +468,14 @@ proof fn line_is_new(growth: Growth, candidate: Candidate, back: Int) {
   if before.places[animal] == 0 { return }
   count = candidates.size + 1
   unfold before.is_right(excerpt, chosen, candidates)
-  unfold before.is_right_place(excerpt, count, animal)
   step = before.step_at(count, animal)
   unfold before.is_right_step(excerpt, chosen, count, step)
   unfold before.is_right_slot(excerpt, candidates, before.heirs[step])
-  if back == 0 {
-    unfold are_candidates(excerpt.pedigree, chosen, candidates)
-    return
-  }
+  if back == 0 { return }
 
   line_is_new(growth, candidate, back - 1)
   prove before.heirs[step + 1] == before.heirs[step]
   unfold before.is_right_step(excerpt, chosen, count, step + 1)
-  unfold can_be_members(excerpt.pedigree, chosen)
-  prove before.number(excerpt, step + 1)
-    == up_the_line(excerpt.pedigree, Int(candidate.animal), back - 1)
 }
 
 proof fn keeps_old_step(growth: Growth, candidate: Candidate, step: Int) {
@@ -515,7 +492,6 @@ proof fn keeps_old_step(growth: Growth, candidate: Candidate, step: Int) {
     candidates,
     foremother_of(before.members, before.heirs[step]),
   )
-  unfold after.is_right_step(excerpt, chosen, candidates.size + 1, step)
 }
 
 proof fn adds_new_step(growth: Growth, candidate: Candidate, step: Int) {
@@ -525,8 +501,6 @@ proof fn adds_new_step(growth: Growth, candidate: Candidate, step: Int) {
   Growth { before, after, excerpt, chosen, candidates } = growth
   (included, back) = (excerpt.pedigree, after.step_count() - 1 - step)
   animal = up_the_line(included, Int(candidate.animal), back)
-  prove after.number(excerpt, step) == animal and included.has(animal)
-  prove chosen.holds(included.sire(animal)) by { unfold can_be_members(included, chosen) }
   is_placed(before, excerpt, chosen, candidates, included.sire(animal))
   prove included.dam(animal) == up_the_line(included, Int(candidate.animal), back + 1)
   if step == before.step_count() {
@@ -534,8 +508,6 @@ proof fn adds_new_step(growth: Growth, candidate: Candidate, step: Int) {
   } else {
     prove after.number(excerpt, step - 1) == included.dam(animal)
   }
-
-  unfold after.is_right_step(excerpt, chosen, candidates.size + 1, step)
 }
 
 proof fn keeps_slot(growth: Growth, candidate: Candidate, slot: Int) {
@@ -545,7 +517,6 @@ proof fn keeps_slot(growth: Growth, candidate: Candidate, slot: Int) {
   Growth { before, after, excerpt, chosen, candidates } = growth
   unfold before.is_right(excerpt, chosen, candidates)
   unfold before.is_right_slot(excerpt, candidates, slot)
-  unfold after.is_right_slot(excerpt, candidates, slot)
 }
 
 proof fn keeps_place(growth: Growth, candidate: Candidate, animal: Int) {
@@ -553,9 +524,7 @@ proof fn keeps_place(growth: Growth, candidate: Candidate, animal: Int) {
   claim growth.after.is_right_place(growth.excerpt, growth.candidates.size + 1, animal)
 
   Growth { before, after, excerpt, chosen, candidates } = growth
-  unfold before.is_right(excerpt, chosen, candidates)
   unfold before.is_right_place(excerpt, candidates.size + 1, animal)
-  unfold after.is_right_place(excerpt, candidates.size + 1, animal)
 }
 
 proof fn line_keeps_it_right(growth: Growth, whole: Pedigree, candidate: Candidate) {
@@ -577,7 +546,6 @@ proof fn line_keeps_it_right(growth: Growth, whole: Pedigree, candidate: Candida
     line_is_new(growth, candidate, back)
   }
 
-  prove growth.adds(candidate)
   prove every slot in 1..after.members.size { after.is_right_slot(excerpt, candidates, slot) } by {
     keeps_slot(growth, candidate, slot)
   }
@@ -595,8 +563,6 @@ proof fn line_keeps_it_right(growth: Growth, whole: Pedigree, candidate: Candida
   prove every animal in 0..after.places.size { after.is_right_place(excerpt, count, animal) } by {
     keeps_place(growth, candidate, animal)
   }
-
-  unfold after.is_right(excerpt, chosen, candidates)
 }
 
 // The step holds the original of that animal of the excerpt.
@@ -620,13 +586,9 @@ proof fn slot_is_sound(
   claim layout.holds(excerpt, step, layout.number(excerpt, step))
   claim slot == 0 or whole.generation(Int(layout.animals[step])) == candidates[slot - 1].generation
 
-  unfold layout.is_right(excerpt, chosen, candidates)
   if slot == 0 { return }
   unfold layout.is_right_slot(excerpt, candidates, slot)
   unfold layout.is_right_step(excerpt, chosen, candidates.size + 1, step)
-  prove candidates[slot - 1].is_right(excerpt.pedigree, chosen) by {
-    unfold are_candidates(excerpt.pedigree, chosen, candidates)
-  }
 }
 
 proof fn step_is_sound(
@@ -656,7 +618,6 @@ proof fn step_is_sound(
 
   unfold layout.is_right(excerpt, chosen, candidates)
   unfold layout.is_right_step(excerpt, chosen, candidates.size + 1, step)
-  unfold layout.is_right_slot(excerpt, candidates, heir)
   prove animal == Int(excerpt.originals[layout.number(excerpt, step)])
   slot_is_sound(layout, excerpt, whole, chosen, candidates, layout.sires[step])
   prove layout.holds(excerpt, dam_step, layout.number(excerpt, dam_step)) by {

@@ -24,8 +24,6 @@ proof fn has_ancestor(pedigree: Pedigree, animals: [Animal], animal: Animal, anc
   decreases pedigree.generation(Int(animal))
   claim if descends(pedigree, Int(animal), ancestor) { animals.has(Animal(ancestor)) }
 
-  unfold descends(pedigree, Int(animal), ancestor)
-  unfold has_own_ancestors(pedigree, animals)
   if pedigree.has(Int(animal)) {
     has_ancestor(pedigree, animals, Animal(pedigree.sire(Int(animal))), ancestor)
     has_ancestor(pedigree, animals, Animal(pedigree.dam(Int(animal))), ancestor)
@@ -109,22 +107,18 @@ proof fn share_differs(pedigree: Pedigree, animals: [Animal], source: Animal, an
 
   if not descends(pedigree, Int(source), animal) {
     method.only_ancestors_share(pedigree, Int(source), animal, :down)
-    method.only_ancestors_share(pedigree, Int(source), animal, :up)
     return
   }
 
   prove (high - low + 2) * all
       <= 2 * reach(pedigree, animals, animals.size, animal)
       <= 2 * animals.size * all by {
-    unfold share(pedigree, Int(source), animal, :down)
-    unfold share(pedigree, Int(source), animal, :up)
     has_ancestor(pedigree, animals, source, animal)
     reach_is_handed_up(pedigree, animals, animals.size, animal)
     handed_differs(pedigree, animals, source, animal, pedigree.parents.size)
   }
 
   mul_monotonic(2 * (half(high, :up) - half(low, :down)), high - low + 2, all)
-  if high - low > 2 * animals.size { mul_monotonic(2 * animals.size, high - low, all) }
 }
 
 proof fn handed_differs(
@@ -143,8 +137,6 @@ proof fn handed_differs(
   claim (high - low) * one * room(pedigree)
     <= lambs_reach(pedigree, animals, animals.size, parent, end)
 
-  unfold handed(pedigree, Int(source), parent, :down, end)
-  unfold handed(pedigree, Int(source), parent, :up, end)
   if end <= 0 { return }
   handed_differs(pedigree, animals, source, parent, end - 1)
   if parent == pedigree.sire(end - 1) or parent == pedigree.dam(end - 1) {
@@ -155,11 +147,6 @@ proof fn handed_differs(
 proof fn weighed_differs(low: Int, high: Int, weight: Int, count: Int) {
   require low >= 0, high >= 0, count >= 0, high - low <= 2 * count, 0 <= weight <= one / 2
   claim weighed(high, weight, :up) - weighed(low, weight, :down) <= count + 2
-
-  unfold weighed(low, weight, :down)
-  unfold weighed(high, weight, :up)
-  mul_monotonic(high - low, 2 * count, weight)
-  mul_monotonic(weight, one / 2, 2 * count)
 }
 
 proof fn traced_differs(
@@ -175,8 +162,6 @@ proof fn traced_differs(
   claim traced(pedigree, Int(source), target, :up) - traced(pedigree, Int(source), target, :down)
     <= generations * (animals.size + 3)
 
-  unfold traced(pedigree, Int(source), target, :down)
-  unfold traced(pedigree, Int(source), target, :up)
   if not pedigree.has(target) { return }
   traced_differs(pedigree, animals, source, pedigree.sire(target), generations - 1)
   traced_differs(pedigree, animals, source, pedigree.dam(target), generations - 1)
@@ -191,14 +176,10 @@ proof fn handed_is_not_rounded(pedigree: Pedigree, source: Int, parent: Int, end
   decreases (pedigree.generation_count - pedigree.generation(parent), end)
   claim handed(pedigree, source, parent, :up, end) == handed(pedigree, source, parent, :down, end)
 
-  unfold handed(pedigree, source, parent, :down, end)
-  unfold handed(pedigree, source, parent, :up, end)
   if end <= 0 or not pedigree.has(parent) { return }
   lamb = end - 1
   handed_is_not_rounded(pedigree, source, parent, lamb)
   if parent == pedigree.sire(lamb) or parent == pedigree.dam(lamb) {
-    unfold share(pedigree, source, lamb, :down)
-    unfold share(pedigree, source, lamb, :up)
     handed_is_not_rounded(pedigree, source, lamb, pedigree.parents.size)
     method.places_of_share(pedigree, source, lamb, :down, 1)
   }
@@ -209,20 +190,15 @@ proof fn traced_is_not_rounded(pedigree: Pedigree, source: Int, target: Int) {
   decreases pedigree.generation(target)
   claim traced(pedigree, source, target, :up) == traced(pedigree, source, target, :down)
 
-  unfold traced(pedigree, source, target, :down)
-  unfold traced(pedigree, source, target, :up)
   if not pedigree.has(target) { return }
   (sire, dam) = (pedigree.sire(target), pedigree.dam(target))
   traced_is_not_rounded(pedigree, source, sire)
   traced_is_not_rounded(pedigree, source, dam)
   method.places_of_traced(pedigree, source, sire, :down, 1)
   method.places_of_traced(pedigree, source, dam, :down, 1)
-  unfold share(pedigree, source, target, :down)
-  unfold share(pedigree, source, target, :up)
   handed_is_not_rounded(pedigree, source, target, pedigree.parents.size)
   method.places_of_variance(pedigree, target)
   method.places_of_weighed(pedigree, source, target, variance(pedigree, target), :down, 0)
-  method.places_of_weighed(pedigree, source, target, variance(pedigree, target), :up, 0)
 }
 
 proof fn traced_is_true(pedigree: Pedigree, first: Int, second: Int) {
@@ -237,7 +213,6 @@ proof fn traced_is_true(pedigree: Pedigree, first: Int, second: Int) {
   traced_is_not_rounded(pedigree, first, second)
   traced_brackets(pedigree, first, second)
   unrounded_is_true(pedigree, first, second)
-  if found > one { mul_monotonic(one + 1, found, scale(pedigree)) }
 }
 
 proof fn unrounded_is_true(pedigree: Pedigree, first: Int, second: Int) {
@@ -245,7 +220,6 @@ proof fn unrounded_is_true(pedigree: Pedigree, first: Int, second: Int) {
   decreases (pedigree.generation(first) + pedigree.generation(second), 1)
   claim unrounded(pedigree, first, second) == true_kinship(pedigree, first, second)
 
-  unfold true_kinship(pedigree, first, second)
   if first == second and pedigree.has(first) {
     has_no_excess(pedigree, first)
     unrounded_is_true(pedigree, pedigree.sire(first), pedigree.dam(first))
@@ -276,7 +250,6 @@ proof fn has_no_excess(pedigree: Pedigree, animal: Int) {
   excess_is_inherited(pedigree, animal)
   method.places_of_variance(pedigree, animal)
   traced_is_true(pedigree, pedigree.sire(animal), pedigree.dam(animal))
-  unfold method.inbreeding(pedigree, animal)
 }
 
 proof fn is_not_far_below(pedigree: Pedigree, source: Int, target: Int, margin: Int) {
@@ -287,14 +260,8 @@ proof fn is_not_far_below(pedigree: Pedigree, source: Int, target: Int, margin: 
 
   all = range_list(0, pedigree.parents.size).map(number => Animal(number))
   prove every number in 0..all.size { all[number] == Animal(number) and all.has(Animal(number)) }
-  unfold has_own_ancestors(pedigree, all)
   margin_is_enough(pedigree, all, Animal(source), target)
   rounding_up_is_a_bound(pedigree, source, target)
-  mul_monotonic(
-    kinship(pedigree, source, target, :up),
-    kinship(pedigree, source, target, :down) + margin,
-    scale(pedigree),
-  )
 }
 
 spec fn overstated(pedigree: Pedigree, first: Int, second: Int) -> Int {
@@ -306,9 +273,6 @@ proof fn excess_is_small(pedigree: Pedigree, parent: Int, margin: Int) {
   claim excess_from(pedigree, parent)
     <= 2 * overstated(pedigree, parent, parent) + margin * scale(pedigree)
 
-  unfold true_kinship(pedigree, parent, parent)
-  unfold method.inbreeding(pedigree, parent)
-  mul_nonnegative(margin, scale(pedigree))
   is_not_far_below(pedigree, pedigree.sire(parent), pedigree.dam(parent), margin)
 }
 
@@ -324,8 +288,6 @@ proof fn unrounded_is_not_too_high(
   decreases depth
   claim overstated(pedigree, first, second) <= depth * (margin + 2) * scale(pedigree)
 
-  unfold true_kinship(pedigree, first, second)
-  mul_nonnegative(margin, scale(pedigree))
   (sire, dam) = (pedigree.sire(first), pedigree.dam(first))
   if first == second and pedigree.has(first) {
     excess_is_inherited(pedigree, first)
@@ -339,10 +301,7 @@ proof fn unrounded_is_not_too_high(
 
   mean_over_target(pedigree, first, second)
   if not descends(pedigree, second, first) { mean_over_source(pedigree, first, second) }
-  if not pedigree.has(first) or not pedigree.has(second) {
-    mul_nonnegative(depth, (margin + 2) * scale(pedigree))
-    return
-  }
+  if not pedigree.has(first) or not pedigree.has(second) { return }
 
   if pedigree.generation(first) > pedigree.generation(second) {
     unrounded_is_not_too_high(pedigree, sire, second, margin, depth - 1)

@@ -7,22 +7,6 @@ spec fn are_different(rams: [Entry]) -> Bool {
   }
 }
 
-proof fn counted_once_are_different(rams: [Entry]) {
-  require every ram in rams { rams.count_of(ram) <= 1 }
-  decreases rams.size
-  claim are_different(rams)
-
-  if rams.size > 0 {
-    rest = rams[..rams.size - 1]
-    prove every ram in rams {
-      rams.count_of(ram) == rest.count_of(ram) + Int(ram == rams[rams.size - 1])
-    }
-
-    counted_once_are_different(rest)
-    prove not rest.has(rams[rams.size - 1])
-  }
-}
-
 spec fn are_allowed(advice: [Advice], ewes: [Entry], limit: Fraction, rams: [Entry]) -> Bool {
   advice.size == ewes.size and every at, each in advice {
     each.ewe == ewes[at]
@@ -109,22 +93,12 @@ proof fn steps_have_own_ancestors(ancestry: Ancestry, source: Slot) {
   claim accuracy.has_own_ancestors(ancestry.pedigree, steps)
     and steps.has(Animal(ancestry.member(source)))
 
-  know_slot(ancestry, source)
-  prove every slot in 0..ancestry.members.size { steps.has(Animal(ancestry.member(slot))) } by {
-    know_slot(ancestry, slot)
-    prove Int(steps[ancestry.end(slot) - 1]) == ancestry.member(slot)
-  }
-
   prove every step, lamb in steps {
     steps.has(Animal(ancestry.pedigree.sire(Int(lamb))))
       and steps.has(Animal(ancestry.pedigree.dam(Int(lamb))))
   } by {
     know_step(ancestry, step)
-    know_slot(ancestry, ancestry.heir(step))
-    prove step == 0 or Int(steps[step - 1]) == ancestry.animal(step - 1)
   }
-
-  unfold accuracy.has_own_ancestors(ancestry.pedigree, steps)
 }
 
 spec fn Paths.ram(self, position: Int) -> Int { @ancestry.member(@sources.get(position) else 0) }
@@ -201,19 +175,6 @@ proof fn paths_serve(
 
   prove every ewe, choice in choices {
     paths.lead_to_choice(ewe, choice) and offers.is_sound(choice)
-  } by {
-    prove every ram in 0..rams.size {
-      paths.stand_for(ram, ewe, whole, rams[ram] + 1, ewes[ewe] + 1)
-        and accuracy.is_within(
-          paths.ancestry.pedigree,
-          paths.ram(ram),
-          paths.ewe(ewe),
-          paths.margin,
-        )
-    }
-
-    unfold paths.lead_to_choice(ewe, choice)
-    unfold offers.is_sound(choice)
   }
 }
 
@@ -261,12 +222,8 @@ proof fn rows_are_traced(
       and down.is_sure(lane, animal)
       and up.is_sure(lane, animal)
   } by {
-    unfold paths.have_right_variances()
-    prove down.source(lane) == paths.ram(start + lane)
     down.makes_sure(lane, animal, animal)
-    up.makes_sure(lane, animal, animal)
   }
 
   unfold paths.lead_to_choice(ewe, choices[ewe])
-  unfold offers.is_traced(choices[ewe], start, row, bound, rules)
 }

@@ -79,8 +79,6 @@ spec fn is_picked(row: Row, bound: Row, cutoff: Int, rules: Rules, kept: u16) ->
 proof fn is_picked_from(row: Row, bound: Row, cutoff: Int, rules: Rules, eligible: u16, kept: u16) {
   require is_kept(row, bound, cutoff, rules, eligible, kept)
   claim is_picked(row, bound, cutoff, rules, kept)
-
-  unfold is_picked(row, bound, cutoff, rules, kept)
 }
 
 spec fn is_fair(choice: Choice, start: Int, cutoff: Int, offered: u64) -> Bool {
@@ -96,20 +94,6 @@ spec fn is_fair(choice: Choice, start: Int, cutoff: Int, offered: u64) -> Bool {
   }
 }
 
-proof fn counts_agree(choice: Choice, start: Int, row: Row, eligible: u64, kinship: Int, end: Int) {
-  require 0 <= end <= lanes,
-    every lane in 0..lanes {
-      if has_bit(eligible, lane) {
-        choice.allows(start + lane) and choice.kinship(start + lane) <= row[lane]
-      }
-    }
-
-  decreases end
-  claim count_below(row, eligible, kinship, end) <= count_better(choice, start, kinship, end)
-
-  if end > 0 { counts_agree(choice, start, row, eligible, kinship, end - 1) }
-}
-
 proof fn lanes_agree(choice: Choice, start: Int, row: Row, mask: u64) {
   require every lane in 0..64 {
     if has_bit(mask, lane) {
@@ -123,10 +107,7 @@ proof fn lanes_agree(choice: Choice, start: Int, row: Row, mask: u64) {
     wanted(choice, start, mask).get(at) == Int(kinship)
   }
 
-  if mask != 0 {
-    lowest_bit(mask)
-    lanes_agree(choice, start, row, mask & (mask - 1))
-  }
+  if mask != 0 { lanes_agree(choice, start, row, mask & (mask - 1)) }
 }
 
 proof fn picks_fairly(
@@ -145,22 +126,10 @@ proof fn picks_fairly(
     wanted(choice, start, kept).get(at) == Int(kinship)
   }
 
-  unfold is_traced(choice, start, row, bound, rules)
-  prove every lane in lanes..64 { not has_bit(kept, lane) }
   prove every eligible: u16 {
     if is_kept(row, bound, cutoff, rules, eligible, kept) { is_fair(choice, start, cutoff, kept) }
-  } by {
-    prove every lane in 0..lanes {
-      count_below(row, eligible, min(row[lane], one), lanes)
-        <= count_better(choice, start, min(row[lane], one), lanes)
-    } by {
-      counts_agree(choice, start, row, eligible, min(row[lane], one), lanes)
-    }
-
-    unfold is_fair(choice, start, cutoff, kept)
   }
 
-  unfold is_picked(row, bound, cutoff, rules, kept)
   lanes_agree(choice, start, row, kept)
 }
 
@@ -218,14 +187,6 @@ spec fn is_best_in_batch(
     }
 }
 
-proof fn starts_batch(choice: Choice, shortlist: Shortlist, start: Int, cutoff: Int, offered: u64) {
-  require is_best_so_far(choice, shortlist, start, cutoff)
-  claim is_best_in_batch(choice, shortlist, start, cutoff, offered, 0)
-
-  unfold is_best_so_far(choice, shortlist, start, cutoff)
-  unfold is_best_in_batch(choice, shortlist, start, cutoff, offered, 0)
-}
-
 proof fn inserting_keeps_best(
   choice: Choice,
   before: [Mating],
@@ -238,19 +199,6 @@ proof fn inserting_keeps_best(
     offered.kinship == choice.kinship(choice.position(offered))
   require every mating in before { choice.position(mating) < choice.position(offered) }
   claim is_no_worse(choice, before, after, offered)
-
-  prove every at, mating in after {
-    mating == if at == rank { offered } else { before[at - Int(at > rank)] }
-  }
-
-  prove choice.is_ranked(after)
-  prove every mating in before { choice.has_or_beats(after, choice.position(mating)) }
-  prove every position in 0..choice.rams.size {
-    if choice.beats(before, position) { choice.beats(after, position) }
-  } by {
-    prove rank >= before.size
-      or choice.prefers(choice.position(offered), choice.position(before[rank]))
-  }
 }
 
 spec fn is_no_worse(choice: Choice, before: [Mating], after: [Mating], offered: Mating) -> Bool {
@@ -293,14 +241,7 @@ proof fn takes_offer(
 
   claim is_best_in_batch(choice, after, start, cutoff, offered, lane + 1)
 
-  unfold is_best_in_batch(choice, before, start, cutoff, offered, from)
-  prove choice.allows(start + lane) and mating.kinship < cutoff by {
-    unfold is_fair(choice, start, cutoff, offered)
-  }
-
-  prove choice.position(mating) == start + lane and mating.kinship <= choice.limit by {
-    unfold is_sound(choice)
-  }
+  prove choice.position(mating) == start + lane and mating.kinship <= choice.limit
 
   prove every rank in 0..after.matings.size {
     if is_inserted(before.matings, after.matings, after.capacity, mating, rank) {
@@ -309,9 +250,6 @@ proof fn takes_offer(
   } by {
     inserting_keeps_best(choice, before.matings, after.matings, mating, rank)
   }
-
-  prove is_no_worse(choice, before.matings, after.matings, mating)
-  unfold is_best_in_batch(choice, after, start, cutoff, offered, lane + 1)
 }
 
 // Counts the matings before `size` whose rams are before `end` and below the kinship.
@@ -324,20 +262,6 @@ spec fn count_listed(choice: Choice, matings: [Mating], kinship: Int, end: Int, 
   last = matings[size - 1]
   count_listed(choice, matings, kinship, end, size - 1)
     + Int(choice.position(last) < end and last.kinship < kinship)
-}
-
-proof fn counts_next_ram(choice: Choice, matings: [Mating], kinship: Int, end: Int, size: Int) {
-  spec has_him = any rank in 0..size {
-    choice.position(matings[rank]) == end and matings[rank].kinship < kinship
-  }
-
-  require size <= matings.size
-  decreases size
-
-  claim count_listed(choice, matings, kinship, end, size) + Int(has_him)
-    <= count_listed(choice, matings, kinship, end + 1, size)
-
-  if size > 0 { counts_next_ram(choice, matings, kinship, end, size - 1) }
 }
 
 proof fn better_rams_take_room(
@@ -360,7 +284,6 @@ proof fn better_rams_take_room(
 
   if end > 0 {
     better_rams_take_room(choice, matings, start, kinship, end - 1)
-    counts_next_ram(choice, matings, kinship, start + end - 1, matings.size)
   }
 }
 
@@ -381,14 +304,9 @@ proof fn misses_no_ram(
   decreases max(choice.kinship(position), 0)
   claim choice.has_or_beats(shortlist.matings, position)
 
-  unfold is_best_in_batch(choice, shortlist, start, cutoff, offered, from)
   if position < start or has_bit(offered, position - start) { return }
   (matings, kinship) = (shortlist.matings, choice.kinship(position))
-  unfold is_sound(choice)
   if kinship >= cutoff or choice.beats(matings, position) { return }
-  prove count_better(choice, start, kinship, lanes) >= choice.top by {
-    unfold is_fair(choice, start, cutoff, offered)
-  }
 
   prove every better in start..start + lanes {
     if choice.allows(better) and choice.kinship(better) < kinship {
@@ -419,7 +337,4 @@ proof fn ends_batch(
   } by {
     misses_no_ram(choice, shortlist, start, cutoff, offered, from, position)
   }
-
-  unfold is_best_in_batch(choice, shortlist, start, cutoff, offered, from)
-  unfold is_best_so_far(choice, shortlist, start + lanes, cutoff)
 }

@@ -57,11 +57,6 @@ spec fn Task.is_ready(self, rows: [Row], slot: Int, has_shares: Bool) -> Bool {
 proof fn starts_down(task: Task, up: [Slot], down: [Slot], trace: Trace) {
   require trace.has_gone_up(task, up), is_walk(task.ancestry, down)
   claim task.is_down_to(up, down, 0, trace.rows)
-
-  know_member(task.ancestry, 0)
-  prove every lane in 0..lanes { task.value(lane, 0) == 0 }
-  unfold is_walk(task.ancestry, down)
-  unfold task.is_down_to(up, down, 0, trace.rows)
 }
 
 proof fn comes_down_to_member(task: Task, up: [Slot], down: [Slot], at: Int, rows: [Row]) {
@@ -71,14 +66,7 @@ proof fn comes_down_to_member(task: Task, up: [Slot], down: [Slot], at: Int, row
 
   (layout, slot) = (task.ancestry, down[at])
   unfold is_walk(layout, down)
-  unfold visits_parents(layout, down, slot)
   parents_are_older(layout, slot)
-  unfold task.is_down_to(up, down, at, rows)
-  prove every parent in 0..slot {
-    if visits(down, parent) and layout.generation(parent) < layout.generation(slot) {
-      task.is_found(rows, parent)
-    }
-  }
 
   know_member(layout, slot)
   prove every lane in 0..lanes {
@@ -86,25 +74,6 @@ proof fn comes_down_to_member(task: Task, up: [Slot], down: [Slot], at: Int, row
   } by {
     only_the_way_up_shares(task, up, lane, layout.member(slot))
   }
-}
-
-proof fn goes_down_from_member(
-  task: Task,
-  up: [Slot],
-  down: [Slot],
-  at: Int,
-  before: [Row],
-  rows: [Row],
-) {
-  require is_walk(task.ancestry, down), 0 <= at < down.size, task.is_down_to(up, down, at, before)
-  require rows.size == before.size,
-    every slot, row in rows { slot == down[at] or row == before[slot] }
-  require task.is_found(rows, down[at])
-  claim task.is_down_to(up, down, at + 1, rows)
-
-  unfold is_walk(task.ancestry, down)
-  unfold task.is_down_to(up, down, at, before)
-  unfold task.is_down_to(up, down, at + 1, rows)
 }
 
 spec fn dam_of(layout: Ancestry, heir: Int, step: Int) -> Int {
@@ -158,14 +127,6 @@ spec fn Task.is_sure_of_parts(self, lane: Int, animal: Int) -> Bool {
     and @can_weigh(lane, animal)
 }
 
-proof fn know_sure(task: Task, lane: Int, animal: Int) {
-  require task.ancestry.pedigree.has(animal)
-  claim if task.is_sure(lane, animal) { task.is_sure_of_parts(lane, animal) }
-
-  unfold task.is_sure(lane, animal)
-  unfold descends(task.ancestry.pedigree, animal, animal)
-}
-
 proof fn value_of_step(task: Task, lane: Int, heir: Int, step: Int) {
   spec layout = task.ancestry
   spec parents = task.value(lane, dam_of(layout, heir, step))
@@ -181,8 +142,6 @@ proof fn value_of_step(task: Task, lane: Int, heir: Int, step: Int) {
   }
 
   step_is_older(layout, heir, step)
-  know_sure(task, lane, layout.animal(step))
-  unfold method.traced(layout.pedigree, task.source(lane), layout.animal(step), task.rounding)
 }
 
 // What the line's own shares add to the kinship of the step before `end`.
@@ -212,13 +171,11 @@ proof fn places_of_line_variance(layout: Ancestry, heir: Int, step: Int) {
   claim times < 0 or line_variance(layout, first, step) % 4 == 0
 
   if times < 0 { return }
-  step_is_older(layout, heir, step)
   method.places_of_variance(layout.pedigree, layout.animal(step))
   if step == first { return }
   (dam, above) = (layout.animal(step - 1), line_variance(layout, first, step))
   places_of_line_variance(layout, heir, step - 1)
   halving.fewer_times(above, spare_in_kinship(layout.pedigree, dam, dam), times + 2)
-  halving.of_quotient(above, times + 2, 2)
   halving.of_sum(above / 4, method.variance(layout.pedigree, layout.animal(step)), times)
 }
 
@@ -238,22 +195,16 @@ proof fn line_term_grows(task: Task, lane: Int, heir: Int, step: Int) {
   (pedigree, source, first) = (layout.pedigree, task.source(lane), layout.first(heir))
   (dam, above, own) =
     (layout.animal(step - 1), line_variance(layout, first, step), method.variance(pedigree, animal))
-  prove line_variance(layout, first, step + 1) == above / 4 + own
   if step == first { return }
-  step_is_older(layout, heir, step)
-  step_is_older(layout, heir, step - 1)
   prove task.share(lane, animal) == 2 * task.share(lane, dam) by {
     share_of_step(task, lane, heir, step - 1)
     method.places_of_share(pedigree, source, animal, task.rounding, 1)
   }
 
   places_of_line_variance(layout, heir, step)
-  places_of_line_variance(layout, heir, step - 1)
   method.places_of_variance(pedigree, animal)
-  method.places_of_weighed(pedigree, source, dam, above, task.rounding, 0)
   method.places_of_weighed(pedigree, source, animal, own, task.rounding, 0)
   method.places_of_weighed(pedigree, source, animal, above / 4 + own, task.rounding, 0)
-  prove above == 4 * (above / 4)
 }
 
 proof fn step_is_exact(task: Task, lane: Int, heir: Int, step: Int) {
@@ -276,9 +227,7 @@ proof fn step_is_exact(task: Task, lane: Int, heir: Int, step: Int) {
     return
   }
 
-  know_member(layout, 0)
   step_is_older(layout, heir, step)
-  prove spare_in_kinship(layout.pedigree, task.source(lane), animal) >= 0
   value_of_step(task, lane, heir, step)
   method.places_of_traced(layout.pedigree, task.source(lane), sire, task.rounding, 1)
   method.places_of_traced(layout.pedigree, task.source(lane), dam, task.rounding, 1)
@@ -308,13 +257,9 @@ proof fn line_is_exact(task: Task, lane: Int, heir: Int) {
   (member, weight) =
     (layout.member(heir), line_variance(layout, layout.first(heir), layout.end(heir)))
   method.only_ancestors_share(layout.pedigree, task.source(lane), member, task.rounding)
-  know_member(layout, heir)
-  know_sure(task, lane, member)
   if task.share(lane, member) == 0 { return }
-  know_member(layout, 0)
   places_of_line_variance(layout, heir, layout.end(heir) - 1)
   method.places_of_weighed(layout.pedigree, task.source(lane), member, weight, task.rounding, 0)
-  unfold weighed(task.share(lane, member), weight, :down)
 }
 
 // Every animal that's left out has step 0, and no share.
@@ -343,22 +288,8 @@ proof fn own_term_is(task: Task, up: [Slot], lane: Int, step: Int) {
         or (visits(up, heir) and descends(layout.pedigree, task.source(lane), layout.animal(step))))
   }
 
-  know_step(layout, step)
   only_the_way_up_shares(task, up, lane, layout.animal(step))
   if 1 <= step < layout.step_count() { share_by_distance(task, lane, heir, step) }
-}
-
-proof fn line_starts(task: Task, trace: Trace, down: [Slot], lines: Lines, target: Int) {
-  spec slot = lines.foremothers[target]
-
-  require trace.has_done(task, down),
-    lines.are_reached_by(task.ancestry, down),
-    0 <= target < lines.foremothers.size
-
-  claim slot >= trace.rows.size
-    or task.has_values(trace.rows[slot], Int(lines.stages[lines.links.size][target]))
-
-  prove ends_at(task.ancestry, lines.foremothers, target, lines.stages[lines.links.size][target])
 }
 
 proof fn line_goes_on(task: Task, trace: Trace, down: [Slot], lines: Lines, at: Int) {
@@ -383,9 +314,7 @@ proof fn line_goes_on(task: Task, trace: Trace, down: [Slot], lines: Lines, at: 
   unfold is_link(task.ancestry, link, lines.stages[0], lines.stages[at], lines.stages[at + 1])
   know_place(task.ancestry, animal)
   prove every lane in 0..lanes { task.follows_parents(lane, animal, link.step) } by {
-    unfold method.traced(pedigree, task.source(lane), animal, task.rounding)
     only_the_way_up_shares(task, [], lane, animal)
-    know_sure(task, lane, animal)
   }
 }
 

@@ -147,16 +147,12 @@ proof fn know_member(layout: Ancestry, slot: Int) {
   claim layout.step_of(layout.member(slot)) == layout.end(slot) - 1
     and layout.heir(layout.end(slot) - 1) == slot
   claim layout.pedigree.has(layout.member(slot)) == (slot != 0) and layout.member(0) == 0
-
-  know_slot(layout, slot)
-  know_place(layout, 0)
 }
 
 proof fn steps_rise(layout: Ancestry, earlier: Int, later: Int) {
   decreases later
   claim if 0 <= earlier < later < layout.members.size { layout.end(earlier) <= layout.first(later) }
 
-  know_slot(layout, later)
   if later > 0 { steps_rise(layout, earlier, later - 1) }
 }
 
@@ -172,11 +168,9 @@ proof fn lamb_comes_later(layout: Ancestry, lamb: Int, step: Int) {
       and (layout.step_of(lamb) == step + 1 or step + 1 == layout.end(layout.heir(step)))
   }
 
-  know_place(layout, lamb)
   own = layout.step_of(lamb)
   if own == 0 { return }
   heir = layout.heir(own)
-  know_step(layout, step)
   know_step(layout, own)
   know_slot(layout, heir)
   know_member(layout, layout.sire(own))
@@ -197,22 +191,13 @@ proof fn walk_has_ancestors(layout: Ancestry, walk: [Slot], step: Int, ancestor:
       }
   }
 
-  unfold descends(layout.pedigree, layout.animal(step), ancestor)
   know_step(layout, step)
   if step == 0 { return }
   heir = layout.heir(step)
   know_slot(layout, heir)
   know_slot(layout, layout.sire(step))
   know_slot(layout, layout.foremother(heir))
-  prove if is_walk(layout, walk) and visits(walk, heir) {
-    visits(walk, layout.sire(step)) and visits(walk, layout.foremother(heir))
-  } by {
-    unfold is_walk(layout, walk)
-    unfold visits_parents(layout, walk, heir)
-  }
 
-  know_member(layout, layout.sire(step))
-  know_member(layout, layout.foremother(heir))
   walk_has_ancestors(layout, walk, layout.end(layout.sire(step)) - 1, ancestor)
   dam_step = if step == layout.first(heir) {
     layout.end(layout.foremother(heir)) - 1
@@ -233,9 +218,6 @@ proof fn only_the_way_up_shares(task: Task, up: [Slot], lane: Int, animal: Int) 
   }
 
   slot = task.sources.get(lane) else 0
-  know_slot(task.ancestry, slot)
-  know_member(task.ancestry, slot)
-  know_place(task.ancestry, 0)
   method.only_ancestors_share(task.ancestry.pedigree, task.source(lane), animal, task.rounding)
   walk_has_ancestors(task.ancestry, up, task.ancestry.end(slot) - 1, animal)
 }
@@ -245,8 +227,6 @@ proof fn nothing_is_handed_at_first(task: Task, lane: Int, parent: Int, end: Int
   decreases end
   claim task.handed(lane, parent, task.ancestry.step_count(), end) == 0
 
-  unfold task.handed(lane, parent, task.ancestry.step_count(), end)
-  know_place(task.ancestry, end - 1)
   if end > 0 { nothing_is_handed_at_first(task, lane, parent, end - 1) }
 }
 
@@ -263,10 +243,6 @@ proof fn step_adds_its_gift(task: Task, lane: Int, parent: Int, step: Int, end: 
       0
     }
 
-  unfold task.handed(lane, parent, step, end)
-  unfold task.handed(lane, parent, step + 1, end)
-  know_step(task.ancestry, step)
-  know_place(task.ancestry, end - 1)
   if end > 0 { step_adds_its_gift(task, lane, parent, step, end - 1) }
 }
 
@@ -284,11 +260,7 @@ proof fn later_steps_hand_all(task: Task, lane: Int, step: Int, end: Int) {
     == method.handed(layout.pedigree, task.source(lane), parent, task.rounding, end)
   claim step + 1 == layout.end(layout.heir(step)) or task.handed(lane, parent, step + 2, end) == 0
 
-  unfold task.handed(lane, parent, step + 1, end)
-  unfold task.handed(lane, parent, step + 2, end)
-  unfold method.handed(layout.pedigree, task.source(lane), parent, task.rounding, end)
   if end <= 0 { return }
-  know_step(layout, step)
   later_steps_hand_all(task, lane, step, end - 1)
   lamb_comes_later(layout, end - 1, step)
   only_the_way_up_shares(task, [], lane, end - 1)
@@ -336,10 +308,7 @@ proof fn member_receives(task: Task, lane: Int, heir: Int, step: Int, slot: Int)
   know_member(layout, slot)
   know_member(layout, layout.sire(step))
   know_member(layout, layout.foremother(heir))
-  if step > layout.first(heir) { step_is_older(layout, heir, step - 1) }
   step_adds_its_gift(task, lane, layout.member(slot), step, layout.pedigree.parents.size)
-  unfold task.received(lane, layout.member(slot), step)
-  unfold task.received(lane, layout.member(slot), step + 1)
 }
 
 proof fn step_hands_up(task: Task, heir: Int, step: Int) {
@@ -381,12 +350,9 @@ proof fn skips_steps(task: Task, up: [Slot], at: Int, lane: Int, slot: Int, step
   if step == layout.end(up[at]) { return }
   skips_steps(task, up, at, lane, slot, step - 1)
   know_slot(layout, next - 1)
-  know_step(layout, step - 1)
   heir = layout.heir(step - 1)
   steps_rise(layout, heir, up[at])
   steps_rise(layout, next - 1, heir)
-  prove up[at] < heir < next
-  prove not visits(up, heir)
   only_the_way_up_shares(task, up, lane, layout.animal(step - 1))
   member_receives(task, lane, heir, step - 1, slot)
 }
@@ -437,13 +403,7 @@ proof fn leaves_member(
 
   claim task.is_up_to(up, at, rows, is_started)
 
-  reaches_member(task, up, at, before, was_started)
   know_slot(layout, up[at])
-  parents_are_older(layout, up[at])
-  prove visits_parents(layout, up, up[at]) by { unfold is_walk(layout, up) }
-  unfold visits_parents(layout, up, up[at])
-  unfold task.is_up_to(up, at + 1, before, was_started)
-  unfold task.is_up_to(up, at, rows, is_started)
 }
 
 spec fn is_own_row(sources: [Slot], source: Slot, row: Row) -> Bool {
@@ -472,9 +432,5 @@ proof fn starts_up(task: Task, up: [Slot], rows: [Row], is_started: [Bool]) {
   } by {
     unfold task.received(lane, layout.member(slot), layout.step_count())
     nothing_is_handed_at_first(task, lane, layout.member(slot), layout.pedigree.parents.size)
-    know_member(layout, slot)
-    know_member(layout, task.sources.get(lane) else 0)
   }
-
-  unfold task.is_up_to(up, up.size, rows, is_started)
 }

@@ -70,8 +70,6 @@ proof fn generation_is_a_span(ancestry: Ancestry, generation: Int) {
   claim Span { start, end }.is_sound(ancestry)
   claim every slot in start..end { ancestry.has_parents_before(slot, start) }
 
-  know_generations(ancestry)
-  prove end == ancestry.members.size or ancestry.generation(end) > generation
   prove every slot in start..end { ancestry.has_parents_before(slot, start) } by {
     parents_are_older(ancestry, slot)
   }
@@ -89,15 +87,9 @@ proof fn all_are_marked(
   require marked.size > 0, marks == marked.with_item_at(0, 0), spans == backward.reversed()
   claim are_marked(ancestry, marks, spans)
 
-  prove ancestry.generation_ends[0] == 1 by {
-    know_generations(ancestry)
-    know_slot(ancestry, 1)
-    prove ancestry.members.size == 1 or ancestry.generation(1) > 0
-  }
+  prove ancestry.generation_ends[0] == 1 by { know_slot(ancestry, 1) }
 
-  unfold are_marked_from(ancestry, marked, backward, 1)
   prove every at, span in backward { spans[spans.size - 1 - at] == span }
-  unfold are_marked(ancestry, marks, spans)
 }
 
 proof fn generation_is_marked(
@@ -128,13 +120,7 @@ proof fn generation_is_marked(
     span == spans[if at < younger.size { at } else { spans.size - 1 - (at - younger.size) }]
   }
 
-  prove every slot in generation.start..ancestry.members.size { is_spanned(marks, forward, slot) }
   prove every slot in generation.start..ancestry.members.size { is_spanned(marks, spans, slot) }
-  prove every slot in generation.start..ancestry.members.size {
-    ancestry.has_marked_parents(marks, slot)
-  }
-
-  unfold are_marked_from(ancestry, marks, spans, generation.start)
 }
 
 spec fn Selection.picked(self) -> [Slot] { @slots[..min(@count, @slots.size)] }
@@ -176,11 +162,6 @@ spec fn selects(ancestry: Ancestry, marks: [u32], bit: u32, slots: [Slot], end: 
     }
 }
 
-proof fn is_one_bit(bit: Int) {
-  require 0 <= bit < 32
-  claim every mark: u32 { (mark & (u32(1) << bit) != 0) == covers(mark, u32(1) << bit) }
-}
-
 proof fn know_span(routes: Routes, at: Int) {
   spec span = routes.spans[at]
 
@@ -195,11 +176,8 @@ proof fn know_span(routes: Routes, at: Int) {
     span.start == span.end
       or routes.ancestry.generation(slot) <= routes.ancestry.generation(span.start)
   } by {
-    unfold are_marked(routes.ancestry, routes.marks, routes.spans)
     generations_rise(routes.ancestry, slot, span.start)
   }
-
-  unfold are_marked(routes.ancestry, routes.marks, routes.spans)
 }
 
 proof fn selects_once(routes: Routes, at: Int, bit: u32, before: [Slot], after: [Slot]) {
@@ -212,8 +190,6 @@ proof fn selects_once(routes: Routes, at: Int, bit: u32, before: [Slot], after: 
   claim selects(routes.ancestry, routes.marks, bit, after, span.end) and is_rising(after)
 
   know_span(routes, at)
-  unfold selects(routes.ancestry, routes.marks, bit, before, spans_end(routes.spans, at))
-  unfold selects(routes.ancestry, routes.marks, bit, after, span.end)
 }
 
 proof fn is_either_kind(mark: u32, index: Int) {
@@ -250,12 +226,7 @@ proof fn selects_twice(
   is_either_kind(0, index)
   prove every mark in routes.marks {
     covers(mark, down) == (mark & both == both or mark & both == down)
-  } by {
-    is_either_kind(mark, index)
   }
-
-  unfold selects(routes.ancestry, routes.marks, down, before, spans_end(routes.spans, at))
-  unfold selects(routes.ancestry, routes.marks, down, after, span.end)
 }
 
 proof fn selection_is_a_walk(routes: Routes, bit: u32, slots: [Slot]) {
@@ -269,7 +240,6 @@ proof fn selection_is_a_walk(routes: Routes, bit: u32, slots: [Slot]) {
   }
 
   unfold selects(routes.ancestry, routes.marks, bit, slots, end)
-  unfold are_marked(routes.ancestry, routes.marks, routes.spans)
   prove every slot in 0..routes.ancestry.members.size {
     covers(routes.marks.get(slot) else 0, bit) == (slot != 0 and visits(slots, slot))
   }

@@ -41,7 +41,6 @@ proof fn exact_share_halves(pedigree: Pedigree, animal: Int, ancestor: Int, time
   decreases pedigree.generation(animal)
   claim halves_evenly(exact_share(pedigree, animal, ancestor), times)
 
-  unfold exact_share(pedigree, animal, ancestor)
   halving.of_zero(times)
   if not pedigree.has(animal) or times <= 0 { return }
   (sire, dam) = (pedigree.sire(animal), pedigree.dam(animal))
@@ -50,7 +49,6 @@ proof fn exact_share_halves(pedigree: Pedigree, animal: Int, ancestor: Int, time
   exact_share_halves(pedigree, dam, ancestor, times + 1)
   halving.of_sum(of_sire, of_dam, times + 1)
   room_halves(pedigree, one, times)
-  halving.of_sum((of_sire + of_dam) / 2, one * room(pedigree), times)
 }
 
 proof fn room_halves(pedigree: Pedigree, factor: Int, times: Int) {
@@ -66,7 +64,6 @@ proof fn unrounded_halves(pedigree: Pedigree, source: Int, target: Int, times: I
   decreases pedigree.generation(target)
   claim halves_evenly(unrounded(pedigree, source, target), times)
 
-  unfold unrounded(pedigree, source, target)
   halving.of_zero(times)
   if not pedigree.has(target) or times <= 0 { return }
   (sire, dam) = (pedigree.sire(target), pedigree.dam(target))
@@ -74,9 +71,7 @@ proof fn unrounded_halves(pedigree: Pedigree, source: Int, target: Int, times: I
   unrounded_halves(pedigree, source, sire, times + 1)
   unrounded_halves(pedigree, source, dam, times + 1)
   halving.of_sum(of_sire, of_dam, times + 1)
-  unfold own_term(pedigree, source, target)
   room_halves(pedigree, exact_share(pedigree, source, target) * variance(pedigree, target), times)
-  halving.of_sum((of_sire + of_dam) / 2, own_term(pedigree, source, target), times)
 }
 
 proof fn share_is_mean(pedigree: Pedigree, animal: Int, ancestor: Int) {
@@ -85,8 +80,6 @@ proof fn share_is_mean(pedigree: Pedigree, animal: Int, ancestor: Int) {
     == exact_share(pedigree, pedigree.sire(animal), ancestor)
       + exact_share(pedigree, pedigree.dam(animal), ancestor)
 
-  unfold exact_share(pedigree, animal, ancestor)
-  unfold exact_share(pedigree, 0, ancestor)
   exact_share_halves(pedigree, pedigree.sire(animal), ancestor, 1)
   exact_share_halves(pedigree, pedigree.dam(animal), ancestor, 1)
 }
@@ -99,8 +92,6 @@ proof fn share_is_at_most_all(pedigree: Pedigree, animal: Int, ancestor: Int) {
   claim found <= one * room(pedigree) and (found == 0 or descends(pedigree, animal, ancestor))
   claim if animal == ancestor and pedigree.has(animal) { found == one * room(pedigree) }
 
-  unfold exact_share(pedigree, animal, ancestor)
-  unfold descends(pedigree, animal, ancestor)
   if pedigree.has(animal) {
     share_is_at_most_all(pedigree, pedigree.sire(animal), ancestor)
     share_is_at_most_all(pedigree, pedigree.dam(animal), ancestor)
@@ -130,7 +121,6 @@ proof fn lambs_shares_are_mean(pedigree: Pedigree, source: Int, parent: Int, end
   if end > 0 {
     lambs_shares_are_mean(pedigree, source, parent, end - 1)
     share_is_mean(pedigree, source, end - 1)
-    share_is_at_most_all(pedigree, source, end - 1)
   }
 }
 
@@ -146,7 +136,6 @@ proof fn share_is_handed_up(pedigree: Pedigree, source: Int, parent: Int) {
 
   lambs_shares_are_mean(pedigree, source, parent, pedigree.parents.size)
   share_is_mean(pedigree, source, parent)
-  share_is_at_most_all(pedigree, source, parent)
   if pedigree.has(source) {
     share_is_handed_up(pedigree, pedigree.sire(source), parent)
     share_is_handed_up(pedigree, pedigree.dam(source), parent)
@@ -161,9 +150,6 @@ spec fn brackets(low: Int, exact: Int, high: Int, unit: Int) -> Bool {
 proof fn halves_bracket(low: Int, exact: Int, high: Int, unit: Int) {
   require brackets(low, exact, high, unit), low >= 0, high >= 0, unit > 0
   claim brackets(2 * half(low, :down), exact, 2 * half(high, :up), unit)
-
-  mul_monotonic(2 * half(low, :down), low, unit)
-  mul_monotonic(high, 2 * half(high, :up), unit)
 }
 
 proof fn share_brackets(pedigree: Pedigree, source: Int, animal: Int) {
@@ -174,8 +160,6 @@ proof fn share_brackets(pedigree: Pedigree, source: Int, animal: Int) {
 
   claim brackets(low, exact_share(pedigree, source, animal), high, room(pedigree))
 
-  unfold share(pedigree, source, animal, :down)
-  unfold share(pedigree, source, animal, :up)
   share_is_at_most_all(pedigree, source, animal)
   if pedigree.has(animal) {
     share_is_handed_up(pedigree, source, animal)
@@ -192,8 +176,6 @@ proof fn handed_brackets(pedigree: Pedigree, source: Int, parent: Int, end: Int)
 
   claim brackets(2 * low, lambs_shares(pedigree, source, parent, end), 2 * high, room(pedigree))
 
-  unfold handed(pedigree, source, parent, :down, end)
-  unfold handed(pedigree, source, parent, :up, end)
   if end <= 0 { return }
   lamb = end - 1
   handed_brackets(pedigree, source, parent, lamb)
@@ -213,12 +195,9 @@ proof fn weighed_brackets(low: Int, exact: Int, high: Int, unit: Int, weight: In
     one * unit * unit,
   )
 
-  unfold weighed(low, weight, :down)
   unfold weighed(high, weight, :up)
   mul_monotonic(weighed(low, weight, :down) * one, low * weight, unit * unit)
   mul_monotonic(high * weight, weighed(high, weight, :up) * one, unit * unit)
-  mul_monotonic(low * unit, exact, weight * unit)
-  mul_monotonic(exact, high * unit, weight * unit)
 }
 
 proof fn traced_brackets(pedigree: Pedigree, source: Int, target: Int) {
@@ -229,15 +208,9 @@ proof fn traced_brackets(pedigree: Pedigree, source: Int, target: Int) {
 
   claim brackets(low, unrounded(pedigree, source, target), high, scale(pedigree))
 
-  unfold traced(pedigree, source, target, :down)
-  unfold traced(pedigree, source, target, :up)
-  if not pedigree.has(target) {
-    unfold unrounded(pedigree, source, target)
-    return
-  }
+  if not pedigree.has(target) { return }
 
   (sire, dam) = (pedigree.sire(target), pedigree.dam(target))
-  mean_over_target(pedigree, source, target)
   traced_brackets(pedigree, source, sire)
   traced_brackets(pedigree, source, dam)
   halves_bracket(
@@ -257,8 +230,6 @@ proof fn traced_brackets(pedigree: Pedigree, source: Int, target: Int) {
     scale(pedigree),
   ) by {
     weighed_brackets(least, exact_share(pedigree, source, target), most, room(pedigree), weight)
-    unfold scale(pedigree)
-    unfold own_term(pedigree, source, target)
   }
 }
 
@@ -269,9 +240,6 @@ proof fn mean_over_target(pedigree: Pedigree, source: Int, target: Int) {
   claim descends(pedigree, source, target) or own_term(pedigree, source, target) == 0
   claim pedigree.has(target) or unrounded(pedigree, source, target) == 0
 
-  unfold unrounded(pedigree, source, target)
-  unfold unrounded(pedigree, source, 0)
-  unfold own_term(pedigree, source, target)
   share_is_at_most_all(pedigree, source, target)
   unrounded_halves(pedigree, source, pedigree.sire(target), 1)
   unrounded_halves(pedigree, source, pedigree.dam(target), 1)
@@ -284,9 +252,6 @@ proof fn own_term_is_mean(pedigree: Pedigree, source: Int, target: Int) {
       + own_term(pedigree, pedigree.dam(source), target)
 
   share_is_mean(pedigree, source, target)
-  unfold own_term(pedigree, source, target)
-  unfold own_term(pedigree, pedigree.sire(source), target)
-  unfold own_term(pedigree, pedigree.dam(source), target)
 }
 
 // Both directions come to the mean of the four pairs of parents, and the two animals' own terms.
@@ -301,10 +266,6 @@ proof fn unrounded_is_symmetric(pedigree: Pedigree, first: Int, second: Int) {
   mean_over_target(pedigree, second, first)
   own_term_is_mean(pedigree, first, second)
   own_term_is_mean(pedigree, second, first)
-  mean_over_target(pedigree, sire, second)
-  mean_over_target(pedigree, dam, second)
-  mean_over_target(pedigree, ram, first)
-  mean_over_target(pedigree, ewe, first)
   if pedigree.has(first) {
     unrounded_is_symmetric(pedigree, sire, second)
     unrounded_is_symmetric(pedigree, dam, second)
@@ -350,21 +311,14 @@ proof fn excess_is_inherited(pedigree: Pedigree, animal: Int) {
 
   mean_over_target(pedigree, animal, animal)
   unrounded_is_symmetric(pedigree, animal, sire)
-  unrounded_is_symmetric(pedigree, animal, dam)
-  unrounded_is_symmetric(pedigree, sire, dam)
   mean_over_target(pedigree, sire, animal)
   mean_over_target(pedigree, dam, animal)
-  mean_over_target(pedigree, 0, 0)
   prove own_term(pedigree, animal, animal) == variance(pedigree, animal) * scale(pedigree) by {
     share_is_at_most_all(pedigree, animal, animal)
-    unfold own_term(pedigree, animal, animal)
-    unfold scale(pedigree)
   }
 
   prove rounded_up >= 0 by { unfold variance(pedigree, animal) }
-  prove added == rounded_up * scale(pedigree) by { cases pedigree.has(sire), pedigree.has(dam) }
-  mul_nonnegative(rounded_up, scale(pedigree))
-  mul_monotonic(rounded_up, 7, scale(pedigree))
+  prove added == rounded_up * scale(pedigree)
 }
 
 proof fn excess_is_not_negative(pedigree: Pedigree, animal: Int) {
@@ -377,9 +331,6 @@ proof fn excess_is_not_negative(pedigree: Pedigree, animal: Int) {
   excess_is_not_negative(pedigree, pedigree.dam(animal))
   excess_is_inherited(pedigree, animal)
   traced_brackets(pedigree, pedigree.sire(animal), pedigree.dam(animal))
-  unfold method.inbreeding(pedigree, animal)
-  rounded = traced(pedigree, pedigree.sire(animal), pedigree.dam(animal), :down)
-  mul_monotonic(method.inbreeding(pedigree, animal), rounded, scale(pedigree))
 }
 
 proof fn mean_over_source(pedigree: Pedigree, source: Int, target: Int) {
@@ -391,15 +342,12 @@ proof fn mean_over_source(pedigree: Pedigree, source: Int, target: Int) {
 
   mean_over_target(pedigree, target, source)
   unrounded_is_symmetric(pedigree, source, target)
-  unrounded_is_symmetric(pedigree, pedigree.sire(source), target)
-  unrounded_is_symmetric(pedigree, pedigree.dam(source), target)
 }
 
 proof fn unrounded_is_not_too_low(pedigree: Pedigree, first: Int, second: Int) {
   decreases pedigree.generation(first) + pedigree.generation(second)
   claim true_kinship(pedigree, first, second) <= unrounded(pedigree, first, second)
 
-  unfold true_kinship(pedigree, first, second)
   if not pedigree.has(first) or not pedigree.has(second) { return }
   if first == second {
     excess_is_not_negative(pedigree, first)
@@ -412,7 +360,6 @@ proof fn unrounded_is_not_too_low(pedigree: Pedigree, first: Int, second: Int) {
     unrounded_is_not_too_low(pedigree, pedigree.sire(first), second)
     unrounded_is_not_too_low(pedigree, pedigree.dam(first), second)
   } else {
-    mean_over_target(pedigree, first, second)
     unrounded_is_not_too_low(pedigree, first, pedigree.sire(second))
     unrounded_is_not_too_low(pedigree, first, pedigree.dam(second))
   }
