@@ -79,26 +79,46 @@ The time grows with the number of sires times the number of their ancestors. Eac
 
 ## What's proved, and what's tested
 
-Proved, for every call that returns:
-- Two animals have the same kinship whichever is named first.
-- A pedigree that's accepted has no animal that's its own ancestor, and a chain that's reported is a
-  real loop in it.
-- The ranking holds no mating whose computed kinship is above the limit, and only rams that are
-  marked available. Turning the limit into binary lets nothing above it through.
-- A ewe's shortlist is in order of kinship. When a ram within the limit is offered to it, he's only
-  left out, and another is only dropped, if it's full of rams that are no more related.
+The proofs begin with the parents, sexes and availability that were read from the file, and end with
+the numbers, shortlists and flags that are handed on to be printed. They're about calls that return.
+
+- **The values.** Up to 30 generations, kinship and inbreeding† are exactly what the textbook's rules
+  give. In any pedigree, their error has a bound that grows with its size and depth. It's under
+  0.000000003 for a million sheep in 40 generations.
+- **One number for each pair.** Two animals have the same kinship whichever is named first. It's
+  also their lamb's inbreeding†, and the number that `matings` gives them†, to the last bit.
+- **Threads.** Their number changes no bit of a kinship, an inbreeding† or a ranking†.
+- **Loops.** A pedigree that's accepted has no animal that's its own ancestor, and a chain that's
+  reported is a real loop in it.
+- **The limit.** No suggested mating has a computed kinship above the limit, or a true one†, however
+  deep the pedigree is. Turning the limit into binary lets nothing above it through.
+- **The ranking.** Every ewe that isn't marked `no` is listed once, and the rams on offer are just
+  those marked `yes`. She gets the least related of those within the limit, in order, and fewer than
+  `--top` only if there are no more†. Past 30 generations, that's by the rounded kinship, and a ram
+  counts as within the limit if the upper bound on his kinship is.
+- **Missing ancestry.** An animal is flagged just when an ancestor within `--depth` is unknown. The
+  flag names the nearest gap, and the count of complete generations is right.
+
+† For `inbreeding` and `matings`, this has a condition. They share out their work by the library's
+`parallel.work_through`, which has no claims. The proofs hold if it only hands back results of the
+jobs that it was given, which is tested on real threads.
 
 Only tested:
-- The kinship and inbreeding values, against the textbook table on random flocks, and against another
-  method on samples from a million sheep.
-- That rounding can't hide a mating that's truly above the limit. A kinship has to be under the limit
-  by more than rounding could have taken off, or else its upper bound has to be within it. That bound
-  is tested against a table with twice the places.
-- That every thread count prints the same 18 places.
-- That the fast code reads, traces, ranks and prints just as the plain versions in src/plain_*.tests
-  do, to the last bit.
-- That every ewe is listed and that every available ram within the limit is considered for her.
-- The flags for missing ancestry, reading the file and the options, passing them to the proved
-  parts, and printing the answers.
+- Reading the file and the options, passing them to the proved parts, and printing the answers and
+  their notes. Each command's whole output is compared with the textbook's table on random flocks,
+  and the reader and the printer with the plain versions in src/plain_*.tests.
+- That two rams who tie, and are equally well recorded, rank by their ids.
+- That the error past 30 generations is far below its bound in practice, at under 0.000000000000001.
+- That the program finishes without a panic, on books of up to a million sheep.
 
-Indexes and overflow are checked at run time where they aren't proved.
+Checked at run time, with a panic: that no batch of sires is lost or comes back twice, and any index,
+overflow or range that isn't proved. One such range is that no variance is above 1/2.
+
+To judge the claims, read these. The lemmas in src/proofs/ only serve them.
+
+| File | Says |
+|-|-|
+| src/definition.stet | What true kinship is |
+| src/method.stet | The rounded equations that the tuned code is proved to solve |
+| src/accuracy.stet | How near those come to the truth |
+| src/ranking.stet | Which rams a ewe has to get |
