@@ -52,6 +52,9 @@ pub proof fn is_the_same_both_ways(flock: Flock, first: Entry, second: Entry, th
 fn direction(flock: Flock, first: Entry, second: Entry) -> (Entry, Entry) {
   claim result == (first, second) or result == (second, first)
 
+  // It's from the ram if there is one, as it is in `matings`.
+  claim flock.sheep[result.0].sex == :ram or flock.sheep[result.1].sex != :ram
+
   match (flock.sheep[first].sex == :ram, flock.sheep[second].sex == :ram) {
     (true, false) => (first, second)
     (false, true) => (second, first)
