@@ -92,6 +92,16 @@ test "a ewe with no ram within the limit is still listed" with scenarios {
   })
 }
 
+test "a no-break space after a sire's id doesn't get him offered to his daughter" with scenarios {
+  book = "id,sire,dam,sex,available\nAngus,,,M,yes\nIsla,Angus\u{a0},,F,yes\n"
+  with_tool(() => {
+    expect run_command("matings - --limit 0", input: book) == printed("""
+      ewe,rank,ram,kinship,note
+      Isla,,,,no ram is within the limit; Isla is missing dam
+      """)
+  })
+}
+
 test "matings need a limit and an available ram" with scenarios {
   with_tool(() => {
     expect run_command("matings croft.csv").exit_code == 2
