@@ -1,6 +1,7 @@
 import sim
 import ./pedigree { Parents }
 import ./plain_flock { PlainFlock }
+import ./sample_flocks { Recorded, Shape }
 
 const header = "id,sire,dam,sex,available\n"
 
@@ -194,4 +195,44 @@ test "text that isn't UTF-8 is reported before an earlier mistake" {
 
 test "a row with only a no-break space for its id is blank" {
   expect Flock.read("{header}\u{a0},,,,\na,,,F,\n", 1).sheep == [Sheep { sex: :ewe }]
+}
+
+// The tests below write out a known flock, so they can't share a mistake with the plain reader.
+type Sheet { book: List<Recorded>, rows: List<List<Text>> }
+
+fn Sheet.new(shape: Shape) -> Sheet {
+  book = sample_flocks.in_birth_order(Shape { ..shape, size: shape.size % 20, reach: 8 })
+  rows = sample_flocks.as_csv(book).lines().map(line => line.split(',').map(cell => copy cell))
+  Sheet { book, rows }
+}
+
+fn Sheet.expect_to_read_back(self) {
+  text = @rows.map(row => "{row.join(",")}\n").join("")
+  for piece_size in [1, 100, 100_000] {
+    flock = Flock.read(text, piece_size)
+    expect flock.pedigree.parents == sample_flocks.numbered(@book)
+    for entry, sheep in flock.sheep {
+      expect flock.id(entry) == sample_flocks.id(entry)
+      expect sheep.sex == if sample_flocks.is_ram(entry) { Sex.ram } else { Sex.ewe }
+      expect sheep.is_available == sample_flocks.is_available(entry)
+    }
+  }
+}
+
+const blanks = List
+  .filled_by(0x1_0000, code => u32(code))
+  .filter_map(code => "{try Char.of(code)}")
+  .filter(text => text.is_blank())
+
+fn padded(cell: Str) -> Text {
+  var text = copy cell
+  for _ in 0..Sim.below(3) { text = sim.one_of(blanks) + text }
+  for _ in 0..Sim.below(3) { text += sim.one_of(blanks) }
+  if text.has('\n') or text.has('\r') or Sim.below(4) == 0 { "\"{text}\"" } else { text }
+}
+
+test "no kind of space around a cell changes what's read" (shape: Shape) {
+  var sheet = Sheet.new(shape)
+  sheet.rows = sheet.rows.map(row => row.map(cell => padded(cell)))
+  sheet.expect_to_read_back()
 }
