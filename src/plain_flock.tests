@@ -1,5 +1,6 @@
 // The plain way to read a flock book: whole, by the csv library, with its ids in a Set.
 import csv
+import unicode
 import ./flock { Rejected, Sex }
 import ./pedigree {
   Animal, Entry, Impossible, Parents, Pedigree, animal_at, entry_of, max_animals, unknown,
@@ -61,7 +62,7 @@ type Draft {
 
 fn Draft.read_rows(edit self, text: Str) {
   var reader = csv.named_reader(text, ',')
-  reader.rename_columns(name => name.trim().lower_ascii())
+  reader.rename_columns(name => trimmed(name).lower_ascii())
   columns = Columns.find(reader.names)
   while reader.next() {
     if not reader.row.all(cell => cell.is_blank()) { @add_row(reader.row, columns, reader.line) }
@@ -76,9 +77,9 @@ fn Draft.add_row(edit self, cells: [Text], columns: Columns, line: Size) {
     fail at_line(line, "{@describe(first)} has a second row")
   }
 
-  sex = read_sex(cells[columns.sex].trim(), line)
+  sex = read_sex(trimmed(cells[columns.sex]), line)
   is_available = if columns.available is some(column) {
-    read_availability(cells[column].trim(), line)
+    read_availability(trimmed(cells[column]), line)
   } else {
     none
   }
@@ -91,8 +92,12 @@ fn Draft.add_row(edit self, cells: [Text], columns: Columns, line: Size) {
   })
 }
 
+fn trimmed(cell: Str) -> Str {
+  unicode.trim_where(cell, character => "{character}".is_blank())
+}
+
 fn read_id(cell: Str, line: Size) -> Str {
-  id = cell.trim()
+  id = trimmed(cell)
   for character in id.chars {
     if character.is_unsafe_to_print() { fail at_line(line, "an id has a control character") }
   }

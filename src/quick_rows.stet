@@ -84,12 +84,8 @@ inline fn push_id(edit ids: Ids, text: Str, cell: Cell) {
   push_any_id(edit ids, cell.unquoted(text))
 }
 
-// An id isn't trimmed of spaces that aren't ASCII, but a row that has nothing else is skipped.
-type MayBeBlankRow {}
-
 fn push_any_id(edit ids: Ids, written: Str) {
   id = rows.read_id(written, any_line)
-  if not id.is_empty() and id.is_blank() { fail MayBeBlankRow {} }
   if id.has('"') { ids.push(id.replace("\"\"", "\"")) } else { ids.push(id) }
 }
 

@@ -9,8 +9,9 @@ fn with_odd_ids(text: Text) -> Text {
   stems = [
     "a,b",
     "\"\"q",
-    "\u{feff}",
+    "\u{feff}y",
     "x\u{feff}",
+    "x\u{feff}y",
     "a very long name",
     "a very long name, too",
     "ö",

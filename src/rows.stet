@@ -1,5 +1,6 @@
 // Reads the rows of a flock book, and checks all that can be checked from one row alone.
 import csv
+import unicode
 import ./flock { Rejected, Sex, Sheep }
 import ./ids { Ids }
 import ./line_numbers { LineNumbers }
@@ -25,7 +26,7 @@ pub fn Columns.find(text: Str) -> Columns {
 
 fn column_names(text: Str) -> List<Text> {
   var reader = csv.named_reader(text, ',')
-  reader.rename_columns(name => name.trim().lower_ascii())
+  reader.rename_columns(name => trimmed(name).lower_ascii())
   reader.names
 }
 
@@ -115,9 +116,18 @@ fn Rows.add(edit self, cells: [Text], columns: Columns, line: Size) {
   @parents.push(read_id(cells[columns.dam], line))
 }
 
+// Text that's pasted into a spreadsheet brings no-break and zero-width spaces, which `trim` leaves.
+fn trimmed(cell: Str) -> Str { unicode.trim_where(cell, is_blank) }
+
+inline fn is_blank(character: Char) -> Bool {
+  claim result == is_blank_char(Int(character))
+
+  character.is_space() or character is '\u{200b}'..='\u{200d}' | '\u{2060}' | '\u{feff}'
+}
+
 // Returns nothing for an unknown animal.
 pub fn read_id(cell: Str, line: Size) -> Str {
-  id = cell.trim()
+  id = trimmed(cell)
   for character in id.chars {
     if character.is_unsafe_to_print() {
       fail Mistake { line, message: "an id has a control character" }
@@ -137,7 +147,7 @@ pub const yes_words: List<Text> = ["yes", "y"]
 pub const unknown_words: List<Text> = ["", "0", "?", "-", "na", "n/a", "unknown"]
 
 pub fn read_sex(written: Str, line: Size) -> Sex? {
-  cell = written.trim()
+  cell = trimmed(written)
   if is_one_of(cell, ewe_words) { return :ewe }
   if is_one_of(cell, ram_words) { return :ram }
   if is_one_of(cell, unknown_words) { return none }
@@ -145,7 +155,7 @@ pub fn read_sex(written: Str, line: Size) -> Sex? {
 }
 
 pub fn read_availability(written: Str, line: Size) -> Bool? {
-  cell = written.trim()
+  cell = trimmed(written)
   if is_one_of(cell, no_words) { return false }
   if is_one_of(cell, yes_words) { return true }
   if cell.is_empty() { return none }
