@@ -23,6 +23,11 @@ test "it reads a spreadsheet's export, with its columns and rows in any order" {
   expect flock.parents(0) == Parents { sire: animal_at(1), dam: animal_at(2) }
 }
 
+test "a blank row may come before the names, or have any number of cells" {
+  text = each(",,,,\n{header}a,,,F,\n", "{header}a,,,F,\n \n", "{header},,\na,,,F,\n")
+  expect rejection(text) == "accepted"
+}
+
 test "a placeholder is an unknown parent, and not an animal" {
   placeholder = each("", "0", "?", "-", "NA", "n/a", "Unknown")
   flock = Flock.read("{header}a,{placeholder},{placeholder},F,\n")
