@@ -241,3 +241,13 @@ test "no kind of space around a cell changes what's read" (shape: Shape) {
   sheet.rows = sheet.rows.map(row => row.map(cell => padded(cell)))
   sheet.expect_to_read_back()
 }
+
+test "no blank row changes what's read, wherever it is" (shape: Shape) {
+  var sheet = Sheet.new(shape)
+  for _ in 0..Sim.below(6) {
+    row = List.filled_by(1 + Sim.below(8), _ => padded(""))
+    sheet.rows.insert(Sim.below(sheet.rows.size + 1), row)
+  }
+
+  sheet.expect_to_read_back()
+}
