@@ -34,7 +34,8 @@
   of the matings.
 - A pedigree is rejected for two rows with one id, a sire that's a ewe, a dam that's a ram, an
   available animal with no sex, or an id with a control character. Only the first mistake is reported.
-- Spaces around a cell are ignored, including no-break and zero-width ones. So are blank rows.
+- Spaces around a cell are ignored, including no-break and zero-width ones. So are blank rows, of
+  any width, even above the row of names.
 - Case matters in ids, and nowhere else. Ids are printed as they were written, with no guard against a
   spreadsheet's formulas.
 - `matings` stops with an error if no ram is available.

@@ -165,7 +165,7 @@ fn any_book(row_count: Int) -> Text {
   }
 
   ending = sim.one_of(["\n", "\r\n"])
-  var text = rarity.choose("", ["\u{feff}", "\n\r\n", "\u{feff}\n"], [" \n"])
+  var text = rarity.choose("", ["\u{feff}", "\n\r\n", "\u{feff}\n", " \n", ",\"\"\n"], ["1\n"])
   text.add(columns.map(column => rarity.spell(column)).join(","))
   for animal in animals {
     blank_row = ",".repeat(columns.size - 1)
@@ -175,10 +175,11 @@ fn any_book(row_count: Int) -> Text {
         [
           "\n\n",
           "\r\n",
+          "\n,\n",
           "\n {blank_row}\n",
           "\n{columns.map(column => if column == "id" { "\u{a0}" } else { "" }).join(",")}\n",
         ],
-        ["\r", "", "\n,\n"],
+        ["\r", "", "\nx,\n"],
       )
     )
     text.add(columns.map(column => rarity.cell(column, animal)).join(","))

@@ -6,7 +6,7 @@
 pub type Cutter {
   pending: List<u8> = [],
   is_in_quotes: Bool = false,
-  has_header: Bool = false,  // The first piece has to reach past any blank lines before it.
+  has_header: Bool = false,  // The first piece has to reach past any blank rows before it.
 }
 
 pub fn Cutter.new() -> Cutter { Cutter {} }
@@ -19,7 +19,7 @@ pub fn Cutter.add(edit self, chunk: [u8], least_size: Size) -> List<u8>? {
   if @pending.size < least_size { return none }
 
   end = try last_row_end(chunk, @is_in_quotes)
-  @has_header = @has_header or @pending[start..start + end].any(byte => byte is '!'..='~')
+  @has_header = @has_header or @pending[start..start + end].any(byte => byte.is_letter())
   if not @has_header { return none }
 
   var rest = List<u8>()

@@ -61,11 +61,23 @@ type Draft {
 }
 
 fn Draft.read_rows(edit self, text: Str) {
-  var reader = csv.named_reader(text, ',')
-  reader.rename_columns(name => trimmed(name).lower_ascii())
-  columns = Columns.find(reader.names)
+  var reader = csv.reader(text, ','), names = List<Text>()
+  while names.join("").is_empty() and reader.next() {
+    names = reader.row.map(name => trimmed(name).lower_ascii())
+  }
+
+  if names.any(name => name != "" and names.count(other => other == name) > 1) {
+    fail at_line(reader.line, "two columns have the same name")
+  }
+
+  columns = Columns.find(names)
   while reader.next() {
-    if not reader.row.all(cell => cell.is_blank()) { @add_row(reader.row, columns, reader.line) }
+    if reader.row.join("").is_blank() { continue }
+    if reader.row.size != names.size {
+      fail at_line(reader.line, "a row has a different number of cells than the header")
+    }
+
+    @add_row(reader.row, columns, reader.line)
   }
 }
 

@@ -8,7 +8,7 @@ import ./quick_rows
 
 pub data Columns { id: Size, sire: Size, dam: Size, sex: Size, available: Size?, count: Size }
 
-// Reads the first row of the text.
+// Reads the first row that isn't blank.
 pub fn Columns.find(text: Str) -> Columns {
   names = column_names(text) catch csv.ParseError { line, kind } {
     fail Mistake { line, message: kind.message().text() }.rejected()
@@ -25,9 +25,24 @@ pub fn Columns.find(text: Str) -> Columns {
 }
 
 fn column_names(text: Str) -> List<Text> {
-  var reader = csv.named_reader(text, ',')
-  reader.rename_columns(name => trimmed(name).lower_ascii())
-  reader.names
+  var reader = csv.reader(text, ',')
+  if not next_row(edit reader) { return [] }
+  names = reader.row.map(name => trimmed(name).lower_ascii())
+  given = names.filter(name => not name.is_empty())
+  if Set.of(given).size < given.size {
+    fail csv.ParseError { line: reader.line, kind: :duplicate_column }
+  }
+
+  names
+}
+
+// Skips blank rows, and returns false if no other is left.
+fn next_row(edit reader: csv.Reader) -> ignorable Bool {
+  while reader.next() {
+    if not reader.row.all(cell => cell.is_blank()) { return true }
+  }
+
+  false
 }
 
 fn required_column(names: [Text], name: Str) -> Size {
@@ -67,12 +82,10 @@ pub fn read_piece(piece: [u8], columns: Columns?) -> Piece? {
   text = try piece.utf8()
   known = columns else return Rows {}.packed()
   if quick_rows.read(text, known) is some(quick) { return quick.packed() }
-
-  // The csv library wants a row of names, and only needs it to have enough cells.
-  Rows.read("{",".repeat(known.count - 1)}\n{text}", known, added_lines: 1).packed()
+  Rows.read("names\n{text}", known, added_lines: 1).packed()
 }
 
-// The text begins with the row of names.
+// The text begins with the row of names, which is skipped.
 pub fn Rows.read(text: Str, columns: Columns, added_lines: Size = 0) -> Rows {
   var rows = Rows { line_count: text.count("\n") - added_lines }
   rows.read_all(text, columns, added_lines) catch failure {
@@ -89,12 +102,18 @@ pub fn Rows.read(text: Str, columns: Columns, added_lines: Size = 0) -> Rows {
 }
 
 fn Rows.read_all(edit self, text: Str, columns: Columns, added_lines: Size) {
-  var reader = csv.named_reader(text, ',')
-  while reader.next() { @add(reader.row, columns, reader.line - added_lines) }
+  var reader = csv.reader(text, ',')
+  next_row(edit reader)
+  while next_row(edit reader) {
+    if reader.row.size != columns.count {
+      fail csv.ParseError { line: reader.line, kind: :wrong_cell_count }
+    }
+
+    @add(reader.row, columns, reader.line - added_lines)
+  }
 }
 
 fn Rows.add(edit self, cells: [Text], columns: Columns, line: Size) {
-  if cells.all(cell => cell.is_blank()) { return }
   id = read_id(cells[columns.id], line)
   if id.is_empty() { fail Mistake { line, message: "the animal has no id" } }
   @lines.set(@ids.size(), line)
