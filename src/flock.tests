@@ -28,6 +28,12 @@ test "a blank row may come before the names, or have any number of cells" {
   expect rejection(text) == "accepted"
 }
 
+test "two columns may have one name, unless it's one that is read" {
+  expect rejection("id,sire,name,dam,name,sex\na,,,,,F\n") == "accepted"
+  expect rejection("id,sire,dam,sex,available,{each("ID", " sire", "dam", "Sex", "available")}\n")
+    == "line 1: two columns have the same name"
+}
+
 test "a placeholder is an unknown parent, and not an animal" {
   placeholder = each("", "0", "?", "-", "NA", "n/a", "Unknown")
   flock = Flock.read("{header}a,{placeholder},{placeholder},F,\n")
