@@ -258,3 +258,17 @@ test "no blank row changes what's read, wherever it is" (shape: Shape) {
 
   sheet.expect_to_read_back()
 }
+
+test "no other column changes what's read, whatever it's named or holds" (shape: Shape) {
+  names: List<Text> = ["", "name", "Name", "sire id", "dams", "2027"]
+  cells: List<Text> = ["", "tag1", "sire", "yes", "ram", "\"a,\"\"b\"\"\"", "\"a\nb\"", "\u{7f}"]
+  var sheet = Sheet.new(shape)
+  for _ in 0..Sim.below(6) {
+    column = Sim.below(sheet.rows[0].size + 1)
+    for at, edit row in sheet.rows {
+      row.insert(column, sim.one_of(if at == 0 { names } else { cells }))
+    }
+  }
+
+  sheet.expect_to_read_back()
+}
