@@ -33,7 +33,8 @@
 - A parent whose sex isn't recorded gets it from its role. Any other animal of unknown sex is left out
   of the matings.
 - A pedigree is rejected for two rows with one id, a sire that's a ewe, a dam that's a ram, an
-  available animal with no sex, or an id with a control character. Only the first mistake is reported.
+  available animal with no sex, an id with a control character, a row with too few or too many cells,
+  or a repeat of a column that's read. Only the first mistake is reported.
 - Spaces around a cell are ignored, including no-break and zero-width ones. So are blank rows, of
   any width, even above the row of names.
 - Case matters in ids, and nowhere else. Ids are printed as they were written, with no guard against a

@@ -66,7 +66,9 @@ fn Draft.read_rows(edit self, text: Str) {
     names = reader.row.map(name => trimmed(name).lower_ascii())
   }
 
-  if names.any(name => name != "" and names.count(other => other == name) > 1) {
+  if ["id", "sire", "dam", "sex", "available"].any(
+    name => names.count(other => other == name) > 1
+  ) {
     fail at_line(reader.line, "two columns have the same name")
   }
 

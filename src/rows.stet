@@ -28,8 +28,8 @@ fn column_names(text: Str) -> List<Text> {
   var reader = csv.reader(text, ',')
   if not next_row(edit reader) { return [] }
   names = reader.row.map(name => trimmed(name).lower_ascii())
-  given = names.filter(name => not name.is_empty())
-  if Set.of(given).size < given.size {
+  used = names.filter(name => name is "id" | "sire" | "dam" | "sex" | "available")
+  if Set.of(used).size < used.size {
     fail csv.ParseError { line: reader.line, kind: :duplicate_column }
   }
 
