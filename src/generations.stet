@@ -21,9 +21,7 @@ pub fn find(book: [Parents]) -> List<u32> {
   claim if succeeds { result[0] == 0 }
 
   // A book is only rejected for a loop that's really in it.
-  claim if fails OwnAncestor { chain } {
-    chain.size >= 2 and chain[0] == chain[chain.size - 1] and is_line_of_descent(book, chain)
-  }
+  claim if fails OwnAncestor { chain } { is_loop(book, chain) }
 
   // Most books list parents before their offspring, and then there's nothing to search for.
   var generations = List<u32>.filled(book.size, 0), in_order = 1
@@ -87,6 +85,10 @@ spec fn is_parent(book: [Parents], lamb: Animal, parent: Animal) -> Bool {
 
 spec fn is_line_of_descent(book: [Parents], line: [Animal]) -> Bool {
   every at in 1..line.size { is_parent(book, line[at - 1], line[at]) }
+}
+
+pub spec fn is_loop(book: [Parents], chain: [Animal]) -> Bool {
+  chain.size >= 2 and chain[0] == chain[chain.size - 1] and is_line_of_descent(book, chain)
 }
 
 pub spec fn follows_parents(book: [Parents], generations: [u32], lamb: Size) -> Bool {

@@ -109,6 +109,11 @@ pub fn Pedigree.new(take parents: List<Parents>) -> Pedigree {
   require 1 <= parents.size <= max_animals + 1, parents[0] == Parents {}
   claim if succeeds { result.parents == old parents }
 
+  // A book is only rejected for a loop that's really in it.
+  claim if fails Impossible { book, chain } {
+    book == old parents and generations.is_loop(book, chain)
+  }
+
   found = generations.find(parents) catch OwnAncestor { chain } {
     fail Impossible { book: parents, chain }
   }
