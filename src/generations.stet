@@ -13,7 +13,7 @@ type Progress = unseen | on_path | placed
 pub fn find(book: [Parents]) -> List<u32> {
   require book.size >= 1
 
-  // Generations rise along every line of descent, so a book that's accepted has no loop.
+  // Generations rise by one from the later parent, so a book that's accepted has no loop.
   claim if succeeds {
     result.size == book.size and every lamb in 1..book.size { follows_parents(book, result, lamb) }
   }
@@ -94,12 +94,11 @@ pub spec fn is_loop(book: [Parents], chain: [Animal]) -> Bool {
 pub spec fn follows_parents(book: [Parents], generations: [u32], lamb: Size) -> Bool {
   (sire, dam) = (Int(book[lamb].sire), Int(book[lamb].dam))
   sire < book.size
-    and generations[sire] < generations[lamb]
     and dam < book.size
-    and generations[dam] < generations[lamb]
+    and generations[lamb] == max(generations[sire], generations[dam]) + 1
 }
 
-// An animal is only placed after its parents are, and in a later generation.
+// An animal is only placed after its parents are, and in the next generation.
 spec fn is_settled(book: [Parents], progress: [Progress], generations: [u32]) -> Bool {
   progress.size == book.size and generations.size == book.size and every lamb in 1..book.size {
     if progress[lamb] is :placed {

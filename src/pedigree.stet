@@ -30,7 +30,8 @@ pub type Pedigree {
   claim 1 <= @parents.size <= max_animals + 1 and @generations.size == @parents.size
   claim is_in_generations(@parents, @generations, @generation_count)
 
-// Every animal is of a later generation than its parents, so none is its own ancestor.
+// Every animal is one generation after its later parent, so none is its own ancestor. The count is
+// no more than it has to be, since the claims about exact values and errors depend on it.
 spec fn is_in_generations(book: [Parents], found: [u32], count: Int) -> Bool {
   opaque
 
@@ -38,6 +39,7 @@ spec fn is_in_generations(book: [Parents], found: [u32], count: Int) -> Bool {
     and found.size == book.size
     and book[0] == Parents {}
     and found[0] == 0
+    and (any generation in found { generation == count })
     and every lamb in 1..book.size {
       generations.follows_parents(book, found, lamb) and found[lamb] <= count
     }
