@@ -100,8 +100,9 @@ the numbers, shortlists and flags that are handed on to be printed. They're abou
   flag names the nearest gap, and the count of complete generations is right.
 
 † For `inbreeding` and `matings`, this has a condition. They share out their work by the library's
-`parallel.work_through`, which has no claims. The proofs hold if it only hands back results of the
-jobs that it was given, which is tested on real threads.
+`parallel.work_through`, which has no claims, so our `Round.run_on_demand` that calls it isn't proved
+either. The proofs hold if the two only hand back what that round's traces found, unchanged. That's
+tested on real threads.
 
 Only tested:
 - Reading the file and the options, passing them to the proved parts, and printing the answers and

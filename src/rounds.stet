@@ -40,6 +40,7 @@ pub spec fn are_based_on(found: [Results], basis: Basis) -> Bool {
 
 // `parallel.work_through` has no claims, so a proof can't know that the results which it hands back
 // are those of the jobs that it was given. A claim that rests on them has this as its condition.
+// It takes all of `run_on_demand` on trust, so only tests would catch a mistake there.
 pub spec fn own_results_come_back() -> Bool {
   every Round.run_on_demand(round, _, _) returned found { are_based_on(found, round.basis) }
 }
