@@ -8,6 +8,11 @@
   flag every animal. A gap is flagged within three generations, and the user can ask for more.
 - **Should a ram with missing ancestry be suggested?** An unknown parent counts as unrelated, so he
   may look like a better match than he is. He's ranked by the kinship on record, and flagged.
+- **Should a parent with no row get the pedigree rejected?** It's taken as a founder, with a warning on
+  standard error, since many books leave out their founders' rows. But if it's a misspelling (`angus`
+  for `Angus`, or an accent that's encoded another way), a ewe can be offered her real sire, with only
+  a note of missing ancestry. If it's a placeholder that README.md doesn't list (`.`, `00`, `none`),
+  its lambs count as half siblings. Rejecting it would stop both, and every founder would need a row.
 - **Is there a usual limit?** The spec says that it's chosen, so there's no default.
 
 ## Rules that must always hold
