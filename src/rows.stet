@@ -82,6 +82,8 @@ pub fn read_piece(piece: [u8], columns: Columns?) -> Piece? {
   text = try piece.utf8()
   known = columns else return Rows {}.packed()
   if quick_rows.read(text, known) is some(quick) { return quick.packed() }
+
+  // Only the first piece has the row of names, so any other gets a stand-in.
   Rows.read("names\n{text}", known, added_lines: 1).packed()
 }
 
