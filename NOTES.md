@@ -1,19 +1,11 @@
 # Notes
 
 ## Open questions about the spec
-- **What makes a ram available, and does "every ewe" include dead ones?** The pedigree has an
-  `available` column. A ram is offered only if it says yes, and a ewe is listed unless it says no. So
-  a blank never offers a ram that's gone, and never drops a ewe.
-- **How far back must ancestry be known?** Every pedigree ends somewhere, so flagging every gap would
-  flag every animal. A gap is flagged within three generations, and the user can ask for more.
-- **Should a ram with missing ancestry be suggested?** An unknown parent counts as unrelated, so he
-  may look like a better match than he is. He's ranked by the kinship on record, and flagged.
 - **Should a parent with no row get the pedigree rejected?** It's taken as a founder, with a warning on
   standard error, since many books leave out their founders' rows. But if it's a misspelling (`angus`
   for `Angus`, or an accent that's encoded another way), a ewe can be offered her real sire, with only
   a note of missing ancestry. If it's a placeholder that README.md doesn't list (`.`, `00`, `none`),
   its lambs count as half siblings. Rejecting it would stop both, and every founder would need a row.
-- **Is there a usual limit?** The spec says that it's chosen, so there's no default.
 
 ## Rules that must always hold
 1. The kinship and inbreeding that I'm shown are what the pedigree implies, and a lamb's inbreeding
@@ -26,6 +18,11 @@
 7. I'm told when a number rests on missing ancestry.
 
 ## Other rules
+- A ram is offered only if `available` says yes, and a ewe is listed unless it says no. So a blank
+  never offers a ram that's gone, and never drops a ewe.
+- A gap in the ancestry is flagged within three generations, unless the user asks for another depth.
+- A ram with missing ancestry is ranked by the kinship on record, and flagged.
+- There's no default limit.
 - A mating that's exactly at the limit is allowed. But past 30 generations, one that's so close to the
   limit that rounding leaves it in doubt is refused.
 - A limit that needs more than 18 decimal places is refused, and not rounded.
