@@ -149,6 +149,18 @@ test "a file that can't be read, and a wrong option" with scenarios {
   })
 }
 
+test "a line break, a tab or a color code is escaped in an error" with scenarios {
+  header = "id,sire,dam,sex,available\n"
+  with_tool(() => {
+    expect run_command("inbreeding -", input: "{header}Angus,,,\"ra\nm\u{1b}[31m\",yes\n")
+      == stopped(1, `line 2: the sex should be ram or ewe, not ra\x0am\x1b[31m`)
+    expect run_command("inbreeding -", input: "{header}Angus,,,ram,y\tes\n")
+      == stopped(1, `line 2: available should be yes or no, not y\x09es`)
+    expect run_command("kinship croft.csv Angus 'Fl\u{1b}[31mora'")
+      == stopped(1, `the pedigree has no animal Fl\x1b[31mora`)
+  })
+}
+
 test "a reader that goes away ends the tool with 141" with scenarios {
   with_tool(() => {
     process = start_command("inbreeding croft.csv")
