@@ -1,4 +1,6 @@
 // These tests run the real main on a simulated machine.
+import shlex
+import sim
 import server/scenarios { CommandResult, run_command, start_command, write_file }
 import ./fraction { one }
 import ./pedigree { Entry }
@@ -158,6 +160,73 @@ test "a line break, a tab or a color code is escaped in an error" with scenarios
       == stopped(1, `line 2: available should be yes or no, not y\x09es`)
     expect run_command("kinship croft.csv Angus 'Fl\u{1b}[31mora'")
       == stopped(1, `the pedigree has no animal Fl\x1b[31mora`)
+  })
+}
+
+// An argument can't hold a zero byte.
+const controls = List
+  .filled_by(0xffff, code => u32(code + 1))
+  .filter_map(code => Char.of(code))
+  .filter(character => character.is_unsafe_to_print())
+
+// Returns a word with control characters in it, and what a message should show for it.
+fn any_odd_word() -> (Text, Text) {
+  var word = "x", shown = "x"
+  for _ in 0..1 + Sim.below(4) {
+    control = "{sim.one_of(['\n', '\t', '\u{1b}', sim.one_of(controls)])}"
+    plain: Text = sim.one_of(["[31m", "[0m", "[2J", "ò\u{a0}ò", `\n`, `"a" {b}`, "z".repeat(1200)])
+    word.add(control + plain)
+    shown.add(control.bytes.map(byte => `\x` + Int(byte).hex(2)).join("") + plain)
+  }
+
+  (word, shown)
+}
+
+fn quoted(cell: Str) -> Text { "\"{cell.replace("\"", "\"\"")}\"" }
+
+test "an error shows a word's control characters escaped, and the rest as it is" (_run: u8)
+    with scenarios {
+  (word, shown) = any_odd_word()
+  header = "id,sire,dam,sex,available\n"
+  with_tool(() => {
+    expect run_command("inbreeding -", input: "{header}a,,,{quoted(word)},\n")
+      == stopped(1, "line 2: the sex should be ram or ewe, not {shown}")
+    expect run_command("inbreeding -", input: "{header}a,,,M,{quoted(word)}\n")
+      == stopped(1, "line 2: available should be yes or no, not {shown}")
+    expect run_command(shlex.join(["kinship", "croft.csv", word, "Isla"]))
+      == stopped(1, "the pedigree has no animal {shown}")
+  })
+}
+
+fn expect_one_safe_line(result: CommandResult) {
+  expect result.exit_code != 0 and result.stdout.is_empty()
+  expect result.stderr.char_list().filter(character => character.is_unsafe_to_print()) == ['\n']
+}
+
+test "no cell and no argument gets a control character to the terminal" (_run: u8) with scenarios {
+  (word, _) = any_odd_word()
+  cells = "id,sire,dam,sex,available,a,,,M,yes".split(',').map(cell => copy cell)
+  commands = [
+    "inbreeding croft.csv --places 3 --threads 1",
+    "kinship croft.csv Isla Angus --depth 2",
+    "matings croft.csv --limit 1 --top 2",
+  ]
+
+  with_tool(() => {
+    for at in 0..cells.size {
+      var damaged = copy cells
+      damaged[at] = quoted(cells[at] + word)
+      book = damaged.chunks(5).map(row => row.join(",")).join("\n")
+      expect_one_safe_line(run_command("matings - --limit 1", input: book))
+    }
+
+    for command in commands {
+      for at in 0..command.words().count() {
+        var arguments = command.words().map(argument => copy argument)
+        arguments[at].add(word)
+        expect_one_safe_line(run_command(shlex.join(arguments.map(argument => argument[..]))))
+      }
+    }
   })
 }
 
