@@ -16,6 +16,7 @@
 5. I'm never offered a mating above my limit, or a ram that isn't available.
 6. Every ewe gets her least related rams, or I'm told that she has none within the limit.
 7. I'm told when a number rests on missing ancestry.
+8. No message passes a control character from my book or my command line to the terminal.
 
 ## Other rules
 - A ram is offered only if `available` says yes, and a ewe is listed unless it says no. So a blank
@@ -41,5 +42,7 @@
   any width, even above the row of names.
 - Case matters in ids, and nowhere else. Ids are printed as they were written, with no guard against a
   spreadsheet's formulas.
+- A message shows each byte of a control character as an escape, such as `\x1b` or `\x0a`. That
+  includes tabs, line separators and marks that change the direction of text.
 - `matings` stops with an error if no ram is available.
 - An animal may be named twice, and its kinship with itself is (1 + its inbreeding) / 2.

@@ -108,6 +108,8 @@ Only tested:
 - Reading the file and the options, passing them to the proved parts, and printing the answers and
   their notes. Each command's whole output is compared with the textbook's table on random flocks,
   and the reader and the printer with the plain versions in src/plain_*.tests.
+- That a message shows control characters escaped. The compiler checks that every message is printed
+  by one function of ours that does so, or by the library that reads the options.
 - That two rams who tie, and are equally well recorded, rank by their ids.
 - That the error past 30 generations is far below its bound in practice, at under 0.000000000000001.
 - That the program finishes without a panic, on books of up to a million sheep.

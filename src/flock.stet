@@ -31,7 +31,8 @@ spec fn has_sex(sheep: [Sheep], parent: Animal, sex: Sex) -> Bool {
   parent == unknown or (sheep.get(Int(parent) - 1) is some(found) and found.sex == sex)
 }
 
-pub data Rejected { message: Text }
+// The message is shown on one line, and each detail on another below it.
+pub data Rejected { message: Text, details: List<Text> = [] }
 
 // Reads the text as the command does a file, but on one thread.
 pub fn Flock.read(text: [u8], piece_size: Size = 4096) -> Flock {
@@ -216,12 +217,13 @@ fn Names.describe(self, entry: Entry) -> Text {
 }
 
 fn Names.explain_loop(self, book: [Parents], chain: [Animal]) -> Rejected {
-  var message = "{@ids.text(entry_of(chain[0]))} is recorded as its own ancestor:"
+  message = "{@ids.text(entry_of(chain[0]))} is recorded as its own ancestor:"
+  var details = List<Text>()
   for link in 1..chain.size {
     (lamb, parent) = (chain[link - 1], chain[link])
     role = if book[Int(lamb)].sire == parent { "sire" } else { "dam" }
-    message.add("\n  the {role} of {@describe(entry_of(lamb))} is {@ids.text(entry_of(parent))}")
+    details.push("the {role} of {@describe(entry_of(lamb))} is {@ids.text(entry_of(parent))}")
   }
 
-  Rejected { message }
+  Rejected { message, details }
 }

@@ -6,9 +6,11 @@ import ./sample_flocks { Recorded, Shape }
 const header = "id,sire,dam,sex,available\n"
 
 fn rejection(text: [u8], piece_size: Size = 4096) -> Text {
-  _ = Flock.read(text, piece_size) catch Rejected { message } { return message }
+  _ = Flock.read(text, piece_size) catch Rejected(rejected) { return rejected.lines() }
   "accepted"
 }
+
+fn Rejected.lines(self) -> Text { ([@message] + @details).join("\n  ") }
 
 fn Flock.parents(self, entry: Entry) -> Parents { @pedigree.parents_of(animal_at(entry)) }
 
@@ -93,8 +95,8 @@ test "a line number counts blank rows, and the lines within a cell" {
 }
 
 fn expect_plain_reading(text: Str, piece_size: Size) {
-  plain = PlainFlock.read(text) catch Rejected { message } {
-    expect rejection(text, piece_size) == message
+  plain = PlainFlock.read(text) catch Rejected(rejected) {
+    expect rejection(text, piece_size) == rejected.lines()
     return
   }
 

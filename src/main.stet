@@ -2,6 +2,7 @@
 import cli
 import cores
 import io
+import system
 import ./flock { Draft, Flock, Rejected }
 import ./fraction { Fraction, Places }
 import ./gaps { Depth, Gaps }
@@ -64,7 +65,7 @@ fn main() -> u8 {
 
   run(options) catch failure {
     return match failure {
-      Rejected(rejected) => stop(exit_rejected, rejected.message)
+      Rejected(rejected) => stop(exit_rejected, rejected.message, rejected.details)
       Unreadable(unreadable) => stop(exit_unreadable, "{unreadable.cause}")
       io.Error(error) if error.reason is :closed => exit_reader_gone
       io.Error(error) => stop(exit_output_lost, "the output is incomplete: {error}")
@@ -177,7 +178,7 @@ fn Input.next_piece(edit self, least_size: Size) -> List<u8>? {
 // Such a parent is often a mistyped id, which cuts a lamb off from its real ancestors.
 fn warn_of_parents_without_rows(flock: Flock) {
   for entry in flock.row_count..flock.sheep.size {
-    io.print_error("flock: warning: {flock.id(entry)} is a parent, but has no row")
+    print_message("warning: {flock.id(entry)} is a parent, but has no row")
   }
 }
 
@@ -185,7 +186,31 @@ fn find(flock: Flock, id: Str) -> Entry {
   flock.find(id) else fail Rejected { message: "the pedigree has no animal {id}" }
 }
 
-fn stop(exit_code: u8, message: Str) -> u8 {
-  io.print_error("flock: {message}")
+fn stop(exit_code: u8, message: Str, details: [Text] = []) -> u8 {
+  print_message(message, details)
   exit_code
+}
+
+// Every message is escaped on its way out, either here or by the cli library.
+claim never uses Log except [print_message, cli.report]
+
+// A message may hold any text from the book or the command line, and `print_error` alone would let
+// its line breaks, tabs and color codes through.
+fn print_message(message: Str, details: [Text] = []) {
+  var text = "flock: "
+  add_escaped(edit text, message)
+  for detail in details {
+    text.add("\n  ")
+    add_escaped(edit text, detail)
+  }
+
+  io.print_error(text)
+}
+
+fn add_escaped(edit out: Text, text: Str) {
+  // This is just for speed, since a loop's chain may have a million lines.
+  if text.bytes.all(byte => byte is ' '..='~') { return out.add(text) }
+
+  // `unquoted_line` escapes every control character except a tab.
+  out.add("{system.unquoted_line(text)}".replace("\t", `\x09`))
 }

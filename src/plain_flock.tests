@@ -193,14 +193,15 @@ fn Draft.settle_sex(edit self, parent: Entry, needed: Sex, lamb: Entry) {
 }
 
 fn Draft.explain_loop(self, book: [Parents], chain: [Animal]) -> Rejected {
-  var message = "{@ids.key_at(entry_of(chain[0]))} is recorded as its own ancestor:"
+  message = "{@ids.key_at(entry_of(chain[0]))} is recorded as its own ancestor:"
+  var details = List<Text>()
   for link in 1..chain.size {
     (lamb, parent) = (chain[link - 1], chain[link])
     role = if book[Int(lamb)].sire == parent { "sire" } else { "dam" }
-    message.add("\n  the {role} of {@describe(entry_of(lamb))} is {@ids.key_at(entry_of(parent))}")
+    details.push("the {role} of {@describe(entry_of(lamb))} is {@ids.key_at(entry_of(parent))}")
   }
 
-  Rejected { message }
+  Rejected { message, details }
 }
 
 fn Draft.describe(self, entry: Entry) -> Text {
