@@ -263,6 +263,19 @@ test "a limit that's too fine to hold is refused, and not rounded up" with scena
   })
 }
 
+const limit_refused = stopped(
+  2,
+  "--limit must be a decimal from 0 to 1 or a percentage up to 100%, such as 0.0625 or 6.25%, "
+    + "with at most 18 decimal places, or 16 in a percentage (see --help)",
+)
+
+test "a refused limit is told how to write one" with scenarios {
+  limit = each("1/16", "0.0000000000000000001", "6.25000000000000001%", "101%", "-0.1", "''")
+  with_tool(() => {
+    expect run_command("matings croft.csv --limit {limit}") == limit_refused
+  })
+}
+
 test "a long answer is printed whole and in order" with scenarios {
   var book = "id,sire,dam,sex,available\nram,,,M,yes\n", expected = "ewe,rank,ram,kinship,note"
   for number in 0..1100 {
