@@ -276,6 +276,22 @@ test "a refused limit is told how to write one" with scenarios {
   })
 }
 
+test "a decimal or a percentage is refused only if it breaks a rule in the message" with scenarios {
+  (unit, highest, most_places) = each(("", 1, 18), ("%", 100, 16))
+  whole = each(0, highest - 1, highest, highest + 1)
+  places = each(0, 1, 16, 17, 18, 19)
+  limit = if places == 0 { "{whole}{unit}" } else { "{whole}.{1.zero_pad(places)}{unit}" }
+  is_in_range = whole < highest or (whole == highest and places == 0)
+  with_tool(() => {
+    result = run_command("matings croft.csv --limit {limit}")
+    if is_in_range and places <= most_places {
+      expect result.exit_code == 0
+    } else {
+      expect result == limit_refused
+    }
+  })
+}
+
 test "a long answer is printed whole and in order" with scenarios {
   var book = "id,sire,dam,sex,available\nram,,,M,yes\n", expected = "ewe,rank,ram,kinship,note"
   for number in 0..1100 {
