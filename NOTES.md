@@ -26,7 +26,7 @@
 - There's no default limit.
 - A mating that's exactly at the limit is allowed. But past 30 generations, one that's so close to the
   limit that rounding leaves it in doubt is refused.
-- A limit that needs more than 18 decimal places is refused, and not rounded.
+- A limit that needs more than 18 decimal places, or 16 as a percentage, is refused, and not rounded.
 - The limit isn't compared with the printed number, which is rounded to the nearest, with ties going up.
 - Of two rams with the same kinship, the one with more complete generations ranks first, and then the
   one whose id sorts first.

@@ -41,7 +41,8 @@ Limit is Shown {
 }
 
 Limit is FromText {
-  misfit = "must be from 0 to 1, or from 0% to 100%"
+  misfit = "must be a decimal from 0 to 1 or a percentage up to 100%, such as 0.0625 or 6.25%, "
+    + "with at most 18 decimal places, or 16 in a percentage"
 
   fn read(text: Str) -> Limit? { Limit { value: try fraction.parse(text), written: text } }
 }

@@ -107,8 +107,7 @@ test "a no-break space after a sire's id doesn't get him offered to his daughter
 test "matings need a limit and an available ram" with scenarios {
   with_tool(() => {
     expect run_command("matings croft.csv").exit_code == 2
-    too_high = run_command("matings croft.csv --limit 6.25")
-    expect too_high.exit_code == 2 and too_high.stderr.contains("must be from 0 to 1")
+    expect run_command("matings croft.csv --limit 6.25") == limit_refused
     expect run_command("matings - --limit 1", input: "id,sire,dam,sex\na,,,M\nb,,,F\n")
       == stopped(1, "no ram has yes in a column named available")
   })
