@@ -119,6 +119,42 @@ test "a gap beyond the chosen depth isn't flagged" with scenarios {
   })
 }
 
+fn refused_for(parents: [(Int, Text)]) -> CommandResult {
+  lines = parents.map(((line, name)) => "flock: line {line}: {name} is a parent, but has no row\n")
+  CommandResult {
+    exit_code: 1,
+    stderr: "{lines.join("")}flock: correct the id, add a row, or use --add-founders\n",
+  }
+}
+
+test "a mistyped sire isn't offered to his daughter" with scenarios {
+  book = """
+    id,sire,dam,sex,available
+    Angus,,,ram,yes
+    Flora,,,ewe,no
+    Rory,,,ram,yes
+    Isla,angus,Flora,ewe,yes
+    """
+
+  with_tool(() => {
+    expect run_command("matings - --limit 0", input: book) == refused_for([(5, "angus")])
+  })
+}
+
+test "a dot for an unknown sire doesn't make half siblings" with scenarios {
+  book = """
+    id,sire,dam,sex,available
+    Flora,,,ewe,no
+    Elsie,,,ewe,no
+    Rory,.,Flora,ram,yes
+    Skye,.,Elsie,ewe,yes
+    """
+
+  with_tool(() => {
+    expect run_command("inbreeding -", input: book) == refused_for([(4, ".")])
+  })
+}
+
 test "a parent with no row is listed, with a warning" with scenarios {
   with_tool(() => {
     expect run_command("inbreeding -", input: "id,sire,dam,sex\nlamb,,Flroa,F\n") == CommandResult {
