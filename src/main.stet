@@ -22,6 +22,7 @@ data Options {
   depth: Depth = 3,    // flag missing ancestry within N generations
   places: Places = 6,  // print N decimal places
   threads: Positive?,  // use at most N threads, and not one for each core
+  add_founders: Bool,  // take a parent that has no row as a founder
 }
 
 type Command =
@@ -58,6 +59,15 @@ const exit_rejected = 1
 const exit_unreadable = 2
 const exit_output_lost = 3
 const exit_reader_gone = 141  // This is what a shell shows for a closed pipe, as after `| head`.
+
+// Unless the user asks for founders, no answer is printed from a book with an animal that has no
+// row.
+claim before io.write_stdout(_) {
+  (any cli.read<Options>(_, _, _, _, _) returned options { options.add_founders })
+    or (last load returned flock and flock.sheep.size == flock.row_count)
+}
+
+claim never uses Stdout except [io.write_stdout, cli.read, cli.report]
 
 fn main() -> u8 {
   options = cli.read<Options>("flock") catch e { return cli.report(e) }

@@ -155,9 +155,59 @@ test "a dot for an unknown sire doesn't make half siblings" with scenarios {
   })
 }
 
-test "a parent with no row is listed, with a warning" with scenarios {
+// Returns the rows of a book in any order, with some left out and some parents mistyped.
+fn rows_with_slips(shape: Shape) -> List<List<Text>> {
+  book = sample_flocks.in_birth_order(Shape { ..shape, size: 10 + shape.size % 24, reach: 8 })
+  rarity = sim.one_of([3, 20, 1000])
+  var rows = List<List<Text>>()
+  for line in sample_flocks.as_csv(book).lines()[1..] {
+    var row = line.split(',').map(cell => copy cell)
+    if Sim.below(rarity) == 0 { continue }
+    if Sim.below(rarity) == 0 {
+      row[1] = sim.one_of([row[1].upper_ascii(), ".", "Angus of Mòr Croft"])
+    }
+
+    if Sim.below(rarity) == 0 { row[2] = sim.one_of(["{row[2]}x", "00", "none"]) }
+    rows.insert(Sim.below(rows.size + 1), row)
+  }
+
+  rows
+}
+
+test "every parent with no row is shown, and only --add-founders gets an answer" (shape: Shape)
+    with scenarios {
+  rows = rows_with_slips(shape)
+  var book = "id,sire,dam,sex,available\nram,,,M,yes\n", missing = List<(Int, Text)>()
+  var added_rows = "", warnings = ""
+  for row in rows {
+    if Sim.below(8) == 0 { book.add("\n") }
+    for (name, sex) in [(row[1], "M"), (row[2], "F")] {
+      if name.is_empty() or rows.any(other => other[0] == name) { continue }
+      if missing.any(earlier => earlier.1 == name) { continue }
+      missing.push((book.count("\n") + 1, name))
+      added_rows.add("{name},,,{sex},\n")
+      warnings.add("flock: warning: {name} is a parent, but has no row\n")
+    }
+
+    book.add("{row.join(",")}\n")
+  }
+
   with_tool(() => {
-    expect run_command("inbreeding -", input: "id,sire,dam,sex\nlamb,,Flroa,F\n") == CommandResult {
+    for command in ["inbreeding -", "kinship - ram ram", "matings - --limit 0.1"] {
+      mended = run_command(command, input: book + added_rows)
+      expect mended.exit_code == 0 and mended.stderr.is_empty()
+      expect run_command(command, input: book)
+        == if missing.is_empty() { mended } else { refused_for(missing) }
+      expect run_command("{command} --add-founders", input: book)
+        == CommandResult { ..mended, stderr: warnings }
+    }
+  })
+}
+
+test "with --add-founders, a parent with no row is listed, with a warning" with scenarios {
+  book = "id,sire,dam,sex\nlamb,,Flroa,F\n"
+  with_tool(() => {
+    expect run_command("inbreeding - --add-founders", input: book) == CommandResult {
       stdout: "id,inbreeding,complete_generations,note\nlamb,0.000000,0,missing sire\n"
         + "Flroa,0.000000,0,missing both parents\n",
       stderr: "flock: warning: Flroa is a parent, but has no row\n",
