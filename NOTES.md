@@ -1,11 +1,7 @@
 # Notes
 
 ## Open questions about the spec
-- **Should a parent with no row get the pedigree rejected?** It's taken as a founder, with a warning on
-  standard error, since many books leave out their founders' rows. But if it's a misspelling (`angus`
-  for `Angus`, or an accent that's encoded another way), a ewe can be offered her real sire, with only
-  a note of missing ancestry. If it's a placeholder that README.md doesn't list (`.`, `00`, `none`),
-  its lambs count as half siblings. Rejecting it would stop both, and every founder would need a row.
+None.
 
 ## Rules that must always hold
 1. The kinship and inbreeding that I'm shown are what the pedigree implies, and a lamb's inbreeding
@@ -17,6 +13,8 @@
 6. Every ewe gets her least related rams, or I'm told that she has none within the limit.
 7. I'm told when a number rests on missing ancestry.
 8. No message passes a control character from my book or my command line to the terminal.
+9. Unless I give `--add-founders`, I get no number and no mating from a book that names a parent with
+   no row, and I'm shown every such parent. Any other mistake in the book is reported first.
 
 ## Other rules
 - A ram is offered only if `available` says yes, and a ewe is listed unless it says no. So a blank
@@ -31,13 +29,18 @@
 - Of two rams with the same kinship, the one with more complete generations ranks first, and then the
   one whose id sorts first.
 - Animals and ewes are listed in the order of the file.
-- A parent with no row of its own is taken as a founder, with a warning, and is listed last. It's
-  never offered as a ram, and is listed as a ewe if it's a dam.
+- Parents with no row are shown once each, in the order first named, a sire before the dam of the
+  same row. That comes before the errors that no ram is available, or that an animal isn't there.
+- An id with no row that's named as both a sire and a dam is reported as a parent of the wrong sex,
+  since neither a row nor `--add-founders` would mend it.
+- A line number is that of the row's first line, even if a cell takes several.
+- With `--add-founders`, a parent with no row is taken as a founder, with a warning, and is listed
+  last. It's never offered as a ram, and is listed as a ewe if it's a dam.
 - A parent whose sex isn't recorded gets it from its role. Any other animal of unknown sex is left out
   of the matings.
 - A pedigree is rejected for two rows with one id, a sire that's a ewe, a dam that's a ram, an
   available animal with no sex, an id with a control character, a row with too few or too many cells,
-  or a repeat of a column that's read. Only the first mistake is reported.
+  or a repeat of a column that's read. Only the first of these mistakes is reported.
 - Spaces around a cell are ignored, including no-break and zero-width ones. So are blank rows, of
   any width, even above the row of names.
 - Case matters in ids, and nowhere else. Ids are printed as they were written, with no guard against a

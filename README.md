@@ -41,6 +41,7 @@ unknown parent counts as unrelated, so **a number with a note beside it may be t
 | `--depth N` | Flag missing ancestry within this many generations | 3 |
 | `--places N` | Decimal places, up to 18 | 6 |
 | `--threads N` | Use at most this many threads | one for each core |
+| `--add-founders` | Take a parent that has no row as a founder, with a warning | off |
 
 It exits with 1 if it rejects the pedigree or can't find the animals in it, with 2 for a wrong option
 or a file that can't be read, and with 3 if output was lost.
@@ -56,6 +57,14 @@ columns are ignored.
 | `sire`, `dam` | An id. For an unknown parent, leave it blank or write `0`, `?`, `-`, `NA`, `N/A` or `unknown` |
 | `sex` | `ram`, `male` or `M`, or `ewe`, `female` or `F`, or unknown as above |
 | `available` | `yes`, `no` or blank. A ram is offered only with `yes`, and a ewe is listed unless it's `no`. Only `matings` needs this column |
+
+Every sire and dam needs a row of its own, since the book can't say whether a parent with none is a
+founder or a slip. Otherwise the pedigree is rejected, and each such id is shown with the first line
+that names it. Correct the id or add a row. If the book leaves out its founders' rows, give
+`--add-founders`.
+
+**Two kinds of slip can't be caught,** and either can get a ewe offered her own sire: any mistyped
+parent under `--add-founders`, and a slip that happens to spell another animal's id.
 
 ## How it works
 
@@ -90,6 +99,9 @@ the numbers, shortlists and flags that are handed on to be printed. They're abou
 - **Threads.** Their number changes no bit of a kinship, an inbreeding† or a ranking†.
 - **Loops.** A pedigree that's accepted has no animal that's its own ancestor, and a chain that's
   reported is a real loop in it.
+- **Parents with no row.** Without `--add-founders`, no answer is printed from a book that was read
+  as having more animals than rows. Finding the parents that have no row, and showing them, is only
+  tested.
 - **The limit.** No suggested mating has a computed kinship above the limit, or a true one†, however
   deep the pedigree is. Turning the limit into binary lets nothing above it through.
 - **The ranking.** Every ewe that isn't marked `no` is listed once, and the rams on offer are just

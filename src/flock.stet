@@ -13,7 +13,7 @@ pub type Sex = ram | ewe
 
 pub data Sheep { sex: Sex? = none, is_available: Bool? = none }
 
-// The animals are in the order of their rows, followed by the parents that have none.
+// The animals are in the order of their rows, followed by any parents that were added as founders.
 pub type Flock {
   pub readonly ids: Ids,
   pub readonly sheep: List<Sheep>,
@@ -34,14 +34,18 @@ spec fn has_sex(sheep: [Sheep], parent: Animal, sex: Sex) -> Bool {
 // The message is shown on one line, and each detail on another below it.
 pub data Rejected { message: Text, details: List<Text> = [] }
 
+// The parents that have no row, in the order first named, each with the first row that names it.
+pub data MissingRows { parents: List<Mention> }
+pub data Mention { id: Text, line: Size }
+
 // Reads the text as the command does a file, but on one thread.
-pub fn Flock.read(text: [u8], piece_size: Size = 4096) -> Flock {
+pub fn Flock.read(text: [u8], piece_size: Size = 4096, add_founders: Bool = false) -> Flock {
   var cutter = Cutter.new()
   pieces =
     text.chunks(piece_size).filter_map(chunk => cutter.add(chunk, piece_size)) + [cutter.finish()]
   var draft = Draft.new(pieces[0])
   for piece in pieces[1..] { draft.add(rows.read_piece(piece, draft.columns)) }
-  draft.finish()
+  draft.finish(add_founders)
 }
 
 pub fn Flock.id(self, entry: Entry) -> Text { @ids.text(entry) }
@@ -92,10 +96,12 @@ pub fn Draft.add(edit self, take piece: Piece?) {
   @lines_read += rows.line_count
 }
 
-pub fn Draft.finish(take self) -> Flock {
+pub fn Draft.finish(take self, add_founders: Bool) -> Flock {
+  claim if succeeds { add_founders or result.sheep.size == result.row_count }
+
   var names = Names { row_count: @ids.size(), ids: take @ids, lines: take @lines }
   (book, founders) = link_parents(names, take @parent_ids, @rejection)
-  for founder in founders { names.ids.push(founder) }
+  for founder, _ in founders { names.ids.push(founder) }
   var sheep = take @sheep
   sheep.grow_by(founders.size, Sheep {})
 
@@ -105,6 +111,14 @@ pub fn Draft.finish(take self) -> Flock {
   }
 
   settle_sexes(edit sheep, pedigree.parents[1..], names)
+
+  // This comes last, since any other mistake is reported in its place.
+  if not add_founders and sheep.size != names.row_count {
+    fail MissingRows {
+      parents: founders.map((id, lamb) => Mention { id, line: names.lines.get(lamb) }),
+    }
+  }
+
   Flock { ids: take names.ids, sheep, row_count: names.row_count, pedigree }
 }
 
@@ -112,11 +126,12 @@ pub fn Draft.finish(take self) -> Flock {
 type Missing { id: Text, row: Size, role: Size }
 
 // Returns each animal's parents, and the ids of those that have no row, who are added as founders.
+// Each of those ids comes with the first lamb whose row names it.
 fn link_parents(
   names: Names,
   take pieces: List<ParentIds>,
   rejection: Rejected?,
-) -> (List<Parents>, Set<Text>) {
+) -> (List<Parents>, Map<Text, Entry>) {
   check_count(names.row_count)
   index = IdIndex.new(names.ids) catch Repeated { first, second } {
     message = "{names.describe(first)} has a second row"
@@ -131,12 +146,12 @@ fn link_parents(
     bounds.push(bounds[bounds.size - 1] + piece.starts_family.size)
   }
 
-  var book = List.filled(names.row_count + 1, Parents {}), founders = Set<Text>()
+  var book = List.filled(names.row_count + 1, Parents {}), founders = Map<Text, Entry>()
   missing =
     parallel.map_parts(edit book, bounds, (at, edit part) => look_up(index, pieces[at], edit part))
   for at, parents in missing {
     for Missing { id, row, role } in parents {
-      founders.add(id)
+      if not founders.has(id) { founders[id] = bounds[at] + row - 1 }
       check_count(names.row_count + founders.size)
       founder = animal_at(names.row_count + (founders.position(id) else panic("it was just added")))
       edit lamb = book[bounds[at] + row]

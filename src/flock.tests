@@ -5,12 +5,20 @@ import ./sample_flocks { Recorded, Shape }
 
 const header = "id,sire,dam,sex,available\n"
 
-fn rejection(text: [u8], piece_size: Size = 4096) -> Text {
-  _ = Flock.read(text, piece_size) catch Rejected(rejected) { return rejected.lines() }
-  "accepted"
+fn rejection(text: [u8], piece_size: Size = 4096, add_founders: Bool = false) -> Text {
+  outcome(() => { _ = Flock.read(text, piece_size, add_founders) })
 }
 
-fn Rejected.lines(self) -> Text { ([@message] + @details).join("\n  ") }
+fn outcome(read_book: fn() fails Rejected | MissingRows) -> Text {
+  read_book() catch failure {
+    return match failure {
+      Rejected(rejected) => ([rejected.message] + rejected.details).join("\n  ")
+      MissingRows(missing) => "{missing.parents}"
+    }
+  }
+
+  "accepted"
+}
 
 fn Flock.parents(self, entry: Entry) -> Parents { @pedigree.parents_of(animal_at(entry)) }
 
@@ -42,8 +50,8 @@ test "a placeholder is an unknown parent, and not an animal" {
   expect flock.sheep.size == 1 and flock.parents(0) == Parents {}
 }
 
-test "a parent with no row is a founder, and a parent's role gives its sex" {
-  flock = Flock.read("{header}a,ghost,c,M,yes\nb,ghost,,F,no\nc,,,,\n")
+test "a parent with no row can be added as a founder, and a parent's role gives its sex" {
+  flock = Flock.read("{header}a,ghost,c,M,yes\nb,ghost,,F,no\nc,,,,\n", add_founders: true)
   expect flock.sheep == [
     Sheep { sex: :ram, is_available: true },
     Sheep { sex: :ewe, is_available: false },
@@ -94,13 +102,28 @@ test "a line number counts blank rows, and the lines within a cell" {
   expect rejection(text) == "the sire of c (line 8) is a ewe, b (line 7)"
 }
 
+test "a parent with no row is given the line that the first row to name it begins on" {
+  text = "note,id,dam,sire,sex\n\n\"1\n2\",a,z,y,F\n,b,z,y,F\n,c,z,x,F\n"
+  expect Flock.read(text, each(1, 4096)) fails MissingRows {
+    parents: [
+      Mention { id: "y", line: 3 },
+      Mention { id: "z", line: 3 },
+      Mention { id: "x", line: 6 },
+    ],
+  }
+}
+
 fn expect_plain_reading(text: Str, piece_size: Size) {
-  plain = PlainFlock.read(text) catch Rejected(rejected) {
-    expect rejection(text, piece_size) == rejected.lines()
+  for add_founders in [false, true] { expect_plain_reading_with(text, piece_size, add_founders) }
+}
+
+fn expect_plain_reading_with(text: Str, piece_size: Size, add_founders: Bool) {
+  plain = PlainFlock.read(text, add_founders) catch failure {
+    expect rejection(text, piece_size, add_founders) == outcome(() => fail failure)
     return
   }
 
-  flock = Flock.read(text, piece_size)
+  flock = Flock.read(text, piece_size, add_founders)
   expect List.filled_by(flock.ids.size(), entry => flock.id(entry)) == plain.ids.keys()
   expect flock.sheep
     == plain.sheep.map(each => Sheep { sex: each.sex, is_available: each.is_available })

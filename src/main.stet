@@ -3,7 +3,7 @@ import cli
 import cores
 import io
 import system
-import ./flock { Draft, Flock, Rejected }
+import ./flock { Draft, Flock, MissingRows, Rejected }
 import ./fraction { Fraction, Places }
 import ./gaps { Depth, Gaps }
 import ./kinship { Kinship }
@@ -77,6 +77,7 @@ fn main() -> u8 {
   run(options) catch failure {
     return match failure {
       Rejected(rejected) => stop(exit_rejected, rejected.message, rejected.details)
+      MissingRows(missing) => ask_for_rows(missing)
       Unreadable(unreadable) => stop(exit_unreadable, "{unreadable.cause}")
       io.Error(error) if error.reason is :closed => exit_reader_gone
       io.Error(error) => stop(exit_output_lost, "the output is incomplete: {error}")
@@ -87,7 +88,7 @@ fn main() -> u8 {
 }
 
 fn run(options: Options) {
-  flock = load(options.command.pedigree())
+  flock = load(options.command.pedigree(), options.add_founders)
   warn_of_parents_without_rows(flock)
   match options.command {
     :inbreeding(_) => {
@@ -149,11 +150,11 @@ fn Command.pedigree(self) -> read cli.FileOrDash {
 
 // One thread reads the next piece while others parse theirs, and another adds the rows to the
 // draft.
-fn load(file: cli.FileOrDash) -> Flock {
+fn load(file: cli.FileOrDash, add_founders: Bool) -> Flock {
   reader = io.reader_or_stdin(file.path()) catch cause { fail Unreadable { cause } }
   var input = Input { reader, cutter: Cutter.new() }
   draft = Draft.new(input.next_piece(first_piece_size) else [])
-  if input.is_finished { return draft.finish() }
+  if input.is_finished { return draft.finish(add_founders) }
 
   columns = draft.columns
   (whole, _) = cores.fold_stream(
@@ -165,7 +166,7 @@ fn load(file: cli.FileOrDash) -> Flock {
     (edit so_far, take more) => so_far.add(more),
   )
 
-  whole.finish()
+  whole.finish(add_founders)
 }
 
 // A piece and its rows fit in one core's cache.
@@ -184,6 +185,14 @@ fn Input.next_piece(edit self, least_size: Size) -> List<u8>? {
 
   @is_finished = true
   @cutter.finish()
+}
+
+fn ask_for_rows(missing: MissingRows) -> u8 {
+  for parent in missing.parents {
+    print_message("line {parent.line}: {parent.id} is a parent, but has no row")
+  }
+
+  stop(exit_rejected, "correct the id, add a row, or use --add-founders")
 }
 
 // Such a parent is often a mistyped id, which cuts a lamb off from its real ancestors.

@@ -215,6 +215,56 @@ test "with --add-founders, a parent with no row is listed, with a warning" with 
   })
 }
 
+test "a book that leaves out its founders' rows needs --add-founders" with scenarios {
+  book = """
+    id,sire,dam,sex,available
+    Hamish,Angus,Flora,ram,yes
+    Morag,Angus,Flora,ewe,yes
+    Isla,Hamish,Morag,ewe,yes
+    """
+
+  with_tool(() => {
+    expect run_command("kinship - Hamish Morag", input: book)
+      == refused_for([(2, "Angus"), (2, "Flora")])
+
+    expected = printed("""
+      id,inbreeding,complete_generations,note
+      Hamish,0.000000,1,
+      Morag,0.000000,1,
+      Isla,0.250000,2,
+      Angus,0.000000,0,missing both parents
+      Flora,0.000000,0,missing both parents
+      """)
+
+    expect run_command("inbreeding - --add-founders --depth 1", input: book) == CommandResult {
+      ..expected,
+      stderr: "flock: warning: Angus is a parent, but has no row\n"
+        + "flock: warning: Flora is a parent, but has no row\n",
+    }
+  })
+}
+
+test "a parent with no row comes after the book's other mistakes, and before the rest"
+    with scenarios {
+  book = "id,sire,dam,sex,available\nHamish,Rory,Flora,ram,no\n"
+  with_tool(() => {
+    expect run_command("inbreeding -", input: "{book}Rory,Hamish,Elsie,ram,yes\n")
+      == stopped(1, """
+        Hamish is recorded as its own ancestor:
+          the sire of Hamish (line 2) is Rory
+          the sire of Rory (line 3) is Hamish
+        """)
+
+    expect run_command("inbreeding -", input: "{book}Rory,,,ewe,\n")
+      == stopped(1, "the sire of Hamish (line 2) is a ewe, Rory (line 3)")
+    expect run_command("inbreeding -", input: "{book}Rory,,,cow,\n")
+      == stopped(1, "line 3: the sex should be ram or ewe, not cow")
+    for command in ["matings - --limit 1", "kinship - Hamish Dolly"] {
+      expect run_command(command, input: book) == refused_for([(2, "Rory"), (2, "Flora")])
+    }
+  })
+}
+
 test "an animal that's its own ancestor is rejected, with the chain" with scenarios {
   with_tool(() => {
     expect run_command("inbreeding -", input: "id,sire,dam,sex\na,,b,M\nb,a,,F\n")

@@ -1,7 +1,7 @@
 // The plain way to read a flock book: whole, by the csv library, with its ids in a Set.
 import csv
 import unicode
-import ./flock { Rejected, Sex }
+import ./flock { Mention, MissingRows, Rejected, Sex }
 import ./pedigree {
   Animal, Entry, Impossible, Parents, Pedigree, animal_at, entry_of, max_animals, unknown,
 }
@@ -15,12 +15,13 @@ pub data PlainSheep {
 // The animals are in the order of their rows, followed by the parents that have none.
 pub data PlainFlock { ids: Set<Text>, sheep: List<PlainSheep>, pedigree: Pedigree }
 
-pub fn PlainFlock.read(text: Str) -> PlainFlock {
+pub fn PlainFlock.read(text: Str, add_founders: Bool) -> PlainFlock {
   var draft = Draft {}
   draft.read_rows(text) catch csv.ParseError { line, kind } {
     fail at_line(line, kind.message().text())
   }
 
+  missing = draft.parents_without_rows()
   book = draft.link_parents()
   if draft.sheep.size > max_animals {
     fail Rejected { message: "there are over {max_animals} animals" }
@@ -32,6 +33,7 @@ pub fn PlainFlock.read(text: Str) -> PlainFlock {
   }
 
   draft.settle_sexes(pedigree.parents)
+  if not add_founders and not missing.is_empty() { fail MissingRows { parents: missing } }
   PlainFlock { ids: take draft.ids, sheep: take draft.sheep, pedigree }
 }
 
@@ -142,6 +144,18 @@ inline fn is_one_of(cell: Str, words: [Str]) -> Bool {
 }
 
 fn at_line(line: Size, message: Str) -> Rejected { Rejected { message: "line {line}: {message}" } }
+
+fn Draft.parents_without_rows(self) -> List<Mention> {
+  var missing = List<Mention>()
+  for entry, ParentIds { sire, dam } in @parent_ids {
+    for id in [sire, dam] {
+      if means_unknown(id) or @ids.has(id) or missing.any(earlier => earlier.id == id) { continue }
+      missing.push(Mention { id, line: @sheep[entry].line else panic("it has a row") })
+    }
+  }
+
+  missing
+}
 
 // Looks up each animal's parents, and adds those that have no row as founders.
 fn Draft.link_parents(edit self) -> List<Parents> {

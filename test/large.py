@@ -135,6 +135,26 @@ def test_a_million_sheep():
     assert rows(output("kinship", "large.csv", ewe, ram))[0][2] == kinship
 
 
+def test_a_million_sheep_without_their_founders():
+    header, *lines = open("large.csv").read().splitlines()
+    lines = lines[25_000:]
+    open("no_founders.csv", "w").write("\n".join([header, *lines]))
+    missing = {}
+    for number, line in enumerate(lines, start=2):
+        for parent in line.split(",")[1:3]:
+            if parent and parent < tag(25_000):
+                missing.setdefault(parent, number)
+
+    for threads in (1, 16):
+        result = run("inbreeding", "no_founders.csv", threads=threads)
+        assert result.returncode == 1 and not result.stdout
+        *shown, advice = result.stderr.splitlines()
+        assert "--add-founders" in advice and shown == [
+            f"flock: line {number}: {parent} is a parent, but has no row"
+            for parent, number in missing.items()
+        ]
+
+
 def test_a_loop_through_a_million_rams():
     count = 1_000_000
     with open("loop.csv", "w") as file:
@@ -148,4 +168,5 @@ def test_a_loop_through_a_million_rams():
 test_thread_counts()
 test_reading_on_many_threads()
 test_a_million_sheep()
+test_a_million_sheep_without_their_founders()
 test_a_loop_through_a_million_rams()
