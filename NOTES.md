@@ -9,18 +9,24 @@ None.
 2. Two animals have the same kinship whichever I name first.
 3. I get the same numbers, to the last bit, on any number of threads.
 4. A pedigree in which an animal is its own ancestor is rejected, and I'm shown the chain.
-5. I'm never offered a mating above my limit, or a ram that isn't available.
-6. Every ewe gets her least related rams, or I'm told that she has none within the limit.
+5. I'm never offered a mating above my limit, or a ram that isn't available or is left out.
+6. In `matings`, every ewe gets her least related rams, or I'm told that she has none within the
+   limit.
 7. I'm told when a number rests on missing ancestry.
 8. No message passes a control character from my book or my command line to the terminal.
 9. Unless I give `--add-founders`, I get no number and no mating from a book that names a parent with
    no row, and I'm shown every such parent. Any other mistake in the book is reported first.
+10. A plan never gives a ram more ewes than his capacity, and has no mating above my limit, or with a
+    ram who's unavailable or left out.
+11. No other plan within those rules serves more ewes, or as many with less total kinship.
+12. I get the same plan on any number of threads.
 
 ## Other rules
 - A ram is offered only if `available` says yes, and a ewe is listed unless it says no. So a blank
   never offers a ram that's gone, and never drops a ewe.
 - A gap in the ancestry is flagged within three generations, unless the user asks for another depth.
-- A ram with missing ancestry is ranked by the kinship on record, and flagged.
+- A ram with missing ancestry is ranked by the kinship on record, and flagged, unless
+  `--skip-flagged` leaves him out.
 - There's no default limit.
 - A mating that's exactly at the limit is allowed. But past 30 generations, one that's so close to the
   limit that rounding leaves it in doubt is refused.
@@ -47,5 +53,16 @@ None.
   spreadsheet's formulas.
 - A message shows each byte of a control character as an escape, such as `\x1b` or `\x0a`. That
   includes tabs, line separators and marks that change the direction of text.
-- `matings` stops with an error if no ram is available.
+- `matings` and `plan` stop with an error if no ram is available. If all that are marked `yes` are left
+  out, the error gives each reason that applies to any of them.
+- A ram who's left out counts as not available. So a ewe whose only rams within the limit are left out
+  is told that no ram is within the limit, and not that they're full.
+- In a plan, no ewe could move to a ram with room whom `matings` ranks higher for her. Any other tie
+  between equally good plans may go either way, including which ewe goes without, but always the same
+  way for the same book and options.
+- A capacity is written in digits, in the book as in the option. `+5` and `05` are 5, while `5.0`,
+  `1,000`, `?` and `NA` are refused.
+- For `plan`, a wrong capacity is a mistake in its row, even if `--skip-flagged` would leave that ram
+  out.
+- A ram's mean kinship is worked out exactly, and only rounded for print.
 - An animal may be named twice, and its kinship with itself is (1 + its inbreeding) / 2.
