@@ -12,6 +12,7 @@ import ./pairs
 import ./pedigree { Entry }
 import ./pieces { Cutter }
 import ./report { Report, inbreeding_header, matings_header }
+import ./roster { Exclusions }
 import ./rows
 import ./shortlist { Capacity }
 
@@ -31,8 +32,9 @@ type Command =
   | matings(pedigree: cli.FileOrDash, MatingOptions)  // rank the available rams for every ewe
 
 data MatingOptions {
-  limit: Limit,       // suggest no pair whose kinship is above this, such as 0.0625 or 6.25%
-  top: Capacity = 3,  // list at most N rams for each ewe
+  limit: Limit,        // suggest no pair whose kinship is above this, such as 0.0625 or 6.25%
+  top: Capacity = 3,   // list at most N rams for each ewe
+  skip_flagged: Bool,  // leave out every ram who's flagged for missing ancestry
 }
 
 type Limit { value: Fraction, written: Text }
@@ -103,13 +105,9 @@ fn run(options: Options) {
       value = pairs.kinship_between(flock, first, second, cores.count())
       io.write_stdout(report_on(flock, options).kinship_table(first, second, value))
     }
-    :matings(_, MatingOptions { limit, top }) => {
+    :matings(_, MatingOptions { limit, top, skip_flagged }) => {
       report = report_on(flock, options)
-      rams = matings.available_rams(flock, report.gaps)
-      if rams.is_empty() {
-        fail Rejected { message: "no ram has yes in a column named available" }
-      }
-
+      rams = roster.rams_on_offer(flock, report.gaps, Exclusions { skip_flagged })
       advice = matings.rank(flock, rams, Request { limit: limit.value, top }, cores.count())
       write_in_order(matings_header, advice.size, 512, (start, end) => {
         report.mating_rows(advice[start..end])

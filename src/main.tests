@@ -113,6 +113,41 @@ test "matings need a limit and an available ram" with scenarios {
   })
 }
 
+// Fergus has no sire, and every ram is missing a grandparent.
+const season = """
+  id,sire,dam,sex,available
+  Angus,,,ram,no
+  Flora,,,ewe,no
+  Bruce,,,ram,no
+  Elsie,,,ewe,no
+  Hamish,Angus,Flora,ram,yes
+  Morag,Angus,Flora,ewe,yes
+  Rory,Bruce,Elsie,ram,yes
+  Skye,Bruce,Flora,ewe,yes
+  Isla,Hamish,Morag,ewe,yes
+  Fergus,,Elsie,ram,yes
+  Jura,Rory,Isla,ewe,yes
+  Tiree,Hamish,Elsie,ewe,yes
+  """
+
+test "--skip-flagged leaves out the rams who are flagged at the chosen depth" with scenarios {
+  command = "matings - --limit 12.5% --top 2 --skip-flagged"
+  with_tool(() => {
+    expect run_command("{command} --depth 1", input: season) == printed("""
+      ewe,rank,ram,kinship,note
+      Morag,1,Rory,0.000000,
+      Skye,1,Hamish,0.125000,
+      Skye,2,Rory,0.125000,
+      Isla,1,Rory,0.000000,
+      Jura,,,,no ram is within the limit
+      Tiree,1,Rory,0.125000,
+      """)
+
+    expect run_command("{command} --depth 2", input: season)
+      == stopped(1, "no ram is left: every available ram is flagged for missing ancestry")
+  })
+}
+
 test "a gap beyond the chosen depth isn't flagged" with scenarios {
   with_tool(() => {
     expect run_command("inbreeding croft.csv --depth 2").stdout.contains("\nIsla,0.250000,2,\n")
@@ -477,13 +512,26 @@ fn Model.kinship(self, first: Entry, second: Entry) -> Text {
   "first,second,kinship,note\n{id(first)},{id(second)},{@number(first, second)},{notes}"
 }
 
-fn Model.matings(self, limit: Int, top: Size) -> Text {
-  available = List<Entry>.filled_by(@book.size, entry => entry).filter(is_available)
+fn Model.available(self) -> List<Entry> {
+  List<Entry>.filled_by(@book.size, entry => entry).filter(is_available)
+}
+
+fn Model.ewes(self) -> List<Entry> { @available().filter(entry => not is_ram(entry)) }
+
+fn Model.rams(self, skip_flagged: Bool) -> List<Entry> {
+  @available().filter(ram => is_ram(ram) and not (skip_flagged and @gap(ram) is not none))
+}
+
+fn Model.ranking(self, ewe: Entry, rams: [Entry], limit: Int) -> List<Entry> {
+  rams
+    .filter(ram => @pairs[ewe][ram] <= limit)
+    .sorted_by(ram => (@pairs[ewe][ram], -textbook.nearest_gap(@book, ram), id(ram)))
+}
+
+fn Model.matings(self, limit: Int, top: Size, skip_flagged: Bool = false) -> Text {
   var lines = "ewe,rank,ram,kinship,note"
-  for ewe in available.filter(entry => not is_ram(entry)) {
-    rams = available
-      .filter(ram => is_ram(ram) and @pairs[ewe][ram] <= limit)
-      .sorted_by(ram => (@pairs[ewe][ram], -textbook.nearest_gap(@book, ram), id(ram)))
+  for ewe in @ewes() {
+    rams = @ranking(ewe, @rams(skip_flagged), limit)
     if rams.is_empty() {
       remark: List<Text> = ["no ram is within the limit"]
       lines.add("\n{id(ewe)},,,,{(remark + @notes([ewe])).join("; ")}")
@@ -520,7 +568,14 @@ test "every command prints just what the textbook gives" (
     expect run_command("inbreeding book.csv {options}") == printed(model.inbreeding())
     expect run_command("kinship book.csv {id(first)} {id(second)} {options}")
       == printed(model.kinship(first, second))
-    expect run_command("matings book.csv --limit {F64(limit) / 8.0} --top {top} {options}")
-      == printed(model.matings(Int(one / 8) * limit, top))
+
+    command = "matings book.csv --limit {F64(limit) / 8.0} --top {top} {options}"
+    expect run_command(command) == printed(model.matings(Int(one / 8) * limit, top))
+    expect run_command("{command} --skip-flagged")
+      == if model.rams(true).is_empty() {
+        stopped(1, "no ram is left: every available ram is flagged for missing ancestry")
+      } else {
+        printed(model.matings(Int(one / 8) * limit, top, skip_flagged: true))
+      }
   })
 }
