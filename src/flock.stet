@@ -13,10 +13,18 @@ pub type Sex = ram | ewe
 
 pub data Sheep { sex: Sex? = none, is_available: Bool? = none }
 
+pub fn Sheep.is_available_ram(self) -> Bool { @is_available == true and @sex == :ram }
+
+pub const max_capacity = 1_000_000
+
+// How many ewes a ram can serve.
+pub type RamCapacity = Int where 0 <= it <= max_capacity
+
 // The animals are in the order of their rows, followed by any parents that were added as founders.
 pub type Flock {
   pub readonly ids: Ids,
   pub readonly sheep: List<Sheep>,
+  pub readonly capacities: Map<Entry, RamCapacity>,  // of the available rams who have their own
   pub readonly row_count: Size,
   pub readonly pedigree: Pedigree,
 }
@@ -39,11 +47,16 @@ pub data MissingRows { parents: List<Mention> }
 pub data Mention { id: Text, line: Size }
 
 // Reads the text as the command does a file, but on one thread.
-pub fn Flock.read(text: [u8], piece_size: Size = 4096, add_founders: Bool = false) -> Flock {
+pub fn Flock.read(
+  text: [u8],
+  piece_size: Size = 4096,
+  add_founders: Bool = false,
+  with_capacities: Bool = false,
+) -> Flock {
   var cutter = Cutter.new()
   pieces =
     text.chunks(piece_size).filter_map(chunk => cutter.add(chunk, piece_size)) + [cutter.finish()]
-  var draft = Draft.new(pieces[0])
+  var draft = Draft.new(pieces[0], with_capacities)
   for piece in pieces[1..] { draft.add(rows.read_piece(piece, draft.columns)) }
   draft.finish(add_founders)
 }
@@ -61,6 +74,7 @@ pub type Draft {
   ids: Ids = Ids.new(),
   lines: LineNumbers = LineNumbers.new(),
   sheep: List<Sheep> = [],
+  capacities: Map<Entry, RamCapacity> = Map(),
 
   // A parent's row may come after its offspring's, so parents are kept by name until all are read.
   parent_ids: List<ParentIds> = [],
@@ -68,9 +82,9 @@ pub type Draft {
 
 const not_utf8 = "the pedigree isn't UTF-8 text"
 
-pub fn Draft.new(first_piece: [u8]) -> Draft {
+pub fn Draft.new(first_piece: [u8], with_capacities: Bool = false) -> Draft {
   text = first_piece.utf8() else return Draft { rejection: Rejected { message: not_utf8 } }
-  columns = Columns.find(text) catch rejection { return Draft { rejection } }
+  columns = Columns.find(text, with_capacities) catch rejection { return Draft { rejection } }
   var draft = Draft { columns }
   draft.add(Rows.read(text, columns).packed())
   draft
@@ -86,6 +100,7 @@ pub fn Draft.add(edit self, take piece: Piece?) {
 
   if @rejection is not none { return }
   @lines.extend(rows.lines, @ids.size(), @lines_read)
+  for entry, capacity in rows.capacities { @capacities[@ids.size() + entry] = capacity }
   @ids.extend(rows.ids)
   @sheep.extend(rows.sheep)
   @parent_ids.push(parent_ids)
@@ -119,7 +134,13 @@ pub fn Draft.finish(take self, add_founders: Bool) -> Flock {
     }
   }
 
-  Flock { ids: take names.ids, sheep, row_count: names.row_count, pedigree }
+  Flock {
+    ids: take names.ids,
+    sheep,
+    capacities: take @capacities,
+    row_count: names.row_count,
+    pedigree,
+  }
 }
 
 // A parent that has no row, and where it's named. Roles are 0 for a sire and 1 for a dam.

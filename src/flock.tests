@@ -5,8 +5,15 @@ import ./sample_flocks { Recorded, Shape }
 
 const header = "id,sire,dam,sex,available\n"
 
-fn rejection(text: [u8], piece_size: Size = 4096, add_founders: Bool = false) -> Text {
-  outcome(() => { _ = Flock.read(text, piece_size, add_founders) })
+fn rejection(
+  text: [u8],
+  piece_size: Size = 4096,
+  add_founders: Bool = false,
+  with_capacities: Bool = false,
+) -> Text {
+  outcome(() => {
+    _ = Flock.read(text, piece_size, add_founders, with_capacities)
+  })
 }
 
 fn outcome(read_book: fn() fails Rejected | MissingRows) -> Text {
@@ -75,6 +82,30 @@ test "a mistake is reported with its line" {
     == "line 2: a row has a different number of cells than the header"
 }
 
+const capacity_header = "id,sire,dam,sex,available,Capacity\n"
+
+test "a capacity is only read for a ram marked yes, and only if it's asked for" {
+  text = "{capacity_header}a,,,M,no,sold\nb,,,M,,7\nc,,,F,yes,n/a\nd,,,M,yes, \ne,,,M,yes,0\n"
+    + "f,,,M,yes,\" 1000000\"\n"
+  expect Flock.read(text, each(1, 4096), with_capacities: true).capacities
+    == Map.of_pairs([(4, 0), (5, 1_000_000)])
+  expect Flock.read(text).capacities.is_empty()
+}
+
+test "a wrong capacity is a mistake in its row, if capacities are read" {
+  cell = each("2.5", "5.0", "-1", "1000001", "99999999999999999999", "1 000", "?", "NA", "ten")
+  text = "{capacity_header}a,,,F,,\nb,,,M,yes,{cell}\nc,,,cow,,\n"
+  expect rejection(text, each(1, 4096), with_capacities: true)
+    == "line 3: the capacity should be a whole number from 0 to 1000000, not {cell}"
+  expect rejection(text) == "line 4: the sex should be ram or ewe, not cow"
+}
+
+test "the capacity column may only be repeated if it isn't read" {
+  text = "capacity,{capacity_header}"
+  expect rejection(text, with_capacities: true) == "line 1: two columns have the same name"
+  expect rejection(text) == "accepted"
+}
+
 test "a parent can't be of the wrong sex, or of both" {
   expect rejection("{header}a,,,F,\nb,a,,F,\n") == "the sire of b (line 3) is a ewe, a (line 2)"
   expect rejection("{header}b,a,a,F,\n") == "the dam of b (line 2) is a ram, a"
@@ -114,19 +145,29 @@ test "a parent with no row is given the line that the first row to name it begin
 }
 
 fn expect_plain_reading(text: Str, piece_size: Size) {
-  for add_founders in [false, true] { expect_plain_reading_with(text, piece_size, add_founders) }
+  for add_founders in [false, true] {
+    for with_capacities in [false, true] {
+      expect_plain_reading_with(text, piece_size, add_founders, with_capacities)
+    }
+  }
 }
 
-fn expect_plain_reading_with(text: Str, piece_size: Size, add_founders: Bool) {
-  plain = PlainFlock.read(text, add_founders) catch failure {
-    expect rejection(text, piece_size, add_founders) == outcome(() => fail failure)
+fn expect_plain_reading_with(
+  text: Str,
+  piece_size: Size,
+  add_founders: Bool,
+  with_capacities: Bool,
+) {
+  plain = PlainFlock.read(text, add_founders, with_capacities) catch failure {
+    expect rejection(text, piece_size, add_founders, with_capacities) == outcome(() => fail failure)
     return
   }
 
-  flock = Flock.read(text, piece_size, add_founders)
+  flock = Flock.read(text, piece_size, add_founders, with_capacities)
   expect List.filled_by(flock.ids.size(), entry => flock.id(entry)) == plain.ids.keys()
   expect flock.sheep
     == plain.sheep.map(each => Sheep { sex: each.sex, is_available: each.is_available })
+  for entry, sheep in plain.sheep { expect flock.capacities.get(entry) == sheep.capacity }
   expect flock.row_count == plain.sheep.count(each => each.line is not none)
   expect flock.pedigree.parents == plain.pedigree.parents
 }
@@ -175,6 +216,7 @@ fn Rarity.cell(self, column: Str, animal: Int) -> Text {
       ["", "na", "m", "mal", "femalefemale"],
     )
     "available" => @choose(sim.one_of(["yes", "no", ""]), ["Y", "n", "NO"], ["0", "yess"])
+    "capacity" => @choose(sim.one_of(["", "{animal}"]), ["1000000", "+05"], ["2.5", "-1", "n/a"])
     else => @choose(if parent < 0 { "" } else { any_id(parent) }, placeholders, [
       any_id(animal),
       any_id(animal + 2),
@@ -185,7 +227,7 @@ fn Rarity.cell(self, column: Str, animal: Int) -> Text {
 fn any_book(row_count: Int) -> Text {
   rarity = Rarity { unusual: sim.one_of([3, 40, 1000]), wrong: sim.one_of([30, 300, 100_000]) }
   var columns: List<Text> = ["id", "sire", "dam", "sex"], animals = List<Int>()
-  for extra in ["available", "note"] {
+  for extra in ["available", "note", "capacity"] {
     if Sim.below(4) != 0 { columns.push(extra) }
   }
 

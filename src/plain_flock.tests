@@ -10,14 +10,15 @@ pub data PlainSheep {
   line: Size?,  // This is none for a parent that has no row of its own.
   sex: Sex? = none,
   is_available: Bool? = none,
+  capacity: Int? = none,
 }
 
 // The animals are in the order of their rows, followed by the parents that have none.
 pub data PlainFlock { ids: Set<Text>, sheep: List<PlainSheep>, pedigree: Pedigree }
 
-pub fn PlainFlock.read(text: Str, add_founders: Bool) -> PlainFlock {
+pub fn PlainFlock.read(text: Str, add_founders: Bool, with_capacities: Bool) -> PlainFlock {
   var draft = Draft {}
-  draft.read_rows(text) catch csv.ParseError { line, kind } {
+  draft.read_rows(text, with_capacities) catch csv.ParseError { line, kind } {
     fail at_line(line, kind.message().text())
   }
 
@@ -37,7 +38,7 @@ pub fn PlainFlock.read(text: Str, add_founders: Bool) -> PlainFlock {
   PlainFlock { ids: take draft.ids, sheep: take draft.sheep, pedigree }
 }
 
-type Columns { id: Size, sire: Size, dam: Size, sex: Size, available: Size? }
+type Columns { id: Size, sire: Size, dam: Size, sex: Size, available: Size?, capacity: Size? }
 
 fn Columns.find(names: [Text]) -> Columns {
   Columns {
@@ -46,6 +47,7 @@ fn Columns.find(names: [Text]) -> Columns {
     dam: required_column(names, "dam"),
     sex: required_column(names, "sex"),
     available: names.find("available"),
+    capacity: names.find("capacity"),
   }
 }
 
@@ -62,13 +64,17 @@ type Draft {
   parent_ids: List<ParentIds> = [],
 }
 
-fn Draft.read_rows(edit self, text: Str) {
+fn Draft.read_rows(edit self, text: Str, with_capacities: Bool) {
   var reader = csv.reader(text, ','), names = List<Text>()
   while names.join("").is_empty() and reader.next() {
     names = reader.row.map(name => trimmed(name).lower_ascii())
   }
 
-  if ["id", "sire", "dam", "sex", "available"].any(
+  if not with_capacities {
+    names = names.map(name => name.replace("capacity", "ignored"))
+  }
+
+  if ["id", "sire", "dam", "sex", "available", "capacity"].any(
     name => names.count(other => other == name) > 1
   ) {
     fail at_line(reader.line, "two columns have the same name")
@@ -101,7 +107,13 @@ fn Draft.add_row(edit self, cells: [Text], columns: Columns, line: Size) {
   }
 
   if is_available == true and sex is none { fail at_line(line, "{id} is available but has no sex") }
-  @sheep.push(PlainSheep { line, sex, is_available })
+  capacity = if sex == :ram and is_available == true and columns.capacity is some(column) {
+    read_capacity(trimmed(cells[column]), line)
+  } else {
+    none
+  }
+
+  @sheep.push(PlainSheep { line, sex, is_available, capacity })
   @parent_ids.push(ParentIds {
     sire: read_id(cells[columns.sire], line),
     dam: read_id(cells[columns.dam], line),
@@ -133,6 +145,12 @@ fn read_availability(cell: Str, line: Size) -> Bool? {
   if is_one_of(cell, ["yes", "y"]) { return true }
   if cell.is_empty() { return none }
   fail at_line(line, "available should be yes or no, not {cell}")
+}
+
+fn read_capacity(cell: Str, line: Size) -> Int? {
+  if cell.is_empty() { return none }
+  if cell.to_int() is some(number) and 0 <= number <= 1_000_000 { return number }
+  fail at_line(line, "the capacity should be a whole number from 0 to 1000000, not {cell}")
 }
 
 // If one of these were taken for an id, all the lambs that have it as a sire would be half

@@ -42,6 +42,13 @@ simd fn read_or_fail(text: Str, columns: Columns) -> Rows? {
     }
 
     if sheep.sex is none and sheep.is_available == true { return none }
+    if columns.capacity is some(column) and sheep.is_available_ram() {
+      written = row.cell(text, column).unquoted(text)
+      if rows.read_capacity(written, any_line) is some(capacity) {
+        quick.capacities[index] = capacity
+      }
+    }
+
     quick.sheep.push(sheep)
   }
 

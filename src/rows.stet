@@ -1,16 +1,25 @@
 // Reads the rows of a flock book, and checks all that can be checked from one row alone.
 import csv
 import unicode
-import ./flock { Rejected, Sex, Sheep }
+import ./flock { RamCapacity, Rejected, Sex, Sheep, max_capacity }
 import ./ids { Ids }
 import ./line_numbers { LineNumbers }
+import ./pedigree { Entry }
 import ./quick_rows
 
-pub data Columns { id: Size, sire: Size, dam: Size, sex: Size, available: Size?, count: Size }
+pub data Columns {
+  id: Size,
+  sire: Size,
+  dam: Size,
+  sex: Size,
+  available: Size?,
+  capacity: Size?,  // This is also none if the command doesn't read the column.
+  count: Size,
+}
 
 // Reads the first row that isn't blank.
-pub fn Columns.find(text: Str) -> Columns {
-  names = column_names(text) catch csv.ParseError { line, kind } {
+pub fn Columns.find(text: Str, with_capacities: Bool = false) -> Columns {
+  names = column_names(text, with_capacities) catch csv.ParseError { line, kind } {
     fail Mistake { line, message: kind.message().text() }.rejected()
   }
 
@@ -20,15 +29,19 @@ pub fn Columns.find(text: Str) -> Columns {
     dam: required_column(names, "dam"),
     sex: required_column(names, "sex"),
     available: names.find("available"),
+    capacity: if with_capacities { names.find("capacity") } else { none },
     count: names.size,
   }
 }
 
-fn column_names(text: Str) -> List<Text> {
+fn column_names(text: Str, with_capacities: Bool) -> List<Text> {
   var reader = csv.reader(text, ',')
   if not next_row(edit reader) { return [] }
   names = reader.row.map(name => trimmed(name).lower_ascii())
-  used = names.filter(name => name is "id" | "sire" | "dam" | "sex" | "available")
+  used = names.filter(name => {
+    name is "id" | "sire" | "dam" | "sex" | "available" or (with_capacities and name == "capacity")
+  })
+
   if Set.of(used).size < used.size {
     fail csv.ParseError { line: reader.line, kind: :duplicate_column }
   }
@@ -60,6 +73,7 @@ pub data Rows {
   ids: Ids = Ids.new(),
   lines: LineNumbers = LineNumbers.new(),
   sheep: List<Sheep> = [],
+  capacities: Map<Entry, RamCapacity> = Map(),
   parents: Ids = Ids.new(),  // This has each row's sire and then its dam, blank if unknown.
   mistake: Mistake? = none,
   line_count: Size = 0,
@@ -132,7 +146,12 @@ fn Rows.add(edit self, cells: [Text], columns: Columns, line: Size) {
     fail Mistake { line, message: "{id} is available but has no sex" }
   }
 
-  @sheep.push(Sheep { sex, is_available })
+  sheep = Sheep { sex, is_available }
+  if columns.capacity is some(column) and sheep.is_available_ram() {
+    if read_capacity(cells[column], line) is some(capacity) { @capacities[@sheep.size] = capacity }
+  }
+
+  @sheep.push(sheep)
   @parents.push(read_id(cells[columns.sire], line))
   @parents.push(read_id(cells[columns.dam], line))
 }
@@ -181,6 +200,17 @@ pub fn read_availability(written: Str, line: Size) -> Bool? {
   if is_one_of(cell, yes_words) { return true }
   if cell.is_empty() { return none }
   fail Mistake { line, message: "available should be yes or no, not {cell}" }
+}
+
+// Returns none for a blank cell.
+pub fn read_capacity(written: Str, line: Size) -> RamCapacity? {
+  cell = trimmed(written)
+  if cell.is_empty() { return none }
+  if cell.to_int() is some(number) and RamCapacity.of(number) is some(capacity) { return capacity }
+  fail Mistake {
+    line,
+    message: "the capacity should be a whole number from 0 to {max_capacity}, not {cell}",
+  }
 }
 
 inline fn is_one_of(cell: Str, words: [Text]) -> Bool {
