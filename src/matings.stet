@@ -2,10 +2,11 @@
 //
 // Each thread traces a batch of rams to all of the ewes, and picks out the promising matings. Those
 // are then offered to each ewe's shortlist, and the traces are reused for the next round.
-part proofs/matings
+part cost_table, proofs/matings
 
 import parallel
 import ./accuracy
+import ./allotment { Cost, barred }
 import ./ancestry { Ancestry, Slot, know_slot, know_step }
 import ./definition { scale, true_kinship }
 import ./excerpt { Excerpt }
@@ -21,7 +22,7 @@ import ./ranking { Choice, choice_for }
 import ./rounds { Threads, own_results_come_back }
 import ./routes { Ends, Routes, visits }
 import ./shortlist { Capacity, Mating, Shortlist }
-import ./tracing { Row, Task, Trace, lanes }
+import ./tracing { Row, Task, Trace, at_most_one, lanes }
 import ./variances { Variances }
 
 pub data Advice { ewe: Entry, shortlist: Shortlist }
@@ -61,7 +62,7 @@ pub fn available_rams(flock: Flock, gaps: Gaps) -> List<Entry> {
 }
 
 // Returns every ewe that isn't marked unavailable, in the book's order.
-fn listed_ewes(flock: Flock) -> List<Entry> {
+pub fn listed_ewes(flock: Flock) -> List<Entry> {
   claim result == ewes_before(flock, flock.sheep.size)
 
   var ewes = List<Entry>()
@@ -72,7 +73,7 @@ fn listed_ewes(flock: Flock) -> List<Entry> {
   ewes
 }
 
-spec fn ewes_before(flock: Flock, end: Int) -> List<Int> {
+pub spec fn ewes_before(flock: Flock, end: Int) -> List<Int> {
   range_list(0, end).filter(
     entry => flock.sheep.get(entry) is some(sheep)
       and sheep.sex == :ewe

@@ -152,3 +152,40 @@ test "the ranking is the same whether or not the threads make it start again" {
   expect paths.advise(ewes, rams, request, :margin, 64, proof_only([])) fails InDoubt {}
   expect rank(flock, rams, request, 1) == rank(flock, rams, request, 64)
 }
+
+fn expect_costs_as_ranked(book: [Recorded], pick: Size, margin: u64) {
+  flock = Flock.read(sample_flocks.as_csv(book))
+  (rams, ewes) = (available_rams(flock, Gaps.new(flock.pedigree, 3)), listed_ewes(flock))
+  if rams.is_empty() or ewes.is_empty() { return }
+  near =
+    pairs.kinship_between(flock, rams[pick % rams.size], ewes[ewes.size - 1 - pick % ewes.size])
+  limit = min(near + margin, one)
+  expected = rank(flock, rams, Request { limit, top: 1000 }, 2).map(each => rams.map(ram => {
+    found = each.shortlist.matings.first_where(mating => mating.ram == ram) else return barred
+    Int(found.kinship)
+  }))
+
+  costs = cost_table(flock.pedigree, rams, ewes, limit, 2)
+  expect costs.map(row => row.map(cost => Int(cost))) == expected
+}
+
+test "the table of costs has just the matings that the ranking allows" (
+  shape: Shape,
+  pick: u8,
+  margin: Sixteenths,
+) {
+  expect_costs_as_ranked(sample_flocks.in_birth_order(shape), pick, u64(margin))
+}
+
+test "the table agrees with the ranking where rounding matters" {
+  expect_costs_as_ranked(
+    sample_flocks.in_birth_order(sample_flocks.deep),
+    each(1, 3, 41),
+    each(0, 3, 30),
+  )
+}
+
+test "the table agrees with the ranking for several groups of ewes" {
+  breed = sample_flocks.Breed { years: 12, lambs_a_year: 40, rams_a_year: 3 }
+  expect_costs_as_ranked(sample_flocks.closed_breed(breed), 7, 0)
+}
