@@ -94,7 +94,7 @@ pub fn Problem.is_certified(self, rams: [Size?], prices: [i128]) -> Bool {
   true
 }
 
-fn count_loads(rams: [Size?], ram_count: Size) -> List<Size> {
+pub fn count_loads(rams: [Size?], ram_count: Size) -> List<Size> {
   claim result.size == ram_count and every ram, count in result { count == load(rams, ram) }
 
   var loads = List<Size>.filled(ram_count, 0)
