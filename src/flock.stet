@@ -65,6 +65,10 @@ pub fn Flock.id(self, entry: Entry) -> Text { @ids.text(entry) }
 
 pub fn Flock.find(self, id: Str) -> Entry? { @ids.find(id) }
 
+pub fn Flock.capacity_of(self, ram: Entry, usual: RamCapacity) -> RamCapacity {
+  @capacities.get(ram) else usual
+}
+
 // A book that's being read. After a mistake it only watches for text that isn't UTF-8, which is
 // reported first wherever it comes.
 pub type Draft {

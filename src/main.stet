@@ -3,7 +3,7 @@ import cli
 import cores
 import io
 import system
-import ./flock { Draft, Flock, MissingRows, Rejected }
+import ./flock { Draft, Flock, MissingRows, RamCapacity, Rejected }
 import ./fraction { Fraction, Places }
 import ./gaps { Depth, Gaps }
 import ./kinship { Kinship }
@@ -11,7 +11,8 @@ import ./matings { Request }
 import ./pairs
 import ./pedigree { Entry }
 import ./pieces { Cutter }
-import ./report { Report, inbreeding_header, matings_header }
+import ./plan { Terms }
+import ./report { Report, inbreeding_header, matings_header, plan_header }
 import ./roster { Exclusions }
 import ./rows
 import ./shortlist { Capacity }
@@ -30,10 +31,18 @@ type Command =
   | inbreeding(pedigree: cli.FileOrDash)  // list each animal's inbreeding
   | kinship(pedigree: cli.FileOrDash, first: Text, second: Text)  // print two animals' kinship
   | matings(pedigree: cli.FileOrDash, MatingOptions)  // rank the available rams for every ewe
+  | plan(pedigree: cli.FileOrDash, PlanOptions)  // share out the ewes among the available rams
 
 data MatingOptions {
   limit: Limit,        // suggest no pair whose kinship is above this, such as 0.0625 or 6.25%
   top: Capacity = 3,   // list at most N rams for each ewe
+  skip_flagged: Bool,  // leave out every ram who's flagged for missing ancestry
+}
+
+data PlanOptions {
+  limit: Limit,  // plan no pair whose kinship is above this, such as 0.0625 or 6.25%
+  // give a ram at most N ewes, unless the column capacity has his own number
+  capacity: RamCapacity,
   skip_flagged: Bool,  // leave out every ram who's flagged for missing ancestry
 }
 
@@ -54,6 +63,7 @@ type Positive = Int where it >= 1
 
 Options is cli.Cli { command as "COMMAND" }
 MatingOptions is cli.Cli { limit as "--limit KINSHIP" }
+PlanOptions is cli.Cli { limit as "--limit KINSHIP" }
 
 data Unreadable { cause: io.Error }
 
@@ -90,7 +100,11 @@ fn main() -> u8 {
 }
 
 fn run(options: Options) {
-  flock = load(options.command.pedigree(), options.add_founders)
+  flock = load(
+    options.command.pedigree(),
+    options.add_founders,
+    with_capacities: options.command is :plan(_, _),
+  )
   warn_of_parents_without_rows(flock)
   match options.command {
     :inbreeding(_) => {
@@ -113,7 +127,17 @@ fn run(options: Options) {
         report.mating_rows(advice[start..end])
       })
     }
+    :plan(_, chosen) => print_plan(flock, report_on(flock, options), chosen)
   }
+}
+
+fn print_plan(flock: Flock, report: Report, options: PlanOptions) {
+  PlanOptions { limit, capacity, skip_flagged } = options
+  rams = roster.rams_on_offer(flock, report.gaps, Exclusions { skip_flagged, capacity })
+  placings = plan.place_ewes(flock, rams, Terms { limit: limit.value, capacity }, cores.count())
+  write_in_order(plan_header, placings.size, 2048, (start, end) => {
+    report.plan_rows(placings[start..end])
+  })
 }
 
 fn report_on(flock: Flock, options: Options) -> Report {
@@ -142,16 +166,17 @@ fn write_in_order(
 
 fn Command.pedigree(self) -> read cli.FileOrDash {
   match self {
-    :inbreeding(pedigree) | :kinship(pedigree, _, _) | :matings(pedigree, _) => pedigree
+    :inbreeding(pedigree) | :kinship(pedigree, _, _) | :matings(pedigree, _) | :plan(pedigree, _) =>
+      pedigree
   }
 }
 
 // One thread reads the next piece while others parse theirs, and another adds the rows to the
 // draft.
-fn load(file: cli.FileOrDash, add_founders: Bool) -> Flock {
+fn load(file: cli.FileOrDash, add_founders: Bool, with_capacities: Bool) -> Flock {
   reader = io.reader_or_stdin(file.path()) catch cause { fail Unreadable { cause } }
   var input = Input { reader, cutter: Cutter.new() }
-  draft = Draft.new(input.next_piece(first_piece_size) else [])
+  draft = Draft.new(input.next_piece(first_piece_size) else [], with_capacities)
   if input.is_finished { return draft.finish(add_founders) }
 
   columns = draft.columns

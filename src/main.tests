@@ -148,6 +148,122 @@ test "--skip-flagged leaves out the rams who are flagged at the chosen depth" wi
   })
 }
 
+// Hamish is Morag's best ram, but he's the only one that Skye may have.
+const rivals = """
+  id,sire,dam,sex,available
+  Angus,,,ram,no
+  Bruce,,,ram,no
+  Flora,,,ewe,no
+  Elsie,,,ewe,no
+  Maud,,,ewe,no
+  Calum,,,ram,no
+  Hamish,Angus,Flora,ram,yes
+  Rory,Bruce,Elsie,ram,yes
+  Una,Bruce,Maud,ewe,no
+  Morag,Calum,Una,ewe,yes
+  Skye,Bruce,Elsie,ewe,
+  Isla,Hamish,Elsie,ewe,yes
+  """
+
+test "a plan serves as many ewes as it can, and says why any other has no ram" with scenarios {
+  served = "ewe,ram,kinship,note\nMorag,Rory,0.062500,\nSkye,Hamish,0.000000,"
+  with_tool(() => {
+    expect run_command("plan - --limit 6.25% --capacity 1 --depth 1", input: rivals)
+      == printed("{served}\nIsla,,,no ram is within the limit")
+    expect run_command("plan - --limit 0.25 --capacity 1 --depth 1 --threads 3", input: rivals)
+      == printed("{served}\nIsla,,,every ram within the limit is full")
+  })
+}
+
+test "with room to spare, every ewe gets the ram that ranks first for her" with scenarios {
+  with_tool(() => {
+    expect run_command("plan - --limit 6.25% --capacity 10 --depth 1", input: season) == printed("""
+      ewe,ram,kinship,note
+      Morag,Rory,0.000000,
+      Skye,Fergus,0.000000,Fergus is missing sire
+      Isla,Rory,0.000000,
+      Jura,Fergus,0.062500,Fergus is missing sire
+      Tiree,,,no ram is within the limit
+      """)
+  })
+}
+
+// Adds the column, with a cell for each of those ids and a blank for the rest.
+fn with_capacities(book: Str, cells: [(Text, Text)]) -> Text {
+  by_id = Map.of_pairs(cells + [("id", "capacity")])
+  book.lines().map(line => "{line},{by_id.get(line.cut(',').0) else ""}\n").join("")
+}
+
+test "a ram's own capacity overrides the option, and 0 leaves him out" with scenarios {
+  book =
+    with_capacities(season, [("Angus", "sold"), ("Hamish", "0"), ("Morag", "n/a"), ("Fergus", "1")])
+  with_tool(() => {
+    expect run_command("plan - --limit 6.25% --capacity 2 --depth 1", input: book) == printed("""
+      ewe,ram,kinship,note
+      Morag,Rory,0.000000,
+      Skye,Fergus,0.000000,Fergus is missing sire
+      Isla,Rory,0.000000,
+      Jura,,,every ram within the limit is full
+      Tiree,,,no ram is within the limit
+      """)
+  })
+}
+
+test "only plan reads the capacity column" with scenarios {
+  book = with_capacities(season, [("Rory", "2.5")])
+  with_tool(() => {
+    expect run_command("plan - --limit 6.25% --capacity 2", input: book)
+      == stopped(1, "line 8: the capacity should be a whole number from 0 to 1000000, not 2.5")
+    expect run_command("plan - --limit 6.25% --capacity 2", input: with_capacities(book, []))
+      == stopped(1, "line 1: two columns have the same name")
+
+    matings = "matings - --limit 12.5% --top 2 --depth 1 --skip-flagged"
+    for command in [matings, "inbreeding -", "kinship - Rory Isla"] {
+      for other in [book, with_capacities(book, []), with_capacities(season, [("Rory", "0")])] {
+        expect run_command(command, input: other) == run_command(command, input: season)
+      }
+    }
+  })
+}
+
+test "a plan with no ram left says why" with scenarios {
+  (command, start) = ("plan - --limit 6.25%", "no ram is left: every available ram")
+  with_tool(() => {
+    expect run_command("{command} --capacity 2 --skip-flagged", input: season)
+      == stopped(1, "{start} is flagged for missing ancestry")
+    expect run_command("{command} --capacity 0", input: season)
+      == stopped(1, "{start} has capacity 0")
+    expect run_command(
+      "{command} --capacity 0 --skip-flagged --depth 1",
+      input: with_capacities(season, [("Fergus", "5")]),
+    ) == stopped(1, "{start} has capacity 0 or is flagged for missing ancestry")
+    expect run_command("{command} --capacity 0", input: "id,sire,dam,sex\na,,,M\n")
+      == stopped(1, "no ram has yes in a column named available")
+  })
+}
+
+test "a plan needs a limit, and a capacity from 0 to a million" with scenarios {
+  with_tool(() => {
+    expect run_command("plan croft.csv --capacity 1").exit_code == 2
+    expect run_command("plan croft.csv --limit 1").exit_code == 2
+    expect run_command("plan croft.csv --limit 6.25 --capacity 1") == limit_refused
+    expect run_command("plan croft.csv --limit 1 --capacity 1000000").exit_code == 0
+    for capacity in ["-1", "1000001", "2.5", "5.0", "1,000", "many", "''"] {
+      refused = run_command("plan croft.csv --limit 1 --capacity {capacity}")
+      expect refused.exit_code == 2 and refused.stdout.is_empty()
+    }
+  })
+}
+
+test "a plan quotes an id that needs it, and may have no ewes" with scenarios {
+  with_tool(() => {
+    expect run_command("plan croft.csv --limit 1 --capacity 1 --depth 1").stdout
+      .contains(`,"Rory, Jr",0.125000,"Rory, Jr is missing dam"`)
+    expect run_command("plan - --limit 1 --capacity 1", input: "id,sire,dam,sex,available\na,,,M,y")
+      == printed("ewe,ram,kinship,note")
+  })
+}
+
 test "a gap beyond the chosen depth isn't flagged" with scenarios {
   with_tool(() => {
     expect run_command("inbreeding croft.csv --depth 2").stdout.contains("\nIsla,0.250000,2,\n")
@@ -228,7 +344,12 @@ test "every parent with no row is shown, and only --add-founders gets an answer"
   }
 
   with_tool(() => {
-    for command in ["inbreeding -", "kinship - ram ram", "matings - --limit 0.1"] {
+    for command in [
+      "inbreeding -",
+      "kinship - ram ram",
+      "matings - --limit 0.1",
+      "plan - --limit 0.1 --capacity 2",
+    ] {
       mended = run_command(command, input: book + added_rows)
       expect mended.exit_code == 0 and mended.stderr.is_empty()
       expect run_command(command, input: book)
@@ -363,6 +484,10 @@ test "an error shows a word's control characters escaped, and the rest as it is"
       == stopped(1, "line 2: the sex should be ram or ewe, not {shown}")
     expect run_command("inbreeding -", input: "{header}a,,,M,{quoted(word)}\n")
       == stopped(1, "line 2: available should be yes or no, not {shown}")
+    expect run_command(
+      "plan - --limit 1 --capacity 1",
+      input: "capacity,{header}{quoted(word)},a,,,M,yes\n",
+    ) == stopped(1, "line 2: the capacity should be a whole number from 0 to 1000000, not {shown}")
     expect run_command(shlex.join(["kinship", "croft.csv", word, "Isla"]))
       == stopped(1, "the pedigree has no animal {shown}")
   })
@@ -380,6 +505,7 @@ test "no cell and no argument gets a control character to the terminal" (_run: u
     "inbreeding croft.csv --places 3 --threads 1",
     "kinship croft.csv Isla Angus --depth 2",
     "matings croft.csv --limit 1 --top 2",
+    "plan croft.csv --limit 1 --capacity 2",
   ]
 
   with_tool(() => {

@@ -6,11 +6,15 @@ import ./gaps { Gaps }
 import ./kinship { Kinship }
 import ./matings { Advice }
 import ./pedigree { Entry, animal_at }
+import ./plan { Placing }
 
 pub data Report { flock: read Flock, gaps: Gaps, places: Places }
 
 pub const inbreeding_header = "id,inbreeding,complete_generations,note\n"
 pub const matings_header = "ewe,rank,ram,kinship,note\n"
+pub const plan_header = "ewe,ram,kinship,note\n"
+
+const none_within_limit = "no ram is within the limit"
 
 // Returns the rows for the entries from `start` up to `end`.
 pub simd fn Report.inbreeding_rows(self, kinship: Kinship, start: Entry, end: Entry) -> List<u8> {
@@ -49,7 +53,7 @@ pub simd fn Report.mating_rows(self, advice: [Advice]) -> List<u8> {
     if shortlist.matings.is_empty() {
       @add_id(edit out, ewe)
       out.extend(",,,")
-      @end_with_note(edit out, "no ram is within the limit", [ewe])
+      @end_with_note(edit out, none_within_limit, [ewe])
     }
 
     for position, mating in shortlist.matings {
@@ -65,6 +69,31 @@ pub simd fn Report.mating_rows(self, advice: [Advice]) -> List<u8> {
   }
 
   out
+}
+
+pub fn Report.plan_rows(self, placings: [Placing]) -> List<u8> {
+  var out = List<u8>()
+  for Placing { ewe, outcome } in placings {
+    @add_id(edit out, ewe)
+    out.push(',')
+    match outcome {
+      :mated(mating) => {
+        @add_id(edit out, mating.ram)
+        out.push(',')
+        fraction.add_digits(edit out, mating.kinship, @places)
+        @end_with_note(edit out, "", [ewe, mating.ram])
+      }
+      :none_within_limit => @end_without_ram(edit out, none_within_limit, ewe)
+      :all_full => @end_without_ram(edit out, "every ram within the limit is full", ewe)
+    }
+  }
+
+  out
+}
+
+fn Report.end_without_ram(self, edit out: List<u8>, reason: Str, ewe: Entry) {
+  out.push(',')
+  @end_with_note(edit out, reason, [ewe])
 }
 
 // Adds the last cell of a row, with the remark and then the gaps of the animals that have one.

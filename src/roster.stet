@@ -1,10 +1,11 @@
 // Decides which of the available rams are left out.
-import ./flock { Flock, Rejected }
+import ./flock { Flock, RamCapacity, Rejected }
 import ./gaps { Gaps }
 import ./matings
 import ./pedigree { Entry, animal_at }
 
-pub data Exclusions { skip_flagged: Bool }
+// Only a plan has a capacity, which is for any ram who has none of his own.
+pub data Exclusions { skip_flagged: Bool, capacity: RamCapacity? = none }
 
 // Returns the available rams who aren't left out, in the order that breaks ties.
 pub fn rams_on_offer(flock: Flock, gaps: Gaps, exclusions: Exclusions) -> List<Entry> {
@@ -13,9 +14,15 @@ pub fn rams_on_offer(flock: Flock, gaps: Gaps, exclusions: Exclusions) -> List<E
     fail Rejected { message: "no ram has yes in a column named available" }
   }
 
-  rams = available.filter(ram => not exclusions.skips(gaps, ram))
+  rams = available.filter(ram => not (exclusions.skips(gaps, ram) or exclusions.rests(flock, ram)))
   if rams.is_empty() {
-    fail Rejected { message: "no ram is left: every available ram is flagged for missing ancestry" }
+    var reasons = List<Text>()
+    if available.any(ram => exclusions.rests(flock, ram)) { reasons.push("has capacity 0") }
+    if available.any(ram => exclusions.skips(gaps, ram)) {
+      reasons.push("is flagged for missing ancestry")
+    }
+
+    fail Rejected { message: "no ram is left: every available ram {reasons.join(" or ")}" }
   }
 
   rams
@@ -23,4 +30,8 @@ pub fn rams_on_offer(flock: Flock, gaps: Gaps, exclusions: Exclusions) -> List<E
 
 fn Exclusions.skips(self, gaps: Gaps, ram: Entry) -> Bool {
   @skip_flagged and gaps.flagged(animal_at(ram)) is not none
+}
+
+fn Exclusions.rests(self, flock: Flock, ram: Entry) -> Bool {
+  @capacity is some(usual) and flock.capacity_of(ram, usual) == 0
 }
