@@ -45,6 +45,25 @@ const powers_of_ten = List.filled_by(max_places + 1, power => u64(10.pow(power))
 pub inline fn add_digits(edit out: List<u8>, value: Fraction, places: Places) {
   scale = powers_of_ten[places]
   rounded = u64((i128(value) * i128(scale) + i128(one / 2)) >> binary_places)
+  add_rounded(edit out, rounded, places)
+}
+
+// The same for the mean of `count` fractions, which isn't rounded to binary places first.
+pub fn add_digits_of_mean(edit out: List<u8>, total: i128, count: Size, places: Places) {
+  add_rounded(edit out, scaled_mean(total, count, powers_of_ten[places]), places)
+}
+
+// The total times the scale may not fit in 128 bits, so the division is made in two parts.
+fn scaled_mean(total: i128, count: Size, scale: u64) -> u64 {
+  require count > 0, 0 <= total <= i128(one) * count, scale <= decimal_one
+
+  scaled = total / count * i128(scale) + total % count * i128(scale) / count
+  u64((scaled + i128(one / 2)) >> binary_places)
+}
+
+// Writes a number that's given as a count of its last decimal place.
+inline fn add_rounded(edit out: List<u8>, rounded: u64, places: Places) {
+  scale = powers_of_ten[places]
   out.push(if rounded == scale { '1' } else { '0' })
   out.push('.')
 

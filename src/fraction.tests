@@ -38,3 +38,21 @@ test "every group of four digits comes out right, in either half" {
     expect eight_digits(u64(group * 10_001)).le_bytes()[..] == group.zero_pad(4).repeat(2).bytes
   }
 }
+
+fn mean_to_text(total: i128, count: Size, places: Places) -> Text {
+  var out = List<u8>()
+  add_digits_of_mean(edit out, total, count, places)
+  out.utf8_lossy()
+}
+
+test "a mean is only rounded once, and a tie goes up" {
+  expect mean_to_text(one / 16, 5, 3) == "0.013" and mean_to_text(one / 16 - 1, 5, 3) == "0.012"
+  expect mean_to_text(one / 2, 3, 18) == "0.166666666666666667"
+  expect mean_to_text(i128(one) * 1_000_000, 1_000_000, 18) == "1.000000000000000000"
+}
+
+test "a mean is printed as plain division gives it" (values: List<Fraction>, places: Places) {
+  few = values.first_items(50).map(value => i128(value))
+  if few.is_empty() { return }
+  expect mean_to_text(few.sum(), few.size, places) == plain_report.mean(few.sum(), few.size, places)
+}

@@ -12,7 +12,7 @@ import ./pairs
 import ./pedigree { Entry }
 import ./pieces { Cutter }
 import ./plan { Terms }
-import ./report { Report, inbreeding_header, matings_header, plan_header }
+import ./report { Report, by_ram_header, inbreeding_header, matings_header, plan_header }
 import ./roster { Exclusions }
 import ./rows
 import ./shortlist { Capacity }
@@ -44,6 +44,7 @@ data PlanOptions {
   // give a ram at most N ewes, unless the column capacity has his own number
   capacity: RamCapacity,
   skip_flagged: Bool,  // leave out every ram who's flagged for missing ancestry
+  by_ram: Bool,        // print a summary for each ram instead
 }
 
 type Limit { value: Fraction, written: Text }
@@ -132,9 +133,17 @@ fn run(options: Options) {
 }
 
 fn print_plan(flock: Flock, report: Report, options: PlanOptions) {
-  PlanOptions { limit, capacity, skip_flagged } = options
+  PlanOptions { limit, capacity, skip_flagged, by_ram } = options
+  terms = Terms { limit: limit.value, capacity }
   rams = roster.rams_on_offer(flock, report.gaps, Exclusions { skip_flagged, capacity })
-  placings = plan.place_ewes(flock, rams, Terms { limit: limit.value, capacity }, cores.count())
+  placings = plan.place_ewes(flock, rams, terms, cores.count())
+  if by_ram {
+    workloads = plan.by_ram(flock, report.gaps, rams, terms, placings)
+    return write_in_order(by_ram_header, workloads.size, 2048, (start, end) => {
+      report.workload_rows(workloads[start..end])
+    })
+  }
+
   write_in_order(plan_header, placings.size, 2048, (start, end) => {
     report.plan_rows(placings[start..end])
   })

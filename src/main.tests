@@ -5,6 +5,7 @@ import server/scenarios { CommandResult, run_command, start_command, write_file 
 import ./fraction { one }
 import ./pedigree { Entry }
 import ./plain_report
+import ./plain_sharing { Score, best_score }
 import ./sample_flocks { Recorded, Shape, id, is_available, is_ram }
 import ./textbook
 
@@ -205,6 +206,18 @@ test "a ram's own capacity overrides the option, and 0 leaves him out" with scen
       Isla,Rory,0.000000,
       Jura,,,every ram within the limit is full
       Tiree,,,no ram is within the limit
+      """)
+  })
+}
+
+test "--by-ram sums up the plan for each ram, in the order of the file" with scenarios {
+  command = "plan - --limit 6.25% --capacity 2 --depth 2 --places 4 --by-ram"
+  with_tool(() => {
+    expect run_command(command, input: with_capacities(season, [("Fergus", "3")])) == printed("""
+      ram,ewes,capacity,mean_kinship,flagged_ewes,note
+      Hamish,0,2,,0,Hamish is missing a grandparent
+      Rory,2,2,0.0000,1,Rory is missing a grandparent
+      Fergus,2,3,0.0313,1,Fergus is missing sire
       """)
   })
 }
@@ -703,5 +716,111 @@ test "every command prints just what the textbook gives" (
       } else {
         printed(model.matings(Int(one / 8) * limit, top, skip_flagged: true))
       }
+  })
+}
+
+// The rams on offer have their capacities here, in the order of the file.
+type Season { model: Model, capacities: Map<Entry, Int>, limit: Int }
+
+fn Season.ranking(self, ewe: Entry) -> List<Entry> {
+  @model.ranking(ewe, @capacities.keys(), @limit)
+}
+
+// Several plans may be equally good, so the model starts from the ram that's printed for each ewe.
+fn Season.read_plan(self, printed: Str) -> Map<Entry, Entry> {
+  var chosen = Map<Entry, Entry>()
+  for ewe in @model.ewes() {
+    for ram in @ranking(ewe) {
+      if printed.contains("\n{id(ewe)},{id(ram)},") { chosen[ewe] = ram }
+    }
+  }
+
+  chosen
+}
+
+fn Season.expect_best(self, chosen: Map<Entry, Entry>) {
+  kinships = @model.ewes().map(ewe => @capacities.keys().map(ram => {
+    if @ranking(ewe).has(ram) { some(@model.pairs[ewe][ram]) } else { none }
+  }))
+
+  total = chosen.map((ewe, ram) => i128(@model.pairs[ewe][ram])).sum()
+  expect Score { served: chosen.size, total } == best_score(kinships, @capacities.values())
+  for ram, capacity in @capacities { expect chosen.values().count(his => his == ram) <= capacity }
+  for ewe in @model.ewes() {
+    for ram in @ranking(ewe) {
+      if chosen.get(ewe) == ram { break }
+      expect chosen.values().count(his => his == ram) == @capacities.get(ram)
+    }
+  }
+}
+
+fn Season.by_ewe(self, chosen: Map<Entry, Entry>) -> Text {
+  var lines = "ewe,ram,kinship,note"
+  for ewe in @model.ewes() {
+    if chosen.get(ewe) is some(ram) {
+      notes = @model.notes([ewe, ram])
+      lines.add("\n{id(ewe)},{id(ram)},{@model.number(ewe, ram)},{notes.join("; ")}")
+    } else {
+      remark: Text = if @ranking(ewe).is_empty() {
+        "no ram is within the limit"
+      } else {
+        "every ram within the limit is full"
+      }
+
+      lines.add("\n{id(ewe)},,,{([remark] + @model.notes([ewe])).join("; ")}")
+    }
+  }
+
+  lines
+}
+
+fn Season.by_ram(self, chosen: Map<Entry, Entry>) -> Text {
+  var lines = "ram,ewes,capacity,mean_kinship,flagged_ewes,note"
+  for ram, capacity in @capacities {
+    ewes = chosen.keys().filter(ewe => chosen.get(ewe) == ram)
+    total = ewes.map(ewe => i128(@model.pairs[ewe][ram])).sum()
+    mean = if ewes.is_empty() { "" } else { plain_report.mean(total, ewes.size, 18) }
+    (flagged, note) = (@model.notes(ewes).size, @model.notes([ram]).join(""))
+    lines.add("\n{id(ram)},{ewes.size},{capacity},{mean},{flagged},{note}")
+  }
+
+  lines
+}
+
+test "a plan is the best by the textbook's kinships, and --by-ram sums up the same one" (
+  shape: Shape,
+  depth: Few,
+  limit: Eighths,
+  skip_flagged: Bool,
+) with scenarios {
+  size = 10 + shape.size % 16
+  book = sample_flocks.in_birth_order(Shape { ..shape, size, reach: 8 + shape.reach % 8 })
+  model = Model { book, pairs: textbook.kinship_table(book), depth }
+  usual = Sim.below(3)
+  var capacities = Map<Entry, Int>(), cells = List<(Text, Text)>()
+  for ram in model.rams(false) {
+    own = sim.one_of([none, some(Sim.below(3))])
+    if own is some(number) { cells.push((id(ram), "{number}")) }
+    if (own else usual) > 0 and model.rams(skip_flagged).has(ram) {
+      capacities[ram] = own else usual
+    }
+  }
+
+  expected = Season { model, capacities, limit: Int(one / 32) * limit }
+  command = "plan book.csv --limit {F64(limit) / 32.0} --capacity {usual} --places 18 --depth {depth}"
+    + if skip_flagged { " --skip-flagged" } else { "" }
+  with_tool(() => {
+    write_file("book.csv", with_capacities(sample_flocks.as_csv(book), cells))
+    result = run_command(command)
+    if capacities.is_empty() {
+      expect result.exit_code == 1 and result.stdout.is_empty()
+      expect result.stderr.starts_with("flock: no ram is left: ")
+      return
+    }
+
+    chosen = expected.read_plan(result.stdout)
+    expect result == printed(expected.by_ewe(chosen))
+    expected.expect_best(chosen)
+    expect run_command("{command} --by-ram") == printed(expected.by_ram(chosen))
   })
 }

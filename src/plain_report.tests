@@ -12,6 +12,13 @@ pub fn number(value: Fraction, places: Places) -> Text {
   "{rounded / scale}.{(rounded % scale).zero_pad(places)}"
 }
 
+// This has room for a total of up to 64.
+pub fn mean(total: i128, count: Size, places: Places) -> Text {
+  (scale, divisor) = (10.pow(places), i128(one) * count)
+  rounded = Int((total * scale + divisor / 2) / divisor)
+  "{rounded / scale}.{(rounded % scale).zero_pad(places)}"
+}
+
 pub fn inbreeding_rows(report: Report, kinship: Kinship) -> Text {
   List
     .filled_by(report.flock.sheep.size, entry => row([

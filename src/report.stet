@@ -6,13 +6,14 @@ import ./gaps { Gaps }
 import ./kinship { Kinship }
 import ./matings { Advice }
 import ./pedigree { Entry, animal_at }
-import ./plan { Placing }
+import ./plan { Placing, Workload }
 
 pub data Report { flock: read Flock, gaps: Gaps, places: Places }
 
 pub const inbreeding_header = "id,inbreeding,complete_generations,note\n"
 pub const matings_header = "ewe,rank,ram,kinship,note\n"
 pub const plan_header = "ewe,ram,kinship,note\n"
+pub const by_ram_header = "ram,ewes,capacity,mean_kinship,flagged_ewes,note\n"
 
 const none_within_limit = "no ram is within the limit"
 
@@ -94,6 +95,22 @@ pub fn Report.plan_rows(self, placings: [Placing]) -> List<u8> {
 fn Report.end_without_ram(self, edit out: List<u8>, reason: Str, ewe: Entry) {
   out.push(',')
   @end_with_note(edit out, reason, [ewe])
+}
+
+pub fn Report.workload_rows(self, workloads: [Workload]) -> List<u8> {
+  var out = List<u8>()
+  for Workload { ram, capacity, ewes, flagged_ewes, total_kinship } in workloads {
+    @add_id(edit out, ram)
+    out.extend(",{ewes},{capacity},")
+    if ewes > 0 {
+      fraction.add_digits_of_mean(edit out, total_kinship, ewes, @places)
+    }
+
+    out.extend(",{flagged_ewes}")
+    @end_with_note(edit out, "", [ram])
+  }
+
+  out
 }
 
 // Adds the last cell of a row, with the remark and then the gaps of the animals that have one.
