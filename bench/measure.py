@@ -1,4 +1,4 @@
-"""Times the three commands of TICKET.md on a book from bench/breed.py.
+"""Times each command on a book from bench/breed.py.
 
 Usage: python3 bench/measure.py PROGRAM BOOK [RUNS [OPTION...]]
 """
@@ -25,7 +25,8 @@ def run(arguments):
 
 
 last_tags = [row.split(",")[0] for row in subprocess.check_output(["tail", "-50", book], text=True).splitlines()]
-for command in (["inbreeding"], ["matings", "--limit", "6.25%"], ["kinship", last_tags[0], last_tags[40]]):
+plans = [["plan", "--limit", "6.25%", "--capacity", capacity] for capacity in ("1000000", "84", "60")]
+for command in (["inbreeding"], ["matings", "--limit", "6.25%"], ["kinship", last_tags[0], last_tags[40]], *plans):
     results = sorted(run([command[0], book, *command[1:]]) for _ in range(runs))
     seconds, cpu, megabytes, checksum = results[runs // 2]
     print(f"{command[0]:10} {seconds:7.3f} s {cpu:7.2f} s of CPU {megabytes:5} MB  output {checksum}")

@@ -4,15 +4,21 @@
 // has too many passes one on, along the cheapest chain of moves that ends at a ram with room. The
 // prices change just enough to make each of those moves a tie. Having no ram is one more place,
 // which always has room, and whose price is the penalty.
+import random
 import ./allotment { Allotment, Cost, Problem, count_loads, penalty }
+import ./flock { RamCapacity }
 import ./fraction { one }
 import ./mob { Mob, Place, is_barred }
 
 pub fn share_out(problem: Problem) -> Allotment {
   claim problem.is_best(result)
 
+  // The seed is fixed, so that the plan is always the same.
+  var ewes = List<Size>.filled_by(problem.costs.size, ewe => ewe), rng = random.new(1)
+  rng.shuffle(edit ewes)
+
   var market = Market.new(problem)
-  for ewe in 0..problem.costs.size { market.admit(ewe) }
+  market.place_all(ewes, problem.capacities)
 
   var rams = market.allotment()
   settle_ties(edit rams, problem)
@@ -30,7 +36,7 @@ fn Market.new(problem: Problem) -> Market {
   ram_count = problem.capacities.size
   Market {
     costs: problem.costs,
-    capacities: problem.capacities.map(capacity => Size(capacity)) + [problem.costs.size + 1],
+    capacities: List<Size>.filled(ram_count, 0) + [problem.costs.size + 1],
     prices: List.filled(ram_count, i128(0)) + [penalty],
     mobs: List.filled_by(ram_count + 1, place => Mob.new(place)),
   }
@@ -39,6 +45,20 @@ fn Market.new(problem: Problem) -> Market {
 fn Market.no_ram(self) -> Place { @mobs.size - 1 }
 
 fn Market.has_room(self, place: Place) -> Bool { @mobs[place].count < @capacities[place] }
+
+// From prices of 0, each of the later ewes could set off a chain through hundreds of rams. So half
+// of the ewes are placed first, with half of each capacity. If they're a fair sample, that leaves
+// the prices nearly right for the rest.
+fn Market.place_all(edit self, ewes: [Size], capacities: [RamCapacity]) {
+  half = if ewes.size > max(capacities.size, 1) { ewes.size / 2 } else { 0 }
+  if half > 0 {
+    @place_all(ewes[..half], capacities.map(capacity => RamCapacity(capacity.ceil_div(2))))
+  }
+
+  for ram, capacity in capacities { @capacities[ram] = capacity }
+  for ewe in ewes[half..] { @admit(ewe) }
+  while @has_overpriced_ram() { @cut_prices() }
+}
 
 fn Market.admit(edit self, ewe: Size) {
   place = @cheapest_place(ewe)
@@ -70,6 +90,34 @@ fn Market.relieve(edit self, ram: Place) {
   @move_along(
     @find_chains(place => if place == ram { 0 } else { unreached }, place => @has_room(place))
   )
+}
+
+// In the best plan, only a ram who's full has a price.
+fn Market.is_overpriced(self, place: Place) -> Bool {
+  place != @no_ram() and @has_room(place) and @prices[place] > 0
+}
+
+fn Market.has_overpriced_ram(self) -> Bool {
+  for ram in 0..@no_ram() {
+    if @is_overpriced(ram) { return true }
+  }
+
+  false
+}
+
+// Cuts prices until an overpriced ram gains a ewe, or his price is 0. A chain may start at any ram,
+// but he's left with room, so it costs him all of his price.
+fn Market.cut_prices(edit self) {
+  chains = @find_chains(
+    place => if place == @no_ram() { 0 } else { @prices[place] },
+    place => @is_overpriced(place),
+  )
+
+  @move_along(chains)
+
+  // Only the differences between prices matter, and the penalty has to stay as it was.
+  rise = @prices[@no_ram()] - penalty
+  for edit price in @prices { price -= rise }
 }
 
 // This is Dijkstra's search, which works because no ewe has a move that's cheaper than staying.

@@ -66,6 +66,12 @@ def test_a_limit_just_under(kinship):
     best = rows("matings", "deep.csv", "--limit", written, "--top", "2")
     assert best == [row for row in listed if row[1] in ("", "1", "2")]
 
+    # A plan with room to spare takes each ewe's first ram, and one without keeps to the same pairs.
+    roomy = rows("plan", "deep.csv", "--limit", written, "--capacity", str(LAMBS))
+    assert roomy == [[ewe, *rest] for ewe, rank, *rest in listed if rank in ("", "1")]
+    tight = rows("plan", "deep.csv", "--limit", written, "--capacity", "1")
+    assert {(ewe, ram) for ewe, ram, _, _ in tight if ram} <= suggested
+
 
 inbreeding, table = breed("deep.csv")
 pairs = {
