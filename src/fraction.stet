@@ -57,6 +57,9 @@ pub fn add_digits_of_mean(edit out: List<u8>, total: i128, count: Size, places: 
 fn scaled_mean(total: i128, count: Size, scale: u64) -> u64 {
   require count > 0, 0 <= total <= i128(one) * count, scale <= decimal_one
 
+  // It's the nearest whole number to the exact mean times the scale, and a tie goes up.
+  claim (2 * result - 1) * count * one <= 2 * total * scale < (2 * result + 1) * count * one
+
   scaled = total / count * i128(scale) + total % count * i128(scale) / count
   u64((scaled + i128(one / 2)) >> binary_places)
 }

@@ -18,7 +18,7 @@ import ./lines { Lines }
 import ./method
 import ./offers { InDoubt, Offers, Rules, is_best_so_far }
 import ./pedigree { Animal, Entry, Pedigree, animal_at }
-import ./ranking { Choice, choice_for }
+import ./ranking { Choice, choice_for, cost_of }
 import ./rounds { Threads, own_results_come_back }
 import ./routes { Ends, Routes, visits }
 import ./shortlist { Capacity, Mating, Shortlist }
@@ -44,7 +44,7 @@ pub fn available_rams(flock: Flock, gaps: Gaps) -> List<Entry> {
     if sheep.sex == :ram and sheep.is_available == true { result.count_of(entry) == 1 }
   }
 
-  claim are_different(result)
+  claim are_different(result) and every ram in result { ram < flock.sheep.size }
   claim every at in 1..result.size {
     gaps.complete_generations_of(animal_at(result[at - 1]))
       >= gaps.complete_generations_of(animal_at(result[at]))

@@ -1,5 +1,6 @@
 // Which rams a ewe has to be offered, and in what order. Claims hold `matings.rank` to this.
 import ./accuracy
+import ./allotment { barred }
 import ./definition { scale, true_kinship }
 import ./method
 import ./pedigree { Entry, Pedigree }
@@ -24,6 +25,12 @@ pub spec fn choice_for(
   kinships = rams.map(ram => method.kinship(pedigree, ram + 1, ewe + 1, :down))
   bounds = rams.map(ram => method.kinship(pedigree, ram + 1, ewe + 1, :up))
   Choice { rams, kinships, bounds, limit, top }
+}
+
+// What a plan counts for a pair. The kinship and its upper bound are the same as in a Choice.
+pub spec fn cost_of(pedigree: Pedigree, ewe: Int, ram: Int, limit: Int) -> Int {
+  if method.kinship(pedigree, ram + 1, ewe + 1, :up) > limit { return barred }
+  method.kinship(pedigree, ram + 1, ewe + 1, :down)
 }
 
 pub spec fn Choice.position(self, mating: Mating) -> Int {

@@ -1,7 +1,7 @@
 // The terms in which the ranking is proved, and why the traces give each ewe's true choice.
 part of matings
 
-spec fn are_different(rams: [Entry]) -> Bool {
+pub spec fn are_different(rams: [Entry]) -> Bool {
   every later, ram in rams {
     every earlier in 0..later { rams[earlier] != ram }
   }
@@ -226,4 +226,47 @@ proof fn rows_are_traced(
   }
 
   unfold paths.lead_to_choice(ewe, choices[ewe])
+}
+
+// The row has that ewe's kinships with the batch of rams from `start` on.
+spec fn Paths.are_kinships(
+  self,
+  row: Row,
+  ewe: Int,
+  start: Int,
+  rounding: method.Rounding,
+) -> Bool {
+  if @have_right_variances() and @ewe(ewe) < @ancestry.pedigree.parents.size {
+    every lane in 0..min(@sources.size - start, lanes) {
+      min(row[lane], fraction.one) == @kinship(start + lane, ewe, rounding)
+    }
+  }
+}
+
+proof fn values_are_kinships(
+  paths: Paths,
+  row: Row,
+  ewe: Int,
+  start: Size,
+  rounding: method.Rounding,
+) {
+  require paths.task(start, rounding).has_values(row, paths.ewe(ewe))
+  claim paths.are_kinships(row, ewe, start, rounding)
+
+  if not paths.have_right_variances() or paths.ewe(ewe) >= paths.ancestry.pedigree.parents.size {
+    return
+  }
+
+  (animal, task) = (paths.ewe(ewe), paths.task(start, rounding))
+  prove every lane in 0..min(paths.sources.size - start, lanes) {
+    task.source(lane) == paths.ram(start + lane) and task.is_sure(lane, animal)
+  } by {
+    task.makes_sure(lane, animal, animal)
+  }
+}
+
+spec fn Paths.are_costs(self, row: [Cost], ewe: Int, limit: Int) -> Bool {
+  every ram, cost in row {
+    cost == if @kinship(ram, ewe, :up) > limit { barred } else { @kinship(ram, ewe, :down) }
+  }
 }
