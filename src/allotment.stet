@@ -98,9 +98,7 @@ pub fn count_loads(rams: [Size?], ram_count: Size) -> List<Size> {
   claim result.size == ram_count and every ram, count in result { count == load(rams, ram) }
 
   var loads = List<Size>.filled(ram_count, 0)
-  for ewe, hers in rams {
-    invariant every ram, count in loads { count == load(rams[..ewe], ram) }
-
+  for hers in rams {
     if hers is some(ram) and ram < ram_count { loads[ram] += 1 }
   }
 

@@ -129,6 +129,7 @@ proof fn counts_agree(
   require shows(placings, problem, allotment, rams), are_different(rams), at < rams.size
   claim placings.count(each => each.is_with(rams[at])) == load(allotment, at)
 
+  // No ram is listed twice, so his entry and his position pick out the same ewes.
   prove every ewe, each in placings {
     each.is_with(rams[at]) == (allotment[ewe] is some(his) and his == at)
   }

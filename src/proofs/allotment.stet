@@ -41,7 +41,6 @@ proof fn payments_add_up(problem: Problem, prices: [i128], rams: [Size?]) {
   earlier = rams[..rams.size - 1]
   payments_add_up(problem, prices, earlier)
   takings_grow(prices, earlier, hers)
-  prove rams == earlier + [hers]
   prove problem.all_paid(prices, rams)
     == problem.all_paid(prices, earlier) + problem.paid(prices, earlier.size, hers)
   prove problem.total(rams)
@@ -72,7 +71,6 @@ proof fn is_no_worse(problem: Problem, rams: [Size?], prices: [i128], other: [Si
   prove problem.all_paid(prices, rams) <= problem.all_paid(prices, other)
   prove takings(prices, other) <= takings(prices, rams)
   total_is_bounded(problem, rams)
-  total_is_bounded(problem, other)
 }
 
 proof fn total_is_bounded(problem: Problem, rams: [Size?]) {
