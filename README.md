@@ -1,9 +1,9 @@
 # flock
 
-Computes inbreeding across a sheep pedigree, and ranks the least related available rams for every
-ewe. *Kinship* is the chance that two animals pass on the same ancestral copy of a gene, and a lamb's
-*inbreeding* is the kinship of its parents. It's 0.25 for full siblings, 0.125 for half siblings and
-0.0625 for first cousins.
+Computes inbreeding across a sheep pedigree, ranks the least related available rams for every ewe,
+and plans a season's matings. *Kinship* is the chance that two animals pass on the same ancestral
+copy of a gene, and a lamb's *inbreeding* is the kinship of its parents. It's 0.25 for full siblings,
+0.125 for half siblings and 0.0625 for first cousins.
 
 ## Running it
 
@@ -36,15 +36,48 @@ unknown parent counts as unrelated, so **a number with a note beside it may be t
 
 | Option | Meaning | Default |
 |-|-|-|
-| `--limit K` | The highest kinship that `matings` may suggest, as 0.0625 or 6.25% | required |
+| `--limit K` | The highest kinship that `matings` or `plan` may suggest, as 0.0625 or 6.25% | required |
 | `--top N` | How many rams `matings` lists for each ewe | 3 |
+| `--capacity N` | The most ewes that `plan` gives a ram, from 0 to 1000000 | required |
+| `--by-ram` | Have `plan` print a summary for each ram instead | off |
+| `--skip-flagged` | Have `matings` or `plan` leave out every ram who's flagged for missing ancestry | off |
 | `--depth N` | Flag missing ancestry within this many generations | 3 |
 | `--places N` | Decimal places, up to 18 | 6 |
 | `--threads N` | Use at most this many threads | one for each core |
 | `--add-founders` | Take a parent that has no row as a founder, with a warning | off |
 
-It exits with 1 if it rejects the pedigree or can't find the animals in it, with 2 for a wrong option
-or a file that can't be read, and with 3 if output was lost.
+It exits with 1 if it rejects the pedigree, can't find the animals in it or has no ram left, with 2
+for a wrong option or a file that can't be read, and with 3 if output was lost.
+
+## A season's plan
+
+One ram may rank first for more ewes than he can serve. `plan` gives each ewe one ram at most, and no
+ram more ewes than his capacity. It serves as many ewes as it can within the limit, and of the plans
+that do, it picks one with the least total kinship.
+
+    $ tmp/flock plan examples/croft.csv --limit 12.5% --capacity 2 --depth 1
+    ewe,ram,kinship,note
+    Morag,Fergus,0.000000,Fergus is missing sire
+    Skye,Hamish,0.125000,
+    Isla,Rory,0.000000,
+    Jura,Fergus,0.062500,Fergus is missing sire
+    Tiree,Rory,0.125000,
+
+    $ tmp/flock plan examples/croft.csv --limit 12.5% --capacity 2 --depth 1 --by-ram
+    ram,ewes,capacity,mean_kinship,flagged_ewes,note
+    Hamish,1,2,0.125000,0,
+    Rory,2,2,0.062500,0,
+    Fergus,2,2,0.031250,0,Fergus is missing sire
+
+Fergus may only look unrelated because his sire is unknown. Without him, two ewes get no ram.
+
+    $ tmp/flock plan examples/croft.csv --limit 12.5% --capacity 2 --depth 1 --skip-flagged
+    ewe,ram,kinship,note
+    Morag,Rory,0.000000,
+    Skye,Hamish,0.125000,
+    Isla,Rory,0.000000,
+    Jura,,,no ram is within the limit
+    Tiree,,,every ram within the limit is full
 
 ## The pedigree
 
@@ -56,7 +89,8 @@ columns are ignored.
 | `id` | The animal's name or tag |
 | `sire`, `dam` | An id. For an unknown parent, leave it blank or write `0`, `?`, `-`, `NA`, `N/A` or `unknown` |
 | `sex` | `ram`, `male` or `M`, or `ewe`, `female` or `F`, or unknown as above |
-| `available` | `yes`, `no` or blank. A ram is offered only with `yes`, and a ewe is listed unless it's `no`. Only `matings` needs this column |
+| `available` | `yes`, `no` or blank. A ram is offered only with `yes`, and a ewe is listed unless it's `no`. Only `matings` and `plan` need this column |
+| `capacity` | How many ewes this ram can serve, or blank for `--capacity`. 0 leaves him out. The column is optional, and only `plan` reads it, for rams marked `yes` |
 
 Every sire and dam needs a row of its own, since the book can't say whether a parent with none is a
 founder or a slip. Otherwise the pedigree is rejected, and each such id is shown with the first line
@@ -71,9 +105,13 @@ parent under `--add-founders`, and a slip that happens to spell another animal's
 The sires are traced a generation at a time, each just once. A thread takes 16 of them, and makes one
 pass up through their ancestors and one down to all of their mates (src/tracing.stet). It only keeps
 numbers for sires and for the ewes where maternal lines branch (src/ancestry.stet). Full siblings
-share a trace, and no table of all pairs is made. `matings` and `kinship` only find the inbreeding
-that their answers depend on. Numbers have 60 binary places, so they're exact for 30 generations, and
-deeper ones are rounded in their last few bits.
+share a trace, and no table of all pairs is made. `matings`, `plan` and `kinship` only find the
+inbreeding that their answers depend on. Numbers have 60 binary places, so they're exact for 30
+generations, and deeper ones are rounded in their last few bits.
+
+`plan` does keep each listed ewe's kinship with each ram on offer, in 8 bytes a pair. It puts a price
+on each ram who's in demand, and passes ewes along the cheapest chains of rams until none has too many
+(src/sharing.stet). The prices then show that no plan is better (src/allotment.stet).
 
 These times are for four cores, and for a breed of 40 years whose book is made by bench/breed.py.
 bench/measure.py repeats them. The machine was shared, and they varied by half or more.
@@ -86,10 +124,14 @@ bench/measure.py repeats them. The machine was shared, and they varied by half o
 The time grows with the number of sires times the number of their ancestors. Each thread needs about
 200 bytes for each sire, so `--threads` also limits memory.
 
+For the million sheep, with 50,000 ewes and 600 rams, `plan` takes 370 MB. It takes about 1 s with
+ample capacity, and 2 s if that's just enough or short. The slowest book of that size that we could
+devise takes 9 s. Thousands of rams take much longer: 40 s for 6,000 rams who serve one ewe each.
+
 ## What's proved, and what's tested
 
 The proofs begin with the parents, sexes and availability that were read from the file, and end with
-the numbers, shortlists and flags that are handed on to be printed. They're about calls that return.
+the numbers, shortlists, plans and flags that are handed on to be printed. They're about calls that return.
 
 - **The values.** Up to 30 generations, kinship and inbreeding† are exactly what the textbook's rules
   give. In any pedigree, their error has a bound that grows with its size and depth. It's under
@@ -102,24 +144,40 @@ the numbers, shortlists and flags that are handed on to be printed. They're abou
 - **Parents with no row.** Without `--add-founders`, no answer is printed from a book that was read
   as having more animals than rows. Finding the parents that have no row, and showing them, is only
   tested.
-- **The limit.** No suggested mating has a computed kinship above the limit, or a true one†, however
+- **The limit.** No mating that `matings` suggests has a computed kinship above the limit, or a true one†, however
   deep the pedigree is. Turning the limit into binary lets nothing above it through.
-- **The ranking.** Every ewe that isn't marked `no` is listed once, and the rams on offer are just
-  those marked `yes`. She gets the least related of those within the limit, in order, and fewer than
-  `--top` only if there are no more†. Past 30 generations, that's by the rounded kinship, and a ram
-  counts as within the limit if the upper bound on his kinship is.
+- **The ranking.** Every ewe that isn't marked `no` is listed once. She gets the least related of the
+  rams on offer within the limit, in order, and fewer than `--top` only if there are no more†. Past
+  30 generations, that's by the rounded kinship, and a ram counts as within the limit if the upper
+  bound on his kinship is.
+- **Rams who are left out.** The rams on offer are just those marked `yes`, less the flagged ones
+  under `--skip-flagged`, and in a plan, those with capacity 0. It only stops for lack of a ram if
+  there's none.
+- **The plan.** It lists every ewe that isn't marked `no` once, with the kinship that `matings` gives
+  the pair†, or the true reason why she has no ram†. It's the same on any number of threads†.
 - **Missing ancestry.** An animal is flagged just when an ancestor within `--depth` is unknown. The
   flag names the nearest gap, and the count of complete generations is right.
 
-† For `inbreeding` and `matings`, this has a condition. They share out their work by the library's
-`parallel.work_through`, which has no claims, so our `Round.run_on_demand` that calls it isn't proved
-either. The proofs hold if the two only hand back what that round's traces found, unchanged. That's
-tested on real threads.
+**A plan's rules are checked on every run.** The search for a plan isn't proved, so its answer goes
+through a check, and the program panics if that fails. It's proved that in a plan which passes:
+- No ram has more ewes than his capacity, and every ram is one of those on offer.
+- No mating's true kinship is above the limit†.
+- No other plan within those rules serves more ewes, or as many with less total kinship†. Past 30
+  generations, that's by the rounded kinships and their upper bounds, as in the ranking.
+- No ewe could move to a ram with room who ranks higher for her†.
+
+† For `inbreeding`, `matings` and `plan`, this has a condition. They share out their work by the
+library's `parallel.work_through`, which has no claims, so our `Round.run_on_demand` that calls it
+isn't proved either. The proofs hold if the two only hand back what that round's traces found,
+unchanged. That's tested on real threads.
 
 Only tested:
 - Reading the file and the options, passing them to the proved parts, and printing the answers and
   their notes. Each command's whole output is compared with the textbook's table on random flocks,
   and the reader and the printer with the plain versions in src/plain_*.tests.
+- That the search always finds a plan that passes the check. It's compared with a search of all plans
+  on small flocks, and run on 50,000 ewes.
+- The counts and totals of `--by-ram`. Rounding the mean from those is proved.
 - That a message shows control characters escaped. The compiler checks that every message is printed
   by one function of ours that does so, or by the library that reads the options.
 - That two rams who tie, and are equally well recorded, rank by their ids.
@@ -137,3 +195,6 @@ To judge the claims, read these. The lemmas in src/proofs/ only serve them.
 | src/method.stet | The rounded equations that the tuned code is proved to solve |
 | src/accuracy.stet | How near those come to the truth |
 | src/ranking.stet | Which rams a ewe has to get |
+| src/roster.stet | Which rams are on offer |
+| src/allotment.stet | What the best plan is |
+| src/plan.stet | That the plan is the best one for this book |
