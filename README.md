@@ -125,13 +125,14 @@ The time grows with the number of sires times the number of their ancestors. Eac
 200 bytes for each sire, so `--threads` also limits memory.
 
 For the million sheep, with 50,000 ewes and 600 rams, `plan` takes 370 MB. It takes about 1 s with
-ample capacity, and 2 s if that's just enough or short. The slowest book of that size that we could
-devise takes 9 s. Thousands of rams take much longer: 40 s for 6,000 rams who serve one ewe each.
+ample capacity, and 2 s if that's just enough or short. The slowest book of that size that we
+tried takes 9 s. Thousands of rams take much longer: 40 s for 6,000 rams who serve one ewe each.
 
 ## What's proved, and what's tested
 
-The proofs begin with the parents, sexes and availability that were read from the file, and end with
-the numbers, shortlists, plans and flags that are handed on to be printed. They're about calls that return.
+The proofs begin with the parents, sexes, availability and capacities that were read from the file,
+and end with the numbers, shortlists, plans and flags that are handed on to be printed. They're about
+calls that return.
 
 - **The values.** Up to 30 generations, kinship and inbreeding† are exactly what the textbook's rules
   give. In any pedigree, their error has a bound that grows with its size and depth. It's under
@@ -144,8 +145,8 @@ the numbers, shortlists, plans and flags that are handed on to be printed. They'
 - **Parents with no row.** Without `--add-founders`, no answer is printed from a book that was read
   as having more animals than rows. Finding the parents that have no row, and showing them, is only
   tested.
-- **The limit.** No mating that `matings` suggests has a computed kinship above the limit, or a true one†, however
-  deep the pedigree is. Turning the limit into binary lets nothing above it through.
+- **The limit.** No mating that `matings` suggests has a computed kinship above the limit, or a true
+  one†, however deep the pedigree is. Turning the limit into binary lets nothing above it through.
 - **The ranking.** Every ewe that isn't marked `no` is listed once. She gets the least related of the
   rams on offer within the limit, in order, and fewer than `--top` only if there are no more†. Past
   30 generations, that's by the rounded kinship, and a ram counts as within the limit if the upper
@@ -153,8 +154,8 @@ the numbers, shortlists, plans and flags that are handed on to be printed. They'
 - **Rams who are left out.** The rams on offer are just those marked `yes`, less the flagged ones
   under `--skip-flagged`, and in a plan, those with capacity 0. It only stops for lack of a ram if
   there's none.
-- **The plan.** It lists every ewe that isn't marked `no` once, with the kinship that `matings` gives
-  the pair†, or the true reason why she has no ram†. It's the same on any number of threads†.
+- **The plan.** It lists every ewe that isn't marked `no` once, and gives each pair the kinship that
+  `matings` does†. It's the same on any number of threads†.
 - **Missing ancestry.** An animal is flagged just when an ancestor within `--depth` is unknown. The
   flag names the nearest gap, and the count of complete generations is right.
 
@@ -165,6 +166,7 @@ through a check, and the program panics if that fails. It's proved that in a pla
 - No other plan within those rules serves more ewes, or as many with less total kinship†. Past 30
   generations, that's by the rounded kinships and their upper bounds, as in the ranking.
 - No ewe could move to a ram with room who ranks higher for her†.
+- A ewe who has no ram is given the true reason†.
 
 † For `inbreeding`, `matings` and `plan`, this has a condition. They share out their work by the
 library's `parallel.work_through`, which has no claims, so our `Round.run_on_demand` that calls it

@@ -27,6 +27,12 @@ pub fn rams_on_offer(flock: Flock, gaps: Gaps, exclusions: Exclusions) -> List<E
     if is_on_offer(flock, gaps, exclusions, entry) { succeeds and result.has(entry) }
   }
 
+  // Leaving rams out doesn't change the order of the rest.
+  claim if succeeds {
+    result == matings.available_rams(flock, gaps)
+      .filter(ram => is_on_offer(flock, gaps, exclusions, ram))
+  }
+
   available = matings.available_rams(flock, gaps)
   if available.is_empty() {
     fail Rejected { message: "no ram has yes in a column named available" }
