@@ -1,7 +1,10 @@
 # Notes
 
 ## Open questions about the spec
-None.
+- What should `plan` do with a chosen ram who's above the limit, isn't available, is left out, or is
+  chosen for more ewes than his capacity? The ticket says that she gets him, but rules 5 and 10 forbid
+  it, and the ticket doesn't lift them. For now she gets no ram, I'm told why, and the rest of the
+  flock is planned. Should a choice override any of those, or stop the plan?
 
 ## Rules that must always hold
 1. The kinship and inbreeding that I'm shown are what the pedigree implies, and a lamb's inbreeding
@@ -18,8 +21,11 @@ None.
    no row, and I'm shown every such parent. Any other mistake in the book is reported first.
 10. A plan never gives a ram more ewes than his capacity, and has no mating above my limit, or with a
     ram who's unavailable or left out.
-11. No other plan within those rules serves more ewes, or as many with less total kinship.
+11. No other plan within those rules, and with the same chosen matings, serves more ewes, or as many
+    with less total kinship.
 12. I get the same plan on any number of threads.
+13. A ewe whose ram is chosen is never planned with a different one. She gets him unless rule 10
+    forbids it, and never loses her place to a ewe who has no chosen ram.
 
 ## Other rules
 - A ram is offered only if `available` says yes, and a ewe is listed unless it says no. So a blank
@@ -57,9 +63,16 @@ None.
   out, the error gives each reason that applies to any of them.
 - A ram who's left out counts as not available. So a ewe whose only rams within the limit are left out
   is told that no ram is within the limit, and not that they're full.
-- In a plan, no ewe could move to a ram with room whom `matings` ranks higher for her. Any other tie
-  between equally good plans may go either way, including which ewe goes without, but always the same
-  way for the same book and options.
+- In a plan, no ewe without a chosen ram could move to a ram with room whom `matings` ranks higher for
+  her. Any other tie between equally good plans may go either way, including which ewe goes without,
+  but always the same way for the same book and options.
+- A ram who's chosen for more ewes than his capacity goes to the least related of them.
+- A choice that can't be kept takes none of the ram's places. Her note gives the first reason that
+  applies: he isn't available, is left out, is above the limit, or is full.
+- A wrong `chosen_ram` is reported after the book's other mistakes, but before parents with no row.
+  Only the first is shown. An animal of unknown sex isn't a ram.
+- `chosen_ram` is also read for a ewe whose sex only comes from her being a dam. A sire with no row
+  counts as a ram in the book, so under `--add-founders` he may be chosen, but isn't available.
 - A capacity is written in digits, in the book as in the option. `+5` and `05` are 5, while `5.0`,
   `1,000`, `?` and `NA` are refused.
 - For `plan`, a wrong capacity is a mistake in its row, even if `--skip-flagged` would leave that ram
