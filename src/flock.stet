@@ -51,12 +51,12 @@ pub fn Flock.read(
   text: [u8],
   piece_size: Size = 4096,
   add_founders: Bool = false,
-  with_capacities: Bool = false,
+  for_plan: Bool = false,
 ) -> Flock {
   var cutter = Cutter.new()
   pieces =
     text.chunks(piece_size).filter_map(chunk => cutter.add(chunk, piece_size)) + [cutter.finish()]
-  var draft = Draft.new(pieces[0], with_capacities)
+  var draft = Draft.new(pieces[0], for_plan)
   for piece in pieces[1..] { draft.add(rows.read_piece(piece, draft.columns)) }
   draft.finish(add_founders)
 }
@@ -86,9 +86,9 @@ pub type Draft {
 
 const not_utf8 = "the pedigree isn't UTF-8 text"
 
-pub fn Draft.new(first_piece: [u8], with_capacities: Bool = false) -> Draft {
+pub fn Draft.new(first_piece: [u8], for_plan: Bool = false) -> Draft {
   text = first_piece.utf8() else return Draft { rejection: Rejected { message: not_utf8 } }
-  columns = Columns.find(text, with_capacities) catch rejection { return Draft { rejection } }
+  columns = Columns.find(text, for_plan) catch rejection { return Draft { rejection } }
   var draft = Draft { columns }
   draft.add(Rows.read(text, columns).packed())
   draft

@@ -9,11 +9,9 @@ fn rejection(
   text: [u8],
   piece_size: Size = 4096,
   add_founders: Bool = false,
-  with_capacities: Bool = false,
+  for_plan: Bool = false,
 ) -> Text {
-  outcome(() => {
-    _ = Flock.read(text, piece_size, add_founders, with_capacities)
-  })
+  outcome(() => { _ = Flock.read(text, piece_size, add_founders, for_plan) })
 }
 
 fn outcome(read_book: fn() fails Rejected | MissingRows) -> Text {
@@ -87,7 +85,7 @@ const capacity_header = "id,sire,dam,sex,available,Capacity\n"
 test "a capacity is only read for a ram marked yes, and only if it's asked for" {
   text = "{capacity_header}a,,,M,no,sold\nb,,,M,,7\nc,,,F,yes,n/a\nd,,,M,yes, \ne,,,M,yes,0\n"
     + "f,,,M,yes,\" 1000000\"\n"
-  expect Flock.read(text, each(1, 4096), with_capacities: true).capacities
+  expect Flock.read(text, each(1, 4096), for_plan: true).capacities
     == Map.of_pairs([(4, 0), (5, 1_000_000)])
   expect Flock.read(text).capacities.is_empty()
 }
@@ -95,14 +93,14 @@ test "a capacity is only read for a ram marked yes, and only if it's asked for" 
 test "a wrong capacity is a mistake in its row, if capacities are read" {
   cell = each("2.5", "5.0", "-1", "1000001", "99999999999999999999", "1 000", "?", "NA", "ten")
   text = "{capacity_header}a,,,F,,\nb,,,M,yes,{cell}\nc,,,cow,,\n"
-  expect rejection(text, each(1, 4096), with_capacities: true)
+  expect rejection(text, each(1, 4096), for_plan: true)
     == "line 3: the capacity should be a whole number from 0 to 1000000, not {cell}"
   expect rejection(text) == "line 4: the sex should be ram or ewe, not cow"
 }
 
 test "the capacity column may only be repeated if it isn't read" {
   text = "capacity,{capacity_header}"
-  expect rejection(text, with_capacities: true) == "line 1: two columns have the same name"
+  expect rejection(text, for_plan: true) == "line 1: two columns have the same name"
   expect rejection(text) == "accepted"
 }
 
@@ -146,24 +144,19 @@ test "a parent with no row is given the line that the first row to name it begin
 
 fn expect_plain_reading(text: Str, piece_size: Size) {
   for add_founders in [false, true] {
-    for with_capacities in [false, true] {
-      expect_plain_reading_with(text, piece_size, add_founders, with_capacities)
+    for for_plan in [false, true] {
+      expect_plain_reading_with(text, piece_size, add_founders, for_plan)
     }
   }
 }
 
-fn expect_plain_reading_with(
-  text: Str,
-  piece_size: Size,
-  add_founders: Bool,
-  with_capacities: Bool,
-) {
-  plain = PlainFlock.read(text, add_founders, with_capacities) catch failure {
-    expect rejection(text, piece_size, add_founders, with_capacities) == outcome(() => fail failure)
+fn expect_plain_reading_with(text: Str, piece_size: Size, add_founders: Bool, for_plan: Bool) {
+  plain = PlainFlock.read(text, add_founders, for_plan) catch failure {
+    expect rejection(text, piece_size, add_founders, for_plan) == outcome(() => fail failure)
     return
   }
 
-  flock = Flock.read(text, piece_size, add_founders, with_capacities)
+  flock = Flock.read(text, piece_size, add_founders, for_plan)
   expect List.filled_by(flock.ids.size(), entry => flock.id(entry)) == plain.ids.keys()
   expect flock.sheep
     == plain.sheep.map(each => Sheep { sex: each.sex, is_available: each.is_available })

@@ -101,11 +101,8 @@ fn main() -> u8 {
 }
 
 fn run(options: Options) {
-  flock = load(
-    options.command.pedigree(),
-    options.add_founders,
-    with_capacities: options.command is :plan(_, _),
-  )
+  flock =
+    load(options.command.pedigree(), options.add_founders, for_plan: options.command is :plan(_, _))
   warn_of_parents_without_rows(flock)
   match options.command {
     :inbreeding(_) => {
@@ -182,10 +179,10 @@ fn Command.pedigree(self) -> read cli.FileOrDash {
 
 // One thread reads the next piece while others parse theirs, and another adds the rows to the
 // draft.
-fn load(file: cli.FileOrDash, add_founders: Bool, with_capacities: Bool) -> Flock {
+fn load(file: cli.FileOrDash, add_founders: Bool, for_plan: Bool) -> Flock {
   reader = io.reader_or_stdin(file.path()) catch cause { fail Unreadable { cause } }
   var input = Input { reader, cutter: Cutter.new() }
-  draft = Draft.new(input.next_piece(first_piece_size) else [], with_capacities)
+  draft = Draft.new(input.next_piece(first_piece_size) else [], for_plan)
   if input.is_finished { return draft.finish(add_founders) }
 
   columns = draft.columns

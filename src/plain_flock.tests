@@ -16,9 +16,9 @@ pub data PlainSheep {
 // The animals are in the order of their rows, followed by the parents that have none.
 pub data PlainFlock { ids: Set<Text>, sheep: List<PlainSheep>, pedigree: Pedigree }
 
-pub fn PlainFlock.read(text: Str, add_founders: Bool, with_capacities: Bool) -> PlainFlock {
+pub fn PlainFlock.read(text: Str, add_founders: Bool, for_plan: Bool) -> PlainFlock {
   var draft = Draft {}
-  draft.read_rows(text, with_capacities) catch csv.ParseError { line, kind } {
+  draft.read_rows(text, for_plan) catch csv.ParseError { line, kind } {
     fail at_line(line, kind.message().text())
   }
 
@@ -64,13 +64,13 @@ type Draft {
   parent_ids: List<ParentIds> = [],
 }
 
-fn Draft.read_rows(edit self, text: Str, with_capacities: Bool) {
+fn Draft.read_rows(edit self, text: Str, for_plan: Bool) {
   var reader = csv.reader(text, ','), names = List<Text>()
   while names.join("").is_empty() and reader.next() {
     names = reader.row.map(name => trimmed(name).lower_ascii())
   }
 
-  if not with_capacities {
+  if not for_plan {
     names = names.map(name => name.replace("capacity", "ignored"))
   }
 

@@ -18,8 +18,8 @@ pub data Columns {
 }
 
 // Reads the first row that isn't blank.
-pub fn Columns.find(text: Str, with_capacities: Bool = false) -> Columns {
-  names = column_names(text, with_capacities) catch csv.ParseError { line, kind } {
+pub fn Columns.find(text: Str, for_plan: Bool = false) -> Columns {
+  names = column_names(text, for_plan) catch csv.ParseError { line, kind } {
     fail Mistake { line, message: kind.message().text() }.rejected()
   }
 
@@ -29,17 +29,17 @@ pub fn Columns.find(text: Str, with_capacities: Bool = false) -> Columns {
     dam: required_column(names, "dam"),
     sex: required_column(names, "sex"),
     available: names.find("available"),
-    capacity: if with_capacities { names.find("capacity") } else { none },
+    capacity: if for_plan { names.find("capacity") } else { none },
     count: names.size,
   }
 }
 
-fn column_names(text: Str, with_capacities: Bool) -> List<Text> {
+fn column_names(text: Str, for_plan: Bool) -> List<Text> {
   var reader = csv.reader(text, ',')
   if not next_row(edit reader) { return [] }
   names = reader.row.map(name => trimmed(name).lower_ascii())
   used = names.filter(name => {
-    name is "id" | "sire" | "dam" | "sex" | "available" or (with_capacities and name == "capacity")
+    name is "id" | "sire" | "dam" | "sex" | "available" or (for_plan and name == "capacity")
   })
 
   if Set.of(used).size < used.size {
