@@ -15,6 +15,9 @@ pub data Sheep { sex: Sex? = none, is_available: Bool? = none }
 
 pub fn Sheep.is_available_ram(self) -> Bool { @is_available == true and @sex == :ram }
 
+// An animal whose sex isn't recorded may yet turn out to be a dam.
+pub fn Sheep.may_be_listed_ewe(self) -> Bool { @is_available != false and @sex != :ram }
+
 pub const max_capacity = 1_000_000
 
 // How many ewes a ram can serve.
@@ -25,6 +28,7 @@ pub type Flock {
   pub readonly ids: Ids,
   pub readonly sheep: List<Sheep>,
   pub readonly capacities: Map<Entry, RamCapacity>,  // of the available rams who have their own
+  pub readonly chosen_rams: Map<Entry, Entry>,       // of the listed ewes who have one
   pub readonly row_count: Size,
   pub readonly pedigree: Pedigree,
 }
@@ -80,8 +84,9 @@ pub type Draft {
   sheep: List<Sheep> = [],
   capacities: Map<Entry, RamCapacity> = Map(),
 
-  // A parent's row may come after its offspring's, so parents are kept by name until all are read.
+  // The row of a parent or a chosen ram may come later, so they're kept by name until all are read.
   parent_ids: List<ParentIds> = [],
+  chosen_ids: Map<Entry, Text> = Map(),
 }
 
 const not_utf8 = "the pedigree isn't UTF-8 text"
@@ -105,6 +110,7 @@ pub fn Draft.add(edit self, take piece: Piece?) {
   if @rejection is not none { return }
   @lines.extend(rows.lines, @ids.size(), @lines_read)
   for entry, capacity in rows.capacities { @capacities[@ids.size() + entry] = capacity }
+  for entry, id in rows.chosen_ids { @chosen_ids[@ids.size() + entry] = id }
   @ids.extend(rows.ids)
   @sheep.extend(rows.sheep)
   @parent_ids.push(parent_ids)
@@ -130,6 +136,7 @@ pub fn Draft.finish(take self, add_founders: Bool) -> Flock {
   }
 
   settle_sexes(edit sheep, pedigree.parents[1..], names)
+  chosen_rams = find_chosen_rams(@chosen_ids, sheep, names)
 
   // This comes last, since any other mistake is reported in its place.
   if not add_founders and sheep.size != names.row_count {
@@ -142,6 +149,7 @@ pub fn Draft.finish(take self, add_founders: Bool) -> Flock {
     ids: take names.ids,
     sheep,
     capacities: take @capacities,
+    chosen_rams,
     row_count: names.row_count,
     pedigree,
   }
@@ -246,6 +254,34 @@ inline fn settle_sex(edit sheep: [Sheep], parent: Animal, needed: Sex, lamb: Ent
   }
 
   sheep[entry_of(parent)].sex = needed
+}
+
+// The sexes have to be settled first, since a ewe's or a ram's may only come from its role.
+fn find_chosen_rams(
+  chosen_ids: Map<Entry, Text>,
+  sheep: [Sheep],
+  names: Names,
+) -> Map<Entry, Entry> {
+  var ewes = List<Entry>(), wanted = Ids.new(), chosen_rams = Map<Entry, Entry>()
+  for entry, id in chosen_ids {
+    if sheep[entry].sex != :ewe { continue }
+    ewes.push(entry)
+    wanted.push(id)
+  }
+
+  if ewes.is_empty() { return chosen_rams }
+  index = IdIndex.new(names.ids) catch _ { panic("a repeated id was rejected") }
+  for at, animal in index.find_all(wanted) {
+    if animal == unknown or sheep[entry_of(animal)].sex != :ram {
+      fault = if animal == unknown { "isn't in the pedigree" } else { "isn't recorded as a ram" }
+      message = "{wanted.text(at)} is chosen for {names.ids.text(ewes[at])}, but {fault}"
+      fail Mistake { line: names.lines.get(ewes[at]), message }.rejected()
+    }
+
+    chosen_rams[ewes[at]] = entry_of(animal)
+  }
+
+  chosen_rams
 }
 
 // What it takes to point out an animal in a message.

@@ -104,6 +104,62 @@ test "the capacity column may only be repeated if it isn't read" {
   expect rejection(text) == "accepted"
 }
 
+const chosen_header = "id,sire,dam,sex,available,Chosen_Ram\n"
+
+fn chosen_rams(rows: Str, piece_size: Size) -> Map<Entry, Entry> {
+  Flock.read("{chosen_header}{rows}", piece_size, for_plan: true).chosen_rams
+}
+
+test "a chosen ram's row may come before or after hers, and his id may need quotes" {
+  (plain, odd) = ("a", `"Rory, ""the Red"" of Mòr"`)
+  rows = "{plain},,,M,no,\nb,,,F,,{odd}\nc,,,F,yes,\u{a0}{plain} \n{odd},,,M,yes,\n"
+  expect chosen_rams(rows, each(1, 4096)) == Map.of_pairs([(1, 3), (2, 0)])
+}
+
+test "a cell that's written like an unknown parent chooses no ram" {
+  cell = each("", " ", "0", "?", "-", "NA", "n/a", "Unknown")
+  expect chosen_rams("a,,,F,yes,{cell}\n", each(1, 4096)).is_empty()
+}
+
+test "a chosen ram is only read for a ewe who's listed, and only for a plan" {
+  cell = each("sold", "a", "x\u{7f}")
+  expect chosen_rams("a,,,F,no,{cell}\nb,,,M,yes,{cell}\nc,,,,,{cell}\n", each(1, 4096)).is_empty()
+  expect Flock.read("{chosen_header}a,,,F,yes,{cell}\n").chosen_rams.is_empty()
+}
+
+test "the sex of a ewe, or of her chosen ram, may come from its role" {
+  expect chosen_rams("a,,,,,b\nb,,,,,\nc,b,a,,,\n", each(1, 4096)) == Map.of_pairs([(0, 1)])
+}
+
+test "a chosen id that isn't a ram's is a mistake in the ewe's row" {
+  (cell, fault) = each(
+    ("Rory", "isn't in the pedigree"),
+    ("A", "isn't in the pedigree"),
+    ("a\u{0}", "isn't in the pedigree"),
+    ("b", "isn't recorded as a ram"),
+    ("c", "isn't recorded as a ram"),
+    ("d", "isn't recorded as a ram"),
+  )
+
+  text = "{chosen_header}a,,,M,yes,\n\nb,,,F,,{cell}\nc,,,,,\nd,,,F,,later\n"
+  expect rejection(text, each(1, 4096), for_plan: true)
+    == "line 4: {cell} is chosen for b, but {fault}"
+}
+
+test "a wrong chosen ram comes before a parent with no row, who may be the one that's chosen" {
+  start = "{chosen_header}a,ghost,,F,,"
+  expect rejection("{start}Rory\n", for_plan: true)
+    == "line 2: Rory is chosen for a, but isn't in the pedigree"
+  expect Flock.read("{start}ghost\n", for_plan: true) fails MissingRows { .. }
+  expect Flock.read("{start}ghost\n", add_founders: true, for_plan: true).chosen_rams.get(0) == 1
+}
+
+test "the chosen_ram column may only be repeated if it isn't read" {
+  text = "chosen_ram,{chosen_header}"
+  expect rejection(text, for_plan: true) == "line 1: two columns have the same name"
+  expect rejection(text) == "accepted"
+}
+
 test "a parent can't be of the wrong sex, or of both" {
   expect rejection("{header}a,,,F,\nb,a,,F,\n") == "the sire of b (line 3) is a ewe, a (line 2)"
   expect rejection("{header}b,a,a,F,\n") == "the dam of b (line 2) is a ram, a"
@@ -160,7 +216,11 @@ fn expect_plain_reading_with(text: Str, piece_size: Size, add_founders: Bool, fo
   expect List.filled_by(flock.ids.size(), entry => flock.id(entry)) == plain.ids.keys()
   expect flock.sheep
     == plain.sheep.map(each => Sheep { sex: each.sex, is_available: each.is_available })
-  for entry, sheep in plain.sheep { expect flock.capacities.get(entry) == sheep.capacity }
+  for entry, sheep in plain.sheep {
+    expect flock.capacities.get(entry) == sheep.capacity
+    expect flock.chosen_rams.get(entry) == sheep.chosen_ram
+  }
+
   expect flock.row_count == plain.sheep.count(each => each.line is not none)
   expect flock.pedigree.parents == plain.pedigree.parents
 }
@@ -210,6 +270,11 @@ fn Rarity.cell(self, column: Str, animal: Int) -> Text {
     )
     "available" => @choose(sim.one_of(["yes", "no", ""]), ["Y", "n", "NO"], ["0", "yess"])
     "capacity" => @choose(sim.one_of(["", "{animal}"]), ["1000000", "+05"], ["2.5", "-1", "n/a"])
+    "chosen_ram" => @choose(sim.one_of(["", any_id(2 * Sim.below(animal / 2 + 1))]), placeholders, [
+      any_id(animal),
+      any_id(animal + 1),
+      "sold",
+    ])
     else => @choose(if parent < 0 { "" } else { any_id(parent) }, placeholders, [
       any_id(animal),
       any_id(animal + 2),
@@ -220,7 +285,7 @@ fn Rarity.cell(self, column: Str, animal: Int) -> Text {
 fn any_book(row_count: Int) -> Text {
   rarity = Rarity { unusual: sim.one_of([3, 40, 1000]), wrong: sim.one_of([30, 300, 100_000]) }
   var columns: List<Text> = ["id", "sire", "dam", "sex"], animals = List<Int>()
-  for extra in ["available", "note", "capacity"] {
+  for extra in ["available", "note", "capacity", "chosen_ram"] {
     if Sim.below(4) != 0 { columns.push(extra) }
   }
 

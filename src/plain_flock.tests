@@ -11,6 +11,7 @@ pub data PlainSheep {
   sex: Sex? = none,
   is_available: Bool? = none,
   capacity: Int? = none,
+  chosen_ram: Entry? = none,
 }
 
 // The animals are in the order of their rows, followed by the parents that have none.
@@ -34,11 +35,20 @@ pub fn PlainFlock.read(text: Str, add_founders: Bool, for_plan: Bool) -> PlainFl
   }
 
   draft.settle_sexes(pedigree.parents)
+  draft.find_chosen_rams()
   if not add_founders and not missing.is_empty() { fail MissingRows { parents: missing } }
   PlainFlock { ids: take draft.ids, sheep: take draft.sheep, pedigree }
 }
 
-type Columns { id: Size, sire: Size, dam: Size, sex: Size, available: Size?, capacity: Size? }
+type Columns {
+  id: Size,
+  sire: Size,
+  dam: Size,
+  sex: Size,
+  available: Size?,
+  capacity: Size?,
+  chosen_ram: Size?,
+}
 
 fn Columns.find(names: [Text]) -> Columns {
   Columns {
@@ -48,6 +58,7 @@ fn Columns.find(names: [Text]) -> Columns {
     sex: required_column(names, "sex"),
     available: names.find("available"),
     capacity: names.find("capacity"),
+    chosen_ram: names.find("chosen_ram"),
   }
 }
 
@@ -62,6 +73,7 @@ type Draft {
   ids: Set<Text> = Set(),
   sheep: List<PlainSheep> = [],
   parent_ids: List<ParentIds> = [],
+  chosen_cells: List<Text> = [],
 }
 
 fn Draft.read_rows(edit self, text: Str, for_plan: Bool) {
@@ -71,10 +83,10 @@ fn Draft.read_rows(edit self, text: Str, for_plan: Bool) {
   }
 
   if not for_plan {
-    names = names.map(name => name.replace("capacity", "ignored"))
+    names = names.map(name => name.replace("capacity", "ignored").replace("chosen_ram", "ignored"))
   }
 
-  if ["id", "sire", "dam", "sex", "available", "capacity"].any(
+  if ["id", "sire", "dam", "sex", "available", "capacity", "chosen_ram"].any(
     name => names.count(other => other == name) > 1
   ) {
     fail at_line(reader.line, "two columns have the same name")
@@ -114,6 +126,7 @@ fn Draft.add_row(edit self, cells: [Text], columns: Columns, line: Size) {
   }
 
   @sheep.push(PlainSheep { line, sex, is_available, capacity })
+  if columns.chosen_ram is some(column) { @chosen_cells.push(trimmed(cells[column])) }
   @parent_ids.push(ParentIds {
     sire: read_id(cells[columns.sire], line),
     dam: read_id(cells[columns.dam], line),
@@ -222,6 +235,20 @@ fn Draft.settle_sex(edit self, parent: Entry, needed: Sex, lamb: Entry) {
   }
 
   @sheep[parent].sex = needed
+}
+
+fn Draft.find_chosen_rams(edit self) {
+  for ewe, cell in @chosen_cells {
+    if @sheep[ewe].sex != :ewe or @sheep[ewe].is_available == false or means_unknown(cell) {
+      continue
+    }
+
+    line = @sheep[ewe].line else panic("she has a row")
+    start = "{cell} is chosen for {@ids.key_at(ewe)}, but"
+    ram = @ids.position(cell) else fail at_line(line, "{start} isn't in the pedigree")
+    if @sheep[ram].sex != :ram { fail at_line(line, "{start} isn't recorded as a ram") }
+    @sheep[ewe].chosen_ram = ram
+  }
 }
 
 fn Draft.explain_loop(self, book: [Parents], chain: [Animal]) -> Rejected {

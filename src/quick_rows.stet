@@ -49,6 +49,12 @@ simd fn read_or_fail(text: Str, columns: Columns) -> Rows? {
       }
     }
 
+    if columns.chosen_ram is some(column) and sheep.may_be_listed_ewe() {
+      if rows.read_chosen_id(row.cell(text, column).unquoted(text)) is some(chosen) {
+        quick.chosen_ids[index] = chosen.replace("\"\"", "\"")
+      }
+    }
+
     quick.sheep.push(sheep)
   }
 

@@ -13,8 +13,11 @@ pub data Columns {
   dam: Size,
   sex: Size,
   available: Size?,
-  capacity: Size?,  // This is also none if the command doesn't read the column.
   count: Size,
+
+  // Only a plan reads these, so they're none for any other command.
+  capacity: Size?,
+  chosen_ram: Size?,
 }
 
 // Reads the first row that isn't blank.
@@ -29,8 +32,9 @@ pub fn Columns.find(text: Str, for_plan: Bool = false) -> Columns {
     dam: required_column(names, "dam"),
     sex: required_column(names, "sex"),
     available: names.find("available"),
-    capacity: if for_plan { names.find("capacity") } else { none },
     count: names.size,
+    capacity: if for_plan { names.find("capacity") } else { none },
+    chosen_ram: if for_plan { names.find("chosen_ram") } else { none },
   }
 }
 
@@ -39,7 +43,8 @@ fn column_names(text: Str, for_plan: Bool) -> List<Text> {
   if not next_row(edit reader) { return [] }
   names = reader.row.map(name => trimmed(name).lower_ascii())
   used = names.filter(name => {
-    name is "id" | "sire" | "dam" | "sex" | "available" or (for_plan and name == "capacity")
+    name is "id" | "sire" | "dam" | "sex" | "available"
+      or (for_plan and name is "capacity" | "chosen_ram")
   })
 
   if Set.of(used).size < used.size {
@@ -74,6 +79,7 @@ pub data Rows {
   lines: LineNumbers = LineNumbers.new(),
   sheep: List<Sheep> = [],
   capacities: Map<Entry, RamCapacity> = Map(),
+  chosen_ids: Map<Entry, Text> = Map(),
   parents: Ids = Ids.new(),  // This has each row's sire and then its dam, blank if unknown.
   mistake: Mistake? = none,
   line_count: Size = 0,
@@ -151,6 +157,10 @@ fn Rows.add(edit self, cells: [Text], columns: Columns, line: Size) {
     if read_capacity(cells[column], line) is some(capacity) { @capacities[@sheep.size] = capacity }
   }
 
+  if columns.chosen_ram is some(column) and sheep.may_be_listed_ewe() {
+    if read_chosen_id(cells[column]) is some(chosen) { @chosen_ids[@sheep.size] = chosen }
+  }
+
   @sheep.push(sheep)
   @parents.push(read_id(cells[columns.sire], line))
   @parents.push(read_id(cells[columns.dam], line))
@@ -211,6 +221,12 @@ pub fn read_capacity(written: Str, line: Size) -> RamCapacity? {
     line,
     message: "the capacity should be a whole number from 0 to {max_capacity}, not {cell}",
   }
+}
+
+// Returns none if no ram is chosen. Nothing is refused yet, since the row may not be a ewe's.
+pub fn read_chosen_id(written: Str) -> Str? {
+  id = trimmed(written)
+  if is_one_of(id, unknown_words) { none } else { id }
 }
 
 inline fn is_one_of(cell: Str, words: [Text]) -> Bool {
