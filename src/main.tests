@@ -190,10 +190,16 @@ test "with room to spare, every ewe gets the ram that ranks first for her" with 
 }
 
 // Adds the column, with a cell for each of those ids and a blank for the rest.
-fn with_capacities(book: Str, cells: [(Text, Text)]) -> Text {
-  by_id = Map.of_pairs(cells + [("id", "capacity")])
+fn with_column(book: Str, name: Text, cells: [(Text, Text)]) -> Text {
+  by_id = Map.of_pairs(cells + [("id", name)])
   book.lines().map(line => "{line},{by_id.get(line.cut(',').0) else ""}\n").join("")
 }
+
+fn with_capacities(book: Str, cells: [(Text, Text)]) -> Text {
+  with_column(book, "capacity", cells)
+}
+
+fn with_choices(book: Str, cells: [(Text, Text)]) -> Text { with_column(book, "chosen_ram", cells) }
 
 test "a ram's own capacity overrides the option, and 0 leaves him out" with scenarios {
   book =
@@ -274,6 +280,152 @@ test "a plan quotes an id that needs it, and may have no ewes" with scenarios {
       .contains(`,"Rory, Jr",0.125000,"Rory, Jr is missing dam"`)
     expect run_command("plan - --limit 1 --capacity 1", input: "id,sire,dam,sex,available\na,,,M,y")
       == printed("ewe,ram,kinship,note")
+  })
+}
+
+test "a ewe gets her chosen ram, even if another is less related" with scenarios {
+  book = with_choices(season, [("Morag", "Fergus"), ("Skye", "Hamish")])
+  with_tool(() => {
+    expect run_command("plan - --limit 15% --capacity 10 --depth 1", input: book) == printed("""
+      ewe,ram,kinship,note
+      Morag,Fergus,0.000000,chosen; Fergus is missing sire
+      Skye,Hamish,0.125000,chosen
+      Isla,Rory,0.000000,
+      Jura,Fergus,0.062500,Fergus is missing sire
+      Tiree,Rory,0.125000,
+      """)
+  })
+}
+
+test "a ram whose places have all gone to chosen matings is full, and not left out" with scenarios {
+  book = with_choices(with_capacities(season, [("Fergus", "1")]), [("Jura", "Fergus")])
+  with_tool(() => {
+    expect run_command("plan - --limit 10% --capacity 2 --depth 1", input: book) == printed("""
+      ewe,ram,kinship,note
+      Morag,Rory,0.000000,
+      Skye,,,every ram within the limit is full
+      Isla,Rory,0.000000,
+      Jura,Fergus,0.062500,chosen; Fergus is missing sire
+      Tiree,,,no ram is within the limit
+      """)
+  })
+}
+
+test "the other ewes share the places that remain, and --by-ram counts them all" with scenarios {
+  book = with_choices(season, [("Skye", "Fergus"), ("Tiree", "Fergus")])
+  command = "plan - --limit 20% --capacity 2 --depth 2"
+  with_tool(() => {
+    expect run_command("{command} --threads 3", input: book) == printed("""
+      ewe,ram,kinship,note
+      Morag,Rory,0.000000,Morag is missing a grandparent; Rory is missing a grandparent
+      Skye,Fergus,0.000000,chosen; Skye is missing a grandparent; Fergus is missing sire
+      Isla,Rory,0.000000,Rory is missing a grandparent
+      Jura,Hamish,0.187500,Hamish is missing a grandparent
+      Tiree,Fergus,0.125000,chosen; Tiree is missing a grandparent; Fergus is missing sire
+      """)
+
+    expect run_command("{command} --by-ram", input: book) == printed("""
+      ram,ewes,capacity,mean_kinship,flagged_ewes,note
+      Hamish,1,2,0.187500,0,Hamish is missing a grandparent
+      Rory,2,2,0.000000,1,Rory is missing a grandparent
+      Fergus,2,2,0.062500,2,Fergus is missing sire
+      """)
+  })
+}
+
+test "a placeholder chooses no ram, and nor does the cell of any but a listed ewe" with scenarios {
+  book = with_choices(season, [
+    ("Flora", "sold"),
+    ("Hamish", "Nobody"),
+    ("Morag", "?"),
+    ("Skye", "0"),
+    ("Isla", " Fergus "),
+    ("Jura", "n/a"),
+  ])
+
+  with_tool(() => {
+    expect run_command("plan - --limit 15% --capacity 10 --depth 1", input: book) == printed("""
+      ewe,ram,kinship,note
+      Morag,Rory,0.000000,
+      Skye,Fergus,0.000000,Fergus is missing sire
+      Isla,Fergus,0.000000,chosen; Fergus is missing sire
+      Jura,Fergus,0.062500,Fergus is missing sire
+      Tiree,Rory,0.125000,
+      """)
+  })
+}
+
+test "only plan rejects a book for its chosen_ram column" with scenarios {
+  mistyped = with_choices(season, [("Morag", "Fergus"), ("Isla", "rory")])
+  (ewe, repeated) = (with_choices(season, [("Morag", "Skye")]), with_choices(mistyped, []))
+  plan = "plan - --limit 15% --capacity 2"
+  with_tool(() => {
+    expect run_command(plan, input: mistyped)
+      == stopped(1, "line 10: rory is chosen for Isla, but isn't in the pedigree")
+    expect run_command(plan, input: ewe)
+      == stopped(1, "line 7: Skye is chosen for Morag, but isn't recorded as a ram")
+    expect run_command(plan, input: repeated)
+      == stopped(1, "line 1: two columns have the same name")
+
+    matings = "matings - --limit 6.25% --top 1 --depth 1"
+    expect run_command(matings, input: mistyped) == printed("""
+      ewe,rank,ram,kinship,note
+      Morag,1,Rory,0.000000,
+      Skye,1,Fergus,0.000000,Fergus is missing sire
+      Isla,1,Rory,0.000000,
+      Jura,1,Fergus,0.062500,Fergus is missing sire
+      Tiree,,,,no ram is within the limit
+      """)
+
+    for command in [matings, "inbreeding -", "kinship - Rory Isla"] {
+      for book in [mistyped, ewe, repeated] {
+        expect run_command(command, input: book) == run_command(command, input: season)
+      }
+    }
+  })
+}
+
+test "a choice that breaks a rule gets her no ram, and takes none of his places" with scenarios {
+  book = with_choices(season, [("Morag", "Hamish"), ("Isla", "Bruce"), ("Jura", "Fergus")])
+
+  command = "plan - --limit 12.5% --capacity 1 --depth 1 --skip-flagged"
+  with_tool(() => {
+    expect run_command(command, input: book) == printed("""
+      ewe,ram,kinship,note
+      Morag,,,chosen ram Hamish is above the limit
+      Skye,Hamish,0.125000,
+      Isla,,,chosen ram Bruce isn't available
+      Jura,,,chosen ram Fergus is left out
+      Tiree,Rory,0.125000,
+      """)
+  })
+}
+
+test "a ram who's chosen too often goes to the least related of those ewes" with scenarios {
+  book = with_choices(with_capacities(season, [("Hamish", "0")]), [
+    ("Skye", "Rory"),
+    ("Isla", "Rory"),
+    ("Tiree", "Hamish"),
+  ])
+
+  with_tool(() => {
+    expect run_command("plan - --limit 12.5% --capacity 1 --depth 1", input: book) == printed("""
+      ewe,ram,kinship,note
+      Morag,Fergus,0.000000,Fergus is missing sire
+      Skye,,,chosen ram Rory is full
+      Isla,Rory,0.000000,chosen
+      Jura,,,every ram within the limit is full
+      Tiree,,,chosen ram Hamish is left out
+      """)
+  })
+}
+
+test "a note quotes a chosen ram's id that needs it, and still has the ewe's flag" with scenarios {
+  book = with_choices(croft, [("Morag", `"Rory, Jr"`)])
+  with_tool(() => {
+    expect run_command("plan - --limit 0 --capacity 1 --depth 2", input: book).stdout.ends_with(
+      "\nMorag,,,\"chosen ram Rory, Jr is above the limit; Morag is missing a grandparent\"\n"
+    )
   })
 }
 
@@ -501,6 +653,10 @@ test "an error shows a word's control characters escaped, and the rest as it is"
       "plan - --limit 1 --capacity 1",
       input: "capacity,{header}{quoted(word)},a,,,M,yes\n",
     ) == stopped(1, "line 2: the capacity should be a whole number from 0 to 1000000, not {shown}")
+    expect run_command(
+      "plan - --limit 1 --capacity 1",
+      input: "chosen_ram,{header}{quoted(word)},a,,,F,yes\n",
+    ) == stopped(1, "line 2: {shown} is chosen for a, but isn't in the pedigree")
     expect run_command(shlex.join(["kinship", "croft.csv", word, "Isla"]))
       == stopped(1, "the pedigree has no animal {shown}")
   })

@@ -1,6 +1,6 @@
 // Plans a season's matings, with one ram at most for each ewe.
 import ./accuracy
-import ./allotment { Cost, Problem, load }
+import ./allotment { Cost, Problem, barred, count_loads, load }
 import ./definition { scale, true_kinship }
 import ./flock { Flock, RamCapacity }
 import ./fraction { Fraction, one }
@@ -15,7 +15,8 @@ import ./shortlist { Mating }
 // The capacity is for any ram who has none of his own.
 pub data Terms { limit: Fraction, capacity: RamCapacity }
 
-pub type Outcome = mated(Mating) | none_within_limit | all_full
+// If a ewe's ram is chosen, the reason why she has none is about him alone.
+pub type Outcome = mated(Mating) | none_within_limit | all_full | chosen_not_on_offer
 
 pub data Placing { ewe: Entry, outcome: Outcome }
 
@@ -38,6 +39,13 @@ pub fn place_ewes(flock: Flock, rams: [Entry], terms: Terms, threads: Threads) -
     if each.outcome is :mated(mating) { rams.has(mating.ram) }
   }
 
+  // A ewe whose ram is chosen is never planned with a different one.
+  claim every each in result {
+    if each.outcome is :mated(mating) and flock.chosen_rams.get(each.ewe) is some(chosen) {
+      mating.ram == chosen
+    }
+  }
+
   // No mating's true kinship is above the limit, however it was rounded.
   claim if own_results_come_back() {
     every each in result {
@@ -47,37 +55,89 @@ pub fn place_ewes(flock: Flock, rams: [Entry], terms: Terms, threads: Threads) -
     }
   }
 
-  // It's the best plan. The threads play no part in the problem, or in how that's solved.
+  // The ewes whose rams are chosen get the best plan that's possible with all of the places, and
+  // the others get the best with the places that remain.
   claim if own_results_come_back() {
-    any problem: Problem {
-      is_problem_for(problem, flock, rams, terms)
-        and problem.is_best(sharing.share_out(problem))
-        and shows(result, problem, sharing.share_out(problem), rams)
-    }
+    chosen = result.filter(each => flock.has_chosen_ram(each.ewe))
+    others = result.filter(each => not flock.has_chosen_ram(each.ewe))
+    are_best(chosen, flock, rams, places_left(flock, rams, terms, []), terms.limit)
+      and are_best(others, flock, rams, places_left(flock, rams, terms, chosen), terms.limit)
   }
 
   ewes = matings.listed_ewes(flock)
-  problem = Problem {
-    costs: matings.cost_table(flock.pedigree, rams, ewes, terms.limit, threads),
-    capacities: rams.map(ram => flock.capacity_of(ram, terms.capacity)),
+  var room = rams.map(ram => flock.capacity_of(ram, terms.capacity))
+  chosen = place_group(
+    flock,
+    ewes.filter(ewe => flock.has_chosen_ram(ewe)),
+    rams,
+    edit room,
+    terms.limit,
+    threads,
+  )
+  others = place_group(
+    flock,
+    ewes.filter(ewe => not flock.has_chosen_ram(ewe)),
+    rams,
+    edit room,
+    terms.limit,
+    threads,
+  )
+
+  in_order_of(ewes, flock, chosen, others)
+}
+
+fn in_order_of(ewes: [Entry], flock: Flock, chosen: [Placing], others: [Placing]) -> List<Placing> {
+  var placings = List<Placing>(), chosen_so_far: Size = 0
+  for at, ewe in ewes {
+    if flock.has_chosen_ram(ewe) {
+      placings.push(chosen[chosen_so_far])
+      chosen_so_far += 1
+    } else {
+      placings.push(others[at - chosen_so_far])
+    }
   }
 
+  placings
+}
+
+// Shares out some of the ewes, and takes the places that they fill from each ram's room.
+fn place_group(
+  flock: Flock,
+  ewes: [Entry],
+  rams: [Entry],
+  edit room: List<RamCapacity>,
+  limit: Fraction,
+  threads: Threads,
+) -> List<Placing> {
+  spec whole = flock.pedigree
+  proved require are_different(rams), room.size == rams.size
+
+  // Even with no ewes, a table of costs would trace the rams' ancestors.
+  if ewes.is_empty() { return [] }
+
+  var costs = matings.cost_table(flock.pedigree, rams, ewes, limit, threads)
+  for at, ewe in ewes {
+    if flock.chosen_rams.get(ewe) is some(chosen) { bar_all_but(edit costs[at], chosen, rams) }
+  }
+
+  problem = Problem { costs, capacities: room }
   allotment = sharing.share_out(problem)
   placings = List.filled_by(ewes.size, at => Placing {
     ewe: ewes[at],
-    outcome: outcome_of(problem.costs[at], allotment[at], rams),
+    outcome: outcome_of(problem.costs[at], allotment[at], rams, flock.chosen_rams.get(ewes[at])),
   })
 
-  prove shows(placings, problem, allotment, rams)
+  prove shows(placings, problem, allotment, flock, rams)
   prove every at, ram in rams {
     placings.count(each => each.is_with(ram)) == load(allotment, at)
   } by {
-    counts_agree(placings, problem, allotment, rams, at)
+    counts_agree(placings, problem, allotment, flock, rams, at)
   }
 
   prove every each in placings {
-    if each.outcome is :mated(mating) and is_problem_for(problem, flock, rams, terms) {
-      true_kinship(whole, mating.ram + 1, each.ewe + 1) <= terms.limit * scale(whole)
+    if each.outcome is :mated(mating)
+        and is_problem_for(problem, placings, flock, rams, room, limit) {
+      true_kinship(whole, mating.ram + 1, each.ewe + 1) <= limit * scale(whole)
     }
   } by {
     if each.outcome is :mated(mating) {
@@ -85,48 +145,101 @@ pub fn place_ewes(flock: Flock, rams: [Entry], terms: Terms, threads: Threads) -
     }
   }
 
+  loads = count_loads(allotment, rams.size)
+  room = List.filled_by(rams.size, ram => RamCapacity(room[ram] - loads[ram]))
   placings
+}
+
+fn bar_all_but(edit costs: [Cost], chosen: Entry, rams: [Entry]) {
+  for at, edit cost in costs {
+    if rams[at] != chosen { cost = barred }
+  }
 }
 
 spec fn Placing.is_with(self, ram: Int) -> Bool { @outcome is :mated(mating) and mating.ram == ram }
 
-// The problem has each listed ewe's cost with each of the rams, and their capacities.
-spec fn is_problem_for(problem: Problem, flock: Flock, rams: [Entry], terms: Terms) -> Bool {
-  ewes = ewes_before(flock, flock.sheep.size)
-  problem.costs.size == ewes.size
+spec fn places_left(flock: Flock, rams: [Entry], terms: Terms, placed: [Placing]) -> List<Int> {
+  rams.map(
+    ram => (flock.capacities.get(ram) else terms.capacity) - placed.count(each => each.is_with(ram))
+  )
+}
+
+// It's the best plan for these ewes. The threads play no part in the problem, or in how that's
+// solved.
+spec fn are_best(
+  placings: [Placing],
+  flock: Flock,
+  rams: [Entry],
+  room: [Int],
+  limit: Int,
+) -> Bool {
+  placings.size == 0 or any problem: Problem {
+    is_problem_for(problem, placings, flock, rams, room, limit)
+      and problem.is_best(sharing.share_out(problem))
+      and shows(placings, problem, sharing.share_out(problem), flock, rams)
+  }
+}
+
+// The problem has each ewe's cost with each of the rams, and their room. If her ram is chosen,
+// she's barred from all of the others.
+spec fn is_problem_for(
+  problem: Problem,
+  placings: [Placing],
+  flock: Flock,
+  rams: [Entry],
+  room: [Int],
+  limit: Int,
+) -> Bool {
+  problem.costs.size == placings.size
     and problem.capacities.size == rams.size
-    and (every at, ram in rams {
-      problem.capacities[at] == (flock.capacities.get(ram) else terms.capacity)
-    })
-    and every ewe, row in problem.costs {
-      row.size == rams.size and every ram, cost in row {
-        cost == cost_of(flock.pedigree, ewes[ewe], rams[ram], terms.limit)
-      }
+    and room.size == rams.size
+    and (every at, places in room { problem.capacities[at] == places })
+    and every at, row in problem.costs {
+      row.size == rams.size
+        and every ram, cost in row { cost == cost_for(flock, placings[at].ewe, rams[ram], limit) }
     }
 }
 
+spec fn cost_for(flock: Flock, ewe: Entry, ram: Entry, limit: Int) -> Int {
+  if flock.chosen_rams.get(ewe) is some(chosen) and chosen != ram { return barred }
+  cost_of(flock.pedigree, ewe, ram, limit)
+}
+
 // Each ewe is shown her ram and their kinship, or else the true reason why she has none.
-spec fn shows(placings: [Placing], problem: Problem, allotment: [Size?], rams: [Entry]) -> Bool {
+spec fn shows(
+  placings: [Placing],
+  problem: Problem,
+  allotment: [Size?],
+  flock: Flock,
+  rams: [Entry],
+) -> Bool {
   placings.size == allotment.size and every ewe, each in placings {
     match each.outcome {
       :mated(mating) => allotment[ewe] is some(at)
         and rams.get(at) == mating.ram
         and mating.kinship == problem.cost(ewe, at)
+      :chosen_not_on_offer => allotment[ewe] is none and is_withheld(flock, each.ewe, rams)
       :none_within_limit => allotment[ewe] is none
+        and not is_withheld(flock, each.ewe, rams)
         and every ram in 0..rams.size { not problem.allows(ewe, ram) }
       :all_full => allotment[ewe] is none and any ram in 0..rams.size { problem.allows(ewe, ram) }
     }
   }
 }
 
+spec fn is_withheld(flock: Flock, ewe: Entry, rams: [Entry]) -> Bool {
+  flock.chosen_rams.get(ewe) is some(chosen) and not rams.has(chosen)
+}
+
 proof fn counts_agree(
   placings: [Placing],
   problem: Problem,
   allotment: [Size?],
+  flock: Flock,
   rams: [Entry],
   at: Size,
 ) {
-  require shows(placings, problem, allotment, rams), are_different(rams), at < rams.size
+  require shows(placings, problem, allotment, flock, rams), are_different(rams), at < rams.size
   claim placings.count(each => each.is_with(rams[at])) == load(allotment, at)
 
   // No ram is listed twice, so his entry and his position pick out the same ewes.
@@ -135,11 +248,12 @@ proof fn counts_agree(
   }
 }
 
-fn outcome_of(costs: [Cost], hers: Size?, rams: [Entry]) -> Outcome {
+fn outcome_of(costs: [Cost], hers: Size?, rams: [Entry], chosen: Entry?) -> Outcome {
   if hers is some(at) {
     return :mated(Mating { ram: rams[at], kinship: u64(costs[at]) })
   }
 
+  if chosen is some(ram) and not rams.has(ram) { return :chosen_not_on_offer }
   if costs.any(cost => cost <= one) { :all_full } else { :none_within_limit }
 }
 

@@ -16,6 +16,7 @@ pub const plan_header = "ewe,ram,kinship,note\n"
 pub const by_ram_header = "ram,ewes,capacity,mean_kinship,flagged_ewes,note\n"
 
 const none_within_limit = "no ram is within the limit"
+const all_full = "every ram within the limit is full"
 
 // Returns the rows for the entries from `start` up to `end`.
 pub simd fn Report.inbreeding_rows(self, kinship: Kinship, start: Entry, end: Entry) -> List<u8> {
@@ -74,27 +75,41 @@ pub simd fn Report.mating_rows(self, advice: [Advice]) -> List<u8> {
 
 pub fn Report.plan_rows(self, placings: [Placing]) -> List<u8> {
   var out = List<u8>()
-  for Placing { ewe, outcome } in placings {
+  for placing in placings {
+    ewe = placing.ewe
     @add_id(edit out, ewe)
     out.push(',')
-    match outcome {
-      :mated(mating) => {
-        @add_id(edit out, mating.ram)
-        out.push(',')
-        fraction.add_digits(edit out, mating.kinship, @places)
-        @end_with_note(edit out, "", [ewe, mating.ram])
-      }
-      :none_within_limit => @end_without_ram(edit out, none_within_limit, ewe)
-      :all_full => @end_without_ram(edit out, "every ram within the limit is full", ewe)
+    if placing.outcome is :mated(mating) {
+      @add_id(edit out, mating.ram)
+      out.push(',')
+      fraction.add_digits(edit out, mating.kinship, @places)
+      remark = if @flock.has_chosen_ram(ewe) { "chosen" } else { "" }
+      @end_with_note(edit out, remark, [ewe, mating.ram])
+    } else if @unmet_choice(placing) is some(reason) {
+      out.push(',')
+      @end_with_note(edit out, reason, [ewe], remark_has_id: true)
+    } else {
+      out.push(',')
+      reason = if placing.outcome is :all_full { all_full } else { none_within_limit }
+      @end_with_note(edit out, reason, [ewe])
     }
   }
 
   out
 }
 
-fn Report.end_without_ram(self, edit out: List<u8>, reason: Str, ewe: Entry) {
-  out.push(',')
-  @end_with_note(edit out, reason, [ewe])
+// If a ram is chosen for the ewe and she doesn't get him, this says why.
+pub fn Report.unmet_choice(self, placing: Placing) -> Text? {
+  ram = try @flock.chosen_rams.get(placing.ewe)
+  reason = match placing.outcome {
+    :mated(_) => return none
+    :chosen_not_on_offer if @flock.sheep[ram].is_available_ram() => "is left out"
+    :chosen_not_on_offer => "isn't available"
+    :none_within_limit => "is above the limit"
+    :all_full => "is full"
+  }
+
+  "chosen ram {@flock.id(ram)} {reason}"
 }
 
 pub fn Report.workload_rows(self, workloads: [Workload]) -> List<u8> {
@@ -114,11 +129,17 @@ pub fn Report.workload_rows(self, workloads: [Workload]) -> List<u8> {
 }
 
 // Adds the last cell of a row, with the remark and then the gaps of the animals that have one.
-fn Report.end_with_note(self, edit out: List<u8>, remark: Str, animals: [Entry]) {
+fn Report.end_with_note(
+  self,
+  edit out: List<u8>,
+  remark: Str,
+  animals: [Entry],
+  remark_has_id: Bool = false,
+) {
   out.push(',')
   start = out.size
   out.extend(remark)
-  var is_plain = true
+  var is_plain = not remark_has_id
   for entry in animals {
     gap = @gaps.flagged(animal_at(entry)) else continue
     if out.size > start { out.extend("; ") }
