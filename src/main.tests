@@ -876,64 +876,81 @@ test "every command prints just what the textbook gives" (
 }
 
 // The rams on offer have their capacities here, in the order of the file.
-type Season { model: Model, capacities: Map<Entry, Int>, limit: Int }
+type Season { model: Model, capacities: Map<Entry, Int>, limit: Int, choices: Map<Entry, Entry> }
 
 fn Season.ranking(self, ewe: Entry) -> List<Entry> {
-  @model.ranking(ewe, @capacities.keys(), @limit)
+  @model.ranking(ewe, @capacities.keys(), @limit).filter(ram => (@choices.get(ewe) else ram) == ram)
 }
 
 // Several plans may be equally good, so the model starts from the ram that's printed for each ewe.
 fn Season.read_plan(self, printed: Str) -> Map<Entry, Entry> {
-  var chosen = Map<Entry, Entry>()
+  var plan = Map<Entry, Entry>()
   for ewe in @model.ewes() {
     for ram in @ranking(ewe) {
-      if printed.contains("\n{id(ewe)},{id(ram)},") { chosen[ewe] = ram }
+      if printed.contains("\n{id(ewe)},{id(ram)},") { plan[ewe] = ram }
     }
   }
 
-  chosen
+  plan
 }
 
-fn Season.expect_best(self, chosen: Map<Entry, Entry>) {
-  kinships = @model.ewes().map(ewe => @capacities.keys().map(ram => {
+// The ewes with a chosen ram come first, and the others have the places that remain.
+fn Season.expect_best(self, plan: Map<Entry, Entry>) {
+  var rest = copy self
+  for is_chosen in [true, false] {
+    ewes = @model.ewes().filter(ewe => @choices.has(ewe) == is_chosen)
+    theirs = Map.of_pairs(ewes.filter_map(ewe => (ewe, try plan.get(ewe))))
+    rest.expect_best_for(ewes, theirs)
+    for _, ram in theirs { rest.capacities.get_or_insert(ram, 0) -= 1 }
+  }
+}
+
+fn Season.expect_best_for(self, ewes: [Entry], plan: Map<Entry, Entry>) {
+  kinships = ewes.map(ewe => @capacities.keys().map(ram => {
     if @ranking(ewe).has(ram) { some(@model.pairs[ewe][ram]) } else { none }
   }))
 
-  total = chosen.map((ewe, ram) => i128(@model.pairs[ewe][ram])).sum()
-  expect Score { served: chosen.size, total } == best_score(kinships, @capacities.values())
-  for ram, capacity in @capacities { expect chosen.values().count(his => his == ram) <= capacity }
-  for ewe in @model.ewes() {
+  total = plan.map((ewe, ram) => i128(@model.pairs[ewe][ram])).sum()
+  expect Score { served: plan.size, total } == best_score(kinships, @capacities.values())
+  for ram, capacity in @capacities { expect plan.values().count(his => his == ram) <= capacity }
+  for ewe in ewes {
     for ram in @ranking(ewe) {
-      if chosen.get(ewe) == ram { break }
-      expect chosen.values().count(his => his == ram) == @capacities.get(ram)
+      if plan.get(ewe) == ram { break }
+      expect plan.values().count(his => his == ram) == @capacities.get(ram)
     }
   }
 }
 
-fn Season.by_ewe(self, chosen: Map<Entry, Entry>) -> Text {
+fn Season.by_ewe(self, plan: Map<Entry, Entry>) -> Text {
   var lines = "ewe,ram,kinship,note"
   for ewe in @model.ewes() {
-    if chosen.get(ewe) is some(ram) {
-      notes = @model.notes([ewe, ram])
+    if plan.get(ewe) is some(ram) {
+      remarks: List<Text> = if @choices.has(ewe) { ["chosen"] } else { [] }
+      notes = remarks + @model.notes([ewe, ram])
       lines.add("\n{id(ewe)},{id(ram)},{@model.number(ewe, ram)},{notes.join("; ")}")
     } else {
-      remark: Text = if @ranking(ewe).is_empty() {
-        "no ram is within the limit"
-      } else {
-        "every ram within the limit is full"
-      }
-
-      lines.add("\n{id(ewe)},,,{([remark] + @model.notes([ewe])).join("; ")}")
+      lines.add("\n{id(ewe)},,,{([@why_none(ewe)] + @model.notes([ewe])).join("; ")}")
     }
   }
 
   lines
 }
 
-fn Season.by_ram(self, chosen: Map<Entry, Entry>) -> Text {
+fn Season.why_none(self, ewe: Entry) -> Text {
+  match (@choices.get(ewe), @ranking(ewe).is_empty()) {
+    (none, true) => "no ram is within the limit"
+    (none, false) => "every ram within the limit is full"
+    (some(ram), _) if not is_available(ram) => "chosen ram {id(ram)} isn't available"
+    (some(ram), _) if not @capacities.has(ram) => "chosen ram {id(ram)} is left out"
+    (some(ram), true) => "chosen ram {id(ram)} is above the limit"
+    (some(ram), false) => "chosen ram {id(ram)} is full"
+  }
+}
+
+fn Season.by_ram(self, plan: Map<Entry, Entry>) -> Text {
   var lines = "ram,ewes,capacity,mean_kinship,flagged_ewes,note"
   for ram, capacity in @capacities {
-    ewes = chosen.keys().filter(ewe => chosen.get(ewe) == ram)
+    ewes = plan.keys().filter(ewe => plan.get(ewe) == ram)
     total = ewes.map(ewe => i128(@model.pairs[ewe][ram])).sum()
     mean = if ewes.is_empty() { "" } else { plain_report.mean(total, ewes.size, 18) }
     (flagged, note) = (@model.notes(ewes).size, @model.notes([ram]).join(""))
@@ -949,6 +966,25 @@ test "a plan is the best by the textbook's kinships, and --by-ram sums up the sa
   limit: Eighths,
   skip_flagged: Bool,
 ) with scenarios {
+  expect_textbook_plan(shape, depth, limit, skip_flagged, has_choices: false)
+}
+
+test "so is a plan with chosen rams, whether or not the choices can be kept" (
+  shape: Shape,
+  depth: Few,
+  limit: Eighths,
+  skip_flagged: Bool,
+) with scenarios {
+  expect_textbook_plan(shape, depth, limit, skip_flagged, has_choices: true)
+}
+
+fn expect_textbook_plan(
+  shape: Shape,
+  depth: Int,
+  limit: Int,
+  skip_flagged: Bool,
+  has_choices: Bool,
+) {
   size = 10 + shape.size % 16
   book = sample_flocks.in_birth_order(Shape { ..shape, size, reach: 8 + shape.reach % 8 })
   model = Model { book, pairs: textbook.kinship_table(book), depth }
@@ -962,11 +998,22 @@ test "a plan is the best by the textbook's kinships, and --by-ram sums up the sa
     }
   }
 
-  expected = Season { model, capacities, limit: Int(one / 32) * limit }
+  var text = with_capacities(sample_flocks.as_csv(book), cells), choices = Map<Entry, Entry>()
+  if has_choices {
+    // The fewer rams there are to choose from, the likelier it is that one is overbooked.
+    rams = List<Entry>.filled_by(1 + Sim.below(book.size / 2), _ => 2 * Sim.below(book.size / 2))
+    for ewe in model.ewes() {
+      if Sim.below(2) == 0 { choices[ewe] = sim.one_of(rams) }
+    }
+
+    text = with_choices(text, choices.map((ewe, ram) => (id(ewe), id(ram))))
+  }
+
+  expected = Season { model, capacities, limit: Int(one / 32) * limit, choices }
   command = "plan book.csv --limit {F64(limit) / 32.0} --capacity {usual} --places 18 --depth {depth}"
     + if skip_flagged { " --skip-flagged" } else { "" }
   with_tool(() => {
-    write_file("book.csv", with_capacities(sample_flocks.as_csv(book), cells))
+    write_file("book.csv", text)
     result = run_command(command)
     if capacities.is_empty() {
       expect result.exit_code == 1 and result.stdout.is_empty()
@@ -974,9 +1021,9 @@ test "a plan is the best by the textbook's kinships, and --by-ram sums up the sa
       return
     }
 
-    chosen = expected.read_plan(result.stdout)
-    expect result == printed(expected.by_ewe(chosen))
-    expected.expect_best(chosen)
-    expect run_command("{command} --by-ram") == printed(expected.by_ram(chosen))
+    plan = expected.read_plan(result.stdout)
+    expect result == printed(expected.by_ewe(plan))
+    expected.expect_best(plan)
+    expect run_command("{command} --by-ram") == printed(expected.by_ram(plan))
   })
 }
