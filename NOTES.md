@@ -68,7 +68,8 @@
   but always the same way for the same book and options.
 - A ram who's chosen for more ewes than his capacity goes to the least related of them.
 - A choice that can't be kept takes none of the ram's places. Her note gives the first reason that
-  applies: he isn't available, is left out, is above the limit, or is full.
+  applies: he isn't available, is left out, is above the limit, or is full. A warning says the same,
+  with or without `--by-ram`, and the exit code is still 0.
 - A wrong `chosen_ram` is reported after the book's other mistakes, but before parents with no row.
   Only the first is shown. An animal of unknown sex isn't a ram.
 - `chosen_ram` is also read for a ewe whose sex only comes from her being a dam. A sire with no row

@@ -11,7 +11,7 @@ import ./matings { Request }
 import ./pairs
 import ./pedigree { Entry }
 import ./pieces { Cutter }
-import ./plan { Terms }
+import ./plan { Placing, Terms }
 import ./report { Report, by_ram_header, inbreeding_header, matings_header, plan_header }
 import ./roster { Exclusions }
 import ./rows
@@ -134,6 +134,7 @@ fn print_plan(flock: Flock, report: Report, options: PlanOptions) {
   terms = Terms { limit: limit.value, capacity }
   rams = roster.rams_on_offer(flock, report.gaps, Exclusions { skip_flagged, capacity })
   placings = plan.place_ewes(flock, rams, terms, cores.count())
+  warn_of_unmet_choices(report, placings)
   if by_ram {
     workloads = plan.by_ram(flock, report.gaps, rams, terms, placings)
     return write_in_order(by_ram_header, workloads.size, 2048, (start, end) => {
@@ -228,6 +229,14 @@ fn ask_for_rows(missing: MissingRows) -> u8 {
 fn warn_of_parents_without_rows(flock: Flock) {
   for entry in flock.row_count..flock.sheep.size {
     print_message("warning: {flock.id(entry)} is a parent, but has no row")
+  }
+}
+
+// Her note says so too, but that's easy to miss in a long plan, and `--by-ram` doesn't show it.
+fn warn_of_unmet_choices(report: Report, placings: [Placing]) {
+  for placing in placings {
+    reason = report.unmet_choice(placing) else continue
+    print_message("warning: {report.flock.id(placing.ewe)} gets no ram, since her {reason}")
   }
 }
 

@@ -385,19 +385,32 @@ test "only plan rejects a book for its chosen_ram column" with scenarios {
   })
 }
 
+fn warned(lines: Str, unmet: [(Text, Text)]) -> CommandResult {
+  warnings = unmet.map(((ewe, reason)) => "flock: warning: {ewe} gets no ram, since her {reason}\n")
+  CommandResult { ..printed(lines), stderr: warnings.join("") }
+}
+
 test "a choice that breaks a rule gets her no ram, and takes none of his places" with scenarios {
   book = with_choices(season, [("Morag", "Hamish"), ("Isla", "Bruce"), ("Jura", "Fergus")])
 
   command = "plan - --limit 12.5% --capacity 1 --depth 1 --skip-flagged"
   with_tool(() => {
-    expect run_command(command, input: book) == printed("""
-      ewe,ram,kinship,note
-      Morag,,,chosen ram Hamish is above the limit
-      Skye,Hamish,0.125000,
-      Isla,,,chosen ram Bruce isn't available
-      Jura,,,chosen ram Fergus is left out
-      Tiree,Rory,0.125000,
-      """)
+    expect run_command(command, input: book)
+      == warned(
+        """
+          ewe,ram,kinship,note
+          Morag,,,chosen ram Hamish is above the limit
+          Skye,Hamish,0.125000,
+          Isla,,,chosen ram Bruce isn't available
+          Jura,,,chosen ram Fergus is left out
+          Tiree,Rory,0.125000,
+          """,
+        [
+          ("Morag", "chosen ram Hamish is above the limit"),
+          ("Isla", "chosen ram Bruce isn't available"),
+          ("Jura", "chosen ram Fergus is left out"),
+        ],
+      )
   })
 }
 
@@ -409,14 +422,18 @@ test "a ram who's chosen too often goes to the least related of those ewes" with
   ])
 
   with_tool(() => {
-    expect run_command("plan - --limit 12.5% --capacity 1 --depth 1", input: book) == printed("""
-      ewe,ram,kinship,note
-      Morag,Fergus,0.000000,Fergus is missing sire
-      Skye,,,chosen ram Rory is full
-      Isla,Rory,0.000000,chosen
-      Jura,,,every ram within the limit is full
-      Tiree,,,chosen ram Hamish is left out
-      """)
+    expect run_command("plan - --limit 12.5% --capacity 1 --depth 1", input: book)
+      == warned(
+        """
+          ewe,ram,kinship,note
+          Morag,Fergus,0.000000,Fergus is missing sire
+          Skye,,,chosen ram Rory is full
+          Isla,Rory,0.000000,chosen
+          Jura,,,every ram within the limit is full
+          Tiree,,,chosen ram Hamish is left out
+          """,
+        [("Skye", "chosen ram Rory is full"), ("Tiree", "chosen ram Hamish is left out")],
+      )
   })
 }
 
@@ -1022,8 +1039,10 @@ fn expect_textbook_plan(
     }
 
     plan = expected.read_plan(result.stdout)
-    expect result == printed(expected.by_ewe(plan))
+    unmet =
+      choices.keys().filter(ewe => not plan.has(ewe)).map(ewe => (id(ewe), expected.why_none(ewe)))
+    expect result == warned(expected.by_ewe(plan), unmet)
     expected.expect_best(plan)
-    expect run_command("{command} --by-ram") == printed(expected.by_ram(plan))
+    expect run_command("{command} --by-ram") == warned(expected.by_ram(plan), unmet)
   })
 }
