@@ -3,7 +3,8 @@
 // Each ram has a price, and each ewe is always where her kinship plus the price is least. A ram who
 // has too many passes one on, along the cheapest chain of moves that ends at a ram with room. The
 // prices change just enough to make each of those moves a tie. Having no ram is one more place,
-// which always has room, and whose price is the penalty.
+// which always has room, and whose price is the penalty. A ram whose capacity is 0 stays at that
+// price too, so that no ewe goes to him, and the search runs just as it would without him.
 import random
 import ./allotment { Allotment, Cost, Problem, count_loads, penalty }
 import ./flock { RamCapacity }
@@ -37,7 +38,7 @@ fn Market.new(problem: Problem) -> Market {
   Market {
     costs: problem.costs,
     capacities: List<Size>.filled(ram_count, 0) + [problem.costs.size + 1],
-    prices: List.filled(ram_count, i128(0)) + [penalty],
+    prices: problem.capacities.map(capacity => if capacity == 0 { penalty } else { 0 }) + [penalty],
     mobs: List.filled_by(ram_count + 1, place => Mob.new(place)),
   }
 }
@@ -50,7 +51,12 @@ fn Market.has_room(self, place: Place) -> Bool { @mobs[place].count < @capacitie
 // of the ewes are placed first, with half of each capacity. If they're a fair sample, that leaves
 // the prices nearly right for the rest.
 fn Market.place_all(edit self, ewes: [Size], capacities: [RamCapacity]) {
-  half = if ewes.size > max(capacities.size, 1) { ewes.size / 2 } else { 0 }
+  half = if ewes.size > max(capacities.count(capacity => capacity > 0), 1) {
+    ewes.size / 2
+  } else {
+    0
+  }
+
   if half > 0 {
     @place_all(ewes[..half], capacities.map(capacity => RamCapacity(capacity.ceil_div(2))))
   }
@@ -117,7 +123,9 @@ fn Market.cut_prices(edit self) {
 
   // Only the differences between prices matter, and the penalty has to stay as it was.
   rise = @prices[@no_ram()] - penalty
-  for edit price in @prices { price -= rise }
+  for place, edit price in @prices {
+    if @capacities[place] > 0 { price -= rise }
+  }
 }
 
 // This is Dijkstra's search, which works because no ewe has a move that's cheaper than staying.
@@ -130,6 +138,7 @@ fn Market.find_chains(
   // The goals are first, so that they win ties.
   var open = List<Chain>(), others = List<Chain>(), finished = List<Chain>()
   for end in 0..@mobs.size {
+    if @capacities[end] == 0 { continue }
     chain = Chain { end, cost: start_cost(end) }
     if is_goal(end) { open.push(chain) } else { others.push(chain) }
   }

@@ -87,3 +87,17 @@ test "a larger plan passes its own check" (kind: Kind, is_roomy: Bool) {
   problem = kind.problem(200, 20, if is_roomy { 40 } else { 10 })
   expect share_out(problem).size == problem.costs.size
 }
+
+// So a ram who's filled by chosen matings is like one whose capacity was lowered to 0 by hand.
+test "a ram with no room doesn't change how any tie is broken" (kind: Kind) {
+  problem = kind.problem(30, 8, 3)
+  kept = List<Size>
+    .filled_by(problem.capacities.size, ram => ram)
+    .filter(ram => problem.capacities[ram] > 0)
+  without = Problem {
+    costs: problem.costs.map(row => kept.map(ram => row[ram])),
+    capacities: kept.map(ram => problem.capacities[ram]),
+  }
+
+  expect share_out(problem) == share_out(without).map(hers => hers.map(at => kept[at]))
+}
