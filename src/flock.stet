@@ -73,8 +73,6 @@ pub fn Flock.capacity_of(self, ram: Entry, usual: RamCapacity) -> RamCapacity {
   @capacities.get(ram) else usual
 }
 
-pub fn Flock.has_chosen_ram(self, ewe: Entry) -> Bool { @chosen_rams.has(ewe) }
-
 // A book that's being read. After a mistake it only watches for text that isn't UTF-8, which is
 // reported first wherever it comes.
 pub type Draft {

@@ -46,6 +46,17 @@ pub fn place_ewes(flock: Flock, rams: [Entry], terms: Terms, threads: Threads) -
     }
   }
 
+  // If he's on offer and within the limit, she gets him, unless other ewes for whom he's chosen
+  // have all of his places.
+  claim if own_results_come_back() {
+    chosen = result.filter(each => flock.chosen_rams.has(each.ewe))
+    every ram in rams {
+      if result.any(each => each.is_denied(ram, flock, terms.limit)) {
+        chosen.count(each => each.is_with(ram)) == (flock.capacities.get(ram) else terms.capacity)
+      }
+    }
+  }
+
   // No mating's true kinship is above the limit, however it was rounded.
   claim if own_results_come_back() {
     every each in result {
@@ -58,8 +69,8 @@ pub fn place_ewes(flock: Flock, rams: [Entry], terms: Terms, threads: Threads) -
   // The ewes whose rams are chosen get the best plan that's possible with all of the places, and
   // the others get the best with the places that remain.
   claim if own_results_come_back() {
-    chosen = result.filter(each => flock.has_chosen_ram(each.ewe))
-    others = result.filter(each => not flock.has_chosen_ram(each.ewe))
+    chosen = result.filter(each => flock.chosen_rams.has(each.ewe))
+    others = result.filter(each => not flock.chosen_rams.has(each.ewe))
     are_best(chosen, flock, rams, places_left(flock, rams, terms, []), terms.limit)
       and are_best(others, flock, rams, places_left(flock, rams, terms, chosen), terms.limit)
   }
@@ -68,7 +79,7 @@ pub fn place_ewes(flock: Flock, rams: [Entry], terms: Terms, threads: Threads) -
   var room = rams.map(ram => flock.capacity_of(ram, terms.capacity))
   chosen = place_group(
     flock,
-    ewes.filter(ewe => flock.has_chosen_ram(ewe)),
+    ewes.filter(ewe => flock.chosen_rams.has(ewe)),
     rams,
     edit room,
     terms.limit,
@@ -76,7 +87,7 @@ pub fn place_ewes(flock: Flock, rams: [Entry], terms: Terms, threads: Threads) -
   )
   others = place_group(
     flock,
-    ewes.filter(ewe => not flock.has_chosen_ram(ewe)),
+    ewes.filter(ewe => not flock.chosen_rams.has(ewe)),
     rams,
     edit room,
     terms.limit,
@@ -87,9 +98,25 @@ pub fn place_ewes(flock: Flock, rams: [Entry], terms: Terms, threads: Threads) -
 }
 
 fn in_order_of(ewes: [Entry], flock: Flock, chosen: [Placing], others: [Placing]) -> List<Placing> {
+  proved require are_for(chosen, ewes.filter(ewe => flock.chosen_rams.has(ewe)))
+  proved require are_for(others, ewes.filter(ewe => not flock.chosen_rams.has(ewe)))
+  claim are_for(result, ewes)
+  claim result.filter(each => flock.chosen_rams.has(each.ewe)) == chosen
+  claim result.filter(each => not flock.chosen_rams.has(each.ewe)) == others
+
   var placings = List<Placing>(), chosen_so_far: Size = 0
   for at, ewe in ewes {
-    if flock.has_chosen_ram(ewe) {
+    invariant chosen_so_far == ewes[..at].filter(each => flock.chosen_rams.has(each)).size
+    invariant at - chosen_so_far == ewes[..at].filter(each => not flock.chosen_rams.has(each)).size
+    invariant chosen_so_far <= chosen.size and at - chosen_so_far <= others.size
+    invariant are_for(placings, ewes[..at])
+    invariant placings.filter(each => flock.chosen_rams.has(each.ewe)) == chosen[..chosen_so_far]
+    invariant placings.filter(each => not flock.chosen_rams.has(each.ewe))
+      == others[..at - chosen_so_far]
+
+    proof filter_keeps_position(ewes, at, each => flock.chosen_rams.has(each))
+    proof filter_keeps_position(ewes, at, each => not flock.chosen_rams.has(each))
+    if flock.chosen_rams.has(ewe) {
       placings.push(chosen[chosen_so_far])
       chosen_so_far += 1
     } else {
@@ -98,6 +125,18 @@ fn in_order_of(ewes: [Entry], flock: Flock, chosen: [Placing], others: [Placing]
   }
 
   placings
+}
+
+proof fn filter_keeps_position(ewes: [Entry], at: Size, is_kept: fn(Entry) -> Bool) {
+  require at < ewes.size
+  claim if is_kept(ewes[at]) {
+    ewes.filter(is_kept).get(ewes[..at].filter(is_kept).size) == ewes[at]
+  }
+
+  prove ewes == ewes[..at] + [ewes[at]] + ewes[at + 1..]
+
+  filter_join(ewes[..at] + [ewes[at]], ewes[at + 1..], is_kept)
+  filter_join(ewes[..at], [ewes[at]], is_kept)
 }
 
 // Shares out some of the ewes, and takes the places that they fill from each ram's room.
@@ -111,15 +150,38 @@ fn place_group(
 ) -> List<Placing> {
   spec whole = flock.pedigree
   proved require are_different(rams), room.size == rams.size
+  claim are_for(result, ewes) and room.size == rams.size
+  claim every at, ram in rams {
+    room[at] == (old room)[at] - result.count(each => each.is_with(ram))
+  }
+
+  claim every each in result {
+    if each.outcome is :mated(mating) {
+      rams.has(mating.ram) and not is_ruled_out(flock, each.ewe, mating.ram)
+    }
+  }
+
+  claim if own_results_come_back() {
+    every each in result {
+      if each.outcome is :mated(mating) {
+        true_kinship(whole, mating.ram + 1, each.ewe + 1) <= limit * scale(whole)
+      }
+    }
+  }
+
+  claim if own_results_come_back() {
+    every at, ram in rams {
+      if result.any(each => each.is_denied(ram, flock, limit)) { room[at] == 0 }
+    }
+  }
+
+  claim if own_results_come_back() { are_best(result, flock, rams, old room, limit) }
 
   // Even with no ewes, a table of costs would trace the rams' ancestors.
   if ewes.is_empty() { return [] }
 
   var costs = matings.cost_table(flock.pedigree, rams, ewes, limit, threads)
-  for at, ewe in ewes {
-    if flock.chosen_rams.get(ewe) is some(chosen) { bar_all_but(edit costs[at], chosen, rams) }
-  }
-
+  bar_unchosen(edit costs, flock, ewes, rams)
   problem = Problem { costs, capacities: room }
   allotment = sharing.share_out(problem)
   placings = List.filled_by(ewes.size, at => Placing {
@@ -150,13 +212,47 @@ fn place_group(
   placings
 }
 
-fn bar_all_but(edit costs: [Cost], chosen: Entry, rams: [Entry]) {
-  for at, edit cost in costs {
-    if rams[at] != chosen { cost = barred }
+// A ewe whose ram is chosen is barred from all of the others.
+fn bar_unchosen(edit costs: [List<Cost>], flock: Flock, ewes: [Entry], rams: [Entry]) {
+  proved require costs.size == ewes.size and every row in costs { row.size == rams.size }
+  claim every ewe, row in costs {
+    row.size == rams.size and every ram, cost in row {
+      cost == if is_ruled_out(flock, ewes[ewe], rams[ram]) { barred } else { (old costs)[ewe][ram] }
+    }
+  }
+
+  for ewe, edit row in costs {
+    if flock.chosen_rams.get(ewes[ewe]) is some(chosen) { bar_all_but(edit row, chosen, rams) }
   }
 }
 
+fn bar_all_but(edit row: [Cost], chosen: Entry, rams: [Entry]) {
+  proved require row.size == rams.size
+  claim every ram, cost in row {
+    cost == if rams[ram] == chosen { (old row)[ram] } else { barred }
+  }
+
+  for ram, edit cost in row {
+    if rams[ram] != chosen { cost = barred }
+  }
+}
+
+spec fn is_ruled_out(flock: Flock, ewe: Entry, ram: Entry) -> Bool {
+  flock.chosen_rams.get(ewe) is some(chosen) and chosen != ram
+}
+
 spec fn Placing.is_with(self, ram: Int) -> Bool { @outcome is :mated(mating) and mating.ram == ram }
+
+// He's chosen for her and is within the limit, but she doesn't get him.
+spec fn Placing.is_denied(self, ram: Entry, flock: Flock, limit: Int) -> Bool {
+  flock.chosen_rams.get(@ewe) == ram
+    and cost_of(flock.pedigree, @ewe, ram, limit) <= one
+    and not @is_with(ram)
+}
+
+spec fn are_for(placings: [Placing], ewes: [Entry]) -> Bool {
+  placings.size == ewes.size and every at, each in placings { each.ewe == ewes[at] }
+}
 
 spec fn places_left(flock: Flock, rams: [Entry], terms: Terms, placed: [Placing]) -> List<Int> {
   rams.map(
@@ -201,8 +297,7 @@ spec fn is_problem_for(
 }
 
 spec fn cost_for(flock: Flock, ewe: Entry, ram: Entry, limit: Int) -> Int {
-  if flock.chosen_rams.get(ewe) is some(chosen) and chosen != ram { return barred }
-  cost_of(flock.pedigree, ewe, ram, limit)
+  if is_ruled_out(flock, ewe, ram) { barred } else { cost_of(flock.pedigree, ewe, ram, limit) }
 }
 
 // Each ewe is shown her ram and their kinship, or else the true reason why she has none.
