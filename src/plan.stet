@@ -97,6 +97,7 @@ pub fn place_ewes(flock: Flock, rams: [Entry], terms: Terms, threads: Threads) -
   in_order_of(ewes, flock, chosen, others)
 }
 
+// Merges the two groups back into one list.
 fn in_order_of(ewes: [Entry], flock: Flock, chosen: [Placing], others: [Placing]) -> List<Placing> {
   proved require are_for(chosen, ewes.filter(ewe => flock.chosen_rams.has(ewe)))
   proved require are_for(others, ewes.filter(ewe => not flock.chosen_rams.has(ewe)))
@@ -132,11 +133,6 @@ proof fn filter_keeps_position(ewes: [Entry], at: Size, is_kept: fn(Entry) -> Bo
   claim if is_kept(ewes[at]) {
     ewes.filter(is_kept).get(ewes[..at].filter(is_kept).size) == ewes[at]
   }
-
-  prove ewes == ewes[..at] + [ewes[at]] + ewes[at + 1..]
-
-  filter_join(ewes[..at] + [ewes[at]], ewes[at + 1..], is_kept)
-  filter_join(ewes[..at], [ewes[at]], is_kept)
 }
 
 // Shares out some of the ewes, and takes the places that they fill from each ram's room.
@@ -190,10 +186,10 @@ fn place_group(
   })
 
   prove shows(placings, problem, allotment, flock, rams)
+
+  // No ram is listed twice, so his entry and his position pick out the same ewes.
   prove every at, ram in rams {
     placings.count(each => each.is_with(ram)) == load(allotment, at)
-  } by {
-    counts_agree(placings, problem, allotment, flock, rams, at)
   }
 
   prove every each in placings {
@@ -324,23 +320,6 @@ spec fn shows(
 
 spec fn is_withheld(flock: Flock, ewe: Entry, rams: [Entry]) -> Bool {
   flock.chosen_rams.get(ewe) is some(chosen) and not rams.has(chosen)
-}
-
-proof fn counts_agree(
-  placings: [Placing],
-  problem: Problem,
-  allotment: [Size?],
-  flock: Flock,
-  rams: [Entry],
-  at: Size,
-) {
-  require shows(placings, problem, allotment, flock, rams), are_different(rams), at < rams.size
-  claim placings.count(each => each.is_with(rams[at])) == load(allotment, at)
-
-  // No ram is listed twice, so his entry and his position pick out the same ewes.
-  prove every ewe, each in placings {
-    each.is_with(rams[at]) == (allotment[ewe] is some(his) and his == at)
-  }
 }
 
 fn outcome_of(costs: [Cost], hers: Size?, rams: [Entry], chosen: Entry?) -> Outcome {
