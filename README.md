@@ -79,6 +79,28 @@ Fergus may only look unrelated because his sire is unknown. Without him, two ewe
     Jura,,,no ram is within the limit
     Tiree,,,every ram within the limit is full
 
+### A ram that's already chosen
+
+If a crofter has chosen a ram for a ewe, put his id in her cell of the column `chosen_ram`. She gets
+him even if another is less related, and takes one of his places. The other ewes share the places that
+remain, and `--by-ram` counts them all alike.
+
+    $ tmp/flock plan examples/chosen.csv --limit 12.5% --capacity 2 --depth 1
+    ewe,ram,kinship,note
+    Morag,Fergus,0.000000,chosen; Fergus is missing sire
+    Skye,Hamish,0.125000,chosen
+    Isla,Rory,0.000000,
+    Jura,Fergus,0.062500,Fergus is missing sire
+    Tiree,Rory,0.125000,
+
+**A choice doesn't override the limit, a ram's capacity, or his being unavailable or left out.** If it
+can't be kept, she gets no ram, and her note and a warning say why. Change her cell, or whatever is in
+the way, and plan again.
+
+    $ tmp/flock plan examples/chosen.csv --limit 6.25% --capacity 2 --depth 1 | grep Skye
+    flock: warning: Skye gets no ram, since her chosen ram Hamish is above the limit
+    Skye,,,chosen ram Hamish is above the limit
+
 ## The pedigree
 
 It's UTF-8 CSV, whose first row names the columns. Rows and columns may be in any order, and other
@@ -91,6 +113,7 @@ columns are ignored.
 | `sex` | `ram`, `male` or `M`, or `ewe`, `female` or `F`, or unknown as above |
 | `available` | `yes`, `no` or blank. A ram is offered only with `yes`, and a ewe is listed unless it's `no`. Only `matings` and `plan` need this column |
 | `capacity` | How many ewes this ram can serve, or blank for `--capacity`. 0 leaves him out. The column is optional, and only `plan` reads it, for rams marked `yes` |
+| `chosen_ram` | The id of the ram who's chosen for this ewe, or unknown as above if none is. Any other id rejects the book. The column is optional, and only `plan` reads it, for the ewes that it lists |
 
 Every sire and dam needs a row of its own, since the book can't say whether a parent with none is a
 founder or a slip. Otherwise the pedigree is rejected, and each such id is shown with the first line
@@ -111,7 +134,8 @@ generations, and deeper ones are rounded in their last few bits.
 
 `plan` does keep each listed ewe's kinship with each ram on offer, in 8 bytes a pair. It puts a price
 on each ram who's in demand, and passes ewes along the cheapest chains of rams until none has too many
-(src/sharing.stet). The prices then show that no plan is better (src/allotment.stet).
+(src/sharing.stet). The prices then show that no plan is better (src/allotment.stet). It does this
+first for the ewes whose rams are chosen, each barred from every other ram, and then for the rest.
 
 These times are for four cores, and for a breed of 40 years whose book is made by bench/breed.py.
 bench/measure.py repeats them. The machine was shared, and they varied by half or more.
@@ -130,9 +154,9 @@ tried takes 9 s. Thousands of rams take much longer: 40 s for 6,000 rams who ser
 
 ## What's proved, and what's tested
 
-The proofs begin with the parents, sexes, availability and capacities that were read from the file,
-and end with the numbers, shortlists, plans and flags that are handed on to be printed. They're about
-calls that return.
+The proofs begin with the parents, sexes, availability, capacities and chosen rams that were read from
+the file, and end with the numbers, shortlists, plans and flags that are handed on to be printed.
+They're about calls that return.
 
 - **The values.** Up to 30 generations, kinship and inbreeding† are exactly what the textbook's rules
   give. In any pedigree, their error has a bound that grows with its size and depth. It's under
@@ -163,10 +187,14 @@ calls that return.
 through a check, and the program panics if that fails. It's proved that in a plan which passes:
 - No ram has more ewes than his capacity, and every ram is one of those on offer.
 - No mating's true kinship is above the limit†.
-- No other plan within those rules serves more ewes, or as many with less total kinship†. Past 30
-  generations, that's by the rounded kinships and their upper bounds, as in the ranking.
-- No ewe could move to a ram with room who ranks higher for her†.
-- A ewe who has no ram is given the true reason†.
+- A ewe whose ram is chosen has no other. If he's on offer and within the limit, she has him, unless
+  all of his places went to other ewes for whom he's chosen†.
+- No other plan within those rules, and with the same chosen matings, serves more ewes, or as many
+  with less total kinship†. Past 30 generations, this and the last go by the rounded kinships and
+  their upper bounds, as in the ranking.
+- No ewe without a chosen ram could move to a ram with room who ranks higher for her†.
+- A ewe who has no ram is given the true reason†. Whether a chosen ram who isn't on offer is called
+  unavailable or left out is only tested.
 
 † For `inbreeding`, `matings` and `plan`, this has a condition. They share out their work by the
 library's `parallel.work_through`, which has no claims, so our `Round.run_on_demand` that calls it
@@ -179,6 +207,8 @@ Only tested:
   and the reader and the printer with the plain versions in src/plain_*.tests.
 - That the search always finds a plan that passes the check. It's compared with a search of all plans
   on small flocks, and run on 50,000 ewes.
+- That other ties go just as they would if the ewes with chosen rams were marked `no`, and the
+  capacities lowered by hand.
 - The counts and totals of `--by-ram`. Rounding the mean from those is proved.
 - That a message shows control characters escaped. The compiler checks that every message is printed
   by one function of ours that does so, or by the library that reads the options.
