@@ -113,7 +113,7 @@ columns are ignored.
 | `sex` | `ram`, `male` or `M`, or `ewe`, `female` or `F`, or unknown as above |
 | `available` | `yes`, `no` or blank. A ram is offered only with `yes`, and a ewe is listed unless it's `no`. Only `matings` and `plan` need this column |
 | `capacity` | How many ewes this ram can serve, or blank for `--capacity`. 0 leaves him out. The column is optional, and only `plan` reads it, for rams marked `yes` |
-| `chosen_ram` | The id of the ram who's chosen for this ewe, or unknown as above if none is. Any other id rejects the book. The column is optional, and only `plan` reads it, for the ewes that it lists |
+| `chosen_ram` | The id of the ram who's chosen for this ewe, or unknown as above if none is. An id that isn't a ram's rejects the book. The column is optional, and only `plan` reads it, for the ewes that it lists |
 
 Every sire and dam needs a row of its own, since the book can't say whether a parent with none is a
 founder or a slip. Otherwise the pedigree is rejected, and each such id is shown with the first line
