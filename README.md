@@ -156,30 +156,33 @@ tried takes 9 s. Thousands of rams take much longer: 40 s for 6,000 rams who ser
 
 The proofs begin with the parents, sexes, availability, capacities and chosen rams that were read from
 the file, and end with the numbers, shortlists, plans and flags that are handed on to be printed.
-They're about calls that return.
+They say nothing of a run that panics, and those marked † have a condition that's given below.
+
+*True* kinship here is what the book implies, with no rounding. If ancestry is missing or wrong, the
+animals may be more closely related than that. Generations are counted along the book's longest line
+of descent.
 
 - **The values.** Up to 30 generations, kinship and inbreeding† are exactly what the textbook's rules
   give. In any pedigree, their error has a bound that grows with its size and depth. It's under
   0.000000003 for a million sheep in 40 generations.
 - **One number for each pair.** Two animals have the same kinship whichever is named first. It's
   also their lamb's inbreeding†, and the number that `matings` gives them†, to the last bit.
-- **Threads.** Their number changes no bit of a kinship, an inbreeding† or a ranking†.
+- **Threads.** Their number changes no bit of a kinship, an inbreeding†, a ranking† or a plan†.
+  Threads also read the book and format the answers, and that's only tested.
 - **Loops.** A pedigree that's accepted has no animal that's its own ancestor, and a chain that's
   reported is a real loop in it.
-- **Parents with no row.** Without `--add-founders`, no answer is printed from a book that was read
-  as having more animals than rows. Finding the parents that have no row, and showing them, is only
-  tested.
-- **The limit.** No mating that `matings` suggests has a computed kinship above the limit, or a true
-  one†, however deep the pedigree is. Turning the limit into binary lets nothing above it through.
+- **Parents with no row.** Once one is found, no answer is printed without `--add-founders`. Finding
+  them, and showing them, is only tested.
+- **The limit.** `matings` suggests no pair whose computed kinship is above the limit, and none whose
+  true kinship is†, however deep the pedigree. Turning the limit into binary lets nothing above it
+  through.
 - **The ranking.** Every ewe that isn't marked `no` is listed once. She gets the least related of the
-  rams on offer within the limit, in order, and fewer than `--top` only if there are no more†. Past
-  30 generations, that's by the rounded kinship, and a ram counts as within the limit if the upper
-  bound on his kinship is.
+  rams on offer within the limit, in order, and fewer than `--top` only if there are no more†.
 - **Rams who are left out.** The rams on offer are just those marked `yes`, less the flagged ones
-  under `--skip-flagged`, and in a plan, those with capacity 0. It only stops for lack of a ram if
-  there's none.
+  under `--skip-flagged`, and in a plan, those with capacity 0. A command only stops for lack of a ram
+  if none is on offer.
 - **The plan.** It lists every ewe that isn't marked `no` once, and gives each pair the kinship that
-  `matings` does†. It's the same on any number of threads†.
+  `matings` does†.
 - **Missing ancestry.** An animal is flagged just when an ancestor within `--depth` is unknown. The
   flag names the nearest gap, and the count of complete generations is right.
 
@@ -190,21 +193,24 @@ through a check, and the program panics if that fails. It's proved that in a pla
 - A ewe whose ram is chosen has no other. If he's on offer and within the limit, she has him, unless
   all of his places went to other ewes for whom he's chosen†.
 - No other plan within those rules, and with the same chosen matings, serves more ewes, or as many
-  with less total kinship†. Past 30 generations, this and the last go by the rounded kinships and
-  their upper bounds, as in the ranking.
+  with less total kinship†.
 - No ewe without a chosen ram could move to a ram with room who ranks higher for her†.
-- A ewe who has no ram is given the true reason†. Whether a chosen ram who isn't on offer is called
-  unavailable or left out is only tested.
+- A ewe who has no ram is given the right reason†. Only rams on offer count, so she may be told that
+  no ram is within the limit when one who's left out is. Whether a chosen ram who isn't on offer is
+  called unavailable or left out is only tested.
 
-† For `inbreeding`, `matings` and `plan`, this has a condition. They share out their work by the
-library's `parallel.work_through`, which has no claims, so our `Round.run_on_demand` that calls it
-isn't proved either. The proofs hold if the two only hand back what that round's traces found,
-unchanged. That's tested on real threads.
+**Past 30 generations,** rankings and plans go by the rounded kinships. A ram then only counts as within
+the limit if rounding leaves no doubt of it, so one who's exactly at the limit may be passed over.
+
+† `inbreeding`, `matings` and `plan` hand out their work to threads by code that isn't proved: our
+`Round.run_on_demand`, and the library's `parallel.work_through`. These proofs assume that it brings
+back the threads' results unchanged, and no others. That's tested on real threads.
 
 Only tested:
-- Reading the file and the options, passing them to the proved parts, and printing the answers and
-  their notes. Each command's whole output is compared with the textbook's table on random flocks,
-  and the reader and the printer with the plain versions in src/plain_*.tests.
+- Reading the file and the options, matching each parent's or chosen ram's id to its animal, passing
+  all that to the proved parts, and printing the answers and their notes. Each command's whole output
+  is compared with the textbook's table on random flocks, and the reader and the printer with the
+  plain versions in src/plain_*.tests.
 - That the search always finds a plan that passes the check. It's compared with a search of all plans
   on small flocks, and run on 50,000 ewes.
 - That other ties go just as they would if the ewes with chosen rams were marked `no`, and the
