@@ -343,10 +343,13 @@ fn Sheet.new(shape: Shape) -> Sheet {
   Sheet { book, rows }
 }
 
+fn Sheet.text(self, ending: Str = "\n") -> Text {
+  @rows.map(row => "{row.join(",")}{ending}").join("")
+}
+
 fn Sheet.expect_to_read_back(self) {
-  text = @rows.map(row => "{row.join(",")}\n").join("")
   for piece_size in [1, 100, 100_000] {
-    flock = Flock.read(text, piece_size)
+    flock = Flock.read(@text(), piece_size)
     expect flock.pedigree.parents == sample_flocks.numbered(@book)
     for entry, sheep in flock.sheep {
       expect flock.id(entry) == sample_flocks.id(entry)
@@ -396,4 +399,79 @@ test "no other column changes what's read, whatever it's named or holds" (shape:
   }
 
   sheet.expect_to_read_back()
+}
+
+fn Sheet.add_column(edit self, name: Text, cell: Text) {
+  column = Sim.below(@rows[0].size + 1)
+  for at, edit row in @rows {
+    row.insert(column, if at == 0 { name } else { cell })
+  }
+}
+
+fn spaces() -> Text {
+  List.filled_by(Sim.below(3), _ => sim.one_of([" ", "\t", "\u{a0}", "\u{200b}"])).join("")
+}
+
+test "however many ditto marks a book has, it's rejected or has all of its rows" (shape: Shape) {
+  var sheet = Sheet.new(shape)
+  for _ in 0..Sim.below(3) { sheet.add_column("croft", "North") }
+
+  // Marks that are in one column leave the row that they make with the right number of cells.
+  columns = List.filled_by(1 + Sim.below(2), _ => Sim.below(sheet.rows[0].size))
+  for _ in 0..1 + Sim.below(6) {
+    row = Sim.below(sheet.rows.size)
+    sheet.rows[row][sim.one_of(columns)] = sim.one_of(["\"", "\"", "{spaces()}\"{spaces()}"])
+  }
+
+  text = sheet.text(sim.one_of(["\n", "\r\n"]))
+  for piece_size in [1, 100, 100_000] {
+    flock = Flock.read(text, piece_size, add_founders: true) catch _ { continue }
+    expect flock.row_count == sheet.book.size
+  }
+}
+
+test "two ditto marks are reported on the line of the first, wherever they are" (shape: Shape) {
+  var sheet = Sheet.new(shape)
+  for _ in 0..Sim.below(3) { sheet.add_column("croft", "North") }
+  width = sheet.rows[0].size
+  for _ in 0..1 + Sim.below(4) {
+    sheet.rows.insert(Sim.below(sheet.rows.size + 1), List<Text>.filled(width, ""))
+  }
+
+  first = Sim.below(sheet.rows.size - 1)
+  second = first + 1 + Sim.below(sheet.rows.size - 1 - first)
+  sheet.rows[first][Sim.below(width)] = "\"{spaces()}"
+  sheet.rows[second][Sim.below(width)] = "{spaces()}\""
+  text = sheet.text(sim.one_of(["\n", "\r\n"]))
+  for piece_size in [1, 100, 100_000] {
+    message = rejection(text, piece_size)
+    expect message.starts_with("line {first + 1}: ") and message.contains("ditto")
+  }
+}
+
+test "a cell of several lines is refused just if it begins with a comma or a line break" {
+  (cell, is_refused) = each(
+    (",\n", true),
+    ("\n", true),
+    (" \u{a0}\r\na", true),
+    (",a\rb", true),
+    (",a", false),
+    ("a\n,b", false),
+    (" a,\r\n", false),
+    ("\"\",\n", false),
+  )
+
+  // This may be in the row of names, in a row that's otherwise blank, or late in an animal's.
+  (text, line) = each(
+    ("id,sire,dam,sex,\"{cell}\"\n", 1),
+    ("id,sire,dam,sex,note\na,,,F,\n{if is_refused { "" } else { "b" }},,,,\"{cell}\"\n", 3),
+    ("id,note,sire,dam,sex,note\na,,,,F,\nb,\"1\n2\",,,F,\"{cell}\"\n", 3),
+  )
+
+  message = rejection(text, each(1, 4096))
+  if is_refused {
+    expect message.starts_with("line {line}: ") and message.contains("ditto")
+  } else {
+    expect message == "accepted"
+  }
 }

@@ -79,6 +79,7 @@ type Draft {
 fn Draft.read_rows(edit self, text: Str, for_plan: Bool) {
   var reader = csv.reader(text, ','), names = List<Text>()
   while names.join("").is_empty() and reader.next() {
+    refuse_ditto_marks(reader)
     names = reader.row.map(name => trimmed(name).lower_ascii())
   }
 
@@ -94,12 +95,26 @@ fn Draft.read_rows(edit self, text: Str, for_plan: Bool) {
 
   columns = Columns.find(names)
   while reader.next() {
+    refuse_ditto_marks(reader)
     if reader.row.join("").is_blank() { continue }
     if reader.row.size != names.size {
       fail at_line(reader.line, "a row has a different number of cells than the header")
     }
 
     @add_row(reader.row, columns, reader.line)
+  }
+}
+
+fn refuse_ditto_marks(reader: csv.Reader) {
+  for cell in reader.row {
+    (first_line, some(_)) = cell.replace("\r", "\n").cut('\n') else continue
+    if first_line.is_blank() or trimmed(first_line).starts_with(",") {
+      fail at_line(
+        reader.line,
+        "a cell of several lines begins with a comma or a line break, "
+          + "so its quote may be a ditto mark",
+      )
+    }
   }
 }
 
