@@ -26,6 +26,7 @@
 12. I get the same plan on any number of threads.
 13. A ewe whose ram is chosen is never planned with a different one. She gets him unless rule 10
     forbids it, and never loses her place to a ewe who has no chosen ram.
+14. Ditto marks never join two rows of my book unnoticed.
 
 ## Other rules
 - A ram is offered only if `available` says yes, and a ewe is listed unless it says no. So a blank
@@ -53,6 +54,8 @@
 - A pedigree is rejected for two rows with one id, a sire that's a ewe, a dam that's a ram, an
   available animal with no sex, an id with a control character, a row with too few or too many cells,
   or a repeat of a column that's read. Only the first of these mistakes is reported.
+- The rule for ditto marks covers the row of names and blank rows too, and a lone carriage return
+  counts as a line break. A row that breaks it is reported for that, unless it isn't valid CSV.
 - Spaces around a cell are ignored, including no-break and zero-width ones. So are blank rows, of
   any width, even above the row of names.
 - Case matters in ids, and nowhere else. Ids are printed as they were written, with no guard against a

@@ -120,6 +120,11 @@ founder or a slip. Otherwise the pedigree is rejected, and each such id is shown
 that names it. Correct the id or add a row. If the book leaves out its founders' rows, give
 `--add-founders`.
 
+Don't type a ditto mark (`"`), since CSV takes all that lies between two quotes for one cell. A book is
+rejected if a quoted cell runs over several lines and, spaces aside, begins with a comma or a line
+break, even in a column that's ignored. **Other stray quotes can still join rows** with no warning, as
+`"Big` in one row and `12"` in a later one do.
+
 **Two kinds of slip can't be caught,** and either can get a ewe offered her own sire: any mistyped
 parent under `--add-founders`, and a slip that happens to spell another animal's id.
 

@@ -234,8 +234,10 @@ fn Rarity.choose(self, usual: Text, unusual: [Text], wrong: [Text]) -> Text {
 }
 
 fn Rarity.spell(self, cell: Text) -> Text {
-  unusual = [" {cell}", "{cell}\t", "\"{cell}\"", "\" {cell}\r\n\""]
+  ending = if cell.is_empty() { "" } else { "\r\n" }
+  unusual = [" {cell}", "{cell}\t", "\"{cell}\"", "\" {cell}{ending}\""]
   @choose(cell, unusual, [
+    "\" \r\n{cell}\"",
     "{cell}\"",
     "\"{cell}",
     "\"{cell}\"x",
@@ -364,10 +366,16 @@ const blanks = List
   .filter_map(code => "{try Char.of(code)}")
   .filter(text => text.is_blank())
 
+const blanks_within_line = blanks.filter(blank => blank is not "\n" | "\r")
+
+// A line break only comes after some text, since the quote could otherwise be a ditto mark.
 fn padded(cell: Str) -> Text {
   var text = copy cell
-  for _ in 0..Sim.below(3) { text = sim.one_of(blanks) + text }
-  for _ in 0..Sim.below(3) { text += sim.one_of(blanks) }
+  for _ in 0..Sim.below(3) { text = sim.one_of(blanks_within_line) + text }
+  for _ in 0..Sim.below(3) {
+    text += sim.one_of(if cell.is_empty() { blanks_within_line } else { blanks })
+  }
+
   if text.has('\n') or text.has('\r') or Sim.below(4) == 0 { "\"{text}\"" } else { text }
 }
 
@@ -425,8 +433,8 @@ test "however many ditto marks a book has, it's rejected or has all of its rows"
 
   text = sheet.text(sim.one_of(["\n", "\r\n"]))
   for piece_size in [1, 100, 100_000] {
-    flock = Flock.read(text, piece_size, add_founders: true) catch _ { continue }
-    expect flock.row_count == sheet.book.size
+    row_count = some(Flock.read(text, piece_size, add_founders: true).row_count) catch _ { none }
+    expect row_count is none or row_count == sheet.book.size
   }
 }
 

@@ -22,10 +22,7 @@ pub data Columns {
 
 // Reads the first row that isn't blank.
 pub fn Columns.find(text: Str, for_plan: Bool = false) -> Columns {
-  names = column_names(text, for_plan) catch csv.ParseError { line, kind } {
-    fail Mistake { line, message: kind.message().text() }.rejected()
-  }
-
+  names = column_names(text, for_plan) catch mistake { fail mistake.rejected() }
   Columns {
     id: required_column(names, "id"),
     sire: required_column(names, "sire"),
@@ -47,20 +44,36 @@ fn column_names(text: Str, for_plan: Bool) -> List<Text> {
       or (for_plan and name is "capacity" | "chosen_ram")
   })
 
-  if Set.of(used).size < used.size {
-    fail csv.ParseError { line: reader.line, kind: :duplicate_column }
-  }
+  if Set.of(used).size < used.size { fail csv_mistake(reader.line, :duplicate_column) }
 
   names
 }
 
 // Skips blank rows, and returns false if no other is left.
-fn next_row(edit reader: csv.Reader) -> ignorable Bool {
-  while reader.next() {
+fn next_row(edit reader: csv.Reader, added_lines: Size = 0) -> ignorable Bool {
+  while (reader.next() catch error { fail csv_mistake(error.line - added_lines, error.kind) }) {
+    if reader.row.any(may_join_rows) {
+      fail Mistake {
+        line: reader.line - added_lines,
+        message: "a cell of several lines begins with a comma or a line break, "
+          + "so its quote may be a ditto mark",
+      }
+    }
+
     if not reader.row.all(cell => cell.is_blank()) { return true }
   }
 
   false
+}
+
+const line_breaks = ascii_set("\r\n")
+
+// A ditto mark is a quote that's alone in its cell. CSV takes all that lies between two of them for
+// one cell, which then begins with whatever ended the first mark's.
+fn may_join_rows(cell: Str) -> Bool {
+  end = cell.find_in(line_breaks) else return false
+  first_line = trimmed(cell[..end])
+  first_line.is_empty() or first_line.starts_with(",")
 }
 
 fn required_column(names: [Text], name: Str) -> Size {
@@ -68,6 +81,10 @@ fn required_column(names: [Text], name: Str) -> Size {
 }
 
 pub data Mistake { line: Size, message: Text }
+
+fn csv_mistake(line: Size, kind: csv.ErrorKind) -> Mistake {
+  Mistake { line, message: kind.message().text() }
+}
 
 pub fn Mistake.rejected(self) -> Rejected { Rejected { message: "line {@line}: {@message}" } }
 
@@ -110,28 +127,17 @@ pub fn read_piece(piece: [u8], columns: Columns?) -> Piece? {
 // The text begins with the row of names, which is skipped.
 pub fn Rows.read(text: Str, columns: Columns, added_lines: Size = 0) -> Rows {
   var rows = Rows { line_count: text.count("\n") - added_lines }
-  rows.read_all(text, columns, added_lines) catch failure {
-    rows.mistake = match failure {
-      Mistake(mistake) => mistake
-      csv.ParseError(error) => Mistake {
-        line: error.line - added_lines,
-        message: error.kind.message().text(),
-      }
-    }
-  }
-
+  rows.read_all(text, columns, added_lines) catch mistake { rows.mistake = mistake }
   rows
 }
 
 fn Rows.read_all(edit self, text: Str, columns: Columns, added_lines: Size) {
   var reader = csv.reader(text, ',')
   next_row(edit reader)
-  while next_row(edit reader) {
-    if reader.row.size != columns.count {
-      fail csv.ParseError { line: reader.line, kind: :wrong_cell_count }
-    }
-
-    @add(reader.row, columns, reader.line - added_lines)
+  while next_row(edit reader, added_lines) {
+    line = reader.line - added_lines
+    if reader.row.size != columns.count { fail csv_mistake(line, :wrong_cell_count) }
+    @add(reader.row, columns, line)
   }
 }
 
