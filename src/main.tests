@@ -604,6 +604,41 @@ test "with --add-founders, a parent with no row is listed, with a warning" with 
   })
 }
 
+test "a dam with no row isn't listed, and takes no ram from a living ewe" with scenarios {
+  book = """
+    id,sire,dam,sex,available
+    Angus,,,ram,no
+    Rory,,,ram,yes
+    Hamish,Angus,Flora,ram,yes
+    Skye,Angus,Elsie,ewe,yes
+    Isla,Rory,Flora,ewe,
+    """
+
+  options = "--limit 12.5% --depth 1 --add-founders"
+  warnings = "flock: warning: Flora is a parent, but has no row\n"
+    + "flock: warning: Elsie is a parent, but has no row\n"
+  with_tool(() => {
+    plan = printed("""
+      ewe,ram,kinship,note
+      Skye,Rory,0.000000,Rory is missing both parents
+      Isla,Hamish,0.125000,
+      """)
+
+    expect run_command("plan - --capacity 1 {options}", input: book)
+      == CommandResult { ..plan, stderr: warnings }
+
+    matings = printed("""
+      ewe,rank,ram,kinship,note
+      Skye,1,Rory,0.000000,Rory is missing both parents
+      Skye,2,Hamish,0.125000,
+      Isla,1,Hamish,0.125000,
+      """)
+
+    expect run_command("matings - {options}", input: book)
+      == CommandResult { ..matings, stderr: warnings }
+  })
+}
+
 test "a book that leaves out its founders' rows needs --add-founders" with scenarios {
   book = """
     id,sire,dam,sex,available
