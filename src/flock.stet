@@ -35,6 +35,9 @@ pub type Flock {
   // Every sire is a ram, and every dam is a ewe.
   claim every parents in @pedigree.parents[1..] { have_right_sexes(@sheep, parents) }
 
+  // An animal with no row is never available.
+  claim every entry, sheep in @sheep { entry < @row_count or sheep.is_available == false }
+
 spec fn have_right_sexes(sheep: [Sheep], parents: Parents) -> Bool {
   has_sex(sheep, parents.sire, :ram) and has_sex(sheep, parents.dam, :ewe)
 }
@@ -128,6 +131,7 @@ pub fn Draft.finish(take self, add_founders: Bool) -> Flock {
   (book, founders) = link_parents(names, take @parent_ids, @rejection)
   for founder, _ in founders { names.ids.push(founder) }
   var sheep = take @sheep
+  row_count = sheep.size
   sheep.grow_by(founders.size, Sheep {})
 
   // A loop is the deeper mistake, and may well put an animal in the wrong role too.
@@ -139,7 +143,7 @@ pub fn Draft.finish(take self, add_founders: Bool) -> Flock {
   chosen_rams = find_chosen_rams(@chosen_ids, sheep, names)
 
   // This comes last, since any other mistake is reported in its place.
-  if not add_founders and sheep.size != names.row_count {
+  if not add_founders and sheep.size != row_count {
     fail MissingRows {
       parents: founders.map((id, lamb) => Mention { id, line: names.lines.get(lamb) }),
     }
@@ -150,7 +154,7 @@ pub fn Draft.finish(take self, add_founders: Bool) -> Flock {
     sheep,
     capacities: take @capacities,
     chosen_rams,
-    row_count: names.row_count,
+    row_count,
     pedigree,
   }
 }

@@ -569,7 +569,7 @@ test "every parent with no row is shown, and only --add-founders gets an answer"
       if name.is_empty() or rows.any(other => other[0] == name) { continue }
       if missing.any(earlier => earlier.1 == name) { continue }
       missing.push((book.count("\n") + 1, name))
-      added_rows.add("{name},,,{sex},\n")
+      added_rows.add("{name},,,{sex},no\n")
       warnings.add("flock: warning: {name} is a parent, but has no row\n")
     }
 

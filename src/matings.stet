@@ -95,6 +95,9 @@ pub fn rank(flock: Flock, rams: [Entry], request: Request, threads: Threads) -> 
   // Every ewe is listed once, in the book's order.
   claim result.map(each => each.ewe) == ewes_before(flock, flock.sheep.size)
 
+  // A dam with no row is never offered a ram.
+  claim every each in result { each.ewe < flock.row_count }
+
   // Each gets her least related rams. There's just one such list, on any number of threads.
   claim if own_results_come_back() {
     every each in result {

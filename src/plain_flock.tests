@@ -225,7 +225,7 @@ fn Draft.find_or_add(edit self, id: Str) -> Animal {
   if means_unknown(id) { return unknown }
   if @ids.position(id) is some(entry) { return animal_at(entry) }
   @ids.add(id)
-  @sheep.push(PlainSheep { line: none })
+  @sheep.push(PlainSheep { line: none, is_available: false })
   animal_at(@sheep.size - 1)
 }
 

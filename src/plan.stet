@@ -29,6 +29,9 @@ pub fn place_ewes(flock: Flock, rams: [Entry], terms: Terms, threads: Threads) -
   // Every ewe is listed once, in the book's order.
   claim result.map(each => each.ewe) == listed
 
+  // A dam with no row is never given a ram.
+  claim every each in result { each.ewe < flock.row_count }
+
   // No ram gets more ewes than his capacity.
   claim every ram in rams {
     result.count(each => each.is_with(ram)) <= (flock.capacities.get(ram) else terms.capacity)

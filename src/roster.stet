@@ -23,6 +23,11 @@ pub fn rams_on_offer(flock: Flock, gaps: Gaps, exclusions: Exclusions) -> List<E
     every ram in result { is_on_offer(flock, gaps, exclusions, ram) }
   }
 
+  // A sire with no row is never on offer.
+  claim if succeeds {
+    every ram in result { ram < flock.row_count }
+  }
+
   claim every entry in 0..flock.sheep.size {
     if is_on_offer(flock, gaps, exclusions, entry) { succeeds and result.has(entry) }
   }
