@@ -27,6 +27,7 @@
 13. A ewe whose ram is chosen is never planned with a different one. She gets him unless rule 10
     forbids it, and never loses her place to a ewe who has no chosen ram.
 14. Ditto marks never join two rows of my book unnoticed.
+15. A parent with no row is never offered or given a mating.
 
 ## Other rules
 - A ram is offered only if `available` says yes, and a ewe is listed unless it says no. So a blank
@@ -47,8 +48,8 @@
 - An id with no row that's named as both a sire and a dam is reported as a parent of the wrong sex,
   since neither a row nor `--add-founders` would mend it.
 - A line number is that of the row's first line, even if a cell takes several.
-- With `--add-founders`, a parent with no row is taken as a founder, with a warning, and is listed
-  last. It's never offered as a ram, and is listed as a ewe if it's a dam.
+- With `--add-founders`, a parent with no row is taken as a founder, with a warning, and
+  `inbreeding` lists it last.
 - A parent whose sex isn't recorded gets it from its role. Any other animal of unknown sex is left out
   of the matings.
 - A pedigree is rejected for two rows with one id, a sire that's a ewe, a dam that's a ram, an

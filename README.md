@@ -118,7 +118,8 @@ columns are ignored.
 Every sire and dam needs a row of its own, since the book can't say whether a parent with none is a
 founder or a slip. Otherwise the pedigree is rejected, and each such id is shown with the first line
 that names it. Correct the id or add a row. If the book leaves out its founders' rows, give
-`--add-founders`.
+`--add-founders`. `matings` and `plan` then treat a parent with no row as marked `no`, so **a dam needs
+a row to be mated,** as a sire does.
 
 Don't type a ditto mark (`"`), since CSV takes all that lies between two quotes for one cell. A book is
 rejected if a quoted cell runs over several lines and, spaces aside, begins with a comma or a line
@@ -176,8 +177,9 @@ of descent.
   Threads also read the book and format the answers, and that's only tested.
 - **Loops.** A pedigree that's accepted has no animal that's its own ancestor, and a chain that's
   reported is a real loop in it.
-- **Parents with no row.** Once one is found, no answer is printed without `--add-founders`. Finding
-  them, and showing them, is only tested.
+- **Parents with no row.** Once one is found, no answer is printed without `--add-founders`. With it,
+  such a parent counts as marked `no`, and is in no ranking and no plan. Finding them, and showing them,
+  is only tested.
 - **The limit.** `matings` suggests no pair whose computed kinship is above the limit, and none whose
   true kinship is†, however deep the pedigree. Turning the limit into binary lets nothing above it
   through.

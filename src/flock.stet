@@ -132,7 +132,7 @@ pub fn Draft.finish(take self, add_founders: Bool) -> Flock {
   for founder, _ in founders { names.ids.push(founder) }
   var sheep = take @sheep
   row_count = sheep.size
-  sheep.grow_by(founders.size, Sheep {})
+  sheep.grow_by(founders.size, Sheep { is_available: false })
 
   // A loop is the deeper mistake, and may well put an animal in the wrong role too.
   pedigree = Pedigree.new(book) catch Impossible { book: refused, chain } {
@@ -228,6 +228,8 @@ fn settle_sexes(edit sheep: [Sheep], book: [Parents], names: Names) {
   claim if succeeds {
     every parents in book { have_right_sexes(sheep, parents) }
   }
+
+  claim every entry, each in sheep { each.is_available == (old sheep)[entry].is_available }
 
   first_unsettled = parallel.find_where(book, parents => {
     not (is_settled(sheep, parents.sire, :ram) and is_settled(sheep, parents.dam, :ewe))

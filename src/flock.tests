@@ -61,7 +61,7 @@ test "a parent with no row can be added as a founder, and a parent's role gives 
     Sheep { sex: :ram, is_available: true },
     Sheep { sex: :ewe, is_available: false },
     Sheep { sex: :ewe },
-    Sheep { sex: :ram },
+    Sheep { sex: :ram, is_available: false },
   ]
   expect flock.row_count == 3
   expect flock.parents(0).sire == flock.parents(1).sire and flock.parents(3) == Parents {}
