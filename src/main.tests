@@ -385,6 +385,29 @@ test "only plan rejects a book for its chosen_ram column" with scenarios {
   })
 }
 
+test "a column headed Chosen Ram is read, and repeats chosen_ram" with scenarios {
+  book = """
+    id,sire,dam,sex,available,Chosen Ram
+    Angus,,,ram,no,
+    Flora,,,ewe,no,
+    Elsie,,,ewe,no,
+    Rory,,,ram,yes,
+    Hamish,Angus,Flora,ram,yes,
+    Skye,Angus,Elsie,ewe,yes,Hamish
+    Isla,Rory,Flora,ewe,yes,
+    """
+
+  repeated =
+    "id,sire,dam,sex,available,chosen_ram,chosen-ram\nRory,,,ram,yes,,\nSkye,,,ewe,yes,Rory,\n"
+  command = "plan - --limit 12.5% --capacity 2 --depth 1"
+  with_tool(() => {
+    expect run_command(command, input: book)
+      == printed("ewe,ram,kinship,note\nSkye,Hamish,0.125000,chosen\nIsla,Hamish,0.125000,")
+    expect run_command(command, input: repeated)
+      == stopped(1, "line 1: two columns have the same name")
+  })
+}
+
 fn warned(lines: Str, unmet: [(Text, Text)]) -> CommandResult {
   warnings = unmet.map(((ewe, reason)) => "flock: warning: {ewe} gets no ram, since her {reason}\n")
   CommandResult { ..printed(lines), stderr: warnings.join("") }
