@@ -154,8 +154,31 @@ test "a wrong chosen ram comes before a parent with no row, who may be the one t
   expect Flock.read("{start}ghost\n", add_founders: true, for_plan: true).chosen_rams.get(0) == 1
 }
 
-test "the chosen_ram column may only be repeated if it isn't read" {
-  text = "chosen_ram,{chosen_header}"
+// Returns one of the column's names, in any mix of cases and with any spaces around it.
+fn any_chosen_name() -> Text {
+  name: Text = sim.one_of(["chosen_ram", "chosen ram", "chosen-ram"])
+  letters = name.char_list().map(letter => sim.one_of(["{letter}", "{letter}".upper_ascii()]))
+  padded(letters.join(""))
+}
+
+fn book_with_choices(name: Str) -> Text {
+  "id,sire,dam,sex,available,{name}\na,,,M,yes,\nb,,,F,,a\n"
+}
+
+test "the chosen rams are read under any of the column's three names" (_run: u8) {
+  text = book_with_choices(any_chosen_name())
+  for piece_size in [1, 4096] {
+    expect Flock.read(text, piece_size, for_plan: true).chosen_rams == Map.of_pairs([(1, 0)])
+  }
+}
+
+test "a column with any other name chooses no ram" {
+  name = each("chosenram", "chosen  ram", "chosen.ram", "chosen\u{a0}ram", "chosen rams", "chosen")
+  expect Flock.read(book_with_choices(name), for_plan: true).chosen_rams.is_empty()
+}
+
+test "the chosen_ram column may only be repeated if it isn't read, by any of its names" (_run: u8) {
+  text = "{any_chosen_name()},id,sire,dam,sex,{any_chosen_name()}\n"
   expect rejection(text, for_plan: true) == "line 1: two columns have the same name"
   expect rejection(text) == "accepted"
 }
@@ -299,7 +322,8 @@ fn any_book(row_count: Int) -> Text {
 
   ending = sim.one_of(["\n", "\r\n"])
   var text = rarity.choose("", ["\u{feff}", "\n\r\n", "\u{feff}\n", " \n", ",\"\"\n"], ["1\n"])
-  text.add(columns.map(column => rarity.spell(column)).join(","))
+  chosen_name: Text = sim.one_of(["chosen_ram", "Chosen Ram", "CHOSEN-RAM"])
+  text.add(columns.map(column => rarity.spell(column.replace("chosen_ram", chosen_name))).join(","))
   for animal in animals {
     blank_row = ",".repeat(columns.size - 1)
     text.add(
