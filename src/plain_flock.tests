@@ -83,7 +83,8 @@ fn Draft.read_rows(edit self, text: Str, for_plan: Bool) {
     names = reader.row.map(name => trimmed(name).lower_ascii())
   }
 
-  names = names.map(name => name.replace("chosen ram", "chosen_ram").replace("chosen-ram", "chosen_ram"))
+  names =
+    names.map(name => name.replace("chosen ram", "chosen_ram").replace("chosen-ram", "chosen_ram"))
   if not for_plan {
     names = names.map(name => name.replace("capacity", "ignored").replace("chosen_ram", "ignored"))
   }

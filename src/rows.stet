@@ -38,7 +38,7 @@ pub fn Columns.find(text: Str, for_plan: Bool = false) -> Columns {
 fn column_names(text: Str, for_plan: Bool) -> List<Text> {
   var reader = csv.reader(text, ',')
   if not next_row(edit reader) { return [] }
-  names = reader.row.map(name => trimmed(name).lower_ascii())
+  names = reader.row.map(column_name)
   used = names.filter(name => {
     name is "id" | "sire" | "dam" | "sex" | "available"
       or (for_plan and name is "capacity" | "chosen_ram")
@@ -47,6 +47,11 @@ fn column_names(text: Str, for_plan: Bool) -> List<Text> {
   if Set.of(used).size < used.size { fail csv_mistake(reader.line, :duplicate_column) }
 
   names
+}
+
+fn column_name(written: Str) -> Text {
+  name = trimmed(written).lower_ascii()
+  if name is "chosen ram" | "chosen-ram" { "chosen_ram" } else { name }
 }
 
 // Skips blank rows, and returns false if no other is left.
