@@ -3,18 +3,7 @@
 import random
 from collections import Counter
 
-from commands import breed, rows
-
-
-def available(book, sex):
-    cells = (line.split(",") for line in book if line.endswith(",yes"))
-    return [row[0] for row in cells if row[3] == sex]
-
-
-def write_with_column(path, book, name, cells):
-    cells = {"id": name, **cells}
-    with open(path, "w") as file:
-        file.writelines(f"{line},{cells.get(line.partition(',')[0], '')}\n" for line in book)
+from commands import available, breed, rows, write_with_column
 
 
 def marked_no(line):

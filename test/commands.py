@@ -12,6 +12,17 @@ def breed(path, *sizes):
         subprocess.run([sys.executable, BREED, *map(str, sizes)], stdout=file, check=True)
 
 
+def available(book, sex):
+    cells = (line.split(",") for line in book if line.endswith(",yes"))
+    return [row[0] for row in cells if row[3] == sex]
+
+
+def write_with_column(path, book, name, cells):
+    cells = {"id": name, **cells}
+    with open(path, "w") as file:
+        file.writelines(f"{line},{cells.get(line.partition(',')[0], '')}\n" for line in book)
+
+
 def rows(*arguments, threads=2):
     # STET_CORES gives the program that many threads even on a machine with fewer cores. The time is
     # the processor's, since other scripts run alongside.
