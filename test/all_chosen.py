@@ -2,6 +2,7 @@
 """Times the built program's `plan`, $PROGRAM, when every ewe has a chosen ram."""
 import os
 from itertools import cycle
+from subprocess import DEVNULL
 
 from commands import available, breed, rows, write_with_column
 
@@ -17,17 +18,37 @@ def choose_in_turn(*sizes):
 
 
 def timed_plan(limit, capacity):
+    """Drops the warnings, since there's one for each choice that can't be kept."""
     start = os.times().children_user
-    plan = rows("plan", "chosen.csv", "--limit", limit, "--capacity", capacity)
+    plan = rows("plan", "chosen.csv", "--limit", limit, "--capacity", capacity, stderr=DEVNULL)
     return plan, os.times().children_user - start
 
 
-def test_choices_that_all_fit(choices):
-    """No ram is chosen more than 9 times. The factor of 2 allows for a busy machine."""
-    (ample, usual_seconds), (plan, seconds) = timed_plan(1, 100), timed_plan(1, 10)
-    assert plan == ample and {row[0]: row[1] for row in plan} == choices
-    assert seconds < 2 * usual_seconds
+def test_capacity_hardly_changes_the_time(choices, limit, capacities):
+    """Each ram gets his least related ewes, about as soon as if he had room for all of them."""
+    ample, usual_seconds = timed_plan(limit, 100)
+    assert [row[0] for row in ample] == list(choices)
+    for ewe, ram, _, note in ample:
+        assert ram == choices[ewe] or (limit < 1 and "is above the limit" in note)
+
+    for capacity in capacities:
+        plan, seconds = timed_plan(limit, capacity)
+        for row, usual in zip(plan, ample, strict=True):
+            assert row == usual or "is full" in row[3]
+        assert kinships(plan) == {ram: his[:capacity] for ram, his in kinships(ample).items()}
+        assert seconds < 2 * usual_seconds  # This allows for a busy machine.
+
+
+def kinships(plan):
+    by_ram = {}
+    for _, ram, kinship, _ in sorted(plan, key=lambda row: row[2]):
+        if ram:
+            by_ram.setdefault(ram, []).append(kinship)
+    return by_ram
 
 
 if __name__ == "__main__":
-    test_choices_that_all_fit(choose_in_turn(10_000, 20, 2400))
+    # Each ram is chosen 8 or 9 times, so he has room to spare, just enough, or too little.
+    choices = choose_in_turn(10_000, 20, 2400)
+    test_capacity_hardly_changes_the_time(choices, limit=1, capacities=(10, 9, 8, 3))
+    test_capacity_hardly_changes_the_time(choices, limit=0.0001, capacities=(9, 6))

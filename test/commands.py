@@ -23,13 +23,14 @@ def write_with_column(path, book, name, cells):
         file.writelines(f"{line},{cells.get(line.partition(',')[0], '')}\n" for line in book)
 
 
-def rows(*arguments, threads=2):
+def rows(*arguments, threads=2, stderr=None):
     # STET_CORES gives the program that many threads even on a machine with fewer cores. The time is
     # the processor's, since other scripts run alongside.
     start = os.times().children_user
     text = subprocess.check_output(
         [os.environ["PROGRAM"], *map(str, arguments), "--places", "18", "--threads", str(threads)],
         env={**os.environ, "STET_CORES": str(threads)},
+        stderr=stderr,
         text=True,
     )
     seconds = os.times().children_user - start
