@@ -14,15 +14,8 @@ import ./mob { Mob, Place, is_barred }
 pub fn share_out(problem: Problem) -> Allotment {
   claim problem.is_best(result)
 
-  // The seed is fixed, so that the plan is always the same.
-  var ewes = List<Size>.filled_by(problem.costs.size, ewe => ewe), rng = random.new(1)
-  rng.shuffle(edit ewes)
-
   var market = Market.new(problem)
-  market.place_all(ewes, problem.capacities)
-
-  var rams = market.allotment()
-  settle_ties(edit rams, problem)
+  rams = market.first_choices(problem.capacities) else market.search(problem)
   if not problem.is_certified(rams, market.prices[..problem.capacities.size]) {
     panic("the plan that was found isn't the best")
   }
@@ -46,6 +39,32 @@ fn Market.new(problem: Problem) -> Market {
 fn Market.no_ram(self) -> Place { @mobs.size - 1 }
 
 fn Market.has_room(self, place: Place) -> Bool { @mobs[place].count < @capacities[place] }
+
+// Gives each ewe the ram who ranks first for her, or returns none if they don't all fit. If they
+// do, no other plan is the best, so there's nothing to search for.
+fn Market.first_choices(self, capacities: [RamCapacity]) -> Allotment? {
+  var rams = List<Size?>.filled(@costs.size, none), room = copy capacities
+  for ewe, edit hers in rams {
+    place = @cheapest_place(ewe)
+    if place == @no_ram() { continue }
+    if room[place] == 0 { return none }
+    room[place] -= 1
+    hers = place
+  }
+
+  rams
+}
+
+fn Market.search(edit self, problem: Problem) -> Allotment {
+  // The seed is fixed, so that the plan is always the same.
+  var ewes = List<Size>.filled_by(problem.costs.size, ewe => ewe), rng = random.new(1)
+  rng.shuffle(edit ewes)
+  @place_all(ewes, problem.capacities)
+
+  var rams = @allotment()
+  settle_ties(edit rams, problem)
+  rams
+}
 
 // From prices of 0, each of the later ewes could set off a chain through hundreds of rams. So half
 // of the ewes are placed first, with half of each capacity. If they're a fair sample, that leaves

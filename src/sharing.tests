@@ -88,6 +88,14 @@ test "a larger plan passes its own check" (kind: Kind, is_roomy: Bool) {
   expect share_out(problem).size == problem.costs.size
 }
 
+test "when every ewe's first choice fits, that's the plan that a search finds" (kind: Kind) {
+  problem = kind.problem(12, 6, 8)
+  var market = Market.new(problem)
+  if market.first_choices(problem.capacities) is some(rams) {
+    expect rams == market.search(problem)
+  }
+}
+
 // So a ram who's filled by chosen matings is like one whose capacity was lowered to 0 by hand.
 test "a ram with no room doesn't change how any tie is broken" (kind: Kind) {
   problem = kind.problem(30, 8, 3)
