@@ -23,13 +23,21 @@ pub fn share_out(problem: Problem) -> Allotment {
   rams
 }
 
-// Each list has an item for each place.
-type Market { costs: [List<Cost>], capacities: List<Size>, prices: List<i128>, mobs: List<Mob> }
+type Market {
+  costs: [List<Cost>],
+  has_moves_between_rams: Bool,  // There are none among ewes whose rams are chosen.
+
+  // Each of these has an item for each place.
+  capacities: List<Size>,
+  prices: List<i128>,
+  mobs: List<Mob>,
+}
 
 fn Market.new(problem: Problem) -> Market {
   ram_count = problem.capacities.size
   Market {
     costs: problem.costs,
+    has_moves_between_rams: problem.costs.any(row => row.count(cost => cost <= one) > 1),
     capacities: List<Size>.filled(ram_count, 0) + [problem.costs.size + 1],
     prices: problem.capacities.map(capacity => if capacity == 0 { penalty } else { 0 }) + [penalty],
     mobs: List.filled_by(ram_count + 1, place => Mob.new(place)),
@@ -62,7 +70,7 @@ fn Market.search(edit self, problem: Problem) -> Allotment {
   @place_all(ewes, problem.capacities)
 
   var rams = @allotment()
-  settle_ties(edit rams, problem)
+  if @has_moves_between_rams { settle_ties(edit rams, problem) }
   rams
 }
 
@@ -148,7 +156,8 @@ fn Market.cut_prices(edit self) {
 }
 
 // This is Dijkstra's search, which works because no ewe has a move that's cheaper than staying.
-// It returns the chains that it has finished, from the cheapest on. The last one ends at a goal.
+// It returns the chains that it has finished, each after the one that it extends. The last one ends
+// at a goal.
 fn Market.find_chains(
   self,
   start_cost: fn(Place) -> i128,
@@ -168,6 +177,13 @@ fn Market.find_chains(
     finished.push(nearest)
     if is_goal(nearest.end) { return finished }
     if @mobs[nearest.end].count > 0 { @extend_chains(edit open, nearest) }
+
+    // No chain can get any cheaper after this, so the rest are finished all at once.
+    if nearest.end == @no_ram() and not @has_moves_between_rams {
+      goals = open.filter(chain => is_goal(chain.end))
+      goal = goals.min_by(chain => chain.cost) else panic("there's a goal")
+      return finished + open.filter(chain => chain.cost < goal.cost) + [goal]
+    }
   }
 }
 

@@ -96,6 +96,19 @@ test "when every ewe's first choice fits, that's the plan that a search finds" (
   }
 }
 
+test "when each ewe may have just one ram, ties go as they do in the full search" (kind: Kind) {
+  var problem = kind.problem(120, 12, 12), rng = random.new(kind.seed)
+  for edit row in problem.costs {
+    chosen = rng.below(row.size + 1)
+    for ram, edit cost in row {
+      if ram != chosen { cost = barred }
+    }
+  }
+
+  var market = Market { ..Market.new(problem), has_moves_between_rams: true }
+  expect share_out(problem) == market.search(problem)
+}
+
 // So a ram who's filled by chosen matings is like one whose capacity was lowered to 0 by hand.
 test "a ram with no room doesn't change how any tie is broken" (kind: Kind) {
   problem = kind.problem(30, 8, 3)

@@ -25,7 +25,7 @@ def timed_plan(limit, capacity):
 
 
 def test_capacity_hardly_changes_the_time(choices, limit, capacities):
-    """Each ram gets his least related ewes, about as soon as if he had room for all of them."""
+    """Each ram gets his least related ewes, nearly as soon as if he had room for them all."""
     ample, usual_seconds = timed_plan(limit, 100)
     assert [row[0] for row in ample] == list(choices)
     for ewe, ram, _, note in ample:
@@ -36,7 +36,9 @@ def test_capacity_hardly_changes_the_time(choices, limit, capacities):
         for row, usual in zip(plan, ample, strict=True):
             assert row == usual or "is full" in row[3]
         assert kinships(plan) == {ram: his[:capacity] for ram, his in kinships(ample).items()}
-        assert seconds < 2 * usual_seconds  # This allows for a busy machine.
+
+        # Only a ram who's overbooked calls for a search. Both factors allow for a busy machine.
+        assert seconds < (2 if plan == ample else 4) * usual_seconds
 
 
 def kinships(plan):
