@@ -562,6 +562,20 @@ test "a dot for an unknown sire doesn't make half siblings" with scenarios {
   })
 }
 
+test "a dot for both unknown parents isn't called a ram" with scenarios {
+  book = "id,sire,dam,sex,available\nAngus,.,.,ram,yes\nFlora,.,.,ewe,yes\n"
+  expected = stopped(
+    1,
+    ". is the dam of Angus (line 2), but has no row and is named as both a sire and a dam; "
+      + "an unknown parent may be left blank",
+  )
+
+  with_tool(() => {
+    expect run_command("inbreeding -", input: book) == expected
+    expect run_command("inbreeding - --add-founders", input: book) == expected
+  })
+}
+
 // Returns the rows of a book in any order, with some left out and some parents mistyped.
 fn rows_with_slips(shape: Shape) -> List<List<Text>> {
   book = sample_flocks.in_birth_order(Shape { ..shape, size: 10 + shape.size % 24, reach: 8 })
