@@ -185,7 +185,12 @@ test "the chosen_ram column may only be repeated if it isn't read, by any of its
 
 test "a parent can't be of the wrong sex, or of both" {
   expect rejection("{header}a,,,F,\nb,a,,F,\n") == "the sire of b (line 3) is a ewe, a (line 2)"
-  expect rejection("{header}b,a,a,F,\n") == "the dam of b (line 2) is a ram, a"
+  expect rejection("{header}a,,,,\nb,a,a,F,\n") == "the dam of b (line 3) is a ram, a (line 2)"
+  expect rejection("{header}b,a,a,F,\n") == named_as_both("a is the dam of b (line 2)")
+}
+
+fn named_as_both(start: Str) -> Text {
+  "{start}, but has no row and is named as both a sire and a dam; an unknown parent may be left blank"
 }
 
 test "a loop is shown link by link, even if it also has a parent of the wrong sex" {
@@ -431,6 +436,32 @@ test "no other column changes what's read, whatever it's named or holds" (shape:
   }
 
   sheet.expect_to_read_back()
+}
+
+test "an id with no row that's in both roles is called that, where it takes the second" (
+  shape: Shape,
+  add_founders: Bool,
+) {
+  var sheet = Sheet.new(Shape { ..shape, size: 1 + shape.size % 19 })
+  stand_in: Text = sim.one_of([".", "none", "00", "Angus of Mòr Croft"])
+  for column in [1, 2] {
+    for _ in 0..1 + Sim.below(3) {
+      sheet.rows[1 + Sim.below(sheet.book.size)][column] = stand_in
+    }
+  }
+
+  first_as_sire = sheet.rows.find_where(row => row[1] == stand_in) else panic("it was put there")
+  first_as_dam = sheet.rows.find_where(row => row[2] == stand_in) else panic("it was put there")
+  (at, role) = if first_as_sire > first_as_dam {
+    (first_as_sire, "sire")
+  } else {
+    (first_as_dam, "dam")
+  }
+
+  for piece_size in [1, 100_000] {
+    expect rejection(sheet.text(), piece_size, add_founders)
+      == named_as_both("{stand_in} is the {role} of {sheet.rows[at][0]} (line {at + 1})")
+  }
 }
 
 fn Sheet.add_column(edit self, name: Text, cell: Text) {

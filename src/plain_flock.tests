@@ -246,6 +246,13 @@ fn Draft.settle_sex(edit self, parent: Entry, needed: Sex, lamb: Entry) {
       :ewe => "dam"
     }
 
+    if @sheep[parent].line is none {
+      fail Rejected {
+        message: "{@ids.key_at(parent)} is the {role} of {@describe(lamb)}, but has no row and is "
+          + "named as both a sire and a dam; an unknown parent may be left blank",
+      }
+    }
+
     fail Rejected {
       message: "the {role} of {@describe(lamb)} is a {sex.name}, {@describe(parent)}",
     }
