@@ -45,8 +45,9 @@
 - Animals and ewes are listed in the order of the file.
 - Parents with no row are shown once each, in the order first named, a sire before the dam of the
   same row. That comes before the errors that no ram is available, or that an animal isn't there.
-- An id with no row that's named as both a sire and a dam is reported as a parent of the wrong sex,
-  since neither a row nor `--add-founders` would mend it.
+- An id with no row that's named as both a sire and a dam is rejected along with parents of the
+  wrong sex, since neither a row nor `--add-founders` would mend it. I'm told that it has no row and is
+  named as both, the line where it takes its second role, and that an unknown parent may be left blank.
 - A line number is that of the row's first line, even if a cell takes several.
 - With `--add-founders`, a parent with no row is taken as a founder, with a warning, and
   `inbreeding` lists it last.

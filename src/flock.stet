@@ -250,13 +250,7 @@ fn is_settled(sheep: [Sheep], parent: Animal, needed: Sex) -> Bool {
 inline fn settle_sex(edit sheep: [Sheep], parent: Animal, needed: Sex, lamb: Entry, names: Names) {
   if is_settled(sheep, parent, needed) { return }
   if sheep[entry_of(parent)].sex is some(sex) {
-    role = match needed {
-      :ram => "sire"
-      :ewe => "dam"
-    }
-
-    culprit = names.describe(entry_of(parent))
-    fail Rejected { message: "the {role} of {names.describe(lamb)} is a {sex.name}, {culprit}" }
+    fail names.explain_wrong_sex(entry_of(parent), sex, lamb)
   }
 
   sheep[entry_of(parent)].sex = needed
@@ -296,6 +290,23 @@ type Names { ids: Ids, lines: LineNumbers, row_count: Size }
 fn Names.describe(self, entry: Entry) -> Text {
   id = @ids.text(entry)
   if entry < @row_count { "{id} (line {@lines.get(entry)})" } else { id }
+}
+
+fn Names.explain_wrong_sex(self, parent: Entry, sex: Sex, lamb: Entry) -> Rejected {
+  role = match sex {
+    :ram => "the dam of {@describe(lamb)}"
+    :ewe => "the sire of {@describe(lamb)}"
+  }
+
+  if parent < @row_count {
+    return Rejected { message: "{role} is a {sex.name}, {@describe(parent)}" }
+  }
+
+  // With no row, its sex can only have come from the other role.
+  Rejected {
+    message: "{@ids.text(parent)} is {role}, but has no row and is named as both a sire and a dam; "
+      + "an unknown parent may be left blank",
+  }
 }
 
 fn Names.explain_loop(self, book: [Parents], chain: [Animal]) -> Rejected {
