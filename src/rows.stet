@@ -71,14 +71,17 @@ fn next_row(edit reader: csv.Reader, added_lines: Size = 0) -> ignorable Bool {
   false
 }
 
-const line_breaks = ascii_set("\r\n")
-
 // A ditto mark is a quote that's alone in its cell. CSV takes all that lies between two of them for
 // one cell, which then begins with whatever ended the first mark's.
-fn may_join_rows(cell: Str) -> Bool {
-  end = cell.find_in(line_breaks) else return false
-  first_line = trimmed(cell[..end])
-  first_line.is_empty() or first_line.starts_with(",")
+inline fn may_join_rows(cell: Str) -> Bool {
+  for character in cell.chars {
+    if character is '\r' | '\n' { return true }
+    if not is_blank(character) {
+      return character == ',' and (cell.has('\r') or cell.has('\n'))
+    }
+  }
+
+  false
 }
 
 fn required_column(names: [Text], name: Str) -> Size {
