@@ -1,10 +1,7 @@
 # Notes
 
 ## Open questions about the spec
-- What should `plan` do with a chosen ram who's above the limit, isn't available, is left out, or is
-  chosen for more ewes than his capacity? The ticket says that she gets him, but rules 5 and 10 forbid
-  it, and the ticket doesn't lift them. For now she gets no ram, I'm told why, and the rest of the
-  flock is planned. Should a choice override any of those, or stop the plan?
+None.
 
 ## Rules that must always hold
 1. The kinship and inbreeding that I'm shown are what the pedigree implies, and a lamb's inbreeding
@@ -25,7 +22,8 @@
     with less total kinship.
 12. I get the same plan on any number of threads.
 13. A ewe whose ram is chosen is never planned with a different one. She gets him unless rule 10
-    forbids it, and never loses her place to a ewe who has no chosen ram.
+    forbids it, and never loses her place to a ewe who has no chosen ram. A choice that can't be kept
+    doesn't stop the plan.
 14. Ditto marks never join two rows of my book unnoticed.
 15. A parent with no row is never offered or given a mating.
 
@@ -42,6 +40,8 @@
 - The limit isn't compared with the printed number, which is rounded to the nearest, with ties going up.
 - Of two rams with the same kinship, the one with more complete generations ranks first, and then the
   one whose id sorts first.
+- Past 30 generations, an exact tie may print or rank either way. That's so for a number halfway
+  between two that can be printed, and for two rams with the same true kinship.
 - Animals and ewes are listed in the order of the file.
 - Parents with no row are shown once each, in the order first named, a sire before the dam of the
   same row. That comes before the errors that no ram is available, or that an animal isn't there.
