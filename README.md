@@ -129,7 +129,7 @@ rejected if a quoted cell runs over several lines and, spaces aside, begins with
 break, even in a column that's ignored. **Other stray quotes can still join rows** with no warning, as
 `"Big` in one row and `12"` in a later one do.
 
-**Two kinds of slip can't be caught,** and either can get a ewe offered her own sire: any mistyped
+**Two other kinds of slip can't be caught,** and either can get a ewe offered her own sire: any mistyped
 parent under `--add-founders`, and a slip that happens to spell another animal's id.
 
 ## How it works
@@ -143,8 +143,9 @@ generations, and deeper ones are rounded in their last few bits.
 
 `plan` does keep each listed ewe's kinship with each ram on offer, in 8 bytes a pair. It puts a price
 on each ram who's in demand, and passes ewes along the cheapest chains of rams until none has too many
-(src/sharing.stet). The prices then show that no plan is better (src/allotment.stet). It does this
-first for the ewes whose rams are chosen, each barred from every other ram, and then for the rest.
+(src/sharing.stet). If every ewe can have the ram who ranks first for her, there's no search. The prices
+then show that no plan is better (src/allotment.stet). It does this first for the ewes whose rams are
+chosen, each barred from every other ram, and then for the rest.
 
 These times are for four cores, and for a breed of 40 years whose book is made by bench/breed.py.
 bench/measure.py repeats them. The machine was shared, and they varied by half or more.
@@ -158,8 +159,13 @@ The time grows with the number of sires times the number of their ancestors. Eac
 200 bytes for each sire, so `--threads` also limits memory.
 
 For the million sheep, with 50,000 ewes and 600 rams, `plan` takes 370 MB. It takes about 1 s with
-ample capacity, and 2 s if that's just enough or short. The slowest book of that size that we
-tried takes 9 s. Thousands of rams take much longer: 40 s for 6,000 rams who serve one ewe each.
+ample capacity, and 2 to 4 s if that's just enough or short. The slowest book of that size that we
+tried takes about 15 s.
+
+**Thousands of rams who are short of places take minutes.** At `--capacity 1`, 10,000 ewes and 4,997
+rams take about 2 minutes and 700 MB, and 50,000 ewes and 6,000 rams about 3 minutes and 3 GB. If all
+of those 50,000 have a chosen ram, it takes about 20 s when the choices fit, whatever the capacity, and
+about 30 s when they don't.
 
 ## What's proved, and what's tested
 
@@ -221,6 +227,7 @@ Only tested:
   all that to the proved parts, and printing the answers and their notes. Each command's whole output
   is compared with the textbook's table on random flocks, and the reader and the printer with the
   plain versions in src/plain_*.tests.
+- That ditto marks never join two rows unnoticed. They're scattered over random flocks.
 - That the search always finds a plan that passes the check. It's compared with a search of all plans
   on small flocks, and run on 50,000 ewes.
 - That other ties go just as they would if the ewes with chosen rams were marked `no`, and the

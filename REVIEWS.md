@@ -1,5 +1,9 @@
 # Reviews
 
+Since these reviews, the slow plan over chosen matings, ditto marks, dams with no row and the heading
+`chosen ram` have been mended. The owner has settled the open question about choices, and accepts that
+thousands of rams who are short of places are slow.
+
 ## 2027-01-08, second review, at b3594ab
 One more bug, also of speed, and the lesser of the two. I saw no wrong answer and no panic. The code
 hasn't changed since the first review below, so its bug and its questions still stand.
