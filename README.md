@@ -115,8 +115,8 @@ columns are ignored.
 | `capacity` | How many ewes this ram can serve, or blank for `--capacity`. 0 leaves him out. The column is optional, and only `plan` reads it, for rams marked `yes` |
 | `chosen_ram` | The id of the ram who's chosen for this ewe, or unknown as above if none is. An id that isn't a ram's rejects the book. The column is optional, and only `plan` reads it, for the ewes that it lists |
 
-The column of chosen rams may be headed `chosen_ram`, `chosen ram` or `chosen-ram`, in any case.
-**Any other spelling is ignored,** with no warning. `plan` rejects a book that has two of them.
+The column of chosen rams may be headed `chosen_ram`, `chosen ram` or `chosen-ram`, in any case, and
+`plan` rejects a book that has two such columns. **Any other spelling is ignored,** with no warning.
 
 Every sire and dam needs a row of its own, since the book can't say whether a parent with none is a
 founder or a slip. Otherwise the pedigree is rejected, and each such id is shown with the first line
