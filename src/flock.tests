@@ -361,6 +361,12 @@ test "text that isn't UTF-8 is reported before an earlier mistake" {
   expect rejection(concat([start, "b,,,F,\n", [0xf2]]), 1) == "the pedigree isn't UTF-8 text"
 }
 
+test "a byte-order mark is only skipped at the start of the book, and not of a later piece" {
+  text = "{header}a,,,F,\n\u{feff}\"b\",,,F,\n"
+  expect rejection(text, 1).starts_with("line 3: ")
+  expect_plain_reading(text, each(1, 4096))
+}
+
 test "a row with only a no-break space for its id is blank" {
   expect Flock.read("{header}\u{a0},,,,\na,,,F,\n", 1).sheep == [Sheep { sex: :ewe }]
 }

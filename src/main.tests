@@ -65,6 +65,18 @@ test "it prints two animals' kinship, and their gaps" with scenarios {
   })
 }
 
+test "a kinship is rounded to the chosen places, and may be an animal's with itself"
+    with scenarios {
+  with_tool(() => {
+    expect run_command("kinship - Isla Isla --depth 1", input: season)
+      == printed("first,second,kinship,note\nIsla,Isla,0.625000,")
+    expect run_command("kinship - Jura Fergus --places 3", input: season) == printed("""
+      first,second,kinship,note
+      Jura,Fergus,0.063,Jura is missing a great-grandparent; Fergus is missing sire
+      """)
+  })
+}
+
 test "it ranks the rams for each ewe, and allows one that's just at the limit" with scenarios {
   with_tool(() => {
     expect run_command("matings croft.csv --limit 12.5% --depth 1") == printed("""
@@ -254,6 +266,10 @@ test "a plan with no ram left says why" with scenarios {
       == stopped(1, "{start} has capacity 0")
     expect run_command(
       "{command} --capacity 0 --skip-flagged --depth 1",
+      input: with_capacities(season, [("Fergus", "5")]),
+    ) == stopped(1, "{start} has capacity 0 or is flagged for missing ancestry")
+    expect run_command(
+      "plan - --limit 1 --capacity 0 --skip-flagged --depth 1",
       input: with_capacities(season, [("Fergus", "5")]),
     ) == stopped(1, "{start} has capacity 0 or is flagged for missing ancestry")
     expect run_command("{command} --capacity 0", input: "id,sire,dam,sex\na,,,M\n")
@@ -457,6 +473,66 @@ test "a ram who's chosen too often goes to the least related of those ewes" with
           """,
         [("Skye", "chosen ram Rory is full"), ("Tiree", "chosen ram Hamish is left out")],
       )
+  })
+}
+
+test "--by-ram still warns of a choice that can't be kept" with scenarios {
+  book = with_choices(season, [("Skye", "Rory"), ("Isla", "Rory")])
+  with_tool(() => {
+    expect run_command("plan - --limit 12.5% --capacity 1 --depth 1 --by-ram", input: book)
+      == warned(
+        """
+          ram,ewes,capacity,mean_kinship,flagged_ewes,note
+          Hamish,0,1,,0,
+          Rory,1,1,0.000000,0,
+          Fergus,1,1,0.000000,0,Fergus is missing sire
+          """,
+        [("Skye", "chosen ram Rory is full")],
+      )
+  })
+}
+
+test "a dam of unknown sex gets her chosen ram, but a lamb of unknown sex isn't listed"
+    with scenarios {
+  book = """
+    id,sire,dam,sex,available,chosen_ram
+    Rory,,,ram,yes,
+    Angus,,,,no,
+    Flora,,,,,Rory
+    Lamb,Angus,Flora,,,Rory
+    Isla,Angus,Flora,ewe,,
+    """
+
+  with_tool(() => {
+    expect run_command("plan - --limit 0 --capacity 1 --depth 1", input: book) == printed("""
+      ewe,ram,kinship,note
+      Flora,Rory,0.000000,chosen; Flora is missing both parents; Rory is missing both parents
+      Isla,,,every ram within the limit is full
+      """)
+  })
+}
+
+test "a spreadsheet's export is planned, with quotes in a chosen ram's id" with scenarios {
+  book = """
+    \u{feff}Sex,Dam,ID,Sire,Available,Chosen Ram
+    F,Flora,"Mòr, the grey",RORY,Y,RORY
+    ,,,,,
+    male,NA,RORY,0,y,
+    female,?,Flora,-,N,sold
+    F,Flora, Isla ,unknown,,
+
+    """
+
+  input = book.replace("RORY", `"Rory ""Red"""`).replace("\n", "\r\n")
+  rows = [
+    "ewe,ram,kinship,note",
+    `"Mòr, the grey",,,"chosen ram Rory ""Red"" is above the limit"`,
+    `Isla,"Rory ""Red""",0.000000,"Isla is missing sire; Rory ""Red"" is missing both parents"`,
+  ]
+
+  with_tool(() => {
+    expect run_command("plan - --limit 12.5% --capacity 1 --depth 1", input: input)
+      == warned(rows.join("\n"), [("Mòr, the grey", `chosen ram Rory "Red" is above the limit`)])
   })
 }
 
@@ -734,6 +810,15 @@ test "an animal that's its own ancestor is rejected, with the chain" with scenar
           the dam of a (line 2) is b
           the sire of b (line 3) is a
         """)
+  })
+}
+
+test "a parent of the wrong sex is shown with the lines that the rows begin on" with scenarios {
+  book = "\nid,sire,dam,sex,remarks\nAngus,,,ram,\"Horned,\nand lame\"\n\nFlora,,,ewe,\n"
+    + "Isla,Flora,Angus,ewe,\n"
+  with_tool(() => {
+    expect run_command("inbreeding -", input: book)
+      == stopped(1, "the sire of Isla (line 7) is a ewe, Flora (line 6)")
   })
 }
 
