@@ -7,7 +7,7 @@ import ./pedigree {
   Animal, Entry, Impossible, Parents, Pedigree, animal_at, entry_of, max_animals, unknown,
 }
 import ./pieces { Cutter }
-import ./rows { Columns, Mistake, ParentIds, Piece, Rows }
+import ./rows { ColumnSet, Columns, Mistake, ParentIds, Piece, Rows }
 
 pub type Sex = ram | ewe
 
@@ -58,12 +58,12 @@ pub fn Flock.read(
   text: [u8],
   piece_size: Size = 4096,
   add_founders: Bool = false,
-  for_plan: Bool = false,
+  wanted: ColumnSet = :basic,
 ) -> Flock {
   var cutter = Cutter.new()
   pieces =
     text.chunks(piece_size).filter_map(chunk => cutter.add(chunk, piece_size)) + [cutter.finish()]
-  var draft = Draft.new(pieces[0], for_plan)
+  var draft = Draft.new(pieces[0], wanted)
   for piece in pieces[1..] { draft.add(rows.read_piece(piece, draft.columns)) }
   draft.finish(add_founders)
 }
@@ -94,9 +94,9 @@ pub type Draft {
 
 const not_utf8 = "the pedigree isn't UTF-8 text"
 
-pub fn Draft.new(first_piece: [u8], for_plan: Bool = false) -> Draft {
+pub fn Draft.new(first_piece: [u8], wanted: ColumnSet) -> Draft {
   text = first_piece.utf8() else return Draft { rejection: Rejected { message: not_utf8 } }
-  columns = Columns.find(text, for_plan) catch rejection { return Draft { rejection } }
+  columns = Columns.find(text, wanted) catch rejection { return Draft { rejection } }
   var draft = Draft { columns }
   draft.add(Rows.read(text, columns).packed())
   draft

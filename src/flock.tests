@@ -9,9 +9,9 @@ fn rejection(
   text: [u8],
   piece_size: Size = 4096,
   add_founders: Bool = false,
-  for_plan: Bool = false,
+  wanted: ColumnSet = :basic,
 ) -> Text {
-  outcome(() => { _ = Flock.read(text, piece_size, add_founders, for_plan) })
+  outcome(() => { _ = Flock.read(text, piece_size, add_founders, wanted) })
 }
 
 fn outcome(read_book: fn() fails Rejected | MissingRows) -> Text {
@@ -85,7 +85,7 @@ const capacity_header = "id,sire,dam,sex,available,Capacity\n"
 test "a capacity is only read for a ram marked yes, and only if it's asked for" {
   text = "{capacity_header}a,,,M,no,sold\nb,,,M,,7\nc,,,F,yes,n/a\nd,,,M,yes, \ne,,,M,yes,0\n"
     + "f,,,M,yes,\" 1000000\"\n"
-  expect Flock.read(text, each(1, 4096), for_plan: true).capacities
+  expect Flock.read(text, each(1, 4096), wanted: :for_plan).capacities
     == Map.of_pairs([(4, 0), (5, 1_000_000)])
   expect Flock.read(text).capacities.is_empty()
 }
@@ -93,21 +93,21 @@ test "a capacity is only read for a ram marked yes, and only if it's asked for" 
 test "a wrong capacity is a mistake in its row, if capacities are read" {
   cell = each("2.5", "5.0", "-1", "1000001", "99999999999999999999", "1 000", "?", "NA", "ten")
   text = "{capacity_header}a,,,F,,\nb,,,M,yes,{cell}\nc,,,cow,,\n"
-  expect rejection(text, each(1, 4096), for_plan: true)
+  expect rejection(text, each(1, 4096), wanted: :for_plan)
     == "line 3: the capacity should be a whole number from 0 to 1000000, not {cell}"
   expect rejection(text) == "line 4: the sex should be ram or ewe, not cow"
 }
 
 test "the capacity column may only be repeated if it isn't read" {
   text = "capacity,{capacity_header}"
-  expect rejection(text, for_plan: true) == "line 1: two columns have the same name"
+  expect rejection(text, wanted: :for_plan) == "line 1: two columns have the same name"
   expect rejection(text) == "accepted"
 }
 
 const chosen_header = "id,sire,dam,sex,available,Chosen_Ram\n"
 
 fn chosen_rams(rows: Str, piece_size: Size) -> Map<Entry, Entry> {
-  Flock.read("{chosen_header}{rows}", piece_size, for_plan: true).chosen_rams
+  Flock.read("{chosen_header}{rows}", piece_size, wanted: :for_plan).chosen_rams
 }
 
 test "a chosen ram's row may come before or after hers, and his id may need quotes" {
@@ -142,16 +142,16 @@ test "a chosen id that isn't a ram's is a mistake in the ewe's row" {
   )
 
   text = "{chosen_header}a,,,M,yes,\n\nb,,,F,,{cell}\nc,,,,,\nd,,,F,,later\n"
-  expect rejection(text, each(1, 4096), for_plan: true)
+  expect rejection(text, each(1, 4096), wanted: :for_plan)
     == "line 4: {cell} is chosen for b, but {fault}"
 }
 
 test "a wrong chosen ram comes before a parent with no row, who may be the one that's chosen" {
   start = "{chosen_header}a,ghost,,F,,"
-  expect rejection("{start}Rory\n", for_plan: true)
+  expect rejection("{start}Rory\n", wanted: :for_plan)
     == "line 2: Rory is chosen for a, but isn't in the pedigree"
-  expect Flock.read("{start}ghost\n", for_plan: true) fails MissingRows { .. }
-  expect Flock.read("{start}ghost\n", add_founders: true, for_plan: true).chosen_rams.get(0) == 1
+  expect Flock.read("{start}ghost\n", wanted: :for_plan) fails MissingRows { .. }
+  expect Flock.read("{start}ghost\n", add_founders: true, wanted: :for_plan).chosen_rams.get(0) == 1
 }
 
 // Returns one of the column's names, in any mix of cases and with any spaces around it.
@@ -168,18 +168,18 @@ fn book_with_choices(name: Str) -> Text {
 test "the chosen rams are read under any of the column's three names" (_run: u8) {
   text = book_with_choices(any_chosen_name())
   for piece_size in [1, 4096] {
-    expect Flock.read(text, piece_size, for_plan: true).chosen_rams == Map.of_pairs([(1, 0)])
+    expect Flock.read(text, piece_size, wanted: :for_plan).chosen_rams == Map.of_pairs([(1, 0)])
   }
 }
 
 test "a column with any other name chooses no ram" {
   name = each("chosenram", "chosen  ram", "chosen.ram", "chosen\u{a0}ram", "chosen rams", "chosen")
-  expect Flock.read(book_with_choices(name), for_plan: true).chosen_rams.is_empty()
+  expect Flock.read(book_with_choices(name), wanted: :for_plan).chosen_rams.is_empty()
 }
 
 test "the chosen_ram column may only be repeated if it isn't read, by any of its names" (_run: u8) {
   text = "{any_chosen_name()},id,sire,dam,sex,{any_chosen_name()}\n"
-  expect rejection(text, for_plan: true) == "line 1: two columns have the same name"
+  expect rejection(text, wanted: :for_plan) == "line 1: two columns have the same name"
   expect rejection(text) == "accepted"
 }
 
@@ -228,19 +228,19 @@ test "a parent with no row is given the line that the first row to name it begin
 
 fn expect_plain_reading(text: Str, piece_size: Size) {
   for add_founders in [false, true] {
-    for for_plan in [false, true] {
-      expect_plain_reading_with(text, piece_size, add_founders, for_plan)
+    for wanted in ColumnSet.all {
+      expect_plain_reading_with(text, piece_size, add_founders, wanted)
     }
   }
 }
 
-fn expect_plain_reading_with(text: Str, piece_size: Size, add_founders: Bool, for_plan: Bool) {
-  plain = PlainFlock.read(text, add_founders, for_plan) catch failure {
-    expect rejection(text, piece_size, add_founders, for_plan) == outcome(() => fail failure)
+fn expect_plain_reading_with(text: Str, piece_size: Size, add_founders: Bool, wanted: ColumnSet) {
+  plain = PlainFlock.read(text, add_founders, for_plan: wanted == :for_plan) catch failure {
+    expect rejection(text, piece_size, add_founders, wanted) == outcome(() => fail failure)
     return
   }
 
-  flock = Flock.read(text, piece_size, add_founders, for_plan)
+  flock = Flock.read(text, piece_size, add_founders, wanted)
   expect List.filled_by(flock.ids.size(), entry => flock.id(entry)) == plain.ids.keys()
   expect flock.sheep
     == plain.sheep.map(each => Sheep { sex: each.sex, is_available: each.is_available })

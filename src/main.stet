@@ -14,7 +14,7 @@ import ./pieces { Cutter }
 import ./plan { Placing, Terms }
 import ./report { Report, by_ram_header, inbreeding_header, matings_header, plan_header }
 import ./roster { Exclusions }
-import ./rows
+import ./rows { ColumnSet }
 import ./shortlist { Capacity }
 
 // Computes inbreeding and kinship from a pedigree in CSV, with the columns id, sire, dam, sex and
@@ -101,8 +101,7 @@ fn main() -> u8 {
 }
 
 fn run(options: Options) {
-  flock =
-    load(options.command.pedigree(), options.add_founders, for_plan: options.command is :plan(_, _))
+  flock = load(options.command.pedigree(), options.command.columns(), options.add_founders)
   warn_of_parents_without_rows(flock)
   match options.command {
     :inbreeding(_) => {
@@ -178,12 +177,19 @@ fn Command.pedigree(self) -> read cli.FileOrDash {
   }
 }
 
+fn Command.columns(self) -> ColumnSet {
+  match self {
+    :inbreeding(_) | :kinship(_, _, _) | :matings(_, _) => :basic
+    :plan(_, _) => :for_plan
+  }
+}
+
 // One thread reads the next piece while others parse theirs, and another adds the rows to the
 // draft.
-fn load(file: cli.FileOrDash, add_founders: Bool, for_plan: Bool) -> Flock {
+fn load(file: cli.FileOrDash, wanted: ColumnSet, add_founders: Bool) -> Flock {
   reader = io.reader_or_stdin(file.path()) catch cause { fail Unreadable { cause } }
   var input = Input { reader, cutter: Cutter.new() }
-  draft = Draft.new(input.next_piece(first_piece_size) else [], for_plan)
+  draft = Draft.new(input.next_piece(first_piece_size) else [], wanted)
   if input.is_finished { return draft.finish(add_founders) }
 
   columns = draft.columns

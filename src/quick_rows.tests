@@ -9,7 +9,7 @@ test "usual rows aren't left to the library" {
     " Mòr , a very long name indeed,unknown, ewe , Y\n",
   )
 
-  (text, columns) = (row.repeat(3), Columns.find(header))
+  (text, columns) = (row.repeat(3), Columns.find(header, :basic))
   quick = read(text, columns) else panic("it gave up")
   plain = Rows.read("{header}{text}", columns, added_lines: 1)
   expect quick.ids.keys == plain.ids.keys and quick.parents.keys == plain.parents.keys
@@ -17,5 +17,5 @@ test "usual rows aren't left to the library" {
 }
 
 test "rows whose cells only add up between them are left to the library" {
-  expect read("a,,,F\n,b,,,F,\n", Columns.find(header)) is none
+  expect read("a,,,F\n,b,,,F,\n", Columns.find(header, :basic)) is none
 }

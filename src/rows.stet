@@ -7,46 +7,65 @@ import ./line_numbers { LineNumbers }
 import ./pedigree { Entry }
 import ./quick_rows
 
+// Which of a book's columns a command reads. It ignores any others, whatever they hold.
+pub type ColumnSet = basic | for_plan
+
+table Column | is_only_for_plan: Bool {
+  id         | false
+  sire       | false
+  dam        | false
+  sex        | false
+  available  | false
+  capacity   | true
+  chosen_ram | true
+}
+
+fn ColumnSet.has(self, column: Column) -> Bool { self == :for_plan or not column.is_only_for_plan }
+
+// Where each column is in a row. An optional one is none if it's absent, or isn't to be read.
 pub data Columns {
   id: Size,
   sire: Size,
   dam: Size,
   sex: Size,
   available: Size?,
-  count: Size,
-
-  // Only a plan reads these, so they're none for any other command.
   capacity: Size?,
   chosen_ram: Size?,
+  count: Size,
 }
 
 // Reads the first row that isn't blank.
-pub fn Columns.find(text: Str, for_plan: Bool = false) -> Columns {
-  names = column_names(text, for_plan) catch mistake { fail mistake.rejected() }
+pub fn Columns.find(text: Str, wanted: ColumnSet) -> Columns {
+  var reader = csv.reader(text, ',')
+  positions = read_names(edit reader, wanted) catch mistake { fail mistake.rejected() }
   Columns {
-    id: required_column(names, "id"),
-    sire: required_column(names, "sire"),
-    dam: required_column(names, "dam"),
-    sex: required_column(names, "sex"),
-    available: names.find("available"),
-    count: names.size,
-    capacity: if for_plan { names.find("capacity") } else { none },
-    chosen_ram: if for_plan { names.find("chosen_ram") } else { none },
+    id: required(positions, :id),
+    sire: required(positions, :sire),
+    dam: required(positions, :dam),
+    sex: required(positions, :sex),
+    available: positions.get(:available),
+    capacity: positions.get(:capacity),
+    chosen_ram: positions.get(:chosen_ram),
+    count: reader.row.size,
   }
 }
 
-fn column_names(text: Str, for_plan: Bool) -> List<Text> {
-  var reader = csv.reader(text, ',')
-  if not next_row(edit reader) { return [] }
-  names = reader.row.map(column_name)
-  used = names.filter(name => {
-    name is "id" | "sire" | "dam" | "sex" | "available"
-      or (for_plan and name is "capacity" | "chosen_ram")
-  })
+fn read_names(edit reader: csv.Reader, wanted: ColumnSet) -> Map<Column, Size> {
+  var positions = Map<Column, Size>()
+  if not next_row(edit reader) { return positions }
+  for position, written in reader.row {
+    column = Column.from_name(column_name(written)) else continue
+    if not wanted.has(column) { continue }
+    if positions.has(column) { fail csv_mistake(reader.line, :duplicate_column) }
+    positions[column] = position
+  }
 
-  if Set.of(used).size < used.size { fail csv_mistake(reader.line, :duplicate_column) }
+  positions
+}
 
-  names
+fn required(positions: Map<Column, Size>, column: Column) -> Size {
+  positions.get(column)
+    else fail Rejected { message: "the first row has no column named {column.name}" }
 }
 
 fn column_name(written: Str) -> Text {
@@ -82,10 +101,6 @@ inline fn may_join_rows(cell: Str) -> Bool {
   }
 
   false
-}
-
-fn required_column(names: [Text], name: Str) -> Size {
-  names.find(name) else fail Rejected { message: "the first row has no column named {name}" }
 }
 
 pub data Mistake { line: Size, message: Text }
