@@ -7,7 +7,7 @@ import ./pedigree {
   Animal, Entry, Impossible, Parents, Pedigree, animal_at, entry_of, max_animals, unknown,
 }
 import ./pieces { Cutter }
-import ./rows { ColumnSet, Columns, Mistake, ParentIds, Piece, Rows }
+import ./rows { ColumnSet, Columns, Mistake, ParentIds, Piece }
 
 pub type Sex = ram | ewe
 
@@ -64,7 +64,7 @@ pub fn Flock.read(
   pieces =
     text.chunks(piece_size).filter_map(chunk => cutter.add(chunk, piece_size)) + [cutter.finish()]
   var draft = Draft.new(pieces[0], wanted)
-  for piece in pieces[1..] { draft.add(rows.read_piece(piece, draft.columns)) }
+  for piece in pieces[1..] { draft.add(rows.read_later_piece(piece, draft.columns)) }
   draft.finish(add_founders)
 }
 
@@ -96,13 +96,16 @@ const not_utf8 = "the pedigree isn't UTF-8 text"
 
 pub fn Draft.new(first_piece: [u8], wanted: ColumnSet) -> Draft {
   text = first_piece.utf8() else return Draft { rejection: Rejected { message: not_utf8 } }
-  columns = Columns.find(text, wanted) catch rejection { return Draft { rejection } }
+  (columns, piece) = rows.read_first_piece(text, wanted) catch rejection {
+    return Draft { rejection }
+  }
+
   var draft = Draft { columns }
-  draft.add(Rows.read(text, columns).packed())
+  draft.add(piece)
   draft
 }
 
-// Adds what `read_piece` returned for the next piece.
+// Adds what `read_later_piece` returned for the next piece.
 pub fn Draft.add(edit self, take piece: Piece?) {
   Piece { rows, parent_ids } = piece else {
     // Nothing that was read before matters now, not even a repeated id.

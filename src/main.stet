@@ -198,7 +198,7 @@ fn load(file: cli.FileOrDash, wanted: ColumnSet, add_founders: Bool) -> Flock {
     (edit source) => source.next_piece(piece_size),
     :in_order,
     draft,
-    piece => rows.read_piece(piece, columns),
+    piece => rows.read_later_piece(piece, columns),
     (edit so_far, take more) => so_far.add(more),
   )
 

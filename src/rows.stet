@@ -35,8 +35,7 @@ pub data Columns {
 }
 
 // Reads the first row that isn't blank.
-pub fn Columns.find(text: Str, wanted: ColumnSet) -> Columns {
-  var reader = csv.reader(text, ',')
+fn Columns.read(edit reader: csv.Reader, wanted: ColumnSet) -> Columns {
   positions = read_names(edit reader, wanted) catch mistake { fail mistake.rejected() }
   Columns {
     id: required(positions, :id),
@@ -74,11 +73,11 @@ fn column_name(written: Str) -> Text {
 }
 
 // Skips blank rows, and returns false if no other is left.
-fn next_row(edit reader: csv.Reader, added_lines: Size = 0) -> ignorable Bool {
-  while (reader.next() catch error { fail csv_mistake(error.line - added_lines, error.kind) }) {
+fn next_row(edit reader: csv.Reader) -> Bool {
+  while (reader.next() catch error { fail csv_mistake(error.line, error.kind) }) {
     if reader.row.any(may_join_rows) {
       fail Mistake {
-        line: reader.line - added_lines,
+        line: reader.line,
         message: "a cell of several lines begins with a comma or a line break, "
           + "so its quote may be a ditto mark",
       }
@@ -137,30 +136,40 @@ pub fn Rows.packed(take self) -> Piece {
   Piece { rows: self, parent_ids: ParentIds { ids, starts_family } }
 }
 
-// Returns none if the piece isn't UTF-8. With no columns, that's all that's checked.
-pub fn read_piece(piece: [u8], columns: Columns?) -> Piece? {
-  text = try piece.utf8()
-  known = columns else return Rows {}.packed()
-  if quick_rows.read(text, known) is some(quick) { return quick.packed() }
-
-  // Only the first piece has the row of names, so any other gets a stand-in.
-  Rows.read("names\n{text}", known, added_lines: 1).packed()
+// Only the first piece has the row of names.
+pub fn read_first_piece(text: Str, wanted: ColumnSet) -> (Columns, Piece) {
+  var reader = csv.reader(text, ',')
+  columns = Columns.read(edit reader, wanted)
+  (columns, Rows.read_rest(edit reader, columns, text.count("\n")).packed())
 }
 
-// The text begins with the row of names, which is skipped.
-pub fn Rows.read(text: Str, columns: Columns, added_lines: Size = 0) -> Rows {
-  var rows = Rows { line_count: text.count("\n") - added_lines }
-  rows.read_all(text, columns, added_lines) catch mistake { rows.mistake = mistake }
+// Returns none if the piece isn't UTF-8. With no columns, that's all that's checked.
+pub fn read_later_piece(piece: [u8], columns: Columns?) -> Piece? {
+  text = try piece.utf8()
+  known = columns else return Rows {}.packed()
+  rows = quick_rows.read(text, known) else Rows.read(text, known)
+  rows.packed()
+}
+
+// Reads a later piece by the csv library.
+pub fn Rows.read(text: Str, columns: Columns) -> Rows {
+  // The library skips one byte-order mark. It's given this one, since any that begins the piece is
+  // in the middle of the book, and belongs to a cell.
+  marked = "\u{feff}{text}"
+  var reader = csv.reader(marked, ',')
+  Rows.read_rest(edit reader, columns, text.count("\n"))
+}
+
+fn Rows.read_rest(edit reader: csv.Reader, columns: Columns, line_count: Size) -> Rows {
+  var rows = Rows { line_count }
+  rows.add_all(edit reader, columns) catch mistake { rows.mistake = mistake }
   rows
 }
 
-fn Rows.read_all(edit self, text: Str, columns: Columns, added_lines: Size) {
-  var reader = csv.reader(text, ',')
-  next_row(edit reader)
-  while next_row(edit reader, added_lines) {
-    line = reader.line - added_lines
-    if reader.row.size != columns.count { fail csv_mistake(line, :wrong_cell_count) }
-    @add(reader.row, columns, line)
+fn Rows.add_all(edit self, edit reader: csv.Reader, columns: Columns) {
+  while next_row(edit reader) {
+    if reader.row.size != columns.count { fail csv_mistake(reader.line, :wrong_cell_count) }
+    @add(reader.row, columns, reader.line)
   }
 }
 
