@@ -41,21 +41,7 @@ simd fn read_or_fail(text: Str, columns: Columns) -> Rows? {
       },
     }
 
-    if sheep.sex is none and sheep.is_available == true { return none }
-    if columns.capacity is some(column) and sheep.is_available_ram() {
-      written = row.cell(text, column).unquoted(text)
-      if rows.read_capacity(written, any_line) is some(capacity) {
-        quick.capacities[index] = capacity
-      }
-    }
-
-    if columns.chosen_ram is some(column) and sheep.may_be_listed_ewe() {
-      if rows.read_chosen_id(row.cell(text, column).unquoted(text)) is some(chosen) {
-        quick.chosen_ids[index] = chosen.replace("\"\"", "\"")
-      }
-    }
-
-    quick.sheep.push(sheep)
+    quick.add_sheep(sheep, columns, any_line, column => row.cell(text, column).contents(text))
   }
 
   quick
@@ -75,6 +61,12 @@ inline fn Row.cell(self, text: Str, column: Size) -> Cell {
 
 fn Cell.unquoted(self, text: Str) -> Str {
   text.slice(@start, @end) else panic("a cell begins and ends at ASCII")
+}
+
+// A quote within a cell is written twice. Few cells have one, and it's quicker to look first.
+inline fn Cell.contents(self, text: Str) -> Text {
+  written = @unquoted(text)
+  if written.has('"') { written.replace("\"\"", "\"") } else { written }
 }
 
 // A mistake is found again by the library, so its line doesn't matter here.

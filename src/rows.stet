@@ -186,22 +186,34 @@ fn Rows.add(edit self, cells: [Text], columns: Columns, line: Size) {
     none
   }
 
-  if is_available == true and sex is none {
-    fail Mistake { line, message: "{id} is available but has no sex" }
+  @add_sheep(Sheep { sex, is_available }, columns, line, column => cells[column])
+  @parents.push(read_id(cells[columns.sire], line))
+  @parents.push(read_id(cells[columns.dam], line))
+}
+
+// Adds the animal whose id was pushed last. Both readers call this, so it's the place for any rule
+// about a row, and for any column that's only read for some animals.
+pub inline fn Rows.add_sheep(
+  edit self,
+  sheep: Sheep,
+  columns: Columns,
+  line: Size,
+  cell_at: fn(Size) -> Text,
+) {
+  entry = @sheep.size
+  if sheep.sex is none and sheep.is_available == true {
+    fail Mistake { line, message: "{@ids.text(entry)} is available but has no sex" }
   }
 
-  sheep = Sheep { sex, is_available }
   if columns.capacity is some(column) and sheep.is_available_ram() {
-    if read_capacity(cells[column], line) is some(capacity) { @capacities[@sheep.size] = capacity }
+    if read_capacity(cell_at(column), line) is some(capacity) { @capacities[entry] = capacity }
   }
 
   if columns.chosen_ram is some(column) and sheep.may_be_listed_ewe() {
-    if read_chosen_id(cells[column]) is some(chosen) { @chosen_ids[@sheep.size] = chosen }
+    if read_chosen_id(cell_at(column)) is some(chosen) { @chosen_ids[entry] = chosen }
   }
 
   @sheep.push(sheep)
-  @parents.push(read_id(cells[columns.sire], line))
-  @parents.push(read_id(cells[columns.dam], line))
 }
 
 // Text that's pasted into a spreadsheet brings no-break and zero-width spaces, which `trim` leaves.
@@ -251,7 +263,7 @@ pub fn read_availability(written: Str, line: Size) -> Bool? {
 }
 
 // Returns none for a blank cell.
-pub fn read_capacity(written: Str, line: Size) -> RamCapacity? {
+fn read_capacity(written: Str, line: Size) -> RamCapacity? {
   cell = trimmed(written)
   if cell.is_empty() { return none }
   if cell.to_int() is some(number) and RamCapacity.of(number) is some(capacity) { return capacity }
@@ -262,7 +274,7 @@ pub fn read_capacity(written: Str, line: Size) -> RamCapacity? {
 }
 
 // Returns none if no ram is chosen. Nothing is refused yet, since the row may not be a ewe's.
-pub fn read_chosen_id(written: Str) -> Str? {
+fn read_chosen_id(written: Str) -> Str? {
   id = trimmed(written)
   if is_one_of(id, unknown_words) { none } else { id }
 }
