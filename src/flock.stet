@@ -6,7 +6,6 @@ import ./line_numbers { LineNumbers }
 import ./pedigree {
   Animal, Entry, Impossible, Parents, Pedigree, animal_at, entry_of, max_animals, unknown,
 }
-import ./pieces { Cutter }
 import ./rows { ColumnSet, Columns, Mistake, ParentIds, Piece }
 
 pub type Sex = ram | ewe
@@ -52,21 +51,6 @@ pub data Rejected { message: Text, details: List<Text> = [] }
 // The parents that have no row, in the order first named, each with the first row that names it.
 pub data MissingRows { parents: List<Mention> }
 pub data Mention { id: Text, line: Size }
-
-// Reads the text as the command does a file, but on one thread.
-pub fn Flock.read(
-  text: [u8],
-  piece_size: Size = 4096,
-  add_founders: Bool = false,
-  wanted: ColumnSet = :basic,
-) -> Flock {
-  var cutter = Cutter.new()
-  pieces =
-    text.chunks(piece_size).filter_map(chunk => cutter.add(chunk, piece_size)) + [cutter.finish()]
-  var draft = Draft.new(pieces[0], wanted)
-  for piece in pieces[1..] { draft.add(rows.read_later_piece(piece, draft.columns)) }
-  draft.finish(add_founders)
-}
 
 pub fn Flock.id(self, entry: Entry) -> Text { @ids.text(entry) }
 

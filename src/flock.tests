@@ -1,6 +1,7 @@
 import sim
 import ./pedigree { Parents }
 import ./plain_flock { PlainFlock }
+import ./reading { read_flock }
 import ./sample_flocks { Recorded, Shape }
 
 const header = "id,sire,dam,sex,available\n"
@@ -11,7 +12,7 @@ fn rejection(
   add_founders: Bool = false,
   wanted: ColumnSet = :basic,
 ) -> Text {
-  outcome(() => { _ = Flock.read(text, piece_size, add_founders, wanted) })
+  outcome(() => { _ = read_flock(text, piece_size, add_founders, wanted) })
 }
 
 fn outcome(read_book: fn() fails Rejected | MissingRows) -> Text {
@@ -28,7 +29,7 @@ fn outcome(read_book: fn() fails Rejected | MissingRows) -> Text {
 fn Flock.parents(self, entry: Entry) -> Parents { @pedigree.parents_of(animal_at(entry)) }
 
 test "it reads a spreadsheet's export, with its columns and rows in any order" {
-  flock = Flock.read(
+  flock = read_flock(
     "\u{feff}Sex, Dam ,ID,Croft,Sire\r\nF,\"Mòr, old\", Isla ,A,Angus\r\n,,,,\r\nRam,,Angus,B,\r\n"
       + "ewe,,\"Mòr, old\",C,\r\n"
   )
@@ -51,12 +52,12 @@ test "two columns may have one name, unless it's one that is read" {
 
 test "a placeholder is an unknown parent, and not an animal" {
   placeholder = each("", "0", "?", "-", "NA", "n/a", "Unknown")
-  flock = Flock.read("{header}a,{placeholder},{placeholder},F,\n")
+  flock = read_flock("{header}a,{placeholder},{placeholder},F,\n")
   expect flock.sheep.size == 1 and flock.parents(0) == Parents {}
 }
 
 test "a parent with no row can be added as a founder, and a parent's role gives its sex" {
-  flock = Flock.read("{header}a,ghost,c,M,yes\nb,ghost,,F,no\nc,,,,\n", add_founders: true)
+  flock = read_flock("{header}a,ghost,c,M,yes\nb,ghost,,F,no\nc,,,,\n", add_founders: true)
   expect flock.sheep == [
     Sheep { sex: :ram, is_available: true },
     Sheep { sex: :ewe, is_available: false },
@@ -85,9 +86,9 @@ const capacity_header = "id,sire,dam,sex,available,Capacity\n"
 test "a capacity is only read for a ram marked yes, and only if it's asked for" {
   text = "{capacity_header}a,,,M,no,sold\nb,,,M,,7\nc,,,F,yes,n/a\nd,,,M,yes, \ne,,,M,yes,0\n"
     + "f,,,M,yes,\" 1000000\"\n"
-  expect Flock.read(text, each(1, 4096), wanted: :for_plan).capacities
+  expect read_flock(text, each(1, 4096), wanted: :for_plan).capacities
     == Map.of_pairs([(4, 0), (5, 1_000_000)])
-  expect Flock.read(text).capacities.is_empty()
+  expect read_flock(text).capacities.is_empty()
 }
 
 test "a wrong capacity is a mistake in its row, if capacities are read" {
@@ -107,7 +108,7 @@ test "the capacity column may only be repeated if it isn't read" {
 const chosen_header = "id,sire,dam,sex,available,Chosen_Ram\n"
 
 fn chosen_rams(rows: Str, piece_size: Size) -> Map<Entry, Entry> {
-  Flock.read("{chosen_header}{rows}", piece_size, wanted: :for_plan).chosen_rams
+  read_flock("{chosen_header}{rows}", piece_size, wanted: :for_plan).chosen_rams
 }
 
 test "a chosen ram's row may come before or after hers, and his id may need quotes" {
@@ -124,7 +125,7 @@ test "a cell that's written like an unknown parent chooses no ram" {
 test "a chosen ram is only read for a ewe who's listed, and only for a plan" {
   cell = each("sold", "a", "x\u{7f}")
   expect chosen_rams("a,,,F,no,{cell}\nb,,,M,yes,{cell}\nc,,,,,{cell}\n", each(1, 4096)).is_empty()
-  expect Flock.read("{chosen_header}a,,,F,yes,{cell}\n").chosen_rams.is_empty()
+  expect read_flock("{chosen_header}a,,,F,yes,{cell}\n").chosen_rams.is_empty()
 }
 
 test "the sex of a ewe, or of her chosen ram, may come from its role" {
@@ -150,8 +151,8 @@ test "a wrong chosen ram comes before a parent with no row, who may be the one t
   start = "{chosen_header}a,ghost,,F,,"
   expect rejection("{start}Rory\n", wanted: :for_plan)
     == "line 2: Rory is chosen for a, but isn't in the pedigree"
-  expect Flock.read("{start}ghost\n", wanted: :for_plan) fails MissingRows { .. }
-  expect Flock.read("{start}ghost\n", add_founders: true, wanted: :for_plan).chosen_rams.get(0) == 1
+  expect read_flock("{start}ghost\n", wanted: :for_plan) fails MissingRows { .. }
+  expect read_flock("{start}ghost\n", add_founders: true, wanted: :for_plan).chosen_rams.get(0) == 1
 }
 
 // Returns one of the column's names, in any mix of cases and with any spaces around it.
@@ -168,13 +169,13 @@ fn book_with_choices(name: Str) -> Text {
 test "the chosen rams are read under any of the column's three names" (_run: u8) {
   text = book_with_choices(any_chosen_name())
   for piece_size in [1, 4096] {
-    expect Flock.read(text, piece_size, wanted: :for_plan).chosen_rams == Map.of_pairs([(1, 0)])
+    expect read_flock(text, piece_size, wanted: :for_plan).chosen_rams == Map.of_pairs([(1, 0)])
   }
 }
 
 test "a column with any other name chooses no ram" {
   name = each("chosenram", "chosen  ram", "chosen.ram", "chosen\u{a0}ram", "chosen rams", "chosen")
-  expect Flock.read(book_with_choices(name), wanted: :for_plan).chosen_rams.is_empty()
+  expect read_flock(book_with_choices(name), wanted: :for_plan).chosen_rams.is_empty()
 }
 
 test "the chosen_ram column may only be repeated if it isn't read, by any of its names" (_run: u8) {
@@ -217,7 +218,7 @@ test "a line number counts blank rows, and the lines within a cell" {
 
 test "a parent with no row is given the line that the first row to name it begins on" {
   text = "note,id,dam,sire,sex\n\n\"1\n2\",a,z,y,F\n,b,z,y,F\n,c,z,x,F\n"
-  expect Flock.read(text, each(1, 4096)) fails MissingRows {
+  expect read_flock(text, each(1, 4096)) fails MissingRows {
     parents: [
       Mention { id: "y", line: 3 },
       Mention { id: "z", line: 3 },
@@ -240,7 +241,7 @@ fn expect_plain_reading_with(text: Str, piece_size: Size, add_founders: Bool, wa
     return
   }
 
-  flock = Flock.read(text, piece_size, add_founders, wanted)
+  flock = read_flock(text, piece_size, add_founders, wanted)
   expect List.filled_by(flock.ids.size(), entry => flock.id(entry)) == plain.ids.keys()
   expect flock.sheep
     == plain.sheep.map(each => Sheep { sex: each.sex, is_available: each.is_available })
@@ -368,7 +369,7 @@ test "a byte-order mark is only skipped at the start of the book, and not of a l
 }
 
 test "a row with only a no-break space for its id is blank" {
-  expect Flock.read("{header}\u{a0},,,,\na,,,F,\n", 1).sheep == [Sheep { sex: :ewe }]
+  expect read_flock("{header}\u{a0},,,,\na,,,F,\n", 1).sheep == [Sheep { sex: :ewe }]
 }
 
 // The tests below write out a known flock, so they can't share a mistake with the plain reader.
@@ -386,7 +387,7 @@ fn Sheet.text(self, ending: Str = "\n") -> Text {
 
 fn Sheet.expect_to_read_back(self) {
   for piece_size in [1, 100, 100_000] {
-    flock = Flock.read(@text(), piece_size)
+    flock = read_flock(@text(), piece_size)
     expect flock.pedigree.parents == sample_flocks.numbered(@book)
     for entry, sheep in flock.sheep {
       expect flock.id(entry) == sample_flocks.id(entry)
@@ -494,7 +495,7 @@ test "however many ditto marks a book has, it's rejected or has all of its rows"
 
   text = sheet.text(sim.one_of(["\n", "\r\n"]))
   for piece_size in [1, 100, 100_000] {
-    row_count = some(Flock.read(text, piece_size, add_founders: true).row_count) catch _ { none }
+    row_count = some(read_flock(text, piece_size, add_founders: true).row_count) catch _ { none }
     expect row_count is none or row_count == sheet.book.size
   }
 }

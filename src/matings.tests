@@ -1,6 +1,7 @@
 import ./fraction { one }
 import ./pairs
 import ./plain_kinship { PlainKinship }
+import ./reading { read_flock }
 import ./sample_flocks { Recorded, Shape }
 import ./textbook
 
@@ -8,7 +9,7 @@ type Sixteenths = Int where 0 <= it <= 16
 type Few = Int where 1 <= it <= 5
 
 fn advise(book: [Recorded], request: Request, threads: Int) -> List<Advice> {
-  flock = Flock.read(sample_flocks.as_csv(book))
+  flock = read_flock(sample_flocks.as_csv(book))
   rams = available_rams(flock, Gaps.new(flock.pedigree, 3))
   rank(flock, rams, request, threads)
 }
@@ -79,7 +80,7 @@ test "where rounding matters, each value is still the pair's kinship on any numb
       == advice.map(each => each.shortlist.matings)
   }
 
-  flock = Flock.read(sample_flocks.as_csv(book))
+  flock = read_flock(sample_flocks.as_csv(book))
   for Advice { ewe, shortlist } in advice.last_items(3) {
     expect shortlist.matings.size == 85
     for mating in shortlist.matings {
@@ -89,7 +90,7 @@ test "where rounding matters, each value is still the pair's kinship on any numb
 }
 
 test "only rams marked available are offered, the best recorded first and then by id" {
-  flock = Flock.read(
+  flock = read_flock(
     "id,sire,dam,sex,available\nc,,,M,yes\nb,,,M,yes\nz,a,e,M,yes\na,,,M,\nd,,,M,no\ne,,,F,yes\n"
   )
   expect available_rams(flock, Gaps.new(flock.pedigree, 3)).map(ram => flock.id(ram))
@@ -98,7 +99,7 @@ test "only rams marked available are offered, the best recorded first and then b
 
 // The limit is a little above some pair's kinship, where only the upper bound can decide.
 fn expect_plain_ranking(book: [Recorded], pick: Size, margin: u64, top: Capacity, threads: Int) {
-  flock = Flock.read(sample_flocks.as_csv(book))
+  flock = read_flock(sample_flocks.as_csv(book))
   rams = available_rams(flock, Gaps.new(flock.pedigree, 3))
   if rams.is_empty() { return }
   plain = PlainKinship.new(book)
@@ -142,7 +143,7 @@ test "a large flock's ranking is the plain method's" {
 }
 
 test "the ranking is the same whether or not the threads make it start again" {
-  flock = Flock.read(sample_flocks.as_csv(sample_flocks.in_birth_order(sample_flocks.deep)))
+  flock = read_flock(sample_flocks.as_csv(sample_flocks.in_birth_order(sample_flocks.deep)))
   (rams, ewes) = (available_rams(flock, Gaps.new(flock.pedigree, 3)).reversed(), listed_ewes(flock))
 
   // One thread has found the last ewe a better ram before it gets to this one, but many haven't.
@@ -154,7 +155,7 @@ test "the ranking is the same whether or not the threads make it start again" {
 }
 
 fn expect_costs_as_ranked(book: [Recorded], pick: Size, margin: u64) {
-  flock = Flock.read(sample_flocks.as_csv(book))
+  flock = read_flock(sample_flocks.as_csv(book))
   (rams, ewes) = (available_rams(flock, Gaps.new(flock.pedigree, 3)), listed_ewes(flock))
   if rams.is_empty() or ewes.is_empty() { return }
   near =

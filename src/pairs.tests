@@ -1,12 +1,13 @@
 import ./kinship { Kinship }
 import ./plain_kinship { PlainKinship }
+import ./reading { read_flock }
 import ./sample_flocks { Shape }
 import ./textbook
 
 test "kinship is the textbook's, and the same both ways" (shape: Shape, picks: [(u8, u8); 4]) {
   book = sample_flocks.in_birth_order(shape)
   if book.is_empty() { return }
-  flock = Flock.read(sample_flocks.as_csv(book))
+  flock = read_flock(sample_flocks.as_csv(book))
   pairs = textbook.kinship_table(book)
   for (first_pick, second_pick) in picks {
     (first, second) = (Int(first_pick) % book.size, Int(second_pick) % book.size)
@@ -20,7 +21,7 @@ test "kinship is the textbook's, and the same both ways" (shape: Shape, picks: [
 
 test "where rounding matters, a lamb's inbreeding is still its parents' kinship to the last bit" {
   book = sample_flocks.in_birth_order(sample_flocks.deep)
-  flock = Flock.read(sample_flocks.as_csv(book))
+  flock = read_flock(sample_flocks.as_csv(book))
   whole_flock = Kinship.new(flock.pedigree)
   var does_direction_matter = false
   for lamb, recorded in book {
@@ -39,7 +40,7 @@ test "where rounding matters, a lamb's inbreeding is still its parents' kinship 
 test "kinship is the plain method's, to the last bit" (shape: Shape, picks: [(u8, u8); 4]) {
   book = sample_flocks.in_birth_order(shape)
   if book.is_empty() { return }
-  flock = Flock.read(sample_flocks.as_csv(book))
+  flock = read_flock(sample_flocks.as_csv(book))
   plain = PlainKinship.new(book)
   for (first_pick, second_pick) in picks {
     (first, second) = (Int(first_pick) % book.size, Int(second_pick) % book.size)

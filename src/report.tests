@@ -1,5 +1,6 @@
 import ./matings { Request }
 import ./plain_report
+import ./reading { read_flock }
 import ./sample_flocks { Shape }
 
 type SmallDepth = Int where 1 <= it <= 12
@@ -28,7 +29,7 @@ test "every answer is formatted as the plain version does" (
   picks: (u8, u8),
 ) {
   book = sample_flocks.in_birth_order(Shape { ..shape, size: shape.size % 100 + 1 })
-  flock = Flock.read(with_odd_ids(sample_flocks.as_csv(book)))
+  flock = read_flock(with_odd_ids(sample_flocks.as_csv(book)))
   report = Report { flock, gaps: Gaps.new(flock.pedigree, depth), places }
   kinship = Kinship.new(flock.pedigree)
   expect report.inbreeding_rows(kinship, 0, book.size).utf8_lossy()
