@@ -10,6 +10,12 @@ import ./rows { ColumnSet, Columns, Mistake, ParentIds, Piece }
 
 pub type Sex = ram | ewe
 
+// A parent's role, and the sex that it calls for.
+pub table Role | sex: Sex {
+  sire         | :ram
+  dam          | :ewe
+}
+
 pub data Sheep { sex: Sex? = none, is_available: Bool? = none }
 
 pub fn Sheep.is_available_ram(self) -> Bool { @is_available == true and @sex == :ram }
@@ -114,11 +120,17 @@ pub fn Draft.add(edit self, take piece: Piece?) {
 pub fn Draft.finish(take self, add_founders: Bool) -> Flock {
   claim if succeeds { add_founders or result.sheep.size == result.row_count }
 
-  var names = Names { row_count: @ids.size(), ids: take @ids, lines: take @lines }
-  (book, founders) = link_parents(names, take @parent_ids, @rejection)
-  for founder, _ in founders { names.ids.push(founder) }
   var sheep = take @sheep
   row_count = sheep.size
+  var names = Names { ids: take @ids, lines: take @lines, row_count }
+  index = index_ids(names)
+
+  // The ids stop at the first mistake, so a repeated one came before it. That row may have an id
+  // and no sheep, but from here on there's one of each for every row.
+  if @rejection is some(rejected) { fail rejected }
+
+  (book, founders) = link_parents(index, take @parent_ids, row_count)
+  for founder, _ in founders { names.ids.push(founder) }
   sheep.grow_by(founders.size, Sheep { is_available: false })
 
   // A loop is the deeper mistake, and may well put an animal in the wrong role too.
@@ -146,40 +158,42 @@ pub fn Draft.finish(take self, add_founders: Bool) -> Flock {
   }
 }
 
-// A parent that has no row, and where it's named. Roles are 0 for a sire and 1 for a dam.
-type Missing { id: Text, row: Size, role: Size }
+fn index_ids(names: Names) -> IdIndex {
+  check_count(names.ids.size())
+  IdIndex.new(names.ids) catch Repeated { first, second } {
+    message = "{names.describe(first)} has a second row"
+    fail Mistake { line: names.lines.get(second), message }.rejected()
+  }
+}
+
+// A parent that has no row, and where it's named.
+type Missing { id: Text, row: Size, role: Role }
 
 // Returns each animal's parents, and the ids of those that have no row, who are added as founders.
 // Each of those ids comes with the first lamb whose row names it.
 fn link_parents(
-  names: Names,
+  take index: IdIndex,
   take pieces: List<ParentIds>,
-  rejection: Rejected?,
+  row_count: Size,
 ) -> (List<Parents>, Map<Text, Entry>) {
-  check_count(names.row_count)
-  index = IdIndex.new(names.ids) catch Repeated { first, second } {
-    message = "{names.describe(first)} has a second row"
-    fail Mistake { line: names.lines.get(second), message }.rejected()
-  }
-
-  // The ids stop at the first mistake, so a repeated one came before it.
-  if rejection is some(rejected) { fail rejected }
-
   var bounds: List<Int> = [1]
   for piece in pieces {
     bounds.push(bounds[bounds.size - 1] + piece.starts_family.size)
   }
 
-  var book = List.filled(names.row_count + 1, Parents {}), founders = Map<Text, Entry>()
+  var book = List.filled(row_count + 1, Parents {}), founders = Map<Text, Entry>()
   missing =
     parallel.map_parts(edit book, bounds, (at, edit part) => look_up(index, pieces[at], edit part))
   for at, parents in missing {
     for Missing { id, row, role } in parents {
       if not founders.has(id) { founders[id] = bounds[at] + row - 1 }
-      check_count(names.row_count + founders.size)
-      founder = animal_at(names.row_count + (founders.position(id) else panic("it was just added")))
+      check_count(row_count + founders.size)
+      founder = animal_at(row_count + (founders.position(id) else panic("it was just added")))
       edit lamb = book[bounds[at] + row]
-      if role == 0 { lamb.sire = founder } else { lamb.dam = founder }
+      match role {
+        :sire => lamb.sire = founder
+        :dam => lamb.dam = founder
+      }
     }
   }
 
@@ -194,9 +208,9 @@ fn look_up(index: IdIndex, named: ParentIds, edit book: [Parents]) -> List<Missi
     sire += 2 * Int(starts_family)
     book[row] = Parents { sire: found[sire], dam: found[sire + 1] }
     if book[row].are_known() { continue }
-    for role in 0..2 {
-      if found[sire + role] == unknown and not named.ids.is_blank(sire + role) {
-        missing.push(Missing { id: named.ids.text(sire + role), row, role })
+    for (role, at) in [(Role.sire, sire), (Role.dam, sire + 1)] {
+      if found[at] == unknown and not named.ids.is_blank(at) {
+        missing.push(Missing { id: named.ids.text(at), row, role })
       }
     }
   }
@@ -219,28 +233,28 @@ fn settle_sexes(edit sheep: [Sheep], book: [Parents], names: Names) {
   claim every entry, each in sheep { each.is_available == (old sheep)[entry].is_available }
 
   first_unsettled = parallel.find_where(book, parents => {
-    not (is_settled(sheep, parents.sire, :ram) and is_settled(sheep, parents.dam, :ewe))
+    not (is_settled(sheep, parents.sire, :sire) and is_settled(sheep, parents.dam, :dam))
   })
 
   for lamb in (first_unsettled else book.size)..book.size {
     invariant every earlier in 0..lamb { have_right_sexes(sheep, book[earlier]) }
 
-    settle_sex(edit sheep, book[lamb].sire, :ram, lamb, names)
-    settle_sex(edit sheep, book[lamb].dam, :ewe, lamb, names)
+    settle_sex(edit sheep, book[lamb].sire, :sire, lamb, names)
+    settle_sex(edit sheep, book[lamb].dam, :dam, lamb, names)
   }
 }
 
-fn is_settled(sheep: [Sheep], parent: Animal, needed: Sex) -> Bool {
-  parent == unknown or sheep[entry_of(parent)].sex == needed
+fn is_settled(sheep: [Sheep], parent: Animal, role: Role) -> Bool {
+  parent == unknown or sheep[entry_of(parent)].sex == role.sex
 }
 
-inline fn settle_sex(edit sheep: [Sheep], parent: Animal, needed: Sex, lamb: Entry, names: Names) {
-  if is_settled(sheep, parent, needed) { return }
+inline fn settle_sex(edit sheep: [Sheep], parent: Animal, role: Role, lamb: Entry, names: Names) {
+  if is_settled(sheep, parent, role) { return }
   if sheep[entry_of(parent)].sex is some(sex) {
-    fail names.explain_wrong_sex(entry_of(parent), sex, lamb)
+    fail names.explain_wrong_sex(entry_of(parent), sex, role, lamb)
   }
 
-  sheep[entry_of(parent)].sex = needed
+  sheep[entry_of(parent)].sex = role.sex
 }
 
 // The sexes have to be settled first, since a ewe's or a ram's may only come from its role.
@@ -279,19 +293,19 @@ fn Names.describe(self, entry: Entry) -> Text {
   if entry < @row_count { "{id} (line {@lines.get(entry)})" } else { id }
 }
 
-fn Names.explain_wrong_sex(self, parent: Entry, sex: Sex, lamb: Entry) -> Rejected {
-  role = match sex {
-    :ram => "the dam of {@describe(lamb)}"
-    :ewe => "the sire of {@describe(lamb)}"
-  }
+fn Names.describe_parent(self, role: Role, lamb: Entry) -> Text {
+  "the {role.name} of {@describe(lamb)}"
+}
 
+fn Names.explain_wrong_sex(self, parent: Entry, sex: Sex, role: Role, lamb: Entry) -> Rejected {
+  named = @describe_parent(role, lamb)
   if parent < @row_count {
-    return Rejected { message: "{role} is a {sex.name}, {@describe(parent)}" }
+    return Rejected { message: "{named} is a {sex.name}, {@describe(parent)}" }
   }
 
   // With no row, its sex can only have come from the other role.
   Rejected {
-    message: "{@ids.text(parent)} is {role}, but has no row and is named as both a sire and a dam; "
+    message: "{@ids.text(parent)} is {named}, but has no row and is named as both a sire and a dam; "
       + "an unknown parent may be left blank",
   }
 }
@@ -301,8 +315,8 @@ fn Names.explain_loop(self, book: [Parents], chain: [Animal]) -> Rejected {
   var details = List<Text>()
   for link in 1..chain.size {
     (lamb, parent) = (chain[link - 1], chain[link])
-    role = if book[Int(lamb)].sire == parent { "sire" } else { "dam" }
-    details.push("the {role} of {@describe(entry_of(lamb))} is {@ids.text(entry_of(parent))}")
+    role = if book[Int(lamb)].sire == parent { Role.sire } else { Role.dam }
+    details.push("{@describe_parent(role, entry_of(lamb))} is {@ids.text(entry_of(parent))}")
   }
 
   Rejected { message, details }
