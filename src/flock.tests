@@ -1,12 +1,13 @@
 import sim
-import ./pedigree { Parents }
+import ./pedigree { Parents, animal_at }
 import ./plain_flock { PlainFlock }
 import ./reading { read_flock }
+import ./rejection { Mention, MissingRows }
 import ./sample_flocks { Recorded, Shape }
 
 const header = "id,sire,dam,sex,available\n"
 
-fn rejection(
+fn verdict(
   text: [u8],
   piece_size: Size = 4096,
   add_founders: Bool = false,
@@ -41,12 +42,12 @@ test "it reads a spreadsheet's export, with its columns and rows in any order" {
 
 test "a blank row may come before the names, or have any number of cells" {
   text = each(",,,,\n{header}a,,,F,\n", "{header}a,,,F,\n \n", "{header},,\na,,,F,\n")
-  expect rejection(text) == "accepted"
+  expect verdict(text) == "accepted"
 }
 
 test "two columns may have one name, unless it's one that is read" {
-  expect rejection("id,sire,name,dam,name,sex\na,,,,,F\n") == "accepted"
-  expect rejection("id,sire,dam,sex,available,{each("ID", " sire", "dam", "Sex", "available")}\n")
+  expect verdict("id,sire,name,dam,name,sex\na,,,,,F\n") == "accepted"
+  expect verdict("id,sire,dam,sex,available,{each("ID", " sire", "dam", "Sex", "available")}\n")
     == "line 1: two columns have the same name"
 }
 
@@ -69,16 +70,15 @@ test "a parent with no row can be added as a founder, and a parent's role gives 
 }
 
 test "a mistake is reported with its line" {
-  expect rejection("") == "the first row has no column named id"
-  expect rejection("id,sire,sex\n") == "the first row has no column named dam"
-  expect rejection("{header}0,,,F,\n") == "line 2: the animal has no id"
-  expect rejection("{header}a,,,F,\na,,,F,\n") == "line 3: a (line 2) has a second row"
-  expect rejection("{header}a,,,cow,\n") == "line 2: the sex should be ram or ewe, not cow"
-  expect rejection("{header}a,,,M,sold\n") == "line 2: available should be yes or no, not sold"
-  expect rejection("{header}a,,,,yes\n") == "line 2: a is available but has no sex"
-  expect rejection("{header}a,\"b\nc\",,M,\n") == "line 2: an id has a control character"
-  expect rejection("{header}a,,\n")
-    == "line 2: a row has a different number of cells than the header"
+  expect verdict("") == "the first row has no column named id"
+  expect verdict("id,sire,sex\n") == "the first row has no column named dam"
+  expect verdict("{header}0,,,F,\n") == "line 2: the animal has no id"
+  expect verdict("{header}a,,,F,\na,,,F,\n") == "line 3: a (line 2) has a second row"
+  expect verdict("{header}a,,,cow,\n") == "line 2: the sex should be ram or ewe, not cow"
+  expect verdict("{header}a,,,M,sold\n") == "line 2: available should be yes or no, not sold"
+  expect verdict("{header}a,,,,yes\n") == "line 2: a is available but has no sex"
+  expect verdict("{header}a,\"b\nc\",,M,\n") == "line 2: an id has a control character"
+  expect verdict("{header}a,,\n") == "line 2: a row has a different number of cells than the header"
 }
 
 const capacity_header = "id,sire,dam,sex,available,Capacity\n"
@@ -94,15 +94,15 @@ test "a capacity is only read for a ram marked yes, and only if it's asked for" 
 test "a wrong capacity is a mistake in its row, if capacities are read" {
   cell = each("2.5", "5.0", "-1", "1000001", "99999999999999999999", "1 000", "?", "NA", "ten")
   text = "{capacity_header}a,,,F,,\nb,,,M,yes,{cell}\nc,,,cow,,\n"
-  expect rejection(text, each(1, 4096), wanted: :for_plan)
+  expect verdict(text, each(1, 4096), wanted: :for_plan)
     == "line 3: the capacity should be a whole number from 0 to 1000000, not {cell}"
-  expect rejection(text) == "line 4: the sex should be ram or ewe, not cow"
+  expect verdict(text) == "line 4: the sex should be ram or ewe, not cow"
 }
 
 test "the capacity column may only be repeated if it isn't read" {
   text = "capacity,{capacity_header}"
-  expect rejection(text, wanted: :for_plan) == "line 1: two columns have the same name"
-  expect rejection(text) == "accepted"
+  expect verdict(text, wanted: :for_plan) == "line 1: two columns have the same name"
+  expect verdict(text) == "accepted"
 }
 
 const chosen_header = "id,sire,dam,sex,available,Chosen_Ram\n"
@@ -143,13 +143,13 @@ test "a chosen id that isn't a ram's is a mistake in the ewe's row" {
   )
 
   text = "{chosen_header}a,,,M,yes,\n\nb,,,F,,{cell}\nc,,,,,\nd,,,F,,later\n"
-  expect rejection(text, each(1, 4096), wanted: :for_plan)
+  expect verdict(text, each(1, 4096), wanted: :for_plan)
     == "line 4: {cell} is chosen for b, but {fault}"
 }
 
 test "a wrong chosen ram comes before a parent with no row, who may be the one that's chosen" {
   start = "{chosen_header}a,ghost,,F,,"
-  expect rejection("{start}Rory\n", wanted: :for_plan)
+  expect verdict("{start}Rory\n", wanted: :for_plan)
     == "line 2: Rory is chosen for a, but isn't in the pedigree"
   expect read_flock("{start}ghost\n", wanted: :for_plan) fails MissingRows { .. }
   expect read_flock("{start}ghost\n", add_founders: true, wanted: :for_plan).chosen_rams.get(0) == 1
@@ -180,14 +180,14 @@ test "a column with any other name chooses no ram" {
 
 test "the chosen_ram column may only be repeated if it isn't read, by any of its names" (_run: u8) {
   text = "{any_chosen_name()},id,sire,dam,sex,{any_chosen_name()}\n"
-  expect rejection(text, wanted: :for_plan) == "line 1: two columns have the same name"
-  expect rejection(text) == "accepted"
+  expect verdict(text, wanted: :for_plan) == "line 1: two columns have the same name"
+  expect verdict(text) == "accepted"
 }
 
 test "a parent can't be of the wrong sex, or of both" {
-  expect rejection("{header}a,,,F,\nb,a,,F,\n") == "the sire of b (line 3) is a ewe, a (line 2)"
-  expect rejection("{header}a,,,,\nb,a,a,F,\n") == "the dam of b (line 3) is a ram, a (line 2)"
-  expect rejection("{header}b,a,a,F,\n") == named_as_both("a is the dam of b (line 2)")
+  expect verdict("{header}a,,,F,\nb,a,,F,\n") == "the sire of b (line 3) is a ewe, a (line 2)"
+  expect verdict("{header}a,,,,\nb,a,a,F,\n") == "the dam of b (line 3) is a ram, a (line 2)"
+  expect verdict("{header}b,a,a,F,\n") == named_as_both("a is the dam of b (line 2)")
 }
 
 fn named_as_both(start: Str) -> Text {
@@ -195,7 +195,7 @@ fn named_as_both(start: Str) -> Text {
 }
 
 test "a loop is shown link by link, even if it also has a parent of the wrong sex" {
-  expect rejection("{header}lamb,a,,F,\na,,b,M,\nb,c,,F,\nc,,a,M,\n") == """
+  expect verdict("{header}lamb,a,,F,\na,,b,M,\nb,c,,F,\nc,,a,M,\n") == """
     a is recorded as its own ancestor:
       the dam of a (line 3) is b
       the sire of b (line 4) is c
@@ -207,13 +207,13 @@ test "damaged text is read or rejected, and never panics" (position: u16, new_by
   var input = copy "{header}a,,,M,yes\nb,0,,F,\n\"c\",a,b,F,no\nd,a,c,M,\ne,f,c,,\n".bytes
   index = Int(position) % input.size
   if new_byte is some(byte) { input[index] = byte } else { input.truncate(index) }
-  expect not rejection(input.utf8_lossy()).is_empty()
+  expect not verdict(input.utf8_lossy()).is_empty()
   expect_plain_reading(input.utf8_lossy(), 30)
 }
 
 test "a line number counts blank rows, and the lines within a cell" {
   text = "\r\nid,sire,dam,sex,note\na,,,F,\"1\n2\"\n\n,,,,\nb,,,F,\nc,b,,F,\n"
-  expect rejection(text) == "the sire of c (line 8) is a ewe, b (line 7)"
+  expect verdict(text) == "the sire of c (line 8) is a ewe, b (line 7)"
 }
 
 test "a parent with no row is given the line that the first row to name it begins on" {
@@ -237,7 +237,7 @@ fn expect_plain_reading(text: Str, piece_size: Size) {
 
 fn expect_plain_reading_with(text: Str, piece_size: Size, add_founders: Bool, wanted: ColumnSet) {
   plain = PlainFlock.read(text, add_founders, for_plan: wanted == :for_plan) catch failure {
-    expect rejection(text, piece_size, add_founders, wanted) == outcome(() => fail failure)
+    expect verdict(text, piece_size, add_founders, wanted) == outcome(() => fail failure)
     return
   }
 
@@ -359,12 +359,12 @@ test "a generated book is read or rejected just as the plain reader does" (size:
 
 test "text that isn't UTF-8 is reported before an earlier mistake" {
   start = each("id\n", "{header}a,,,cow,\n", "{header}a,,,F,\n")
-  expect rejection(concat([start, "b,,,F,\n", [0xf2]]), 1) == "the pedigree isn't UTF-8 text"
+  expect verdict(concat([start, "b,,,F,\n", [0xf2]]), 1) == "the pedigree isn't UTF-8 text"
 }
 
 test "a byte-order mark is only skipped at the start of the book, and not of a later piece" {
   text = "{header}a,,,F,\n\u{feff}\"b\",,,F,\n"
-  expect rejection(text, 1).starts_with("line 3: ")
+  expect verdict(text, 1).starts_with("line 3: ")
   expect_plain_reading(text, each(1, 4096))
 }
 
@@ -466,7 +466,7 @@ test "an id with no row that's in both roles is called that, where it takes the 
   }
 
   for piece_size in [1, 100_000] {
-    expect rejection(sheet.text(), piece_size, add_founders)
+    expect verdict(sheet.text(), piece_size, add_founders)
       == named_as_both("{stand_in} is the {role} of {sheet.rows[at][0]} (line {at + 1})")
   }
 }
@@ -514,7 +514,7 @@ test "two ditto marks are reported on the line of the first, wherever they are" 
   sheet.rows[second][Sim.below(width)] = "{spaces()}\""
   text = sheet.text(sim.one_of(["\n", "\r\n"]))
   for piece_size in [1, 100, 100_000] {
-    message = rejection(text, piece_size)
+    message = verdict(text, piece_size)
     expect message.starts_with("line {first + 1}: ") and message.contains("ditto")
   }
 }
@@ -538,7 +538,7 @@ test "a cell of several lines is refused just if it begins with a comma or a lin
     ("id,note,sire,dam,sex,note\na,,,,F,\nb,\"1\n2\",,,F,\"{cell}\"\n", 3),
   )
 
-  message = rejection(text, each(1, 4096))
+  message = verdict(text, each(1, 4096))
   if is_refused {
     expect message.starts_with("line {line}: ") and message.contains("ditto")
   } else {

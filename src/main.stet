@@ -3,7 +3,7 @@ import cli
 import cores
 import io
 import system
-import ./flock { Draft, Flock, MissingRows, RamCapacity, Rejected }
+import ./flock { Draft, Flock, RamCapacity }
 import ./fraction { Fraction, Places }
 import ./gaps { Depth, Gaps }
 import ./kinship { Kinship }
@@ -12,6 +12,7 @@ import ./pairs
 import ./pedigree { Entry }
 import ./pieces { Cutter }
 import ./plan { Placing, Terms }
+import ./rejection { MissingRows, Rejected }
 import ./report { Report, by_ram_header, inbreeding_header, matings_header, plan_header }
 import ./roster { Exclusions }
 import ./rows { ColumnSet }

@@ -1,10 +1,11 @@
 // The plain way to read a flock book: whole, by the csv library, with its ids in a Set.
 import csv
 import unicode
-import ./flock { Mention, MissingRows, Rejected, Sex }
+import ./flock { Sex }
 import ./pedigree {
   Animal, Entry, Impossible, Parents, Pedigree, animal_at, entry_of, max_animals, unknown,
 }
+import ./rejection { Mention, MissingRows, Rejected }
 
 pub data PlainSheep {
   line: Size?,  // This is none for a parent that has no row of its own.

@@ -1,8 +1,9 @@
 // Decides which of the available rams are left out.
-import ./flock { Flock, RamCapacity, Rejected }
+import ./flock { Flock, RamCapacity }
 import ./gaps { Gaps }
 import ./matings
 import ./pedigree { Entry, animal_at }
+import ./rejection { Rejected }
 
 // Only a plan has a capacity, which is for any ram who has none of his own.
 pub data Exclusions { skip_flagged: Bool, capacity: RamCapacity? = none }

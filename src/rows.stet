@@ -1,11 +1,12 @@
 // Reads the rows of a flock book, and checks all that can be checked from one row alone.
 import csv
 import unicode
-import ./flock { RamCapacity, Rejected, Sex, Sheep, max_capacity }
+import ./flock { RamCapacity, Sex, Sheep, max_capacity }
 import ./ids { Ids }
 import ./line_numbers { LineNumbers }
 import ./pedigree { Entry }
 import ./quick_rows
+import ./rejection { Mistake, Rejected }
 
 // Which of a book's columns a command reads. It ignores any others, whatever they hold.
 pub type ColumnSet = basic | for_plan
@@ -102,13 +103,9 @@ inline fn may_join_rows(cell: Str) -> Bool {
   false
 }
 
-pub data Mistake { line: Size, message: Text }
-
 fn csv_mistake(line: Size, kind: csv.ErrorKind) -> Mistake {
   Mistake { line, message: kind.message().text() }
 }
-
-pub fn Mistake.rejected(self) -> Rejected { Rejected { message: "line {@line}: {@message}" } }
 
 // The rows of one piece, up to the first mistake. Lines are counted from the start of the piece.
 // If the row with the mistake has a sound id, it's in `ids` too, since a repeated id is reported
