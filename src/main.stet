@@ -17,6 +17,7 @@ import ./report { Report, by_ram_header, inbreeding_header, matings_header, plan
 import ./roster { Exclusions }
 import ./rows { ColumnSet }
 import ./shortlist { Capacity }
+import ./workloads
 
 // Computes inbreeding and kinship from a pedigree in CSV, with the columns id, sire, dam, sex and
 // available.
@@ -136,9 +137,9 @@ fn print_plan(flock: Flock, report: Report, options: PlanOptions) {
   placings = plan.place_ewes(flock, rams, terms, cores.count())
   warn_of_unmet_choices(report, placings)
   if by_ram {
-    workloads = plan.by_ram(flock, report.gaps, rams, terms, placings)
-    return write_in_order(by_ram_header, workloads.size, 2048, (start, end) => {
-      report.workload_rows(workloads[start..end])
+    summary = workloads.by_ram(flock, report.gaps, rams, terms, placings)
+    return write_in_order(by_ram_header, summary.size, 2048, (start, end) => {
+      report.workload_rows(summary[start..end])
     })
   }
 

@@ -6,7 +6,8 @@ import ./gaps { Gaps }
 import ./kinship { Kinship }
 import ./matings { Advice }
 import ./pedigree { Entry, animal_at }
-import ./plan { Placing, Workload }
+import ./plan { Placing }
+import ./workloads { Workload }
 
 pub data Report { flock: read Flock, gaps: Gaps, places: Places }
 
