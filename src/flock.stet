@@ -57,6 +57,8 @@ pub fn Flock.id(self, entry: Entry) -> Text { @ids.text(entry) }
 
 pub fn Flock.find(self, id: Str) -> Entry? { @ids.find(id) }
 
+pub fn Flock.has_chosen_ram(self, ewe: Entry) -> Bool { @chosen_rams.has(ewe) }
+
 pub fn Flock.capacity_of(self, ram: Entry, usual: RamCapacity) -> RamCapacity {
   @capacities.get(ram) else usual
 }

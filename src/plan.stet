@@ -36,7 +36,7 @@ pub fn place_ewes(flock: Flock, rams: [Entry], terms: Terms, threads: Threads) -
 
   // No ram gets more ewes than his capacity.
   claim every ram in rams {
-    result.count(each => each.is_with(ram)) <= (flock.capacities.get(ram) else terms.capacity)
+    result.count(each => each.is_with(ram)) <= capacity_for(flock, terms, ram)
   }
 
   // No mating is with a ram that wasn't among those given.
@@ -54,10 +54,10 @@ pub fn place_ewes(flock: Flock, rams: [Entry], terms: Terms, threads: Threads) -
   // If he's on offer and within the limit, she gets him, unless other ewes for whom he's chosen
   // have all of his places.
   claim if own_results_come_back() {
-    chosen = result.filter(each => flock.chosen_rams.has(each.ewe))
+    chosen = with_choices(result, flock)
     every ram in rams {
       if result.any(each => each.is_denied(ram, flock, terms.limit)) {
-        chosen.count(each => each.is_with(ram)) == (flock.capacities.get(ram) else terms.capacity)
+        chosen.count(each => each.is_with(ram)) == capacity_for(flock, terms, ram)
       }
     }
   }
@@ -74,32 +74,33 @@ pub fn place_ewes(flock: Flock, rams: [Entry], terms: Terms, threads: Threads) -
   // The ewes whose rams are chosen get the best plan that's possible with all of the places, and
   // the others get the best with the places that remain.
   claim if own_results_come_back() {
-    chosen = result.filter(each => flock.chosen_rams.has(each.ewe))
-    others = result.filter(each => not flock.chosen_rams.has(each.ewe))
+    chosen = with_choices(result, flock)
+    others = without_choices(result, flock)
     are_best(chosen, flock, rams, places_left(flock, rams, terms, []), terms.limit)
       and are_best(others, flock, rams, places_left(flock, rams, terms, chosen), terms.limit)
   }
 
   ewes = matings.listed_ewes(flock)
   var room = rams.map(ram => flock.capacity_of(ram, terms.capacity))
-  chosen = place_group(
-    flock,
-    ewes.filter(ewe => flock.chosen_rams.has(ewe)),
-    rams,
-    edit room,
-    terms.limit,
-    threads,
-  )
-  others = place_group(
-    flock,
-    ewes.filter(ewe => not flock.chosen_rams.has(ewe)),
-    rams,
-    edit room,
-    terms.limit,
-    threads,
-  )
+  chosen_ewes = ewes.filter(ewe => flock.has_chosen_ram(ewe))
+  other_ewes = ewes.filter(ewe => not flock.has_chosen_ram(ewe))
+  chosen = place_group(flock, chosen_ewes, rams, edit room, terms.limit, threads)
+  others = place_group(flock, other_ewes, rams, edit room, terms.limit, threads)
+  merge(ewes, ewe => flock.has_chosen_ram(ewe), chosen, others)
+}
 
-  in_order_of(ewes, flock, chosen, others)
+// The terms below read the flock for themselves, so that they can't share a slip with the code.
+
+spec fn capacity_for(flock: Flock, terms: Terms, ram: Entry) -> Int {
+  flock.capacities.get(ram) else terms.capacity
+}
+
+spec fn with_choices(placings: [Placing], flock: Flock) -> List<Placing> {
+  placings.filter(each => flock.chosen_rams.has(each.ewe))
+}
+
+spec fn without_choices(placings: [Placing], flock: Flock) -> List<Placing> {
+  placings.filter(each => not flock.chosen_rams.has(each.ewe))
 }
 
 spec fn is_ruled_out(flock: Flock, ewe: Entry, ram: Entry) -> Bool {
@@ -116,9 +117,7 @@ spec fn Placing.is_denied(self, ram: Entry, flock: Flock, limit: Int) -> Bool {
 }
 
 spec fn places_left(flock: Flock, rams: [Entry], terms: Terms, placed: [Placing]) -> List<Int> {
-  rams.map(
-    ram => (flock.capacities.get(ram) else terms.capacity) - placed.count(each => each.is_with(ram))
-  )
+  rams.map(ram => capacity_for(flock, terms, ram) - placed.count(each => each.is_with(ram)))
 }
 
 // It's the best plan for these ewes. The threads play no part in the problem, or in how that's

@@ -109,31 +109,35 @@ fn outcome_of(costs: [Cost], hers: Size?, rams: [Entry], chosen: Entry?) -> Outc
   if costs.any(cost => cost <= one) { :all_full } else { :none_within_limit }
 }
 
-// Merges the two groups back into one list.
-fn in_order_of(ewes: [Entry], flock: Flock, chosen: [Placing], others: [Placing]) -> List<Placing> {
-  proved require are_for(chosen, ewes.filter(ewe => flock.chosen_rams.has(ewe)))
-  proved require are_for(others, ewes.filter(ewe => not flock.chosen_rams.has(ewe)))
+// Merges two groups back into the order of the ewes.
+fn merge(
+  ewes: [Entry],
+  is_in_first: fn(Entry) -> Bool,
+  first: [Placing],
+  second: [Placing],
+) -> List<Placing> {
+  proved require are_for(first, ewes.filter(ewe => is_in_first(ewe)))
+  proved require are_for(second, ewes.filter(ewe => not is_in_first(ewe)))
   claim are_for(result, ewes)
-  claim result.filter(each => flock.chosen_rams.has(each.ewe)) == chosen
-  claim result.filter(each => not flock.chosen_rams.has(each.ewe)) == others
+  claim result.filter(each => is_in_first(each.ewe)) == first
+  claim result.filter(each => not is_in_first(each.ewe)) == second
 
-  var placings = List<Placing>(), chosen_so_far: Size = 0
+  var placings = List<Placing>(), from_first: Size = 0
   for at, ewe in ewes {
-    invariant chosen_so_far == ewes[..at].filter(each => flock.chosen_rams.has(each)).size
-    invariant at - chosen_so_far == ewes[..at].filter(each => not flock.chosen_rams.has(each)).size
-    invariant chosen_so_far <= chosen.size and at - chosen_so_far <= others.size
+    invariant from_first == ewes[..at].filter(each => is_in_first(each)).size
+    invariant at - from_first == ewes[..at].filter(each => not is_in_first(each)).size
+    invariant from_first <= first.size and at - from_first <= second.size
     invariant are_for(placings, ewes[..at])
-    invariant placings.filter(each => flock.chosen_rams.has(each.ewe)) == chosen[..chosen_so_far]
-    invariant placings.filter(each => not flock.chosen_rams.has(each.ewe))
-      == others[..at - chosen_so_far]
+    invariant placings.filter(each => is_in_first(each.ewe)) == first[..from_first]
+    invariant placings.filter(each => not is_in_first(each.ewe)) == second[..at - from_first]
 
-    proof filter_keeps_position(ewes, at, each => flock.chosen_rams.has(each))
-    proof filter_keeps_position(ewes, at, each => not flock.chosen_rams.has(each))
-    if flock.chosen_rams.has(ewe) {
-      placings.push(chosen[chosen_so_far])
-      chosen_so_far += 1
+    proof filter_keeps_position(ewes, at, each => is_in_first(each))
+    proof filter_keeps_position(ewes, at, each => not is_in_first(each))
+    if is_in_first(ewe) {
+      placings.push(first[from_first])
+      from_first += 1
     } else {
-      placings.push(others[at - chosen_so_far])
+      placings.push(second[at - from_first])
     }
   }
 

@@ -84,7 +84,7 @@ pub fn Report.plan_rows(self, placings: [Placing]) -> List<u8> {
       @add_id(edit out, mating.ram)
       out.push(',')
       fraction.add_digits(edit out, mating.kinship, @places)
-      remark = if @flock.chosen_rams.has(ewe) { "chosen" } else { "" }
+      remark = if @flock.has_chosen_ram(ewe) { "chosen" } else { "" }
       @end_with_note(edit out, remark, [ewe, mating.ram])
     } else if @unmet_choice(placing) is some(reason) {
       out.push(',')
