@@ -5,6 +5,10 @@
 // prices change just enough to make each of those moves a tie. Having no ram is one more place,
 // which always has room, and whose price is the penalty. A ram whose capacity is 0 stays at that
 // price too, so that no ewe goes to him, and the search runs just as it would without him.
+//
+// Two shortcuts save time, and neither changes the plan. If every ewe's cheapest ram has room for
+// her, there's no search at all. If no ewe is allowed more than one ram, as among those whose rams
+// are chosen, the search skips the work of moving ewes between rams.
 import random
 import ./allotment { Allotment, Cost, Problem, count_loads, penalty }
 import ./flock { RamCapacity }
@@ -15,7 +19,7 @@ pub fn share_out(problem: Problem) -> Allotment {
   claim problem.is_best(result)
 
   var market = Market.new(problem)
-  rams = market.first_choices(problem.capacities) else market.search(problem)
+  rams = market.cheapest_if_all_fit(problem.capacities) else market.search(problem)
   if not problem.is_certified(rams, market.prices[..problem.capacities.size]) {
     panic("the plan that was found isn't the best")
   }
@@ -25,7 +29,9 @@ pub fn share_out(problem: Problem) -> Allotment {
 
 type Market {
   costs: [List<Cost>],
-  has_moves_between_rams: Bool,  // There are none among ewes whose rams are chosen.
+
+  // Some ewe is allowed two rams. Otherwise every move is between a ram and having none.
+  has_moves_between_rams: Bool,
 
   // Each of these has an item for each place.
   capacities: List<Size>,
@@ -50,7 +56,7 @@ fn Market.has_room(self, place: Place) -> Bool { @mobs[place].count < @capacitie
 
 // Gives each ewe the ram who ranks first for her, or returns none if they don't all fit. If they
 // do, no other plan is the best, so there's nothing to search for.
-fn Market.first_choices(self, capacities: [RamCapacity]) -> Allotment? {
+fn Market.cheapest_if_all_fit(self, capacities: [RamCapacity]) -> Allotment? {
   var rams = List<Size?>.filled(@costs.size, none), room = copy capacities
   for ewe, edit hers in rams {
     place = @cheapest_place(ewe)
@@ -69,6 +75,8 @@ fn Market.search(edit self, problem: Problem) -> Allotment {
   rng.shuffle(edit ewes)
   @place_all(ewes, problem.capacities)
 
+  // A tie is between two rams who are both allowed for one ewe. If there's no such ewe, looking for
+  // one would go through all of the costs and move nobody.
   var rams = @allotment()
   if @has_moves_between_rams { settle_ties(edit rams, problem) }
   rams
@@ -178,13 +186,20 @@ fn Market.find_chains(
     if is_goal(nearest.end) { return finished }
     if @mobs[nearest.end].count > 0 { @extend_chains(edit open, nearest) }
 
-    // No chain can get any cheaper after this, so the rest are finished all at once.
+    // With no moves between rams, an open chain could only be extended to having no ram. Once that
+    // place is finished, no open chain can get any cheaper, so they needn't be taken one at a time.
     if nearest.end == @no_ram() and not @has_moves_between_rams {
-      goals = open.filter(chain => is_goal(chain.end))
-      goal = goals.min_by(chain => chain.cost) else panic("there's a goal")
-      return finished + open.filter(chain => chain.cost < goal.cost) + [goal]
+      return finished + finish_at_once(open, is_goal)
     }
   }
+}
+
+// Given that their costs are final, returns the chains that are cheaper than the nearest goal, and
+// then that goal. One that ties with it can be left out, since its price wouldn't change.
+fn finish_at_once(open: [Chain], is_goal: fn(Place) -> Bool) -> List<Chain> {
+  goals = open.filter(chain => is_goal(chain.end))
+  goal = goals.min_by(chain => chain.cost) else panic("there's a goal")
+  open.filter(chain => chain.cost < goal.cost) + [goal]
 }
 
 fn Market.extend_chains(self, edit open: [Chain], from: Chain) {

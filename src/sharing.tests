@@ -88,10 +88,10 @@ test "a larger plan passes its own check" (kind: Kind, is_roomy: Bool) {
   expect share_out(problem).size == problem.costs.size
 }
 
-test "when every ewe's first choice fits, that's the plan that a search finds" (kind: Kind) {
+test "when every ewe's cheapest ram has room, that's the plan that a search finds" (kind: Kind) {
   problem = kind.problem(12, 6, 8)
   var market = Market.new(problem)
-  if market.first_choices(problem.capacities) is some(rams) {
+  if market.cheapest_if_all_fit(problem.capacities) is some(rams) {
     expect rams == market.search(problem)
   }
 }
