@@ -92,7 +92,7 @@ pub inline fn Ids.write(self, index: Size, edit out: List<u8>) {
   }
 }
 
-// Returns true if the id surely needs no quotes in CSV. A byte-order mark begins with 0xef.
+// Returns true if the id surely needs no quotes in CSV.
 pub inline fn Ids.is_plain(self, index: Size) -> Bool {
   key = @keys[index]
   if key.is_long() { return not @long_id(key).any(may_need_quotes) }
@@ -102,7 +102,8 @@ pub inline fn Ids.is_plain(self, index: Size) -> Bool {
   masks.bitmask_x16(at => may_need_quotes(bytes[at])) == 0
 }
 
-inline fn may_need_quotes(byte: u8) -> Bool { (byte == ',') | (byte == '"') | (byte == 0xef) }
+// A byte-order mark begins with 0xef.
+pub inline fn may_need_quotes(byte: u8) -> Bool { (byte == ',') | (byte == '"') | (byte == 0xef) }
 
 pub inline fn Ids.is_same(self, index: Size, other: Ids, other_index: Size) -> Bool {
   @matches(@keys[index], other, other.keys[other_index])

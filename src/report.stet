@@ -3,6 +3,7 @@ import csv
 import ./flock { Flock }
 import ./fraction { Fraction, Places }
 import ./gaps { Gaps }
+import ./ids { may_need_quotes }
 import ./kinship { Kinship }
 import ./matings { Advice }
 import ./pedigree { Entry, animal_at }
@@ -88,7 +89,7 @@ pub fn Report.plan_rows(self, placings: [Placing]) -> List<u8> {
       @end_with_note(edit out, remark, [ewe, mating.ram])
     } else if @unmet_choice(placing) is some(reason) {
       out.push(',')
-      @end_with_note(edit out, reason, [ewe], remark_has_id: true)
+      @end_with_note(edit out, reason, [ewe])
     } else {
       out.push(',')
       reason = if placing.outcome is :all_full { all_full } else { none_within_limit }
@@ -130,17 +131,11 @@ pub fn Report.workload_rows(self, workloads: [Workload]) -> List<u8> {
 }
 
 // Adds the last cell of a row, with the remark and then the gaps of the animals that have one.
-fn Report.end_with_note(
-  self,
-  edit out: List<u8>,
-  remark: Str,
-  animals: [Entry],
-  remark_has_id: Bool = false,
-) {
+fn Report.end_with_note(self, edit out: List<u8>, remark: Str, animals: [Entry]) {
   out.push(',')
   start = out.size
   out.extend(remark)
-  var is_plain = not remark_has_id
+  var is_plain = not remark.bytes.any(may_need_quotes)
   for entry in animals {
     gap = @gaps.flagged(animal_at(entry)) else continue
     if out.size > start { out.extend("; ") }
