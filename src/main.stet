@@ -16,7 +16,7 @@ import ./rejection { MissingRows, Rejected }
 import ./report { Report, by_ram_header, inbreeding_header, matings_header, plan_header }
 import ./roster { Exclusions }
 import ./rows { ColumnSet }
-import ./shortlist { Capacity }
+import ./shortlist { TopCount }
 import ./workloads
 
 // Computes inbreeding and kinship from a pedigree in CSV, with the columns id, sire, dam, sex and
@@ -37,7 +37,7 @@ type Command =
 
 data MatingOptions {
   limit: Limit,        // suggest no pair whose kinship is above this, such as 0.0625 or 6.25%
-  top: Capacity = 3,   // list at most N rams for each ewe
+  top: TopCount = 3,   // list at most N rams for each ewe
   skip_flagged: Bool,  // leave out every ram who's flagged for missing ancestry
 }
 
@@ -126,7 +126,7 @@ fn run(options: Options) {
         report.mating_rows(advice[start..end])
       })
     }
-    :plan(_, chosen) => print_plan(flock, report_on(flock, options), chosen)
+    :plan(_, plan_options) => print_plan(flock, report_on(flock, options), plan_options)
   }
 }
 

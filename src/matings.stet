@@ -18,16 +18,16 @@ import ./lines { Lines }
 import ./method
 import ./offers { InDoubt, Offers, Rules, is_best_so_far }
 import ./pedigree { Animal, Entry, Pedigree, animal_at }
-import ./ranking { Choice, choice_for, cost_of }
+import ./ranking { Lineup, cost_of, lineup_for }
 import ./rounds { Threads, own_results_come_back }
 import ./routes { Ends, Routes, visits }
-import ./shortlist { Capacity, Mating, Shortlist }
+import ./shortlist { Mating, Shortlist, TopCount }
 import ./tracing { Row, Task, Trace, at_most_one, lanes }
 import ./variances { Variances }
 
 pub data Advice { ewe: Entry, shortlist: Shortlist }
 
-pub data Request { limit: Fraction, top: Capacity }
+pub data Request { limit: Fraction, top: TopCount }
 
 // This many ewes' kinships with a batch of rams fit in the fastest cache.
 const group_size = 128
@@ -101,7 +101,7 @@ pub fn rank(flock: Flock, rams: [Entry], request: Request, threads: Threads) -> 
   // Each gets her least related rams. There's just one such list, on any number of threads.
   claim if own_results_come_back() {
     every each in result {
-      choice_for(whole, each.ewe, rams, request.limit, request.top)
+      lineup_for(whole, each.ewe, rams, request.limit, request.top)
         .is_answer(each.shortlist.matings)
     }
   }
@@ -117,19 +117,19 @@ pub fn rank(flock: Flock, rams: [Entry], request: Request, threads: Threads) -> 
 
   ewes = listed_ewes(flock)
   paths = Paths.new(flock.pedigree, rams, ewes, threads)
-  spec choices = ewes.map(ewe => choice_for(whole, ewe, rams, request.limit, request.top))
+  spec lineups = ewes.map(ewe => lineup_for(whole, ewe, rams, request.limit, request.top))
   proof if paths.are_between(whole, rams, ewes) {
-    paths_serve(paths, whole, rams, ewes, request, choices)
+    paths_serve(paths, whole, rams, ewes, request, lineups)
   }
 
-  advice = paths.advise(ewes, rams, request, :margin, threads, proof_only(choices)) catch _ {
-    paths.advise(ewes, rams, request, :upper_bounds, threads, proof_only(choices)) catch _ {
+  advice = paths.advise(ewes, rams, request, :margin, threads, proof_only(lineups)) catch _ {
+    paths.advise(ewes, rams, request, :upper_bounds, threads, proof_only(lineups)) catch _ {
       panic("an upper bound leaves no doubt")
     }
   }
 
   prove every each in advice {
-    if choice_for(whole, each.ewe, rams, request.limit, request.top)
+    if lineup_for(whole, each.ewe, rams, request.limit, request.top)
         .is_answer(each.shortlist.matings) {
       every mating in each.shortlist.matings {
         true_kinship(whole, mating.ram + 1, each.ewe + 1) <= request.limit * scale(whole)
@@ -299,12 +299,12 @@ fn Paths.advise(
   request: Request,
   check: Check,
   threads: Threads,
-  choices: ProofOnly<List<Choice>>,
+  lineups: ProofOnly<List<Lineup>>,
 ) -> List<Advice> {
-  spec is_sound = @serve(choices, rams, request) and choices.size == ewes.size
+  spec is_sound = @serve(lineups, rams, request) and lineups.size == ewes.size
   claim if succeeds { are_allowed(result, ewes, request.limit, rams) }
   claim if succeeds and is_sound {
-    every at, each in result { choices[at].is_answer(each.shortlist.matings) }
+    every at, each in result { lineups[at].is_answer(each.shortlist.matings) }
   }
 
   var advice = ewes.map(ewe => Advice { ewe, shortlist: Shortlist.new(request.limit, request.top) })
@@ -317,19 +317,19 @@ fn Paths.advise(
   var start: Size = 0
   while start < rams.size {
     invariant are_allowed(advice, ewes, request.limit, rams) and cutoffs.size == ewes.size
-    invariant if is_sound { are_best(advice, rams, cutoffs, choices, start) }
+    invariant if is_sound { are_best(advice, rams, cutoffs, lineups, start) }
 
     workers.truncate((rams.size - start).ceil_div(lanes))
-    @trace_round(edit workers, start, cutoffs, request, proof_only(rams), choices)
+    @trace_round(edit workers, start, cutoffs, request, proof_only(rams), lineups)
     if workers.any(worker => worker.is_in_doubt) { fail InDoubt {} }
-    offer_round(edit advice, edit cutoffs, workers, rams, start, choices)
+    offer_round(edit advice, edit cutoffs, workers, rams, start, lineups)
     start += workers.size * lanes
   }
 
   prove every at, each in advice {
-    if is_sound { choices[at].is_answer(each.shortlist.matings) }
+    if is_sound { lineups[at].is_answer(each.shortlist.matings) }
   } by {
-    unfold is_best_so_far(choices[at], each.shortlist, start, cutoffs[at])
+    unfold is_best_so_far(lineups[at], each.shortlist, start, cutoffs[at])
   }
 
   advice
@@ -343,17 +343,17 @@ fn Paths.trace_round(
   cutoffs: [u64],
   request: Request,
   rams: ProofOnly<List<Entry>>,
-  choices: ProofOnly<List<Choice>>,
+  lineups: ProofOnly<List<Lineup>>,
 ) {
-  spec is_sound = @serve(choices, rams, request) and choices.size == cutoffs.size
+  spec is_sound = @serve(lineups, rams, request) and lineups.size == cutoffs.size
   claim every batch, worker in workers {
     if is_sound and not worker.is_in_doubt {
-      are_fair(worker.offers, choices, start + batch * lanes, cutoffs)
+      are_fair(worker.offers, lineups, start + batch * lanes, cutoffs)
     }
   }
 
   parallel.each_index(workers.size, batch => {
-    workers[batch].trace(self, start + batch * lanes, cutoffs, request, rams, choices)
+    workers[batch].trace(self, start + batch * lanes, cutoffs, request, rams, lineups)
   })
 }
 
@@ -364,10 +364,10 @@ fn Worker.trace(
   cutoffs: [u64],
   request: Request,
   rams: ProofOnly<List<Entry>>,
-  choices: ProofOnly<List<Choice>>,
+  lineups: ProofOnly<List<Lineup>>,
 ) {
-  spec is_sound = paths.serve(choices, rams, request) and choices.size == cutoffs.size
-  claim if is_sound and not @is_in_doubt { are_fair(@offers, choices, start, cutoffs) }
+  spec is_sound = paths.serve(lineups, rams, request) and lineups.size == cutoffs.size
+  claim if is_sound and not @is_in_doubt { are_fair(@offers, lineups, start, cutoffs) }
 
   sources = paths.sources[start..min(start + lanes, paths.sources.size)]
   routes = Routes.new(paths.ancestry, [Ends { sources, targets: paths.targets }])
@@ -378,7 +378,7 @@ fn Worker.trace(
   @offers.clear()
   for group in 0..paths.groups.size {
     @offers.push(
-      paths.pick(@values, @upper_bounds, start, group, cutoffs, request, rams, choices) catch _ {
+      paths.pick(@values, @upper_bounds, start, group, cutoffs, request, rams, lineups) catch _ {
         @is_in_doubt = true
         return
       }
@@ -395,16 +395,16 @@ fn Paths.pick(
   cutoffs: [u64],
   request: Request,
   rams: ProofOnly<List<Entry>>,
-  choices: ProofOnly<List<Choice>>,
+  lineups: ProofOnly<List<Lineup>>,
 ) -> Offers {
-  spec is_sound = @serve(choices, rams, request) and choices.size == cutoffs.size
+  spec is_sound = @serve(lineups, rams, request) and lineups.size == cutoffs.size
   spec first = group * group_size
   proved require @are_traced(trace, start, :down)
   proved require if upper_bounds is some(other) { @are_traced(other, start, :up) }
-  claim if succeeds and is_sound { are_fair_to_group(result, choices, start, cutoffs, group) }
+  claim if succeeds and is_sound { are_fair_to_group(result, lineups, start, cutoffs, group) }
 
   (lines, theirs) = (@groups[group], cutoffs.chunk_up_to(group, group_size))
-  spec their_choices = choices[min(first, choices.size)..]
+  spec their_lineups = lineups[min(first, lineups.size)..]
   rules = Rules {
     ram_count: min(@sources.size - start, lanes),
     limit: request.limit,
@@ -418,22 +418,22 @@ fn Paths.pick(
     (bounds, strict) = (other.kinships(lines), Rules { ..rules, margin: 0 })
     prove every at, row in values {
       if is_sound {
-        offers.is_traced(their_choices[at], start, row, bounds[at], strict)
+        offers.is_traced(their_lineups[at], start, row, bounds[at], strict)
       }
     } by {
-      rows_are_traced(self, choices, rams, request, start, first + at, row, bounds[at], strict)
+      rows_are_traced(self, lineups, rams, request, start, first + at, row, bounds[at], strict)
     }
 
-    return offers.pick(values, bounds, theirs, strict, proof_only(their_choices), proof_only(start))
+    return offers.pick(values, bounds, theirs, strict, proof_only(their_lineups), proof_only(start))
   }
 
   prove every at, row in values {
-    if is_sound { offers.is_traced(their_choices[at], start, row, row, rules) }
+    if is_sound { offers.is_traced(their_lineups[at], start, row, row, rules) }
   } by {
-    rows_are_traced(self, choices, rams, request, start, first + at, row, row, rules)
+    rows_are_traced(self, lineups, rams, request, start, first + at, row, row, rules)
   }
 
-  offers.pick(values, values, theirs, rules, proof_only(their_choices), proof_only(start))
+  offers.pick(values, values, theirs, rules, proof_only(their_lineups), proof_only(start))
 }
 
 // Offers the ewes what the workers have picked, in the order of the rams.
@@ -443,17 +443,17 @@ fn offer_round(
   workers: [Worker],
   rams: [Entry],
   start: Size,
-  choices: ProofOnly<List<Choice>>,
+  lineups: ProofOnly<List<Lineup>>,
 ) {
   spec end = start + workers.size * lanes
-  spec is_due = are_best(old advice, rams, old cutoffs, choices, start)
+  spec is_due = are_best(old advice, rams, old cutoffs, lineups, start)
     and every batch, worker in workers {
-      are_fair(worker.offers, choices, start + batch * lanes, old cutoffs)
+      are_fair(worker.offers, lineups, start + batch * lanes, old cutoffs)
     }
 
   proved require cutoffs.size == advice.size
   claim every at, each in advice { each.follows((old advice)[at], rams) }
-  claim if is_due { are_best(advice, rams, cutoffs, choices, end) }
+  claim if is_due { are_best(advice, rams, cutoffs, lineups, end) }
 
   spec before = advice
   spec stale = cutoffs
@@ -462,7 +462,7 @@ fn offer_round(
     invariant every at, each in advice {
       if at < group * group_size {
         each.follows(before[at], rams)
-          and (not was_due or is_best_so_far(choices[at], each.shortlist, end, cutoffs[at]))
+          and (not was_due or is_best_so_far(lineups[at], each.shortlist, end, cutoffs[at]))
       } else {
         identical(each, before[at]) and cutoffs[at] == stale[at]
       }
@@ -475,7 +475,7 @@ fn offer_round(
       group,
       rams,
       start,
-      choices,
+      lineups,
     )
   })
 }
@@ -487,9 +487,9 @@ fn offer_to_group(
   group: Size,
   rams: [Entry],
   start: Size,
-  choices: ProofOnly<List<Choice>>,
+  lineups: ProofOnly<List<Lineup>>,
 ) {
-  spec theirs = of_group(choices, group)
+  spec theirs = of_group(lineups, group)
   spec is_due = are_best(old advice, rams, old cutoffs, theirs, start)
     and every batch, worker in workers {
       if worker.offers.get(group) is some(picked) {
@@ -525,13 +525,13 @@ fn offer(
   picked: Offers,
   rams: [Entry],
   start: Size,
-  choices: ProofOnly<List<Choice>>,
+  lineups: ProofOnly<List<Lineup>>,
   cutoffs: ProofOnly<List<u64>>,
 ) {
-  spec is_due = are_best(old advice, rams, cutoffs, choices, start)
-    and are_fair_to_all(picked, choices, start, cutoffs)
+  spec is_due = are_best(old advice, rams, cutoffs, lineups, start)
+    and are_fair_to_all(picked, lineups, start, cutoffs)
   claim every at, each in advice { each.follows((old advice)[at], rams) }
-  claim if is_due { are_best(advice, rams, cutoffs, choices, start + lanes) }
+  claim if is_due { are_best(advice, rams, cutoffs, lineups, start + lanes) }
 
   var next: Size = 0
   for ewe in 0..advice.size {
@@ -540,20 +540,20 @@ fn offer(
       if at < ewe {
         each.follows((old advice)[at], rams)
           and (not is_due
-            or is_best_so_far(choices[at], each.shortlist, start + lanes, cutoffs[at]))
+            or is_best_so_far(lineups[at], each.shortlist, start + lanes, cutoffs[at]))
       } else {
         identical(each, (old advice)[at])
       }
     }
 
-    spec choice = choices.get(ewe) else no_choice()
+    spec lineup = lineups.get(ewe) else no_lineup()
     picked.make(
       ewe,
       edit next,
       edit advice[ewe].shortlist,
       rams,
       start,
-      proof_only(choice),
+      proof_only(lineup),
       proof_only(cutoffs.get(ewe) else 0),
     )
   }

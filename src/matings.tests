@@ -98,7 +98,7 @@ test "only rams marked available are offered, the best recorded first and then b
 }
 
 // The limit is a little above some pair's kinship, where only the upper bound can decide.
-fn expect_plain_ranking(book: [Recorded], pick: Size, margin: u64, top: Capacity, threads: Int) {
+fn expect_plain_ranking(book: [Recorded], pick: Size, margin: u64, top: TopCount, threads: Int) {
   flock = read_flock(sample_flocks.as_csv(book))
   rams = available_rams(flock, Gaps.new(flock.pedigree, 3))
   if rams.is_empty() { return }

@@ -8,14 +8,14 @@ import masks
 import ./bit_facts { bits_below, counts_bit, lowest_bit }
 import ./fraction { Fraction, one }
 import ./pedigree { Entry }
-import ./ranking { Choice }
-import ./shortlist { Capacity, Mating, Shortlist, is_inserted }
+import ./ranking { Lineup }
+import ./shortlist { Mating, Shortlist, TopCount, is_inserted }
 import ./tracing { Row, at_most_one, lanes }
 
 pub data Rules {
   ram_count: Size,
   limit: Fraction,
-  top: Capacity,
+  top: TopCount,
   margin: u64,  // Each true kinship is at most this far above its bound.
 }
 
@@ -31,26 +31,26 @@ pub type Offers {
 
 // The row has her kinship with the rams from `start` on, and their upper bounds are within the
 // margin.
-pub spec fn is_traced(choice: Choice, start: Int, row: Row, bound: Row, rules: Rules) -> Bool {
+pub spec fn is_traced(lineup: Lineup, start: Int, row: Row, bound: Row, rules: Rules) -> Bool {
   opaque
 
-  rules.ram_count == min(choice.rams.size - start, lanes)
-    and rules.limit == choice.limit
-    and rules.top == choice.top
+  rules.ram_count == min(lineup.rams.size - start, lanes)
+    and rules.limit == lineup.limit
+    and rules.top == lineup.top
     and every lane in 0..rules.ram_count {
-      min(row[lane], one) == choice.kinship(start + lane)
+      min(row[lane], one) == lineup.kinship(start + lane)
         and min(bound[lane], one)
-          <= choice.bound(start + lane)
+          <= lineup.bound(start + lane)
           <= min(bound[lane] + rules.margin, one)
     }
 }
 
 // Of the rams from `start` on, she's offered none that isn't allowed, and misses none that she
 // needs.
-pub spec fn Offers.are_fair_to(self, ewe: Int, choice: Choice, start: Int, cutoff: Int) -> Bool {
+pub spec fn Offers.are_fair_to(self, ewe: Int, lineup: Lineup, start: Int, cutoff: Int) -> Bool {
   0 <= ewe < @masks.size
-    and is_fair(choice, start, cutoff, @masks[ewe])
-    and @lists(ewe, wanted(choice, start, @masks[ewe]))
+    and is_fair(lineup, start, cutoff, @masks[ewe])
+    and @lists(ewe, wanted(lineup, start, @masks[ewe]))
 }
 
 // Each list has an item for each ewe. She has no use for a kinship that isn't below her cutoff.
@@ -59,15 +59,15 @@ pub simd fn pick(
   bounds: [Row],
   cutoffs: [u64],
   rules: Rules,
-  choices: ProofOnly<List<Choice>>,
+  lineups: ProofOnly<List<Lineup>>,
   start: ProofOnly<Size>,
 ) -> Offers {
   require rules.ram_count <= lanes
   claim if succeeds {
     result.start_of(0) == 0
-      and every ewe in 0..min(min(values.size, bounds.size), min(cutoffs.size, choices.size)) {
-        if is_traced(choices[ewe], start, values[ewe], bounds[ewe], rules) {
-          result.are_fair_to(ewe, choices[ewe], start, cutoffs[ewe])
+      and every ewe in 0..min(min(values.size, bounds.size), min(cutoffs.size, lineups.size)) {
+        if is_traced(lineups[ewe], start, values[ewe], bounds[ewe], rules) {
+          result.are_fair_to(ewe, lineups[ewe], start, cutoffs[ewe])
         }
       }
   }
@@ -100,13 +100,13 @@ pub simd fn pick(
   }
 
   offers = Offers { masks: offered, kinships, starts: proof_only(starts) }
-  prove every ewe in 0..min(cutoffs.size, choices.size) {
-    if is_traced(choices[ewe], start, values[ewe], bounds[ewe], rules) {
-      offers.are_fair_to(ewe, choices[ewe], start, cutoffs[ewe])
+  prove every ewe in 0..min(cutoffs.size, lineups.size) {
+    if is_traced(lineups[ewe], start, values[ewe], bounds[ewe], rules) {
+      offers.are_fair_to(ewe, lineups[ewe], start, cutoffs[ewe])
     }
   } by {
     picks_fairly(
-      choices[ewe],
+      lineups[ewe],
       start,
       values[ewe],
       bounds[ewe],
@@ -146,7 +146,7 @@ inline fn pick_lanes(row: Row, bound: Row, cutoff: u64, rules: Rules) -> u16 {
 }
 
 // Drops each lane that has `top` others among those picked that are less related.
-inline fn best(row: Row, picked: u16, top: Capacity) -> u16 {
+inline fn best(row: Row, picked: u16, top: TopCount) -> u16 {
   claim every lane in 0..lanes {
     has_bit(result, lane)
       == (has_bit(picked, lane) and count_below(row, picked, min(row[lane], one), lanes) < top)
@@ -187,20 +187,20 @@ pub inline fn Offers.make(
   edit shortlist: Shortlist,
   rams: [Entry],
   start: Size,
-  choice: ProofOnly<Choice>,
+  lineup: ProofOnly<Lineup>,
   cutoff: ProofOnly<u64>,
 ) {
-  spec is_due = rams == choice.rams
+  spec is_due = rams == lineup.rams
     and old next == @start_of(ewe)
-    and @are_fair_to(ewe, choice, start, cutoff)
-    and is_best_so_far(choice, old shortlist, start, cutoff)
+    and @are_fair_to(ewe, lineup, start, cutoff)
+    and is_best_so_far(lineup, old shortlist, start, cutoff)
   claim shortlist.limit == old shortlist.limit
   claim every mating in shortlist.matings {
     rams.has(mating.ram) or (old shortlist.matings).has(mating)
   }
 
   claim if is_due {
-    next == @start_of(ewe + 1) and is_best_so_far(choice, shortlist, start + lanes, cutoff)
+    next == @start_of(ewe + 1) and is_best_so_far(lineup, shortlist, start + lanes, cutoff)
   }
 
   var remaining: u64 = @masks[ewe]
@@ -212,17 +212,17 @@ pub inline fn Offers.make(
     }
 
     invariant if is_due {
-      is_listed(@kinships, next, @start_of(ewe + 1), wanted(choice, start, remaining))
-        and is_best_in_batch(choice, shortlist, start, cutoff, offered, from)
+      is_listed(@kinships, next, @start_of(ewe + 1), wanted(lineup, start, remaining))
+        and is_best_in_batch(lineup, shortlist, start, cutoff, offered, from)
     }
 
     lane = remaining.trailing_zeros()
     mating = Mating { ram: rams[start + lane], kinship: @kinships[next] }
     spec before = shortlist
-    prove if is_due { mating.kinship == wanted(choice, start, remaining)[0] }
+    prove if is_due { mating.kinship == wanted(lineup, start, remaining)[0] }
     shortlist.offer(mating)
     proof if is_due {
-      takes_offer(choice, before, shortlist, start, cutoff, offered, from, lane, mating)
+      takes_offer(lineup, before, shortlist, start, cutoff, offered, from, lane, mating)
     }
 
     spec from = lane + 1
@@ -230,5 +230,5 @@ pub inline fn Offers.make(
     remaining &= remaining - 1
   }
 
-  proof if is_due { ends_batch(choice, shortlist, start, cutoff, offered, from) }
+  proof if is_due { ends_batch(lineup, shortlist, start, cutoff, offered, from) }
 }

@@ -6,8 +6,8 @@ import ./method
 import ./pedigree { Entry, Pedigree }
 import ./shortlist { Mating }
 
-// One ewe's kinship with each of the rams, and its upper bound.
-pub spec data Choice {
+// The rams who are to be ranked for one ewe, with her kinship with each, and its upper bound.
+pub spec data Lineup {
   rams: List<Entry>,
   kinships: List<Int>,
   bounds: List<Int>,
@@ -15,25 +15,25 @@ pub spec data Choice {
   top: Int,
 }
 
-pub spec fn choice_for(
+pub spec fn lineup_for(
   pedigree: Pedigree,
   ewe: Entry,
   rams: [Entry],
   limit: Int,
   top: Int,
-) -> Choice {
+) -> Lineup {
   kinships = rams.map(ram => method.kinship(pedigree, ram + 1, ewe + 1, :down))
   bounds = rams.map(ram => method.kinship(pedigree, ram + 1, ewe + 1, :up))
-  Choice { rams, kinships, bounds, limit, top }
+  Lineup { rams, kinships, bounds, limit, top }
 }
 
-// What a plan counts for a pair. The kinship and its upper bound are the same as in a Choice.
+// What a plan counts for a pair. The kinship and its upper bound are the same as in a Lineup.
 pub spec fn cost_of(pedigree: Pedigree, ewe: Int, ram: Int, limit: Int) -> Int {
   if method.kinship(pedigree, ram + 1, ewe + 1, :up) > limit { return barred }
   method.kinship(pedigree, ram + 1, ewe + 1, :down)
 }
 
-pub spec fn Choice.position(self, mating: Mating) -> Int {
+pub spec fn Lineup.position(self, mating: Mating) -> Int {
   opaque
 
   claim 0 <= result <= @rams.size
@@ -42,27 +42,27 @@ pub spec fn Choice.position(self, mating: Mating) -> Int {
   @rams.find(mating.ram) else @rams.size
 }
 
-pub spec fn Choice.kinship(self, position: Int) -> Int { @kinships.get(position) else 0 }
+pub spec fn Lineup.kinship(self, position: Int) -> Int { @kinships.get(position) else 0 }
 
-pub spec fn Choice.bound(self, position: Int) -> Int { @bounds.get(position) else 0 }
+pub spec fn Lineup.bound(self, position: Int) -> Int { @bounds.get(position) else 0 }
 
-pub spec fn Choice.allows(self, position: Int) -> Bool {
+pub spec fn Lineup.allows(self, position: Int) -> Bool {
   position < @rams.size and @bound(position) <= @limit
 }
 
 // Of two rams with the same kinship, the one that's listed first wins.
-pub spec fn Choice.prefers(self, first: Int, second: Int) -> Bool {
+pub spec fn Lineup.prefers(self, first: Int, second: Int) -> Bool {
   @kinship(first) < @kinship(second) or (@kinship(first) == @kinship(second) and first < second)
 }
 
 // These are the `top` least related rams that are allowed, or all of them if there are fewer.
-pub spec fn Choice.is_answer(self, matings: [Mating]) -> Bool {
+pub spec fn Lineup.is_answer(self, matings: [Mating]) -> Bool {
   @is_ranked(matings) and every position in 0..@rams.size {
     if @allows(position) { @has_or_beats(matings, position) }
   }
 }
 
-pub spec fn Choice.is_ranked(self, matings: [Mating]) -> Bool {
+pub spec fn Lineup.is_ranked(self, matings: [Mating]) -> Bool {
   matings.size <= @top and every rank, mating in matings {
     position = @position(mating)
     @allows(position)
@@ -71,29 +71,29 @@ pub spec fn Choice.is_ranked(self, matings: [Mating]) -> Bool {
   }
 }
 
-pub spec fn Choice.has_or_beats(self, matings: [Mating], position: Int) -> Bool {
+pub spec fn Lineup.has_or_beats(self, matings: [Mating], position: Int) -> Bool {
   @beats(matings, position) or any mating in matings { @position(mating) == position }
 }
 
-pub spec fn Choice.beats(self, matings: [Mating], position: Int) -> Bool {
+pub spec fn Lineup.beats(self, matings: [Mating], position: Int) -> Bool {
   matings.size == @top and every mating in matings { @prefers(@position(mating), position) }
 }
 
 // There's only one answer, so neither the threads nor the way that it's found can change it.
-pub proof fn answer_is_unique(choice: Choice, first: [Mating], second: [Mating]) {
-  require choice.is_answer(first), choice.is_answer(second)
+pub proof fn answer_is_unique(lineup: Lineup, first: [Mating], second: [Mating]) {
+  require lineup.is_answer(first), lineup.is_answer(second)
   claim first == second
 
-  answers_agree(choice, first, second, max(first.size, second.size))
+  answers_agree(lineup, first, second, max(first.size, second.size))
 }
 
-proof fn answers_agree(choice: Choice, first: [Mating], second: [Mating], count: Int) {
-  require choice.is_answer(first), choice.is_answer(second)
+proof fn answers_agree(lineup: Lineup, first: [Mating], second: [Mating], count: Int) {
+  require lineup.is_answer(first), lineup.is_answer(second)
   decreases count
   claim every rank in 0..count { first.get(rank) == second.get(rank) }
 
   if count <= 0 { return }
-  answers_agree(choice, first, second, count - 1)
+  answers_agree(lineup, first, second, count - 1)
 }
 
 // Rounding never lets through a mating whose true kinship is above the limit.
@@ -105,7 +105,7 @@ pub proof fn none_is_truly_above(
   top: Int,
   matings: [Mating],
 ) {
-  require choice_for(pedigree, ewe, rams, limit, top).is_answer(matings)
+  require lineup_for(pedigree, ewe, rams, limit, top).is_answer(matings)
   claim every mating in matings {
     true_kinship(pedigree, mating.ram + 1, ewe + 1) <= limit * scale(pedigree)
   } by {
@@ -127,15 +127,15 @@ pub proof fn none_is_wrongly_left_out(
   spec ram = rams[position]
   spec his = true_kinship(pedigree, ram + 1, ewe + 1)
 
-  require choice_for(pedigree, ewe, rams, limit, top).is_answer(matings), position < rams.size
+  require lineup_for(pedigree, ewe, rams, limit, top).is_answer(matings), position < rams.size
   require pedigree.generation_count <= 30, his <= limit * scale(pedigree)
 
   claim (any mating in matings { mating.ram == ram })
     or (matings.size == top
       and every mating in matings { true_kinship(pedigree, mating.ram + 1, ewe + 1) <= his })
 
-  choice = choice_for(pedigree, ewe, rams, limit, top)
+  lineup = lineup_for(pedigree, ewe, rams, limit, top)
   accuracy.is_exact(pedigree, ram + 1, ewe + 1, :down)
 
-  prove choice.has_or_beats(matings, position)
+  prove lineup.has_or_beats(matings, position)
 }

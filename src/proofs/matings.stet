@@ -1,4 +1,4 @@
-// The terms in which the ranking is proved, and why the traces give each ewe's true choice.
+// The terms in which the ranking is proved, and why the traces give each ewe's true lineup.
 part of matings
 
 pub spec fn are_different(rams: [Entry]) -> Bool {
@@ -28,16 +28,16 @@ spec fn are_best(
   advice: [Advice],
   rams: [Entry],
   cutoffs: [u64],
-  choices: [Choice],
+  lineups: [Lineup],
   end: Int,
 ) -> Bool {
-  choices.size == advice.size and cutoffs.size == advice.size and every at, each in advice {
-    choices[at].rams == rams and is_best_so_far(choices[at], each.shortlist, end, cutoffs[at])
+  lineups.size == advice.size and cutoffs.size == advice.size and every at, each in advice {
+    lineups[at].rams == rams and is_best_so_far(lineups[at], each.shortlist, end, cutoffs[at])
   }
 }
 
-spec fn no_choice() -> Choice {
-  Choice { rams: [], kinships: [], bounds: [], limit: 0, top: 0 }
+spec fn no_lineup() -> Lineup {
+  Lineup { rams: [], kinships: [], bounds: [], limit: 0, top: 0 }
 }
 
 spec fn of_group<T: Exact>(items: [T], group: Int) -> [T] {
@@ -45,24 +45,24 @@ spec fn of_group<T: Exact>(items: [T], group: Int) -> [T] {
   items[first..min(first + group_size, items.size)]
 }
 
-spec fn are_fair_to_all(picked: Offers, choices: [Choice], start: Int, cutoffs: [u64]) -> Bool {
+spec fn are_fair_to_all(picked: Offers, lineups: [Lineup], start: Int, cutoffs: [u64]) -> Bool {
   picked.start_of(0) == 0
-    and cutoffs.size == choices.size
-    and every ewe, choice in choices { picked.are_fair_to(ewe, choice, start, cutoffs[ewe]) }
+    and cutoffs.size == lineups.size
+    and every ewe, lineup in lineups { picked.are_fair_to(ewe, lineup, start, cutoffs[ewe]) }
 }
 
 spec fn are_fair_to_group(
   picked: Offers,
-  choices: [Choice],
+  lineups: [Lineup],
   start: Int,
   cutoffs: [u64],
   group: Int,
 ) -> Bool {
-  are_fair_to_all(picked, of_group(choices, group), start, of_group(cutoffs, group))
+  are_fair_to_all(picked, of_group(lineups, group), start, of_group(cutoffs, group))
 }
 
-spec fn are_fair(by_group: [Offers], choices: [Choice], start: Int, cutoffs: [u64]) -> Bool {
-  every group, picked in by_group { are_fair_to_group(picked, choices, start, cutoffs, group) }
+spec fn are_fair(by_group: [Offers], lineups: [Lineup], start: Int, cutoffs: [u64]) -> Bool {
+  every group, picked in by_group { are_fair_to_group(picked, lineups, start, cutoffs, group) }
 }
 
 spec fn are_set(slots: [Slot], flags: [Bool]) -> Bool {
@@ -138,26 +138,26 @@ spec fn Paths.are_between(self, whole: Pedigree, rams: [Entry], ewes: [Entry]) -
     }
 }
 
-spec fn Paths.serve(self, choices: [Choice], rams: [Entry], request: Request) -> Bool {
+spec fn Paths.serve(self, lineups: [Lineup], rams: [Entry], request: Request) -> Bool {
   @have_right_variances()
     and @sources.size == rams.size
-    and @ewes.size == choices.size
-    and every ewe, choice in choices {
-      choice.rams == rams
-        and choice.limit == request.limit
-        and choice.top == request.top
-        and offers.is_sound(choice)
-        and @lead_to_choice(ewe, choice)
+    and @ewes.size == lineups.size
+    and every ewe, lineup in lineups {
+      lineup.rams == rams
+        and lineup.limit == request.limit
+        and lineup.top == request.top
+        and offers.is_sound(lineup)
+        and @lead_to_lineup(ewe, lineup)
     }
 }
 
-spec fn Paths.lead_to_choice(self, ewe: Int, choice: Choice) -> Bool {
+spec fn Paths.lead_to_lineup(self, ewe: Int, lineup: Lineup) -> Bool {
   opaque
 
   every ram in 0..@sources.size {
-    choice.kinship(ram) == @kinship(ram, ewe, :down)
-      and choice.bound(ram) == @kinship(ram, ewe, :up)
-      and choice.kinship(ram) <= choice.bound(ram) <= choice.kinship(ram) + @margin
+    lineup.kinship(ram) == @kinship(ram, ewe, :down)
+      and lineup.bound(ram) == @kinship(ram, ewe, :up)
+      and lineup.kinship(ram) <= lineup.bound(ram) <= lineup.kinship(ram) + @margin
   }
 }
 
@@ -167,14 +167,14 @@ proof fn paths_serve(
   rams: [Entry],
   ewes: [Entry],
   request: Request,
-  choices: [Choice],
+  lineups: [Lineup],
 ) {
   require paths.are_between(whole, rams, ewes), are_different(rams)
-  require choices == ewes.map(ewe => choice_for(whole, ewe, rams, request.limit, request.top))
-  claim paths.serve(choices, rams, request)
+  require lineups == ewes.map(ewe => lineup_for(whole, ewe, rams, request.limit, request.top))
+  claim paths.serve(lineups, rams, request)
 
-  prove every ewe, choice in choices {
-    paths.lead_to_choice(ewe, choice) and offers.is_sound(choice)
+  prove every ewe, lineup in lineups {
+    paths.lead_to_lineup(ewe, lineup) and offers.is_sound(lineup)
   }
 }
 
@@ -197,7 +197,7 @@ spec fn Paths.are_traced(self, trace: Trace, start: Int, rounding: method.Roundi
 
 proof fn rows_are_traced(
   paths: Paths,
-  choices: [Choice],
+  lineups: [Lineup],
   rams: [Entry],
   request: Request,
   start: Size,
@@ -206,14 +206,14 @@ proof fn rows_are_traced(
   bound: Row,
   rules: Rules,
 ) {
-  require paths.serve(choices, rams, request), 0 <= ewe < choices.size
+  require paths.serve(lineups, rams, request), 0 <= ewe < lineups.size
   require rules.ram_count == min(rams.size - start, lanes),
     rules.limit == request.limit,
     rules.top == request.top
   require paths.task(start, :down).has_values(row, paths.ewe(ewe))
   require (bound == row and rules.margin == paths.margin)
     or paths.task(start, :up).has_values(bound, paths.ewe(ewe))
-  claim offers.is_traced(choices[ewe], start, row, bound, rules)
+  claim offers.is_traced(lineups[ewe], start, row, bound, rules)
 
   animal = paths.ewe(ewe)
   (down, up) = (paths.task(start, :down), paths.task(start, :up))
@@ -225,7 +225,7 @@ proof fn rows_are_traced(
     down.makes_sure(lane, animal, animal)
   }
 
-  unfold paths.lead_to_choice(ewe, choices[ewe])
+  unfold paths.lead_to_lineup(ewe, lineups[ewe])
 }
 
 // The row has that ewe's kinships with the batch of rams from `start` on.
