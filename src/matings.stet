@@ -12,13 +12,13 @@ import ./definition { scale, true_kinship }
 import ./excerpt { Excerpt }
 import ./flock { Flock }
 import ./fraction { Fraction }
-import ./gaps { Gaps }
 import ./kinship { Kinship }
 import ./lines { Lines }
 import ./method
 import ./offers { InDoubt, Offers, Rules, is_best_so_far }
 import ./pedigree { Animal, Entry, Pedigree, animal_at }
 import ./ranking { Lineup, cost_of, lineup_for }
+import ./roster { are_different, ewes_before, listed_ewes }
 import ./rounds { Threads, own_results_come_back }
 import ./routes { Ends, Routes, visits }
 import ./shortlist { Mating, Shortlist, TopCount }
@@ -31,55 +31,6 @@ pub data Request { limit: Fraction, top: TopCount }
 
 // This many ewes' kinships with a batch of rams fit in the fastest cache.
 const group_size = 128
-
-// Returns the rams in the order that breaks ties. The one whose ancestry is better known is first,
-// since his kinship is less likely to be understated.
-pub fn available_rams(flock: Flock, gaps: Gaps) -> List<Entry> {
-  claim every ram in result {
-    flock.sheep[ram].sex == :ram and flock.sheep[ram].is_available == true
-  }
-
-  // No available ram is left out, or listed twice.
-  claim every entry, sheep in flock.sheep {
-    if sheep.sex == :ram and sheep.is_available == true { result.count_of(entry) == 1 }
-  }
-
-  claim are_different(result) and every ram in result { ram < flock.sheep.size }
-  claim every at in 1..result.size {
-    gaps.complete_generations_of(animal_at(result[at - 1]))
-      >= gaps.complete_generations_of(animal_at(result[at]))
-  }
-
-  var rams = List<Entry>()
-  for entry, sheep in flock.sheep {
-    invariant every ram in rams { ram < entry and rams.count_of(ram) == 1 }
-
-    if sheep.is_available == true and sheep.sex == :ram { rams.push(entry) }
-  }
-
-  rams.sort_by(ram => (-gaps.complete_generations_of(animal_at(ram)), flock.id(ram)))
-  rams
-}
-
-// Returns every ewe that isn't marked unavailable, in the book's order.
-pub fn listed_ewes(flock: Flock) -> List<Entry> {
-  claim result == ewes_before(flock, flock.sheep.size)
-
-  var ewes = List<Entry>()
-  for entry, sheep in flock.sheep {
-    if sheep.is_available != false and sheep.sex == :ewe { ewes.push(entry) }
-  }
-
-  ewes
-}
-
-pub spec fn ewes_before(flock: Flock, end: Int) -> List<Int> {
-  range_list(0, end).filter(
-    entry => flock.sheep.get(entry) is some(sheep)
-      and sheep.sex == :ewe
-      and sheep.is_available != false
-  )
-}
 
 pub fn rank(flock: Flock, rams: [Entry], request: Request, threads: Threads) -> List<Advice> {
   spec whole = flock.pedigree

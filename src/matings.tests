@@ -1,7 +1,9 @@
 import ./fraction { one }
+import ./gaps { Gaps }
 import ./pairs
 import ./plain_kinship { PlainKinship }
 import ./reading { read_flock }
+import ./roster { available_rams }
 import ./sample_flocks { Recorded, Shape }
 import ./textbook
 
@@ -87,14 +89,6 @@ test "where rounding matters, each value is still the pair's kinship on any numb
       expect mating.kinship == pairs.kinship_between(flock, ewe, mating.ram)
     }
   }
-}
-
-test "only rams marked available are offered, the best recorded first and then by id" {
-  flock = read_flock(
-    "id,sire,dam,sex,available\nc,,,M,yes\nb,,,M,yes\nz,a,e,M,yes\na,,,M,\nd,,,M,no\ne,,,F,yes\n"
-  )
-  expect available_rams(flock, Gaps.new(flock.pedigree, 3)).map(ram => flock.id(ram))
-    == ["z", "b", "c"]
 }
 
 // The limit is a little above some pair's kinship, where only the upper bound can decide.

@@ -7,9 +7,10 @@ import ./allotment { Cost, Problem, barred, count_loads, load }
 import ./definition { scale, true_kinship }
 import ./flock { Flock, RamCapacity }
 import ./fraction { Fraction, one }
-import ./matings { are_different, ewes_before }
+import ./matings
 import ./pedigree { Entry }
 import ./ranking { cost_of }
+import ./roster { are_different, ewes_before, listed_ewes }
 import ./rounds { Threads, own_results_come_back }
 import ./sharing
 import ./shortlist { Mating }
@@ -80,7 +81,7 @@ pub fn place_ewes(flock: Flock, rams: [Entry], terms: Terms, threads: Threads) -
       and are_best(others, flock, rams, places_left(flock, rams, terms, chosen), terms.limit)
   }
 
-  ewes = matings.listed_ewes(flock)
+  ewes = listed_ewes(flock)
   var room = rams.map(ram => flock.capacity_of(ram, terms.capacity))
   chosen_ewes = ewes.filter(ewe => flock.has_chosen_ram(ewe))
   other_ewes = ewes.filter(ewe => not flock.has_chosen_ram(ewe))

@@ -1,6 +1,7 @@
 import ./matings { Request }
 import ./plain_report
 import ./reading { read_flock }
+import ./roster
 import ./sample_flocks { Shape }
 
 type SmallDepth = Int where 1 <= it <= 12
@@ -39,7 +40,7 @@ test "every answer is formatted as the plain version does" (
   expect report.kinship_table(first, second, 1 << 57).utf8_lossy()
     == plain_report.kinship_table(report, first, second, 1 << 57)
 
-  rams = matings.available_rams(flock, report.gaps)
+  rams = roster.available_rams(flock, report.gaps)
   advice = matings.rank(flock, rams, Request { limit: 1 << 57, top: 12 }, 1)
   expect report.mating_rows(advice).utf8_lossy() == plain_report.mating_rows(report, advice)
 }

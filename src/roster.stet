@@ -1,9 +1,63 @@
-// Decides which of the available rams are left out.
+// Decides who is mated: which ewes are listed, and which rams are on offer.
 import ./flock { Flock, RamCapacity }
 import ./gaps { Gaps }
-import ./matings
 import ./pedigree { Entry, animal_at }
 import ./rejection { Rejected }
+
+// Returns every ewe that isn't marked unavailable, in the book's order.
+pub fn listed_ewes(flock: Flock) -> List<Entry> {
+  claim result == ewes_before(flock, flock.sheep.size)
+
+  var ewes = List<Entry>()
+  for entry, sheep in flock.sheep {
+    if sheep.is_available != false and sheep.sex == :ewe { ewes.push(entry) }
+  }
+
+  ewes
+}
+
+pub spec fn ewes_before(flock: Flock, end: Int) -> List<Int> {
+  range_list(0, end).filter(
+    entry => flock.sheep.get(entry) is some(sheep)
+      and sheep.sex == :ewe
+      and sheep.is_available != false
+  )
+}
+
+// Returns the rams in the order that breaks ties. The one whose ancestry is better known is first,
+// since his kinship is less likely to be understated.
+pub fn available_rams(flock: Flock, gaps: Gaps) -> List<Entry> {
+  claim every ram in result {
+    flock.sheep[ram].sex == :ram and flock.sheep[ram].is_available == true
+  }
+
+  // No available ram is left out, or listed twice.
+  claim every entry, sheep in flock.sheep {
+    if sheep.sex == :ram and sheep.is_available == true { result.count_of(entry) == 1 }
+  }
+
+  claim are_different(result) and every ram in result { ram < flock.sheep.size }
+  claim every at in 1..result.size {
+    gaps.complete_generations_of(animal_at(result[at - 1]))
+      >= gaps.complete_generations_of(animal_at(result[at]))
+  }
+
+  var rams = List<Entry>()
+  for entry, sheep in flock.sheep {
+    invariant every ram in rams { ram < entry and rams.count_of(ram) == 1 }
+
+    if sheep.is_available_ram() { rams.push(entry) }
+  }
+
+  rams.sort_by(ram => (-gaps.complete_generations_of(animal_at(ram)), flock.id(ram)))
+  rams
+}
+
+pub spec fn are_different(rams: [Entry]) -> Bool {
+  every later, ram in rams {
+    every earlier in 0..later { rams[earlier] != ram }
+  }
+}
 
 // Only a plan has a capacity, which is for any ram who has none of his own.
 pub data Exclusions { skip_flagged: Bool, capacity: RamCapacity? = none }
@@ -17,9 +71,9 @@ spec fn is_on_offer(flock: Flock, gaps: Gaps, exclusions: Exclusions, entry: Ent
     and not (exclusions.capacity is some(usual) and (flock.capacities.get(entry) else usual) == 0)
 }
 
-// Returns the rams in the order that breaks ties.
+// Returns the available rams who aren't left out, in the same order.
 pub fn rams_on_offer(flock: Flock, gaps: Gaps, exclusions: Exclusions) -> List<Entry> {
-  claim if succeeds { matings.are_different(result) }
+  claim if succeeds { are_different(result) }
   claim if succeeds {
     every ram in result { is_on_offer(flock, gaps, exclusions, ram) }
   }
@@ -35,11 +89,10 @@ pub fn rams_on_offer(flock: Flock, gaps: Gaps, exclusions: Exclusions) -> List<E
 
   // Leaving rams out doesn't change the order of the rest.
   claim if succeeds {
-    result == matings.available_rams(flock, gaps)
-      .filter(ram => is_on_offer(flock, gaps, exclusions, ram))
+    result == available_rams(flock, gaps).filter(ram => is_on_offer(flock, gaps, exclusions, ram))
   }
 
-  available = matings.available_rams(flock, gaps)
+  available = available_rams(flock, gaps)
   if available.is_empty() {
     fail Rejected { message: "no ram has yes in a column named available" }
   }

@@ -1,12 +1,6 @@
 // The terms in which the ranking is proved, and why the traces give each ewe's true lineup.
 part of matings
 
-pub spec fn are_different(rams: [Entry]) -> Bool {
-  every later, ram in rams {
-    every earlier in 0..later { rams[earlier] != ram }
-  }
-}
-
 spec fn are_allowed(advice: [Advice], ewes: [Entry], limit: Fraction, rams: [Entry]) -> Bool {
   advice.size == ewes.size and every at, each in advice {
     each.ewe == ewes[at]
