@@ -4,22 +4,11 @@ import sim
 import server/scenarios { CommandResult, run_command, start_command, write_file }
 import ./fraction { one }
 import ./pedigree { Entry }
-import ./plain_report
-import ./plain_sharing { Score, best_score }
-import ./sample_flocks { Recorded, Shape, id, is_available, is_ram }
+import ./sample_flocks { Shape, id }
+import ./tests/books { croft, season, with_capacities, with_choices }
+import ./tests/model { Eighths, Few, Model }
+import ./tests/season_model { Season }
 import ./textbook
-
-// Isla's parents are full siblings.
-const croft = """
-  id,sire,dam,sex,available
-  Isla,Hamish,Morag,F,yes
-  Angus,,,M,no
-  Flora,,,F,no
-  Hamish,Angus,Flora,M,yes
-  Morag,Angus,Flora,F,
-  "Rory, Jr",Angus,,M,yes
-  Stranger,,,M,yes
-  """
 
 fn with_tool(scene: fn()) {
   scenarios.run(main, autostart: false, files: [("croft.csv", croft)], scene)
@@ -126,23 +115,6 @@ test "matings need a limit and an available ram" with scenarios {
   })
 }
 
-// Fergus has no sire, and every ram is missing a grandparent.
-const season = """
-  id,sire,dam,sex,available
-  Angus,,,ram,no
-  Flora,,,ewe,no
-  Bruce,,,ram,no
-  Elsie,,,ewe,no
-  Hamish,Angus,Flora,ram,yes
-  Morag,Angus,Flora,ewe,yes
-  Rory,Bruce,Elsie,ram,yes
-  Skye,Bruce,Flora,ewe,yes
-  Isla,Hamish,Morag,ewe,yes
-  Fergus,,Elsie,ram,yes
-  Jura,Rory,Isla,ewe,yes
-  Tiree,Hamish,Elsie,ewe,yes
-  """
-
 test "--skip-flagged leaves out the rams who are flagged at the chosen depth" with scenarios {
   command = "matings - --limit 12.5% --top 2 --skip-flagged"
   with_tool(() => {
@@ -200,18 +172,6 @@ test "with room to spare, every ewe gets the ram that ranks first for her" with 
       """)
   })
 }
-
-// Adds the column, with a cell for each of those ids and a blank for the rest.
-fn with_column(book: Str, name: Text, cells: [(Text, Text)]) -> Text {
-  by_id = Map.of_pairs(cells + [("id", name)])
-  book.lines().map(line => "{line},{by_id.get(line.cut(',').0) else ""}\n").join("")
-}
-
-fn with_capacities(book: Str, cells: [(Text, Text)]) -> Text {
-  with_column(book, "capacity", cells)
-}
-
-fn with_choices(book: Str, cells: [(Text, Text)]) -> Text { with_column(book, "chosen_ram", cells) }
 
 test "a ram's own capacity overrides the option, and 0 leaves him out" with scenarios {
   book =
@@ -994,82 +954,6 @@ test "a long answer is printed whole and in order" with scenarios {
   })
 }
 
-// What the commands should print for a book, by the textbook's table and README.md's rules.
-type Model { book: [Recorded], pairs: List<List<Int>>, depth: Int }
-
-fn Model.number(self, first: Entry?, second: Entry?) -> Text {
-  plain_report.number(u64(textbook.look_up(@pairs, first, second) else 0), 18)
-}
-
-fn Model.gap(self, entry: Entry) -> Text? {
-  match (@book[entry].sire, @book[entry].dam, textbook.nearest_gap(@book, entry)) {
-    (_, _, back) if back > @depth => none
-    (none, none, _) => "missing both parents"
-    (none, _, _) => "missing sire"
-    (_, none, _) => "missing dam"
-    (_, _, 2) => "missing a grandparent"
-    (_, _, 3) => "missing a great-grandparent"
-    (_, _, back) => "missing an ancestor {back} generations back"
-  }
-}
-
-fn Model.notes(self, entries: [Entry]) -> List<Text> {
-  entries.filter_map(entry => @gap(entry).map(gap => "{id(entry)} is {gap}"))
-}
-
-fn Model.inbreeding(self) -> Text {
-  var lines = "id,inbreeding,complete_generations,note"
-  for entry, Recorded { sire, dam } in @book {
-    complete = textbook.nearest_gap(@book, entry) - 1
-    lines.add("\n{id(entry)},{@number(sire, dam)},{complete},{@gap(entry) else ""}")
-  }
-
-  lines
-}
-
-fn Model.kinship(self, first: Entry, second: Entry) -> Text {
-  notes = @notes([first, second]).join("; ")
-  "first,second,kinship,note\n{id(first)},{id(second)},{@number(first, second)},{notes}"
-}
-
-fn Model.available(self) -> List<Entry> {
-  List<Entry>.filled_by(@book.size, entry => entry).filter(is_available)
-}
-
-fn Model.ewes(self) -> List<Entry> { @available().filter(entry => not is_ram(entry)) }
-
-fn Model.rams(self, skip_flagged: Bool) -> List<Entry> {
-  @available().filter(ram => is_ram(ram) and not (skip_flagged and @gap(ram) is not none))
-}
-
-fn Model.ranking(self, ewe: Entry, rams: [Entry], limit: Int) -> List<Entry> {
-  rams
-    .filter(ram => @pairs[ewe][ram] <= limit)
-    .sorted_by(ram => (@pairs[ewe][ram], -textbook.nearest_gap(@book, ram), id(ram)))
-}
-
-fn Model.matings(self, limit: Int, top: Size, skip_flagged: Bool = false) -> Text {
-  var lines = "ewe,rank,ram,kinship,note"
-  for ewe in @ewes() {
-    rams = @ranking(ewe, @rams(skip_flagged), limit)
-    if rams.is_empty() {
-      remark: List<Text> = ["no ram is within the limit"]
-      lines.add("\n{id(ewe)},,,,{(remark + @notes([ewe])).join("; ")}")
-    }
-
-    for at, ram in rams.first_items(top) {
-      lines.add(
-        "\n{id(ewe)},{at + 1},{id(ram)},{@number(ewe, ram)},{@notes([ewe, ram]).join("; ")}"
-      )
-    }
-  }
-
-  lines
-}
-
-type Few = Int where 1 <= it <= 5
-type Eighths = Int where 0 <= it <= 8
-
 test "every command prints just what the textbook gives" (
   shape: Shape,
   depth: Few,
@@ -1098,91 +982,6 @@ test "every command prints just what the textbook gives" (
         printed(model.matings(Int(one / 8) * limit, top, skip_flagged: true))
       }
   })
-}
-
-// The rams on offer have their capacities here, in the order of the file.
-type Season { model: Model, capacities: Map<Entry, Int>, limit: Int, choices: Map<Entry, Entry> }
-
-fn Season.ranking(self, ewe: Entry) -> List<Entry> {
-  @model.ranking(ewe, @capacities.keys(), @limit).filter(ram => (@choices.get(ewe) else ram) == ram)
-}
-
-// Several plans may be equally good, so the model starts from the ram that's printed for each ewe.
-fn Season.read_plan(self, printed: Str) -> Map<Entry, Entry> {
-  var plan = Map<Entry, Entry>()
-  for ewe in @model.ewes() {
-    for ram in @ranking(ewe) {
-      if printed.contains("\n{id(ewe)},{id(ram)},") { plan[ewe] = ram }
-    }
-  }
-
-  plan
-}
-
-// The ewes with a chosen ram come first, and the others have the places that remain.
-fn Season.expect_best(self, plan: Map<Entry, Entry>) {
-  var rest = copy self
-  for is_chosen in [true, false] {
-    ewes = @model.ewes().filter(ewe => @choices.has(ewe) == is_chosen)
-    theirs = Map.of_pairs(ewes.filter_map(ewe => (ewe, try plan.get(ewe))))
-    rest.expect_best_for(ewes, theirs)
-    for _, ram in theirs { rest.capacities.get_or_insert(ram, 0) -= 1 }
-  }
-}
-
-fn Season.expect_best_for(self, ewes: [Entry], plan: Map<Entry, Entry>) {
-  kinships = ewes.map(ewe => @capacities.keys().map(ram => {
-    if @ranking(ewe).has(ram) { some(@model.pairs[ewe][ram]) } else { none }
-  }))
-
-  total = plan.map((ewe, ram) => i128(@model.pairs[ewe][ram])).sum()
-  expect Score { served: plan.size, total } == best_score(kinships, @capacities.values())
-  for ram, capacity in @capacities { expect plan.values().count(his => his == ram) <= capacity }
-  for ewe in ewes {
-    for ram in @ranking(ewe) {
-      if plan.get(ewe) == ram { break }
-      expect plan.values().count(his => his == ram) == @capacities.get(ram)
-    }
-  }
-}
-
-fn Season.by_ewe(self, plan: Map<Entry, Entry>) -> Text {
-  var lines = "ewe,ram,kinship,note"
-  for ewe in @model.ewes() {
-    if plan.get(ewe) is some(ram) {
-      remarks: List<Text> = if @choices.has(ewe) { ["chosen"] } else { [] }
-      notes = remarks + @model.notes([ewe, ram])
-      lines.add("\n{id(ewe)},{id(ram)},{@model.number(ewe, ram)},{notes.join("; ")}")
-    } else {
-      lines.add("\n{id(ewe)},,,{([@why_none(ewe)] + @model.notes([ewe])).join("; ")}")
-    }
-  }
-
-  lines
-}
-
-fn Season.why_none(self, ewe: Entry) -> Text {
-  match (@choices.get(ewe), @ranking(ewe).is_empty()) {
-    (none, true) => "no ram is within the limit"
-    (none, false) => "every ram within the limit is full"
-    (some(ram), _) if not is_available(ram) => "chosen ram {id(ram)} isn't available"
-    (some(ram), _) if not @capacities.has(ram) => "chosen ram {id(ram)} is left out"
-    (some(ram), true) => "chosen ram {id(ram)} is above the limit"
-    (some(ram), false) => "chosen ram {id(ram)} is full"
-  }
-}
-
-fn Season.by_ram(self, plan: Map<Entry, Entry>) -> Text {
-  var lines = "ram,ewes,capacity,mean_kinship,flagged_ewes,note"
-  for ram, capacity in @capacities {
-    ewes = plan.keys().filter(ewe => plan.get(ewe) == ram)
-    total = ewes.map(ewe => i128(@model.pairs[ewe][ram])).sum()
-    mean = if ewes.is_empty() { "" } else { plain_report.mean(total, ewes.size, 18) }
-    (flagged, note) = (@model.notes(ewes).size, @model.notes([ram]).join(""))
-    lines.add("\n{id(ram)},{ewes.size},{capacity},{mean},{flagged},{note}")
-  }
-
-  lines
 }
 
 test "a plan is the best by the textbook's kinships, and --by-ram sums up the same one" (
