@@ -1,33 +1,11 @@
 import sim
-import ./pedigree { Parents, animal_at }
-import ./plain_flock { PlainFlock }
-import ./reading { read_flock }
+import ./pedigree { Entry, Parents, animal_at }
+import ./reading { expect_plain_reading, parents_of, read_flock, verdict }
 import ./rejection { Mention, MissingRows }
-import ./sample_flocks { Recorded, Shape }
-
-const header = "id,sire,dam,sex,available\n"
-
-fn verdict(
-  text: [u8],
-  piece_size: Size = 4096,
-  add_founders: Bool = false,
-  wanted: ColumnSet = :basic,
-) -> Text {
-  outcome(() => { _ = read_flock(text, piece_size, add_founders, wanted) })
-}
-
-fn outcome(read_book: fn() fails Rejected | MissingRows) -> Text {
-  read_book() catch failure {
-    return match failure {
-      Rejected(rejected) => ([rejected.message] + rejected.details).join("\n  ")
-      MissingRows(missing) => "{missing.parents}"
-    }
-  }
-
-  "accepted"
-}
-
-fn Flock.parents(self, entry: Entry) -> Parents { @pedigree.parents_of(animal_at(entry)) }
+import ./sample_flocks { Shape }
+import ./tests/books { header }
+import ./tests/messy_books { any_book }
+import ./tests/sheets { Sheet, padded, spaces }
 
 test "it reads a spreadsheet's export, with its columns and rows in any order" {
   flock = read_flock(
@@ -37,7 +15,7 @@ test "it reads a spreadsheet's export, with its columns and rows in any order" {
 
   expect flock.sheep == [Sheep { sex: :ewe }, Sheep { sex: :ram }, Sheep { sex: :ewe }]
   expect flock.id(0) == "Isla" and flock.find("Mòr, old") == 2 and flock.find("isla") is none
-  expect flock.parents(0) == Parents { sire: animal_at(1), dam: animal_at(2) }
+  expect parents_of(flock, 0) == Parents { sire: animal_at(1), dam: animal_at(2) }
 }
 
 test "a blank row may come before the names, or have any number of cells" {
@@ -54,7 +32,7 @@ test "two columns may have one name, unless it's one that is read" {
 test "a placeholder is an unknown parent, and not an animal" {
   placeholder = each("", "0", "?", "-", "NA", "n/a", "Unknown")
   flock = read_flock("{header}a,{placeholder},{placeholder},F,\n")
-  expect flock.sheep.size == 1 and flock.parents(0) == Parents {}
+  expect flock.sheep.size == 1 and parents_of(flock, 0) == Parents {}
 }
 
 test "a parent with no row can be added as a founder, and a parent's role gives its sex" {
@@ -66,7 +44,8 @@ test "a parent with no row can be added as a founder, and a parent's role gives 
     Sheep { sex: :ram, is_available: false },
   ]
   expect flock.row_count == 3
-  expect flock.parents(0).sire == flock.parents(1).sire and flock.parents(3) == Parents {}
+  expect parents_of(flock, 0).sire == parents_of(flock, 1).sire
+    and parents_of(flock, 3) == Parents {}
 }
 
 test "a mistake is reported with its line" {
@@ -227,130 +206,6 @@ test "a parent with no row is given the line that the first row to name it begin
   }
 }
 
-fn expect_plain_reading(text: Str, piece_size: Size) {
-  for add_founders in [false, true] {
-    for wanted in ColumnSet.all {
-      expect_plain_reading_with(text, piece_size, add_founders, wanted)
-    }
-  }
-}
-
-fn expect_plain_reading_with(text: Str, piece_size: Size, add_founders: Bool, wanted: ColumnSet) {
-  plain = PlainFlock.read(text, add_founders, for_plan: wanted == :for_plan) catch failure {
-    expect verdict(text, piece_size, add_founders, wanted) == outcome(() => fail failure)
-    return
-  }
-
-  flock = read_flock(text, piece_size, add_founders, wanted)
-  expect List.filled_by(flock.ids.size(), entry => flock.id(entry)) == plain.ids.keys()
-  expect flock.sheep
-    == plain.sheep.map(each => Sheep { sex: each.sex, is_available: each.is_available })
-  for entry, sheep in plain.sheep {
-    expect flock.capacities.get(entry) == sheep.capacity
-    expect flock.chosen_rams.get(entry) == sheep.chosen_ram
-  }
-
-  expect flock.row_count == plain.sheep.count(each => each.line is not none)
-  expect flock.pedigree.parents == plain.pedigree.parents
-}
-
-// How often a generated book has something unusual, and how often something wrong.
-type Rarity { unusual: Int, wrong: Int }
-
-fn Rarity.choose(self, usual: Text, unusual: [Text], wrong: [Text]) -> Text {
-  if Sim.below(@wrong) == 0 { return sim.one_of(wrong) }
-  if Sim.below(@unusual) == 0 { sim.one_of(unusual) } else { usual }
-}
-
-fn Rarity.spell(self, cell: Text) -> Text {
-  ending = if cell.is_empty() { "" } else { "\r\n" }
-  unusual = [" {cell}", "{cell}\t", "\"{cell}\"", "\" {cell}{ending}\""]
-  @choose(cell, unusual, [
-    "\" \r\n{cell}\"",
-    "{cell}\"",
-    "\"{cell}",
-    "\"{cell}\"x",
-    "{cell}\r",
-    "{cell},",
-    "x\u{7f}{cell}",
-    "\"{cell}\"\"\"",
-  ])
-}
-
-fn any_id(number: Int) -> Text {
-  stems = ["", "n", "UK0123", "UK012345678901", "UK0123456789012", "Mòr ", "a very long name "]
-  "{stems[number % stems.size]}{number + 1}"
-}
-
-// Even numbers are rams, and parents have lower numbers than their lambs.
-fn Rarity.cell(self, column: Str, animal: Int) -> Text {
-  if column == "note" {
-    return @choose("x", ["", "\"a, b\"", "\"\"\"a\"\"\"", "\"a\nb\"", "\u{feff}é"], ["\""])
-  }
-
-  is_ram = animal % 2 == 0
-  parent = 2 * Sim.below(animal / 2 + 1) - 2 + Int(column == "dam")
-  placeholders: List<Text> = ["", "0", "?", "-", "NA", "n/a", "unKnown"]
-  @spell(match column {
-    "id" =>
-      @choose(any_id(animal), ["other{animal}", "\u{feff}{animal}"], placeholders + [any_id(0)])
-    "sex" => @choose(
-      if is_ram { "M" } else { "f" },
-      if is_ram { ["Ram", "male"] } else { ["EWE", "female"] },
-      ["", "na", "m", "mal", "femalefemale"],
-    )
-    "available" => @choose(sim.one_of(["yes", "no", ""]), ["Y", "n", "NO"], ["0", "yess"])
-    "capacity" => @choose(sim.one_of(["", "{animal}"]), ["1000000", "+05"], ["2.5", "-1", "n/a"])
-    "chosen_ram" => @choose(sim.one_of(["", any_id(2 * Sim.below(animal / 2 + 1))]), placeholders, [
-      any_id(animal),
-      any_id(animal + 1),
-      "sold",
-    ])
-    else => @choose(if parent < 0 { "" } else { any_id(parent) }, placeholders, [
-      any_id(animal),
-      any_id(animal + 2),
-    ])
-  })
-}
-
-fn any_book(row_count: Int) -> Text {
-  rarity = Rarity { unusual: sim.one_of([3, 40, 1000]), wrong: sim.one_of([30, 300, 100_000]) }
-  var columns: List<Text> = ["id", "sire", "dam", "sex"], animals = List<Int>()
-  for extra in ["available", "note", "capacity", "chosen_ram"] {
-    if Sim.below(4) != 0 { columns.push(extra) }
-  }
-
-  columns.rotate_left(Sim.below(columns.size))
-  is_shuffled = Sim.below(2) == 0
-  for animal in 0..row_count {
-    animals.insert(if is_shuffled { Sim.below(animal + 1) } else { animal }, animal)
-  }
-
-  ending = sim.one_of(["\n", "\r\n"])
-  var text = rarity.choose("", ["\u{feff}", "\n\r\n", "\u{feff}\n", " \n", ",\"\"\n"], ["1\n"])
-  chosen_name: Text = sim.one_of(["chosen_ram", "Chosen Ram", "CHOSEN-RAM"])
-  text.add(columns.map(column => rarity.spell(column.replace("chosen_ram", chosen_name))).join(","))
-  for animal in animals {
-    blank_row = ",".repeat(columns.size - 1)
-    text.add(
-      rarity.choose(
-        ending,
-        [
-          "\n\n",
-          "\r\n",
-          "\n,\n",
-          "\n {blank_row}\n",
-          "\n{columns.map(column => if column == "id" { "\u{a0}" } else { "" }).join(",")}\n",
-        ],
-        ["\r", "", "\nx,\n"],
-      )
-    )
-    text.add(columns.map(column => rarity.cell(column, animal)).join(","))
-  }
-
-  text + sim.one_of([ending, ending, ""])
-}
-
 test "a generated book is read or rejected just as the plain reader does" (size: u8) {
   text = any_book(size % 40)
   trace(text)
@@ -370,49 +225,6 @@ test "a byte-order mark is only skipped at the start of the book, and not of a l
 
 test "a row with only a no-break space for its id is blank" {
   expect read_flock("{header}\u{a0},,,,\na,,,F,\n", 1).sheep == [Sheep { sex: :ewe }]
-}
-
-// The tests below write out a known flock, so they can't share a mistake with the plain reader.
-type Sheet { book: List<Recorded>, rows: List<List<Text>> }
-
-fn Sheet.new(shape: Shape) -> Sheet {
-  book = sample_flocks.in_birth_order(Shape { ..shape, size: shape.size % 20, reach: 8 })
-  rows = sample_flocks.as_csv(book).lines().map(line => line.split(',').map(cell => copy cell))
-  Sheet { book, rows }
-}
-
-fn Sheet.text(self, ending: Str = "\n") -> Text {
-  @rows.map(row => "{row.join(",")}{ending}").join("")
-}
-
-fn Sheet.expect_to_read_back(self) {
-  for piece_size in [1, 100, 100_000] {
-    flock = read_flock(@text(), piece_size)
-    expect flock.pedigree.parents == sample_flocks.numbered(@book)
-    for entry, sheep in flock.sheep {
-      expect flock.id(entry) == sample_flocks.id(entry)
-      expect sheep.sex == if sample_flocks.is_ram(entry) { Sex.ram } else { Sex.ewe }
-      expect sheep.is_available == sample_flocks.is_available(entry)
-    }
-  }
-}
-
-const blanks = List
-  .filled_by(0x1_0000, code => u32(code))
-  .filter_map(code => "{try Char.of(code)}")
-  .filter(text => text.is_blank())
-
-const blanks_within_line = blanks.filter(blank => blank is not "\n" | "\r")
-
-// A line break only comes after some text, since the quote could otherwise be a ditto mark.
-fn padded(cell: Str) -> Text {
-  var text = copy cell
-  for _ in 0..Sim.below(3) { text = sim.one_of(blanks_within_line) + text }
-  for _ in 0..Sim.below(3) {
-    text += sim.one_of(if cell.is_empty() { blanks_within_line } else { blanks })
-  }
-
-  if text.has('\n') or text.has('\r') or Sim.below(4) == 0 { "\"{text}\"" } else { text }
 }
 
 test "no kind of space around a cell changes what's read" (shape: Shape) {
@@ -469,17 +281,6 @@ test "an id with no row that's in both roles is called that, where it takes the 
     expect verdict(sheet.text(), piece_size, add_founders)
       == named_as_both("{stand_in} is the {role} of {sheet.rows[at][0]} (line {at + 1})")
   }
-}
-
-fn Sheet.add_column(edit self, name: Text, cell: Text) {
-  column = Sim.below(@rows[0].size + 1)
-  for at, edit row in @rows {
-    row.insert(column, if at == 0 { name } else { cell })
-  }
-}
-
-fn spaces() -> Text {
-  List.filled_by(Sim.below(3), _ => sim.one_of([" ", "\t", "\u{a0}", "\u{200b}"])).join("")
 }
 
 test "however many ditto marks a book has, it's rejected or has all of its rows" (shape: Shape) {

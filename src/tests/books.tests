@@ -1,5 +1,7 @@
 // The small books that several files of tests share.
 
+pub const header = "id,sire,dam,sex,available\n"
+
 // Isla's parents are full siblings.
 pub const croft = """
   id,sire,dam,sex,available
