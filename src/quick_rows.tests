@@ -1,4 +1,4 @@
-// The tests of flock.stet compare what's read with the plain reader. These see that it's read here.
+// flock.tests compares what's read with the plain reader. These see that it's read here.
 const usual_columns = rows.read_first_piece("id,sire,dam,sex,available\n", :basic).0
 
 test "usual rows aren't left to the library" {

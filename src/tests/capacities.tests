@@ -1,8 +1,33 @@
 // A ram's capacity, as an option and as a column.
 import server/scenarios { run_command }
 import /src/main { printed, stopped, with_tool }
+import /src/reading { read_flock, verdict }
 import ./books { season, with_capacities }
 import ./limits { limit_refused }
+
+const capacity_header = "id,sire,dam,sex,available,Capacity\n"
+
+test "a capacity is only read for a ram marked yes, and only if it's asked for" {
+  text = "{capacity_header}a,,,M,no,sold\nb,,,M,,7\nc,,,F,yes,n/a\nd,,,M,yes, \ne,,,M,yes,0\n"
+    + "f,,,M,yes,\" 1000000\"\n"
+  expect read_flock(text, each(1, 4096), wanted: :for_plan).capacities
+    == Map.of_pairs([(4, 0), (5, 1_000_000)])
+  expect read_flock(text).capacities.is_empty()
+}
+
+test "a wrong capacity is a mistake in its row, if capacities are read" {
+  cell = each("2.5", "5.0", "-1", "1000001", "99999999999999999999", "1 000", "?", "NA", "ten")
+  text = "{capacity_header}a,,,F,,\nb,,,M,yes,{cell}\nc,,,cow,,\n"
+  expect verdict(text, each(1, 4096), wanted: :for_plan)
+    == "line 3: the capacity should be a whole number from 0 to 1000000, not {cell}"
+  expect verdict(text) == "line 4: the sex should be ram or ewe, not cow"
+}
+
+test "the capacity column may only be repeated if it isn't read" {
+  text = "capacity,{capacity_header}"
+  expect verdict(text, wanted: :for_plan) == "line 1: two columns have the same name"
+  expect verdict(text) == "accepted"
+}
 
 test "a plan needs a limit, and a capacity from 0 to a million" with scenarios {
   with_tool(() => {

@@ -3,6 +3,7 @@ import shlex
 import sim
 import server/scenarios { CommandResult, run_command }
 import /src/main { stopped, with_tool }
+import ./books { header }
 
 // An argument can't hold a zero byte.
 const controls = List
@@ -31,7 +32,6 @@ fn expect_one_safe_line(result: CommandResult) {
 }
 
 test "a line break, a tab or a color code is escaped in an error" with scenarios {
-  header = "id,sire,dam,sex,available\n"
   with_tool(() => {
     expect run_command("inbreeding -", input: "{header}Angus,,,\"ra\nm\u{1b}[31m\",yes\n")
       == stopped(1, `line 2: the sex should be ram or ewe, not ra\x0am\x1b[31m`)
@@ -45,7 +45,6 @@ test "a line break, a tab or a color code is escaped in an error" with scenarios
 test "an error shows a word's control characters escaped, and the rest as it is" (_run: u8)
     with scenarios {
   (word, shown) = any_odd_word()
-  header = "id,sire,dam,sex,available\n"
   with_tool(() => {
     expect run_command("inbreeding -", input: "{header}a,,,{quoted(word)},\n")
       == stopped(1, "line 2: the sex should be ram or ewe, not {shown}")

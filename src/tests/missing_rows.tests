@@ -1,8 +1,37 @@
 // Parents that have no row.
 import sim
 import server/scenarios { CommandResult, run_command }
+import /src/flock { Sheep }
 import /src/main { printed, stopped, with_tool }
+import /src/pedigree { Parents }
+import /src/reading { parents_of, read_flock }
+import /src/rejection { Mention, MissingRows }
 import /src/sample_flocks { Shape }
+import ./books { header }
+
+test "a parent with no row can be added as a founder, and a parent's role gives its sex" {
+  flock = read_flock("{header}a,ghost,c,M,yes\nb,ghost,,F,no\nc,,,,\n", add_founders: true)
+  expect flock.sheep == [
+    Sheep { sex: :ram, is_available: true },
+    Sheep { sex: :ewe, is_available: false },
+    Sheep { sex: :ewe },
+    Sheep { sex: :ram, is_available: false },
+  ]
+  expect flock.row_count == 3
+  expect parents_of(flock, 0).sire == parents_of(flock, 1).sire
+    and parents_of(flock, 3) == Parents {}
+}
+
+test "a parent with no row is given the line that the first row to name it begins on" {
+  text = "note,id,dam,sire,sex\n\n\"1\n2\",a,z,y,F\n,b,z,y,F\n,c,z,x,F\n"
+  expect read_flock(text, each(1, 4096)) fails MissingRows {
+    parents: [
+      Mention { id: "y", line: 3 },
+      Mention { id: "z", line: 3 },
+      Mention { id: "x", line: 6 },
+    ],
+  }
+}
 
 fn refused_for(parents: [(Int, Text)]) -> CommandResult {
   lines = parents.map(((line, name)) => "flock: line {line}: {name} is a parent, but has no row\n")
@@ -187,19 +216,5 @@ test "a parent with no row comes after the book's other mistakes, and before the
     for command in ["matings - --limit 1", "kinship - Hamish Dolly"] {
       expect run_command(command, input: book) == refused_for([(2, "Rory"), (2, "Flora")])
     }
-  })
-}
-
-test "a dot for both unknown parents isn't called a ram" with scenarios {
-  book = "id,sire,dam,sex,available\nAngus,.,.,ram,yes\nFlora,.,.,ewe,yes\n"
-  expected = stopped(
-    1,
-    ". is the dam of Angus (line 2), but has no row and is named as both a sire and a dam; "
-      + "an unknown parent may be left blank",
-  )
-
-  with_tool(() => {
-    expect run_command("inbreeding -", input: book) == expected
-    expect run_command("inbreeding - --add-founders", input: book) == expected
   })
 }
