@@ -2,25 +2,22 @@
 """Times the built program's `plan`, $PROGRAM, when every ewe has a chosen ram."""
 import os
 from itertools import cycle
-from subprocess import DEVNULL
 
 from commands import available, breed, rows, write_with_column
 
 
 def choose_in_turn(*sizes):
     """Writes chosen.csv, and returns each ewe's ram."""
-    breed("book.csv", *sizes)
-    with open("book.csv") as file:
-        book = file.read().splitlines()
+    book = breed("book.csv", *sizes)
     choices = dict(zip(available(book, "F"), cycle(available(book, "M"))))
     write_with_column("chosen.csv", book, "chosen_ram", choices)
     return choices
 
 
 def timed_plan(limit, capacity):
-    """Drops the warnings, since there's one for each choice that can't be kept."""
+    """Allows warnings, since there's one for each choice that can't be kept."""
     start = os.times().children_user
-    plan = rows("plan", "chosen.csv", "--limit", limit, "--capacity", capacity, stderr=DEVNULL)
+    plan = rows("plan", "chosen.csv", "--limit", limit, "--capacity", capacity, may_warn=True)
     return plan, os.times().children_user - start
 
 

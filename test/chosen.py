@@ -3,7 +3,7 @@
 import random
 from collections import Counter
 
-from commands import available, breed, rows, write_with_column
+from commands import available, breed, id_of, rows, write_with_column
 
 
 def marked_no(line):
@@ -12,9 +12,7 @@ def marked_no(line):
 
 def test_against_a_book_changed_by_hand(sizes, capacity):
     """The other ewes get just what they would with the chosen ones marked no, ties included."""
-    breed("book.csv", *sizes)
-    with open("book.csv") as file:
-        book = file.read().splitlines()
+    book = breed("book.csv", *sizes)
     ewes, rams = available(book, "F"), available(book, "M")
 
     # A quarter of the rams are filled, and another quarter have half of their places taken.
@@ -23,7 +21,7 @@ def test_against_a_book_changed_by_hand(sizes, capacity):
     write_with_column("chosen.csv", book, "chosen_ram", choices)
     write_with_column(
         "by_hand.csv",
-        (marked_no(line) if line.partition(",")[0] in choices else line for line in book),
+        (marked_no(line) if id_of(line) in choices else line for line in book),
         "capacity",
         {ram: capacity - count for ram, count in Counter(places).items()},
     )

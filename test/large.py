@@ -1,67 +1,24 @@
 #!/usr/bin/env python3
 """Runs the built program, $PROGRAM, on a million sheep and on real threads."""
-import csv
 import heapq
-import os
 import random
-import subprocess
-import time
 
-PROGRAM = os.environ["PROGRAM"]
+from commands import available, breed, id_of, rows, rows_on_any_threads, run
 
 
-def breed(path, years, lambs_a_year, rams_a_year):
-    """Writes a closed flock with twins, overlapping generations and a few unknown sires."""
-    rng = random.Random(1)
-    parents, rams, ewes = [], [], []
+def read_parents(book):
+    """Returns each id's number, and each animal's parents, who have lower numbers."""
+    numbers, parents = {}, []
+    for line in book[1:]:
+        lamb, sire, dam, _ = line.split(",", 3)
+        parents.append(tuple(numbers[parent] if parent else None for parent in (sire, dam)))
+        numbers[lamb] = len(numbers)
+    return numbers, parents
+
+
+def write_lines(path, lines):
     with open(path, "w") as file:
-        file.write("id,sire,dam,sex,available\n")
-        for year in range(years):
-            sires = rng.sample(sum(rams[-2:], []), rams_a_year) if year else [None]
-            dams = sum(ewes[-4:], []) or [None]
-            rams.append([])
-            ewes.append([])
-            while len(rams[-1]) + len(ewes[-1]) < lambs_a_year:
-                sire = rng.choice(sires) if rng.random() > 0.01 else None
-                dam = rng.choice(dams)
-                for _ in range(rng.choice((1, 2, 2, 3))):
-                    lamb, sex = len(parents), rng.choice("MF")
-                    parents.append((sire, dam))
-                    (rams if sex == "M" else ewes)[-1].append(lamb)
-                    if sex == "M":
-                        is_available = year == years - 1 and len(rams[-1]) <= rams_a_year
-                    else:
-                        is_available = year >= years - 2
-                    available = "yes" if is_available else "no"
-                    file.write(f"{tag(lamb)},{tag(sire)},{tag(dam)},{sex},{available}\n")
-    return parents, ewes[-2] + ewes[-1]
-
-
-def tag(animal):
-    return "" if animal is None else f"UK{animal:09}"
-
-
-def run(*arguments, threads=4):
-    # STET_CORES gives the program that many threads even on a machine with fewer cores.
-    start = time.monotonic()
-    result = subprocess.run(
-        [PROGRAM, *arguments, "--places", "18", "--threads", str(threads)],
-        env={**os.environ, "STET_CORES": "16"},
-        capture_output=True,
-        text=True,
-    )
-    print(f"{' '.join(arguments)} on {threads} threads: {time.monotonic() - start:.1f} s")
-    return result
-
-
-def output(*arguments, threads=4):
-    result = run(*arguments, threads=threads)
-    assert result.returncode == 0 and not result.stderr, result.stderr
-    return result.stdout
-
-
-def rows(text):
-    return list(csv.reader(text.splitlines()))[1:]
+        file.write("\n".join(lines))
 
 
 def shares(parents, animal):
@@ -88,61 +45,59 @@ def reference_kinship(parents, inbreeding, first, second):
     return total
 
 
-def test_thread_counts():
-    breed("medium.csv", years=40, lambs_a_year=2500, rams_a_year=150)
-    pair = ["kinship", "medium.csv", tag(99_000), tag(99_500)]
-    for command in (["inbreeding", "medium.csv"], ["matings", "medium.csv", "--limit", "1%"], pair):
-        outputs = {output(*command, threads=threads) for threads in (1, 2, 3, 16)}
-        assert len(outputs) == 1, f"{command[0]} depends on the number of threads"
+def test_thread_counts(book):
+    rows_on_any_threads("inbreeding", "medium.csv")
+    rows_on_any_threads("matings", "medium.csv", "--limit", "1%")
+    rows_on_any_threads("kinship", "medium.csv", id_of(book[99_000]), id_of(book[99_500]))
 
 
-def test_reading_on_many_threads():
+def test_reading_on_many_threads(book):
     """The rows are in no order, and the first of two mistakes is in a late piece."""
-    header, *lines = open("medium.csv").read().splitlines()
-    expected = sorted(rows(output("inbreeding", "medium.csv")))
+    header, *lines = book
+    expected = sorted(rows("inbreeding", "medium.csv", threads=4))
     random.Random(2).shuffle(lines)
     lines[50_000] = '"' + lines[50_000].replace(",", '\n",', 1)  # This row takes two lines.
-    open("shuffled.csv", "w").write("\n".join([header, *lines]))
-    assert sorted(rows(output("inbreeding", "shuffled.csv", threads=16))) == expected
+    write_lines("shuffled.csv", [header, *lines])
+    assert sorted(rows("inbreeding", "shuffled.csv", threads=16)) == expected
 
     lines[80_000], lines[90_000] = lines[60_000], "broken"
-    open("shuffled.csv", "w").write("\n".join([header, *lines]))
-    repeated = lines[60_000].split(",")[0]
+    write_lines("shuffled.csv", [header, *lines])
+    repeated = id_of(lines[60_000])
     for threads in (1, 16):
         result = run("inbreeding", "shuffled.csv", threads=threads)
         assert result.returncode == 1 and not result.stdout
         assert result.stderr == f"flock: line 80003: {repeated} (line 60003) has a second row\n"
 
 
-def test_a_million_sheep():
-    parents, ewes = breed("large.csv", years=40, lambs_a_year=25_000, rams_a_year=500)
-    listed = rows(output("inbreeding", "large.csv"))
-    assert [row[0] for row in listed] == [tag(animal) for animal in range(len(parents))]
+def test_a_million_sheep(book):
+    numbers, parents = read_parents(book)
+    listed = rows("inbreeding", "large.csv", threads=4)
+    assert [row[0] for row in listed] == list(numbers)
     inbreeding = [float(row[1]) for row in listed]
     for lamb in range(len(parents) - 1, 0, -50_000):
         sire, dam = parents[lamb]
         expected = 0 if None in (sire, dam) else reference_kinship(parents, inbreeding, sire, dam)
         assert abs(inbreeding[lamb] - expected) < 1e-12, listed[lamb]
 
-    matings = rows(output("matings", "large.csv", "--limit", "0.2%"))
-    assert [row[0] for row in matings if row[1] in ("", "1")] == [tag(ewe) for ewe in ewes]
+    matings = rows("matings", "large.csv", "--limit", "0.2%", threads=4)
+    assert [row[0] for row in matings if row[1] in ("", "1")] == available(book, "F")
     suggested = [row for row in matings if row[2]]
     assert all(float(row[3]) <= 0.002 for row in suggested)
 
     ewe, _, ram, kinship, _ = max(suggested, key=lambda row: row[3])
-    expected = reference_kinship(parents, inbreeding, int(ewe[2:]), int(ram[2:]))
+    expected = reference_kinship(parents, inbreeding, numbers[ewe], numbers[ram])
     assert abs(float(kinship) - expected) < 1e-12
-    assert rows(output("kinship", "large.csv", ewe, ram))[0][2] == kinship
+    assert rows("kinship", "large.csv", ewe, ram, threads=4)[0][2] == kinship
 
 
-def test_a_million_sheep_without_their_founders():
-    header, *lines = open("large.csv").read().splitlines()
-    lines = lines[25_000:]
-    open("no_founders.csv", "w").write("\n".join([header, *lines]))
+def test_a_million_sheep_without_their_founders(book):
+    header, *lines = book
+    founders, lines = set(map(id_of, lines[:25_000])), lines[25_000:]
+    write_lines("no_founders.csv", [header, *lines])
     missing = {}
     for number, line in enumerate(lines, start=2):
         for parent in line.split(",")[1:3]:
-            if parent and parent < tag(25_000):
+            if parent in founders:
                 missing.setdefault(parent, number)
 
     for threads in (1, 16):
@@ -159,14 +114,16 @@ def test_a_loop_through_a_million_rams():
     count = 1_000_000
     with open("loop.csv", "w") as file:
         file.write("id,sire,dam,sex\n")
-        file.writelines(f"{tag(ram)},{tag((ram + 1) % count)},,M\n" for ram in range(count))
-    result = run("inbreeding", "loop.csv")
+        file.writelines(f"UK{ram:09},UK{(ram + 1) % count:09},,M\n" for ram in range(count))
+    result = run("inbreeding", "loop.csv", threads=4)
     assert result.returncode == 1 and not result.stdout
     assert result.stderr.count("\n  the sire of ") == count
 
 
-test_thread_counts()
-test_reading_on_many_threads()
-test_a_million_sheep()
-test_a_million_sheep_without_their_founders()
+medium = breed("medium.csv", lambs_a_year=2500, years=40, rams_a_year=150)
+test_thread_counts(medium)
+test_reading_on_many_threads(medium)
+large = breed("large.csv", lambs_a_year=25_000, years=40, rams_a_year=500)
+test_a_million_sheep(large)
+test_a_million_sheep_without_their_founders(large)
 test_a_loop_through_a_million_rams()

@@ -4,7 +4,7 @@ import random
 from collections import Counter
 from fractions import Fraction
 
-from commands import breed, rows
+from commands import breed, rows, rows_on_any_threads
 
 
 def can_be_improved(costs, chosen, capacity):
@@ -44,9 +44,8 @@ def test_against_the_ranking():
                 costs[ewe][ram] = int(Fraction(kinship) * 10**18)
 
         for capacity in (7, 49, 50, 60):
-            command = ("plan", "small.csv", "--limit", limit, "--capacity", capacity)
-            plan = rows(*command)
-            assert all(rows(*command, threads=threads) == plan for threads in (1, 3, 16))
+            options = ("--limit", limit, "--capacity", capacity)
+            plan = rows_on_any_threads("plan", "small.csv", *options)
             chosen = {ewe: ram for ewe, ram, _, _ in plan}
             loads = Counter(filter(None, chosen.values()))
             assert list(chosen) == list(costs) and max(loads.values()) <= capacity
