@@ -1,4 +1,4 @@
-"""Prints the flock book of a closed breed, in order of birth, for timing and for the scripts in test/.
+"""Prints the flock book of a closed breed, in order of birth, for timing and for tests.
 
 Most lambs are twins, generations overlap, and one sire in fifty is unknown. RAMS_A_YEAR rams breed
 each year. That many young rams are marked available, and twice LAMBS_A_YEAR ewes.
