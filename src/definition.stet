@@ -57,7 +57,6 @@ pub proof fn is_never_rounded(pedigree: Pedigree, first: Int, second: Int, times
 
   claim halves_evenly(true_kinship(pedigree, first, second), times)
 
-  unfold true_kinship(pedigree, first, second)
   halving.of_zero(times)
   if not pedigree.has(first) or not pedigree.has(second) { return }
   (sire, dam) = (pedigree.sire(first), pedigree.dam(first))

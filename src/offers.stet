@@ -219,7 +219,6 @@ pub inline fn Offers.make(
     lane = remaining.trailing_zeros()
     mating = Mating { ram: rams[start + lane], kinship: @kinships[next] }
     spec before = shortlist
-    prove if is_due { mating.kinship == wanted(lineup, start, remaining)[0] }
     shortlist.offer(mating)
     proof if is_due {
       takes_offer(lineup, before, shortlist, start, cutoff, offered, from, lane, mating)

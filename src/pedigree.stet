@@ -175,8 +175,7 @@ pub fn Pedigree.with_ancestors(self, animals: [Animal]) -> AnimalSet {
   claim every animal in animals { animal == unknown or result.holds(Int(animal)) }
 
   var found = AnimalSet.new(@parents.size), waiting = List<Animal>()
-  for at, animal in animals {
-    invariant every earlier in animals[..at] { earlier == unknown or found.holds(Int(earlier)) }
+  for animal in animals {
     invariant every lamb in 1..@parents.size {
       if found.holds(lamb) { waiting.has(Animal(lamb)) }
     }

@@ -97,8 +97,6 @@ inline fn mark_generation(
   younger = spans.size
   var start = generation.start
   while start < generation.end {
-    invariant generation.start <= start <= generation.end
-      and has_grown(old marks, marks, generation.start)
     invariant every slot in generation.start..start { ancestry.has_marked_parents(marks, slot) }
 
     (block, end) = (marks[start..start + stride], min(start + stride, generation.end))

@@ -446,7 +446,6 @@ inline fn hand_up(
   proof know_slot(layout, slot)
   for at, sire in reverse sires[Int(member.first_step)..member.end_step()] {
     invariant task.is_handing_up(rows, is_started, slot, layout.first(slot) + at, shares)
-    invariant task.has_only_started_parents(slot, old rows, old is_started, rows, is_started)
 
     spec step = layout.first(slot) + at
     proof step_is_older(layout, slot, step)

@@ -505,8 +505,6 @@ proof fn adds_new_step(growth: Growth, candidate: Candidate, step: Int) {
   prove included.dam(animal) == up_the_line(included, Int(candidate.animal), back + 1)
   if step == before.step_count() {
     is_placed(before, excerpt, chosen, candidates, included.dam(animal))
-  } else {
-    prove after.number(excerpt, step - 1) == included.dam(animal)
   }
 }
 
@@ -516,7 +514,6 @@ proof fn keeps_slot(growth: Growth, candidate: Candidate, slot: Int) {
 
   Growth { before, after, excerpt, chosen, candidates } = growth
   unfold before.is_right(excerpt, chosen, candidates)
-  unfold before.is_right_slot(excerpt, candidates, slot)
 }
 
 proof fn keeps_place(growth: Growth, candidate: Candidate, animal: Int) {
@@ -588,7 +585,6 @@ proof fn slot_is_sound(
 
   if slot == 0 { return }
   unfold layout.is_right_slot(excerpt, candidates, slot)
-  unfold layout.is_right_step(excerpt, chosen, candidates.size + 1, step)
 }
 
 proof fn step_is_sound(
@@ -622,6 +618,5 @@ proof fn step_is_sound(
   slot_is_sound(layout, excerpt, whole, chosen, candidates, layout.sires[step])
   prove layout.holds(excerpt, dam_step, layout.number(excerpt, dam_step)) by {
     slot_is_sound(layout, excerpt, whole, chosen, candidates, foremother_of(layout.members, heir))
-    unfold layout.is_right_step(excerpt, chosen, candidates.size + 1, step - 1)
   }
 }

@@ -117,8 +117,6 @@ proof fn share_differs(pedigree: Pedigree, animals: [Animal], source: Animal, an
     reach_is_handed_up(pedigree, animals, animals.size, animal)
     handed_differs(pedigree, animals, source, animal, pedigree.parents.size)
   }
-
-  mul_monotonic(2 * (half(high, :up) - half(low, :down)), high - low + 2, all)
 }
 
 proof fn handed_differs(

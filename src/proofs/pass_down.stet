@@ -68,7 +68,6 @@ proof fn comes_down_to_member(task: Task, up: [Slot], down: [Slot], at: Int, row
   unfold is_walk(layout, down)
   parents_are_older(layout, slot)
 
-  know_member(layout, slot)
   prove every lane in 0..lanes {
     visits(up, slot) or task.share(lane, layout.member(slot)) == 0
   } by {

@@ -172,12 +172,10 @@ proof fn lamb_comes_later(layout: Ancestry, lamb: Int, step: Int) {
   if own == 0 { return }
   heir = layout.heir(own)
   know_step(layout, own)
-  know_slot(layout, heir)
   know_member(layout, layout.sire(own))
   know_member(layout, layout.foremother(heir))
   steps_rise(layout, layout.sire(own), heir)
   steps_rise(layout, layout.foremother(heir), heir)
-  know_step(layout, own - 1)
 }
 
 // All the ancestors of a step on a walk are steps on that walk.
@@ -402,8 +400,6 @@ proof fn leaves_member(
   require up[at] < rows.size, task.has_shares(rows[up[at]], layout.member(up[at]))
 
   claim task.is_up_to(up, at, rows, is_started)
-
-  know_slot(layout, up[at])
 }
 
 spec fn is_own_row(sources: [Slot], source: Slot, row: Row) -> Bool {

@@ -249,6 +249,4 @@ proof fn selection_is_a_walk(routes: Routes, bit: u32, slots: [Slot]) {
     prove routes.ancestry.has_marked_parents(routes.marks, slot)
     unfold visits_parents(routes.ancestry, slots, slot)
   }
-
-  unfold is_walk(routes.ancestry, slots)
 }

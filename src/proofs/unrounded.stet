@@ -195,7 +195,6 @@ proof fn weighed_brackets(low: Int, exact: Int, high: Int, unit: Int, weight: In
     one * unit * unit,
   )
 
-  unfold weighed(high, weight, :up)
   mul_monotonic(weighed(low, weight, :down) * one, low * weight, unit * unit)
   mul_monotonic(high * weight, weighed(high, weight, :up) * one, unit * unit)
 }
@@ -313,9 +312,7 @@ proof fn excess_is_inherited(pedigree: Pedigree, animal: Int) {
   unrounded_is_symmetric(pedigree, animal, sire)
   mean_over_target(pedigree, sire, animal)
   mean_over_target(pedigree, dam, animal)
-  prove own_term(pedigree, animal, animal) == variance(pedigree, animal) * scale(pedigree) by {
-    share_is_at_most_all(pedigree, animal, animal)
-  }
+  prove own_term(pedigree, animal, animal) == variance(pedigree, animal) * scale(pedigree)
 
   prove rounded_up >= 0 by { unfold variance(pedigree, animal) }
   prove added == rounded_up * scale(pedigree)
