@@ -30,10 +30,9 @@ None.
 ### Reading a book
 - Spaces around a cell are ignored, including no-break and zero-width ones. So are blank rows, of
   any width, even above the row of names.
-- Case matters in ids, and nowhere else. Ids are printed as they were written, with no guard against a
-  spreadsheet's formulas.
+- Case matters in ids, and nowhere else.
 - A parent whose sex isn't recorded gets it from its role, and `chosen_ram` is read for such a dam too.
-  Any other animal of unknown sex is left out of the matings, and can't be a chosen ram.
+  Any other animal of unknown sex can't be a chosen ram.
 - With `--add-founders`, `inbreeding` lists the parents with no row last. A sire with no row counts as
   a ram in the book, so he may be chosen, but isn't available.
 - A capacity is written in digits, in the book as in the option. `+5` and `05` are 5, while `5.0`,

@@ -1,59 +1,46 @@
 # flock
 
-Computes inbreeding across a sheep pedigree, ranks the least related available rams for every ewe,
-and plans a season's matings. *Kinship* is the chance that two animals pass on the same ancestral
-copy of a gene, and a lamb's *inbreeding* is the kinship of its parents. It's 0.25 for full siblings,
-0.125 for half siblings and 0.0625 for first cousins.
+`flock` helps a vet or a crofter plan the matings of a rare breed of sheep, in which nearly all of the
+animals are related. It reads the breed's flock book, and gives each ewe a ram so that the season's
+lambs are as little inbred as they can be. It can also list every animal's inbreeding, and rank the
+rams for each ewe.
 
-## Running it
+*Kinship* is the chance that two animals pass on the same ancestral copy of a gene, and a lamb's
+*inbreeding* is the kinship of its parents. Kinship is 0.25 for full siblings, 0.125 for half siblings
+and 0.0625 for first cousins.
+
+The calculation of kinship is proved, and each plan is checked before it's printed. Reading the book,
+handing out work to threads and printing the answer are only tested.
+[The last section](#whats-proved-and-whats-tested) gives the details.
+
+## From a flock book to a season's plan
+
+First build the program, from the top of this project.
 
     stet build -o tmp/flock
 
-Each command reads a pedigree, or standard input for `-`, and prints CSV.
+A flock book, or pedigree, is a CSV file with a row for each animal, such as a spreadsheet can save. A
+parent who isn't known is left blank, as Fergus's sire is here. The last column says who can be mated
+this season.
 
-    $ tmp/flock inbreeding examples/croft.csv --depth 1 | tail -4
-    Isla,0.250000,2,
-    Fergus,0.000000,0,missing sire
-    Jura,0.000000,2,
-    Tiree,0.000000,1,
+    $ cat examples/croft.csv
+    id,sire,dam,sex,available
+    Angus,,,ram,no
+    Flora,,,ewe,no
+    Bruce,,,ram,no
+    Elsie,,,ewe,no
+    Hamish,Angus,Flora,ram,yes
+    Morag,Angus,Flora,ewe,yes
+    Rory,Bruce,Elsie,ram,yes
+    Skye,Bruce,Flora,ewe,yes
+    Isla,Hamish,Morag,ewe,yes
+    Fergus,,Elsie,ram,yes
+    Jura,Rory,Isla,ewe,yes
+    Tiree,Hamish,Elsie,ewe,yes
 
-    $ tmp/flock kinship examples/croft.csv Isla Skye --depth 1
-    first,second,kinship,note
-    Isla,Skye,0.125000,
-
-    $ tmp/flock matings examples/croft.csv --limit 6.25% --top 2 --depth 1
-    ewe,rank,ram,kinship,note
-    Morag,1,Rory,0.000000,
-    Morag,2,Fergus,0.000000,Fergus is missing sire
-    Skye,1,Fergus,0.000000,Fergus is missing sire
-    Isla,1,Rory,0.000000,
-    Isla,2,Fergus,0.000000,Fergus is missing sire
-    Jura,1,Fergus,0.062500,Fergus is missing sire
-    Tiree,,,,no ram is within the limit
-
-The third column of `inbreeding` is how many generations of the animal's ancestors are all known. An
-unknown parent counts as unrelated, so **a number with a note beside it may be too low.**
-
-| Option | Meaning | Default |
-|-|-|-|
-| `--limit K` | The highest kinship that `matings` or `plan` may suggest, as 0.0625 or 6.25% | required |
-| `--top N` | How many rams `matings` lists for each ewe | 3 |
-| `--capacity N` | The most ewes that `plan` gives a ram, from 0 to 1000000 | required |
-| `--by-ram` | Have `plan` print a summary for each ram instead | off |
-| `--skip-flagged` | Have `matings` or `plan` leave out every ram who's flagged for missing ancestry | off |
-| `--depth N` | Flag missing ancestry within this many generations | 3 |
-| `--places N` | Decimal places, up to 18 | 6 |
-| `--threads N` | Use at most this many threads | one for each core |
-| `--add-founders` | Take a parent that has no row as a founder, with a warning | off |
-
-It exits with 1 if it rejects the pedigree, can't find the animals in it or has no ram left, with 2
-for a wrong option or a file that can't be read, and with 3 if output was lost.
-
-## A season's plan
-
-One ram may rank first for more ewes than he can serve. `plan` gives each ewe one ram at most, and no
-ram more ewes than his capacity. It serves as many ewes as it can within the limit, and of the plans
-that do, it picks one with the least total kinship.
+This command plans the season. `--limit` is the highest kinship that you'll accept in a mating, and
+`--capacity` is the most ewes that one ram can serve. This book is short, so `--depth 1` asks for a note
+only where an animal's own sire or dam is unknown.
 
     $ tmp/flock plan examples/croft.csv --limit 12.5% --capacity 2 --depth 1
     ewe,ram,kinship,note
@@ -63,13 +50,13 @@ that do, it picks one with the least total kinship.
     Jura,Fergus,0.062500,Fergus is missing sire
     Tiree,Rory,0.125000,
 
-    $ tmp/flock plan examples/croft.csv --limit 12.5% --capacity 2 --depth 1 --by-ram
-    ram,ewes,capacity,mean_kinship,flagged_ewes,note
-    Hamish,1,2,0.125000,0,
-    Rory,2,2,0.062500,0,
-    Fergus,2,2,0.031250,0,Fergus is missing sire
+Each row gives a ewe, her ram, and their kinship, which will be their lamb's inbreeding. The plan serves
+as many ewes as it can within the limit and the rams' capacities. Of the plans that do, it's one with
+the least total kinship.
 
-Fergus may only look unrelated because his sire is unknown. Without him, two ewes get no ram.
+An unknown parent counts as unrelated, so **a number with a note of missing ancestry may be too low.**
+Fergus may only look unrelated because his sire is unknown. `--skip-flagged` leaves out such rams, and
+then two ewes get none.
 
     $ tmp/flock plan examples/croft.csv --limit 12.5% --capacity 2 --depth 1 --skip-flagged
     ewe,ram,kinship,note
@@ -78,6 +65,14 @@ Fergus may only look unrelated because his sire is unknown. Without him, two ewe
     Isla,Rory,0.000000,
     Jura,,,no ram is within the limit
     Tiree,,,every ram within the limit is full
+
+`--by-ram` sums up a plan for each ram.
+
+    $ tmp/flock plan examples/croft.csv --limit 12.5% --capacity 2 --depth 1 --by-ram
+    ram,ewes,capacity,mean_kinship,flagged_ewes,note
+    Hamish,1,2,0.125000,0,
+    Rory,2,2,0.062500,0,
+    Fergus,2,2,0.031250,0,Fergus is missing sire
 
 ### A ram that's already chosen
 
@@ -101,10 +96,61 @@ the way, and plan again.
     flock: warning: Skye gets no ram, since her chosen ram Hamish is above the limit
     Skye,,,chosen ram Hamish is above the limit
 
-## The pedigree
+## The other commands
 
-It's UTF-8 CSV, whose first row names the columns. Rows and columns may be in any order, and other
-columns are ignored.
+`matings` ranks the least related rams for each ewe, however many ewes a ram ranks first for.
+
+    $ tmp/flock matings examples/croft.csv --limit 6.25% --top 2 --depth 1
+    ewe,rank,ram,kinship,note
+    Morag,1,Rory,0.000000,
+    Morag,2,Fergus,0.000000,Fergus is missing sire
+    Skye,1,Fergus,0.000000,Fergus is missing sire
+    Isla,1,Rory,0.000000,
+    Isla,2,Fergus,0.000000,Fergus is missing sire
+    Jura,1,Fergus,0.062500,Fergus is missing sire
+    Tiree,,,,no ram is within the limit
+
+`kinship` gives the kinship of any two animals.
+
+    $ tmp/flock kinship examples/croft.csv Isla Skye --depth 1
+    first,second,kinship,note
+    Isla,Skye,0.125000,
+
+`inbreeding` lists every animal's inbreeding. Its third column says how many generations of the
+animal's ancestors are all known.
+
+    $ tmp/flock inbreeding examples/croft.csv --depth 1 | tail -4
+    Isla,0.250000,2,
+    Fergus,0.000000,0,missing sire
+    Jura,0.000000,2,
+    Tiree,0.000000,1,
+
+## Options and exit codes
+
+Each command reads a book, or standard input for `-`, and prints CSV.
+
+| Option | Meaning | Default |
+|-|-|-|
+| `--limit K` | The highest kinship that `matings` or `plan` may suggest, as 0.0625 or 6.25% | required |
+| `--top N` | How many rams `matings` lists for each ewe | 3 |
+| `--capacity N` | The most ewes that `plan` gives a ram, from 0 to 1000000 | required |
+| `--by-ram` | Have `plan` print a summary for each ram instead | off |
+| `--skip-flagged` | Have `matings` or `plan` leave out every ram who's flagged for missing ancestry | off |
+| `--depth N` | Flag missing ancestry within this many generations | 3 |
+| `--places N` | Decimal places, up to 18 | 6 |
+| `--threads N` | Use at most this many threads | one for each core |
+| `--add-founders` | Take a parent that has no row as a founder, with a warning | off |
+
+A mating that's exactly at the limit is allowed. A ram who's flagged for missing ancestry is ranked by
+the kinship on record, unless he's left out.
+
+The program exits with 1 if it rejects the book, can't find the animals in it or has no ram to offer.
+It exits with 2 for a wrong option or a file that can't be read, and with 3 if output was lost.
+
+## Writing a flock book
+
+A book is UTF-8 CSV, whose first row names the columns. Rows and columns may be in any order, and
+other columns are ignored.
 
 | Column | Holds |
 |-|-|
@@ -116,7 +162,7 @@ columns are ignored.
 | `chosen_ram` | The id of the ram who's chosen for this ewe, or unknown as above if none is. An id that isn't a ram's rejects the book. The column is optional, and only `plan` reads it, for the ewes that it lists |
 
 The column of chosen rams may be headed `chosen_ram`, `chosen ram` or `chosen-ram`, in any case, and
-`plan` rejects a book that has two such columns. **Any other spelling is ignored,** with no warning.
+`plan` rejects a book that has two such columns.
 
 Every sire and dam needs a row of its own, since the book can't say whether a parent with none is a
 founder or a slip. Otherwise the pedigree is rejected, and each such id is shown with the first line
@@ -126,11 +172,25 @@ a row to be mated,** as a sire does.
 
 Don't type a ditto mark (`"`), since CSV takes all that lies between two quotes for one cell. A book is
 rejected if a quoted cell runs over several lines and, spaces aside, begins with a comma or a line
-break, even in a column that's ignored. **Other stray quotes can still join rows** with no warning, as
-`"Big` in one row and `12"` in a later one do.
+break, even in a column that's ignored.
 
-**Two other kinds of slip can't be caught,** and either can get a ewe offered her own sire: any mistyped
-parent under `--add-founders`, and a slip that happens to spell another animal's id.
+### What the program can't catch
+
+These slips can get a ewe offered her own sire, with no error.
+- **A mistyped parent may spell another animal's id.** Under `--add-founders`, any other mistyped parent
+  is taken for a founder, with only a warning that it has no row.
+- **A book that's cut short in its last cell is accepted.** If that column is `sire`, the sire `R12` can
+  become `R1`, or unknown.
+- **Stray quotes that aren't ditto marks can join rows,** as `"Big` in one row and `12"` in a later one
+  do.
+
+These three get no warning either.
+- **An animal of unknown sex who's nobody's parent is left out** of `matings` and `plan`, even if a ram
+  is chosen for her. If she's marked `yes`, the book is rejected instead.
+- **Any other spelling of the column `chosen_ram` is ignored,** so the flock is planned as if no ram
+  were chosen.
+- **An id such as `=1+1` is printed as it is,** and a spreadsheet may take it for a formula. Take care
+  with the answers from someone else's book.
 
 ## How it works
 
@@ -146,6 +206,8 @@ on each ram who's in demand, and passes ewes along the cheapest chains of rams u
 (src/sharing.stet). If every ewe can have the ram who ranks first for her, there's no search. The prices
 then show that no plan is better (src/allotment.stet). It does this first for the ewes whose rams are
 chosen, each barred from every other ram, and then for the rest.
+
+## How long it takes
 
 These times are for four cores, and for a breed of 40 years whose book is made by bench/breed.py.
 bench/measure.py repeats them. The machine was shared, and they varied by half or more.
@@ -166,6 +228,9 @@ tried takes about 15 s.
 rams take about 2 minutes and 700 MB, and 50,000 ewes and 6,000 rams about 3 minutes and 3 GB. If all
 of those 50,000 have a chosen ram, it takes about 20 s when the choices fit, whatever the capacity, and
 about 30 s when they don't.
+
+**Uneven capacities make a slow plan slower.** For 50,000 ewes and 1,800 rams, a plan took 30 s with 28
+places for each ram. It took 69 s with 1,350 places for every fiftieth ram, and one for each of the rest.
 
 ## What's proved, and what's tested
 
@@ -222,7 +287,8 @@ the limit if rounding leaves no doubt of it, so one who's exactly at the limit m
 `Round.run_on_demand`, and the library's `parallel.work_through`. These proofs assume that it brings
 back the threads' results unchanged, and no others. That's tested on real threads.
 
-Only tested:
+The rest is only tested. The tests of each rule are together in src/tests/, and the scripts in test/
+run the built program on large books. These are the things that are tested and not proved:
 - Reading the file and the options, matching each parent's or chosen ram's id to its animal, passing
   all that to the proved parts, and printing the answers and their notes. Each command's whole output
   is compared with the textbook's table on random flocks, and the reader and the printer with the
@@ -239,10 +305,11 @@ Only tested:
 - That the error past 30 generations is far below its bound in practice, at under 0.000000000000001.
 - That the program finishes without a panic, on books of up to a million sheep.
 
-Checked at run time, with a panic: that no batch of sires is lost or comes back twice, and any index,
-overflow or range that isn't proved. One such range is that no variance is above 1/2.
+As it runs, the program checks that no batch of sires is lost or comes back twice, and it checks any
+index, overflow or range that isn't proved. One such range is that no variance is above 1/2. It panics
+if a check fails.
 
-To judge the claims, read these. The lemmas in src/proofs/ only serve them.
+To judge the claims, read these files. The lemmas in src/proofs/ only serve them.
 
 | File | Says |
 |-|-|
@@ -250,6 +317,6 @@ To judge the claims, read these. The lemmas in src/proofs/ only serve them.
 | src/method.stet | The rounded equations that the tuned code is proved to solve |
 | src/accuracy.stet | How near those come to the truth |
 | src/ranking.stet | Which rams a ewe has to get |
-| src/roster.stet | Which rams are on offer |
+| src/roster.stet | Which ewes are listed, and which rams are on offer |
 | src/allotment.stet | What the best plan is |
 | src/plan.stet | That the plan is the best one for this book |
